@@ -1,0 +1,19 @@
+# Notes
+
+## Open questions about the spec
+- **What does it mean to merge tables?** It could be adding their costs at each position, or
+  sharing a total between them in the cheapest way. Both keep the bowl shape, so both are offered,
+  as `add` and `combine`. Taking the lower of two costs doesn't keep it, and isn't offered.
+- **How large is an exact integer?** Positions and slopes go to ±4 × 10^18 and costs to ±10^38, so
+  that they fit in 64 and 128 bits. An operation that would go past that is refused. Integers of any
+  size would lift the limit, but would slow every call.
+
+## Rules that must always hold
+1. Every cost that I read is exactly what a full table would hold after the same operations.
+2. The lowest interval has every position with the lowest cost, and no other.
+3. A traced sequence of choices obeys every move limit and every restriction.
+4. What I pay along a traced sequence adds up to the reported minimum.
+5. A table that isn't convex is refused where its slope first falls, and a convex one isn't.
+6. An operation that's refused leaves my costs and my plan as they were.
+7. I pay, in time and memory, for the points where the slope changes, and never for the width of
+   the range.
