@@ -94,6 +94,50 @@ pub fn Stairs.insert(edit self, axis: Axis, offset: Int, length: Int) {
   }
 }
 
+// Removes everything after the earliest point at an offset.
+pub fn Stairs.keep_before(edit self, axis: Axis, offset: Int) {
+  require 0 <= offset <= @span.along(axis)
+
+  if offset == 0 { return @clear() }
+
+  match edit @node {
+    :leaf(steps) => {
+      (at, rest) = locate(steps, offset, :earliest, step => step.span().along(axis))
+      steps[at] = steps[at].cut(axis, rest).0
+      steps.truncate(at + 1)
+    }
+    :branch(children) => {
+      (at, rest) = locate(children, offset, :earliest, child => child.span.along(axis))
+      children[at].keep_before(axis, rest)
+      children.truncate(at + 1)
+    }
+  }
+
+  @recount()
+}
+
+// Removes everything before the latest point at an offset.
+pub fn Stairs.keep_after(edit self, axis: Axis, offset: Int) {
+  require 0 <= offset <= @span.along(axis)
+
+  if offset == @span.along(axis) { return @clear() }
+
+  match edit @node {
+    :leaf(steps) => {
+      (at, rest) = locate(steps, offset, :latest, step => step.span().along(axis))
+      steps[at] = steps[at].cut(axis, rest).1
+      steps.remove_range(0, at)
+    }
+    :branch(children) => {
+      (at, rest) = locate(children, offset, :latest, child => child.span.along(axis))
+      children[at].keep_after(axis, rest)
+      children.remove_range(0, at)
+    }
+  }
+
+  @recount()
+}
+
 pub fn Stairs.each_step(self, visit: fn(Step)) {
   match @node {
     :leaf(steps) => for step in steps { visit(step) }
@@ -135,7 +179,7 @@ fn Stairs.insert_below(edit self, axis: Axis, offset: Int, length: Int) -> Stair
     }
   }
 
-  (@span, @step_count) = @node.totals()
+  @recount()
   summed(second_half)
 }
 
@@ -180,6 +224,10 @@ fn locate<T>(items: [T], offset: Int, end: End, length_of: fn(T) -> Int) -> (Int
 
   (at, rest)
 }
+
+fn Stairs.clear(edit self) { self = Stairs.new() }
+
+fn Stairs.recount(edit self) { (@span, @step_count) = @node.totals() }
 
 fn summed(take node: Node) -> Stairs {
   (span, step_count) = node.totals()

@@ -66,6 +66,21 @@ fn Pair.grow(edit self, pieces: Int) {
   }
 }
 
+fn Pair.keep_before(edit self, axis: Axis, offset: Int) {
+  @stairs.keep_before(axis, offset)
+  @units.truncate(units_before(@units, axis, offset, :earliest))
+}
+
+fn Pair.keep_after(edit self, axis: Axis, offset: Int) {
+  @stairs.keep_after(axis, offset)
+  @units.remove_range(0, units_before(@units, axis, offset, :latest))
+}
+
+fn Pair.trim(edit self) {
+  (axis, offset) = @any_point()
+  if @rng.below(2) == 0 { @keep_before(axis, offset) } else { @keep_after(axis, offset) }
+}
+
 fn Pair.expect_agreement(edit self) {
   var steps = List<Step>()
   @stairs.each_step(step => steps.push(step))
@@ -94,5 +109,32 @@ test "a staircase of three levels agrees with the list" {
   while pair.stairs.height() < 3 {
     pair.grow(100)
     pair.expect_agreement()
+  }
+}
+
+test "a staircase can be trimmed and grown again" {
+  var pair = Pair.new(each(1..4))
+  pieces = each(3, 60, 1500)
+  for _ in 0..4 {
+    pair.grow(pieces)
+    for _ in 0..3 {
+      pair.trim()
+      pair.expect_agreement()
+    }
+  }
+}
+
+test "a trim at any offset agrees with the list, even between two nodes" {
+  var whole = Pair.new(1)
+  whole.grow(150)
+  expect whole.stairs.height() == 2
+
+  axis = each(Axis.all)
+  for offset in 0..=whole.stairs.span.along(axis) {
+    var head = copy whole, tail = copy whole
+    head.keep_before(axis, offset)
+    head.expect_agreement()
+    tail.keep_after(axis, offset)
+    tail.expect_agreement()
   }
 }
