@@ -1,0 +1,100 @@
+// A convex cost for every integer position.
+import ./interval { Interval }
+import ./point { Point }
+import ./problem { Problem, checked_coordinate }
+import ./stairs { Axis, End, Stairs }
+
+part shapes
+
+// A convex cost for each integer in a range, which may have no ends. It's stored by its bends, so
+// the width of the range takes no time or memory.
+pub type Curve {
+  // The staircase of the slope, from its first corner to its last. If it's one straight line,
+  // `first` and `last` are both where that line's coordinate is 0.
+  first: Point,
+  stairs: Stairs,
+  last: Point,
+
+  // Past each of those the staircase goes on forever along one axis. Along :position, the cost
+  // keeps its slope. Along :slope, it's a wall where the range ends.
+  lead_in: Axis,
+  lead_out: Axis,
+}
+
+// The lowest cost of a curve, and all the positions that have it.
+pub data Lowest { cost: i128, positions: Interval }
+
+// A position where the slope changes or the range ends. A slope is none outside the range.
+pub data Bend { position: Int, cost: i128, slope_before: Int?, slope_after: Int? }
+
+// Returns the positions that are allowed.
+pub fn Curve.range(self) -> Interval { @extent(:position) }
+
+// Returns the cost at a position, or none if it's outside the range.
+pub fn Curve.cost_at(self, position: Int) -> i128? {
+  claim (result is not none) == @range().has(position)
+
+  if @range().has(position) { @point_at(:position, position, :earliest).cost } else { none }
+}
+
+// Returns the lowest cost and where it is. Fails with :unbounded if the cost falls forever.
+pub fn Curve.lowest(self) -> Lowest fails Problem {
+  if not @extent(:slope).has(0) { fail :unbounded }
+  Lowest { cost: @point_at(:slope, 0, :earliest).cost, positions: @positions_with_slope(0) }
+}
+
+// Lists the bends from left to right. A straight line with no ends has none.
+pub fn Curve.bends(self) -> List<Bend> {
+  if @is_straight_along(:position) { return [] }
+
+  var bends: List<Bend> = [bend_at(@first)], point = @first
+  @stairs.each_step(step => {
+    if step.run > 0 {
+      bends.push(bend_at(point.slid_to(:position, point.position + step.run)))
+    }
+
+    point = point.after(step.span())
+    bends[bends.size - 1].slope_after = point.slope
+  })
+
+  if @lead_in == :slope { bends[0].slope_before = none }
+  if @lead_out == :slope { bends[bends.size - 1].slope_after = none }
+  bends
+}
+
+// Returns the coordinates that the staircase covers along an axis.
+internal fn Curve.extent(self, axis: Axis) -> Interval {
+  Interval {
+    low: if @lead_in == axis { none } else { @first.along(axis) },
+    high: if @lead_out == axis { none } else { @last.along(axis) },
+  }
+}
+
+// Returns the positions where a line of this slope touches the curve from below.
+internal fn Curve.positions_with_slope(self, slope: Int) -> Interval {
+  open_below = @lead_in == :position and slope == @first.slope
+  open_above = @lead_out == :position and slope == @last.slope
+  Interval {
+    low: if open_below { none } else { @point_at(:slope, slope, :earliest).position },
+    high: if open_above { none } else { @point_at(:slope, slope, :latest).position },
+  }
+}
+
+// Finds a point by one coordinate. Where the staircase keeps that coordinate forever, it stops at
+// the corner.
+fn Curve.point_at(self, axis: Axis, value: Int, end: End) -> Point {
+  require @extent(axis).has(value)
+
+  if value < @first.along(axis) { return @first.slid_to(axis, value) }
+  if value > @last.along(axis) { return @last.slid_to(axis, value) }
+  @first.after(@stairs.span_to(axis, value - @first.along(axis), end))
+}
+
+fn Curve.is_straight_along(self, axis: Axis) -> Bool {
+  @lead_in == axis and @lead_out == axis and @stairs.step_count == 0
+}
+
+fn bend_at(point: Point) -> Bend {
+  Point { position, slope, cost } = point
+  Bend { position, cost, slope_before: slope, slope_after: slope }
+}

@@ -1,0 +1,36 @@
+// A point on a staircase: a position, its cost, and the slope of a line that touches the curve
+// there.
+import ./problem { Problem, checked_coordinate, checked_cost }
+import ./stairs { Axis, Span }
+
+pub data Point { position: Int, slope: Int, cost: i128 }
+
+// Returns a point that's within the limits, and so can be an end of a curve's staircase.
+pub fn Point.checked(position: i128, slope: i128, cost: i128) -> Point fails Problem {
+  Point {
+    position: checked_coordinate(position),
+    slope: checked_coordinate(slope),
+    cost: checked_cost(cost),
+  }
+}
+
+pub fn Point.along(self, axis: Axis) -> Int {
+  if axis == :position { @position } else { @slope }
+}
+
+// Returns where some steps end if they start here.
+pub fn Point.after(self, span: Span) -> Point {
+  Point {
+    position: @position + span.run,
+    slope: @slope + span.rise,
+    cost: @cost + i128(@slope) * span.run + span.area,
+  }
+}
+
+// Goes in a straight line along an axis, forward or back, until that coordinate is `value`.
+pub fn Point.slid_to(self, axis: Axis, value: Int) -> Point {
+  match axis {
+    :position => Point { ..self, position: value, cost: @cost + (i128(value) - @position) * @slope }
+    :slope => Point { ..self, slope: value }
+  }
+}
