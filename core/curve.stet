@@ -1,10 +1,10 @@
 // A convex cost for every integer position.
 import ./interval { Interval }
 import ./point { Point }
-import ./problem { Problem, checked_coordinate }
+import ./problem { Problem, checked_coordinate, max_coordinate }
 import ./stairs { Axis, End, Stairs }
 
-part shapes
+part shapes, tables
 
 // A convex cost for each integer in a range, which may have no ends. It's stored by its bends, so
 // the width of the range takes no time or memory.

@@ -1,0 +1,74 @@
+// Importing a full table of costs.
+part of curve
+
+// Makes a curve whose cost at `start + i` is `costs[i]`, and which allows no other position.
+//
+// If the table isn't convex, this fails with :not_convex and the first position where the slope
+// falls. An empty table fails with :infeasible.
+pub fn Curve.from_table(start: Int, costs: [Int]) -> Curve fails Problem {
+  spec positions_fit = -max_coordinate <= start and start + costs.size - 1 <= max_coordinate
+
+  claim if succeeds { convex_before(costs, costs.size - 1) }
+  claim every at in 1..costs.size - 1 {
+    if positions_fit and falls_at(costs, at) and convex_before(costs, at) {
+      fails :not_convex(position) and position == start + at
+    }
+  }
+
+  // A convex table is refused only if it's empty or its numbers are too large.
+  claim if costs.size > 0 and positions_fit and slopes_fit(costs) {
+    succeeds == convex_before(costs, costs.size - 1)
+  }
+
+  if costs.is_empty() { fail :infeasible }
+  end = checked_coordinate(checked_coordinate(start) + costs.size - 1)
+  if first_fall(costs) is some(at) { fail :not_convex(start + at) }
+  if costs.size == 1 { return Curve.only_at(start, costs[0]) }
+
+  // The slopes only grow, so if the first and the last are within the limits then all are.
+  first = Point.checked(start, slope_after(costs, 0), costs[0])
+  last = Point.checked(end, slope_after(costs, costs.size - 2), costs[costs.size - 1])
+  Curve { first, stairs: stairs_of(costs), last, lead_in: :slope, lead_out: :slope }
+}
+
+// Returns the index of the first entry where the slope falls.
+fn first_fall(costs: [Int]) -> Int? {
+  claim convex_before(costs, result else costs.size - 1)
+  claim if result is some(at) { falls_at(costs, at) }
+
+  for at in 1..costs.size - 1 {
+    invariant convex_before(costs, at)
+
+    if slope_after(costs, at) < slope_after(costs, at - 1) { return at }
+  }
+
+  none
+}
+
+fn stairs_of(costs: [Int]) -> Stairs {
+  var stairs = Stairs.new()
+  stairs.insert(:slope, 0, costs.size - 1)
+  for at in 1..costs.size - 1 {
+    rise = Int(slope_after(costs, at) - slope_after(costs, at - 1))
+    if rise > 0 { stairs.insert(:position, at, rise) }
+  }
+
+  stairs
+}
+
+fn slope_after(costs: [Int], at: Int) -> i128 { i128(costs[at + 1]) - costs[at] }
+
+// An entry lies above the straight line between its neighbors.
+spec fn falls_at(costs: [Int], at: Int) -> Bool {
+  0 < at < costs.size - 1 and 2 * costs[at] > costs[at - 1] + costs[at + 1]
+}
+
+spec fn convex_before(costs: [Int], end: Int) -> Bool {
+  every at in 1..end { not falls_at(costs, at) }
+}
+
+spec fn slopes_fit(costs: [Int]) -> Bool {
+  every at in 1..costs.size {
+    -max_coordinate <= costs[at] - costs[at - 1] <= max_coordinate
+  }
+}
