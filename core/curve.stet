@@ -4,7 +4,7 @@ import ./point { Point }
 import ./problem { Problem, checked_coordinate, max_coordinate }
 import ./stairs { Axis, End, Stairs }
 
-part shapes, tables
+part merging, shapes, tables
 
 // A convex cost for each integer in a range, which may have no ends. It's stored by its bends, so
 // the width of the range takes no time or memory.

@@ -34,3 +34,12 @@ pub fn Point.slid_to(self, axis: Axis, value: Int) -> Point {
     :slope => Point { ..self, slope: value }
   }
 }
+
+// Adds two points that have the same coordinate along an axis. That one stays as it is.
+pub fn Point.merged_with(self, other: Point, axis: Axis) -> Point fails Problem {
+  cost = @cost.checked_add(other.cost) else fail :overflow
+  match axis {
+    :position => Point.checked(@position, i128(@slope) + other.slope, cost)
+    :slope => Point.checked(i128(@position) + other.position, @slope, cost)
+  }
+}

@@ -1,0 +1,117 @@
+// The operations that change a curve. Each is a merge of two staircases.
+part of curve
+
+// Adds another curve's cost at each position, and keeps the positions that both allow. Fails with
+// :infeasible if there are none.
+pub fn Curve.add(edit self, take other: Curve) fails Problem {
+  claim if fails { identical(self, old self) }
+
+  @merge(other, :position)
+}
+
+// Keeps only the positions from `low` to `high`, including both. An end that's none is open. Fails
+// with :infeasible if no position would be left.
+pub fn Curve.restrict(edit self, low: Int?, high: Int?) fails Problem {
+  claim if fails { identical(self, old self) }
+
+  @add(Curve.between(low, high))
+}
+
+// Lines two staircases up along an axis, and adds their other coordinates.
+fn Curve.merge(edit self, take other: Curve, axis: Axis) fails Problem {
+  claim if fails { identical(self, old self) }
+
+  common = @common_extent(other, axis)
+  across = axis.other()
+
+  // With only one coordinate in common, all that's left is a straight line.
+  if common.low is some(value) and common.high == value {
+    mine = @point_at(axis, value, :earliest).slid_to(across, 0)
+    theirs = other.point_at(axis, value, :earliest).slid_to(across, 0)
+    self = corner(mine.merged_with(theirs, axis), across, across)
+    return
+  }
+
+  // Every other corner will lie between these two, so nothing can fail once they're checked.
+  (from, to) = outer_corners(self, other, axis, common)
+  (my_first, my_last) = @points_inside(axis, from, to, common)
+  (their_first, their_last) = other.points_inside(axis, from, to, common)
+  first = my_first.merged_with(their_first, axis)
+  last = my_last.merged_with(their_last, axis)
+
+  // The larger staircase is kept, so that the work depends on the smaller.
+  if other.stairs.step_count > @stairs.step_count {
+    swap(edit self, edit other)
+    @refit_stairs(axis, their_first, their_last)
+  } else {
+    @refit_stairs(axis, my_first, my_last)
+  }
+
+  other.each_piece_across(axis, (value, length) => {
+    // A piece at an end of the extent is lost in the endless line that starts there.
+    if common.has(value) and common.low != value and common.high != value {
+      @stairs.insert(axis, value - from, length)
+    }
+  })
+
+  (@first, @last) = (first, last)
+  @lead_in = if common.low is none { axis } else { across }
+  @lead_out = if common.high is none { axis } else { across }
+}
+
+// Returns the coordinates along an axis that both staircases cover.
+internal fn Curve.common_extent(self, other: Curve, axis: Axis) -> Interval fails Problem {
+  @extent(axis).intersection(other.extent(axis)) else fail :infeasible
+}
+
+// Visits each straight piece between the corners that's at a right angle to an axis. It's given
+// the piece's coordinate along that axis, and its length.
+internal fn Curve.each_piece_across(self, axis: Axis, visit: fn(Int, Int)) {
+  var value = @first.along(axis)
+  @stairs.each_step(step => match axis {
+    :position => {
+      value += step.run
+      if step.rise > 0 { visit(value, step.rise) }
+    }
+    :slope => {
+      if step.run > 0 { visit(value, step.run) }
+      value += step.rise
+    }
+  })
+}
+
+// Returns where along the axis a merged staircase has its first and last corners.
+fn outer_corners(a: Curve, b: Curve, axis: Axis, common: Interval) -> (Int, Int) {
+  (from, to) = if a.is_straight_along(axis) {
+    (b.first.along(axis), b.last.along(axis))
+  } else if b.is_straight_along(axis) {
+    (a.first.along(axis), a.last.along(axis))
+  } else {
+    (min(a.first.along(axis), b.first.along(axis)), max(a.last.along(axis), b.last.along(axis)))
+  }
+
+  (common.low else from, common.high else to)
+}
+
+// Returns the ends of the part of this staircase that a merge keeps.
+fn Curve.points_inside(self, axis: Axis, from: Int, to: Int, common: Interval) -> (Point, Point) {
+  first = @point_at(axis, from, if common.low is none { :earliest } else { :latest })
+  last = @point_at(axis, to, if common.high is none { :latest } else { :earliest })
+  (first, last)
+}
+
+// Lengthens or trims the steps so that they go from one point to another. Lengthening comes first,
+// since both points may lie past the same end.
+fn Curve.refit_stairs(edit self, axis: Axis, first: Point, last: Point) {
+  across = axis.other()
+  gap_before = @first.along(axis) - first.along(axis)
+  gap_after = last.along(axis) - @last.along(axis)
+  if gap_before > 0 { @stairs.insert(across, 0, gap_before) }
+  if gap_after > 0 {
+    @stairs.insert(across, @stairs.span.along(across), gap_after)
+  }
+
+  origin = min(@first.along(axis), first.along(axis))
+  if gap_after <= 0 and last != @last { @stairs.keep_before(axis, last.along(axis) - origin) }
+  if gap_before <= 0 and first != @first { @stairs.keep_after(axis, first.along(axis) - origin) }
+}
