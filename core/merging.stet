@@ -1,4 +1,8 @@
 // The operations that change a curve. Each is a merge of two staircases.
+//
+// Adding two curves adds their slopes at each position. Combining them adds their positions at each
+// slope, since a total is shared most cheaply when both parts have the same slope. So the two are
+// one algorithm, with the axes swapped.
 part of curve
 
 // Adds another curve's cost at each position, and keeps the positions that both allow. Fails with
@@ -15,6 +19,33 @@ pub fn Curve.restrict(edit self, low: Int?, high: Int?) fails Problem {
   claim if fails { identical(self, old self) }
 
   @add(Curve.between(low, high))
+}
+
+// Shares each total between this curve and another in the cheapest way. The new cost at x is the
+// least of `self(x - d) + other(d)` over every d, so `other` can also be the price of a move by d.
+// Fails with :unbounded if moving ever further would be ever cheaper.
+pub fn Curve.combine(edit self, take other: Curve) fails Problem {
+  claim if fails { identical(self, old self) }
+
+  @merge(other, :slope)
+}
+
+// Allows a free move by any amount from `least` to `most`, which is a sliding minimum. The new cost
+// at x is the lowest from `x - most` to `x - least`. A limit that's none is open.
+//
+// Fails with :infeasible if least is above most, and with :unbounded if an open limit would let the
+// cost fall forever.
+pub fn Curve.allow_move(edit self, least: Int?, most: Int?) fails Problem {
+  claim if fails { identical(self, old self) }
+
+  @combine(Curve.between(least, most))
+}
+
+// Moves the cost at each x to `x + amount`, in constant time.
+pub fn Curve.shift(edit self, amount: Int) fails Problem {
+  claim if fails { identical(self, old self) }
+
+  @combine(Curve.only_at(amount))
 }
 
 // Lines two staircases up along an axis, and adds their other coordinates.
@@ -61,7 +92,9 @@ fn Curve.merge(edit self, take other: Curve, axis: Axis) fails Problem {
 
 // Returns the coordinates along an axis that both staircases cover.
 internal fn Curve.common_extent(self, other: Curve, axis: Axis) -> Interval fails Problem {
-  @extent(axis).intersection(other.extent(axis)) else fail :infeasible
+  @extent(axis).intersection(other.extent(axis)) else {
+    fail if axis == :position { :infeasible } else { :unbounded }
+  }
 }
 
 // Visits each straight piece between the corners that's at a right angle to an axis. It's given

@@ -23,6 +23,26 @@ pub fn FullTable.plus(self, other: FullTable) -> FullTable? {
   if sum.costs.any(cost => cost is not none) { sum } else { none }
 }
 
+// Returns none if a longer move is always cheaper.
+pub fn FullTable.after_move(self, price: FullTable) -> FullTable? {
+  // A move of more than `reach` is past every bend of both tables.
+  radius = @radius + price.radius
+  reach = radius + @radius
+  if @best_arrival(price, 0, reach + 1) != @best_arrival(price, 0, reach) { return none }
+  FullTable.new(radius, x => @best_arrival(price, x, reach))
+}
+
+fn FullTable.best_arrival(self, price: FullTable, x: Int, reach: Int) -> Int? {
+  var best: Int? = none
+  for move in -reach..=reach {
+    paid = price.at(move) else continue
+    total = paid + (@at(x - move) else continue)
+    best = min(total, best else total)
+  }
+
+  best
+}
+
 // Returns none if the cost falls forever.
 pub fn FullTable.minimum(self) -> Int? {
   least = try @costs.filter_map(cost => cost).min()

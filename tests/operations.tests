@@ -1,9 +1,9 @@
 // Runs the same operations on a curve and on a full table.
 import convex { Curve }
 import ./full_table { FullTable }
-import ./samples { Bounds, Shape, expect_same }
+import ./samples { Bounds, Shape, Small, expect_same }
 
-type Operation = add(Shape) | restrict(Bounds)
+type Operation = add(Shape) | restrict(Bounds) | combine(Shape) | allow_move(Bounds) | shift(Small)
 type Operations = List<Operation> where it.size <= 10
 
 data Pair { curve: Curve, full: FullTable }
@@ -14,6 +14,9 @@ fn apply(edit curve: Curve, operation: Operation) {
   match operation {
     :add(shape) => curve.add(shape.curve())
     :restrict(bounds) => curve.restrict(bounds.in_order().0, bounds.in_order().1)
+    :combine(shape) => curve.combine(shape.curve())
+    :allow_move(bounds) => curve.allow_move(bounds.in_order().0, bounds.in_order().1)
+    :shift(amount) => curve.shift(amount)
   }
 }
 
@@ -21,13 +24,18 @@ fn Pair.apply(edit self, operation: Operation) {
   expected = match operation {
     :add(shape) => @full.plus(shape.full_table())
     :restrict(bounds) => @full.plus(Shape.between(bounds).full_table())
+    :combine(shape) => @full.after_move(shape.full_table())
+    :allow_move(bounds) => @full.after_move(Shape.between(bounds).full_table())
+    :shift(amount) => FullTable.new(@full.radius + amount.abs(), x => @full.at(x - amount))
   }
 
   if expected is some(full) {
     apply(edit @curve, operation)
     @full = full
-  } else {
+  } else if operation is :add(_) | :restrict(_) {
     expect apply(edit @curve, operation) fails :infeasible
+  } else {
+    expect apply(edit @curve, operation) fails :unbounded
   }
 
   expect_same(@curve, @full)
@@ -39,6 +47,30 @@ test "a curve agrees with a full table after each operation" (
 ) {
   var pair = Pair.new(start)
   for operation in operations { pair.apply(operation) }
+}
+
+// One or two of each kind, whose ends and slopes meet, miss and overlap.
+fn each_shape() -> Shape {
+  each(
+    :linear(0, 1),
+    :linear(1, 2),
+    :only_at(1, 2),
+    :between(Bounds { a: -2, b: 1 }),
+    :between(Bounds { a: 1, b: none }),
+    :between(Bounds { a: none, b: -3 }),
+    :distance(1, 1),
+    :excess(-2, 2),
+    :shortfall(3, 1),
+    :imported(-2, [-2, 0, 1, 1, 3]),
+  )
+}
+
+test "every three shapes, merged in either way, agree with a full table" {
+  var pair = Pair.new(each_shape())
+  for _ in 0..2 {
+    shape = each_shape()
+    pair.apply(each(:add(shape), :combine(shape)))
+  }
 }
 
 test "the sum of distances is lowest between the two middle targets" {
