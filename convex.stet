@@ -4,6 +4,7 @@ pub module
 
 import ./core/curve
 import ./core/interval
+import ./core/plan
 import ./core/problem
 
 // A convex cost for each integer in a range, which may have no ends.
@@ -14,6 +15,12 @@ pub type Lowest = curve.Lowest
 
 // A position where a curve's slope changes or its range ends.
 pub type Bend = curve.Bend
+
+// A curve that remembers its moves, so that the best choices can be traced back.
+pub type Plan = plan.Plan
+
+// A cheapest sequence of choices, and its cost.
+pub type Trace = plan.Trace
 
 // The integers from `low` to `high`, including both. An end that's none is open.
 pub type Interval = interval.Interval

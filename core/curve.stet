@@ -80,6 +80,15 @@ internal fn Curve.positions_with_slope(self, slope: Int) -> Interval {
   }
 }
 
+// Visits each slope that the curve has between two neighboring positions, from the least up.
+internal fn Curve.each_slope(self, visit: fn(Int)) {
+  if @is_straight_along(:position) { return visit(@first.slope) }
+
+  if @lead_in == :position { visit(@first.slope) }
+  @each_piece_across(:slope, (slope, _) => visit(slope))
+  if @lead_out == :position { visit(@last.slope) }
+}
+
 // Finds a point by one coordinate. Where the staircase keeps that coordinate forever, it stops at
 // the corner.
 fn Curve.point_at(self, axis: Axis, value: Int, end: End) -> Point {

@@ -99,7 +99,7 @@ internal fn Curve.common_extent(self, other: Curve, axis: Axis) -> Interval fail
 
 // Visits each straight piece between the corners that's at a right angle to an axis. It's given
 // the piece's coordinate along that axis, and its length.
-internal fn Curve.each_piece_across(self, axis: Axis, visit: fn(Int, Int)) {
+fn Curve.each_piece_across(self, axis: Axis, visit: fn(Int, Int)) {
   var value = @first.along(axis)
   @stairs.each_step(step => match axis {
     :position => {

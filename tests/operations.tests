@@ -1,7 +1,7 @@
 // Runs the same operations on a curve and on a full table.
 import convex { Curve }
 import ./full_table { FullTable }
-import ./samples { Bounds, Shape, Small, expect_same }
+import ./samples { Bounds, Shape, Small, each_shape, expect_same }
 
 type Operation = add(Shape) | restrict(Bounds) | combine(Shape) | allow_move(Bounds) | shift(Small)
 type Operations = List<Operation> where it.size <= 10
@@ -47,22 +47,6 @@ test "a curve agrees with a full table after each operation" (
 ) {
   var pair = Pair.new(start)
   for operation in operations { pair.apply(operation) }
-}
-
-// One or two of each kind, whose ends and slopes meet, miss and overlap.
-fn each_shape() -> Shape {
-  each(
-    :linear(0, 1),
-    :linear(1, 2),
-    :only_at(1, 2),
-    :between(Bounds { a: -2, b: 1 }),
-    :between(Bounds { a: 1, b: none }),
-    :between(Bounds { a: none, b: -3 }),
-    :distance(1, 1),
-    :excess(-2, 2),
-    :shortfall(3, 1),
-    :imported(-2, [-2, 0, 1, 1, 3]),
-  )
 }
 
 test "every three shapes, merged in either way, agree with a full table" {

@@ -17,6 +17,22 @@ pub type Shape =
   | shortfall(Small, Weight)
   | imported(Small, Slopes)
 
+// One or two of each kind, whose ends and slopes meet, miss and overlap.
+pub fn each_shape() -> Shape {
+  each(
+    :linear(0, 1),
+    :linear(1, 2),
+    :only_at(1, 2),
+    :between(Bounds { a: -2, b: 1 }),
+    :between(Bounds { a: 1, b: none }),
+    :between(Bounds { a: none, b: -3 }),
+    :distance(1, 1),
+    :excess(-2, 2),
+    :shortfall(3, 1),
+    :imported(-2, [-2, 0, 1, 1, 3]),
+  )
+}
+
 pub fn Bounds.in_order(self) -> (Int?, Int?) {
   if @a is some(a) and @b is some(b) and a > b { (@b, @a) } else { (@a, @b) }
 }

@@ -1,0 +1,70 @@
+// A curve that remembers its moves, so that the best choices can be traced back.
+import ./curve { Curve }
+import ./problem { Problem, checked_coordinate }
+import ./split { Split }
+
+// The best cost of ending at each position, and how to get there. Its operations change `costs` as
+// a Curve's do, and fail in the same ways.
+pub type Plan { pub readonly costs: Curve, history: List<Split> }
+
+// A cheapest sequence of choices. `positions` has the start, and then where each move ends.
+pub data Trace { cost: i128, positions: List<Int> }
+
+// Begins a plan, given the cost of starting at each position.
+pub fn Plan.new(take costs: Curve) -> Plan { Plan { costs, history: [] } }
+
+// Charges a penalty for the current position.
+pub fn Plan.add(edit self, take penalty: Curve) fails Problem {
+  claim if fails { identical(self, old self) }
+
+  @costs.add(penalty)
+}
+
+// Requires the current position to be from `low` to `high`. An end that's none is open.
+pub fn Plan.restrict(edit self, low: Int?, high: Int?) fails Problem {
+  claim if fails { identical(self, old self) }
+
+  @costs.restrict(low, high)
+}
+
+// Makes a move by any amount that `price` allows, and charges that amount's cost.
+pub fn Plan.combine(edit self, take price: Curve) fails Problem {
+  claim if fails { identical(self, old self) }
+
+  split = Split.new(price, @costs)
+  @costs.combine(price)
+  @history.push(split)
+}
+
+// Makes a free move by any amount from `least` to `most`. A limit that's none is open.
+pub fn Plan.allow_move(edit self, least: Int?, most: Int?) fails Problem {
+  claim if fails { identical(self, old self) }
+
+  @combine(Curve.between(least, most))
+}
+
+// Makes a move by exactly this amount.
+pub fn Plan.shift(edit self, amount: Int) fails Problem {
+  claim if fails { identical(self, old self) }
+
+  @combine(Curve.only_at(amount))
+}
+
+// Returns choices that reach the lowest cost, and end as near to 0 as that allows. Fails with
+// :unbounded if there's no lowest cost.
+pub fn Plan.trace(self) -> Trace fails Problem { @trace_to(@costs.lowest().positions.nearest(0)) }
+
+// Returns the cheapest choices that end at a position. Where there's a tie, it takes the shortest
+// move, beginning with the last. Fails with :infeasible if the plan can't end there, and with
+// :overflow if a position on the way is past max_coordinate.
+pub fn Plan.trace_to(self, end: Int) -> Trace fails Problem {
+  cost = @costs.cost_at(end) else fail :infeasible
+  var position = checked_coordinate(end), positions: List<Int> = [end]
+  for split in reverse @history {
+    position = checked_coordinate(position - split.share(position, preferred: 0))
+    positions.push(position)
+  }
+
+  positions.reverse()
+  Trace { cost, positions }
+}

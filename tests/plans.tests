@@ -1,0 +1,109 @@
+// Follows each trace forward, and pays for it by the plain formulas of the shapes.
+import convex { Curve, Plan, Trace, max_coordinate }
+import ./samples { Bounds, Shape, Small, each_shape }
+
+pub type Operation =
+  | add(Shape)
+  | restrict(Bounds)
+  | combine(Shape)
+  | allow_move(Bounds)
+  | shift(Small)
+
+type Operations = List<Operation> where it.size <= 12
+pub data Recipe { start: Shape, operations: Operations }
+
+// Builds the plan, and drops the operations that it refuses from the recipe.
+pub fn Recipe.build(edit self) -> Plan {
+  var plan = Plan.new(@start.curve()), accepted = List<Operation>()
+  for operation in @operations {
+    apply(edit plan, operation) catch _ { continue }
+    accepted.push(operation)
+  }
+
+  @operations = accepted
+  plan
+}
+
+fn apply(edit plan: Plan, operation: Operation) {
+  match operation {
+    :add(shape) => plan.add(shape.curve())
+    :restrict(bounds) => plan.restrict(bounds.in_order().0, bounds.in_order().1)
+    :combine(shape) => plan.combine(shape.curve())
+    :allow_move(bounds) => plan.allow_move(bounds.in_order().0, bounds.in_order().1)
+    :shift(amount) => plan.shift(amount)
+  }
+}
+
+// Returns what some positions cost, or none if they break a limit or are the wrong number.
+pub fn Recipe.price(self, positions: [Int]) -> Int? {
+  var at = 0, total = try @start.cost_at(try positions.first())
+  for operation in @operations {
+    here = positions[at]
+    if operation is not :add(_) | :restrict(_) { at += 1 }
+    move = (try positions.get(at)) - here
+    paid = match operation {
+      :add(shape) => shape.cost_at(here)
+      :restrict(bounds) => Shape.between(bounds).cost_at(here)
+      :combine(shape) => shape.cost_at(move)
+      :allow_move(bounds) => Shape.between(bounds).cost_at(move)
+      :shift(amount) => Shape.only_at(amount, 0).cost_at(move)
+    }
+
+    total += try paid
+  }
+
+  if at == positions.size - 1 { total } else { none }
+}
+
+fn expect_sound_traces(take recipe: Recipe) {
+  plan = recipe.build()
+  for end in -15..=15 {
+    if plan.costs.cost_at(end) is some(cost) {
+      traced = plan.trace_to(end)
+      expect traced.cost == cost and traced.positions.last() == end
+      expect recipe.price(traced.positions) == Int(cost)
+    } else {
+      expect plan.trace_to(end) fails :infeasible
+    }
+  }
+
+  lowest = plan.costs.lowest() catch _ {
+    expect plan.trace() fails :unbounded
+    return
+  }
+
+  expect plan.trace().cost == lowest.cost
+  expect recipe.price(plan.trace().positions) == Int(lowest.cost)
+}
+
+test "a trace obeys every limit, and adds up to its cost" (recipe: Recipe) {
+  expect_sound_traces(recipe)
+}
+
+test "so does a trace of two moves, for every three shapes" {
+  operations: Operations = [:combine(each_shape()), :combine(each_shape())]
+  expect_sound_traces(Recipe { start: each_shape(), operations })
+}
+
+test "a tie ends nearest to 0, and makes no needless move" {
+  var plan = Plan.new(Curve.between(3, 20))
+  plan.allow_move(-5, 5)
+  plan.allow_move(2, none)
+  plan.restrict(10, 12)
+  expect plan.trace() == Trace { cost: 0, positions: [8, 8, 10] }
+}
+
+test "a trace through a position past the limit is refused" {
+  var plan = Plan.new(Curve.flat())
+  plan.shift(max_coordinate)
+  expect plan.trace().positions == [-max_coordinate, 0]
+  expect plan.trace_to(each(-1, -max_coordinate, Int.min_value())) fails :overflow
+}
+
+test "a move can cross the whole range" {
+  var plan = Plan.new(Curve.only_at(-max_coordinate))
+  plan.combine(Curve.linear(3))
+  traced = plan.trace_to(max_coordinate)
+  expect traced.positions == [-max_coordinate, max_coordinate]
+  expect traced.cost == 24_000_000_000_000_000_000
+}
