@@ -3,6 +3,7 @@
 pub module
 
 import ./core/curve
+import ./core/history
 import ./core/interval
 import ./core/plan
 import ./core/problem
@@ -21,6 +22,9 @@ pub type Plan = plan.Plan
 
 // A cheapest sequence of choices, and its cost.
 pub type Trace = plan.Trace
+
+// The positions that a merged plan went through, and the label that it was given.
+pub type Route = history.Route
 
 // The integers from `low` to `high`, including both. An end that's none is open.
 pub type Interval = interval.Interval

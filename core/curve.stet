@@ -89,6 +89,10 @@ internal fn Curve.each_slope(self, visit: fn(Int)) {
   if @lead_out == :position { visit(@last.slope) }
 }
 
+internal fn Curve.has_more_steps_than(self, other: Curve) -> Bool {
+  @stairs.step_count > other.stairs.step_count
+}
+
 // Finds a point by one coordinate. Where the staircase keeps that coordinate forever, it stops at
 // the corner.
 fn Curve.point_at(self, axis: Axis, value: Int, end: End) -> Point {

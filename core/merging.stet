@@ -71,7 +71,7 @@ fn Curve.merge(edit self, take other: Curve, axis: Axis) fails Problem {
   last = my_last.merged_with(their_last, axis)
 
   // The larger staircase is kept, so that the work depends on the smaller.
-  if other.stairs.step_count > @stairs.step_count {
+  if other.has_more_steps_than(self) {
     swap(edit self, edit other)
     @refit_stairs(axis, their_first, their_last)
   } else {

@@ -1,17 +1,24 @@
 // A curve that remembers its moves, so that the best choices can be traced back.
 import ./curve { Curve }
-import ./problem { Problem, checked_coordinate }
+import ./history { History, Merge, Route }
+import ./problem { Problem }
 import ./split { Split }
 
 // The best cost of ending at each position, and how to get there. Its operations change `costs` as
 // a Curve's do, and fail in the same ways.
-pub type Plan { pub readonly costs: Curve, history: List<Split> }
+pub type Plan { pub readonly costs: Curve, history: History }
 
 // A cheapest sequence of choices. `positions` has the start, and then where each move ends.
-pub data Trace { cost: i128, positions: List<Int> }
+//
+// `branches` has a route for each plan that was merged in. They're in the order that they were
+// merged, and each is followed by its own branches.
+pub data Trace { cost: i128, positions: List<Int>, branches: List<Route> }
 
-// Begins a plan, given the cost of starting at each position.
-pub fn Plan.new(take costs: Curve) -> Plan { Plan { costs, history: [] } }
+// Begins a plan, given the cost of starting at each position. If it's merged into another plan, the
+// label tells its route from the others in a trace.
+pub fn Plan.new(take costs: Curve, label: Int = 0) -> Plan {
+  Plan { costs, history: History.new(label) }
+}
 
 // Charges a penalty for the current position.
 pub fn Plan.add(edit self, take penalty: Curve) fails Problem {
@@ -33,7 +40,7 @@ pub fn Plan.combine(edit self, take price: Curve) fails Problem {
 
   split = Split.new(price, @costs)
   @costs.combine(price)
-  @history.push(split)
+  @history.record_move(split)
 }
 
 // Makes a free move by any amount from `least` to `most`. A limit that's none is open.
@@ -50,6 +57,30 @@ pub fn Plan.shift(edit self, amount: Int) fails Problem {
   @combine(Curve.only_at(amount))
 }
 
+// Takes in another plan, which has to end at this one's current position, and adds its cost.
+pub fn Plan.add_plan(edit self, take branch: Plan) fails Problem {
+  claim if fails { identical(self, old self) }
+
+  Plan { costs, history } = take branch
+  @costs.add(costs)
+  @history.record_merge(history, :same_position)
+}
+
+// Takes in another plan, makes a move by the position where that one ends, and adds its cost.
+pub fn Plan.combine_plan(edit self, take branch: Plan) fails Problem {
+  claim if fails { identical(self, old self) }
+
+  Plan { costs, history } = take branch
+  merge: Merge = if costs.has_more_steps_than(@costs) {
+    :own_share(Split.new(@costs, costs))
+  } else {
+    :branch_share(Split.new(costs, @costs))
+  }
+
+  @costs.combine(costs)
+  @history.record_merge(history, merge)
+}
+
 // Returns choices that reach the lowest cost, and end as near to 0 as that allows. Fails with
 // :unbounded if there's no lowest cost.
 pub fn Plan.trace(self) -> Trace fails Problem { @trace_to(@costs.lowest().positions.nearest(0)) }
@@ -59,12 +90,7 @@ pub fn Plan.trace(self) -> Trace fails Problem { @trace_to(@costs.lowest().posit
 // :overflow if a position on the way is past max_coordinate.
 pub fn Plan.trace_to(self, end: Int) -> Trace fails Problem {
   cost = @costs.cost_at(end) else fail :infeasible
-  var position = checked_coordinate(end), positions: List<Int> = [end]
-  for split in reverse @history {
-    position = checked_coordinate(position - split.share(position, preferred: 0))
-    positions.push(position)
-  }
-
-  positions.reverse()
-  Trace { cost, positions }
+  var routes = @history.routes_to(end)
+  own = routes.remove(0)
+  Trace { cost, positions: own.positions, branches: routes }
 }

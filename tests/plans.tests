@@ -13,8 +13,8 @@ type Operations = List<Operation> where it.size <= 12
 pub data Recipe { start: Shape, operations: Operations }
 
 // Builds the plan, and drops the operations that it refuses from the recipe.
-pub fn Recipe.build(edit self) -> Plan {
-  var plan = Plan.new(@start.curve()), accepted = List<Operation>()
+pub fn Recipe.build(edit self, label: Int = 0) -> Plan {
+  var plan = Plan.new(@start.curve(), label), accepted = List<Operation>()
   for operation in @operations {
     apply(edit plan, operation) catch _ { continue }
     accepted.push(operation)
@@ -90,7 +90,7 @@ test "a tie ends nearest to 0, and makes no needless move" {
   plan.allow_move(-5, 5)
   plan.allow_move(2, none)
   plan.restrict(10, 12)
-  expect plan.trace() == Trace { cost: 0, positions: [8, 8, 10] }
+  expect plan.trace() == Trace { cost: 0, positions: [8, 8, 10], branches: [] }
 }
 
 test "a trace through a position past the limit is refused" {
