@@ -1,5 +1,5 @@
 // Curves with many bends, and numbers too large for a full table.
-import convex { Curve, Interval, max_coordinate, max_cost }
+import convex { Curve, Plan, max_coordinate, max_cost }
 import random
 import ./full_table { FullTable }
 import ./samples { expect_same }
@@ -43,6 +43,29 @@ test "curves with hundreds of bends agree with a full table" {
   curve.add(squares)
   full = full.plus(full_squares) else panic("the ranges overlap")
   expect_same(curve, full)
+}
+
+// This would run out of time if a merge's work depended on the larger curve.
+test "a long signal over a wide range is smoothed within its limits, for the reported cost" {
+  var rng = random.new(1), plan = Plan.new(Curve.flat())
+  readings = List.filled_by(100_000, _ => rng.below(1_000_000_000_000))
+  for reading in readings {
+    var next = Plan.new(Curve.between(-1_000_000, 2_000_000))
+    next.combine_plan(plan)
+    next.add(Curve.distance(reading))
+    plan = next
+  }
+
+  // The routes go from the last reading to the first. Each is the change, and then the value.
+  traced = plan.trace()
+  var route = traced.positions, error = 0
+  for at, branch in traced.branches {
+    expect -1_000_000 <= route[0] <= 2_000_000 and branch.positions.last() == route[1] - route[0]
+    error += (route[1] - readings[readings.size - 1 - at]).abs()
+    route = branch.positions
+  }
+
+  expect error == plan.costs.lowest().cost
 }
 
 test "an operation that would pass a limit is refused, and changes nothing" {
