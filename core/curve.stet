@@ -98,6 +98,8 @@ internal fn Curve.has_more_steps_than(self, other: Curve) -> Bool {
 fn Curve.point_at(self, axis: Axis, value: Int, end: End) -> Point {
   require @extent(axis).has(value)
 
+  claim result.along(axis) == value
+
   if value < @first.along(axis) { return @first.slid_to(axis, value) }
   if value > @last.along(axis) { return @last.slid_to(axis, value) }
   @first.after(@stairs.span_to(axis, value - @first.along(axis), end))

@@ -9,6 +9,10 @@ part of curve
 // :infeasible if there are none.
 pub fn Curve.add(edit self, take other: Curve) fails Problem {
   claim if fails { identical(self, old self) }
+  claim every x: Int {
+    both_allow = (old self).range().has(x) and (old other).range().has(x)
+    if succeeds { @range().has(x) == both_allow } else { fails :overflow or not both_allow }
+  }
 
   @merge(other, :position)
 }
@@ -17,6 +21,10 @@ pub fn Curve.add(edit self, take other: Curve) fails Problem {
 // with :infeasible if no position would be left.
 pub fn Curve.restrict(edit self, low: Int?, high: Int?) fails Problem {
   claim if fails { identical(self, old self) }
+  claim every x: Int {
+    is_kept = (old self).range().has(x) and (low else x) <= x <= (high else x)
+    if succeeds { @range().has(x) == is_kept } else { fails :overflow or not is_kept }
+  }
 
   @add(Curve.between(low, high))
 }
@@ -51,6 +59,13 @@ pub fn Curve.shift(edit self, amount: Int) fails Problem {
 // Lines two staircases up along an axis, and adds their other coordinates.
 fn Curve.merge(edit self, take other: Curve, axis: Axis) fails Problem {
   claim if fails { identical(self, old self) }
+  claim if (old self).extent(axis).intersection((old other).extent(axis)) is some(both) {
+    if succeeds { @extent(axis) == both } else { fails :overflow }
+  } else if axis == :position {
+    fails :infeasible
+  } else {
+    fails :unbounded
+  }
 
   common = @common_extent(other, axis)
   across = axis.other()
@@ -128,6 +143,8 @@ fn outer_corners(a: Curve, b: Curve, axis: Axis, common: Interval) -> (Int, Int)
 
 // Returns the ends of the part of this staircase that a merge keeps.
 fn Curve.points_inside(self, axis: Axis, from: Int, to: Int, common: Interval) -> (Point, Point) {
+  claim result.0.along(axis) == from and result.1.along(axis) == to
+
   first = @point_at(axis, from, if common.low is none { :earliest } else { :latest })
   last = @point_at(axis, to, if common.high is none { :latest } else { :earliest })
   (first, last)

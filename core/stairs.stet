@@ -59,6 +59,8 @@ pub fn Stairs.new() -> Stairs { Stairs { span: Span {}, step_count: 0, node: :le
 pub fn Stairs.span_to(self, axis: Axis, offset: Int, end: End) -> Span {
   require 0 <= offset <= @span.along(axis)
 
+  claim result.along(axis) == offset
+
   var passed = Span {}
   if reaches(0, offset, end) { return passed }
   if not reaches(@span.along(axis), offset, end) { return @span }
