@@ -33,3 +33,7 @@ pub fn checked_cost(cost: i128) -> i128 fails Problem {
   if not -max_cost <= cost <= max_cost { fail :overflow }
   cost
 }
+
+expect "{Problem.infeasible}" == "no position is allowed"
+expect "{Problem.unbounded}" == "the cost falls without limit"
+expect "{Problem.overflow}" == "a position, a slope or a cost is too large"
