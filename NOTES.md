@@ -17,3 +17,12 @@
 6. An operation that's refused leaves my costs and my plan as they were.
 7. I pay, in time and memory, for the points where the slope changes, and never for the width of
    the range.
+
+## Other rules
+- A table's slope "falls at" the entry whose next step is smaller than the step before it. A table
+  that's both too steep and not convex is refused as not convex.
+- A range or a move whose low end is above its high end is refused as infeasible.
+- A bound past the limit is refused even if it would cut nothing off. An open end is `none`.
+- A straight line with no ends has no bends, so the limit on costs applies to its cost at 0.
+- A trace lists branches in the order that they were merged, each followed by its own. Labels
+  needn't be different.
