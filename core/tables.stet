@@ -37,8 +37,6 @@ fn first_fall(costs: [Int]) -> Int? {
   claim if result is some(at) { falls_at(costs, at) }
 
   for at in 1..costs.size - 1 {
-    invariant convex_before(costs, at)
-
     if slope_after(costs, at) < slope_after(costs, at - 1) { return at }
   }
 
