@@ -2,6 +2,7 @@
 import ./interval { Interval }
 import ./point { Point }
 import ./problem { Problem, checked_coordinate, max_coordinate }
+import ./split { Pairing }
 import ./stairs { Axis, End, Stairs }
 
 part merging, shapes, tables
@@ -71,7 +72,7 @@ internal fn Curve.extent(self, axis: Axis) -> Interval {
 }
 
 // Returns the positions where a line of this slope touches the curve from below.
-internal fn Curve.positions_with_slope(self, slope: Int) -> Interval {
+fn Curve.positions_with_slope(self, slope: Int) -> Interval {
   open_below = @lead_in == :position and slope == @first.slope
   open_above = @lead_out == :position and slope == @last.slope
   Interval {
@@ -80,8 +81,23 @@ internal fn Curve.positions_with_slope(self, slope: Int) -> Interval {
   }
 }
 
+// Returns where this curve and another have each of this one's slopes, from the least up.
+internal fn Curve.pairings_with(self, rest: Curve) -> List<Pairing> fails Problem {
+  common = @common_extent(rest, :slope)
+  var pairings = List<Pairing>()
+  @each_slope(slope => if common.has(slope) { pairings.push(@pairing_at(slope, rest)) })
+
+  // If the rest has none of this curve's slopes, this one's share is the same for every total.
+  if pairings.is_empty() { pairings.push(@pairing_at(common.nearest(0), rest)) }
+  pairings
+}
+
+fn Curve.pairing_at(self, slope: Int, rest: Curve) -> Pairing {
+  Pairing { part: @positions_with_slope(slope), rest: rest.positions_with_slope(slope) }
+}
+
 // Visits each slope that the curve has between two neighboring positions, from the least up.
-internal fn Curve.each_slope(self, visit: fn(Int)) {
+fn Curve.each_slope(self, visit: fn(Int)) {
   if @is_straight_along(:position) { return visit(@first.slope) }
 
   if @lead_in == :position { visit(@first.slope) }

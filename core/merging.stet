@@ -106,7 +106,7 @@ fn Curve.merge(edit self, take other: Curve, axis: Axis) fails Problem {
 }
 
 // Returns the coordinates along an axis that both staircases cover.
-internal fn Curve.common_extent(self, other: Curve, axis: Axis) -> Interval fails Problem {
+fn Curve.common_extent(self, other: Curve, axis: Axis) -> Interval fails Problem {
   @extent(axis).intersection(other.extent(axis)) else {
     fail if axis == :position { :infeasible } else { :unbounded }
   }

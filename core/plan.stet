@@ -1,8 +1,8 @@
 // A curve that remembers its moves, so that the best choices can be traced back.
 import ./curve { Curve }
-import ./history { History, Merge, Route }
+import ./history { History, Route }
 import ./problem { Problem }
-import ./split { Split }
+import ./split { Favored }
 
 // The best cost of ending at each position, and how to get there. Its operations change `costs` as
 // a Curve's do, and fail in the same ways.
@@ -38,9 +38,9 @@ pub fn Plan.restrict(edit self, low: Int?, high: Int?) fails Problem {
 pub fn Plan.combine(edit self, take price: Curve) fails Problem {
   claim if fails { identical(self, old self) }
 
-  split = Split.new(price, @costs)
+  pairings = price.pairings_with(@costs)
   @costs.combine(price)
-  @history.record_move(split)
+  @history.record_move(pairings)
 }
 
 // Makes a free move by any amount from `least` to `most`. A limit that's none is open.
@@ -63,7 +63,7 @@ pub fn Plan.add_plan(edit self, take branch: Plan) fails Problem {
 
   Plan { costs, history } = take branch
   @costs.add(costs)
-  @history.record_merge(history, :same_position)
+  @history.record_sum(history)
 }
 
 // Takes in another plan, makes a move by the position where that one ends, and adds its cost.
@@ -71,14 +71,10 @@ pub fn Plan.combine_plan(edit self, take branch: Plan) fails Problem {
   claim if fails { identical(self, old self) }
 
   Plan { costs, history } = take branch
-  merge: Merge = if costs.has_more_steps_than(@costs) {
-    :own_share(Split.new(@costs, costs))
-  } else {
-    :branch_share(Split.new(costs, @costs))
-  }
-
+  side: Favored = if costs.has_more_steps_than(@costs) { :rest } else { :part }
+  pairings = if side == :part { costs.pairings_with(@costs) } else { @costs.pairings_with(costs) }
   @costs.combine(costs)
-  @history.record_merge(history, merge)
+  @history.record_sharing(history, side, pairings)
 }
 
 // Returns choices that reach the lowest cost, and end as near to 0 as that allows. Fails with
@@ -90,7 +86,6 @@ pub fn Plan.trace(self) -> Trace fails Problem { @trace_to(@costs.lowest().posit
 // :overflow if a position on the way is past max_coordinate.
 pub fn Plan.trace_to(self, end: Int) -> Trace fails Problem {
   cost = @costs.cost_at(end) else fail :infeasible
-  var routes = @history.routes_to(end)
-  own = routes.remove(0)
-  Trace { cost, positions: own.positions, branches: routes }
+  (positions, branches) = @history.routes_to(end)
+  Trace { cost, positions, branches }
 }

@@ -1,45 +1,106 @@
 // What has to be remembered about two curves that are combined, to recover each one's share later.
-import ./curve { Curve }
+//
+// One curve is the part and the other is the rest, and a split's size depends only on the part's
+// bends. As the total grows, the two take turns to grow with it. A split is written on a tape as
+// the part's turns, each with the position where the rest waits and the one that the part reaches.
+// After those comes the part's least share.
 import ./interval { Interval }
-import ./problem { Problem, max_coordinate }
+import ./tape { Tape }
 
-// The cheapest ways to divide any total between one curve, the part, and another, the rest. Its
-// size depends only on the part's bends.
-pub type Split { pairings: List<Pairing> } where pairings.size > 0
+// Above this many turns, a split is searched by halving.
+const few_turns = 8
 
 // Where the two curves have one of the part's slopes. Any position from each makes a cheapest
-// division of their sum. A Split has these in order of slope.
-type Pairing { part: Interval, rest: Interval }
+// division of their sum.
+pub data Pairing { part: Interval, rest: Interval }
 
-pub fn Split.new(part: Curve, rest: Curve) -> Split fails Problem {
-  common = part.common_extent(rest, :slope)
-  var pairings = List<Pairing>()
-  part.each_slope(slope => if common.has(slope) { pairings.push(pairing(part, rest, slope)) })
+// The curve that's kept as near to 0 as a tie allows.
+pub type Favored = part | rest
 
-  // If the rest has none of the part's slopes, the part's share is the same for every total.
-  if pairings.is_empty() { pairings.push(pairing(part, rest, common.nearest(0))) }
-  Split { pairings }
+// What's needed to read a split. If each turn grows the part by 1, as it does for a table whose
+// slope rises at every entry, the positions that the part reaches are left out.
+pub data Layout { turns: Size, is_by_ones: Bool }
+
+// Writes one split at the end of a tape's loose words.
+pub type SplitWriter { start: Size, favored: Favored, least: Int? = none }
+
+pub fn SplitWriter.new(words: [Int], favored: Favored) -> SplitWriter {
+  SplitWriter { start: words.size, favored }
 }
 
-// Returns the part's share of a total that the combined curve allows. Of the shares that are
-// equally cheap, it's the closest to `preferred`.
-pub fn Split.share(self, total: Int, preferred: Int) -> Int {
-  require -max_coordinate <= total <= max_coordinate
+// The pairings have to come in order of slope, and there has to be at least one.
+pub inline fn SplitWriter.add(edit self, edit words: List<Int>, pairing: Pairing) {
+  Pairing { part, rest } = pairing
+  var low = part.low else Int.min_value()
+  high = part.high else Int.max_value()
+  if low < high {
+    if @favored == :rest {
+      add_turn(edit words, rest.nearest(0), high)
+    } else {
+      // The part comes up to 0 before the rest moves, and goes past 0 after it has.
+      if low < 0 {
+        if rest.low is some(waits) {
+          add_turn(edit words, waits, min(high, 0))
+        } else {
+          low = min(high, 0)
+        }
+      }
 
-  // For a total between two pairings, the part stays at the bend where the second one begins.
-  chosen = @pairings.first_where(each => each.reaches(total)) else @pairings[@pairings.size - 1]
-  left_over = Interval {
-    low: chosen.rest.high.map(high => total - high),
-    high: chosen.rest.low.map(low => total - low),
+      if high > 0 and rest.high is some(waits) { add_turn(edit words, waits, high) }
+    }
   }
 
-  chosen.part.nearest(left_over.nearest(preferred))
+  if @least is none { @least = low }
 }
 
-fn pairing(part: Curve, rest: Curve, slope: Int) -> Pairing {
-  Pairing { part: part.positions_with_slope(slope), rest: rest.positions_with_slope(slope) }
+pub inline fn SplitWriter.finish(self, edit words: List<Int>) -> Layout {
+  least = @least else panic("a split has at least one pairing")
+  turns = (words.size - @start) / 2
+  is_by_ones = turns > few_turns and i128(words[words.size - 1]) - least == turns
+  if is_by_ones {
+    for turn in 0..turns { words[@start + turn] = words[@start + 2 * turn] }
+    words.truncate(@start + turns)
+  }
+
+  words.push(least)
+  Layout { turns, is_by_ones }
 }
 
-fn Pairing.reaches(self, total: Int) -> Bool {
-  if @part.high is some(part) and @rest.high is some(rest) { total <= part + rest } else { true }
+pub fn Layout.word_count(self) -> Int { @turns * @words_per_turn() + 1 }
+
+// Returns the part's share of a total that the combined curve allows, from the split at `start`.
+pub inline fn Layout.share(self, tape: Tape, start: Int, total: Int) -> Int {
+  if @turns > few_turns { return @search(tape, start, total) }
+
+  var share = tape.word(start + 2 * @turns)
+  for turn in 0..@turns {
+    at = start + 2 * turn
+    share = max(share, min(total - tape.word(at), tape.word(at + 1)))
+  }
+
+  share
+}
+
+fn Layout.search(self, tape: Tape, start: Int, total: Int) -> Int {
+  stride = @words_per_turn()
+  var share = tape.word(start + @turns * stride), low = 0, high: Int = @turns
+  least = share
+  while low < high {
+    turn = (low + high) / 2
+    at = start + turn * stride
+    left_over = total - tape.word(at)
+    reached = if @is_by_ones { least + turn + 1 } else { tape.word(at + 1) }
+    share = max(share, min(left_over, reached))
+    if left_over > reached { low = turn + 1 } else { high = turn }
+  }
+
+  share
+}
+
+fn Layout.words_per_turn(self) -> Int {
+  if @is_by_ones { 1 } else { 2 }
+}
+
+inline fn add_turn(edit words: List<Int>, rest_waits: Int, part_reaches: Int) {
+  words.extend([rest_waits, part_reaches])
 }

@@ -1,0 +1,74 @@
+// A list of Ints that only grows, and keeps its older ones in as few bits as their sizes allow.
+
+import hint
+
+const block_size = 512
+
+// Short tapes are never packed, since that would take time and save little.
+const max_loose = 4096
+
+pub type Tape { blocks: List<Block> = [], pub loose: List<Int> = [] }
+
+type Block =
+  | short(Box<[i16; block_size]>)
+  | medium(Box<[i32; block_size]>)
+  | long(Box<[Int; block_size]>)
+
+pub fn Tape.new() -> Tape { Tape {} }
+
+pub fn Tape.size(self) -> Int { @blocks.size * block_size + @loose.size }
+
+pub inline fn Tape.word(self, at: Int) -> Int {
+  packed = @blocks.size * block_size
+  if at >= packed { return @loose[at - packed] }
+
+  within = at.floor_mod(block_size)
+  match @blocks[at.floor_div(block_size)] {
+    :short(words) => words.value[within]
+    :medium(words) => words.value[within]
+    :long(words) => words.value[within]
+  }
+}
+
+// New words are pushed onto `loose`, where they can be edited until this is called.
+pub inline fn Tape.settle(edit self) {
+  if @loose.size >= max_loose { @pack() }
+}
+
+pub fn Tape.append(edit self, other: Tape) {
+  for at in 0..other.blocks.size * block_size {
+    @loose.push(other.word(at))
+    @settle()
+  }
+
+  @loose.extend(other.loose)
+  @settle()
+}
+
+fn Tape.pack(edit self) {
+  hint.no_inline()
+  count = @loose.size / block_size
+  for at in 0..count { @blocks.push(packed(@loose.chunk(at, block_size))) }
+  @loose.remove_range(0, count * block_size)
+}
+
+simd fn packed(words: [Int]) -> Block {
+  require words.size == block_size
+
+  var least = 0, most = 0
+  for word in words { (least, most) = (min(least, word), max(most, word)) }
+
+  if i16.min_value() <= least and most <= i16.max_value() {
+    var short = Box.of([i16(0); block_size])
+    for at in 0..block_size { short.value[at] = i16(words[at]) }
+    :short(short)
+  } else if i32.min_value() <= least and most <= i32.max_value() {
+    var medium = Box.of([i32(0); block_size])
+    for at in 0..block_size { medium.value[at] = i32(words[at]) }
+    :medium(medium)
+  } else {
+    var long = Box.of([0; block_size])
+    long.value.copy_from(words)
+    :long(long)
+  }
+}
