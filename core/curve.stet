@@ -3,7 +3,8 @@ import ./interval { Interval }
 import ./point { Point }
 import ./problem { Problem, checked_coordinate, max_coordinate }
 import ./split { Pairing }
-import ./stairs { Axis, End, Stairs }
+import ./stairs { Stairs }
+import ./step { Axis, End, Step }
 
 part merging, shapes, tables
 
@@ -106,7 +107,7 @@ fn Curve.each_slope(self, visit: fn(Int)) {
 }
 
 internal fn Curve.has_more_steps_than(self, other: Curve) -> Bool {
-  @stairs.step_count > other.stairs.step_count
+  @stairs.step_count() > other.stairs.step_count()
 }
 
 // Finds a point by one coordinate. Where the staircase keeps that coordinate forever, it stops at
@@ -118,11 +119,18 @@ fn Curve.point_at(self, axis: Axis, value: Int, end: End) -> Point {
 
   if value < @first.along(axis) { return @first.slid_to(axis, value) }
   if value > @last.along(axis) { return @last.slid_to(axis, value) }
-  @first.after(@stairs.span_to(axis, value - @first.along(axis), end))
+
+  reach = end.reach(value - @first.along(axis))
+  if reach <= 0 { return @first }
+  if reach > @stairs.size.along(axis) { return @last }
+
+  (start, step) = @stairs.find(@first, @last, axis, reach)
+  corner = if axis == :slope { start.slid_to(:position, start.position + step.run) } else { start }
+  corner.slid_to(axis, value)
 }
 
 fn Curve.is_straight_along(self, axis: Axis) -> Bool {
-  @lead_in == axis and @lead_out == axis and @stairs.step_count == 0
+  @lead_in == axis and @lead_out == axis and @stairs.size.is_empty()
 }
 
 fn bend_at(point: Point) -> Bend {

@@ -96,7 +96,7 @@ fn Curve.merge(edit self, take other: Curve, axis: Axis) fails Problem {
   other.each_piece_across(axis, (value, length) => {
     // A piece at an end of the extent is lost in the endless line that starts there.
     if common.has(value) and common.low != value and common.high != value {
-      @stairs.insert(axis, value - from, length)
+      _ = @stairs.insert(axis, value - from, length)
     }
   })
 
@@ -156,12 +156,17 @@ fn Curve.refit_stairs(edit self, axis: Axis, first: Point, last: Point) {
   across = axis.other()
   gap_before = @first.along(axis) - first.along(axis)
   gap_after = last.along(axis) - @last.along(axis)
-  if gap_before > 0 { @stairs.insert(across, 0, gap_before) }
+  if gap_before > 0 { _ = @stairs.insert(across, 0, gap_before) }
   if gap_after > 0 {
-    @stairs.insert(across, @stairs.span.along(across), gap_after)
+    _ = @stairs.insert(across, @stairs.size.along(across), gap_after)
   }
 
-  origin = min(@first.along(axis), first.along(axis))
-  if gap_after <= 0 and last != @last { @stairs.keep_before(axis, last.along(axis) - origin) }
-  if gap_before <= 0 and first != @first { @stairs.keep_after(axis, first.along(axis) - origin) }
+  trims_start = gap_before <= 0 and first != @first
+  trims_end = gap_after <= 0 and last != @last
+  if first.along(axis) == last.along(axis) and (trims_start or trims_end) {
+    @stairs = Stairs.new()
+  } else {
+    if trims_end { _ = @stairs.trim_end(axis, -gap_after) }
+    if trims_start { _ = @stairs.trim_start(axis, -gap_before) }
+  }
 }

@@ -1,7 +1,7 @@
 // A point on a staircase: a position, its cost, and the slope of a line that touches the curve
 // there.
 import ./problem { Problem, checked_coordinate, checked_cost }
-import ./stairs { Axis, Span }
+import ./step { Axis, Span }
 
 pub data Point { position: Int, slope: Int, cost: i128 }
 
@@ -25,6 +25,12 @@ pub fn Point.after(self, span: Span) -> Point {
     slope: @slope + span.rise,
     cost: @cost + i128(@slope) * span.run + span.area,
   }
+}
+
+// Returns where some steps start if they end here.
+pub fn Point.before(self, span: Span) -> Point {
+  slope = @slope - span.rise
+  Point { position: @position - span.run, slope, cost: @cost - span.area - i128(slope) * span.run }
 }
 
 // Goes in a straight line along an axis, forward or back, until that coordinate is `value`.

@@ -59,7 +59,7 @@ fn corner(point: Point, lead_in: Axis, lead_out: Axis) -> Curve {
 // A staircase that turns at `first`, follows the axis as far as `end`, and turns back.
 fn one_piece(first: Point, axis: Axis, end: Int) -> Curve {
   across = axis.other()
-  var stairs = Stairs.new()
-  stairs.insert(across, 0, end - first.along(axis))
+  length = end - first.along(axis)
+  stairs = Stairs.new(if axis == :position { Step { run: length } } else { Step { rise: length } })
   Curve { first, stairs, last: first.slid_to(axis, end), lead_in: across, lead_out: across }
 }

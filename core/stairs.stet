@@ -1,251 +1,247 @@
-// The graph of a convex cost's slope, which is a staircase. It runs right where the slope is steady
-// and rises where the slope changes, and the area under it is the change in cost.
-//
-// The steps are kept in a B-tree, and each holds only its own size. So lengthening one moves all
-// that follow it without touching them.
+// The steps of a staircase. Those near the latest changes are in a window, where a change takes a
+// few instructions. If there are too many for that, the rest are in a tree on each side of it.
+import hint
+import ./point { Point }
+import ./step { Axis, Span, Step }
+import ./tree { Tree, max_steps }
+import ./window { Window, max_slots }
 
-const max_steps = 32
-const max_children = 16
-
-// A staircase runs along the position axis, and rises along the slope axis.
-pub type Axis = position | slope
-
-// A staircase may keep one coordinate for a while as the other grows. This picks an end of that
-// stretch.
-pub type End = earliest | latest
-
-// A run and then a rise. Only the first step's run or the last step's rise can be 0.
-pub data Step { run: Int, rise: Int }
-
-// The size of some consecutive steps, and the area between them and the level that they start on.
-pub data Span { run: Int = 0, rise: Int = 0, area: i128 = 0 }
+// The window moves toward the side that has had this many more changes than the other.
+const patience = 16
 
 // The caller has to keep the total run and the total rise within an Int.
-pub type Stairs { pub readonly span: Span, pub readonly step_count: Int, node: Node }
+pub type Stairs { pub readonly size: Step, window: Window, sides: Box<Sides>? }
 
-// Steps are only ever removed from the two ends. So only the nodes along the tree's edges can be
-// less than half full, and no nodes have to be joined.
-type Node = leaf(List<Step>) | branch(List<Stairs>)
+// If there are sides, the window isn't empty. `lean` counts up for each change after the window,
+// and down for each one before it.
+type Sides { before: Tree, after: Tree, lean: Int = 0 }
 
-pub fn Axis.other(self) -> Axis {
-  if self == :position { :slope } else { :position }
+// Makes a staircase of one step, or of none if that's empty. It allocates nothing.
+pub inline fn Stairs.new(step: Step = Step {}) -> Stairs {
+  Stairs { size: step, window: Window.new(step), sides: none }
 }
 
-pub fn Step.span(self) -> Span { Span { run: @run, rise: @rise } }
+// Makes a staircase from a tree that isn't empty.
+fn Stairs.of(take tree: Tree) -> Stairs {
+  size = tree.span.size()
+  window = Window.of(tree.pop_first(), origin: Step {})
+  if tree.is_empty() { return Stairs { size, window, sides: none } }
+  Stairs { size, window, sides: Box.of(Sides { before: Tree.new(), after: tree }) }
+}
 
-// Returns the parts of a step before and after an offset along an axis.
-fn Step.cut(self, axis: Axis, offset: Int) -> (Step, Step) {
-  match axis {
-    :position => (Step { run: offset, rise: 0 }, Step { run: @run - offset, rise: @rise })
-    :slope => (Step { run: @run, rise: offset }, Step { run: 0, rise: @rise - offset })
+pub inline fn Stairs.step_count(self) -> Int {
+  if @sides is some(sides) {
+    @window.step_count() + sides.before.step_count + sides.after.step_count
+  } else {
+    @window.step_count()
   }
-}
-
-pub fn Span.along(self, axis: Axis) -> Int {
-  if axis == :position { @run } else { @rise }
-}
-
-fn Span.then(self, next: Span) -> Span {
-  Span {
-    run: @run + next.run,
-    rise: @rise + next.rise,
-    area: @area + i128(@rise) * next.run + next.area,
-  }
-}
-
-pub fn Stairs.new() -> Stairs { Stairs { span: Span {}, step_count: 0, node: :leaf([]) } }
-
-// Measures from the start to a point whose coordinate along the axis is `offset`.
-pub fn Stairs.span_to(self, axis: Axis, offset: Int, end: End) -> Span {
-  require 0 <= offset <= @span.along(axis)
-
-  claim result.along(axis) == offset
-
-  var passed = Span {}
-  if reaches(0, offset, end) { return passed }
-  if not reaches(@span.along(axis), offset, end) { return @span }
-
-  match @node {
-    :leaf(steps) => for step in steps {
-      rest = offset - passed.along(axis)
-      if reaches(step.span().along(axis), rest, end) {
-        return passed.then(step.cut(axis, rest).0.span())
-      }
-
-      passed = passed.then(step.span())
-    }
-    :branch(children) => for child in children {
-      rest = offset - passed.along(axis)
-      if reaches(child.span.along(axis), rest, end) {
-        return passed.then(child.span_to(axis, rest, end))
-      }
-
-      passed = passed.then(child.span)
-    }
-  }
-
-  panic("a node's span is the sum of its parts")
-}
-
-// Cuts the staircase at an offset along one axis, and puts in a straight piece along the other.
-pub fn Stairs.insert(edit self, axis: Axis, offset: Int, length: Int) {
-  require 0 <= offset <= @span.along(axis), length > 0
-
-  if @insert_below(axis, offset, length) is some(sibling) {
-    self = summed(:branch([replace(edit self, Stairs.new()), sibling]))
-  }
-}
-
-// Removes everything after the earliest point at an offset.
-pub fn Stairs.keep_before(edit self, axis: Axis, offset: Int) {
-  require 0 <= offset <= @span.along(axis)
-
-  if offset == 0 { return @clear() }
-
-  match edit @node {
-    :leaf(steps) => {
-      (at, rest) = locate(steps, offset, :earliest, step => step.span().along(axis))
-      steps[at] = steps[at].cut(axis, rest).0
-      steps.truncate(at + 1)
-    }
-    :branch(children) => {
-      (at, rest) = locate(children, offset, :earliest, child => child.span.along(axis))
-      children[at].keep_before(axis, rest)
-      children.truncate(at + 1)
-    }
-  }
-
-  @recount()
-}
-
-// Removes everything before the latest point at an offset.
-pub fn Stairs.keep_after(edit self, axis: Axis, offset: Int) {
-  require 0 <= offset <= @span.along(axis)
-
-  if offset == @span.along(axis) { return @clear() }
-
-  match edit @node {
-    :leaf(steps) => {
-      (at, rest) = locate(steps, offset, :latest, step => step.span().along(axis))
-      steps[at] = steps[at].cut(axis, rest).1
-      steps.remove_range(0, at)
-    }
-    :branch(children) => {
-      (at, rest) = locate(children, offset, :latest, child => child.span.along(axis))
-      children[at].keep_after(axis, rest)
-      children.remove_range(0, at)
-    }
-  }
-
-  @recount()
 }
 
 pub fn Stairs.each_step(self, visit: fn(Step)) {
-  match @node {
-    :leaf(steps) => for step in steps { visit(step) }
-    :branch(children) => for child in children { child.each_step(visit) }
+  if @sides is some(sides) { sides.before.each_step(visit) }
+  for at in 0..@window.step_count() { visit(@window.step(at)) }
+  if @sides is some(sides) { sides.after.each_step(visit) }
+}
+
+// Finds the first step that reaches so far along an axis, or else the last. Returns the point where
+// it starts too, given the points where the staircase starts and ends.
+pub inline fn Stairs.find(
+  self,
+  first: Point,
+  last: Point,
+  axis: Axis,
+  reach: Int,
+) -> (Point, Step) {
+  var start = first, end = last
+  if @sides is some(sides) {
+    if reach <= sides.before.span.along(axis) and not sides.before.is_empty() {
+      (before, step) = sides.before.find(axis, reach)
+      return (first.after(before), step)
+    }
+
+    end = last.before(sides.after.span)
+    past_window = reach - (@size.along(axis) - sides.after.span.along(axis))
+    if past_window > 0 and not sides.after.is_empty() {
+      (before, step) = sides.after.find(axis, past_window)
+      return (end.after(before), step)
+    }
+
+    start = first.after(sides.before.span)
+  }
+
+  if reach <= @window.origin.along(axis) + @window.current.along(axis) {
+    (before, step) = @window.find_from_start(axis, reach - (start.along(axis) - first.along(axis)))
+    (start.after(before), step)
+  } else {
+    (onward, step) = @window.find_from_end(axis, end.along(axis) - first.along(axis) - reach)
+    (end.before(onward), step)
   }
 }
 
-// If the piece overfills this node, this splits off its second half and returns that.
-fn Stairs.insert_below(edit self, axis: Axis, offset: Int, length: Int) -> Stairs? {
-  match axis {
-    :position => {
-      @span.rise += length
-      @span.area += i128(length) * (@span.run - offset)
-    }
-    :slope => {
-      @span.run += length
-      @span.area += i128(length) * offset
-    }
-  }
-
-  second_half: Node = match edit @node {
-    :leaf(steps) => {
-      insert_in_leaf(edit steps, axis, offset, length)
-      @step_count = steps.size
-      if steps.size <= max_steps { return none }
-      :leaf(steps.split_off(steps.size / 2))
-    }
-    :branch(children) => {
-      (at, rest) = locate(children, offset, joining_end(axis), child => child.span.along(axis))
-      @step_count -= children[at].step_count
-      overflow = children[at].insert_below(axis, rest, length)
-      @step_count += children[at].step_count
-
-      sibling = try overflow
-      @step_count += sibling.step_count
-      children.insert(at + 1, sibling)
-      if children.size <= max_children { return none }
-      :branch(children.split_off(children.size / 2))
+// Cuts the staircase at an offset along one axis, and puts in a straight piece along the other. If
+// the offset is past an end, the staircase is first lengthened along the axis to reach it.
+//
+// For a run, this returns the offsets where the staircase had its slope before, from least to most.
+pub inline fn Stairs.insert(edit self, axis: Axis, offset: Int, length: Int) -> (Int, Int) {
+  if not @window.has_room() { @make_room() }
+  if @sides is some(sides) {
+    start = sides.before.span.along(axis)
+    if not start < offset < @size.along(axis) - sides.after.span.along(axis) {
+      return @insert_near_sides(axis, offset, length)
     }
   }
 
-  @recount()
-  summed(second_half)
+  @insert_in_window(axis, offset, length)
 }
 
-fn insert_in_leaf(edit steps: List<Step>, axis: Axis, offset: Int, length: Int) {
-  if steps.is_empty() { steps.push(Step { run: 0, rise: 0 }) }
+// Removes everything before the latest point at an offset, and returns its span. The offset has to
+// be less than the staircase's size.
+pub inline fn Stairs.trim_start(edit self, axis: Axis, offset: Int) -> Span {
+  if @sides is not none { return @trim_start_with_sides(axis, offset) }
 
-  (at, rest) = locate(steps, offset, joining_end(axis), step => step.span().along(axis))
-  (head, tail) = steps[at].cut(axis, rest)
-  match axis {
-    :position if tail.run == 0 => steps[at].rise += length
-    :slope if head.rise == 0 => steps[at].run += length
-    :position => {
-      steps[at] = Step { ..head, rise: length }
-      steps.insert(at + 1, tail)
-    }
-    :slope => {
-      steps[at] = head
-      steps.insert(at + 1, Step { ..tail, run: length })
-    }
+  removed = @window.trim_start(axis, offset)
+  @size = @size.minus(removed.size())
+  removed
+}
+
+// Removes everything after the earliest point at a distance from the end, and returns its span. The
+// distance has to be less than the staircase's size.
+pub inline fn Stairs.trim_end(edit self, axis: Axis, distance: Int) -> Span {
+  if @sides is not none { return @trim_end_with_sides(axis, distance) }
+
+  removed = @window.trim_end(axis, distance)
+  @size = @size.minus(removed.size())
+  removed
+}
+
+inline fn Stairs.insert_in_window(edit self, axis: Axis, offset: Int, length: Int) -> (Int, Int) {
+  lengthened = max(@size.along(axis), offset) - min(offset, 0)
+  if axis == :position {
+    @size = Step { run: lengthened, rise: @size.rise + length }
+    @window.insert_rise(offset, length)
+    (0, 0)
+  } else {
+    @size = Step { run: @size.run + length, rise: lengthened }
+    @window.insert_run(offset, length)
   }
 }
 
-// Between two steps, a new rise joins the one before it, and a new run joins the one after it.
-fn joining_end(axis: Axis) -> End {
-  if axis == :position { :earliest } else { :latest }
-}
-
-// Says whether the point at an offset comes within the first `length` of the axis.
-fn reaches(length: Int, offset: Int, end: End) -> Bool {
-  if end == :earliest { length >= offset } else { length > offset }
-}
-
-// Finds the item that an offset falls in, and the offset within that item.
-fn locate<T>(items: [T], offset: Int, end: End, length_of: fn(T) -> Int) -> (Int, Int) {
-  require items.size > 0
-
-  var at = 0, rest = offset
-  while at < items.size - 1 and not reaches(length_of(items[at]), rest, end) {
-    rest -= length_of(items[at])
-    at += 1
+fn Stairs.insert_near_sides(edit self, axis: Axis, offset: Int, length: Int) -> (Int, Int) {
+  hint.no_inline()
+  across = axis.other()
+  if offset < 0 { _ = @insert_near_sides(across, 0, -offset) }
+  if offset > @size.along(axis) {
+    _ = @insert_near_sides(across, @size.along(across), offset - @size.along(axis))
   }
 
-  (at, rest)
+  if not @window.has_room() { @make_room() }
+  within = max(offset, 0)
+  reach = axis.joining_end().reach(within)
+  growth = if axis == :position { Step { rise: length } } else { Step { run: length } }
+  edit sides = @sides else panic("the caller has found sides")
+  window_end = @size.minus(sides.after.span.size())
+  var shared = (0, 0)
+  if reach <= sides.before.span.along(axis) and not sides.before.is_empty() {
+    shared = sides.before.insert(axis, within, length)
+    @window.origin = @window.origin.plus(growth)
+    sides.lean -= 1
+  } else if reach > window_end.along(axis) and not sides.after.is_empty() {
+    (from, to) = sides.after.insert(axis, within - window_end.along(axis), length)
+    shared = (window_end.run + from, window_end.run + to)
+    sides.lean += 1
+  } else {
+    return @insert_in_window(axis, within, length)
+  }
+
+  @size = @size.plus(growth)
+  if sides.lean.abs() >= patience { @move_window(is_forward: sides.lean > 0) }
+  shared
 }
 
-fn Stairs.clear(edit self) { self = Stairs.new() }
-
-fn Stairs.recount(edit self) { (@span, @step_count) = @node.totals() }
-
-fn summed(take node: Node) -> Stairs {
-  (span, step_count) = node.totals()
-  Stairs { span, step_count, node }
-}
-
-fn Node.totals(self) -> (Span, Int) {
-  var span = Span {}
-  match self {
-    :leaf(steps) => {
-      for step in steps { span = span.then(step.span()) }
-      (span, steps.size)
+// Gives the window a free slot. If it's full, that takes moving its farthest steps to a side.
+fn Stairs.make_room(edit self) {
+  hint.no_inline()
+  if @window.step_count() > max_slots - max_steps {
+    if @sides is none {
+      @sides = Box.of(Sides { before: Tree.new(), after: Tree.new() })
     }
-    :branch(children) => {
-      for child in children { span = span.then(child.span) }
-      (span, children.sum(child => child.step_count))
+
+    edit sides = @sides else panic("they were just made")
+    if @window.earlier().size > @window.later().size {
+      @window.release_first(max_steps, steps => sides.before.push_last(steps))
+    } else {
+      @window.release_last(max_steps, steps => sides.after.push_first(steps))
     }
   }
+
+  @window.make_room()
+}
+
+// Takes the nearest leaf of one side into the window, and if it's crowded, gives one to the other.
+fn Stairs.move_window(edit self, is_forward: Bool) {
+  edit sides = @sides else panic("the caller has found sides")
+  var steps = List.filled_by(@window.step_count(), at => @window.step(at))
+  is_crowded = steps.size >= max_slots - max_steps
+  if is_forward {
+    steps.append(sides.after.pop_first())
+    if is_crowded {
+      sides.before.push_last(steps[..max_steps])
+      steps.remove_range(0, max_steps)
+    }
+  } else {
+    if is_crowded {
+      sides.after.push_first(steps.split_off(steps.size - max_steps))
+    }
+
+    steps = sides.before.pop_last() + steps
+  }
+
+  sides.lean = 0
+  @window = Window.of(steps, origin: sides.before.span.size())
+}
+
+fn Stairs.trim_start_with_sides(edit self, axis: Axis, offset: Int) -> Span {
+  edit sides = @sides else panic("the caller has found sides")
+  before = sides.before.span
+  past_window = offset - (@size.along(axis) - sides.after.span.along(axis))
+  if past_window >= 0 {
+    removed = before.then(@window.span()).then(sides.after.trim_start(axis, past_window))
+    self = Stairs.of(replace(edit sides.after, Tree.new()))
+    return removed
+  }
+
+  var removed = before
+  if offset < before.along(axis) {
+    removed = sides.before.trim_start(axis, offset)
+    @window.origin = @window.origin.minus(removed.size())
+  } else {
+    if sides.after.is_empty() { @sides = none } else { sides.before = Tree.new() }
+    @window.origin = @window.origin.minus(before.size())
+    removed = before.then(@window.trim_start(axis, offset - before.along(axis)))
+  }
+
+  @size = @size.minus(removed.size())
+  removed
+}
+
+fn Stairs.trim_end_with_sides(edit self, axis: Axis, distance: Int) -> Span {
+  edit sides = @sides else panic("the caller has found sides")
+  after = sides.after.span
+  past_window = distance - (@size.along(axis) - sides.before.span.along(axis))
+  if past_window >= 0 {
+    removed = sides.before.trim_end(axis, past_window).then(@window.span()).then(after)
+    self = Stairs.of(replace(edit sides.before, Tree.new()))
+    return removed
+  }
+
+  var removed = after
+  if distance < after.along(axis) {
+    removed = sides.after.trim_end(axis, distance)
+  } else {
+    if sides.before.is_empty() { @sides = none } else { sides.after = Tree.new() }
+    removed = @window.trim_end(axis, distance - after.along(axis)).then(after)
+  }
+
+  @size = @size.minus(removed.size())
+  removed
 }

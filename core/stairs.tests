@@ -1,5 +1,6 @@
-// Compares the tree with a plain list that has one entry for each unit of run or rise.
+// Compares a staircase with a plain list that has one entry for each unit of run or rise.
 import random
+import ./step { End }
 
 // Returns how many units come before a point.
 fn units_before(units: [Axis], axis: Axis, offset: Int, end: End) -> Int {
@@ -41,10 +42,6 @@ fn steps_of(units: [Axis]) -> List<Step> {
   steps
 }
 
-fn Stairs.height(self) -> Int {
-  if @node is :branch(children) { 1 + children[0].height() } else { 1 }
-}
-
 type Pair { stairs: Stairs, units: List<Axis>, rng: random.Rng }
 
 fn Pair.new(seed: Int) -> Pair {
@@ -53,27 +50,37 @@ fn Pair.new(seed: Int) -> Pair {
 
 fn Pair.any_point(edit self) -> (Axis, Int) {
   axis = Axis.all[@rng.below(2)]
-  (axis, @rng.below(@stairs.span.along(axis) + 1))
+  (axis, @rng.below(@stairs.size.along(axis) + 1))
+}
+
+fn Pair.insert(edit self, axis: Axis, offset: Int, length: Int) {
+  from = units_before(@units, axis, offset, :earliest)
+  to = units_before(@units, axis, offset, :latest)
+  shared = @stairs.insert(axis, offset, length)
+  if axis == :slope { expect shared == (from - offset, to - offset) }
+  for _ in 0..length { @units.insert(from, axis.other()) }
 }
 
 fn Pair.grow(edit self, pieces: Int) {
   for _ in 0..pieces {
     (axis, offset) = @any_point()
-    length = 1 + @rng.below(4)
-    @stairs.insert(axis, offset, length)
-    at = units_before(@units, axis, offset, :earliest)
-    for _ in 0..length { @units.insert(at, axis.other()) }
+    @insert(axis, offset, 1 + @rng.below(4))
   }
 }
 
 fn Pair.keep_before(edit self, axis: Axis, offset: Int) {
-  @stairs.keep_before(axis, offset)
-  @units.truncate(units_before(@units, axis, offset, :earliest))
+  if offset == 0 { return }
+
+  removed = @units.split_off(units_before(@units, axis, offset, :earliest))
+  expect @stairs.trim_end(axis, @stairs.size.along(axis) - offset) == span_of(removed)
 }
 
 fn Pair.keep_after(edit self, axis: Axis, offset: Int) {
-  @stairs.keep_after(axis, offset)
-  @units.remove_range(0, units_before(@units, axis, offset, :latest))
+  if offset == @stairs.size.along(axis) { return }
+
+  at = units_before(@units, axis, offset, :latest)
+  expect @stairs.trim_start(axis, offset) == span_of(@units[..at])
+  @units.remove_range(0, at)
 }
 
 fn Pair.trim(edit self) {
@@ -84,16 +91,24 @@ fn Pair.trim(edit self) {
 fn Pair.expect_agreement(edit self) {
   var steps = List<Step>()
   @stairs.each_step(step => steps.push(step))
+  whole = span_of(@units)
   expect steps == steps_of(@units)
-  expect @stairs.step_count == steps.size and @stairs.span == span_of(@units)
+  expect @stairs.step_count() == steps.size and @stairs.size == whole.size()
 
+  first = Point { position: 3, slope: -5, cost: 7 }
   for _ in 0..10 {
-    (axis, offset) = @any_point()
-    for end in End.all {
-      before = @units[..units_before(@units, axis, offset, end)]
-      expect @stairs.span_to(axis, offset, end) == span_of(before)
-    }
+    (axis, reach) = @any_point()
+    if reach == 0 { continue }
+
+    // The step that reaches so far is the last one of the units up to there.
+    at = steps_of(@units[..units_before(@units, axis, reach, :earliest)]).size - 1
+    start = first.after(span_of(@units[..steps[..at].sum(step => step.run + step.rise)]))
+    expect @stairs.find(first, first.after(whole), axis, reach) == (start, steps[at])
   }
+}
+
+fn Pair.has_both_sides(self) -> Bool {
+  @stairs.sides is some(sides) and not sides.before.is_empty() and not sides.after.is_empty()
 }
 
 test "a short staircase agrees with the list after each piece" (seed: Int) {
@@ -104,11 +119,30 @@ test "a short staircase agrees with the list after each piece" (seed: Int) {
   }
 }
 
-test "a staircase of three levels agrees with the list" {
+test "a staircase with a tree on each side agrees with the list" {
   var pair = Pair.new(each(1, 2))
-  while pair.stairs.height() < 3 {
+  for _ in 0..25 {
     pair.grow(100)
     pair.expect_agreement()
+  }
+
+  expect pair.has_both_sides()
+}
+
+test "the window follows the changes to either end" {
+  var pair = Pair.new(1)
+  pair.grow(1000)
+  for is_forward in [true, false, true] {
+    for at in 0..600 {
+      axis = Axis.all[at % 2]
+      margin = pair.rng.below(9)
+      pair.insert(axis, if is_forward { pair.stairs.size.along(axis) - margin } else { margin }, 2)
+    }
+
+    pair.expect_agreement()
+    sides = pair.stairs.sides else panic("it's too long for a window")
+    ahead = if is_forward { sides.after } else { sides.before }
+    expect ahead.step_count < max_slots
   }
 }
 
@@ -126,11 +160,10 @@ test "a staircase can be trimmed and grown again" {
 
 test "a trim at any offset agrees with the list, even between two nodes" {
   var whole = Pair.new(1)
-  whole.grow(150)
-  expect whole.stairs.height() == 2
+  while not whole.has_both_sides() { whole.grow(50) }
 
   axis = each(Axis.all)
-  for offset in 0..=whole.stairs.span.along(axis) {
+  for offset in 0..=whole.stairs.size.along(axis) {
     var head = copy whole, tail = copy whole
     head.keep_before(axis, offset)
     head.expect_agreement()

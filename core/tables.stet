@@ -44,11 +44,10 @@ fn first_fall(costs: [Int]) -> Int? {
 }
 
 fn stairs_of(costs: [Int]) -> Stairs {
-  var stairs = Stairs.new()
-  stairs.insert(:slope, 0, costs.size - 1)
+  var stairs = Stairs.new(Step { run: costs.size - 1 })
   for at in 1..costs.size - 1 {
     rise = Int(slope_after(costs, at) - slope_after(costs, at - 1))
-    if rise > 0 { stairs.insert(:position, at, rise) }
+    if rise > 0 { _ = stairs.insert(:position, at, rise) }
   }
 
   stairs

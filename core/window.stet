@@ -1,0 +1,230 @@
+// Some consecutive steps of a staircase, in a gap buffer. A change costs as much as its distance
+// from the one before, which suits the usual plan, whose changes are all near its lowest cost.
+import ./step { Axis, Span, Step }
+
+// A window has to have fewer steps than this when it's asked to make room.
+pub const max_slots = 256
+
+// `slots[start..gap_start]` are the steps before the current one, and `slots[gap_end..end]` those
+// after it. A window of one step needs no slots, and in an empty window that step is empty.
+pub type Window {
+  pub readonly current: Step,
+  pub origin: Step = Step {},  // Where the current step starts on the whole staircase.
+  slots: List<Step> = [],
+  start: Size = 0,
+  gap_start: Size = 0,
+  gap_end: Size = 0,
+  end: Size = 0,
+}
+
+pub fn Window.new(step: Step) -> Window { Window { current: step } }
+
+// Makes a window of some steps, the first of which starts at `origin`.
+pub fn Window.of(take steps: List<Step>, origin: Step) -> Window {
+  Window { current: steps[0], origin, gap_end: 1, end: steps.size, slots: steps }
+}
+
+pub fn Window.step_count(self) -> Int {
+  @gap_start - @start + Int(not @current.is_empty()) + @end - @gap_end
+}
+
+pub fn Window.earlier(self) -> [Step] { @slots[@start..@gap_start] }
+
+pub fn Window.later(self) -> [Step] { @slots[@gap_end..@end] }
+
+pub inline fn Window.step(self, at: Int) -> Step {
+  past_current = at - (@gap_start - @start)
+  if past_current == 0 { return @current }
+  @slots[if past_current < 0 { @start + at } else { @gap_end + past_current - 1 }]
+}
+
+pub fn Window.span(self) -> Span {
+  var span = Span {}
+  for at in 0..@step_count() { span = span.then(@step(at).span()) }
+  span
+}
+
+// Finds the first step, up to the current one, that reaches so far from the window's start. Returns
+// the span before it too.
+pub inline fn Window.find_from_start(self, axis: Axis, reach: Int) -> (Span, Step) {
+  var before = Span {}
+  for step in @earlier() {
+    if before.along(axis) + step.along(axis) >= reach { return (before, step) }
+    before = before.then(step.span())
+  }
+
+  (before, @current)
+}
+
+// Finds the last step, back to the current one, that starts more than a distance from the window's
+// end. Returns the span from its start to that end too.
+pub inline fn Window.find_from_end(self, axis: Axis, distance: Int) -> (Span, Step) {
+  var onward = Span {}
+  for step in reverse @later() {
+    onward = step.span().then(onward)
+    if onward.along(axis) > distance { return (onward, step) }
+  }
+
+  (@current.span().then(onward), @current)
+}
+
+pub fn Window.has_room(self) -> Bool { @gap_start < @gap_end }
+
+// Opens the gap, by taking in the slots that trimming has freed and by doubling them if need be.
+pub fn Window.make_room(edit self) {
+  (earlier, later) = (@gap_start - @start, @end - @gap_end)
+  if 2 * (earlier + later) >= @slots.size and @slots.size < max_slots {
+    size = min(max(2 * @slots.size, 4), max_slots)
+    @slots.reserve_exact(size - @slots.size)
+    @slots.grow_to(size, Step {})
+  }
+
+  @slots.copy_items(@start, 0, earlier)
+  @slots.copy_items(@gap_end, @slots.size - later, later)
+  (@start, @gap_start, @gap_end, @end) = (0, earlier, @slots.size - later, @slots.size)
+}
+
+// Takes out the first steps, which stay on the staircase.
+pub fn Window.release_first(edit self, count: Size, receive: fn([Step])) {
+  receive(@earlier()[..count])
+  @start += count
+}
+
+// Takes out the last steps, which stay on the staircase.
+pub fn Window.release_last(edit self, count: Size, receive: fn([Step])) {
+  later = @later()
+  receive(later[later.size - count..])
+  @end -= count
+}
+
+// Cuts the staircase at a position, and puts in a rise. If that's past an end, the staircase is
+// first lengthened to reach it.
+pub inline fn Window.insert_rise(edit self, offset: Int, length: Int) {
+  @seek(:position, offset)
+  rest = offset - @origin.run
+  if rest == @current.run {
+    @current.rise += length
+  } else if rest < @current.run {
+    @pass(Step { run: max(rest, 0), rise: length })
+    @current.run -= rest
+  } else {
+    if not @current.is_empty() { @pass(@current) }
+    @current = Step { run: rest - @current.run, rise: length }
+  }
+}
+
+// Cuts the staircase at a slope, and puts in a run. If that's past an end, the staircase is first
+// lengthened to reach it. Returns the offsets where it had that slope before, from least to most.
+pub inline fn Window.insert_run(edit self, offset: Int, length: Int) -> (Int, Int) {
+  @seek(:slope, offset + 1)
+  rest = offset - @origin.rise
+  if rest == 0 {
+    shared = (@origin.run, @origin.run + @current.run)
+    @current.run += length
+    return shared
+  }
+
+  if rest > 0 {
+    @pass(Step { run: @current.run, rise: rest })
+    @current = Step { run: length, rise: max(@current.rise - rest, 0) }
+  } else {
+    if not @current.is_empty() {
+      @gap_end -= 1
+      @slots[@gap_end] = @current
+    }
+
+    @current = Step { run: length, rise: -rest }
+  }
+
+  (@origin.run, @origin.run)
+}
+
+// Removes the start of the staircase, up to the latest point at a distance along an axis, and
+// returns its span. The window has to begin the staircase, and be longer than that.
+pub inline fn Window.trim_start(edit self, axis: Axis, distance: Int) -> Span {
+  var removed = Span {}
+  for at in @start..@gap_start {
+    step = @slots[at]
+    rest = distance - removed.along(axis)
+    if step.along(axis) > rest {
+      (head, tail) = step.cut(axis, rest)
+      removed = removed.then(head.span())
+      (@slots[at], @start, @origin) = (tail, at, @origin.minus(removed.size()))
+      return removed
+    }
+
+    removed = removed.then(step.span())
+  }
+
+  while removed.along(axis) + @current.along(axis) <= distance {
+    removed = removed.then(@current.span())
+    @current = @later()[0]
+    @gap_end += 1
+  }
+
+  (head, tail) = @current.cut(axis, distance - removed.along(axis))
+  (@current, @origin, @start, @gap_start) = (tail, Step {}, 0, 0)
+  removed.then(head.span())
+}
+
+// Removes the end of the staircase, from the earliest point at a distance before that end, and
+// returns its span. The window has to end the staircase, and be longer than that.
+pub inline fn Window.trim_end(edit self, axis: Axis, distance: Int) -> Span {
+  var removed = Span {}
+  for at in reverse @gap_end..@end {
+    step = @slots[at]
+    kept = removed.along(axis) + step.along(axis) - distance
+    if kept > 0 {
+      (head, tail) = step.cut(axis, kept)
+      (@slots[at], @end) = (head, at + 1)
+      return tail.span().then(removed)
+    }
+
+    removed = step.span().then(removed)
+  }
+
+  while removed.along(axis) + @current.along(axis) <= distance {
+    removed = @current.span().then(removed)
+    @current = @earlier()[@gap_start - @start - 1]
+    @gap_start -= 1
+    @origin = @origin.minus(@current)
+  }
+
+  (head, tail) = @current.cut(axis, removed.along(axis) + @current.along(axis) - distance)
+  (@current, @gap_end, @end) = (head, @slots.size, @slots.size)
+  tail.span().then(removed)
+}
+
+// Moves to the first step that reaches so far along an axis, or else to the last.
+inline fn Window.seek(edit self, axis: Axis, reach: Int) {
+  var current = @current, origin = @origin
+  var gap_start: Int = @gap_start, gap_end: Int = @gap_end
+  edit slots = @slots[..]
+  if origin.along(axis) >= reach {
+    start = @start
+    while gap_start > start {
+      (gap_start, gap_end) = (gap_start - 1, gap_end - 1)
+      slots[gap_end] = current
+      current = slots[gap_start]
+      origin = origin.minus(current)
+      if origin.along(axis) < reach { break }
+    }
+  } else {
+    end = @end
+    while origin.along(axis) + current.along(axis) < reach and gap_end < end {
+      origin = origin.plus(current)
+      slots[gap_start] = current
+      current = slots[gap_end]
+      (gap_start, gap_end) = (gap_start + 1, gap_end + 1)
+    }
+  }
+
+  (@current, @origin, @gap_start, @gap_end) = (current, origin, gap_start, gap_end)
+}
+
+// Puts a step in just before the current one.
+inline fn Window.pass(edit self, step: Step) {
+  @slots[@gap_start] = step
+  @gap_start += 1
+  @origin = @origin.plus(step)
+}
