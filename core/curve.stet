@@ -1,4 +1,5 @@
 // A convex cost for every integer position.
+import hint
 import ./interval { Interval }
 import ./point { Point }
 import ./problem { Problem, checked_coordinate, max_coordinate }
@@ -6,7 +7,7 @@ import ./split { Pairing }
 import ./stairs { Stairs }
 import ./step { Axis, End, Step }
 
-part merging, shapes, tables
+part merging, shapes, splicing, tables
 
 // A convex cost for each integer in a range, which may have no ends. It's stored by its bends, so
 // the width of the range takes no time or memory.
@@ -36,7 +37,11 @@ pub fn Curve.range(self) -> Interval { @extent(:position) }
 pub fn Curve.cost_at(self, position: Int) -> i128? {
   claim (result is not none) == @range().has(position)
 
-  if @range().has(position) { @point_at(:position, position, :earliest).cost } else { none }
+  if not @range().has(position) { return none }
+  if position <= @first.position { return @first.cost_on_line(position) }
+  if position >= @last.position { return @last.cost_on_line(position) }
+  (start, _) = @stairs.find(@first, @last, :position, position - @first.position)
+  start.slid_to(:position, position).cost
 }
 
 // Returns the lowest cost and where it is. Fails with :unbounded if the cost falls forever.
@@ -129,7 +134,7 @@ fn Curve.point_at(self, axis: Axis, value: Int, end: End) -> Point {
   corner.slid_to(axis, value)
 }
 
-fn Curve.is_straight_along(self, axis: Axis) -> Bool {
+inline fn Curve.is_straight_along(self, axis: Axis) -> Bool {
   @lead_in == axis and @lead_out == axis and @stairs.size.is_empty()
 }
 

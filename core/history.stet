@@ -5,13 +5,22 @@ import ./tape { Tape }
 
 // Each event is some words on the tape, and then a header. A merged plan's events are on the same
 // tape, so that nothing recurses however deeply plans are merged.
-pub type History { tape: Tape, moves: Size, branches: Size }
+//
+// A free move between two limits is so common that it has a shorter form, of two words. They say
+// how far the lowest interval is from the previous free move's, and how wide it is. The width is
+// written as a negative number, to tell it from a header.
+pub type History { tape: Tape, moves: Size, branches: Size, latest: FreeMove = FreeMove {} }
 
-// The words of a merge are its split if it has one, the branch's number of moves, and the size of
-// the events just before it. Those are the branch's, or if the size is negative, the plan's own.
+// The limits of a free move, and where the lowest interval began just before it.
+data FreeMove { least: Int = 0, most: Int = 0, low: Int = 0 }
+
+// The words of a merge are the branch's number of moves, and the size of the events just before
+// it. Those are the branch's, or if the size is negative, the plan's own. If the merge has a split,
+// that's at the end of the plan's own.
 type Event =
   | start          // Its word is the plan's label.
   | move           // Its words are a split, whose part is the move.
+  | limits         // Its words are the earlier free move's limits, and the change in its `low`.
   | same_position  // A merge of a branch that ends at the plan's position.
   | own_share      // A merge that shares the position. Its split's part is the plan that goes on.
   | branch_share   // The same, but its part is the plan that was taken in.
@@ -20,7 +29,7 @@ type Event =
 pub data Route { label: Int, positions: List<Int> }
 
 // A route that's known from `positions[moves]` on. Its earlier events end at `cursor` on the tape.
-type Walk { positions: List<Int>, moves: Int, cursor: Int }
+type Walk { positions: List<Int>, moves: Int, cursor: Int, latest: FreeMove = FreeMove {} }
 
 pub fn History.new(label: Int) -> History {
   var history = History { tape: Tape.new(), moves: 0, branches: 0 }
@@ -30,23 +39,51 @@ pub fn History.new(label: Int) -> History {
   history
 }
 
-pub fn History.record_move(edit self, pairings: [Pairing]) {
+pub inline fn History.begin_split(self, favored: Favored) -> SplitWriter {
+  SplitWriter.new(@tape.loose, favored)
+}
+
+pub inline fn History.add_pairing(edit self, edit writer: SplitWriter, pairing: Pairing) {
+  writer.add(edit @tape.loose, pairing)
+}
+
+pub inline fn History.end_split(edit self, writer: SplitWriter) -> Layout {
+  writer.finish(edit @tape.loose)
+}
+
+// Records a move whose split has just been written.
+pub inline fn History.record_move(edit self, layout: Layout) {
   @moves += 1
-  @end_event(:move, @write_split(pairings, :part))
+  @end_event(:move, layout)
+}
+
+pub inline fn History.record_shift(edit self, amount: Int) {
+  @tape.loose.push(amount)
+  @record_move(no_turns)
+}
+
+// Records a move from `least` to `most`, when the lowest interval was from `low` to `high`.
+pub inline fn History.record_free_move(edit self, least: Int, most: Int, low: Int, high: Int) {
+  if least != @latest.least or most != @latest.most {
+    @replace_latest(FreeMove { ..@latest, least, most })
+  }
+
+  @tape.loose.extend([low - @latest.low, low - high - 1])
+  @latest.low = low
+  @moves += 1
+  @tape.settle()
 }
 
 // Records that a branch was taken in, which ends at the plan's position.
 pub fn History.record_sum(edit self, take branch: History) {
-  words = @take_in(branch)
-  @tape.loose.extend(words)
+  @take_in(branch)
   @end_event(:same_position)
 }
 
-// Records that a branch was taken in, and shares the position. It's the side that's favored.
-pub fn History.record_sharing(edit self, take branch: History, side: Favored, pairings: [Pairing]) {
-  words = @take_in(branch)
-  layout = @write_split(pairings, side)
-  @tape.loose.extend(words)
+// Records that a branch was taken in, and shares the position by a split that has just been
+// written. The branch is the side that's favored.
+pub fn History.record_sharing(edit self, take branch: History, side: Favored, layout: Layout) {
+  @take_in(branch)
   @moves += 1
   @end_event(if side == :part { :branch_share } else { :own_share }, layout)
 }
@@ -55,6 +92,7 @@ pub fn History.record_sharing(edit self, take branch: History, side: Favored, pa
 pub fn History.routes_to(self, end: Int) -> (List<Int>, List<Route>) fails Problem {
   var walk = Walk.new(checked_coordinate(end), @moves, @tape.size())
   var waiting = List<Walk>(), routes = List<Route>()
+  walk.latest = @latest
   routes.reserve_exact(@branches)
   loop {
     walk.undo_moves(@tape)
@@ -73,24 +111,27 @@ pub fn History.routes_to(self, end: Int) -> (List<Int>, List<Route>) fails Probl
 }
 
 // Moves whichever tape is shorter, so that a long one isn't moved again for each small merge.
-// Returns the last words of the merge.
-fn History.take_in(edit self, take branch: History) -> [Int; 2] {
+fn History.take_in(edit self, take branch: History) {
+  branch.replace_latest(FreeMove {})
   is_swapped = branch.tape.size() > @tape.size()
   if is_swapped { swap(edit @tape, edit branch.tape) }
   @tape.append(branch.tape)
   @branches += branch.branches + 1
-  [branch.moves, if is_swapped { -branch.tape.size() } else { branch.tape.size() }]
+  size = branch.tape.size()
+  @tape.loose.extend([branch.moves, if is_swapped { -size } else { size }])
 }
 
-fn History.write_split(edit self, pairings: [Pairing], favored: Favored) -> Layout {
-  var writer = SplitWriter.new(@tape.loose, favored)
-  for pairing in pairings { writer.add(edit @tape.loose, pairing) }
-  writer.finish(edit @tape.loose)
+fn History.replace_latest(edit self, next: FreeMove) {
+  previous = replace(edit @latest, next)
+  if previous == FreeMove {} { return }
+
+  @tape.loose.extend([previous.least, previous.most, next.low - previous.low])
+  @end_event(:limits)
 }
 
-const no_split = Layout { turns: 0, is_by_ones: false }
+const no_turns = Layout { turns: 0, is_by_ones: false }
 
-inline fn History.end_event(edit self, event: Event, layout: Layout = no_split) {
+inline fn History.end_event(edit self, event: Event, layout: Layout = no_turns) {
   @tape.loose.push(16 * layout.turns + 8 * Int(layout.is_by_ones) + Int(event))
   @tape.settle()
 }
@@ -107,33 +148,48 @@ fn Walk.new(end: Int, moves: Int, cursor: Int) -> Walk {
 
 // Goes back as far as a merge or the plan's start.
 fn Walk.undo_moves(edit self, tape: Tape) fails Problem {
-  var moves = @moves, cursor = @cursor, here = @positions[@moves]
+  var moves = @moves, cursor = @cursor, here = @positions[@moves], latest = @latest
   loop {
-    (event, layout) = read_header(tape.word(cursor - 1))
-    if event != :move { break }
+    header = tape.word(cursor - 1)
+    if header < 0 {
+      nearest = min(max(here, latest.low), latest.low - (header + 1))
+      here -= min(max(here - nearest, latest.least), latest.most)
+      cursor -= 2
+      latest.low -= tape.word(cursor)
+    } else {
+      (event, layout) = read_header(header)
+      if event == :limits {
+        cursor -= 4
+        low = latest.low - tape.word(cursor + 2)
+        latest = FreeMove { least: tape.word(cursor), most: tape.word(cursor + 1), low }
+        continue
+      }
 
-    cursor -= 1 + layout.word_count()
-    here = checked_coordinate(here - layout.share(tape, cursor, here))
+      if event != :move { break }
+      cursor -= 1 + layout.word_count()
+      here -= layout.share(tape, cursor, here)
+    }
+
     moves -= 1
-    @positions[moves] = here
+    @positions[moves] = checked_coordinate(here)
   }
 
-  (@moves, @cursor) = (moves, cursor)
+  (@moves, @cursor, @latest) = (moves, cursor, latest)
 }
 
 // Goes back past a merge, and returns the walk through the branch that it took in.
 fn Walk.undo_merge(edit self, tape: Tape, event: Event, layout: Layout) -> Walk fails Problem {
   (branch_moves, nearer_size) = (tape.word(@cursor - 3), tape.word(@cursor - 2))
   here = @positions[@moves]
-  var start = @cursor - 3, branch_end = here
-  if event != :same_position {
-    start -= layout.word_count()
-    share = layout.share(tape, start, here)
-    branch_end = checked_coordinate(if event == :own_share { here - share } else { share })
-    @moves -= 1
-    @positions[@moves] = checked_coordinate(here - branch_end)
-  }
+  (own_cursor, branch_cursor) =
+    (@cursor - 3 - max(nearer_size, 0), @cursor - 3 + min(nearer_size, 0))
+  @cursor = own_cursor
+  if event == :same_position { return Walk.new(here, branch_moves, branch_cursor) }
 
-  @cursor = start - max(nearer_size, 0)
-  Walk.new(branch_end, branch_moves, start + min(nearer_size, 0))
+  @cursor -= layout.word_count()
+  share = layout.share(tape, @cursor, here)
+  branch_end = checked_coordinate(if event == :own_share { here - share } else { share })
+  @moves -= 1
+  @positions[@moves] = checked_coordinate(here - branch_end)
+  Walk.new(branch_end, branch_moves, branch_cursor)
 }

@@ -7,26 +7,35 @@ part of curve
 
 // Adds another curve's cost at each position, and keeps the positions that both allow. Fails with
 // :infeasible if there are none.
-pub fn Curve.add(edit self, take other: Curve) fails Problem {
+pub inline fn Curve.add(edit self, take other: Curve) fails Problem {
   claim if fails { identical(self, old self) }
   claim every x: Int {
     both_allow = (old self).range().has(x) and (old other).range().has(x)
     if succeeds { @range().has(x) == both_allow } else { fails :overflow or not both_allow }
   }
 
-  @merge(other, :position)
+  if @can_slide_by(other, :position) {
+    @slide_by(other.first, :position)
+  } else if other.can_slide_by(self, :position) {
+    other.slide_by(@first, :position)
+    self = other
+  } else if other.stairs.size.run == 0 and @can_splice(other, :position) {
+    @splice_bend(other.first.position, other.first.slope, other.last.slope, other.first.cost)
+  } else {
+    @merge(other, :position)
+  }
 }
 
 // Keeps only the positions from `low` to `high`, including both. An end that's none is open. Fails
 // with :infeasible if no position would be left.
-pub fn Curve.restrict(edit self, low: Int?, high: Int?) fails Problem {
+pub inline fn Curve.restrict(edit self, low: Int?, high: Int?) fails Problem {
   claim if fails { identical(self, old self) }
   claim every x: Int {
     is_kept = (old self).range().has(x) and (low else x) <= x <= (high else x)
     if succeeds { @range().has(x) == is_kept } else { fails :overflow or not is_kept }
   }
 
-  @add(Curve.between(low, high))
+  if @can_clip(low, high) { @clip(low, high) } else { @add_range(low, high) }
 }
 
 // Shares each total between this curve and another in the cheapest way. The new cost at x is the
@@ -35,7 +44,11 @@ pub fn Curve.restrict(edit self, low: Int?, high: Int?) fails Problem {
 pub fn Curve.combine(edit self, take other: Curve) fails Problem {
   claim if fails { identical(self, old self) }
 
-  @merge(other, :slope)
+  if @can_splice(other, :slope) {
+    @splice_price(other, _ => {})
+  } else {
+    @merge(other, :slope)
+  }
 }
 
 // Allows a free move by any amount from `least` to `most`, which is a sliding minimum. The new cost
@@ -46,14 +59,25 @@ pub fn Curve.combine(edit self, take other: Curve) fails Problem {
 pub fn Curve.allow_move(edit self, least: Int?, most: Int?) fails Problem {
   claim if fails { identical(self, old self) }
 
-  @combine(Curve.between(least, most))
+  price = Curve.between(least, most)
+  if @can_splice(price, :slope) {
+    _ = @splice_move(price.first.position, price.last.position)
+  } else {
+    @merge(price, :slope)
+  }
 }
 
 // Moves the cost at each x to `x + amount`, in constant time.
-pub fn Curve.shift(edit self, amount: Int) fails Problem {
+pub inline fn Curve.shift(edit self, amount: Int) fails Problem {
   claim if fails { identical(self, old self) }
 
-  @combine(Curve.only_at(amount))
+  price = Curve.only_at(amount)
+  if @can_slide_by(price, :slope) { @slide_by(price.first, :slope) } else { @merge(price, :slope) }
+}
+
+fn Curve.add_range(edit self, low: Int?, high: Int?) fails Problem {
+  hint.no_inline()
+  @add(Curve.between(low, high))
 }
 
 // Lines two staircases up along an axis, and adds their other coordinates.

@@ -2,7 +2,7 @@
 import ./curve { Curve }
 import ./history { History, Route }
 import ./problem { Problem }
-import ./split { Favored }
+import ./split { Favored, Layout }
 
 // The best cost of ending at each position, and how to get there. Its operations change `costs` as
 // a Curve's do, and fail in the same ways.
@@ -21,14 +21,14 @@ pub fn Plan.new(take costs: Curve, label: Int = 0) -> Plan {
 }
 
 // Charges a penalty for the current position.
-pub fn Plan.add(edit self, take penalty: Curve) fails Problem {
+pub inline fn Plan.add(edit self, take penalty: Curve) fails Problem {
   claim if fails { identical(self, old self) }
 
   @costs.add(penalty)
 }
 
 // Requires the current position to be from `low` to `high`. An end that's none is open.
-pub fn Plan.restrict(edit self, low: Int?, high: Int?) fails Problem {
+pub inline fn Plan.restrict(edit self, low: Int?, high: Int?) fails Problem {
   claim if fails { identical(self, old self) }
 
   @costs.restrict(low, high)
@@ -38,23 +38,34 @@ pub fn Plan.restrict(edit self, low: Int?, high: Int?) fails Problem {
 pub fn Plan.combine(edit self, take price: Curve) fails Problem {
   claim if fails { identical(self, old self) }
 
-  pairings = price.pairings_with(@costs)
-  @costs.combine(price)
-  @history.record_move(pairings)
+  layout = if @costs.can_splice(price, :slope) {
+    splice(edit @costs, price, :part, edit @history)
+  } else {
+    @merge(price, :part)
+  }
+
+  @history.record_move(layout)
 }
 
 // Makes a free move by any amount from `least` to `most`. A limit that's none is open.
 pub fn Plan.allow_move(edit self, least: Int?, most: Int?) fails Problem {
   claim if fails { identical(self, old self) }
 
-  @combine(Curve.between(least, most))
+  price = Curve.between(least, most)
+  if @costs.can_splice(price, :slope) and (least, most) is (some(from), some(to)) {
+    (low, high) = @costs.splice_move(from, to)
+    @history.record_free_move(from, to, low, high)
+  } else {
+    @combine(price)
+  }
 }
 
 // Makes a move by exactly this amount.
-pub fn Plan.shift(edit self, amount: Int) fails Problem {
+pub inline fn Plan.shift(edit self, amount: Int) fails Problem {
   claim if fails { identical(self, old self) }
 
-  @combine(Curve.only_at(amount))
+  @costs.shift(amount)
+  @history.record_shift(amount)
 }
 
 // Takes in another plan, which has to end at this one's current position, and adds its cost.
@@ -70,11 +81,19 @@ pub fn Plan.add_plan(edit self, take branch: Plan) fails Problem {
 pub fn Plan.combine_plan(edit self, take branch: Plan) fails Problem {
   claim if fails { identical(self, old self) }
 
-  Plan { costs, history } = take branch
+  var costs = take branch.costs
   side: Favored = if costs.has_more_steps_than(@costs) { :rest } else { :part }
-  pairings = if side == :part { costs.pairings_with(@costs) } else { @costs.pairings_with(costs) }
-  @costs.combine(costs)
-  @history.record_sharing(history, side, pairings)
+  layout = if side == :part and @costs.can_splice(costs, :slope) {
+    splice(edit @costs, costs, side, edit @history)
+  } else if side == :rest and costs.can_splice(@costs, :slope) {
+    spliced = splice(edit costs, @costs, side, edit @history)
+    @costs = costs
+    spliced
+  } else {
+    @merge(costs, side)
+  }
+
+  @history.record_sharing(take branch.history, side, layout)
 }
 
 // Returns choices that reach the lowest cost, and end as near to 0 as that allows. Fails with
@@ -88,4 +107,22 @@ pub fn Plan.trace_to(self, end: Int) -> Trace fails Problem {
   cost = @costs.cost_at(end) else fail :infeasible
   (positions, branches) = @history.routes_to(end)
   Trace { cost, positions, branches }
+}
+
+// Combines the costs with another curve, and writes their split. The other curve is the side that's
+// favored.
+fn Plan.merge(edit self, take other: Curve, side: Favored) -> Layout fails Problem {
+  pairings = if side == :part { other.pairings_with(@costs) } else { @costs.pairings_with(other) }
+  @costs.combine(other)
+  var writer = @history.begin_split(side)
+  for pairing in pairings { @history.add_pairing(edit writer, pairing) }
+  @history.end_split(writer)
+}
+
+// Does the same for a part that can be spliced into the rest, in one pass.
+inline fn splice(edit rest: Curve, part: Curve, side: Favored, edit history: History) -> Layout
+    fails Problem {
+  var writer = history.begin_split(side)
+  rest.splice_price(part, pairing => history.add_pairing(edit writer, pairing))
+  history.end_split(writer)
 }

@@ -33,19 +33,24 @@ pub fn Point.before(self, span: Span) -> Point {
   Point { position: @position - span.run, slope, cost: @cost - span.area - i128(slope) * span.run }
 }
 
-// Goes in a straight line along an axis, forward or back, until that coordinate is `value`.
+// Returns the cost at any position on the straight line through this point.
+pub fn Point.cost_on_line(self, position: Int) -> i128 {
+  @cost + (i128(position) - @position) * @slope
+}
+
+// Goes in a straight line along an axis, forward or back, to a coordinate that's within the limits.
 pub fn Point.slid_to(self, axis: Axis, value: Int) -> Point {
   match axis {
-    :position => Point { ..self, position: value, cost: @cost + (i128(value) - @position) * @slope }
+    :position => Point { ..self, position: value, cost: @cost + i128(value - @position) * @slope }
     :slope => Point { ..self, slope: value }
   }
 }
 
 // Adds two points that have the same coordinate along an axis. That one stays as it is.
-pub fn Point.merged_with(self, other: Point, axis: Axis) -> Point fails Problem {
-  cost = @cost.checked_add(other.cost) else fail :overflow
+pub inline fn Point.merged_with(self, other: Point, axis: Axis) -> Point fails Problem {
+  cost = checked_cost(@cost.checked_add(other.cost) else fail :overflow)
   match axis {
-    :position => Point.checked(@position, i128(@slope) + other.slope, cost)
-    :slope => Point.checked(i128(@position) + other.position, @slope, cost)
+    :position => Point { ..self, slope: checked_coordinate(@slope + other.slope), cost }
+    :slope => Point { ..self, position: checked_coordinate(@position + other.position), cost }
   }
 }

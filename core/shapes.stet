@@ -3,21 +3,21 @@
 part of curve
 
 // The same cost at every position.
-pub fn Curve.flat(cost: i128 = 0) -> Curve fails Problem { Curve.linear(0, cost) }
+pub inline fn Curve.flat(cost: i128 = 0) -> Curve fails Problem { Curve.linear(0, cost) }
 
 // Costs `cost_at_zero + slope * x` at each position x.
-pub fn Curve.linear(slope: Int, cost_at_zero: i128 = 0) -> Curve fails Problem {
+pub inline fn Curve.linear(slope: Int, cost_at_zero: i128 = 0) -> Curve fails Problem {
   corner(Point.checked(0, slope, cost_at_zero), :position, :position)
 }
 
 // Allows just one position.
-pub fn Curve.only_at(position: Int, cost: i128 = 0) -> Curve fails Problem {
+pub inline fn Curve.only_at(position: Int, cost: i128 = 0) -> Curve fails Problem {
   corner(Point.checked(position, 0, cost), :slope, :slope)
 }
 
 // Allows the positions from `low` to `high`, including both, at no cost. An end that's none is
 // open. Fails with :infeasible if low is above high.
-pub fn Curve.between(low: Int?, high: Int?) -> Curve fails Problem {
+pub inline fn Curve.between(low: Int?, high: Int?) -> Curve fails Problem {
   match (low, high) {
     (none, none) => Curve.flat()
     (some(from), none) => corner(Point.checked(from, 0, 0), :slope, :position)
@@ -31,33 +31,33 @@ pub fn Curve.between(low: Int?, high: Int?) -> Curve fails Problem {
 }
 
 // Costs `weight` for each unit of distance from the target.
-pub fn Curve.distance(target: Int, weight: Int = 1) -> Curve fails Problem {
+pub inline fn Curve.distance(target: Int, weight: Int = 1) -> Curve fails Problem {
   hinge(target, -i128(weight), weight)
 }
 
 // Costs `weight` for each unit above the target, and nothing below it.
-pub fn Curve.excess(target: Int, weight: Int = 1) -> Curve fails Problem {
+pub inline fn Curve.excess(target: Int, weight: Int = 1) -> Curve fails Problem {
   hinge(target, 0, weight)
 }
 
 // Costs `weight` for each unit below the target, and nothing above it.
-pub fn Curve.shortfall(target: Int, weight: Int = 1) -> Curve fails Problem {
+pub inline fn Curve.shortfall(target: Int, weight: Int = 1) -> Curve fails Problem {
   hinge(target, -i128(weight), 0)
 }
 
-fn hinge(position: Int, slope_before: i128, slope_after: Int) -> Curve fails Problem {
+inline fn hinge(position: Int, slope_before: i128, slope_after: Int) -> Curve fails Problem {
   if slope_after < slope_before { fail :not_convex(position) }
   if slope_after == slope_before { return Curve.linear(slope_after, -slope_before * position) }
   one_piece(Point.checked(position, slope_before, 0), :slope, checked_coordinate(slope_after))
 }
 
 // A staircase with no steps.
-fn corner(point: Point, lead_in: Axis, lead_out: Axis) -> Curve {
+inline fn corner(point: Point, lead_in: Axis, lead_out: Axis) -> Curve {
   Curve { first: point, stairs: Stairs.new(), last: point, lead_in, lead_out }
 }
 
 // A staircase that turns at `first`, follows the axis as far as `end`, and turns back.
-fn one_piece(first: Point, axis: Axis, end: Int) -> Curve {
+inline fn one_piece(first: Point, axis: Axis, end: Int) -> Curve {
   across = axis.other()
   length = end - first.along(axis)
   stairs = Stairs.new(if axis == :position { Step { run: length } } else { Step { rise: length } })

@@ -37,6 +37,11 @@ pub inline fn Stairs.step_count(self) -> Int {
   }
 }
 
+pub inline fn Stairs.fits_window(self) -> Bool { @sides is none }
+
+// Returns a step of a staircase that fits its window.
+pub inline fn Stairs.step(self, at: Int) -> Step { @window.step(at) }
+
 pub fn Stairs.each_step(self, visit: fn(Step)) {
   if @sides is some(sides) { sides.before.each_step(visit) }
   for at in 0..@window.step_count() { visit(@window.step(at)) }
