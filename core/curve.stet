@@ -2,10 +2,10 @@
 import hint
 import ./interval { Interval }
 import ./point { Point }
-import ./problem { Problem, checked_coordinate, max_coordinate }
+import ./problem { Problem, checked_coordinate, has_headroom, is_coordinate, max_coordinate }
 import ./split { Pairing }
 import ./stairs { Stairs }
-import ./step { Axis, End, Step }
+import ./step { Axis, End, Step, product }
 
 part merging, shapes, splicing, tables
 
@@ -127,7 +127,7 @@ fn Curve.point_at(self, axis: Axis, value: Int, end: End) -> Point {
 
   reach = end.reach(value - @first.along(axis))
   if reach <= 0 { return @first }
-  if reach > @stairs.size.along(axis) { return @last }
+  if reach > @last.along(axis) - @first.along(axis) { return @last }
 
   (start, step) = @stairs.find(@first, @last, axis, reach)
   corner = if axis == :slope { start.slid_to(:position, start.position + step.run) } else { start }
@@ -135,7 +135,7 @@ fn Curve.point_at(self, axis: Axis, value: Int, end: End) -> Point {
 }
 
 inline fn Curve.is_straight_along(self, axis: Axis) -> Bool {
-  @lead_in == axis and @lead_out == axis and @stairs.size.is_empty()
+  @first.along(axis.other()) == @last.along(axis.other()) and @lead_in == axis and @lead_out == axis
 }
 
 fn bend_at(point: Point) -> Bend {

@@ -14,16 +14,16 @@ pub inline fn Curve.add(edit self, take other: Curve) fails Problem {
     if succeeds { @range().has(x) == both_allow } else { fails :overflow or not both_allow }
   }
 
-  if @can_slide_by(other, :position) {
-    @slide_by(other.first, :position)
-  } else if other.can_slide_by(self, :position) {
-    other.slide_by(@first, :position)
-    self = other
-  } else if other.stairs.size.run == 0 and @can_splice(other, :position) {
-    @splice_bend(other.first.position, other.first.slope, other.last.slope, other.first.cost)
-  } else {
-    @merge(other, :position)
+  Curve { first, last, lead_in, lead_out, .. } = other
+  if first.position == last.position and lead_in == :position and lead_out == :position {
+    if first.slope == last.slope {
+      if @try_tilt(first.slope, first.cost) { return }
+    } else if @try_bend(first.position, first.slope, last.slope, first.cost) {
+      return
+    }
   }
+
+  @merge(other, :position)
 }
 
 // Keeps only the positions from `low` to `high`, including both. An end that's none is open. Fails
@@ -35,7 +35,7 @@ pub inline fn Curve.restrict(edit self, low: Int?, high: Int?) fails Problem {
     if succeeds { @range().has(x) == is_kept } else { fails :overflow or not is_kept }
   }
 
-  if @can_clip(low, high) { @clip(low, high) } else { @add_range(low, high) }
+  if not @try_clip(low, high) { @merge_range(low, high, :position) }
 }
 
 // Shares each total between this curve and another in the cheapest way. The new cost at x is the
@@ -44,8 +44,8 @@ pub inline fn Curve.restrict(edit self, low: Int?, high: Int?) fails Problem {
 pub fn Curve.combine(edit self, take other: Curve) fails Problem {
   claim if fails { identical(self, old self) }
 
-  if @can_splice(other, :slope) {
-    @splice_price(other, _ => {})
+  if @can_splice(other) {
+    @splice(other, _ => {})
   } else {
     @merge(other, :slope)
   }
@@ -59,25 +59,20 @@ pub fn Curve.combine(edit self, take other: Curve) fails Problem {
 pub fn Curve.allow_move(edit self, least: Int?, most: Int?) fails Problem {
   claim if fails { identical(self, old self) }
 
-  price = Curve.between(least, most)
-  if @can_splice(price, :slope) {
-    _ = @splice_move(price.first.position, price.last.position)
-  } else {
-    @merge(price, :slope)
-  }
+  if (least, most) is (some(from), some(to)) and @try_move(from, to) is not none { return }
+  @merge_range(least, most, :slope)
 }
 
 // Moves the cost at each x to `x + amount`, in constant time.
 pub inline fn Curve.shift(edit self, amount: Int) fails Problem {
   claim if fails { identical(self, old self) }
 
-  price = Curve.only_at(amount)
-  if @can_slide_by(price, :slope) { @slide_by(price.first, :slope) } else { @merge(price, :slope) }
+  if not @try_shift(amount) { @merge_range(amount, amount, :slope) }
 }
 
-fn Curve.add_range(edit self, low: Int?, high: Int?) fails Problem {
+fn Curve.merge_range(edit self, low: Int?, high: Int?, axis: Axis) fails Problem {
   hint.no_inline()
-  @add(Curve.between(low, high))
+  @merge(Curve.between(low, high), axis)
 }
 
 // Lines two staircases up along an axis, and adds their other coordinates.
@@ -120,7 +115,7 @@ fn Curve.merge(edit self, take other: Curve, axis: Axis) fails Problem {
   other.each_piece_across(axis, (value, length) => {
     // A piece at an end of the extent is lost in the endless line that starts there.
     if common.has(value) and common.low != value and common.high != value {
-      _ = @stairs.insert(axis, value - from, length)
+      @stairs.insert(axis, value - from, length)
     }
   })
 
@@ -180,9 +175,9 @@ fn Curve.refit_stairs(edit self, axis: Axis, first: Point, last: Point) {
   across = axis.other()
   gap_before = @first.along(axis) - first.along(axis)
   gap_after = last.along(axis) - @last.along(axis)
-  if gap_before > 0 { _ = @stairs.insert(across, 0, gap_before) }
+  if gap_before > 0 { @stairs.insert(across, 0, gap_before) }
   if gap_after > 0 {
-    _ = @stairs.insert(across, @stairs.size.along(across), gap_after)
+    @stairs.insert(across, @last.along(across) - @first.along(across), gap_after)
   }
 
   trims_start = gap_before <= 0 and first != @first

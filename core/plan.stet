@@ -1,4 +1,5 @@
 // A curve that remembers its moves, so that the best choices can be traced back.
+import hint
 import ./curve { Curve }
 import ./history { History, Route }
 import ./problem { Problem }
@@ -38,7 +39,7 @@ pub inline fn Plan.restrict(edit self, low: Int?, high: Int?) fails Problem {
 pub fn Plan.combine(edit self, take price: Curve) fails Problem {
   claim if fails { identical(self, old self) }
 
-  layout = if @costs.can_splice(price, :slope) {
+  layout = if @costs.can_splice(price) {
     splice(edit @costs, price, :part, edit @history)
   } else {
     @merge(price, :part)
@@ -51,12 +52,10 @@ pub fn Plan.combine(edit self, take price: Curve) fails Problem {
 pub fn Plan.allow_move(edit self, least: Int?, most: Int?) fails Problem {
   claim if fails { identical(self, old self) }
 
-  price = Curve.between(least, most)
-  if @costs.can_splice(price, :slope) and (least, most) is (some(from), some(to)) {
-    (low, high) = @costs.splice_move(from, to)
+  if (least, most) is (some(from), some(to)) and @costs.try_move(from, to) is some((low, high)) {
     @history.record_free_move(from, to, low, high)
   } else {
-    @combine(price)
+    @combine_range(least, most)
   }
 }
 
@@ -83,9 +82,9 @@ pub fn Plan.combine_plan(edit self, take branch: Plan) fails Problem {
 
   var costs = take branch.costs
   side: Favored = if costs.has_more_steps_than(@costs) { :rest } else { :part }
-  layout = if side == :part and @costs.can_splice(costs, :slope) {
+  layout = if side == :part and @costs.can_splice(costs) {
     splice(edit @costs, costs, side, edit @history)
-  } else if side == :rest and costs.can_splice(@costs, :slope) {
+  } else if side == :rest and costs.can_splice(@costs) {
     spliced = splice(edit costs, @costs, side, edit @history)
     @costs = costs
     spliced
@@ -109,6 +108,11 @@ pub fn Plan.trace_to(self, end: Int) -> Trace fails Problem {
   Trace { cost, positions, branches }
 }
 
+fn Plan.combine_range(edit self, least: Int?, most: Int?) fails Problem {
+  hint.no_inline()
+  @combine(Curve.between(least, most))
+}
+
 // Combines the costs with another curve, and writes their split. The other curve is the side that's
 // favored.
 fn Plan.merge(edit self, take other: Curve, side: Favored) -> Layout fails Problem {
@@ -120,9 +124,8 @@ fn Plan.merge(edit self, take other: Curve, side: Favored) -> Layout fails Probl
 }
 
 // Does the same for a part that can be spliced into the rest, in one pass.
-inline fn splice(edit rest: Curve, part: Curve, side: Favored, edit history: History) -> Layout
-    fails Problem {
+inline fn splice(edit rest: Curve, part: Curve, side: Favored, edit history: History) -> Layout {
   var writer = history.begin_split(side)
-  rest.splice_price(part, pairing => history.add_pairing(edit writer, pairing))
+  rest.splice(part, pairing => history.add_pairing(edit writer, pairing))
   history.end_split(writer)
 }

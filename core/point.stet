@@ -1,12 +1,12 @@
 // A point on a staircase: a position, its cost, and the slope of a line that touches the curve
 // there.
 import ./problem { Problem, checked_coordinate, checked_cost }
-import ./step { Axis, Span }
+import ./step { Axis, Span, product }
 
 pub data Point { position: Int, slope: Int, cost: i128 }
 
 // Returns a point that's within the limits, and so can be an end of a curve's staircase.
-pub fn Point.checked(position: i128, slope: i128, cost: i128) -> Point fails Problem {
+pub inline fn Point.checked(position: Int, slope: Int, cost: i128) -> Point fails Problem {
   Point {
     position: checked_coordinate(position),
     slope: checked_coordinate(slope),
@@ -14,34 +14,38 @@ pub fn Point.checked(position: i128, slope: i128, cost: i128) -> Point fails Pro
   }
 }
 
-pub fn Point.along(self, axis: Axis) -> Int {
+pub inline fn Point.along(self, axis: Axis) -> Int {
   if axis == :position { @position } else { @slope }
 }
 
 // Returns where some steps end if they start here.
-pub fn Point.after(self, span: Span) -> Point {
+pub inline fn Point.after(self, span: Span) -> Point {
   Point {
     position: @position + span.run,
     slope: @slope + span.rise,
-    cost: @cost + i128(@slope) * span.run + span.area,
+    cost: @cost + product(@slope, span.run) + span.area,
   }
 }
 
 // Returns where some steps start if they end here.
-pub fn Point.before(self, span: Span) -> Point {
+pub inline fn Point.before(self, span: Span) -> Point {
   slope = @slope - span.rise
-  Point { position: @position - span.run, slope, cost: @cost - span.area - i128(slope) * span.run }
+  Point {
+    position: @position - span.run,
+    slope,
+    cost: @cost - span.area - product(slope, span.run),
+  }
 }
 
 // Returns the cost at any position on the straight line through this point.
-pub fn Point.cost_on_line(self, position: Int) -> i128 {
-  @cost + (i128(position) - @position) * @slope
+pub inline fn Point.cost_on_line(self, position: Int) -> i128 {
+  @cost + (product(position, @slope) - product(@position, @slope))
 }
 
 // Goes in a straight line along an axis, forward or back, to a coordinate that's within the limits.
-pub fn Point.slid_to(self, axis: Axis, value: Int) -> Point {
+pub inline fn Point.slid_to(self, axis: Axis, value: Int) -> Point {
   match axis {
-    :position => Point { ..self, position: value, cost: @cost + i128(value - @position) * @slope }
+    :position => Point { ..self, position: value, cost: @cost + product(value - @position, @slope) }
     :slope => Point { ..self, slope: value }
   }
 }

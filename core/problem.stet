@@ -24,13 +24,19 @@ pub Problem is Shown {
   }
 }
 
-pub fn checked_coordinate(value: i128) -> Int fails Problem {
-  if not -max_coordinate <= value <= max_coordinate { fail :overflow }
-  Int(value)
+pub inline fn is_coordinate(value: Int) -> Bool { -max_coordinate <= value <= max_coordinate }
+
+pub inline fn checked_coordinate(value: Int) -> Int fails Problem {
+  if not is_coordinate(value) { fail :overflow }
+  value
 }
 
-pub fn checked_cost(cost: i128) -> i128 fails Problem {
-  if not -max_cost <= cost <= max_cost { fail :overflow }
+// Says whether a cost is within 2^124 of 0, which is quick to test. Two such costs and the area of
+// any staircase add up to less than max_cost.
+pub inline fn has_headroom(cost: i128) -> Bool { -(1 << 60) <= Int(cost >> 64) < 1 << 60 }
+
+pub inline fn checked_cost(cost: i128) -> i128 fails Problem {
+  if not has_headroom(cost) and not -max_cost <= cost <= max_cost { fail :overflow }
   cost
 }
 

@@ -32,23 +32,27 @@ pub inline fn Curve.between(low: Int?, high: Int?) -> Curve fails Problem {
 
 // Costs `weight` for each unit of distance from the target.
 pub inline fn Curve.distance(target: Int, weight: Int = 1) -> Curve fails Problem {
-  hinge(target, -i128(weight), weight)
+  hinge(target, weight, below: 1, above: 1)
 }
 
 // Costs `weight` for each unit above the target, and nothing below it.
 pub inline fn Curve.excess(target: Int, weight: Int = 1) -> Curve fails Problem {
-  hinge(target, 0, weight)
+  hinge(target, weight, below: 0, above: 1)
 }
 
 // Costs `weight` for each unit below the target, and nothing above it.
 pub inline fn Curve.shortfall(target: Int, weight: Int = 1) -> Curve fails Problem {
-  hinge(target, -i128(weight), 0)
+  hinge(target, weight, below: 1, above: 0)
 }
 
-inline fn hinge(position: Int, slope_before: i128, slope_after: Int) -> Curve fails Problem {
-  if slope_after < slope_before { fail :not_convex(position) }
-  if slope_after == slope_before { return Curve.linear(slope_after, -slope_before * position) }
-  one_piece(Point.checked(position, slope_before, 0), :slope, checked_coordinate(slope_after))
+// `below` and `above` are 1 for a side of the target that's charged, and 0 for one that isn't.
+inline fn hinge(target: Int, weight: Int, below: Int, above: Int) -> Curve fails Problem {
+  if weight < 0 { fail :not_convex(target) }
+
+  // With no weight it's a straight line, whose corner is at 0.
+  position = if weight == 0 { 0 } else { target }
+  steepness = checked_coordinate(weight)
+  one_piece(Point.checked(position, -below * steepness, 0), :slope, above * steepness)
 }
 
 // A staircase with no steps.

@@ -1,122 +1,159 @@
 // Shortcuts for the merges that plans make most often. Each gives the same result as the general
 // merge, but skips its search for where the staircases overlap.
+//
+// A shortcut never fails. If it doesn't apply, or if a number might come near a limit, it changes
+// nothing and leaves the job to the general merge.
 part of curve
 
-// No point within max_coordinate of a corner is so far from it in cost as to pass max_cost.
-const safe_cost: i128 = 60_000_000_000_000_000_000_000_000_000_000_000_000
+// Adds a straight line, if that's simple.
+inline fn Curve.try_tilt(edit self, slope: Int, cost_at_zero: i128) -> Bool {
+  if not @has_headroom() or not has_headroom(cost_at_zero) { return false }
+  if not @can_add_slopes(slope, slope) or @is_straight_along(:slope) { return false }
 
-// A sum or a combination that only shifts or tilts a curve is a merge with a straight staircase.
-inline fn Curve.can_slide_by(self, line: Curve, axis: Axis) -> Bool {
-  line.is_straight_along(axis) and not @is_straight_along(axis.other())
+  @first.cost += cost_at_zero + product(slope, @first.position)
+  @last.cost += cost_at_zero + product(slope, @last.position)
+  @first.slope += slope
+  @last.slope += slope
+  true
 }
 
-// Merges with the staircase that goes straight along an axis through a point.
-inline fn Curve.slide_by(edit self, line: Point, axis: Axis) fails Problem {
-  first = @first.merged_with(line.slid_to(axis, @first.along(axis)), axis)
-  last = @last.merged_with(line.slid_to(axis, @last.along(axis)), axis)
-  (@first, @last) = (first, last)
+// Shifts the curve, if that's simple.
+inline fn Curve.try_shift(edit self, amount: Int) -> Bool {
+  if not is_coordinate(amount) or not @can_add_positions(amount, amount) { return false }
+  if @is_straight_along(:position) { return false }
+
+  @first.position += amount
+  @last.position += amount
+  true
 }
 
-// Says whether a merge would keep the whole of both staircases, and this one's leads. Then it only
-// has to splice in the other's pieces.
-internal inline fn Curve.can_splice(self, other: Curve, axis: Axis) -> Bool {
-  other.lead_in == axis
-    and other.lead_out == axis
-    and other.stairs.fits_window()
-    and not other.stairs.size.is_empty()
-    and not @is_straight_along(axis)
-    and (@lead_in == axis or @first.along(axis) < other.first.along(axis))
-    and (@lead_out == axis or other.last.along(axis) < @last.along(axis))
+// Adds a penalty that has one bend and no ends, if that's simple.
+fn Curve.try_bend(edit self, position: Int, before: Int, after: Int, cost: i128) -> Bool {
+  if not @has_headroom() or not has_headroom(cost) { return false }
+  if not @can_add_slopes(before, after) { return false }
+
+  var offset = position - @first.position
+  if offset <= 0 or position >= @last.position {
+    if offset <= 0 and @lead_in == :slope { return false }
+    if position >= @last.position and @lead_out == :slope { return false }
+
+    // The bend is on a lead, so the corner there moves out to it. A line has only one corner.
+    is_line = @is_straight_along(:position)
+    if is_line or offset < 0 { @first = @first.slid_to(:position, position) }
+    if is_line or position > @last.position { @last = @last.slid_to(:position, position) }
+    if is_line { offset = 0 }
+  }
+
+  @first.cost += cost + product(before, @first.position - position)
+  @last.cost += cost + product(after, @last.position - position)
+  @first.slope += before
+  @last.slope += after
+  @stairs.insert_rise(offset, after - before)
+  true
 }
 
-// Returns the first and last corners after a splice, given those of the other staircase.
-inline fn Curve.spliced_ends(self, first: Point, last: Point, axis: Axis) -> (Point, Point)
-    fails Problem {
-  from = min(@first.along(axis), first.along(axis))
-  to = max(@last.along(axis), last.along(axis))
-  (
-    @first.slid_to(axis, from).merged_with(first.slid_to(axis, from), axis),
-    @last.slid_to(axis, to).merged_with(last.slid_to(axis, to), axis),
-  )
-}
+// Allows a free move, if that's simple. Returns where the lowest interval began and ended before.
+internal inline fn Curve.try_move(edit self, least: Int, most: Int) -> (Int, Int)? {
+  if not -max_coordinate <= least < most <= max_coordinate { return none }
+  if not @can_add_positions(least, most) or not @can_take_slopes(0, 0) { return none }
 
-// Splices in a penalty that has one bend.
-fn Curve.splice_bend(edit self, position: Int, before: Int, after: Int, cost: i128) fails Problem {
-  bend = Point { position, slope: before, cost }
-  offset = position - @first.position
-  (@first, @last) = @spliced_ends(bend, Point { ..bend, slope: after }, :position)
-  _ = @stairs.insert(:position, offset, after - before)
-}
-
-// Splices in a free move, and returns where the lowest interval was, from its least to its most.
-internal inline fn Curve.splice_move(edit self, least: Int, most: Int) -> (Int, Int) fails Problem {
   Point { position, slope, .. } = @first
-  first = Point { position: least, slope: 0, cost: 0 }
-  (@first, @last) = @spliced_ends(first, Point { ..first, position: most }, :slope)
-  (from, to) = @stairs.insert(:slope, -slope, most - least)
+  @first.position += least
+  @last.position += most
+  @first.slope = min(slope, 0)
+  @last.slope = max(@last.slope, 0)
+  (from, to) = @stairs.insert_run(-slope, most - least)
   (position + from, position + to)
 }
 
-// Splices in a price, and visits where the two curves had each of its slopes, from the least up.
-internal inline fn Curve.splice_price(edit self, price: Curve, visit: fn(Pairing)) fails Problem {
-  ends = @spliced_ends(price.first, price.last, :slope)
+// Says whether combining with a price would keep the whole of both staircases, and surely can't
+// overflow.
+internal inline fn Curve.can_splice(self, price: Curve) -> Bool {
+  price.lead_in == :slope
+    and price.lead_out == :slope
+    and price.first.position < price.last.position
+    and price.stairs.fits_window()
+    and @can_take_slopes(price.first.slope, price.last.slope)
+    and @can_add_positions(price.first.position, price.last.position)
+    and @has_headroom()
+    and price.has_headroom()
+}
 
+// Combines with such a price, and visits where the two curves had each of its slopes, in order.
+internal inline fn Curve.splice(edit self, price: Curve, visit: fn(Pairing)) {
   // The rest's positions are counted from `origin`, which makes up for the runs spliced so far.
-  var origin = @first.position, lowest_slope = @first.slope
-  var position = price.first.position, slope = price.first.slope
-  (@first, @last) = ends
-  for at in 0..price.stairs.step_count() {
+  var origin = @first.position, position = price.first.position, slope = price.first.slope
+  for at in 0..price.stairs.window_size() {
     Step { run, rise } = price.stairs.step(at)
-    (from, to) = @stairs.insert(:slope, slope - lowest_slope, run)
+    (from, to) = @stairs.insert_run(slope - @first.slope, run)
     visit(Pairing {
       part: Interval { low: position, high: position + run },
       rest: Interval { low: origin + from, high: origin + to },
     })
 
-    lowest_slope = min(lowest_slope, slope)
+    @first.slope = min(@first.slope, slope)
     (origin, position, slope) = (origin - run, position + run, slope + rise)
   }
+
+  @first.position += price.first.position
+  @first.cost += price.first.cost
+  @last.position += price.last.position
+  @last.cost += price.last.cost
+  @last.slope = max(@last.slope, price.last.slope)
 }
 
-// Says whether a restriction leaves some of the staircase's width, and surely can't overflow.
-inline fn Curve.can_clip(self, low: Int?, high: Int?) -> Bool {
+// Restricts the range, if that's simple.
+inline fn Curve.try_clip(edit self, low: Int?, high: Int?) -> Bool {
   from = low else @first.position
   to = high else @last.position
-  from < to
-    and from < @last.position
-    and @first.position < to
-    and -max_coordinate <= from
-    and to <= max_coordinate
-    and -safe_cost <= @first.cost <= safe_cost
-    and -safe_cost <= @last.cost <= safe_cost
-    and not @stairs.size.is_empty()
+  if not -max_coordinate <= from < to <= max_coordinate { return false }
+  if from >= @last.position or to <= @first.position { return false }
+  if not @has_headroom() or @is_straight_along(:position) { return false }
+
+  if high is not none and (to < @last.position or @lead_out == :position) { @clip_end(to) }
+  if low is not none and (from > @first.position or @lead_in == :position) { @clip_start(from) }
+  true
 }
 
-inline fn Curve.clip_start(edit self, low: Int) {
+fn Curve.clip_start(edit self, low: Int) {
   offset = low - @first.position
   if offset >= 0 {
     @first = @first.after(@stairs.trim_start(:position, offset))
-  } else if @lead_in == :position {
+  } else {
     @first = @first.slid_to(:position, low)
-    _ = @stairs.insert(:slope, 0, -offset)
+    _ = @stairs.insert_run(0, -offset)
   }
 
   @lead_in = :slope
 }
 
-inline fn Curve.clip_end(edit self, high: Int) {
+fn Curve.clip_end(edit self, high: Int) {
   distance = @last.position - high
   if distance >= 0 {
     @last = @last.before(@stairs.trim_end(:position, distance))
-  } else if @lead_out == :position {
+  } else {
     @last = @last.slid_to(:position, high)
-    _ = @stairs.insert(:slope, @stairs.size.rise, -distance)
+    _ = @stairs.insert_run(@last.slope - @first.slope, -distance)
   }
 
   @lead_out = :slope
 }
 
-fn Curve.clip(edit self, low: Int?, high: Int?) {
-  if low is some(from) { @clip_start(from) }
-  if high is some(to) { @clip_end(to) }
+// Says whether runs with these slopes, and any between them, would all go between the leads.
+inline fn Curve.can_take_slopes(self, least: Int, most: Int) -> Bool {
+  (@lead_in == :slope or @first.slope < least)
+    and (@lead_out == :slope or most < @last.slope)
+    and not @is_straight_along(:slope)
+}
+
+inline fn Curve.can_add_positions(self, to_first: Int, to_last: Int) -> Bool {
+  @first.position + to_first >= -max_coordinate and @last.position + to_last <= max_coordinate
+}
+
+inline fn Curve.can_add_slopes(self, to_first: Int, to_last: Int) -> Bool {
+  @first.slope + to_first >= -max_coordinate and @last.slope + to_last <= max_coordinate
+}
+
+inline fn Curve.has_headroom(self) -> Bool {
+  has_headroom(@first.cost) and has_headroom(@last.cost)
 }

@@ -10,23 +10,23 @@ import ./window { Window, max_slots }
 const patience = 16
 
 // The caller has to keep the total run and the total rise within an Int.
-pub type Stairs { pub readonly size: Step, window: Window, sides: Box<Sides>? }
+pub type Stairs { window: Window, sides: Box<Sides>? }
 
-// If there are sides, the window isn't empty. `lean` counts up for each change after the window,
-// and down for each one before it.
-type Sides { before: Tree, after: Tree, lean: Int = 0 }
+// If there are sides, the window isn't empty. `size` is the whole staircase's. `lean` counts up for
+// each change after the window, and down for each one before it.
+type Sides { size: Step, before: Tree, after: Tree, lean: Int = 0 }
 
 // Makes a staircase of one step, or of none if that's empty. It allocates nothing.
 pub inline fn Stairs.new(step: Step = Step {}) -> Stairs {
-  Stairs { size: step, window: Window.new(step), sides: none }
+  Stairs { window: Window.new(step), sides: none }
 }
 
 // Makes a staircase from a tree that isn't empty.
 fn Stairs.of(take tree: Tree) -> Stairs {
   size = tree.span.size()
   window = Window.of(tree.pop_first(), origin: Step {})
-  if tree.is_empty() { return Stairs { size, window, sides: none } }
-  Stairs { size, window, sides: Box.of(Sides { before: Tree.new(), after: tree }) }
+  if tree.is_empty() { return Stairs { window, sides: none } }
+  Stairs { window, sides: Box.of(Sides { size, before: Tree.new(), after: tree }) }
 }
 
 pub inline fn Stairs.step_count(self) -> Int {
@@ -38,6 +38,8 @@ pub inline fn Stairs.step_count(self) -> Int {
 }
 
 pub inline fn Stairs.fits_window(self) -> Bool { @sides is none }
+
+pub inline fn Stairs.window_size(self) -> Int { @window.step_count() }
 
 // Returns a step of a staircase that fits its window.
 pub inline fn Stairs.step(self, at: Int) -> Step { @window.step(at) }
@@ -65,7 +67,7 @@ pub inline fn Stairs.find(
     }
 
     end = last.before(sides.after.span)
-    past_window = reach - (@size.along(axis) - sides.after.span.along(axis))
+    past_window = reach - sides.window_end().along(axis)
     if past_window > 0 and not sides.after.is_empty() {
       (before, step) = sides.after.find(axis, past_window)
       return (end.after(before), step)
@@ -85,66 +87,73 @@ pub inline fn Stairs.find(
 
 // Cuts the staircase at an offset along one axis, and puts in a straight piece along the other. If
 // the offset is past an end, the staircase is first lengthened along the axis to reach it.
-//
-// For a run, this returns the offsets where the staircase had its slope before, from least to most.
-pub inline fn Stairs.insert(edit self, axis: Axis, offset: Int, length: Int) -> (Int, Int) {
+pub fn Stairs.insert(edit self, axis: Axis, offset: Int, length: Int) {
+  if axis == :position { @insert_rise(offset, length) } else { _ = @insert_run(offset, length) }
+}
+
+pub inline fn Stairs.insert_rise(edit self, offset: Int, length: Int) {
   if not @window.has_room() { @make_room() }
-  if @sides is some(sides) {
-    start = sides.before.span.along(axis)
-    if not start < offset < @size.along(axis) - sides.after.span.along(axis) {
-      return @insert_near_sides(axis, offset, length)
+  if edit @sides is some(sides) {
+    if not sides.surround(:position, offset) {
+      _ = @insert_near_sides(:position, offset, length)
+      return
     }
+
+    sides.size.rise += length
   }
 
-  @insert_in_window(axis, offset, length)
+  @window.insert_rise(offset, length)
+}
+
+// Returns the offsets where the staircase had the run's slope before, from least to most.
+pub inline fn Stairs.insert_run(edit self, offset: Int, length: Int) -> (Int, Int) {
+  if not @window.has_room() { @make_room() }
+  if edit @sides is some(sides) {
+    if not sides.surround(:slope, offset) { return @insert_near_sides(:slope, offset, length) }
+    sides.size.run += length
+  }
+
+  @window.insert_run(offset, length)
 }
 
 // Removes everything before the latest point at an offset, and returns its span. The offset has to
 // be less than the staircase's size.
 pub inline fn Stairs.trim_start(edit self, axis: Axis, offset: Int) -> Span {
   if @sides is not none { return @trim_start_with_sides(axis, offset) }
-
-  removed = @window.trim_start(axis, offset)
-  @size = @size.minus(removed.size())
-  removed
+  @window.trim_start(axis, offset)
 }
 
 // Removes everything after the earliest point at a distance from the end, and returns its span. The
 // distance has to be less than the staircase's size.
 pub inline fn Stairs.trim_end(edit self, axis: Axis, distance: Int) -> Span {
   if @sides is not none { return @trim_end_with_sides(axis, distance) }
-
-  removed = @window.trim_end(axis, distance)
-  @size = @size.minus(removed.size())
-  removed
+  @window.trim_end(axis, distance)
 }
 
-inline fn Stairs.insert_in_window(edit self, axis: Axis, offset: Int, length: Int) -> (Int, Int) {
-  lengthened = max(@size.along(axis), offset) - min(offset, 0)
-  if axis == :position {
-    @size = Step { run: lengthened, rise: @size.rise + length }
-    @window.insert_rise(offset, length)
-    (0, 0)
-  } else {
-    @size = Step { run: @size.run + length, rise: lengthened }
-    @window.insert_run(offset, length)
-  }
+inline fn Sides.surround(self, axis: Axis, offset: Int) -> Bool {
+  @before.span.along(axis) < offset and offset < @window_end().along(axis)
 }
+
+inline fn Sides.window_end(self) -> Step { @size.minus(@after.span.size()) }
 
 fn Stairs.insert_near_sides(edit self, axis: Axis, offset: Int, length: Int) -> (Int, Int) {
   hint.no_inline()
   across = axis.other()
-  if offset < 0 { _ = @insert_near_sides(across, 0, -offset) }
-  if offset > @size.along(axis) {
-    _ = @insert_near_sides(across, @size.along(across), offset - @size.along(axis))
+  size = @sides?.size else panic("the caller has found sides")
+  if offset < 0 { @insert(across, 0, -offset) }
+  if offset > size.along(axis) {
+    @insert(across, size.along(across), offset - size.along(axis))
   }
 
   if not @window.has_room() { @make_room() }
+
+  edit sides = @sides else panic("the caller has found sides")
   within = max(offset, 0)
   reach = axis.joining_end().reach(within)
+  window_end = sides.window_end()
   growth = if axis == :position { Step { rise: length } } else { Step { run: length } }
-  edit sides = @sides else panic("the caller has found sides")
-  window_end = @size.minus(sides.after.span.size())
+  sides.size = sides.size.plus(growth)
+
   var shared = (0, 0)
   if reach <= sides.before.span.along(axis) and not sides.before.is_empty() {
     shared = sides.before.insert(axis, within, length)
@@ -154,11 +163,12 @@ fn Stairs.insert_near_sides(edit self, axis: Axis, offset: Int, length: Int) -> 
     (from, to) = sides.after.insert(axis, within - window_end.along(axis), length)
     shared = (window_end.run + from, window_end.run + to)
     sides.lean += 1
+  } else if axis == :position {
+    @window.insert_rise(within, length)
   } else {
-    return @insert_in_window(axis, within, length)
+    shared = @window.insert_run(within, length)
   }
 
-  @size = @size.plus(growth)
   if sides.lean.abs() >= patience { @move_window(is_forward: sides.lean > 0) }
   shared
 }
@@ -168,7 +178,7 @@ fn Stairs.make_room(edit self) {
   hint.no_inline()
   if @window.step_count() > max_slots - max_steps {
     if @sides is none {
-      @sides = Box.of(Sides { before: Tree.new(), after: Tree.new() })
+      @sides = Box.of(Sides { size: @window.span().size(), before: Tree.new(), after: Tree.new() })
     }
 
     edit sides = @sides else panic("they were just made")
@@ -208,7 +218,7 @@ fn Stairs.move_window(edit self, is_forward: Bool) {
 fn Stairs.trim_start_with_sides(edit self, axis: Axis, offset: Int) -> Span {
   edit sides = @sides else panic("the caller has found sides")
   before = sides.before.span
-  past_window = offset - (@size.along(axis) - sides.after.span.along(axis))
+  past_window = offset - sides.window_end().along(axis)
   if past_window >= 0 {
     removed = before.then(@window.span()).then(sides.after.trim_start(axis, past_window))
     self = Stairs.of(replace(edit sides.after, Tree.new()))
@@ -220,19 +230,20 @@ fn Stairs.trim_start_with_sides(edit self, axis: Axis, offset: Int) -> Span {
     removed = sides.before.trim_start(axis, offset)
     @window.origin = @window.origin.minus(removed.size())
   } else {
-    if sides.after.is_empty() { @sides = none } else { sides.before = Tree.new() }
+    sides.before = Tree.new()
     @window.origin = @window.origin.minus(before.size())
     removed = before.then(@window.trim_start(axis, offset - before.along(axis)))
   }
 
-  @size = @size.minus(removed.size())
+  sides.size = sides.size.minus(removed.size())
+  if sides.before.is_empty() and sides.after.is_empty() { @sides = none }
   removed
 }
 
 fn Stairs.trim_end_with_sides(edit self, axis: Axis, distance: Int) -> Span {
   edit sides = @sides else panic("the caller has found sides")
   after = sides.after.span
-  past_window = distance - (@size.along(axis) - sides.before.span.along(axis))
+  past_window = distance - (sides.size.along(axis) - sides.before.span.along(axis))
   if past_window >= 0 {
     removed = sides.before.trim_end(axis, past_window).then(@window.span()).then(after)
     self = Stairs.of(replace(edit sides.before, Tree.new()))
@@ -243,10 +254,11 @@ fn Stairs.trim_end_with_sides(edit self, axis: Axis, distance: Int) -> Span {
   if distance < after.along(axis) {
     removed = sides.after.trim_end(axis, distance)
   } else {
-    if sides.before.is_empty() { @sides = none } else { sides.after = Tree.new() }
+    sides.after = Tree.new()
     removed = @window.trim_end(axis, distance - after.along(axis)).then(after)
   }
 
-  @size = @size.minus(removed.size())
+  sides.size = sides.size.minus(removed.size())
+  if sides.before.is_empty() and sides.after.is_empty() { @sides = none }
   removed
 }

@@ -42,7 +42,7 @@ fn steps_of(units: [Axis]) -> List<Step> {
   steps
 }
 
-type Pair { stairs: Stairs, units: List<Axis>, rng: random.Rng }
+type Pair { stairs: Stairs, size: Step = Step {}, units: List<Axis>, rng: random.Rng }
 
 fn Pair.new(seed: Int) -> Pair {
   Pair { stairs: Stairs.new(), units: [], rng: random.new(seed) }
@@ -50,14 +50,20 @@ fn Pair.new(seed: Int) -> Pair {
 
 fn Pair.any_point(edit self) -> (Axis, Int) {
   axis = Axis.all[@rng.below(2)]
-  (axis, @rng.below(@stairs.size.along(axis) + 1))
+  (axis, @rng.below(@size.along(axis) + 1))
 }
 
 fn Pair.insert(edit self, axis: Axis, offset: Int, length: Int) {
   from = units_before(@units, axis, offset, :earliest)
   to = units_before(@units, axis, offset, :latest)
-  shared = @stairs.insert(axis, offset, length)
-  if axis == :slope { expect shared == (from - offset, to - offset) }
+  if axis == :slope {
+    expect @stairs.insert_run(offset, length) == (from - offset, to - offset)
+    @size.run += length
+  } else {
+    @stairs.insert_rise(offset, length)
+    @size.rise += length
+  }
+
   for _ in 0..length { @units.insert(from, axis.other()) }
 }
 
@@ -72,15 +78,17 @@ fn Pair.keep_before(edit self, axis: Axis, offset: Int) {
   if offset == 0 { return }
 
   removed = @units.split_off(units_before(@units, axis, offset, :earliest))
-  expect @stairs.trim_end(axis, @stairs.size.along(axis) - offset) == span_of(removed)
+  expect @stairs.trim_end(axis, @size.along(axis) - offset) == span_of(removed)
+  @size = span_of(@units).size()
 }
 
 fn Pair.keep_after(edit self, axis: Axis, offset: Int) {
-  if offset == @stairs.size.along(axis) { return }
+  if offset == @size.along(axis) { return }
 
   at = units_before(@units, axis, offset, :latest)
   expect @stairs.trim_start(axis, offset) == span_of(@units[..at])
   @units.remove_range(0, at)
+  @size = span_of(@units).size()
 }
 
 fn Pair.trim(edit self) {
@@ -93,7 +101,8 @@ fn Pair.expect_agreement(edit self) {
   @stairs.each_step(step => steps.push(step))
   whole = span_of(@units)
   expect steps == steps_of(@units)
-  expect @stairs.step_count() == steps.size and @stairs.size == whole.size()
+  expect @stairs.step_count() == steps.size
+  if @stairs.sides is some(sides) { expect sides.size == whole.size() }
 
   first = Point { position: 3, slope: -5, cost: 7 }
   for _ in 0..10 {
@@ -136,7 +145,7 @@ test "the window follows the changes to either end" {
     for at in 0..600 {
       axis = Axis.all[at % 2]
       margin = pair.rng.below(9)
-      pair.insert(axis, if is_forward { pair.stairs.size.along(axis) - margin } else { margin }, 2)
+      pair.insert(axis, if is_forward { pair.size.along(axis) - margin } else { margin }, 2)
     }
 
     pair.expect_agreement()
@@ -163,7 +172,7 @@ test "a trim at any offset agrees with the list, even between two nodes" {
   while not whole.has_both_sides() { whole.grow(50) }
 
   axis = each(Axis.all)
-  for offset in 0..=whole.stairs.size.along(axis) {
+  for offset in 0..=whole.size.along(axis) {
     var head = copy whole, tail = copy whole
     head.keep_before(axis, offset)
     head.expect_agreement()

@@ -14,64 +14,67 @@ pub data Step { run: Int = 0, rise: Int = 0 }
 // The size of some consecutive steps, and the area between them and the level that they start on.
 pub data Span { run: Int = 0, rise: Int = 0, area: i128 = 0 }
 
-pub fn Axis.other(self) -> Axis {
+// Widens its arguments only after they've been worked out, so that it takes one instruction.
+pub inline fn product(a: Int, b: Int) -> i128 { i128(a) * b }
+
+pub inline fn Axis.other(self) -> Axis {
   if self == :position { :slope } else { :position }
 }
 
 // Between two steps, a new rise joins the one before it, and a new run joins the one after it.
-pub fn Axis.joining_end(self) -> End {
+pub inline fn Axis.joining_end(self) -> End {
   if self == :position { :earliest } else { :latest }
 }
 
 // The point at an offset is on the first step that reaches this far, or else on the last step.
-pub fn End.reach(self, offset: Int) -> Int { offset + Int(self == :latest) }
+pub inline fn End.reach(self, offset: Int) -> Int { offset + Int(self == :latest) }
 
-pub fn Step.along(self, axis: Axis) -> Int {
+pub inline fn Step.along(self, axis: Axis) -> Int {
   if axis == :position { @run } else { @rise }
 }
 
-pub fn Step.is_empty(self) -> Bool { @run == 0 and @rise == 0 }
+pub inline fn Step.is_empty(self) -> Bool { @run == 0 and @rise == 0 }
 
-pub fn Step.span(self) -> Span { Span { run: @run, rise: @rise } }
+pub inline fn Step.span(self) -> Span { Span { run: @run, rise: @rise } }
 
-pub fn Step.plus(self, other: Step) -> Step {
+pub inline fn Step.plus(self, other: Step) -> Step {
   Step { run: @run + other.run, rise: @rise + other.rise }
 }
 
-pub fn Step.minus(self, other: Step) -> Step {
+pub inline fn Step.minus(self, other: Step) -> Step {
   Step { run: @run - other.run, rise: @rise - other.rise }
 }
 
 // Returns the parts of a step before and after an offset along an axis.
-pub fn Step.cut(self, axis: Axis, offset: Int) -> (Step, Step) {
+pub inline fn Step.cut(self, axis: Axis, offset: Int) -> (Step, Step) {
   match axis {
     :position => (Step { run: offset, rise: 0 }, Step { run: @run - offset, rise: @rise })
     :slope => (Step { run: @run, rise: offset }, Step { run: 0, rise: @rise - offset })
   }
 }
 
-pub fn Span.along(self, axis: Axis) -> Int {
+pub inline fn Span.along(self, axis: Axis) -> Int {
   if axis == :position { @run } else { @rise }
 }
 
-pub fn Span.size(self) -> Step { Step { run: @run, rise: @rise } }
+pub inline fn Span.size(self) -> Step { Step { run: @run, rise: @rise } }
 
-pub fn Span.then(self, next: Span) -> Span {
+pub inline fn Span.then(self, next: Span) -> Span {
   Span {
     run: @run + next.run,
     rise: @rise + next.rise,
-    area: @area + i128(@rise) * next.run + next.area,
+    area: @area + product(@rise, next.run) + next.area,
   }
 }
 
 // Returns what's left of a span after its beginning.
-pub fn Span.since(self, head: Span) -> Span {
+pub inline fn Span.since(self, head: Span) -> Span {
   run = @run - head.run
-  Span { run, rise: @rise - head.rise, area: @area - head.area - i128(head.rise) * run }
+  Span { run, rise: @rise - head.rise, area: @area - head.area - product(head.rise, run) }
 }
 
 // Returns what's left of a span before its ending.
-pub fn Span.until(self, tail: Span) -> Span {
+pub inline fn Span.until(self, tail: Span) -> Span {
   rise = @rise - tail.rise
-  Span { run: @run - tail.run, rise, area: @area - tail.area - i128(rise) * tail.run }
+  Span { run: @run - tail.run, rise, area: @area - tail.area - product(rise, tail.run) }
 }

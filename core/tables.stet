@@ -26,8 +26,8 @@ pub fn Curve.from_table(start: Int, costs: [Int]) -> Curve fails Problem {
   if costs.size == 1 { return Curve.only_at(start, costs[0]) }
 
   // The slopes only grow, so if the first and the last are within the limits then all are.
-  first = Point.checked(start, slope_after(costs, 0), costs[0])
-  last = Point.checked(end, slope_after(costs, costs.size - 2), costs[costs.size - 1])
+  first = Point.checked(start, checked_slope(costs, 0), costs[0])
+  last = Point.checked(end, checked_slope(costs, costs.size - 2), costs[costs.size - 1])
   Curve { first, stairs: stairs_of(costs), last, lead_in: :slope, lead_out: :slope }
 }
 
@@ -47,10 +47,14 @@ fn stairs_of(costs: [Int]) -> Stairs {
   var stairs = Stairs.new(Step { run: costs.size - 1 })
   for at in 1..costs.size - 1 {
     rise = Int(slope_after(costs, at) - slope_after(costs, at - 1))
-    if rise > 0 { _ = stairs.insert(:position, at, rise) }
+    if rise > 0 { stairs.insert_rise(at, rise) }
   }
 
   stairs
+}
+
+fn checked_slope(costs: [Int], at: Int) -> Int fails Problem {
+  costs[at + 1].checked_sub(costs[at]) else fail :overflow
 }
 
 fn slope_after(costs: [Int], at: Int) -> i128 { i128(costs[at + 1]) - costs[at] }

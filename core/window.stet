@@ -5,32 +5,34 @@ import ./step { Axis, Span, Step }
 // A window has to have fewer steps than this when it's asked to make room.
 pub const max_slots = 256
 
+const min_slots = 4
+
 // `slots[start..gap_start]` are the steps before the current one, and `slots[gap_end..end]` those
 // after it. A window of one step needs no slots, and in an empty window that step is empty.
 pub type Window {
   pub readonly current: Step,
   pub origin: Step = Step {},  // Where the current step starts on the whole staircase.
   slots: List<Step> = [],
-  start: Size = 0,
-  gap_start: Size = 0,
-  gap_end: Size = 0,
-  end: Size = 0,
+  start: Int = 0,
+  gap_start: Int = 0,
+  gap_end: Int = 0,
+  end: Int = 0,
 }
 
-pub fn Window.new(step: Step) -> Window { Window { current: step } }
+pub inline fn Window.new(step: Step) -> Window { Window { current: step } }
 
 // Makes a window of some steps, the first of which starts at `origin`.
 pub fn Window.of(take steps: List<Step>, origin: Step) -> Window {
   Window { current: steps[0], origin, gap_end: 1, end: steps.size, slots: steps }
 }
 
-pub fn Window.step_count(self) -> Int {
+pub inline fn Window.step_count(self) -> Int {
   @gap_start - @start + Int(not @current.is_empty()) + @end - @gap_end
 }
 
-pub fn Window.earlier(self) -> [Step] { @slots[@start..@gap_start] }
+pub inline fn Window.earlier(self) -> [Step] { @slots[@start..@gap_start] }
 
-pub fn Window.later(self) -> [Step] { @slots[@gap_end..@end] }
+pub inline fn Window.later(self) -> [Step] { @slots[@gap_end..@end] }
 
 pub inline fn Window.step(self, at: Int) -> Step {
   past_current = at - (@gap_start - @start)
@@ -68,13 +70,18 @@ pub inline fn Window.find_from_end(self, axis: Axis, distance: Int) -> (Span, St
   (@current.span().then(onward), @current)
 }
 
-pub fn Window.has_room(self) -> Bool { @gap_start < @gap_end }
+pub inline fn Window.has_room(self) -> Bool { @gap_start < @gap_end }
 
 // Opens the gap, by taking in the slots that trimming has freed and by doubling them if need be.
 pub fn Window.make_room(edit self) {
+  if @slots.is_empty() {
+    (@slots, @gap_end, @end) = (List.filled(min_slots, Step {}), min_slots, min_slots)
+    return
+  }
+
   (earlier, later) = (@gap_start - @start, @end - @gap_end)
   if 2 * (earlier + later) >= @slots.size and @slots.size < max_slots {
-    size = min(max(2 * @slots.size, 4), max_slots)
+    size = min(2 * @slots.size, max_slots)
     @slots.reserve_exact(size - @slots.size)
     @slots.grow_to(size, Step {})
   }
