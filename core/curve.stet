@@ -112,7 +112,7 @@ fn Curve.each_slope(self, visit: fn(Int)) {
 }
 
 internal fn Curve.has_more_steps_than(self, other: Curve) -> Bool {
-  @stairs.step_count() > other.stairs.step_count()
+  @stairs.rough_step_count() > other.stairs.rough_step_count()
 }
 
 // Finds a point by one coordinate. Where the staircase keeps that coordinate forever, it stops at

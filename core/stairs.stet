@@ -1,9 +1,10 @@
 // The steps of a staircase. Those near the latest changes are in a window, where a change takes a
 // few instructions. If there are too many for that, the rest are in a tree on each side of it.
 import hint
+import ./corners { max_steps }
 import ./point { Point }
-import ./step { Axis, Span, Step }
-import ./tree { Tree, max_steps }
+import ./step { Axis, Piece, Span, Step }
+import ./tree { Tree }
 import ./window { Window, max_slots }
 
 // The window moves toward the side that has had this many more changes than the other.
@@ -24,17 +25,15 @@ pub inline fn Stairs.new(step: Step = Step {}) -> Stairs {
 // Makes a staircase from a tree that isn't empty.
 fn Stairs.of(take tree: Tree) -> Stairs {
   size = tree.span.size()
-  window = Window.of(tree.pop_first(), origin: Step {})
+  window = Window.of(tree.pop(:earliest), origin: Step {})
   if tree.is_empty() { return Stairs { window, sides: none } }
   Stairs { window, sides: Box.of(Sides { size, before: Tree.new(), after: tree }) }
 }
 
-pub inline fn Stairs.step_count(self) -> Int {
-  if @sides is some(sides) {
-    @window.step_count() + sides.before.step_count + sides.after.step_count
-  } else {
-    @window.step_count()
-  }
+// Returns the number of steps, but counts each leaf of a tree as full.
+pub fn Stairs.rough_step_count(self) -> Int {
+  sides = @sides else return @window.step_count()
+  @window.step_count() + (sides.before.leaf_count() + sides.after.leaf_count()) * max_steps
 }
 
 pub inline fn Stairs.fits_window(self) -> Bool { @sides is none }
@@ -154,23 +153,22 @@ fn Stairs.insert_near_sides(edit self, axis: Axis, offset: Int, length: Int) -> 
   growth = if axis == :position { Step { rise: length } } else { Step { run: length } }
   sides.size = sides.size.plus(growth)
 
-  var shared = (0, 0)
+  var pieces = [Piece { offset: within, length }]
   if reach <= sides.before.span.along(axis) and not sides.before.is_empty() {
-    shared = sides.before.insert(axis, within, length)
+    sides.before.insert(axis, edit pieces, origin: Step {})
     @window.origin = @window.origin.plus(growth)
     sides.lean -= 1
   } else if reach > window_end.along(axis) and not sides.after.is_empty() {
-    (from, to) = sides.after.insert(axis, within - window_end.along(axis), length)
-    shared = (window_end.run + from, window_end.run + to)
+    sides.after.insert(axis, edit pieces, origin: window_end)
     sides.lean += 1
   } else if axis == :position {
     @window.insert_rise(within, length)
   } else {
-    shared = @window.insert_run(within, length)
+    return @window.insert_run(within, length)
   }
 
   if sides.lean.abs() >= patience { @move_window(is_forward: sides.lean > 0) }
-  shared
+  (pieces[0].shared_from, pieces[0].shared_to)
 }
 
 // Gives the window a free slot. If it's full, that takes moving its farthest steps to a side.
@@ -183,9 +181,9 @@ fn Stairs.make_room(edit self) {
 
     edit sides = @sides else panic("they were just made")
     if @window.earlier().size > @window.later().size {
-      @window.release_first(max_steps, steps => sides.before.push_last(steps))
+      @window.release_first(max_steps, steps => sides.before.push(:latest, steps))
     } else {
-      @window.release_last(max_steps, steps => sides.after.push_first(steps))
+      @window.release_last(max_steps, steps => sides.after.push(:earliest, steps))
     }
   }
 
@@ -198,17 +196,17 @@ fn Stairs.move_window(edit self, is_forward: Bool) {
   var steps = List.filled_by(@window.step_count(), at => @window.step(at))
   is_crowded = steps.size >= max_slots - max_steps
   if is_forward {
-    steps.append(sides.after.pop_first())
+    steps.append(sides.after.pop(:earliest))
     if is_crowded {
-      sides.before.push_last(steps[..max_steps])
+      sides.before.push(:latest, steps[..max_steps])
       steps.remove_range(0, max_steps)
     }
   } else {
     if is_crowded {
-      sides.after.push_first(steps.split_off(steps.size - max_steps))
+      sides.after.push(:earliest, steps.split_off(steps.size - max_steps))
     }
 
-    steps = sides.before.pop_last() + steps
+    steps = sides.before.pop(:latest) + steps
   }
 
   sides.lean = 0

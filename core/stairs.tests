@@ -101,7 +101,7 @@ fn Pair.expect_agreement(edit self) {
   @stairs.each_step(step => steps.push(step))
   whole = span_of(@units)
   expect steps == steps_of(@units)
-  expect @stairs.step_count() == steps.size
+  expect steps.size <= @stairs.rough_step_count() <= 2 * steps.size + 2 * max_steps
   if @stairs.sides is some(sides) { expect sides.size == whole.size() }
 
   first = Point { position: 3, slope: -5, cost: 7 }
@@ -151,7 +151,7 @@ test "the window follows the changes to either end" {
     pair.expect_agreement()
     sides = pair.stairs.sides else panic("it's too long for a window")
     ahead = if is_forward { sides.after } else { sides.before }
-    expect ahead.step_count < max_slots
+    expect ahead.leaf_count() * max_steps < max_slots
   }
 }
 

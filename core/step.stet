@@ -14,6 +14,10 @@ pub data Step { run: Int = 0, rise: Int = 0 }
 // The size of some consecutive steps, and the area between them and the level that they start on.
 pub data Span { run: Int = 0, rise: Int = 0, area: i128 = 0 }
 
+// A straight piece that's to go into a staircase, at an offset along the other axis. Once a run has
+// gone in, it also has the offsets where the staircase had its slope before.
+pub data Piece { offset: Int, length: Int, shared_from: Int = 0, shared_to: Int = 0 }
+
 // Widens its arguments only after they've been worked out, so that it takes one instruction.
 pub inline fn product(a: Int, b: Int) -> i128 { i128(a) * b }
 

@@ -1,0 +1,224 @@
+// A few steps, kept by the corners where they end. Each coordinate is a row of vector lanes, so a
+// search or an insertion is a few instructions, with no branch that depends on where it lands.
+import ./step { Axis, Span, Step, product }
+
+pub const max_steps = 64
+
+type Row<T> = [T; max_steps]
+
+// A type of number that a lane can hold.
+pub trait Lane {
+  widened(self) -> Int
+  narrowed(value: Int) -> Self
+
+  // Returns the area under the steps that end at some corners, as far as one of those corners.
+  area(runs: Row<Self>, rises: Row<Self>, end: Step) -> i128
+}
+
+u16 is Lane {
+  fn widened(self) -> Int { self }
+  fn narrowed(value: Int) -> u16 { u16(value) }
+
+  inline fn area(runs: Row<u16>, rises: Row<u16>, end: Step) -> i128 {
+    (widths, levels) = (widths_to(runs, end.run), shifted(rises))
+    var areas = [u32(0); max_steps], area = 0
+    for k in 0..max_steps { areas[k] = u32(widths[k]) * u32(levels[k]) }
+
+    // The whole area fits in 32 bits too, so the lanes are folded before they're widened.
+    var folded = [u32(0); 16]
+    for k in 0..16 {
+      folded[k] = areas[k] + areas[k + 16] + areas[k + 32] + areas[k + 48]
+    }
+
+    for k in 0..16 { area += folded[k] }
+    area
+  }
+}
+
+u32 is Lane {
+  fn widened(self) -> Int { self }
+  fn narrowed(value: Int) -> u32 { u32(value) }
+
+  inline fn area(runs: Row<u32>, rises: Row<u32>, end: Step) -> i128 {
+    (widths, levels) = (widths_to(runs, end.run), shifted(rises))
+    var folded = [u64(0); 8], area: u64 = 0
+    for part in 0..8 {
+      for k in 0..8 {
+        folded[k] += u64(widths[8 * part + k]) * u64(levels[8 * part + k])
+      }
+    }
+
+    for k in 0..8 { area += folded[k] }
+    area
+  }
+}
+
+Int is Lane {
+  fn widened(self) -> Int { self }
+  fn narrowed(value: Int) -> Int { value }
+
+  inline fn area(runs: Row<Int>, rises: Row<Int>, end: Step) -> i128 {
+    var area: i128 = 0
+    for k in 1..max_steps {
+      if runs[k - 1] >= end.run { break }
+      area += product(runs[k] - runs[k - 1], rises[k - 1])
+    }
+
+    area
+  }
+}
+
+// Each corner is measured from where the first step starts. There's at least one step, and the
+// lanes past the last repeat its corner, so that they act as empty steps.
+pub type Corners<T: Lane + Number> { runs: Row<T>, rises: Row<T> }
+
+pub inline fn Corners.boxed(steps: [Step]) -> Box<Corners<T>> {
+  require 0 < steps.size <= max_steps
+
+  zero: T = 0
+  var corners = Box.of(Corners<T> { runs: [zero; max_steps], rises: [zero; max_steps] })
+  var corner = Step {}
+  for at, step in steps {
+    corner = corner.plus(step)
+    corners.runs[at] = T.narrowed(corner.run)
+    corners.rises[at] = T.narrowed(corner.rise)
+  }
+
+  corners.runs[steps.size..].fill(T.narrowed(corner.run))
+  corners.rises[steps.size..].fill(T.narrowed(corner.rise))
+  corners
+}
+
+pub inline fn Corners.size(self) -> Step { @corner(max_steps - 1) }
+
+pub inline fn Corners.is_full(self) -> Bool { @corner(max_steps - 2) != @size() }
+
+pub fn Corners.append_steps(self, edit steps: List<Step>) {
+  steps.reserve(max_steps)
+  var start = Step {}
+  for at in 0..max_steps {
+    end = @corner(at)
+    if end == start { break }
+    steps.push(end.minus(start))
+    start = end
+  }
+}
+
+// Finds the first step that reaches so far along an axis, or else the last. Returns the span before
+// it too.
+pub inline fn Corners.find(self, axis: Axis, reach: Int) -> (Span, Step) {
+  size = @size()
+  at = if reach <= size.along(axis) {
+    @count_below(axis, max(reach, 0))
+  } else {
+    max(@count_below(:position, size.run), @count_below(:slope, size.rise))
+  }
+
+  start = @start_of(at)
+  (
+    Span { run: start.run, rise: start.rise, area: T.area(@runs, @rises, start) },
+    @corner(at).minus(start),
+  )
+}
+
+// Cuts the staircase at an offset along one axis, and puts in a straight piece along the other.
+// There has to be a free lane, and the new size has to fit in one.
+//
+// For a run, this returns the offsets where the staircase had its slope before, from least to most.
+pub inline fn Corners.insert(edit self, axis: Axis, offset: Int, length: Int) -> (Int, Int) {
+  if axis == :slope { return @insert_run(offset, length) }
+  @insert_rise(offset, length)
+  (0, 0)
+}
+
+inline fn Corners.insert_run(edit self, offset: Int, length: Int) -> (Int, Int) {
+  at = @count_below(:slope, offset)
+  from = if offset == 0 { 0 } else { @runs[at].widened() }
+  next = @corner(at + Int(offset > 0))
+  is_shared = offset == 0 or (@rises[at].widened() == offset and next.run > from)
+
+  (slope, growth) = (T.narrowed(offset), T.narrowed(length))
+  var runs = @runs, rises = @rises
+  levels = shifted(rises)
+  if is_shared {
+    for k in 0..max_steps {
+      runs[k] = if levels[k] < slope { runs[k] } else { runs[k] + growth }
+    }
+
+    @runs = runs
+    return (from, next.run)
+  }
+
+  starts = shifted(runs)
+  for k in 0..max_steps {
+    runs[k] = if levels[k] < slope { runs[k] } else { starts[k] + growth }
+  }
+
+  for k in 0..max_steps { rises[k] = max(levels[k], min(rises[k], slope)) }
+  (@runs, @rises) = (runs, rises)
+  (from, from)
+}
+
+inline fn Corners.insert_rise(edit self, offset: Int, length: Int) {
+  is_shared = @runs[@count_below(:position, offset)].widened() == offset
+  (position, growth) = (T.narrowed(offset), T.narrowed(length))
+  var runs = @runs, rises = @rises
+  if is_shared {
+    for k in 0..max_steps {
+      rises[k] = if runs[k] < position { rises[k] } else { rises[k] + growth }
+    }
+  } else {
+    (starts, levels) = (shifted(runs), shifted(rises))
+    for k in 0..max_steps {
+      rises[k] = if runs[k] < position { rises[k] } else { levels[k] + growth }
+    }
+
+    for k in 0..max_steps { runs[k] = max(starts[k], min(runs[k], position)) }
+  }
+
+  (@runs, @rises) = (runs, rises)
+}
+
+inline fn Corners.corner(self, at: Int) -> Step {
+  Step { run: @runs[at].widened(), rise: @rises[at].widened() }
+}
+
+inline fn Corners.start_of(self, at: Int) -> Step {
+  if at == 0 { Step {} } else { @corner(at - 1) }
+}
+
+// Counts the steps that end short of a coordinate, which has to be within the staircase.
+inline fn Corners.count_below(self, axis: Axis, reach: Int) -> Int {
+  limit = T.narrowed(reach)
+  var below: u64 = 0
+  if axis == :position {
+    for k in 0..max_steps {
+      below |= if @runs[k] < limit { u64(1) << k } else { 0 }
+    }
+  } else {
+    for k in 0..max_steps {
+      below |= if @rises[k] < limit { u64(1) << k } else { 0 }
+    }
+  }
+
+  below.count_ones()
+}
+
+// Returns how much of each step's run comes before a position.
+inline fn widths_to<T: Lane + Number>(runs: Row<T>, position: Int) -> Row<T> {
+  (starts, limit) = (shifted(runs), T.narrowed(position))
+  var widths = runs
+  for k in 0..max_steps { widths[k] = max(min(runs[k], limit), starts[k]) - starts[k] }
+  widths
+}
+
+// Returns where each step starts, given where each ends.
+inline fn shifted<T: Lane + Number>(ends: Row<T>) -> Row<T> {
+  zero: T = 0
+  var starts = ends
+  for k in 0..max_steps {
+    starts[k] = if k == 0 { zero } else { ends[k - 1] }
+  }
+
+  starts
+}
