@@ -1,11 +1,13 @@
 // A convex cost for every integer position.
 import hint
+import ./corners { max_steps }
 import ./interval { Interval }
 import ./point { Point }
 import ./problem { Problem, checked_coordinate, has_headroom, is_coordinate, max_coordinate }
 import ./split { Pairing }
 import ./stairs { Stairs }
-import ./step { Axis, End, Step, product }
+import ./step { Axis, End, Piece, Step, product }
+import ./tree { Tree }
 
 part merging, shapes, splicing, tables
 

@@ -69,30 +69,33 @@ internal inline fn Curve.try_move(edit self, least: Int, most: Int) -> (Int, Int
 // Says whether combining with a price would keep the whole of both staircases, and surely can't
 // overflow.
 internal inline fn Curve.can_splice(self, price: Curve) -> Bool {
-  price.lead_in == :slope
-    and price.lead_out == :slope
-    and price.first.position < price.last.position
-    and price.stairs.fits_window()
-    and @can_take_slopes(price.first.slope, price.last.slope)
-    and @can_add_positions(price.first.position, price.last.position)
-    and @has_headroom()
-    and price.has_headroom()
+  if price.lead_in != :slope or price.lead_out != :slope { return false }
+  if price.first.position == price.last.position { return false }
+  if not @can_take_slopes(price.first.slope, price.last.slope) { return false }
+  if not @can_add_positions(price.first.position, price.last.position) { return false }
+  @has_headroom() and price.has_headroom()
 }
 
 // Combines with such a price, and visits where the two curves had each of its slopes, in order.
 internal inline fn Curve.splice(edit self, price: Curve, visit: fn(Pairing)) {
   // The rest's positions are counted from `origin`, which makes up for the runs spliced so far.
-  var origin = @first.position, position = price.first.position, slope = price.first.slope
-  for at in 0..price.stairs.window_size() {
-    Step { run, rise } = price.stairs.step(at)
-    (from, to) = @stairs.insert_run(slope - @first.slope, run)
-    visit(Pairing {
-      part: Interval { low: position, high: position + run },
-      rest: Interval { low: origin + from, high: origin + to },
-    })
-
-    @first.slope = min(@first.slope, slope)
-    (origin, position, slope) = (origin - run, position + run, slope + rise)
+  var origin = @first.position, position = price.first.position
+  if price.stairs.is_short() {
+    var slope = price.first.slope
+    for at in 0..price.stairs.window_size() {
+      Step { run, rise } = price.stairs.step(at)
+      (from, to) = @stairs.insert_run(slope - @first.slope, run)
+      visit(pairing_of(position, run, origin + from, origin + to))
+      @first.slope = min(@first.slope, slope)
+      (origin, position, slope) = (origin - run, position + run, slope + rise)
+    }
+  } else {
+    for piece in @insert_runs_of(price) {
+      visit(
+        pairing_of(position, piece.length, origin + piece.shared_from, origin + piece.shared_to)
+      )
+      (origin, position) = (origin - piece.length, position + piece.length)
+    }
   }
 
   @first.position += price.first.position
@@ -100,6 +103,29 @@ internal inline fn Curve.splice(edit self, price: Curve, visit: fn(Pairing)) {
   @last.position += price.last.position
   @last.cost += price.last.cost
   @last.slope = max(@last.slope, price.last.slope)
+}
+
+// Puts in all of a price's runs as one batch. Of the outer corners, it moves only the first's
+// slope.
+fn Curve.insert_runs_of(edit self, price: Curve) -> List<Piece> {
+  (below, above) = (@first.slope - price.first.slope, price.last.slope - @last.slope)
+  if below > 0 { @stairs.insert(:position, 0, below) }
+  if above > 0 {
+    @stairs.insert(:position, @last.position - @first.position, above)
+  }
+
+  @first.slope = min(@first.slope, price.first.slope)
+
+  var pieces = price.stairs.runs(price.first.slope - @first.slope)
+  @stairs.insert_runs(edit pieces)
+  pieces
+}
+
+inline fn pairing_of(position: Int, length: Int, rest_low: Int, rest_high: Int) -> Pairing {
+  Pairing {
+    part: Interval { low: position, high: position + length },
+    rest: Interval { low: rest_low, high: rest_high },
+  }
 }
 
 // Restricts the range, if that's simple.

@@ -22,6 +22,15 @@ pub inline fn Stairs.new(step: Step = Step {}) -> Stairs {
   Stairs { window: Window.new(step), sides: none }
 }
 
+// Makes a staircase from a tree and then some more steps, of which there's at least one.
+pub fn Stairs.ending_with(take before: Tree, take steps: List<Step>) -> Stairs {
+  window = Window.of(steps, origin: before.span.size())
+  if before.is_empty() { return Stairs { window, sides: none } }
+
+  size = before.span.size().plus(window.span().size())
+  Stairs { window, sides: Box.of(Sides { size, before, after: Tree.new() }) }
+}
+
 // Makes a staircase from a tree that isn't empty.
 fn Stairs.of(take tree: Tree) -> Stairs {
   size = tree.span.size()
@@ -36,17 +45,30 @@ pub fn Stairs.rough_step_count(self) -> Int {
   @window.step_count() + (sides.before.leaf_count() + sides.after.leaf_count()) * max_steps
 }
 
-pub inline fn Stairs.fits_window(self) -> Bool { @sides is none }
+// Says whether its steps are so few that there's no gain from handling them as a batch.
+pub inline fn Stairs.is_short(self) -> Bool { @sides is none and @window.step_count() <= 16 }
 
 pub inline fn Stairs.window_size(self) -> Int { @window.step_count() }
 
-// Returns a step of a staircase that fits its window.
+// Returns a step of a staircase that's short.
 pub inline fn Stairs.step(self, at: Int) -> Step { @window.step(at) }
 
 pub fn Stairs.each_step(self, visit: fn(Step)) {
   if @sides is some(sides) { sides.before.each_step(visit) }
   for at in 0..@window.step_count() { visit(@window.step(at)) }
   if @sides is some(sides) { sides.after.each_step(visit) }
+}
+
+// Lists the runs as pieces, the first of which has the given offset.
+pub fn Stairs.runs(self, first_offset: Int) -> List<Piece> {
+  var pieces = List<Piece>(), offset = first_offset
+  pieces.reserve(@rough_step_count())
+  @each_step(step => {
+    pieces.push(Piece { offset, length: step.run })
+    offset += step.rise
+  })
+
+  pieces
 }
 
 // Finds the first step that reaches so far along an axis, or else the last. Returns the point where
@@ -115,6 +137,17 @@ pub inline fn Stairs.insert_run(edit self, offset: Int, length: Int) -> (Int, In
   @window.insert_run(offset, length)
 }
 
+// Puts in some runs, which are in order and within the staircase.
+pub fn Stairs.insert_runs(edit self, edit pieces: [Piece]) {
+  var done = 0
+  while done < pieces.size {
+    done += @insert_runs_in_side(edit pieces[done..])
+    edit piece = pieces.get(done) else return
+    (piece.shared_from, piece.shared_to) = @insert_run(piece.offset, piece.length)
+    done += 1
+  }
+}
+
 // Removes everything before the latest point at an offset, and returns its span. The offset has to
 // be less than the staircase's size.
 pub inline fn Stairs.trim_start(edit self, axis: Axis, offset: Int) -> Span {
@@ -134,6 +167,25 @@ inline fn Sides.surround(self, axis: Axis, offset: Int) -> Bool {
 }
 
 inline fn Sides.window_end(self) -> Step { @size.minus(@after.span.size()) }
+
+// If the first runs belong in a side, this puts them there. It returns how many there were.
+inline fn Stairs.insert_runs_in_side(edit self, edit pieces: [Piece]) -> Int {
+  edit sides = @sides else return 0
+  (before, after, window_end) = (sides.before.span, sides.after.span, sides.window_end())
+  if pieces[0].offset < before.rise {
+    count = pieces.partition_point(piece => piece.offset < before.rise)
+    sides.before.insert(:slope, edit pieces[..count], origin: Step {})
+    sides.size.run += sides.before.span.run - before.run
+    @window.origin.run += sides.before.span.run - before.run
+    return count
+  }
+
+  if pieces[0].offset < window_end.rise or sides.after.is_empty() { return 0 }
+
+  sides.after.insert(:slope, edit pieces, origin: window_end)
+  sides.size.run += sides.after.span.run - after.run
+  pieces.size
+}
 
 fn Stairs.insert_near_sides(edit self, axis: Axis, offset: Int, length: Int) -> (Int, Int) {
   hint.no_inline()

@@ -155,6 +155,23 @@ test "the window follows the changes to either end" {
   }
 }
 
+test "a batch of runs agrees with putting them in one at a time" {
+  var pair = Pair.new(each(1..4))
+  pair.grow(each(5, 250, 1500))
+  var batched = copy pair.stairs, pieces = List<Piece>()
+  for offset in 0..=pair.size.rise {
+    if pair.rng.below(3) == 0 { pieces.push(Piece { offset, length: 1 + pair.rng.below(3) }) }
+  }
+
+  batched.insert_runs(edit pieces)
+  for piece in pieces {
+    shared = pair.stairs.insert_run(piece.offset, piece.length)
+    expect shared == (piece.shared_from, piece.shared_to)
+  }
+
+  expect batched.runs(0) == pair.stairs.runs(0)
+}
+
 test "a staircase can be trimmed and grown again" {
   var pair = Pair.new(each(1..4))
   pieces = each(3, 60, 1500)

@@ -43,14 +43,24 @@ fn first_fall(costs: [Int]) -> Int? {
   none
 }
 
+// The table has to be convex, with at least two entries and with slopes that are within the limit.
 fn stairs_of(costs: [Int]) -> Stairs {
-  var stairs = Stairs.new(Step { run: costs.size - 1 })
+  var tree = Tree.new(), steps = List<Step>(), bend = 0, slope = costs[1] - costs[0]
+  steps.reserve(min(costs.size - 1, max_steps))
   for at in 1..costs.size - 1 {
-    rise = Int(slope_after(costs, at) - slope_after(costs, at - 1))
-    if rise > 0 { stairs.insert_rise(at, rise) }
+    next = costs[at + 1] - costs[at]
+    if next == slope { continue }
+
+    steps.push(Step { run: at - bend, rise: next - slope })
+    (bend, slope) = (at, next)
+    if steps.size == max_steps {
+      tree.push(:latest, steps)
+      steps.clear()
+    }
   }
 
-  stairs
+  steps.push(Step { run: costs.size - 1 - bend })
+  Stairs.ending_with(tree, steps)
 }
 
 fn checked_slope(costs: [Int], at: Int) -> Int fails Problem {
