@@ -4,6 +4,10 @@ import ./step { Axis, Span, Step, product }
 
 pub const max_steps = 64
 
+// A trim does the work for this many steps even if it removes fewer, so that its loops usually end
+// where the processor expects.
+const usual_trim = 3
+
 type Row<T> = [T; max_steps]
 
 // A type of number that a lane can hold.
@@ -179,6 +183,48 @@ inline fn Corners.insert_rise(edit self, offset: Int, length: Int) {
   (@runs, @rises) = (runs, rises)
 }
 
+// Removes everything before the latest point at an offset, and returns its span. The offset has to
+// be less than the size.
+pub inline fn Corners.trim_start(edit self, axis: Axis, offset: Int) -> Span {
+  at = @count_below(axis, offset + 1)
+  cut = @point_on(at, axis, offset)
+  var area: i128 = 0
+  for k in 0..max(at, usual_trim) {
+    area += product(
+      min(@runs[k + 1].widened(), cut.run) - min(@runs[k].widened(), cut.run),
+      @rises[k].widened(),
+    )
+  }
+
+  (@runs, @rises) = (without_first(@runs, at, cut.run), without_first(@rises, at, cut.rise))
+  Span { run: cut.run, rise: cut.rise, area }
+}
+
+// Removes everything after the earliest point at a distance from the end, and returns its span. The
+// distance has to be less than the size.
+pub inline fn Corners.trim_end(edit self, axis: Axis, distance: Int) -> Span {
+  size = @size()
+  at = @count_below(axis, size.along(axis) - distance)
+  cut = @point_on(at, axis, size.along(axis) - distance)
+  var area: i128 = 0
+  for k in at..min(max(@count_below(:position, size.run), at + usual_trim), max_steps - 1) {
+    area += product(@runs[k + 1].widened() - @runs[k].widened(), @rises[k].widened() - cut.rise)
+  }
+
+  (run, rise) = (T.narrowed(cut.run), T.narrowed(cut.rise))
+  var runs = @runs, rises = @rises
+  for k in 0..max_steps { runs[k] = min(runs[k], run) }
+  for k in 0..max_steps { rises[k] = min(rises[k], rise) }
+  (@runs, @rises) = (runs, rises)
+  Span { run: size.run - cut.run, rise: size.rise - cut.rise, area }
+}
+
+// Returns the point at an offset, given the step that it's on.
+inline fn Corners.point_on(self, at: Int, axis: Axis, offset: Int) -> Step {
+  if axis == :slope { return Step { run: @runs[at].widened(), rise: offset } }
+  Step { run: offset, rise: Int(at > 0) * @rises[max(at - 1, 0)].widened() }
+}
+
 inline fn Corners.corner(self, at: Int) -> Step {
   Step { run: @runs[at].widened(), rise: @rises[at].widened() }
 }
@@ -190,18 +236,18 @@ inline fn Corners.start_of(self, at: Int) -> Step {
 // Counts the steps that end short of a coordinate, which has to be within the staircase.
 inline fn Corners.count_below(self, axis: Axis, reach: Int) -> Int {
   limit = T.narrowed(reach)
-  var below: u64 = 0
-  if axis == :position {
-    for k in 0..max_steps {
-      below |= if @runs[k] < limit { u64(1) << k } else { 0 }
+  lanes = if axis == :position { @runs } else { @rises }
+  var count = 0
+  for part in 0..max_steps / 16 {
+    var below: u32 = 0
+    for k in 0..16 {
+      below |= if lanes[16 * part + k] < limit { u32(1) << k } else { 0 }
     }
-  } else {
-    for k in 0..max_steps {
-      below |= if @rises[k] < limit { u64(1) << k } else { 0 }
-    }
+
+    count += below.count_ones()
   }
 
-  below.count_ones()
+  count
 }
 
 // Returns how much of each step's run comes before a position.
@@ -221,4 +267,33 @@ inline fn shifted<T: Lane + Number>(ends: Row<T>) -> Row<T> {
   }
 
   starts
+}
+
+// Drops the first lanes of a row, and measures the rest from an origin.
+inline fn without_first<T: Lane + Number>(row: Row<T>, count: Int, origin: Int) -> Row<T> {
+  var moved = row, left = count
+  while left > usual_trim {
+    moved = lowered<T, 4>(moved, true)
+    left -= 4
+  }
+
+  moved = lowered<T, 1>(lowered<T, 2>(moved, left & 2 != 0), left & 1 != 0)
+  from = T.narrowed(origin)
+  for k in 0..max_steps { moved[k] -= from }
+  moved
+}
+
+// Moves a row down by some lanes, or leaves it. It chooses by a mask, and not by a branch.
+inline fn lowered<T: Lane + Number, by>(row: Row<T>, is_wanted: Bool) -> Row<T> {
+  (last, chosen) = ([row[max_steps - 1]; max_steps], T.narrowed(Int(is_wanted) * max_steps))
+  var moved = row
+  for k in 0..max_steps {
+    moved[k] = if k + by < max_steps { row[k + by] } else { last[k + by - max_steps] }
+  }
+
+  for k in 0..max_steps {
+    moved[k] = if T.narrowed(k) < chosen { moved[k] } else { row[k] }
+  }
+
+  moved
 }

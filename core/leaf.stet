@@ -1,6 +1,6 @@
 // The steps in a leaf of a tree, in the narrowest lanes that hold their total size.
 import ./corners { Corners }
-import ./step { Axis, Piece, Span, Step }
+import ./step { Axis, Span, Step }
 
 pub type Leaf = short(Box<Corners<u16>>) | medium(Box<Corners<u32>>) | long(Box<Corners<Int>>)
 
@@ -35,6 +35,14 @@ pub simd fn Leaf.span(self) -> Span {
   before.then(last.span())
 }
 
+pub inline fn Leaf.size(self) -> Step {
+  match self {
+    :short(corners) => corners.size()
+    :medium(corners) => corners.size()
+    :long(corners) => corners.size()
+  }
+}
+
 pub inline fn Leaf.is_full(self) -> Bool {
   match self {
     :short(corners) => corners.is_full()
@@ -53,37 +61,36 @@ pub inline fn Leaf.find(self, axis: Axis, reach: Int) -> (Span, Step) {
   }
 }
 
-// Puts a piece into a leaf that isn't full, and that starts at `origin`.
-pub inline fn Leaf.insert(edit self, axis: Axis, edit piece: Piece, origin: Step) {
-  (offset, length) = (piece.offset - origin.along(axis), piece.length)
+// Cuts a leaf that isn't full at an offset along one axis, and puts in a straight piece along the
+// other. For a run, this returns the offsets where the leaf had its slope before.
+pub inline fn Leaf.insert(edit self, axis: Axis, offset: Int, length: Int) -> (Int, Int) {
   if length > @room(axis.other()) { self = Leaf.of(@steps(), room: length) }
 
-  (from, to) = match edit self {
+  match edit self {
     :short(corners) => corners.insert(axis, offset, length)
     :medium(corners) => corners.insert(axis, offset, length)
     :long(corners) => corners.insert(axis, offset, length)
   }
-
-  (piece.shared_from, piece.shared_to) = (origin.run + from, origin.run + to)
 }
 
-// Removes everything after the earliest point at an offset, and returns the span that's left.
-pub fn Leaf.keep_before(edit self, axis: Axis, offset: Int) -> Span {
-  var steps = @steps()
-  (at, before) = locate(steps, axis, offset)
-  steps[at] = steps[at].cut(axis, offset - before.along(axis)).0
-  self = Leaf.of(steps[..at + 1])
-  before.then(steps[at].span())
+// Removes everything before the latest point at an offset, and returns its span. The offset has to
+// be less than the size.
+pub inline fn Leaf.trim_start(edit self, axis: Axis, offset: Int) -> Span {
+  match edit self {
+    :short(corners) => corners.trim_start(axis, offset)
+    :medium(corners) => corners.trim_start(axis, offset)
+    :long(corners) => corners.trim_start(axis, offset)
+  }
 }
 
-// Removes everything before the latest point at an offset, and returns its span.
-pub fn Leaf.keep_after(edit self, axis: Axis, offset: Int) -> Span {
-  var steps = @steps()
-  (at, before) = locate(steps, axis, offset + 1)
-  (head, tail) = steps[at].cut(axis, offset - before.along(axis))
-  steps[at] = tail
-  self = Leaf.of(steps[at..])
-  before.then(head.span())
+// Removes everything after the earliest point at a distance from the end, and returns its span. The
+// distance has to be less than the size.
+pub inline fn Leaf.trim_end(edit self, axis: Axis, distance: Int) -> Span {
+  match edit self {
+    :short(corners) => corners.trim_end(axis, distance)
+    :medium(corners) => corners.trim_end(axis, distance)
+    :long(corners) => corners.trim_end(axis, distance)
+  }
 }
 
 inline fn Leaf.room(self, axis: Axis) -> Int {
@@ -92,15 +99,4 @@ inline fn Leaf.room(self, axis: Axis) -> Int {
     :medium(corners) => u32.max_value() - corners.size().along(axis)
     :long(corners) => Int.max_value() - corners.size().along(axis)
   }
-}
-
-// Finds the first step that reaches so far along an axis, and the span before it.
-fn locate(steps: [Step], axis: Axis, reach: Int) -> (Int, Span) {
-  var at = 0, before = Span {}
-  while before.along(axis) + steps[at].along(axis) < reach {
-    before = before.then(steps[at].span())
-    at += 1
-  }
-
-  (at, before)
 }

@@ -87,24 +87,26 @@ pub simd fn Node.insert(
   }
 }
 
-// Removes everything after the earliest point at an offset, and returns the span that's left.
-pub fn Node.keep_before(edit self, axis: Axis, offset: Int) -> Span {
+// Removes everything after the earliest point at an offset, and returns its span. It's given the
+// span of the whole node.
+pub simd fn Node.keep_before(edit self, axis: Axis, offset: Int, whole: Span) -> Span {
   match edit self {
-    :leaf(leaf) => leaf.keep_before(axis, offset)
+    :leaf(leaf) => leaf.trim_end(axis, whole.along(axis) - offset)
     :branch(branch) => {
       at = branch.locate(axis, offset)
       start = branch.start(at)
-      kept = branch.children[at].keep_before(axis, offset - start.along(axis))
+      end = if at + 1 < branch.children.size { branch.start(at + 1) } else { whole }
+      removed = branch.children[at].keep_before(axis, offset - start.along(axis), end.since(start))
       branch.truncate(at + 1)
-      start.then(kept)
+      removed.then(whole.since(end))
     }
   }
 }
 
 // Removes everything before the latest point at an offset, and returns its span.
-pub fn Node.keep_after(edit self, axis: Axis, offset: Int) -> Span {
+pub simd fn Node.keep_after(edit self, axis: Axis, offset: Int) -> Span {
   match edit self {
-    :leaf(leaf) => leaf.keep_after(axis, offset)
+    :leaf(leaf) => leaf.trim_start(axis, offset)
     :branch(branch) => {
       at = branch.locate(axis, offset + 1)
       start = branch.start(at)
@@ -182,9 +184,11 @@ inline fn insert_in_leaf(
   var growth = Growth {}
   loop {
     edit piece = pieces[done]
-    leaf.insert(axis, edit piece, origin)
+    offset = piece.offset - origin.along(axis)
+    (from, to) = leaf.insert(axis, offset, piece.length)
+    (piece.shared_from, piece.shared_to) = (origin.run + from, origin.run + to)
     growth.length += piece.length
-    growth.moment += product(piece.length, piece.offset - origin.along(axis))
+    growth.moment += product(piece.length, offset)
     done += 1
     if done == pieces.size or pieces[done].offset >= limit or leaf.is_full() { return growth }
   }

@@ -53,10 +53,10 @@ pub fn Tree.trim_end(edit self, axis: Axis, distance: Int) -> Span {
   require 0 <= distance < @span.along(axis)
 
   edit root = @root else panic("it has a size")
-  whole = @span
-  @span = root.keep_before(axis, whole.along(axis) - distance)
+  removed = root.keep_before(axis, @span.along(axis) - distance, @span)
+  @span = @span.until(removed)
   @shorten()
-  whole.since(@span)
+  removed
 }
 
 // Adds a leaf at one end.

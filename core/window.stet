@@ -202,31 +202,62 @@ pub inline fn Window.trim_end(edit self, axis: Axis, distance: Int) -> Span {
   tail.span().then(removed)
 }
 
-// Moves to the first step that reaches so far along an axis, or else to the last.
+// Moves to the first step that reaches so far along an axis, or else to the last. The gap has to
+// be open.
 inline fn Window.seek(edit self, axis: Axis, reach: Int) {
-  var current = @current, origin = @origin
-  var gap_start: Int = @gap_start, gap_end: Int = @gap_end
-  edit slots = @slots[..]
-  if origin.along(axis) >= reach {
-    start = @start
-    while gap_start > start {
-      (gap_start, gap_end) = (gap_start - 1, gap_end - 1)
-      slots[gap_end] = current
-      current = slots[gap_start]
-      origin = origin.minus(current)
-      if origin.along(axis) < reach { break }
-    }
-  } else {
-    end = @end
-    while origin.along(axis) + current.along(axis) < reach and gap_end < end {
-      origin = origin.plus(current)
-      slots[gap_start] = current
-      current = slots[gap_end]
-      (gap_start, gap_end) = (gap_start + 1, gap_end + 1)
-    }
+  rest = reach - @origin.along(axis)
+  if rest <= 0 {
+    if @gap_start > @start { @seek_back(axis, -rest) }
+  } else if rest > @current.along(axis) and @gap_end < @end {
+    @seek_forward(axis, rest - @current.along(axis))
   }
+}
 
-  (@current, @origin, @gap_start, @gap_end) = (current, origin, gap_start, gap_end)
+inline fn Window.seek_back(edit self, axis: Axis, distance: Int) {
+  @slots[@gap_end - 1] = @current
+  (count, passed) =
+    carry_back(edit @slots[@start..@gap_end - 1], @gap_end - @gap_start - 1, axis, distance)
+  (@gap_start, @gap_end) = (@gap_start - count, @gap_end - count)
+  @current = @slots[@gap_start]
+  @origin = @origin.minus(passed)
+}
+
+inline fn Window.seek_forward(edit self, axis: Axis, distance: Int) {
+  @pass(@current)
+  (count, passed) =
+    carry_forward(edit @slots[@gap_start..@end], @gap_end - @gap_start, axis, distance)
+  (@gap_start, @gap_end) = (@gap_start + count - 1, @gap_end + count)
+  @current = @slots[@gap_end - 1]
+  @origin = @origin.plus(passed.minus(@current))
+}
+
+// Carries steps across the gap at the end of some slots, until it finds the one that goes back more
+// than a distance, or the first. Returns the number and the size of those steps and that one.
+inline fn carry_back(edit slots: [Step], gap: Int, axis: Axis, distance: Int) -> (Int, Step) {
+  require 0 <= gap < slots.size
+
+  var passed = Step {}, at = slots.size - gap - 1
+  loop {
+    step = slots[at]
+    passed = passed.plus(step)
+    if passed.along(axis) > distance or at == 0 { return (slots.size - gap - at, passed) }
+    slots[at + gap] = step
+    at -= 1
+  }
+}
+
+// Does the same across a gap at the start, until it finds the step that reaches a distance.
+inline fn carry_forward(edit slots: [Step], gap: Int, axis: Axis, distance: Int) -> (Int, Step) {
+  require 0 <= gap < slots.size
+
+  var passed = Step {}, at = gap
+  loop {
+    step = slots[at]
+    passed = passed.plus(step)
+    if passed.along(axis) >= distance or at == slots.size - 1 { return (at - gap + 1, passed) }
+    slots[at - gap] = step
+    at += 1
+  }
 }
 
 // Puts a step in just before the current one.
