@@ -63,7 +63,7 @@ pub inline fn Leaf.find(self, axis: Axis, reach: Int) -> (Span, Step) {
 
 // Cuts a leaf that isn't full at an offset along one axis, and puts in a straight piece along the
 // other. For a run, this returns the offsets where the leaf had its slope before.
-pub inline fn Leaf.insert(edit self, axis: Axis, offset: Int, length: Int) -> (Int, Int) {
+pub inline fn Leaf.insert(edit self, axis: Axis, offset: Int, length: Int) -> ignorable (Int, Int) {
   if length > @room(axis.other()) { self = Leaf.of(@steps(), room: length) }
 
   match edit self {

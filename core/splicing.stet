@@ -48,7 +48,7 @@ fn Curve.try_bend(edit self, position: Int, before: Int, after: Int, cost: i128)
   @last.cost += cost + product(after, @last.position - position)
   @first.slope += before
   @last.slope += after
-  @stairs.insert_rise(offset, after - before)
+  @stairs.insert(:position, offset, after - before)
   true
 }
 
@@ -62,7 +62,7 @@ internal inline fn Curve.try_move(edit self, least: Int, most: Int) -> (Int, Int
   @last.position += most
   @first.slope = min(slope, 0)
   @last.slope = max(@last.slope, 0)
-  (from, to) = @stairs.insert_run(-slope, most - least)
+  (from, to) = @stairs.insert(:slope, -slope, most - least)
   (position + from, position + to)
 }
 
@@ -80,11 +80,11 @@ internal inline fn Curve.can_splice(self, price: Curve) -> Bool {
 internal inline fn Curve.splice(edit self, price: Curve, visit: fn(Pairing)) {
   // The rest's positions are counted from `origin`, which makes up for the runs spliced so far.
   var origin = @first.position, position = price.first.position
-  if price.stairs.is_short() {
+  if price.stairs is :few(few) {
     var slope = price.first.slope
-    for at in 0..price.stairs.window_size() {
-      Step { run, rise } = price.stairs.step(at)
-      (from, to) = @stairs.insert_run(slope - @first.slope, run)
+    for step in few.all() {
+      Step { run, rise } = step
+      (from, to) = @stairs.insert(:slope, slope - @first.slope, run)
       visit(pairing_of(position, run, origin + from, origin + to))
       @first.slope = min(@first.slope, slope)
       (origin, position, slope) = (origin - run, position + run, slope + rise)
@@ -147,7 +147,7 @@ fn Curve.clip_start(edit self, low: Int) {
     @first = @first.after(@stairs.trim_start(:position, offset))
   } else {
     @first = @first.slid_to(:position, low)
-    _ = @stairs.insert_run(0, -offset)
+    @stairs.insert(:slope, 0, -offset)
   }
 
   @lead_in = :slope
@@ -159,7 +159,7 @@ fn Curve.clip_end(edit self, high: Int) {
     @last = @last.before(@stairs.trim_end(:position, distance))
   } else {
     @last = @last.slid_to(:position, high)
-    _ = @stairs.insert_run(@last.slope - @first.slope, -distance)
+    @stairs.insert(:slope, @last.slope - @first.slope, -distance)
   }
 
   @lead_out = :slope

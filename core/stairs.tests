@@ -57,10 +57,10 @@ fn Pair.insert(edit self, axis: Axis, offset: Int, length: Int) {
   from = units_before(@units, axis, offset, :earliest)
   to = units_before(@units, axis, offset, :latest)
   if axis == :slope {
-    expect @stairs.insert_run(offset, length) == (from - offset, to - offset)
+    expect @stairs.insert(:slope, offset, length) == (from - offset, to - offset)
     @size.run += length
   } else {
-    @stairs.insert_rise(offset, length)
+    @stairs.insert(:position, offset, length)
     @size.rise += length
   }
 
@@ -102,7 +102,6 @@ fn Pair.expect_agreement(edit self) {
   whole = span_of(@units)
   expect steps == steps_of(@units)
   expect steps.size <= @stairs.rough_step_count() <= 2 * steps.size + 2 * max_steps
-  if @stairs.sides is some(sides) { expect sides.size == whole.size() }
 
   first = Point { position: 3, slope: -5, cost: 7 }
   for _ in 0..10 {
@@ -117,7 +116,7 @@ fn Pair.expect_agreement(edit self) {
 }
 
 fn Pair.has_both_sides(self) -> Bool {
-  @stairs.sides is some(sides) and not sides.before.is_empty() and not sides.after.is_empty()
+  @stairs is :long(long) and min(long.leaf_counts().0, long.leaf_counts().1) > 0
 }
 
 test "a short staircase agrees with the list after each piece" (seed: Int) {
@@ -149,9 +148,9 @@ test "the window follows the changes to either end" {
     }
 
     pair.expect_agreement()
-    sides = pair.stairs.sides else panic("it's too long for a window")
-    ahead = if is_forward { sides.after } else { sides.before }
-    expect ahead.leaf_count() * max_steps < max_slots
+    :long(long) = pair.stairs else panic("it's too long for a leaf")
+    (before, after) = long.leaf_counts()
+    expect (if is_forward { after } else { before }) < 4
   }
 }
 
@@ -165,7 +164,7 @@ test "a batch of runs agrees with putting them in one at a time" {
 
   batched.insert_runs(edit pieces)
   for piece in pieces {
-    shared = pair.stairs.insert_run(piece.offset, piece.length)
+    shared = pair.stairs.insert(:slope, piece.offset, piece.length)
     expect shared == (piece.shared_from, piece.shared_to)
   }
 

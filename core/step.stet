@@ -57,6 +57,33 @@ pub inline fn Step.cut(self, axis: Axis, offset: Int) -> (Step, Step) {
   }
 }
 
+// Returns what a step becomes when a straight piece goes in at an offset along an axis, which is
+// one step or two. If the offset is past an end, the step is first lengthened to reach it.
+pub inline fn Step.with_piece(self, axis: Axis, offset: Int, length: Int) -> (Step?, Step) {
+  if axis == :position {
+    if offset < @run {
+      return (Step { run: max(offset, 0), rise: length }, Step { ..self, run: @run - offset })
+    }
+
+    if offset == @run { return (none, Step { ..self, rise: @rise + length }) }
+    (if @is_empty() { none } else { self }, Step { run: offset - @run, rise: length })
+  } else {
+    if offset > 0 {
+      return (Step { ..self, rise: offset }, Step { run: length, rise: max(@rise - offset, 0) })
+    }
+
+    if offset == 0 { return (none, Step { ..self, run: @run + length }) }
+    added = Step { run: length, rise: -offset }
+    if @is_empty() { (none, added) } else { (added, self) }
+  }
+}
+
+// Returns the least and the most positions where a step that starts at `start` has a slope. The
+// slope is an offset from the step's own, and one past an end counts as at that end.
+pub inline fn Step.stretch_at(self, offset: Int, start: Int) -> (Int, Int) {
+  (start + if offset > 0 { @run } else { 0 }, start + if offset >= 0 { @run } else { 0 })
+}
+
 pub inline fn Span.along(self, axis: Axis) -> Int {
   if axis == :position { @run } else { @rise }
 }

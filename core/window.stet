@@ -5,30 +5,24 @@ import ./step { Axis, Span, Step }
 // A window has to have fewer steps than this when it's asked to make room.
 pub const max_slots = 256
 
-const min_slots = 4
-
 // `slots[start..gap_start]` are the steps before the current one, and `slots[gap_end..end]` those
-// after it. A window of one step needs no slots, and in an empty window that step is empty.
+// after it.
 pub type Window {
   pub readonly current: Step,
-  pub origin: Step = Step {},  // Where the current step starts on the whole staircase.
-  slots: List<Step> = [],
+  pub origin: Step,  // Where the current step starts on the whole staircase.
+  slots: List<Step>,
   start: Int = 0,
   gap_start: Int = 0,
-  gap_end: Int = 0,
-  end: Int = 0,
+  gap_end: Int,
+  end: Int,
 }
-
-pub inline fn Window.new(step: Step) -> Window { Window { current: step } }
 
 // Makes a window of some steps, the first of which starts at `origin`.
 pub fn Window.of(take steps: List<Step>, origin: Step) -> Window {
   Window { current: steps[0], origin, gap_end: 1, end: steps.size, slots: steps }
 }
 
-pub inline fn Window.step_count(self) -> Int {
-  @gap_start - @start + Int(not @current.is_empty()) + @end - @gap_end
-}
+pub inline fn Window.step_count(self) -> Int { @gap_start - @start + 1 + @end - @gap_end }
 
 pub inline fn Window.earlier(self) -> [Step] { @slots[@start..@gap_start] }
 
@@ -74,11 +68,6 @@ pub inline fn Window.has_room(self) -> Bool { @gap_start < @gap_end }
 
 // Opens the gap, by taking in the slots that trimming has freed and by doubling them if need be.
 pub fn Window.make_room(edit self) {
-  if @slots.is_empty() {
-    (@slots, @gap_end, @end) = (List.filled(min_slots, Step {}), min_slots, min_slots)
-    return
-  }
-
   (earlier, later) = (@gap_start - @start, @end - @gap_end)
   if 2 * (earlier + later) >= @slots.size and @slots.size < max_slots {
     size = min(2 * @slots.size, max_slots)
@@ -104,46 +93,18 @@ pub fn Window.release_last(edit self, count: Size, receive: fn([Step])) {
   @end -= count
 }
 
-// Cuts the staircase at a position, and puts in a rise. If that's past an end, the staircase is
-// first lengthened to reach it.
-pub inline fn Window.insert_rise(edit self, offset: Int, length: Int) {
-  @seek(:position, offset)
-  rest = offset - @origin.run
-  if rest == @current.run {
-    @current.rise += length
-  } else if rest < @current.run {
-    @pass(Step { run: max(rest, 0), rise: length })
-    @current.run -= rest
-  } else {
-    if not @current.is_empty() { @pass(@current) }
-    @current = Step { run: rest - @current.run, rise: length }
-  }
-}
-
-// Cuts the staircase at a slope, and puts in a run. If that's past an end, the staircase is first
-// lengthened to reach it. Returns the offsets where it had that slope before, from least to most.
-pub inline fn Window.insert_run(edit self, offset: Int, length: Int) -> (Int, Int) {
-  @seek(:slope, offset + 1)
-  rest = offset - @origin.rise
-  if rest == 0 {
-    shared = (@origin.run, @origin.run + @current.run)
-    @current.run += length
-    return shared
-  }
-
-  if rest > 0 {
-    @pass(Step { run: @current.run, rise: rest })
-    @current = Step { run: length, rise: max(@current.rise - rest, 0) }
-  } else {
-    if not @current.is_empty() {
-      @gap_end -= 1
-      @slots[@gap_end] = @current
-    }
-
-    @current = Step { run: length, rise: -rest }
-  }
-
-  (@origin.run, @origin.run)
+// Cuts the staircase at an offset along one axis, and puts in a straight piece along the other. If
+// the offset is past an end, the staircase is first lengthened to reach it. The gap has to be open.
+//
+// For a run, this returns the offsets where the staircase had its slope before, from least to most.
+pub inline fn Window.insert(edit self, axis: Axis, offset: Int, length: Int) -> (Int, Int) {
+  @seek(axis, axis.joining_end().reach(offset))
+  rest = offset - @origin.along(axis)
+  shared = @current.stretch_at(rest, @origin.run)
+  (head, tail) = @current.with_piece(axis, rest, length)
+  if head is some(step) { @pass(step) }
+  @current = tail
+  shared
 }
 
 // Removes the start of the staircase, up to the latest point at a distance along an axis, and
@@ -202,8 +163,7 @@ pub inline fn Window.trim_end(edit self, axis: Axis, distance: Int) -> Span {
   tail.span().then(removed)
 }
 
-// Moves to the first step that reaches so far along an axis, or else to the last. The gap has to
-// be open.
+// Moves to the first step that reaches so far along an axis, or else to the last.
 inline fn Window.seek(edit self, axis: Axis, reach: Int) {
   rest = reach - @origin.along(axis)
   if rest <= 0 {
