@@ -14,6 +14,7 @@ type Row<T> = [T; max_steps]
 pub trait Lane {
   widened(self) -> Int
   narrowed(value: Int) -> Self
+  largest() -> Int
 
   // Returns the area under the steps that end at some corners, as far as one of those corners.
   area(runs: Row<Self>, rises: Row<Self>, end: Step) -> i128
@@ -22,6 +23,7 @@ pub trait Lane {
 u16 is Lane {
   fn widened(self) -> Int { self }
   fn narrowed(value: Int) -> u16 { u16(value) }
+  fn largest() -> Int { u16.max_value() }
 
   inline fn area(runs: Row<u16>, rises: Row<u16>, end: Step) -> i128 {
     (widths, levels) = (widths_to(runs, end.run), shifted(rises))
@@ -42,6 +44,7 @@ u16 is Lane {
 u32 is Lane {
   fn widened(self) -> Int { self }
   fn narrowed(value: Int) -> u32 { u32(value) }
+  fn largest() -> Int { u32.max_value() }
 
   inline fn area(runs: Row<u32>, rises: Row<u32>, end: Step) -> i128 {
     (widths, levels) = (widths_to(runs, end.run), shifted(rises))
@@ -60,6 +63,7 @@ u32 is Lane {
 Int is Lane {
   fn widened(self) -> Int { self }
   fn narrowed(value: Int) -> Int { value }
+  fn largest() -> Int { Int.max_value() }
 
   inline fn area(runs: Row<Int>, rises: Row<Int>, end: Step) -> i128 {
     var area: i128 = 0
@@ -125,10 +129,27 @@ pub inline fn Corners.find(self, axis: Axis, reach: Int) -> (Span, Step) {
   )
 }
 
-// Cuts the staircase at an offset along one axis, and puts in a straight piece along the other.
-// There has to be a free lane, and the new size has to fit in one.
+// Cuts the staircase at an offset along one axis, and puts in a straight piece along the other. For
+// a run, this returns the offsets where the staircase had its slope before, from least to most.
 //
-// For a run, this returns the offsets where the staircase had its slope before, from least to most.
+// It returns none and changes nothing if there's no free lane, if the new size wouldn't fit in one,
+// or if a rise's offset is past an end. For a run, the staircase is lengthened to reach it.
+pub inline fn Corners.try_insert(edit self, axis: Axis, offset: Int, length: Int) -> (Int, Int)? {
+  size = @size()
+  if @is_full() or length > T.largest() - size.along(axis.other()) { return none }
+  if 0 <= offset <= size.along(axis) { return @insert(axis, offset, length) }
+  if axis == :position or not size.rise - T.largest() <= offset <= T.largest() { return none }
+
+  if offset < 0 {
+    (@runs, @rises) = (with_first(@runs, length), with_first(@rises, -offset))
+    (0, 0)
+  } else {
+    @append_run(offset, length)
+    (size.run, size.run)
+  }
+}
+
+// Does the same where it's known to be possible, and the offset is within the staircase.
 pub inline fn Corners.insert(edit self, axis: Axis, offset: Int, length: Int) -> (Int, Int) {
   if axis == :slope { return @insert_run(offset, length) }
   @insert_rise(offset, length)
@@ -161,6 +182,23 @@ inline fn Corners.insert_run(edit self, offset: Int, length: Int) -> (Int, Int) 
   for k in 0..max_steps { rises[k] = max(levels[k], min(rises[k], slope)) }
   (@runs, @rises) = (runs, rises)
   (from, from)
+}
+
+// Raises the last step to a slope, and puts a run after it.
+inline fn Corners.append_run(edit self, offset: Int, length: Int) {
+  end = @runs[max_steps - 1]
+  (slope, new_end) = (T.narrowed(offset), end + T.narrowed(length))
+  var runs = @runs, rises = @rises
+  starts = shifted(runs)
+  for k in 0..max_steps {
+    rises[k] = if runs[k] < end { rises[k] } else { slope }
+  }
+
+  for k in 0..max_steps {
+    runs[k] = if starts[k] < end { runs[k] } else { new_end }
+  }
+
+  (@runs, @rises) = (runs, rises)
 }
 
 inline fn Corners.insert_rise(edit self, offset: Int, length: Int) {
@@ -196,7 +234,13 @@ pub inline fn Corners.trim_start(edit self, axis: Axis, offset: Int) -> Span {
     )
   }
 
-  (@runs, @rises) = (without_first(@runs, at, cut.run), without_first(@rises, at, cut.rise))
+  var left = at
+  while left > usual_trim {
+    (@runs, @rises) = (lowered<T, 4>(@runs), lowered<T, 4>(@rises))
+    left -= 4
+  }
+
+  (@runs, @rises) = (without_first(@runs, left, cut.run), without_first(@rises, left, cut.rise))
   Span { run: cut.run, rise: cut.rise, area }
 }
 
@@ -222,7 +266,7 @@ pub inline fn Corners.trim_end(edit self, axis: Axis, distance: Int) -> Span {
 // Returns the point at an offset, given the step that it's on.
 inline fn Corners.point_on(self, at: Int, axis: Axis, offset: Int) -> Step {
   if axis == :slope { return Step { run: @runs[at].widened(), rise: offset } }
-  Step { run: offset, rise: Int(at > 0) * @rises[max(at - 1, 0)].widened() }
+  Step { run: offset, rise: @rises[max(at - 1, 0)].widened() & -Int(at > 0) }
 }
 
 inline fn Corners.corner(self, at: Int) -> Step {
@@ -269,31 +313,41 @@ inline fn shifted<T: Lane + Number>(ends: Row<T>) -> Row<T> {
   starts
 }
 
-// Drops the first lanes of a row, and measures the rest from an origin.
-inline fn without_first<T: Lane + Number>(row: Row<T>, count: Int, origin: Int) -> Row<T> {
-  var moved = row, left = count
-  while left > usual_trim {
-    moved = lowered<T, 4>(moved, true)
-    left -= 4
-  }
-
-  moved = lowered<T, 1>(lowered<T, 2>(moved, left & 2 != 0), left & 1 != 0)
-  from = T.narrowed(origin)
-  for k in 0..max_steps { moved[k] -= from }
+// Puts a step of some length before the others in a row that has a free lane.
+inline fn with_first<T: Lane + Number>(row: Row<T>, length: Int) -> Row<T> {
+  growth = T.narrowed(length)
+  var moved = shifted(row)
+  for k in 0..max_steps { moved[k] += growth }
   moved
 }
 
-// Moves a row down by some lanes, or leaves it. It chooses by a mask, and not by a branch.
-inline fn lowered<T: Lane + Number, by>(row: Row<T>, is_wanted: Bool) -> Row<T> {
-  (last, chosen) = ([row[max_steps - 1]; max_steps], T.narrowed(Int(is_wanted) * max_steps))
+// Drops up to three lanes from the start of a row, and measures the rest from an origin.
+inline fn without_first<T: Lane + Number>(row: Row<T>, count: Int, origin: Int) -> Row<T> {
+  var moved = either(count & 2 != 0, lowered<T, 2>(row), row)
+  moved = either(count & 1 != 0, lowered<T, 1>(moved), moved)
+  from = T.narrowed(origin)
+  for k in 0..max_steps { moved[k] = max(moved[k], from) - from }
+  moved
+}
+
+// Moves a row down by some lanes, and repeats its last.
+inline fn lowered<T: Lane + Number, by>(row: Row<T>) -> Row<T> {
+  last = [row[max_steps - 1]; max_steps]
   var moved = row
   for k in 0..max_steps {
     moved[k] = if k + by < max_steps { row[k + by] } else { last[k + by - max_steps] }
   }
 
+  moved
+}
+
+// Chooses a row by a mask, since an `if` would be a branch that's often mispredicted.
+inline fn either<T: Lane + Number>(is_first: Bool, first: Row<T>, second: Row<T>) -> Row<T> {
+  count = T.narrowed(Int(is_first) * max_steps)
+  var chosen = second
   for k in 0..max_steps {
-    moved[k] = if T.narrowed(k) < chosen { moved[k] } else { row[k] }
+    chosen[k] = if T.narrowed(k) < count { first[k] } else { second[k] }
   }
 
-  moved
+  chosen
 }

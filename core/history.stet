@@ -1,6 +1,6 @@
 // The moves and merges that made a plan, and the walk back through them.
 import ./problem { Problem, checked_coordinate }
-import ./split { Favored, Layout, Pairing, SplitWriter }
+import ./split { Favored, Layout, Pairing, end_split, write_turns }
 import ./tape { Tape }
 
 // Each event is some words on the tape, and then a header. A merged plan's events are on the same
@@ -9,7 +9,7 @@ import ./tape { Tape }
 // A free move between two limits is so common that it has a shorter form, of two words. They say
 // how far the lowest interval is from the previous free move's, and how wide it is. The width is
 // written as a negative number, to tell it from a header.
-pub type History { tape: Tape, moves: Size, branches: Size, latest: FreeMove = FreeMove {} }
+pub type History { tape: Tape, moves: Int, branches: Int, latest: FreeMove = FreeMove {} }
 
 // The limits of a free move, and where the lowest interval began just before it.
 data FreeMove { least: Int = 0, most: Int = 0, low: Int = 0 }
@@ -39,16 +39,15 @@ pub fn History.new(label: Int) -> History {
   history
 }
 
-pub inline fn History.begin_split(self, favored: Favored) -> SplitWriter {
-  SplitWriter.new(@tape.loose, favored)
+// A split is written by this, `write_turns` for each of its pairings, and `end_split`.
+pub inline fn History.begin_split(self) -> Size { @tape.loose.size }
+
+pub inline fn History.write_turns(edit self, pairing: Pairing, favored: Favored) {
+  write_turns(edit @tape.loose, pairing, favored)
 }
 
-pub inline fn History.add_pairing(edit self, edit writer: SplitWriter, pairing: Pairing) {
-  writer.add(edit @tape.loose, pairing)
-}
-
-pub inline fn History.end_split(edit self, writer: SplitWriter) -> Layout {
-  writer.finish(edit @tape.loose)
+pub inline fn History.end_split(edit self, start: Size, least_share: Int) -> Layout {
+  end_split(edit @tape.loose, start, least_share)
 }
 
 // Records a move whose split has just been written.

@@ -1,18 +1,19 @@
 // The steps in a leaf of a tree, in the narrowest lanes that hold their total size.
+import hint
 import ./corners { Corners }
 import ./step { Axis, Span, Step }
 
 pub type Leaf = short(Box<Corners<u16>>) | medium(Box<Corners<u32>>) | long(Box<Corners<Int>>)
 
-// Makes a leaf of at least one step, whose size can grow by `room` in the lanes that it's given.
-pub fn Leaf.of(steps: [Step], room: Int = 0) -> Leaf {
+// Makes a leaf of at least one step, whose lanes can hold its size and `reach` too.
+pub fn Leaf.of(steps: [Step], reach: Int = 0) -> Leaf {
   var size = Step {}
   for step in steps { size = size.plus(step) }
 
-  largest = max(size.run, size.rise)
-  if largest <= u16.max_value() - room {
+  largest = max(max(size.run, size.rise), reach)
+  if largest <= u16.max_value() {
     :short(Corners.boxed(steps))
-  } else if largest <= u32.max_value() - room {
+  } else if largest <= u32.max_value() {
     :medium(Corners.boxed(steps))
   } else {
     :long(Corners.boxed(steps))
@@ -61,16 +62,17 @@ pub inline fn Leaf.find(self, axis: Axis, reach: Int) -> (Span, Step) {
   }
 }
 
-// Cuts a leaf that isn't full at an offset along one axis, and puts in a straight piece along the
-// other. For a run, this returns the offsets where the leaf had its slope before.
-pub inline fn Leaf.insert(edit self, axis: Axis, offset: Int, length: Int) -> ignorable (Int, Int) {
-  if length > @room(axis.other()) { self = Leaf.of(@steps(), room: length) }
-
-  match edit self {
-    :short(corners) => corners.insert(axis, offset, length)
-    :medium(corners) => corners.insert(axis, offset, length)
-    :long(corners) => corners.insert(axis, offset, length)
+// Cuts the leaf at an offset along one axis, and puts in a straight piece along the other. If the
+// offset is past an end, the leaf is first lengthened to reach it. For a run, this returns the
+// offsets where the leaf had its slope before. If the leaf is full, it returns none instead.
+pub inline fn Leaf.insert(edit self, axis: Axis, offset: Int, length: Int) -> (Int, Int)? {
+  shared = match edit self {
+    :short(corners) => corners.try_insert(axis, offset, length)
+    :medium(corners) => corners.try_insert(axis, offset, length)
+    :long(corners) => corners.try_insert(axis, offset, length)
   }
+
+  shared else @insert_unusual(axis, offset, length)
 }
 
 // Removes everything before the latest point at an offset, and returns its span. The offset has to
@@ -93,10 +95,35 @@ pub inline fn Leaf.trim_end(edit self, axis: Axis, distance: Int) -> Span {
   }
 }
 
-inline fn Leaf.room(self, axis: Axis) -> Int {
+simd fn Leaf.insert_unusual(edit self, axis: Axis, offset: Int, length: Int) -> (Int, Int)? {
+  hint.no_inline()
+  if @is_full() { return none }
+
+  (size, across) = (@size(), axis.other())
+  gap = max(max(offset - size.along(axis), -offset), 0)
+  largest = max(size.along(axis) + gap, size.along(across) + length)
+  if largest > @largest() { self = Leaf.of(@steps(), largest) }
+
+  // Only one of the two pieces needs a new lane, since the other joins a step that's there.
+  if gap > 0 {
+    _ = @put(across, if offset < 0 { 0 } else { size.along(across) }, gap)
+  }
+
+  @put(axis, max(offset, 0), length)
+}
+
+inline fn Leaf.put(edit self, axis: Axis, offset: Int, length: Int) -> (Int, Int) {
+  match edit self {
+    :short(corners) => corners.insert(axis, offset, length)
+    :medium(corners) => corners.insert(axis, offset, length)
+    :long(corners) => corners.insert(axis, offset, length)
+  }
+}
+
+fn Leaf.largest(self) -> Int {
   match self {
-    :short(corners) => u16.max_value() - corners.size().along(axis)
-    :medium(corners) => u32.max_value() - corners.size().along(axis)
-    :long(corners) => Int.max_value() - corners.size().along(axis)
+    :short(_) => u16.max_value()
+    :medium(_) => u32.max_value()
+    :long(_) => Int.max_value()
   }
 }

@@ -182,16 +182,18 @@ inline fn insert_in_leaf(
   limit: Int,
 ) -> Growth {
   var growth = Growth {}
-  loop {
-    edit piece = pieces[done]
+  for edit piece in pieces[done..] {
+    if piece.offset >= limit { break }
+
     offset = piece.offset - origin.along(axis)
-    (from, to) = leaf.insert(axis, offset, piece.length)
+    (from, to) = leaf.insert(axis, offset, piece.length) else break
     (piece.shared_from, piece.shared_to) = (origin.run + from, origin.run + to)
     growth.length += piece.length
     growth.moment += product(piece.length, offset)
     done += 1
-    if done == pieces.size or pieces[done].offset >= limit or leaf.is_full() { return growth }
   }
+
+  growth
 }
 
 inline fn Branch.insert(

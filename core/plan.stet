@@ -3,7 +3,7 @@ import hint
 import ./curve { Curve }
 import ./history { History, Route }
 import ./problem { Problem }
-import ./split { Favored, Layout }
+import ./split { Favored, Layout, least_share }
 
 // The best cost of ending at each position, and how to get there. Its operations change `costs` as
 // a Curve's do, and fail in the same ways.
@@ -118,14 +118,14 @@ fn Plan.combine_range(edit self, least: Int?, most: Int?) fails Problem {
 fn Plan.merge(edit self, take other: Curve, side: Favored) -> Layout fails Problem {
   pairings = if side == :part { other.pairings_with(@costs) } else { @costs.pairings_with(other) }
   @costs.combine(other)
-  var writer = @history.begin_split(side)
-  for pairing in pairings { @history.add_pairing(edit writer, pairing) }
-  @history.end_split(writer)
+  start = @history.begin_split()
+  for pairing in pairings { @history.write_turns(pairing, side) }
+  @history.end_split(start, least_share(pairings[0], side))
 }
 
 // Does the same for a part that can be spliced into the rest, in one pass.
 inline fn splice(edit rest: Curve, part: Curve, side: Favored, edit history: History) -> Layout {
-  var writer = history.begin_split(side)
-  rest.splice(part, pairing => history.add_pairing(edit writer, pairing))
-  history.end_split(writer)
+  start = history.begin_split()
+  rest.splice(part, pairing => history.write_turns(pairing, side))
+  history.end_split(start, part.range().low else panic("a part that's spliced has ends"))
 }

@@ -4,6 +4,7 @@
 // bends. As the total grows, the two take turns to grow with it. A split is written on a tape as
 // the part's turns, each with the position where the rest waits and the one that the part reaches.
 // After those comes the part's least share.
+import hint
 import ./interval { Interval }
 import ./tape { Tape }
 
@@ -21,49 +22,41 @@ pub type Favored = part | rest
 // slope rises at every entry, the positions that the part reaches are left out.
 pub data Layout { turns: Size, is_by_ones: Bool }
 
-// Writes one split at the end of a tape's loose words.
-pub type SplitWriter { start: Size, favored: Favored, least: Int? = none }
-
-pub fn SplitWriter.new(words: [Int], favored: Favored) -> SplitWriter {
-  SplitWriter { start: words.size, favored }
-}
-
-// The pairings have to come in order of slope, and there has to be at least one.
-pub inline fn SplitWriter.add(edit self, edit words: List<Int>, pairing: Pairing) {
+// Writes the part's turns at one slope. The pairings have to come in order of slope.
+pub inline fn write_turns(edit words: List<Int>, pairing: Pairing, favored: Favored) {
   Pairing { part, rest } = pairing
-  var low = part.low else Int.min_value()
-  high = part.high else Int.max_value()
-  if low < high {
-    if @favored == :rest {
-      add_turn(edit words, rest.nearest(0), high)
-    } else {
-      // The part comes up to 0 before the rest moves, and goes past 0 after it has.
-      if low < 0 {
-        if rest.low is some(waits) {
-          add_turn(edit words, waits, min(high, 0))
-        } else {
-          low = min(high, 0)
-        }
-      }
+  (low, high) = (part.low else Int.min_value(), part.high else Int.max_value())
+  if low == high { return }
+  if favored == :rest { return add_turn(edit words, rest.nearest(0), high) }
 
-      if high > 0 and rest.high is some(waits) { add_turn(edit words, waits, high) }
-    }
-  }
-
-  if @least is none { @least = low }
+  // The part comes up to 0 before the rest moves, and goes past 0 after it has.
+  if low < 0 and rest.low is some(waits) { add_turn(edit words, waits, min(high, 0)) }
+  if high > 0 and rest.high is some(waits) { add_turn(edit words, waits, high) }
 }
 
-pub inline fn SplitWriter.finish(self, edit words: List<Int>) -> Layout {
-  least = @least else panic("a split has at least one pairing")
-  turns = (words.size - @start) / 2
-  is_by_ones = turns > few_turns and i128(words[words.size - 1]) - least == turns
-  if is_by_ones {
-    for turn in 0..turns { words[@start + turn] = words[@start + 2 * turn] }
-    words.truncate(@start + turns)
-  }
+// Returns the part's least share, given the first pairing.
+pub fn least_share(first: Pairing, favored: Favored) -> Int {
+  if favored == :part and first.rest.low is none { return first.part.nearest(0) }
+  first.part.low else Int.min_value()
+}
 
+// Ends a split whose turns are the words from `start` on.
+pub inline fn end_split(edit words: List<Int>, start: Size, least: Int) -> Layout {
+  turns = Size(words.size - start) / 2
+  is_by_ones = turns > few_turns and drop_reaches(edit words, start, least)
   words.push(least)
   Layout { turns, is_by_ones }
+}
+
+// Leaves out the positions that the part reaches, if each turn grows it by 1.
+fn drop_reaches(edit words: List<Int>, start: Size, least: Int) -> Bool {
+  hint.no_inline()
+  turns = (words.size - start) / 2
+  if i128(words[words.size - 1]) - least != turns { return false }
+
+  for turn in 0..turns { words[start + turn] = words[start + 2 * turn] }
+  words.truncate(start + turns)
+  true
 }
 
 pub fn Layout.word_count(self) -> Int { @turns * @words_per_turn() + 1 }
@@ -72,10 +65,18 @@ pub fn Layout.word_count(self) -> Int { @turns * @words_per_turn() + 1 }
 pub inline fn Layout.share(self, tape: Tape, start: Int, total: Int) -> Int {
   if @turns > few_turns { return @search(tape, start, total) }
 
-  var share = tape.word(start + 2 * @turns)
-  for turn in 0..@turns {
-    at = start + 2 * turn
-    share = max(share, min(total - tape.word(at), tape.word(at + 1)))
+  // Loose words can be read without looking for their block.
+  if tape.loose_from(start) is some(words) {
+    share_of(total, @turns, at => words[at])
+  } else {
+    share_of(total, @turns, at => tape.word(start + at))
+  }
+}
+
+inline fn share_of(total: Int, turns: Size, word: fn(Int) -> Int) -> Int {
+  var share = word(2 * turns)
+  for turn in 0..turns {
+    share = max(share, min(total - word(2 * turn), word(2 * turn + 1)))
   }
 
   share

@@ -79,8 +79,14 @@ pub inline fn Stairs.insert(edit self, axis: Axis, offset: Int, length: Int) -> 
 ) {
   match edit self {
     :few(few) => if not few.is_full() { return few.insert(axis, offset, length) }
-    :leaf(leaf) => if try_insert_in_leaf(edit leaf, axis, offset, length) is some(shared) {
-      return shared
+    :leaf(leaf) => {
+      inserted = if axis == :slope {
+        insert_run_in_leaf(edit leaf, offset, length)
+      } else {
+        insert_rise_in_leaf(edit leaf, offset, length)
+      }
+
+      if inserted is some(shared) { return shared }
     }
     :long(long) => return long.insert(axis, offset, length)
   }
@@ -131,23 +137,12 @@ fn Stairs.insert_in_next_form(edit self, axis: Axis, offset: Int, length: Int) -
 
 simd fn find_in_leaf(leaf: Leaf, axis: Axis, reach: Int) -> (Span, Step) { leaf.find(axis, reach) }
 
-// Returns none if the leaf is full. Lengthening it and cutting it never both need a new lane.
-simd fn try_insert_in_leaf(edit leaf: Leaf, axis: Axis, offset: Int, length: Int) -> (Int, Int)? {
-  if leaf.is_full() { return none }
-
-  size = leaf.size()
-  if offset < 0 {
-    lengthen_leaf(edit leaf, axis.other(), 0, -offset)
-  } else if offset > size.along(axis) {
-    lengthen_leaf(edit leaf, axis.other(), size.along(axis.other()), offset - size.along(axis))
-  }
-
-  leaf.insert(axis, max(offset, 0), length)
+simd fn insert_run_in_leaf(edit leaf: Leaf, offset: Int, length: Int) -> (Int, Int)? {
+  leaf.insert(:slope, offset, length)
 }
 
-simd fn lengthen_leaf(edit leaf: Leaf, axis: Axis, offset: Int, length: Int) {
-  hint.no_inline()
-  leaf.insert(axis, offset, length)
+simd fn insert_rise_in_leaf(edit leaf: Leaf, offset: Int, length: Int) -> (Int, Int)? {
+  leaf.insert(:position, offset, length)
 }
 
 simd fn trim_start_of_leaf(edit leaf: Leaf, axis: Axis, offset: Int) -> Span {

@@ -30,6 +30,12 @@ pub inline fn Tape.word(self, at: Int) -> Int {
   }
 }
 
+// Returns the words from a place on, if none of them is packed.
+pub inline fn Tape.loose_from(self, start: Int) -> [Int]? {
+  packed = @blocks.size * block_size
+  if start >= packed { @loose[start - packed..] } else { none }
+}
+
 // New words are pushed onto `loose`, where they can be edited until this is called.
 pub inline fn Tape.settle(edit self) {
   if @loose.size >= max_loose { @pack() }
