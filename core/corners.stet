@@ -16,8 +16,8 @@ pub trait Lane {
   narrowed(value: Int) -> Self
   largest() -> Int
 
-  // Returns the area under the steps that end at some corners, as far as one of those corners.
-  area(runs: Row<Self>, rises: Row<Self>, end: Step) -> i128
+  // Returns the area under the steps that end at some corners, up to a position that's on them.
+  area(runs: Row<Self>, rises: Row<Self>, position: Int) -> i128
 }
 
 u16 is Lane {
@@ -25,8 +25,8 @@ u16 is Lane {
   fn narrowed(value: Int) -> u16 { u16(value) }
   fn largest() -> Int { u16.max_value() }
 
-  inline fn area(runs: Row<u16>, rises: Row<u16>, end: Step) -> i128 {
-    (widths, levels) = (widths_to(runs, end.run), shifted(rises))
+  inline fn area(runs: Row<u16>, rises: Row<u16>, position: Int) -> i128 {
+    (widths, levels) = (widths_to(runs, position), shifted(rises))
     var areas = [u32(0); max_steps], area = 0
     for k in 0..max_steps { areas[k] = u32(widths[k]) * u32(levels[k]) }
 
@@ -46,8 +46,8 @@ u32 is Lane {
   fn narrowed(value: Int) -> u32 { u32(value) }
   fn largest() -> Int { u32.max_value() }
 
-  inline fn area(runs: Row<u32>, rises: Row<u32>, end: Step) -> i128 {
-    (widths, levels) = (widths_to(runs, end.run), shifted(rises))
+  inline fn area(runs: Row<u32>, rises: Row<u32>, position: Int) -> i128 {
+    (widths, levels) = (widths_to(runs, position), shifted(rises))
     var folded = [u64(0); 8], area: u64 = 0
     for part in 0..8 {
       for k in 0..8 {
@@ -65,11 +65,11 @@ Int is Lane {
   fn narrowed(value: Int) -> Int { value }
   fn largest() -> Int { Int.max_value() }
 
-  inline fn area(runs: Row<Int>, rises: Row<Int>, end: Step) -> i128 {
+  inline fn area(runs: Row<Int>, rises: Row<Int>, position: Int) -> i128 {
     var area: i128 = 0
     for k in 1..max_steps {
-      if runs[k - 1] >= end.run { break }
-      area += product(runs[k] - runs[k - 1], rises[k - 1])
+      if runs[k - 1] >= position { break }
+      area += product(min(runs[k], position) - runs[k - 1], rises[k - 1])
     }
 
     area
@@ -112,6 +112,9 @@ pub fn Corners.append_steps(self, edit steps: List<Step>) {
   }
 }
 
+// Returns the area under the steps, up to a position that's on them.
+pub inline fn Corners.area_to(self, position: Int) -> i128 { T.area(@runs, @rises, position) }
+
 // Finds the first step that reaches so far along an axis, or else the last. Returns the span before
 // it too.
 pub inline fn Corners.find(self, axis: Axis, reach: Int) -> (Span, Step) {
@@ -123,10 +126,7 @@ pub inline fn Corners.find(self, axis: Axis, reach: Int) -> (Span, Step) {
   }
 
   start = @start_of(at)
-  (
-    Span { run: start.run, rise: start.rise, area: T.area(@runs, @rises, start) },
-    @corner(at).minus(start),
-  )
+  (Span { run: start.run, rise: start.rise, area: @area_to(start.run) }, @corner(at).minus(start))
 }
 
 // Cuts the staircase at an offset along one axis, and puts in a straight piece along the other. For

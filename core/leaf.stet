@@ -52,6 +52,15 @@ pub inline fn Leaf.is_full(self) -> Bool {
   }
 }
 
+// Returns the area under the steps, up to a position that's on them.
+pub inline fn Leaf.area_to(self, position: Int) -> i128 {
+  match self {
+    :short(corners) => corners.area_to(position)
+    :medium(corners) => corners.area_to(position)
+    :long(corners) => corners.area_to(position)
+  }
+}
+
 // Finds the first step that reaches so far along an axis, or else the last. Returns the span before
 // it too.
 pub inline fn Leaf.find(self, axis: Axis, reach: Int) -> (Span, Step) {

@@ -4,7 +4,7 @@
 import hint
 import ./corners { max_steps }
 import ./point { Point }
-import ./step { Axis, Piece, Span, Step }
+import ./step { Axis, Piece, Span, Step, product }
 import ./tree { Tree }
 import ./window { Window, max_slots }
 
@@ -49,6 +49,20 @@ pub fn LongStairs.each_step(self, visit: fn(Step)) {
   if @sides is some(sides) { sides.before.each_step(visit) }
   for at in 0..@window.step_count() { visit(@window.step(at)) }
   if @sides is some(sides) { sides.after.each_step(visit) }
+}
+
+// Returns the cost at a position between the outer corners, if that's in one of the sides.
+pub inline fn LongStairs.cost_in_side(self, first: Point, last: Point, position: Int) -> i128? {
+  sides = try @sides
+  offset = position - first.position
+  if offset <= sides.before.span.run {
+    return first.cost + product(first.slope, offset) + sides.before.area_to(offset)
+  }
+
+  if last.position - position > sides.after.span.run { return none }
+
+  start = last.before(sides.after.span)
+  start.slid_to(:position, position).cost + sides.after.area_to(position - start.position)
 }
 
 pub inline fn LongStairs.find(

@@ -52,6 +52,23 @@ pub fn Node.each_step(self, visit: fn(Step)) {
   }
 }
 
+// Returns the area under the steps, up to a position that's on them. It's kept short, so that the
+// processor can start on a caller's next read while this one waits for memory.
+pub simd fn Node.area_to(self, position: Int) -> i128 {
+  var node: read Node = self, rest = position, area: i128 = 0
+  loop {
+    match node {
+      :leaf(leaf) => return area + leaf.area_to(rest)
+      :branch(branch) => {
+        at = branch.locate(:position, rest)
+        rest -= branch.runs[at]
+        area += branch.areas[at] + product(branch.rises[at], rest)
+        node = branch.children[at]
+      }
+    }
+  }
+}
+
 // Finds the first step that reaches so far along an axis, or else the last. Returns the span before
 // it too.
 pub simd fn Node.find(self, axis: Axis, reach: Int) -> (Span, Step) {
@@ -295,18 +312,18 @@ fn Node.first_leaf(self) -> Leaf {
 
 // Finds the first child that reaches so far along an axis, or else the last.
 inline fn Branch.locate(self, axis: Axis, reach: Int) -> Int {
-  var below: u32 = 0
-  if axis == :position {
-    for k in 0..max_children {
-      below |= if @runs[k] < reach { u32(1) << k } else { 0 }
+  starts = if axis == :position { @runs } else { @rises }
+  var count = 0
+  for part in 0..max_children / 16 {
+    var below: u32 = 0
+    for k in 0..16 {
+      below |= if starts[16 * part + k] < reach { u32(1) << k } else { 0 }
     }
-  } else {
-    for k in 0..max_children {
-      below |= if @rises[k] < reach { u32(1) << k } else { 0 }
-    }
+
+    count += below.count_ones()
   }
 
-  (below >> 1).count_ones()
+  max(count - 1, 0)
 }
 
 inline fn Branch.start(self, at: Int) -> Span {

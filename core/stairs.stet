@@ -51,6 +51,14 @@ pub fn Stairs.runs(self, first_offset: Int) -> List<Piece> {
   pieces
 }
 
+// Returns the cost at a position that's strictly between the points where the staircase starts and
+// ends.
+pub inline fn Stairs.cost_at(self, first: Point, last: Point, position: Int) -> i128 {
+  if self is :long(long) and long.cost_in_side(first, last, position) is some(cost) { return cost }
+  (start, _) = @find(first, last, :position, position - first.position)
+  start.slid_to(:position, position).cost
+}
+
 // Finds the first step that reaches so far along an axis, or else the last. Returns the point where
 // it starts too, given the points where the staircase starts and ends.
 pub inline fn Stairs.find(

@@ -18,6 +18,12 @@ pub fn Tree.each_step(self, visit: fn(Step)) {
   if @root is some(root) { root.each_step(visit) }
 }
 
+// Returns the area under the steps, up to a position that's on them.
+pub inline fn Tree.area_to(self, position: Int) -> i128 {
+  root = @root else panic("an empty tree has no positions")
+  root.area_to(position)
+}
+
 // Finds the first step that reaches so far along an axis, or else the last. Returns the span before
 // it too.
 pub inline fn Tree.find(self, axis: Axis, reach: Int) -> (Span, Step) {

@@ -119,6 +119,11 @@ fn Pair.expect_agreement(edit self) {
       expect @tree.find(axis, reach) == (span_of(steps[..at]), steps[at])
     }
   }
+
+  position = @any_offset(:position)
+  (at, start) = locate(steps, :position, position)
+  expect @tree.area_to(position)
+    == span_of(steps[..at]).area + i128(start.rise) * (position - start.run)
 }
 
 fn depths_of_leaves(node: Node) -> List<Int> {
