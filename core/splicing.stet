@@ -133,9 +133,14 @@ inline fn Curve.try_clip(edit self, low: Int?, high: Int?) -> Bool {
   from = low else @first.position
   to = high else @last.position
   if not -max_coordinate <= from < to <= max_coordinate { return false }
-  if from >= @last.position or to <= @first.position { return false }
-  if not @has_headroom() or @is_straight_along(:position) { return false }
+  if not @has_headroom() { return false }
+  if @is_straight_along(:position) {
+    if low is none or high is none { return false }
+    self = one_piece(@first.slid_to(:position, from), :position, to)
+    return true
+  }
 
+  if from >= @last.position or to <= @first.position { return false }
   if high is not none and (to < @last.position or @lead_out == :position) { @clip_end(to) }
   if low is not none and (from > @first.position or @lead_in == :position) { @clip_start(from) }
   true
