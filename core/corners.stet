@@ -115,9 +115,9 @@ pub fn Corners.append_steps(self, edit steps: List<Step>) {
 // Returns the area under the steps, up to a position that's on them.
 pub inline fn Corners.area_to(self, position: Int) -> i128 { T.area(@runs, @rises, position) }
 
-// Finds the first step that reaches so far along an axis, or else the last. Returns the span before
-// it too.
-pub inline fn Corners.find(self, axis: Axis, reach: Int) -> (Span, Step) {
+// Finds the first step that reaches so far along an axis, or else the last. Returns where it
+// starts too.
+pub inline fn Corners.find(self, axis: Axis, reach: Int) -> (Step, Step) {
   size = @size()
   at = if reach <= size.along(axis) {
     @count_below(axis, max(reach, 0))
@@ -126,7 +126,7 @@ pub inline fn Corners.find(self, axis: Axis, reach: Int) -> (Span, Step) {
   }
 
   start = @start_of(at)
-  (Span { run: start.run, rise: start.rise, area: @area_to(start.run) }, @corner(at).minus(start))
+  (start, @corner(at).minus(start))
 }
 
 // Cuts the staircase at an offset along one axis, and puts in a straight piece along the other. For

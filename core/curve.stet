@@ -53,7 +53,10 @@ pub fn Curve.cost_at(self, position: Int) -> i128? {
 // Returns the lowest cost and where it is. Fails with :unbounded if the cost falls forever.
 pub fn Curve.lowest(self) -> Lowest fails Problem {
   if not @extent(:slope).has(0) { fail :unbounded }
-  Lowest { cost: @point_at(:slope, 0, :earliest).cost, positions: @positions_with_slope(0) }
+
+  positions = @positions_with_slope(0)
+  position = positions.low else positions.high else 0
+  Lowest { cost: @cost_at(position) else panic("it's in the range"), positions }
 }
 
 // Lists the bends from left to right. A straight line with no ends has none.
@@ -85,11 +88,14 @@ internal fn Curve.extent(self, axis: Axis) -> Interval {
 
 // Returns the positions where a line of this slope touches the curve from below.
 fn Curve.positions_with_slope(self, slope: Int) -> Interval {
-  open_below = @lead_in == :position and slope == @first.slope
-  open_above = @lead_out == :position and slope == @last.slope
+  require @extent(:slope).has(slope)
+
+  offset = slope - @first.slope
+  (start, step) = @stairs.find(:slope, offset + 1)
+  (from, to) = step.stretch_at(offset - start.rise, @first.position + start.run)
   Interval {
-    low: if open_below { none } else { @point_at(:slope, slope, :earliest).position },
-    high: if open_above { none } else { @point_at(:slope, slope, :latest).position },
+    low: if @lead_in == :position and slope == @first.slope { none } else { from },
+    high: if @lead_out == :position and slope == @last.slope { none } else { to },
   }
 }
 
@@ -135,9 +141,10 @@ fn Curve.point_at(self, axis: Axis, value: Int, end: End) -> Point {
   if reach <= 0 { return @first }
   if reach > @last.along(axis) - @first.along(axis) { return @last }
 
-  (start, step) = @stairs.find(@first, @last, axis, reach)
-  corner = if axis == :slope { start.slid_to(:position, start.position + step.run) } else { start }
-  corner.slid_to(axis, value)
+  (start, step) = @stairs.find(axis, reach)
+  position = if axis == :position { value } else { @first.position + start.run + step.run }
+  slope = if axis == :slope { value } else { @first.slope + start.rise }
+  Point { position, slope, cost: @cost_at(position) else panic("it's between the corners") }
 }
 
 inline fn Curve.is_straight_along(self, axis: Axis) -> Bool {

@@ -25,11 +25,11 @@ pub inline fn Few.all(self) -> [Step] { @steps[..@last + Int(not @steps[0].is_em
 
 pub inline fn Few.is_full(self) -> Bool { @last == max_few - 1 }
 
-// Finds the first step that reaches so far along an axis, or else the last. Returns the span before
-// it too.
-pub inline fn Few.find(self, axis: Axis, reach: Int) -> (Span, Step) {
-  (at, _) = @locate(axis, reach)
-  (span_of(@steps[..at]), @steps[at])
+// Finds the first step that reaches so far along an axis, or else the last. Returns where it
+// starts too.
+pub inline fn Few.find(self, axis: Axis, reach: Int) -> (Step, Step) {
+  (at, start) = @locate(axis, reach)
+  (start, @steps[at])
 }
 
 // Cuts the staircase at an offset along one axis, and puts in a straight piece along the other. For

@@ -32,8 +32,8 @@ pub fn Leaf.steps(self) -> List<Step> {
 }
 
 pub simd fn Leaf.span(self) -> Span {
-  (before, last) = @find(:position, Int.max_value())
-  before.then(last.span())
+  Step { run, rise } = @size()
+  Span { run, rise, area: @area_to(run) }
 }
 
 pub inline fn Leaf.size(self) -> Step {
@@ -61,9 +61,9 @@ pub inline fn Leaf.area_to(self, position: Int) -> i128 {
   }
 }
 
-// Finds the first step that reaches so far along an axis, or else the last. Returns the span before
-// it too.
-pub inline fn Leaf.find(self, axis: Axis, reach: Int) -> (Span, Step) {
+// Finds the first step that reaches so far along an axis, or else the last. Returns where it
+// starts too.
+pub inline fn Leaf.find(self, axis: Axis, reach: Int) -> (Step, Step) {
   match self {
     :short(corners) => corners.find(axis, reach)
     :medium(corners) => corners.find(axis, reach)

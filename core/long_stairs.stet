@@ -4,7 +4,7 @@
 import hint
 import ./corners { max_steps }
 import ./point { Point }
-import ./step { Axis, Piece, Span, Step, product }
+import ./step { Axis, Piece, Span, Step }
 import ./tree { Tree }
 import ./window { Window, max_slots }
 
@@ -51,51 +51,36 @@ pub fn LongStairs.each_step(self, visit: fn(Step)) {
   if @sides is some(sides) { sides.after.each_step(visit) }
 }
 
-// Returns the cost at a position between the outer corners, if that's in one of the sides.
-pub inline fn LongStairs.cost_in_side(self, first: Point, last: Point, position: Int) -> i128? {
-  sides = try @sides
+pub inline fn LongStairs.cost_at(self, first: Point, last: Point, position: Int) -> i128 {
   offset = position - first.position
-  if offset <= sides.before.span.run {
-    return first.cost + product(first.slope, offset) + sides.before.area_to(offset)
-  }
-
-  if last.position - position > sides.after.span.run { return none }
-
-  start = last.before(sides.after.span)
-  start.slid_to(:position, position).cost + sides.after.area_to(position - start.position)
-}
-
-pub inline fn LongStairs.find(
-  self,
-  first: Point,
-  last: Point,
-  axis: Axis,
-  reach: Int,
-) -> (Point, Step) {
   var start = first, end = last
   if @sides is some(sides) {
-    if reach <= sides.before.span.along(axis) and not sides.before.is_empty() {
-      (before, step) = sides.before.find(axis, reach)
-      return (first.after(before), step)
+    if offset <= sides.before.span.run {
+      return first.slid_to(:position, position).cost + sides.before.area_to(offset)
     }
 
     end = last.before(sides.after.span)
-    past_window = reach - sides.window_end().along(axis)
-    if past_window > 0 and not sides.after.is_empty() {
-      (before, step) = sides.after.find(axis, past_window)
-      return (end.after(before), step)
+    if position >= end.position {
+      return end.slid_to(:position, position).cost + sides.after.area_to(position - end.position)
     }
 
     start = first.after(sides.before.span)
   }
 
-  if reach <= @window.origin.along(axis) + @window.current.along(axis) {
-    (before, step) = @window.find_from_start(axis, reach - (start.along(axis) - first.along(axis)))
-    (start.after(before), step)
-  } else {
-    (onward, step) = @window.find_from_end(axis, end.along(axis) - first.along(axis) - reach)
-    (end.before(onward), step)
+  @window.cost_at(start, end, position, offset)
+}
+
+pub fn LongStairs.find(self, axis: Axis, reach: Int) -> (Step, Step) {
+  sides = @sides else return @window.find(axis, reach)
+  if reach <= sides.before.span.along(axis) and not sides.before.is_empty() {
+    return sides.before.find(axis, reach)
   }
+
+  window_end = sides.window_end()
+  if reach <= window_end.along(axis) or sides.after.is_empty() { return @window.find(axis, reach) }
+
+  (start, step) = sides.after.find(axis, reach - window_end.along(axis))
+  (window_end.plus(start), step)
 }
 
 pub inline fn LongStairs.insert(edit self, axis: Axis, offset: Int, length: Int) -> ignorable (
@@ -190,10 +175,11 @@ fn LongStairs.insert_near_sides(edit self, axis: Axis, offset: Int, length: Int)
   (pieces[0].shared_from, pieces[0].shared_to)
 }
 
-// Gives the window a free slot. If it's full, that takes moving its farthest steps to a side.
+// Gives the window a free slot. If it's nearly full, that takes moving its farthest steps to a
+// side.
 fn LongStairs.make_room(edit self) {
   hint.no_inline()
-  if @window.step_count() > max_slots - max_steps {
+  if @window.step_count() > max_slots - max_steps / 2 {
     if @sides is none {
       @sides = Box.of(Sides { size: @window.span().size(), before: Tree.new(), after: Tree.new() })
     }

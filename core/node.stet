@@ -69,19 +69,19 @@ pub simd fn Node.area_to(self, position: Int) -> i128 {
   }
 }
 
-// Finds the first step that reaches so far along an axis, or else the last. Returns the span before
-// it too.
-pub simd fn Node.find(self, axis: Axis, reach: Int) -> (Span, Step) {
-  var node: read Node = self, before = Span {}
+// Finds the first step that reaches so far along an axis, or else the last. Returns where it
+// starts too.
+pub simd fn Node.find(self, axis: Axis, reach: Int) -> (Step, Step) {
+  var node: read Node = self, before = Step {}
   loop {
     match node {
       :leaf(leaf) => {
         (within, step) = leaf.find(axis, reach - before.along(axis))
-        return (before.then(within), step)
+        return (before.plus(within), step)
       }
       :branch(branch) => {
         at = branch.locate(axis, reach - before.along(axis))
-        before = before.then(branch.start(at))
+        before = before.plus(branch.start(at).size())
         node = branch.children[at]
       }
     }
@@ -243,12 +243,7 @@ inline fn Branch.insert(
 
     edit child = @children[at]
     @leaf_count -= child.leaf_count()
-    added = if edit child is :leaf(leaf) {
-      insert_in_leaf(edit leaf, axis, edit pieces, edit done, start, end)
-    } else {
-      child.insert(axis, edit pieces, edit done, start, end)
-    }
-
+    added = child.insert(axis, edit pieces, edit done, start, end)
     @leaf_count += child.leaf_count()
     growth.length += added.length
     growth.moment += added.moment + product(added.length, start.along(axis) - origin.along(axis))

@@ -4,7 +4,7 @@ import ./few { Few }
 import ./leaf { Leaf }
 import ./long_stairs { LongStairs }
 import ./point { Point }
-import ./step { Axis, Piece, Span, Step }
+import ./step { Axis, Piece, Span, Step, area_to }
 import ./corners { max_steps }
 import ./tree { Tree }
 
@@ -54,27 +54,24 @@ pub fn Stairs.runs(self, first_offset: Int) -> List<Piece> {
 // Returns the cost at a position that's strictly between the points where the staircase starts and
 // ends.
 pub inline fn Stairs.cost_at(self, first: Point, last: Point, position: Int) -> i128 {
-  if self is :long(long) and long.cost_in_side(first, last, position) is some(cost) { return cost }
-  (start, _) = @find(first, last, :position, position - first.position)
-  start.slid_to(:position, position).cost
-}
-
-// Finds the first step that reaches so far along an axis, or else the last. Returns the point where
-// it starts too, given the points where the staircase starts and ends.
-pub inline fn Stairs.find(
-  self,
-  first: Point,
-  last: Point,
-  axis: Axis,
-  reach: Int,
-) -> (Point, Step) {
-  (before, step) = match self {
-    :few(few) => few.find(axis, reach)
-    :leaf(leaf) => find_in_leaf(leaf, axis, reach)
-    :long(long) => return long.find(first, last, axis, reach)
+  offset = position - first.position
+  area = match self {
+    :few(few) => area_to(few.all(), offset)
+    :leaf(leaf) => area_of_leaf(leaf, offset)
+    :long(long) => return long.cost_at(first, last, position)
   }
 
-  (first.after(before), step)
+  first.slid_to(:position, position).cost + area
+}
+
+// Finds the first step that reaches so far along an axis, or else the last. Returns where it starts
+// too.
+pub inline fn Stairs.find(self, axis: Axis, reach: Int) -> (Step, Step) {
+  match self {
+    :few(few) => few.find(axis, reach)
+    :leaf(leaf) => find_in_leaf(leaf, axis, reach)
+    :long(long) => long.find(axis, reach)
+  }
 }
 
 // Cuts the staircase at an offset along one axis, and puts in a straight piece along the other. If
@@ -143,7 +140,9 @@ fn Stairs.insert_in_next_form(edit self, axis: Axis, offset: Int, length: Int) -
   @insert(axis, offset, length)
 }
 
-simd fn find_in_leaf(leaf: Leaf, axis: Axis, reach: Int) -> (Span, Step) { leaf.find(axis, reach) }
+simd fn area_of_leaf(leaf: Leaf, position: Int) -> i128 { leaf.area_to(position) }
+
+simd fn find_in_leaf(leaf: Leaf, axis: Axis, reach: Int) -> (Step, Step) { leaf.find(axis, reach) }
 
 simd fn insert_run_in_leaf(edit leaf: Leaf, offset: Int, length: Int) -> (Int, Int)? {
   leaf.insert(:slope, offset, length)

@@ -110,8 +110,12 @@ fn Pair.expect_agreement(edit self) {
 
     // The step that reaches so far is the last one of the units up to there.
     at = steps_of(@units[..units_before(@units, axis, reach, :earliest)]).size - 1
-    start = first.after(span_of(@units[..steps[..at].sum(step => step.run + step.rise)]))
-    expect @stairs.find(first, first.after(whole), axis, reach) == (start, steps[at])
+    start = span_of(@units[..steps[..at].sum(step => step.run + step.rise)])
+    expect @stairs.find(axis, reach) == (start.size(), steps[at])
+    if axis == :position and reach < whole.run {
+      point = first.after(span_of(@units[..units_before(@units, axis, reach, :earliest)]))
+      expect @stairs.cost_at(first, first.after(whole), point.position) == point.cost
+    }
   }
 }
 

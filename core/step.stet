@@ -84,6 +84,32 @@ pub inline fn Step.stretch_at(self, offset: Int, start: Int) -> (Int, Int) {
   (start + if offset > 0 { @run } else { 0 }, start + if offset >= 0 { @run } else { 0 })
 }
 
+// Returns the area under some steps, up to a position that's on them or past them. Each rise adds a
+// strip that reaches from there to the position.
+pub inline fn area_to(steps: [Step], position: Int) -> i128 {
+  var rest = position, area: i128 = 0
+  for step in steps {
+    if step.run >= rest { break }
+    rest -= step.run
+    area += product(step.rise, rest)
+  }
+
+  area
+}
+
+// Returns the area above some steps and below the level where they end, from a distance before that
+// end. The distance is on them or before them.
+pub inline fn area_above(steps: [Step], distance: Int) -> i128 {
+  var rest = distance, area: i128 = 0
+  for step in reverse steps {
+    area += product(step.rise, rest)
+    if step.run >= rest { break }
+    rest -= step.run
+  }
+
+  area
+}
+
 pub inline fn Span.along(self, axis: Axis) -> Int {
   if axis == :position { @run } else { @rise }
 }

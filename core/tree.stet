@@ -24,9 +24,9 @@ pub inline fn Tree.area_to(self, position: Int) -> i128 {
   root.area_to(position)
 }
 
-// Finds the first step that reaches so far along an axis, or else the last. Returns the span before
-// it too.
-pub inline fn Tree.find(self, axis: Axis, reach: Int) -> (Span, Step) {
+// Finds the first step that reaches so far along an axis, or else the last. Returns where it
+// starts too.
+pub inline fn Tree.find(self, axis: Axis, reach: Int) -> (Step, Step) {
   root = @root else panic("an empty tree has no steps")
   root.find(axis, reach)
 }

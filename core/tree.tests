@@ -116,7 +116,7 @@ fn Pair.expect_agreement(edit self) {
   for axis in Axis.all {
     for reach in [0, @any_offset(axis), @any_offset(axis) + 1, @tree.span.along(axis) + 1] {
       (at, _) = locate(steps, axis, reach)
-      expect @tree.find(axis, reach) == (span_of(steps[..at]), steps[at])
+      expect @tree.find(axis, reach) == (span_of(steps[..at]).size(), steps[at])
     }
   }
 

@@ -1,9 +1,10 @@
 // Some consecutive steps of a staircase, in a gap buffer. A change costs as much as its distance
 // from the one before, which suits the usual plan, whose changes are all near its lowest cost.
-import ./step { Axis, Span, Step }
+import ./point { Point }
+import ./step { Axis, Span, Step, area_above, area_to, product }
 
 // A window has to have fewer steps than this when it's asked to make room.
-pub const max_slots = 256
+pub const max_slots = 192
 
 // `slots[start..gap_start]` are the steps before the current one, and `slots[gap_end..end]` those
 // after it.
@@ -40,28 +41,43 @@ pub fn Window.span(self) -> Span {
   span
 }
 
-// Finds the first step, up to the current one, that reaches so far from the window's start. Returns
-// the span before it too.
-pub inline fn Window.find_from_start(self, axis: Axis, reach: Int) -> (Span, Step) {
-  var before = Span {}
-  for step in @earlier() {
-    if before.along(axis) + step.along(axis) >= reach { return (before, step) }
-    before = before.then(step.span())
+// Finds the first step that reaches so far along an axis, or else the last. Returns where it starts
+// too.
+pub fn Window.find(self, axis: Axis, reach: Int) -> (Step, Step) {
+  var start = @origin, found = @current
+  for step in reverse @earlier() {
+    if start.along(axis) < reach { break }
+    (start, found) = (start.minus(step), step)
   }
 
-  (before, @current)
+  if @origin.along(axis) >= reach { return (start, found) }
+
+  for step in @later() {
+    if start.along(axis) + found.along(axis) >= reach { break }
+    (start, found) = (start.plus(found), step)
+  }
+
+  (start, found)
 }
 
-// Finds the last step, back to the current one, that starts more than a distance from the window's
-// end. Returns the span from its start to that end too.
-pub inline fn Window.find_from_end(self, axis: Axis, distance: Int) -> (Span, Step) {
-  var onward = Span {}
-  for step in reverse @later() {
-    onward = step.span().then(onward)
-    if onward.along(axis) > distance { return (onward, step) }
-  }
+// Returns the cost at a position that's in the window, given the points where that starts and ends.
+// The offset is from the start of the whole staircase. It works from the nearer end.
+pub fn Window.cost_at(self, start: Point, end: Point, position: Int, offset: Int) -> i128 {
+  past_origin = offset - @origin.run
+  past_current = past_origin - @current.run
+  if position - start.position <= end.position - position {
+    var area = area_to(@earlier(), position - start.position)
+    if past_current > 0 {
+      area += product(@current.rise, past_current) + area_to(@later(), past_current)
+    }
 
-  (@current.span().then(onward), @current)
+    start.slid_to(:position, position).cost + area
+  } else {
+    var area = area_above(@later(), end.position - position)
+    if past_current < 0 { area += product(@current.rise, -past_current) }
+    if past_origin < 0 { area += area_above(@earlier(), -past_origin) }
+    end.slid_to(:position, position).cost + area
+  }
 }
 
 pub inline fn Window.has_room(self) -> Bool { @gap_start < @gap_end }
