@@ -1,6 +1,6 @@
 // A few steps, kept by the corners where they end. Each coordinate is a row of vector lanes, so a
 // search or an insertion is a few instructions, with no branch that depends on where it lands.
-import ./step { Axis, Span, Step, product }
+import ./step { Axis, Span, Step, Stretch, product }
 
 pub const max_steps = 64
 
@@ -130,11 +130,11 @@ pub inline fn Corners.find(self, axis: Axis, reach: Int) -> (Step, Step) {
 }
 
 // Cuts the staircase at an offset along one axis, and puts in a straight piece along the other. For
-// a run, this returns the offsets where the staircase had its slope before, from least to most.
+// a run, this returns where the staircase had its slope before.
 //
 // It returns none and changes nothing if there's no free lane, if the new size wouldn't fit in one,
 // or if a rise's offset is past an end. For a run, the staircase is lengthened to reach it.
-pub inline fn Corners.try_insert(edit self, axis: Axis, offset: Int, length: Int) -> (Int, Int)? {
+pub inline fn Corners.try_insert(edit self, axis: Axis, offset: Int, length: Int) -> Stretch? {
   size = @size()
   if @is_full() or length > T.largest() - size.along(axis.other()) { return none }
   if 0 <= offset <= size.along(axis) { return @insert(axis, offset, length) }
@@ -150,13 +150,13 @@ pub inline fn Corners.try_insert(edit self, axis: Axis, offset: Int, length: Int
 }
 
 // Does the same where it's known to be possible, and the offset is within the staircase.
-pub inline fn Corners.insert(edit self, axis: Axis, offset: Int, length: Int) -> (Int, Int) {
+pub inline fn Corners.insert(edit self, axis: Axis, offset: Int, length: Int) -> Stretch {
   if axis == :slope { return @insert_run(offset, length) }
   @insert_rise(offset, length)
   (0, 0)
 }
 
-inline fn Corners.insert_run(edit self, offset: Int, length: Int) -> (Int, Int) {
+inline fn Corners.insert_run(edit self, offset: Int, length: Int) -> Stretch {
   at = @count_below(:slope, offset)
   from = if offset == 0 { 0 } else { @runs[at].widened() }
   next = @corner(at + Int(offset > 0))

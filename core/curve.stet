@@ -39,15 +39,10 @@ pub fn Curve.range(self) -> Interval { @extent(:position) }
 pub fn Curve.cost_at(self, position: Int) -> i128? {
   claim (result is not none) == @range().has(position)
 
-  if position <= @first.position {
-    if position < @first.position and @lead_in == :slope { return none }
-    @first.cost_on_line(position)
-  } else if position >= @last.position {
-    if position > @last.position and @lead_out == :slope { return none }
-    @last.cost_on_line(position)
-  } else {
-    @stairs.cost_at(@first, @last, position)
-  }
+  if not @range().has(position) { return none }
+  if position <= @first.position { return @first.cost_on_line(position) }
+  if position >= @last.position { return @last.cost_on_line(position) }
+  @stairs.cost_at(@first, @last, position)
 }
 
 // Returns the lowest cost and where it is. Fails with :unbounded if the cost falls forever.
@@ -79,7 +74,7 @@ pub fn Curve.bends(self) -> List<Bend> {
 }
 
 // Returns the coordinates that the staircase covers along an axis.
-internal fn Curve.extent(self, axis: Axis) -> Interval {
+inline fn Curve.extent(self, axis: Axis) -> Interval {
   Interval {
     low: if @lead_in == axis { none } else { @first.along(axis) },
     high: if @lead_out == axis { none } else { @last.along(axis) },

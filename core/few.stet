@@ -1,5 +1,5 @@
 // The steps of a short staircase, such as a penalty or a tiered price. They need no allocation.
-import ./step { Axis, Span, Step }
+import ./step { Axis, Span, Step, Stretch }
 
 pub const max_few = 4
 
@@ -33,8 +33,8 @@ pub inline fn Few.find(self, axis: Axis, reach: Int) -> (Step, Step) {
 }
 
 // Cuts the staircase at an offset along one axis, and puts in a straight piece along the other. For
-// a run, this returns the offsets where the staircase had its slope before.
-pub inline fn Few.insert(edit self, axis: Axis, offset: Int, length: Int) -> (Int, Int) {
+// a run, this returns where the staircase had its slope before.
+pub inline fn Few.insert(edit self, axis: Axis, offset: Int, length: Int) -> Stretch {
   require not @is_full()
 
   (at, start) = @locate(axis, axis.joining_end().reach(offset))

@@ -1,7 +1,7 @@
 // The steps in a leaf of a tree, in the narrowest lanes that hold their total size.
 import hint
 import ./corners { Corners }
-import ./step { Axis, Span, Step }
+import ./step { Axis, Span, Step, Stretch }
 
 pub type Leaf = short(Box<Corners<u16>>) | medium(Box<Corners<u32>>) | long(Box<Corners<Int>>)
 
@@ -74,7 +74,7 @@ pub inline fn Leaf.find(self, axis: Axis, reach: Int) -> (Step, Step) {
 // Cuts the leaf at an offset along one axis, and puts in a straight piece along the other. If the
 // offset is past an end, the leaf is first lengthened to reach it. For a run, this returns the
 // offsets where the leaf had its slope before. If the leaf is full, it returns none instead.
-pub inline fn Leaf.insert(edit self, axis: Axis, offset: Int, length: Int) -> (Int, Int)? {
+pub inline fn Leaf.insert(edit self, axis: Axis, offset: Int, length: Int) -> Stretch? {
   shared = match edit self {
     :short(corners) => corners.try_insert(axis, offset, length)
     :medium(corners) => corners.try_insert(axis, offset, length)
@@ -104,7 +104,7 @@ pub inline fn Leaf.trim_end(edit self, axis: Axis, distance: Int) -> Span {
   }
 }
 
-simd fn Leaf.insert_unusual(edit self, axis: Axis, offset: Int, length: Int) -> (Int, Int)? {
+simd fn Leaf.insert_unusual(edit self, axis: Axis, offset: Int, length: Int) -> Stretch? {
   hint.no_inline()
   if @is_full() { return none }
 
@@ -121,7 +121,7 @@ simd fn Leaf.insert_unusual(edit self, axis: Axis, offset: Int, length: Int) -> 
   @put(axis, max(offset, 0), length)
 }
 
-inline fn Leaf.put(edit self, axis: Axis, offset: Int, length: Int) -> (Int, Int) {
+inline fn Leaf.put(edit self, axis: Axis, offset: Int, length: Int) -> Stretch {
   match edit self {
     :short(corners) => corners.insert(axis, offset, length)
     :medium(corners) => corners.insert(axis, offset, length)

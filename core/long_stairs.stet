@@ -4,7 +4,7 @@
 import hint
 import ./corners { max_steps }
 import ./point { Point }
-import ./step { Axis, Piece, Span, Step }
+import ./step { Axis, Piece, Span, Step, Stretch }
 import ./tree { Tree }
 import ./window { Window, max_slots }
 
@@ -83,10 +83,7 @@ pub fn LongStairs.find(self, axis: Axis, reach: Int) -> (Step, Step) {
   (window_end.plus(start), step)
 }
 
-pub inline fn LongStairs.insert(edit self, axis: Axis, offset: Int, length: Int) -> ignorable (
-  Int,
-  Int,
-) {
+pub inline fn LongStairs.insert(edit self, axis: Axis, offset: Int, length: Int) -> Stretch {
   if not @window.has_room() { @make_room() }
   if edit @sides is some(sides) {
     if not sides.surround(axis, offset) { return @insert_near_sides(axis, offset, length) }
@@ -101,7 +98,7 @@ pub fn LongStairs.insert_runs(edit self, edit pieces: [Piece]) {
   while done < pieces.size {
     done += @insert_runs_in_side(edit pieces[done..])
     edit piece = pieces.get(done) else return
-    (piece.shared_from, piece.shared_to) = @insert(:slope, piece.offset, piece.length)
+    piece.shared = @insert(:slope, piece.offset, piece.length)
     done += 1
   }
 }
@@ -141,25 +138,29 @@ inline fn LongStairs.insert_runs_in_side(edit self, edit pieces: [Piece]) -> Int
   pieces.size
 }
 
-fn LongStairs.insert_near_sides(edit self, axis: Axis, offset: Int, length: Int) -> (Int, Int) {
+fn LongStairs.insert_near_sides(edit self, axis: Axis, offset: Int, length: Int) -> Stretch {
   hint.no_inline()
   across = axis.other()
   size = @sides?.size else panic("the caller has found sides")
-  if offset < 0 { @insert(across, 0, -offset) }
+  if offset < 0 { _ = @insert_within(across, 0, -offset) }
   if offset > size.along(axis) {
-    @insert(across, size.along(across), offset - size.along(axis))
+    _ = @insert_within(across, size.along(across), offset - size.along(axis))
   }
 
+  @insert_within(axis, max(offset, 0), length)
+}
+
+// Puts a piece into whichever side or window has its offset.
+fn LongStairs.insert_within(edit self, axis: Axis, offset: Int, length: Int) -> Stretch {
   if not @window.has_room() { @make_room() }
 
   edit sides = @sides else panic("the caller has found sides")
-  within = max(offset, 0)
-  reach = axis.joining_end().reach(within)
+  reach = axis.joining_end().reach(offset)
   window_end = sides.window_end()
   growth = if axis == :position { Step { rise: length } } else { Step { run: length } }
   sides.size = sides.size.plus(growth)
 
-  var pieces = [Piece { offset: within, length }]
+  var pieces = [Piece { offset, length }]
   if reach <= sides.before.span.along(axis) and not sides.before.is_empty() {
     sides.before.insert(axis, edit pieces, origin: Step {})
     @window.origin = @window.origin.plus(growth)
@@ -168,11 +169,11 @@ fn LongStairs.insert_near_sides(edit self, axis: Axis, offset: Int, length: Int)
     sides.after.insert(axis, edit pieces, origin: window_end)
     sides.lean += 1
   } else {
-    return @window.insert(axis, within, length)
+    return @window.insert(axis, offset, length)
   }
 
   if sides.lean.abs() >= patience { @move_window(is_forward: sides.lean > 0) }
-  (pieces[0].shared_from, pieces[0].shared_to)
+  pieces[0].shared
 }
 
 // Gives the window a free slot. If it's nearly full, that takes moving its farthest steps to a

@@ -15,8 +15,16 @@ pub type Branch {
   leaf_count: Int,
 }
 
-// The total length of some pieces, and the sum of each one's length times its offset in a node.
-pub data Growth { length: Int = 0, moment: i128 = 0 }
+// The number and the total length of some pieces. `moment` is the sum of each one's length times
+// its offset in a node.
+pub data Growth { count: Int = 0, length: Int = 0, moment: i128 = 0 }
+
+// Counts in some more pieces, whose own offsets are measured from an offset in the node.
+inline fn Growth.include(edit self, more: Growth, offset: Int) {
+  @count += more.count
+  @length += more.length
+  @moment += more.moment + product(more.length, offset)
+}
 
 // Returns what a span from the node's start becomes, if all the pieces go into it.
 pub inline fn Growth.applied_to(self, span: Span, axis: Axis) -> Span {
@@ -88,20 +96,57 @@ pub simd fn Node.find(self, axis: Axis, reach: Int) -> (Step, Step) {
   }
 }
 
-// Puts in the pieces from `done` on, until one's offset is at the limit or this node may be full.
-// It starts at `origin`, and it isn't full to begin with.
+// Puts in at least one of the pieces, and stops at the limit's offset or at a node that's full.
+// This node starts at `origin`, has `height` levels of branches, and isn't full to begin with.
 pub simd fn Node.insert(
   edit self,
   axis: Axis,
   edit pieces: [Piece],
-  edit done: Int,
   origin: Step,
   limit: Int,
+  height: Size,
 ) -> Growth {
-  match edit self {
-    :leaf(leaf) => insert_in_leaf(edit leaf, axis, edit pieces, edit done, origin, limit)
-    :branch(branch) => branch.insert(axis, edit pieces, edit done, origin, limit)
+  decreases height
+
+  edit branch = match edit self {
+    :leaf(leaf) => return insert_in_leaf(edit leaf, axis, edit pieces, origin, limit)
+    :branch(branch) => branch
   }
+
+  // The starts from `stale` on have yet to grow, so that each grows once however many pieces go in.
+  var growth = Growth {}, stale = 1
+  for _ in 0..pieces.size {
+    next = pieces.get(growth.count) else break
+    if next.offset >= limit { break }
+
+    reach = axis.joining_end().reach(next.offset - origin.along(axis))
+    var at = branch.locate(axis, reach)
+    if branch.children[at].is_full() {
+      if growth.count > 0 { break }
+      branch.split_child(at)
+      at = branch.locate(axis, reach)
+    }
+
+    branch.grow_starts(axis, growth, stale, at + 1)
+    stale = max(stale, at + 1)
+    start = branch.start(at).size()
+    end = if at + 1 == branch.children.size {
+      limit
+    } else {
+      origin.along(axis) + branch.start(at + 1).along(axis) + Int(axis == :position)
+    }
+
+    edit child = branch.children[at]
+    leaves_before = child.leaf_count()
+
+    // allow(deep-input): the height is the logarithm of the number of leaves.
+    added = child.insert(axis, edit pieces[growth.count..], origin.plus(start), end, height - 1)
+    branch.leaf_count += child.leaf_count() - leaves_before
+    growth.include(added, start.along(axis))
+  }
+
+  branch.grow_starts(axis, growth, stale, branch.children.size)
+  growth
 }
 
 // Removes everything after the earliest point at an offset, and returns its span. It's given the
@@ -194,62 +239,19 @@ inline fn insert_in_leaf(
   edit leaf: Leaf,
   axis: Axis,
   edit pieces: [Piece],
-  edit done: Int,
   origin: Step,
   limit: Int,
 ) -> Growth {
   var growth = Growth {}
-  for edit piece in pieces[done..] {
+  for edit piece in pieces {
     if piece.offset >= limit { break }
 
     offset = piece.offset - origin.along(axis)
     (from, to) = leaf.insert(axis, offset, piece.length) else break
-    (piece.shared_from, piece.shared_to) = (origin.run + from, origin.run + to)
-    growth.length += piece.length
-    growth.moment += product(piece.length, offset)
-    done += 1
+    piece.shared = (origin.run + from, origin.run + to)
+    growth.include(Growth { count: 1, length: piece.length }, offset)
   }
 
-  growth
-}
-
-inline fn Branch.insert(
-  edit self,
-  axis: Axis,
-  edit pieces: [Piece],
-  edit done: Int,
-  origin: Step,
-  limit: Int,
-) -> Growth {
-  // The starts from `stale` on have yet to grow, so that each grows once however many pieces go in.
-  var growth = Growth {}, stale = 1
-  while done < pieces.size and pieces[done].offset < limit {
-    at = @locate(axis, axis.joining_end().reach(pieces[done].offset - origin.along(axis)))
-    @grow_starts(axis, growth, stale, at + 1)
-    stale = max(stale, at + 1)
-    if @children[at].is_full() {
-      // That may fill this branch too, so its parent takes over.
-      @grow_starts(axis, growth, stale, @children.size)
-      @split_child(at)
-      return growth
-    }
-
-    start = origin.plus(@start(at).size())
-    end = if at + 1 < @children.size {
-      origin.along(axis) + @start(at + 1).along(axis) + Int(axis == :position)
-    } else {
-      limit
-    }
-
-    edit child = @children[at]
-    @leaf_count -= child.leaf_count()
-    added = child.insert(axis, edit pieces, edit done, start, end)
-    @leaf_count += child.leaf_count()
-    growth.length += added.length
-    growth.moment += added.moment + product(added.length, start.along(axis) - origin.along(axis))
-  }
-
-  @grow_starts(axis, growth, stale, @children.size)
   growth
 }
 

@@ -7,6 +7,8 @@ part of curve
 
 // Adds a straight line, if that's simple.
 inline fn Curve.try_tilt(edit self, slope: Int, cost_at_zero: i128) -> Bool {
+  require @first.position <= @last.position
+
   if not @has_headroom() or not has_headroom(cost_at_zero) { return false }
   if not @can_add_slopes(slope, slope) or @is_straight_along(:slope) { return false }
 
@@ -29,6 +31,10 @@ inline fn Curve.try_shift(edit self, amount: Int) -> Bool {
 
 // Adds a penalty that has one bend and no ends, if that's simple.
 fn Curve.try_bend(edit self, position: Int, before: Int, after: Int, cost: i128) -> Bool {
+  require @first.position <= @last.position
+
+  claim if result { @range() == (old self).range() } else { identical(self, old self) }
+
   if not @has_headroom() or not has_headroom(cost) { return false }
   if not @can_add_slopes(before, after) { return false }
 
@@ -91,9 +97,7 @@ internal inline fn Curve.splice(edit self, price: Curve, visit: fn(Pairing)) {
     }
   } else {
     for piece in @insert_runs_of(price) {
-      visit(
-        pairing_of(position, piece.length, origin + piece.shared_from, origin + piece.shared_to)
-      )
+      visit(pairing_of(position, piece.length, origin + piece.shared.0, origin + piece.shared.1))
       (origin, position) = (origin - piece.length, position + piece.length)
     }
   }
@@ -130,6 +134,8 @@ inline fn pairing_of(position: Int, length: Int, rest_low: Int, rest_high: Int) 
 
 // Restricts the range, if that's simple.
 inline fn Curve.try_clip(edit self, low: Int?, high: Int?) -> Bool {
+  require @first.position <= @last.position
+
   from = low else @first.position
   to = high else @last.position
   if not -max_coordinate <= from < to <= max_coordinate { return false }
@@ -147,9 +153,11 @@ inline fn Curve.try_clip(edit self, low: Int?, high: Int?) -> Bool {
 }
 
 fn Curve.clip_start(edit self, low: Int) {
+  claim @first.position == low and @lead_in == :slope
+
   offset = low - @first.position
   if offset >= 0 {
-    @first = @first.after(@stairs.trim_start(:position, offset))
+    @first = Point { ..@first.after(@stairs.trim_start(:position, offset)), position: low }
   } else {
     @first = @first.slid_to(:position, low)
     @stairs.insert(:slope, 0, -offset)
@@ -159,9 +167,11 @@ fn Curve.clip_start(edit self, low: Int) {
 }
 
 fn Curve.clip_end(edit self, high: Int) {
+  claim @last.position == high and @lead_out == :slope
+
   distance = @last.position - high
   if distance >= 0 {
-    @last = @last.before(@stairs.trim_end(:position, distance))
+    @last = Point { ..@last.before(@stairs.trim_end(:position, distance)), position: high }
   } else {
     @last = @last.slid_to(:position, high)
     @stairs.insert(:slope, @last.slope - @first.slope, -distance)

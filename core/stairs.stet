@@ -4,7 +4,7 @@ import ./few { Few }
 import ./leaf { Leaf }
 import ./long_stairs { LongStairs }
 import ./point { Point }
-import ./step { Axis, Piece, Span, Step, area_to }
+import ./step { Axis, Piece, Span, Step, Stretch, area_to }
 import ./corners { max_steps }
 import ./tree { Tree }
 
@@ -77,26 +77,9 @@ pub inline fn Stairs.find(self, axis: Axis, reach: Int) -> (Step, Step) {
 // Cuts the staircase at an offset along one axis, and puts in a straight piece along the other. If
 // the offset is past an end, the staircase is first lengthened along the axis to reach it.
 //
-// For a run, this returns the offsets where the staircase had its slope before, from least to most.
-pub inline fn Stairs.insert(edit self, axis: Axis, offset: Int, length: Int) -> ignorable (
-  Int,
-  Int,
-) {
-  match edit self {
-    :few(few) => if not few.is_full() { return few.insert(axis, offset, length) }
-    :leaf(leaf) => {
-      inserted = if axis == :slope {
-        insert_run_in_leaf(edit leaf, offset, length)
-      } else {
-        insert_rise_in_leaf(edit leaf, offset, length)
-      }
-
-      if inserted is some(shared) { return shared }
-    }
-    :long(long) => return long.insert(axis, offset, length)
-  }
-
-  @insert_in_next_form(axis, offset, length)
+// For a run, this returns where the staircase had its slope before.
+pub inline fn Stairs.insert(edit self, axis: Axis, offset: Int, length: Int) -> ignorable Stretch {
+  @try_insert(axis, offset, length) else @insert_in_next_form(axis, offset, length)
 }
 
 // Puts in some runs, which are in order and within the staircase.
@@ -105,7 +88,7 @@ pub fn Stairs.insert_runs(edit self, edit pieces: [Piece]) {
     if edit self is :long(long) { return long.insert_runs(edit pieces[at..]) }
 
     edit piece = pieces[at]
-    (piece.shared_from, piece.shared_to) = @insert(:slope, piece.offset, piece.length)
+    piece.shared = @insert(:slope, piece.offset, piece.length)
   }
 }
 
@@ -129,26 +112,36 @@ pub inline fn Stairs.trim_end(edit self, axis: Axis, distance: Int) -> Span {
   }
 }
 
-fn Stairs.insert_in_next_form(edit self, axis: Axis, offset: Int, length: Int) -> (Int, Int) {
+// Returns none if this form is full.
+inline fn Stairs.try_insert(edit self, axis: Axis, offset: Int, length: Int) -> Stretch? {
+  match edit self {
+    :few(few) => if few.is_full() { none } else { few.insert(axis, offset, length) }
+    :leaf(leaf) if axis == :slope => insert_run_in_leaf(edit leaf, offset, length)
+    :leaf(leaf) => insert_rise_in_leaf(edit leaf, offset, length)
+    :long(long) => long.insert(axis, offset, length)
+  }
+}
+
+fn Stairs.insert_in_next_form(edit self, axis: Axis, offset: Int, length: Int) -> Stretch {
   hint.no_inline()
   self = match self {
     :few(few) => :leaf(Leaf.of(few.all()))
     :leaf(leaf) => :long(Box.of(LongStairs.ending_with(Tree.new(), leaf.steps())))
-    else => panic("only a full staircase is moved")
+    :long(_) => panic("a long staircase is never full")
   }
 
-  @insert(axis, offset, length)
+  @try_insert(axis, offset, length) else panic("the next form has room")
 }
 
 simd fn area_of_leaf(leaf: Leaf, position: Int) -> i128 { leaf.area_to(position) }
 
 simd fn find_in_leaf(leaf: Leaf, axis: Axis, reach: Int) -> (Step, Step) { leaf.find(axis, reach) }
 
-simd fn insert_run_in_leaf(edit leaf: Leaf, offset: Int, length: Int) -> (Int, Int)? {
+simd fn insert_run_in_leaf(edit leaf: Leaf, offset: Int, length: Int) -> Stretch? {
   leaf.insert(:slope, offset, length)
 }
 
-simd fn insert_rise_in_leaf(edit leaf: Leaf, offset: Int, length: Int) -> (Int, Int)? {
+simd fn insert_rise_in_leaf(edit leaf: Leaf, offset: Int, length: Int) -> Stretch? {
   leaf.insert(:position, offset, length)
 }
 

@@ -169,7 +169,7 @@ test "a batch of runs agrees with putting them in one at a time" {
   batched.insert_runs(edit pieces)
   for piece in pieces {
     shared = pair.stairs.insert(:slope, piece.offset, piece.length)
-    expect shared == (piece.shared_from, piece.shared_to)
+    expect shared == piece.shared
   }
 
   expect batched.runs(0) == pair.stairs.runs(0)

@@ -14,9 +14,12 @@ pub data Step { run: Int = 0, rise: Int = 0 }
 // The size of some consecutive steps, and the area between them and the level that they start on.
 pub data Span { run: Int = 0, rise: Int = 0, area: i128 = 0 }
 
+// The least and the most positions where a staircase has some slope, as offsets from its start.
+pub type Stretch = (Int, Int)
+
 // A straight piece that's to go into a staircase, at an offset along the other axis. Once a run has
-// gone in, it also has the offsets where the staircase had its slope before.
-pub data Piece { offset: Int, length: Int, shared_from: Int = 0, shared_to: Int = 0 }
+// gone in, `shared` says where the staircase had its slope before.
+pub data Piece { offset: Int, length: Int, shared: Stretch = (0, 0) }
 
 // Widens its arguments only after they've been worked out, so that it takes one instruction.
 pub inline fn product(a: Int, b: Int) -> i128 { i128(a) * b }
@@ -78,9 +81,9 @@ pub inline fn Step.with_piece(self, axis: Axis, offset: Int, length: Int) -> (St
   }
 }
 
-// Returns the least and the most positions where a step that starts at `start` has a slope. The
-// slope is an offset from the step's own, and one past an end counts as at that end.
-pub inline fn Step.stretch_at(self, offset: Int, start: Int) -> (Int, Int) {
+// Returns where a step that starts at `start` has a slope. The slope is
+// an offset from the step's own, and one past an end counts as at that end.
+pub inline fn Step.stretch_at(self, offset: Int, start: Int) -> Stretch {
   (start + if offset > 0 { @run } else { 0 }, start + if offset >= 0 { @run } else { 0 })
 }
 

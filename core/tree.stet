@@ -5,8 +5,8 @@ import ./node { Branch, Node }
 import ./step { Axis, End, Piece, Span, Step }
 
 // Steps are only ever removed from the two ends. So only the nodes along the tree's edges can be
-// less than half full, and no nodes have to be joined.
-pub type Tree { pub readonly span: Span, root: Node? }
+// less than half full, and no nodes have to be joined. `height` counts the levels of branches.
+pub type Tree { pub readonly span: Span, root: Node?, height: Size = 0 }
 
 pub fn Tree.new() -> Tree { Tree { span: Span {}, root: none } }
 
@@ -38,7 +38,9 @@ pub fn Tree.insert(edit self, axis: Axis, edit pieces: [Piece], origin: Step) {
   while done < pieces.size {
     if @root is some(root) and root.is_full() { @deepen() }
     edit root = @root else panic("an empty tree has nowhere to put a piece")
-    growth = root.insert(axis, edit pieces, edit done, origin, Int.max_value())
+    growth = root.insert(axis, edit pieces[done..], origin, Int.max_value(), @height)
+    if growth.count <= 0 { panic("a node that isn't full takes a piece") }
+    done += growth.count
     @span = growth.applied_to(@span, axis)
   }
 }
@@ -98,12 +100,15 @@ pub fn Tree.pop(edit self, end: End) -> List<Step> {
 
 // Puts a branch above the root.
 fn Tree.deepen(edit self) {
-  if @root.take() is some(root) { @root = :branch(Branch.of(root)) }
+  @root = :branch(Branch.of(@root.take() else panic("an empty tree needs no branch")))
+  @height += 1
 }
 
 // Removes any branches at the top that have only one child.
 fn Tree.shorten(edit self) {
-  while edit @root is some(:branch(branch)) and branch.take_only_child() is some(child) {
+  while @height > 0 and edit @root is some(:branch(branch)) {
+    child = branch.take_only_child() else return
     @root = child
+    @height -= 1
   }
 }

@@ -64,9 +64,7 @@ fn Pair.insert(edit self, axis: Axis, count: Int) {
   @tree.insert(axis, edit pieces, origin)
   for at, piece in pieces {
     (from, to) = @insert_in_list(axis, offsets[at], piece.length)
-    if axis == :slope {
-      expect (piece.shared_from, piece.shared_to) == (5 + from, 5 + to)
-    }
+    if axis == :slope { expect piece.shared == (5 + from, 5 + to) }
   }
 }
 
@@ -111,6 +109,7 @@ fn Pair.expect_agreement(edit self) {
   if steps.is_empty() { return }
 
   root = @tree.root else panic("it has steps")
+  expect @tree.height == @height() - 1
   expect @tree.leaf_count() == depths_of_leaves(root).size
   expect depths_of_leaves(root).all(depth => depth == @height())
   for axis in Axis.all {

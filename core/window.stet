@@ -1,7 +1,7 @@
 // Some consecutive steps of a staircase, in a gap buffer. A change costs as much as its distance
 // from the one before, which suits the usual plan, whose changes are all near its lowest cost.
 import ./point { Point }
-import ./step { Axis, Span, Step, area_above, area_to, product }
+import ./step { Axis, Span, Step, Stretch, area_above, area_to, product }
 
 // A window has to have fewer steps than this when it's asked to make room.
 pub const max_slots = 192
@@ -112,8 +112,8 @@ pub fn Window.release_last(edit self, count: Size, receive: fn([Step])) {
 // Cuts the staircase at an offset along one axis, and puts in a straight piece along the other. If
 // the offset is past an end, the staircase is first lengthened to reach it. The gap has to be open.
 //
-// For a run, this returns the offsets where the staircase had its slope before, from least to most.
-pub inline fn Window.insert(edit self, axis: Axis, offset: Int, length: Int) -> (Int, Int) {
+// For a run, this returns where the staircase had its slope before.
+pub inline fn Window.insert(edit self, axis: Axis, offset: Int, length: Int) -> Stretch {
   @seek(axis, axis.joining_end().reach(offset))
   rest = offset - @origin.along(axis)
   shared = @current.stretch_at(rest, @origin.run)
