@@ -93,6 +93,9 @@ fn Twins.expect_agreement(self, edit rng: Rng) {
   }
 }
 
+// From about this cost on, the shortcuts leave their work to the general merge.
+const shortcut_cost = i128(1 << 62) * (1 << 62)
+
 // Draws positions that are multiples of `wide`, and slopes that are multiples of `steep`. Each is
 // at most `spread` of those from 0.
 type Draws { rng: Rng, spread: Int, wide: Int, steep: Int }
@@ -110,7 +113,11 @@ fn Draws.position(edit self) -> Int { @rng.between(-@spread, @spread) * @wide }
 fn Draws.slope(edit self) -> Int { @rng.between(-@spread, @spread) * @steep }
 
 fn Draws.cost(edit self) -> i128 {
-  if @rng.below(20) == 0 { max_cost / 2 * @rng.between(-2, 2) } else { @slope() }
+  match @rng.below(30) {
+    0 | 1 => max_cost / 2 * @rng.between(-2, 2)
+    2 => (shortcut_cost - @rng.below(2)) * @rng.between(-1, 1)
+    else => @slope()
+  }
 }
 
 fn Draws.bounds(edit self) -> (Int?, Int?) {
@@ -248,4 +255,38 @@ test "a shared order agrees with the plain version" {
   var twins = Twins.new(Curve.only_at(0))
   for label in 0..12 { twins.combine_plan(Twins.new(draws.table(500), label)) }
   twins.expect_agreement(edit draws.rng)
+}
+
+// Each has enough moves for its history to be packed, and few enough bends to be quick.
+fn Draws.long_plan(edit self, moves: Int) -> Twins {
+  var twins = Twins.new(Curve.distance(0), label: moves)
+  for at in 0..moves {
+    twins.allow_move(-(1 + at / 100 % 3) * @wide, @wide)
+    twins.add(Curve.distance(@position(), 1 + @rng.below(3)))
+    twins.restrict(-@spread * @wide, @spread * @wide)
+    if at % 50 == 0 { twins.combine(Curve.from_table(-1, [@rng.below(3), 0, 1])) }
+  }
+
+  twins
+}
+
+test "long histories agree with the plain version, whichever is merged into which" {
+  var draws = Draws { rng: random.new(1), spread: 4, wide: each(1, 1 << 20, 1 << 40), steep: 1 }
+  var twins = draws.long_plan(2100)
+  twins.combine_plan(draws.long_plan(2500))
+  twins.allow_move(-1, 1)
+  twins.add_plan(draws.long_plan(2100))
+  twins.allow_move(-1, 1)
+  twins.expect_agreement(edit draws.rng)
+}
+
+test "a curve of thousands of bends agrees with the plain version as it's cut down" (seed: Int) {
+  var draws = Draws.new(seed, spread: 100_000), twins = Twins.new(draws.table(2500))
+  for _ in 0..4 {
+    bends = twins.curve.bends()
+    twins.restrict(bends[draws.rng.below(bends.size / 2 + 1)].position, none)
+    twins.restrict(none, bends[bends.size - 1 - draws.rng.below(bends.size / 3 + 1)].position)
+    twins.combine(draws.table(draws.rng.below(300)))
+    twins.expect_agreement(edit draws.rng)
+  }
 }
