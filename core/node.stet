@@ -68,6 +68,8 @@ pub simd fn Node.area_to(self, position: Int) -> i128 {
     match node {
       :leaf(leaf) => return area + leaf.area_to(rest)
       :branch(branch) => {
+        // The children load while the search runs. A cache line holds four of them.
+        for line in 0..max_children / 4 { branch.children.prefetch(4 * line) }
         at = branch.locate(:position, rest)
         rest -= branch.runs[at]
         area += branch.areas[at] + product(branch.rises[at], rest)
