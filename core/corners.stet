@@ -6,7 +6,7 @@ pub const max_steps = 64
 
 // A trim does the work for this many steps even if it removes fewer, so that its loops usually end
 // where the processor expects.
-const usual_trim = 3
+const usual_trim = 3  // It's also the most lanes that `without_first` can drop.
 
 type Row<T> = [T; max_steps]
 
@@ -266,7 +266,9 @@ pub inline fn Corners.trim_end(edit self, axis: Axis, distance: Int) -> Span {
 // Returns the point at an offset, given the step that it's on.
 inline fn Corners.point_on(self, at: Int, axis: Axis, offset: Int) -> Step {
   if axis == :slope { return Step { run: @runs[at].widened(), rise: offset } }
-  Step { run: offset, rise: @rises[max(at - 1, 0)].widened() & -Int(at > 0) }
+
+  // It's often the first step and often not, so a product is quicker than a branch.
+  Step { run: offset, rise: Int(at > 0) * @rises[max(at - 1, 0)].widened() }
 }
 
 inline fn Corners.corner(self, at: Int) -> Step {
@@ -279,6 +281,7 @@ inline fn Corners.start_of(self, at: Int) -> Step {
 
 // Counts the steps that end short of a coordinate, which has to be within the staircase.
 inline fn Corners.count_below(self, axis: Axis, reach: Int) -> Int {
+  // Masks of 16 lanes compile to the fewest instructions, at every width of lane.
   limit = T.narrowed(reach)
   lanes = if axis == :position { @runs } else { @rises }
   var count = 0
@@ -326,7 +329,7 @@ inline fn without_first<T: Lane + Number>(row: Row<T>, count: Int, origin: Int) 
   var moved = either(count & 2 != 0, lowered<T, 2>(row), row)
   moved = either(count & 1 != 0, lowered<T, 1>(moved), moved)
   from = T.narrowed(origin)
-  for k in 0..max_steps { moved[k] = max(moved[k], from) - from }
+  for k in 0..max_steps { moved[k] -= from }
   moved
 }
 

@@ -118,6 +118,7 @@ fn Curve.each_slope(self, visit: fn(Int)) {
   if @lead_out == :position { visit(@last.slope) }
 }
 
+// It's only a rough answer, for choosing which of two curves to leave in place.
 internal fn Curve.has_more_steps_than(self, other: Curve) -> Bool {
   @stairs.rough_step_count() > other.stairs.rough_step_count()
 }

@@ -13,8 +13,8 @@ const patience = 16
 
 pub type LongStairs { window: Window, sides: Box<Sides>? }
 
-// `size` is the whole staircase's. `lean` counts up for
-// each change after the window, and down for each one before it.
+// `size` is the whole staircase's. `lean` counts up for each change after the window, and down for
+// each one before it.
 type Sides { size: Step, before: Tree, after: Tree, lean: Int = 0 }
 
 // Makes a staircase from a tree and then some more steps, of which there's at least one.

@@ -2,7 +2,7 @@
 //
 // Adding two curves adds their slopes at each position. Combining them adds their positions at each
 // slope, since a total is shared most cheaply when both parts have the same slope. So the two are
-// one algorithm, with the axes swapped.
+// one algorithm, with the axes swapped. Each operation first tries a shortcut from splicing.stet.
 part of curve
 
 // Adds another curve's cost at each position, and keeps the positions that both allow. Fails with
@@ -70,6 +70,7 @@ pub inline fn Curve.shift(edit self, amount: Int) fails Problem {
   if not @try_shift(amount) { @merge_range(amount, amount, :slope) }
 }
 
+// It's apart from its callers so that their shortcuts needn't build a curve.
 fn Curve.merge_range(edit self, low: Int?, high: Int?, axis: Axis) fails Problem {
   hint.no_inline()
   @merge(Curve.between(low, high), axis)

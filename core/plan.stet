@@ -108,6 +108,7 @@ pub fn Plan.trace_to(self, end: Int) -> Trace fails Problem {
   Trace { cost, positions, branches }
 }
 
+// It's apart from `allow_move` so that the usual call needn't make room for a curve.
 fn Plan.combine_range(edit self, least: Int?, most: Int?) fails Problem {
   hint.no_inline()
   @combine(Curve.between(least, most))

@@ -1,11 +1,11 @@
 // The steps of a staircase, in whichever form is quickest for their number.
 import hint
+import ./corners { max_steps }
 import ./few { Few }
 import ./leaf { Leaf }
 import ./long_stairs { LongStairs }
 import ./point { Point }
 import ./step { Axis, Piece, Span, Step, Stretch, area_to }
-import ./corners { max_steps }
 import ./tree { Tree }
 
 // A staircase moves to the next form when it outgrows one, and stays there. The caller has to keep
@@ -133,6 +133,7 @@ fn Stairs.insert_in_next_form(edit self, axis: Axis, offset: Int, length: Int) -
   @try_insert(axis, offset, length) else panic("the next form has room")
 }
 
+// A leaf's methods are inlined into vector code, which these give them.
 simd fn area_of_leaf(leaf: Leaf, position: Int) -> i128 { leaf.area_to(position) }
 
 simd fn find_in_leaf(leaf: Leaf, axis: Axis, reach: Int) -> (Step, Step) { leaf.find(axis, reach) }

@@ -81,8 +81,8 @@ pub inline fn Step.with_piece(self, axis: Axis, offset: Int, length: Int) -> (St
   }
 }
 
-// Returns where a step that starts at `start` has a slope. The slope is
-// an offset from the step's own, and one past an end counts as at that end.
+// Returns where a step that starts at `start` has a slope. The slope is an offset from the step's
+// own, and one past an end counts as at that end.
 pub inline fn Step.stretch_at(self, offset: Int, start: Int) -> Stretch {
   (start + if offset > 0 { @run } else { 0 }, start + if offset >= 0 { @run } else { 0 })
 }
