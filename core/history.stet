@@ -93,7 +93,7 @@ pub fn History.routes_to(self, end: Int) -> (List<Int>, List<Route>) fails Probl
   var waiting = List<Walk>(), routes = List<Route>()
   walk.latest = @latest
   routes.reserve_exact(@branches)
-  loop {
+  for _ in 0..=2 * @branches {
     walk.undo_moves(@tape)
     (event, layout) = read_header(@tape.word(walk.cursor - 1))
     if event != :start {
@@ -107,6 +107,8 @@ pub fn History.routes_to(self, end: Int) -> (List<Int>, List<Route>) fails Probl
       return (walk.positions, routes)
     }
   }
+
+  panic("each branch has one merge and one start, and the plan has a start")
 }
 
 // Moves whichever tape is shorter, so that a long one isn't moved again for each small merge.
