@@ -89,11 +89,27 @@ A call that's refused fails with a `Problem`, and changes nothing.
 With n bends, a penalty, a free move, a restriction, `cost_at` and `lowest` take O(log n) time,
 besides freeing the bends that they remove. A curve's `shift` takes O(1). Merging takes O(m log n),
 where m counts the smaller curve's bends, but an argument that you use again is copied first. For
-each move, a plan keeps a record the size of the price curve, and a trace reads each record once.
+each move, a plan keeps a record the size of the price curve, and a trace searches each record once.
 
-[bench/main.stet](bench/main.stet) times them. On one core, a million penalties and moves took 1 s,
-tracing them 0.03 s, and a million reads 0.4 s. Merging a million plans into one took 1.3 s. The
-whole run needed 300 MB.
+[bench/planners.stet](bench/planners.stet) times three planners' jobs, and some variations on them.
+Build it with `stet build bench/planners.stet -o tmp/planners`. These times are for one core with
+AVX-512. With only AVX2, the first job takes about half as long again, and the others change less.
+
+| Job | Time | Memory |
+|-|-|-|
+| 5,000 stock plans of 365 days, each traced | 0.22 s | 1 MB |
+| 2 million readings smoothed and traced, and a million costs read | 0.17 s | 40 MB |
+| An order shared among 2,000 tables of 500 prices, and traced 100 times | 0.05 s | 5 MB |
+
+[bench/main.stet](bench/main.stet) times harder cases, whose bends fall at random over a huge range.
+A million penalties and moves took 0.4 s, tracing them 0.005 s, and a million reads 0.1 s. Merging a
+million plans into one took 0.9 s. The whole run needed 210 MB.
+
+A curve keeps the steps of its slope in one of three forms ([core/stairs.stet](core/stairs.stet)):
+- Up to 4 steps are in the curve itself, so a penalty or a tiered price allocates nothing.
+- Up to 64 are in vector lanes of 16, 32 or 64 bits, whichever is the narrowest that holds them.
+- Past that, the steps near the latest changes are in a gap buffer, and the rest are in two B-trees
+  with such lanes for leaves. So changes are quickest when each is near the one before.
 
 ## What's proved
 
@@ -111,6 +127,10 @@ These hold for every call that returns:
   generated operations, and after every way of merging three of ten sample shapes.
 - Traces, including those of merged plans, obey every limit and add up to the reported cost.
 - Costs stay exact near the limits, and `:overflow` is reported past them.
-- The B-tree that holds the bends agrees with a plain list.
+- Every answer equals that of a plain version, including each refusal and the choice in each tie,
+  for small numbers, numbers at the limits and curves with thousands of bends.
+- Each form that holds the bends agrees with a plain list, and a plan's packed history reads back
+  the same.
+- The benchmark's jobs give the same answers at full size as they did before they were tuned.
 
 Arithmetic that isn't proved to fit is checked at run time, so a bug would panic and never wrap.
