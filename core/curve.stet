@@ -1,5 +1,4 @@
 // A convex cost for every integer position.
-import hint
 import ./corners { max_steps }
 import ./interval { Interval }
 import ./point { Point }

@@ -1,5 +1,4 @@
 // The steps in a leaf of a tree, in the narrowest lanes that hold their total size.
-import hint
 import ./corners { Corners }
 import ./step { Axis, Span, Step, Stretch }
 
@@ -105,7 +104,6 @@ pub inline fn Leaf.trim_end(edit self, axis: Axis, distance: Int) -> Span {
 }
 
 simd fn Leaf.insert_unusual(edit self, axis: Axis, offset: Int, length: Int) -> Stretch? {
-  hint.no_inline()
   if @is_full() { return none }
 
   (size, across) = (@size(), axis.other())

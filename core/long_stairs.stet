@@ -1,7 +1,6 @@
 // The steps of a long staircase. Those near the latest changes are in a window, and if there are
 // too many for that, the rest are in a tree on each side of it. Its methods do what those of Stairs
 // do.
-import hint
 import ./corners { max_steps }
 import ./point { Point }
 import ./step { Axis, Piece, Span, Step, Stretch }
@@ -139,7 +138,6 @@ inline fn LongStairs.insert_runs_in_side(edit self, edit pieces: [Piece]) -> Int
 }
 
 fn LongStairs.insert_near_sides(edit self, axis: Axis, offset: Int, length: Int) -> Stretch {
-  hint.no_inline()
   across = axis.other()
   size = @sides?.size else panic("the caller has found sides")
   if offset < 0 { _ = @insert_within(across, 0, -offset) }
@@ -179,7 +177,6 @@ fn LongStairs.insert_within(edit self, axis: Axis, offset: Int, length: Int) -> 
 // Gives the window a free slot. If it's nearly full, that takes moving its farthest steps to a
 // side.
 fn LongStairs.make_room(edit self) {
-  hint.no_inline()
   if @window.step_count() > max_slots - max_steps / 2 {
     if @sides is none {
       @sides = Box.of(Sides { size: @window.span().size(), before: Tree.new(), after: Tree.new() })

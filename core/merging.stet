@@ -72,7 +72,6 @@ pub inline fn Curve.shift(edit self, amount: Int) fails Problem {
 
 // It's apart from its callers so that their shortcuts needn't build a curve.
 fn Curve.merge_range(edit self, low: Int?, high: Int?, axis: Axis) fails Problem {
-  hint.no_inline()
   @merge(Curve.between(low, high), axis)
 }
 

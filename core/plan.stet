@@ -1,5 +1,4 @@
 // A curve that remembers its moves, so that the best choices can be traced back.
-import hint
 import ./curve { Curve }
 import ./history { History, Route }
 import ./problem { Problem }
@@ -110,7 +109,6 @@ pub fn Plan.trace_to(self, end: Int) -> Trace fails Problem {
 
 // It's apart from `allow_move` so that the usual call needn't make room for a curve.
 fn Plan.combine_range(edit self, least: Int?, most: Int?) fails Problem {
-  hint.no_inline()
   @combine(Curve.between(least, most))
 }
 

@@ -4,7 +4,6 @@
 // bends. As the total grows, the two take turns to grow with it. A split is written on a tape as
 // the part's turns, each with the position where the rest waits and the one that the part reaches.
 // After those comes the part's least share.
-import hint
 import ./interval { Interval }
 import ./tape { Tape }
 
@@ -50,7 +49,6 @@ pub inline fn end_split(edit words: List<Int>, start: Size, least: Int) -> Layou
 
 // Leaves out the positions that the part reaches, if each turn grows it by 1.
 fn drop_reaches(edit words: List<Int>, start: Size, least: Int) -> Bool {
-  hint.no_inline()
   turns = (words.size - start) / 2
   if i128(words[words.size - 1]) - least != turns { return false }
 

@@ -1,5 +1,4 @@
 // The steps of a staircase, in whichever form is quickest for their number.
-import hint
 import ./corners { max_steps }
 import ./few { Few }
 import ./leaf { Leaf }
@@ -123,7 +122,6 @@ inline fn Stairs.try_insert(edit self, axis: Axis, offset: Int, length: Int) -> 
 }
 
 fn Stairs.insert_in_next_form(edit self, axis: Axis, offset: Int, length: Int) -> Stretch {
-  hint.no_inline()
   self = match self {
     :few(few) => :leaf(Leaf.of(few.all()))
     :leaf(leaf) => :long(Box.of(LongStairs.ending_with(Tree.new(), leaf.steps())))

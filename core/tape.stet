@@ -1,7 +1,5 @@
 // A list of Ints that only grows, and keeps its older ones in as few bits as their sizes allow.
 
-import hint
-
 const block_size = 512
 
 // Short tapes are never packed, since that would take time and save little.
@@ -52,7 +50,6 @@ pub fn Tape.append(edit self, other: Tape) {
 }
 
 fn Tape.pack(edit self) {
-  hint.no_inline()
   count = @loose.size / block_size
   for at in 0..count { @blocks.push(packed(@loose.chunk(at, block_size))) }
   @loose.remove_range(0, count * block_size)
