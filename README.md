@@ -97,9 +97,9 @@ AVX-512. With only AVX2, the first job takes about half as long again, and the o
 
 | Job | Time | Memory |
 |-|-|-|
-| 5,000 stock plans of 365 days, each traced | 0.22 s | 1 MB |
-| 2 million readings smoothed and traced, and a million costs read | 0.17 s | 40 MB |
-| An order shared among 2,000 tables of 500 prices, and traced 100 times | 0.05 s | 5 MB |
+| 5,000 stock plans of 365 days, each traced | 0.21 to 0.26 s | 1 MB |
+| 2 million readings smoothed and traced, and a million costs read | 0.16 to 0.22 s | 40 MB |
+| An order shared among 2,000 tables of 500 prices, and traced 100 times | 0.05 to 0.06 s | 5 MB |
 
 [bench/main.stet](bench/main.stet) times harder cases, whose bends fall at random over a huge range.
 A million penalties and moves took 0.4 s, tracing them 0.005 s, and a million reads 0.1 s. Merging a
