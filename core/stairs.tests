@@ -102,6 +102,11 @@ fn Pair.expect_agreement(edit self) {
   whole = span_of(@units)
   expect steps == steps_of(@units)
   expect steps.size <= @stairs.rough_step_count() <= 2 * steps.size + 2 * max_steps
+  match @stairs {
+    :few(_) => expect @stairs.rough_step_count() == steps.size
+    :leaf(_) => expect @stairs.rough_step_count() == max_steps
+    :long(_) => {}  // long_stairs.tests counts its leaves.
+  }
 
   first = Point { position: 3, slope: -5, cost: 7 }
   for _ in 0..10 {
@@ -198,5 +203,13 @@ test "a trim at any offset agrees with the list, even between two nodes" {
     head.expect_agreement()
     tail.keep_after(axis, offset)
     tail.expect_agreement()
+  }
+}
+
+test "a staircase isn't long until it has filled a leaf" (seed: Int) {
+  var pair = Pair.new(seed)
+  while steps_of(pair.units).size < max_steps {
+    pair.grow(1)
+    expect pair.stairs is not :long(_)
   }
 }

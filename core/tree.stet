@@ -6,7 +6,7 @@ import ./step { Axis, End, Piece, Span, Step }
 
 // Steps are only ever removed from the two ends. So only the nodes along the tree's edges can be
 // less than half full, and no nodes have to be joined. `height` counts the levels of branches.
-pub type Tree { pub readonly span: Span, root: Node?, height: Size = 0 }
+pub type Tree { pub readonly span: Span, root: Node?, pub readonly height: Size = 0 }
 
 pub fn Tree.new() -> Tree { Tree { span: Span {}, root: none } }
 

@@ -112,6 +112,8 @@ fn Pair.expect_agreement(edit self) {
   expect @tree.height == @height() - 1
   expect @tree.leaf_count() == depths_of_leaves(root).size
   expect depths_of_leaves(root).all(depth => depth == @height())
+  if root is :branch(branch) { expect branch.children.size >= 2 }
+  expect_half_full(root, is_first: true, is_last: true)
   for axis in Axis.all {
     for reach in [0, @any_offset(axis), @any_offset(axis) + 1, @tree.span.along(axis) + 1] {
       (at, _) = locate(steps, axis, reach)
@@ -128,6 +130,16 @@ fn Pair.expect_agreement(edit self) {
 fn depths_of_leaves(node: Node) -> List<Int> {
   :branch(branch) = node else return [1]
   branch.children.flat_map(child => depths_of_leaves(child)).map(depth => depth + 1)
+}
+
+// Only a branch along one of the tree's two edges may have fewer than 16 children. With leaves that
+// are all at one depth, that keeps the height logarithmic.
+fn expect_half_full(node: Node, is_first: Bool, is_last: Bool) {
+  :branch(branch) = node else return
+  expect is_first or is_last or branch.children.size >= 16
+  for at, child in branch.children {
+    expect_half_full(child, is_first and at == 0, is_last and at == branch.children.size - 1)
+  }
 }
 
 fn Pair.height(self) -> Int {
@@ -190,4 +202,14 @@ test "a tree of four levels agrees with the list as it's changed, trimmed and ta
   }
 
   pair.expect_agreement()
+}
+
+test "a tree that's used as a queue stays as low as its size allows" {
+  var pair = Pair.new(1, scale: 3)
+  (back, front) = each((End.latest, End.earliest), (End.earliest, End.latest))
+  for at in 0..3000 {
+    pair.tree.push(back, [Step { run: 1, rise: 1 }])
+    if at >= 40 { _ = pair.tree.pop(front) }
+    expect pair.height() <= 3
+  }
 }
