@@ -44,7 +44,8 @@ pub inline fn Curve.restrict(edit self, low: Int?, high: Int?) fails Problem {
 pub fn Curve.combine(edit self, take other: Curve) fails Problem {
   claim if fails { identical(self, old self) }
 
-  if @can_splice(other) {
+  // A splice goes through all of `other`, where the general merge goes through the smaller curve.
+  if @can_splice(other) and not (other.stairs is :long(_) and other.has_more_steps_than(self)) {
     @splice(other, _ => {})
   } else {
     @merge(other, :slope)
