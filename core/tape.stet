@@ -12,11 +12,38 @@ type Block =
   | medium(Box<[i32; block_size]>)
   | long(Box<[Int; block_size]>)
 
-pub fn Tape.new() -> Tape { Tape {} }
+// All the words that have been written, in order.
+pub spec fn Tape.contents(self) -> [Int] { unpacked(@blocks) + @loose }
 
-pub fn Tape.size(self) -> Int { @blocks.size * block_size + @loose.size }
+spec fn unpacked(blocks: [Block]) -> [Int] {
+  range_list(0, blocks.size * block_size).map(at => blocks[at / block_size].word(at % block_size))
+}
+
+spec fn Block.word(self, at: Int) -> Int {
+  require 0 <= at < block_size
+
+  match self {
+    :short(words) => words.value[at]
+    :medium(words) => words.value[at]
+    :long(words) => words.value[at]
+  }
+}
+
+pub fn Tape.new() -> Tape {
+  claim result.contents().size == 0
+
+  Tape {}
+}
+
+pub fn Tape.size(self) -> Int {
+  claim result == @contents().size
+
+  @blocks.size * block_size + @loose.size
+}
 
 pub inline fn Tape.word(self, at: Int) -> Int {
+  claim if 0 <= at < @contents().size { result == @contents()[at] }
+
   packed = @blocks.size * block_size
   if at >= packed { return @loose[at - packed] }
 
@@ -30,17 +57,25 @@ pub inline fn Tape.word(self, at: Int) -> Int {
 
 // Returns the words from a place on, if none of them is packed.
 pub inline fn Tape.loose_from(self, start: Int) -> [Int]? {
+  claim if result is some(words) { 0 <= start and words == @contents()[start..] }
+
   packed = @blocks.size * block_size
   if start >= packed { @loose[start - packed..] } else { none }
 }
 
 // New words are pushed onto `loose`, where they can be edited until this is called.
 pub inline fn Tape.settle(edit self) {
+  claim @contents() == (old self).contents()
+
   if @loose.size >= max_loose { @pack() }
 }
 
 pub fn Tape.append(edit self, other: Tape) {
+  claim @contents() == (old self).contents() + other.contents()
+
   for at in 0..other.blocks.size * block_size {
+    invariant @contents() == (old self).contents() + other.contents()[..at]
+
     @loose.push(other.word(at))
     @settle()
   }
@@ -50,13 +85,22 @@ pub fn Tape.append(edit self, other: Tape) {
 }
 
 fn Tape.pack(edit self) {
+  claim @contents() == (old self).contents()
+
   count = @loose.size / block_size
-  for at in 0..count { @blocks.push(packed(@loose.chunk(at, block_size))) }
+  for at in 0..count {
+    invariant unpacked(@blocks) == unpacked(old @blocks) + @loose[..at * block_size]
+
+    @blocks.push(packed(@loose.chunk(at, block_size)))
+  }
+
   @loose.remove_range(0, count * block_size)
 }
 
 simd fn packed(words: [Int]) -> Block {
   require words.size == block_size
+
+  claim every at in 0..block_size { result.word(at) == words[at] }
 
   var least = 0, most = 0
   for word in words { (least, most) = (min(least, word), max(most, word)) }
