@@ -1,0 +1,138 @@
+// What a list of steps means, and what it means to change one. Every form that holds steps is
+// proved against these words. None of this file is compiled.
+import ./step { Axis, Span, Step, Stretch }
+
+part proofs/staircase
+
+// The size of some steps along an axis.
+pub spec fn total(steps: [Step], axis: Axis) -> Int {
+  if axis == :position { steps.sum(step => step.run) } else { steps.sum(step => step.rise) }
+}
+
+// How far the staircase has gone across an axis, while it goes from `at` to `at + 1` along it. It's
+// 0 before the start, and past the end it stays as it ended.
+pub spec fn level(steps: [Step], axis: Axis, at: Int) -> Int {
+  opaque
+
+  last = steps.last() else return 0
+  before = steps[..steps.size - 1]
+  level(before, axis, at) + step_level(last, axis, at - total(before, axis))
+}
+
+pub spec fn step_level(step: Step, axis: Axis, at: Int) -> Int {
+  match axis {
+    :position => if at >= step.run { step.rise } else { 0 }
+    :slope => if at >= 0 { step.run } else { 0 }
+  }
+}
+
+// The area between the staircase and an axis, as far as `end` along it.
+pub spec fn area_until(steps: [Step], axis: Axis, end: Int) -> Int {
+  opaque
+
+  decreases max(end, 0)
+
+  if end <= 0 {
+    0
+  } else {
+    area_until(steps, axis, end - 1) + level(steps, axis, end - 1)
+  }
+}
+
+// There's one step for each bend, and no more: only the first's run or the last's rise may be 0.
+pub spec fn is_proper(steps: [Step]) -> Bool {
+  every at, step in steps {
+    step.run >= Int(at > 0) and step.rise >= Int(at < steps.size - 1) and step.run + step.rise > 0
+  }
+}
+
+pub spec fn starts_with_run(steps: [Step]) -> Bool { steps.size > 0 and steps[0].run > 0 }
+
+pub spec fn ends_with_rise(steps: [Step]) -> Bool {
+  steps.size > 0 and steps[steps.size - 1].rise > 0
+}
+
+pub spec fn is_size(size: Step, steps: [Step]) -> Bool {
+  size.run == total(steps, :position) and size.rise == total(steps, :slope)
+}
+
+pub spec fn is_span(span: Span, steps: [Step]) -> Bool {
+  span.run == total(steps, :position)
+    and span.rise == total(steps, :slope)
+    and span.area == area_until(steps, :position, span.run)
+}
+
+// The step at an index is the first that reaches so far along an axis, or else the last.
+pub spec fn first_reaches(steps: [Step], at: Int, axis: Axis, reach: Int) -> Bool {
+  0 <= at < steps.size
+    and (at == 0 or total(steps[..at], axis) < reach)
+    and (at == steps.size - 1 or total(steps[..at + 1], axis) >= reach)
+}
+
+// A step, and where it starts, are those of the first step that reaches so far, or else the last.
+pub spec fn is_found(steps: [Step], axis: Axis, reach: Int, start: Step, step: Step) -> Bool {
+  opaque
+
+  any at in 0..steps.size {
+    first_reaches(steps, at, axis, reach) and is_size(start, steps[..at]) and step == steps[at]
+  }
+}
+
+// These are the least and the most positions where the staircase has a slope.
+pub spec fn is_stretch(stretch: Stretch, steps: [Step], slope: Int) -> Bool {
+  stretch.0 == level(steps, :slope, slope - 1) and stretch.1 == level(steps, :slope, slope)
+}
+
+// How far a step has to reach for a piece at an offset to go into it.
+pub spec fn joining_reach(axis: Axis, offset: Int) -> Int { offset + Int(axis == :slope) }
+
+// A straight piece has gone in at an offset along an axis, and moved all that follows it across. If
+// the offset was past an end, the staircase was first lengthened to reach it.
+pub spec fn is_insertion(was: [Step], now: [Step], axis: Axis, offset: Int, length: Int) -> Bool {
+  opaque
+
+  reach = joining_reach(axis, offset)
+  is_proper(now)
+    and total(now, axis) == max(total(was, axis), offset) - min(offset, 0)
+    and total(now, axis.other()) == total(was, axis.other()) + length
+    and (every at in 0..total(now, axis) {
+      level(now, axis, at)
+        == level(was, axis, at + min(offset, 0)) + if at >= offset { length } else { 0 }
+    })
+    and (if starts_with_run(was) and reach > 0 { starts_with_run(now) } else { true })
+    and (if ends_with_rise(was) and reach <= total(was, axis) { ends_with_rise(now) } else { true })
+}
+
+// Everything before the latest point at an offset has been removed, and had this span.
+pub spec fn is_start_trim(was: [Step], now: [Step], axis: Axis, offset: Int, gone: Span) -> Bool {
+  opaque
+
+  across = axis.other()
+  is_proper(now)
+    and gone.along(axis) == offset
+    and gone.along(across) == level(was, axis, offset)
+    and gone.area == area_until(was, :position, gone.run)
+    and total(now, axis) == total(was, axis) - offset
+    and total(now, across) == total(was, across) - gone.along(across)
+    and (every at in 0..total(now, axis) {
+      level(now, axis, at) == level(was, axis, at + offset) - gone.along(across)
+    })
+    and (if ends_with_rise(was) { ends_with_rise(now) } else { true })
+}
+
+// Everything after the earliest point at a distance from the end has been removed, and had this
+// span.
+pub spec fn is_end_trim(was: [Step], now: [Step], axis: Axis, distance: Int, gone: Span) -> Bool {
+  opaque
+
+  (run, rise) = (total(now, :position), total(now, :slope))
+  is_proper(now)
+    and gone.along(axis) == distance
+    and run + gone.run == total(was, :position)
+    and rise + gone.rise == total(was, :slope)
+    and total(now, axis.other()) == level(was, axis, total(now, axis) - 1)
+    and gone.area + rise * gone.run
+      == area_until(was, :position, run + gone.run) - area_until(was, :position, run)
+    and (every at in 0..total(now, axis) { level(now, axis, at) == level(was, axis, at) })
+    and (if starts_with_run(was) { starts_with_run(now) } else { true })
+}
