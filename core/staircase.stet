@@ -2,7 +2,7 @@
 // proved against these words. None of this file is compiled.
 import ./step { Axis, Span, Step, Stretch }
 
-part proofs/staircase
+part proofs/changes, proofs/staircase
 
 // The size of some steps along an axis.
 pub spec fn total(steps: [Step], axis: Axis) -> Int {
@@ -73,6 +73,7 @@ pub spec fn first_reaches(steps: [Step], at: Int, axis: Axis, reach: Int) -> Boo
 pub spec fn is_found(steps: [Step], axis: Axis, reach: Int, start: Step, step: Step) -> Bool {
   opaque
 
+  if steps.size == 0 { return start.is_empty() and step.is_empty() }
   any at in 0..steps.size {
     first_reaches(steps, at, axis, reach) and is_size(start, steps[..at]) and step == steps[at]
   }
@@ -86,12 +87,19 @@ pub spec fn is_stretch(stretch: Stretch, steps: [Step], slope: Int) -> Bool {
 // How far a step has to reach for a piece at an offset to go into it.
 pub spec fn joining_reach(axis: Axis, offset: Int) -> Int { offset + Int(axis == :slope) }
 
+// Lengthening a staircase to reach an offset mustn't leave two steps where one would do.
+pub spec fn can_reach(steps: [Step], axis: Axis, offset: Int) -> Bool {
+  steps.size == 0 or match axis {
+    :position => offset <= total(steps, axis) or ends_with_rise(steps)
+    :slope => offset >= 0 or starts_with_run(steps)
+  }
+}
+
 // A straight piece has gone in at an offset along an axis, and moved all that follows it across. If
 // the offset was past an end, the staircase was first lengthened to reach it.
 pub spec fn is_insertion(was: [Step], now: [Step], axis: Axis, offset: Int, length: Int) -> Bool {
   opaque
 
-  reach = joining_reach(axis, offset)
   is_proper(now)
     and total(now, axis) == max(total(was, axis), offset) - min(offset, 0)
     and total(now, axis.other()) == total(was, axis.other()) + length
@@ -99,8 +107,6 @@ pub spec fn is_insertion(was: [Step], now: [Step], axis: Axis, offset: Int, leng
       level(now, axis, at)
         == level(was, axis, at + min(offset, 0)) + if at >= offset { length } else { 0 }
     })
-    and (if starts_with_run(was) and reach > 0 { starts_with_run(now) } else { true })
-    and (if ends_with_rise(was) and reach <= total(was, axis) { ends_with_rise(now) } else { true })
 }
 
 // Everything before the latest point at an offset has been removed, and had this span.
@@ -117,7 +123,6 @@ pub spec fn is_start_trim(was: [Step], now: [Step], axis: Axis, offset: Int, gon
     and (every at in 0..total(now, axis) {
       level(now, axis, at) == level(was, axis, at + offset) - gone.along(across)
     })
-    and (if ends_with_rise(was) { ends_with_rise(now) } else { true })
 }
 
 // Everything after the earliest point at a distance from the end has been removed, and had this
@@ -134,5 +139,4 @@ pub spec fn is_end_trim(was: [Step], now: [Step], axis: Axis, distance: Int, gon
     and gone.area + rise * gone.run
       == area_until(was, :position, run + gone.run) - area_until(was, :position, run)
     and (every at in 0..total(now, axis) { level(now, axis, at) == level(was, axis, at) })
-    and (if starts_with_run(was) { starts_with_run(now) } else { true })
 }

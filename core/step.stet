@@ -1,6 +1,11 @@
 // The graph of a convex cost's slope is a staircase. It runs right where the slope is steady and
 // rises where the slope changes, and the area under it is the change in cost.
 
+import ./staircase {
+  area_until, area_with_step, can_reach, is_insertion, is_proper, level, level_of_step,
+  level_of_two, one_or_two, total, unless_empty,
+}
+
 // A staircase runs along the position axis, and rises along the slope axis.
 pub type Axis = position | slope
 
@@ -63,6 +68,23 @@ pub inline fn Step.cut(self, axis: Axis, offset: Int) -> (Step, Step) {
 // Returns what a step becomes when a straight piece goes in at an offset along an axis, which is
 // one step or two. If the offset is past an end, the step is first lengthened to reach it.
 pub inline fn Step.with_piece(self, axis: Axis, offset: Int, length: Int) -> (Step?, Step) {
+  proved require @run >= 0 and @rise >= 0 and length > 0
+  proved require can_reach(unless_empty(self), axis, offset)
+
+  claim is_insertion(unless_empty(self), one_or_two(result.0, result.1), axis, offset, length) by {
+    spec now = one_or_two(result.0, result.1)
+    prove every at in 0..total(now, axis) {
+      level(now, axis, at)
+        == level(unless_empty(self), axis, at + min(offset, 0))
+          + if at >= offset { length } else { 0 }
+    } by {
+      level_of_two(result.0, result.1, axis, at)
+      level_of_step(self, axis, at + min(offset, 0))
+    }
+
+    unfold is_insertion(unless_empty(self), now, axis, offset, length)
+  }
+
   if axis == :position {
     if offset < @run {
       return (Step { run: max(offset, 0), rise: length }, Step { ..self, run: @run - offset })
@@ -90,8 +112,17 @@ pub inline fn Step.stretch_at(self, offset: Int, start: Int) -> Stretch {
 // Returns the area under some steps, up to a position that's on them or past them. Each rise adds a
 // strip that reaches from there to the position.
 pub inline fn area_to(steps: [Step], position: Int) -> i128 {
+  proved require is_proper(steps)
+
+  claim result == area_until(steps, :position, position)
+
   var rest = position, area: i128 = 0
-  for step in steps {
+  for at, step in steps {
+    invariant rest == position - total(steps[..at], :position)
+    invariant area == area_until(steps[..at], :position, position)
+
+    proof area_with_step(steps, at, position)
+
     if step.run >= rest { break }
     rest -= step.run
     area += product(step.rise, rest)

@@ -240,3 +240,34 @@ pub proof fn span_of_join(a: [Step], b: [Step]) {
   area_of_join(a, b, :position, run_a + run_b)
   area_past_end(a, :position, run_a + run_b)
 }
+
+// The first and the last levels show which way a staircase starts and ends.
+pub proof fn edge_levels(steps: [Step]) {
+  require is_proper(steps)
+
+  spec (run, rise) = (total(steps, :position), total(steps, :slope))
+  claim starts_with_run(steps) == (level(steps, :slope, 0) > 0)
+  claim starts_with_run(steps) == (steps.size > 0 and level(steps, :position, 0) == 0)
+  claim ends_with_rise(steps) == (level(steps, :position, run - 1) < rise)
+  claim ends_with_rise(steps) == (steps.size > 0 and level(steps, :slope, rise - 1) == run)
+
+  if steps.size > 0 {
+    (first, later) = (steps[0], steps[1..])
+    prove steps == [first] + later
+    proper_join([first], later)
+    level_of_join([first], later, :position, 0)
+    level_of_join([first], later, :slope, 0)
+    level_bounds(later, :position, -first.run)
+    level_bounds(later, :slope, -first.rise)
+
+    earlier = steps[..steps.size - 1]
+    proper_size(earlier)
+    unfold level(steps, :position, run - 1)
+    unfold level(steps, :slope, rise - 1)
+    prove is_proper(earlier)
+    level_bounds(earlier, :position, run - 1)
+    level_bounds(earlier, :slope, rise - 1)
+    level_of_step(first, :position, 0)
+    level_of_step(first, :slope, 0)
+  }
+}

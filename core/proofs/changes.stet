@@ -1,0 +1,440 @@
+// Lemmas that carry a search or a change from some steps to a longer list that has them inside.
+part of staircase
+
+// The steps that `Step.with_piece` returns.
+pub spec fn one_or_two(head: Step?, tail: Step) -> [Step] {
+  if head is some(first) { [first, tail] } else { [tail] }
+}
+
+// The staircase of one step, or of none if that's empty.
+pub spec fn unless_empty(step: Step) -> [Step] {
+  if step.is_empty() { [] } else { [step] }
+}
+
+pub proof fn level_of_two(head: Step?, tail: Step, axis: Axis, at: Int) {
+  spec first = head else Step {}
+  claim level(one_or_two(head, tail), axis, at)
+    == step_level(first, axis, at) + step_level(tail, axis, at - first.along(axis))
+
+  level_of_join([first], [tail], axis, at)
+  level_of_step(first, axis, at)
+  level_of_step(tail, axis, at)
+  level_of_step(tail, axis, at - first.along(axis))
+  prove [first] + [tail] == [first, tail]
+}
+
+pub proof fn split_at(steps: [Step], at: Int) {
+  require is_proper(steps), 0 <= at < steps.size
+  claim steps == steps[..at] + [steps[at]] + steps[at + 1..]
+  claim is_proper(steps[..at]), is_proper([steps[at]]), is_proper(steps[at + 1..])
+  claim total(steps[..at + 1], :position) == total(steps[..at], :position) + steps[at].run
+  claim total(steps[..at + 1], :slope) == total(steps[..at], :slope) + steps[at].rise
+
+  prove steps == steps[..at] + [steps[at]] + steps[at + 1..]
+
+  proper_parts(steps[..at], [steps[at]], steps[at + 1..])
+}
+
+// An insertion's levels, including those past either end.
+pub proof fn inserted_level(
+  was: [Step],
+  now: [Step],
+  axis: Axis,
+  offset: Int,
+  length: Int,
+  at: Int,
+) {
+  require is_proper(was), is_insertion(was, now, axis, offset, length)
+  claim level(now, axis, at)
+    == level(was, axis, at + min(offset, 0)) + if at >= max(offset, 0) { length } else { 0 }
+
+  unfold is_insertion(was, now, axis, offset, length)
+  level_bounds(now, axis, at)
+  level_bounds(was, axis, at + min(offset, 0))
+  proper_size(was)
+}
+
+// The offset is from the start of `was`.
+pub proof fn insertion_inside(
+  head: [Step],
+  was: [Step],
+  now: [Step],
+  tail: [Step],
+  axis: Axis,
+  offset: Int,
+  length: Int,
+) {
+  require is_proper(head + was + tail), was.size > 0, length > 0
+  require is_insertion(was, now, axis, offset, length)
+  require head.size == 0 or joining_reach(axis, offset) > 0
+  require tail.size == 0 or joining_reach(axis, offset) <= total(was, axis)
+
+  spec start = total(head, axis)
+  claim is_insertion(head + was + tail, head + now + tail, axis, start + offset, length)
+
+  unfold is_insertion(was, now, axis, offset, length)
+  proper_parts(head, was, tail)
+  proper_size(head)
+  proper_size(was)
+  proper_size(tail)
+  prove now.size > 0
+  edge_levels(was)
+  edge_levels(now)
+  inserted_level(was, now, axis, offset, length, 0)
+  inserted_level(was, now, axis, offset, length, total(now, axis) - 1)
+  level_bounds(was, axis, min(offset, 0))
+  proper_parts(head, now, tail)
+  spec moved = min(offset, 0)
+  prove every at in 0..total(head + now + tail, axis) {
+    level(head + now + tail, axis, at)
+      == level(head + was + tail, axis, at + moved) + if at >= start + offset { length } else { 0 }
+  } by {
+    level_inside(head, now, tail, axis, at)
+    level_inside(head, was, tail, axis, at + moved)
+    inserted_level(was, now, axis, offset, length, at - start)
+  }
+
+  unfold is_insertion(head + was + tail, head + now + tail, axis, start + offset, length)
+}
+
+// A staircase that ends with a rise has reached its whole run by its last slope.
+pub proof fn last_level(steps: [Step]) {
+  require is_proper(steps), steps.size == 0 or ends_with_rise(steps)
+  claim level(steps, :slope, total(steps, :slope) - 1) == total(steps, :position)
+
+  if steps.size > 0 {
+    last = steps.size - 1
+    split_at(steps, last)
+    unfold level(steps, :slope, total(steps, :slope) - 1)
+    level_bounds(steps[..last], :slope, total(steps, :slope) - 1)
+  }
+}
+
+pub proof fn stretch_inside(head: [Step], steps: [Step], tail: [Step], offset: Int) {
+  require is_proper(head + steps + tail), steps.size > 0
+  require head.size == 0 or offset >= 0, tail.size == 0 or offset < total(steps, :slope)
+
+  spec (run, slope) = (total(head, :position), total(head, :slope) + offset)
+  claim level(head + steps + tail, :slope, slope) == run + level(steps, :slope, offset)
+  claim level(head + steps + tail, :slope, slope - 1) == run + level(steps, :slope, offset - 1)
+
+  proper_parts(head, steps, tail)
+  level_inside(head, steps, tail, :slope, slope)
+  level_inside(head, steps, tail, :slope, slope - 1)
+  last_level(head)
+  level_bounds(tail, :slope, offset - 1 - total(steps, :slope))
+}
+
+// A piece has gone into the step that its offset is on.
+pub proof fn insertion_at(
+  was: [Step],
+  now: [Step],
+  at: Int,
+  pieces: [Step],
+  axis: Axis,
+  offset: Int,
+  length: Int,
+) {
+  require is_proper(was), length > 0, first_reaches(was, at, axis, joining_reach(axis, offset))
+
+  spec rest = offset - total(was[..at], axis)
+
+  require is_insertion([was[at]], pieces, axis, rest, length)
+  require now == was[..at] + pieces + was[at + 1..]
+
+  claim is_insertion(was, now, axis, offset, length)
+
+  split_at(was, at)
+  insertion_inside(was[..at], [was[at]], pieces, was[at + 1..], axis, rest, length)
+}
+
+pub proof fn stretch_at_step(steps: [Step], at: Int, offset: Int) {
+  require is_proper(steps), first_reaches(steps, at, :slope, offset + 1)
+
+  spec (start, rest) = (total(steps[..at], :position), offset - total(steps[..at], :slope))
+  claim level(steps, :slope, offset - 1) == start + if rest > 0 { steps[at].run } else { 0 }
+  claim level(steps, :slope, offset) == start + if rest >= 0 { steps[at].run } else { 0 }
+
+  split_at(steps, at)
+  stretch_inside(steps[..at], [steps[at]], steps[at + 1..], rest)
+  level_of_step(steps[at], :slope, rest)
+  level_of_step(steps[at], :slope, rest - 1)
+}
+
+pub proof fn found_at(steps: [Step], at: Int, axis: Axis, reach: Int, start: Step) {
+  require first_reaches(steps, at, axis, reach), is_size(start, steps[..at])
+  claim is_found(steps, axis, reach, start, steps[at])
+
+  unfold is_found(steps, axis, reach, start, steps[at])
+}
+
+pub proof fn found_inside(
+  head: [Step],
+  steps: [Step],
+  tail: [Step],
+  axis: Axis,
+  reach: Int,
+  start: Step,
+  step: Step,
+) {
+  require steps.size > 0, is_found(steps, axis, reach, start, step)
+  require head.size == 0 or reach > 0, tail.size == 0 or reach <= total(steps, axis)
+  require is_proper(head + steps + tail)
+
+  spec whole = head + steps + tail
+  claim every moved: Step {
+    if moved.run == total(head, :position) + start.run
+        and moved.rise == total(head, :slope) + start.rise {
+      is_found(whole, axis, total(head, axis) + reach, moved, step)
+    }
+  } by {
+    unfold is_found(steps, axis, reach, start, step)
+    prove every at in 0..steps.size {
+      if first_reaches(steps, at, axis, reach)
+          and is_size(start, steps[..at])
+          and step == steps[at]
+          and moved.run == total(head, :position) + start.run
+          and moved.rise == total(head, :slope) + start.rise {
+        is_found(whole, axis, total(head, axis) + reach, moved, step)
+      }
+    } by {
+      prove whole[..head.size + at] == head + steps[..at]
+      prove whole[..head.size + at + 1] == head + steps[..at + 1]
+      found_at(whole, head.size + at, axis, total(head, axis) + reach, moved)
+    }
+  }
+}
+
+// What a search tells of the levels around the place that it was for.
+pub proof fn found_levels(steps: [Step], axis: Axis, reach: Int, start: Step, step: Step) {
+  require is_proper(steps), is_found(steps, axis, reach, start, step)
+
+  spec rest = reach - 1 - start.rise
+  spec is_told = if axis == :position {
+    not 0 < reach <= total(steps, axis) or level(steps, axis, reach - 1) == start.rise
+  } else {
+    level(steps, axis, reach - 2) == start.run + (if rest > 0 { step.run } else { 0 })
+      and level(steps, axis, reach - 1) == start.run + (if rest >= 0 { step.run } else { 0 })
+      and (reach <= 0 or rest >= 0)
+  }
+
+  claim is_told
+
+  unfold is_found(steps, axis, reach, start, step)
+  prove every at in 0..steps.size {
+    if first_reaches(steps, at, axis, reach) and is_size(start, steps[..at]) and step == steps[at] {
+      is_told
+    }
+  } by {
+    split_at(steps, at)
+    if axis == :slope {
+      stretch_at_step(steps, at, reach - 1)
+    } else {
+      level_inside(steps[..at], [step], steps[at + 1..], axis, reach - 1)
+      level_of_step(step, axis, reach - 1 - start.run)
+    }
+  }
+}
+
+// What every trim of the start leaves, including the levels past the end.
+pub proof fn start_trim_level(
+  was: [Step],
+  now: [Step],
+  axis: Axis,
+  offset: Int,
+  gone: Span,
+  at: Int,
+) {
+  require is_proper(was), is_start_trim(was, now, axis, offset, gone), at >= 0
+  claim level(now, axis, at) == level(was, axis, at + offset) - gone.along(axis.other())
+
+  unfold is_start_trim(was, now, axis, offset, gone)
+  level_bounds(now, axis, at)
+  level_bounds(was, axis, at + offset)
+}
+
+// All of `head` has gone, and the start of `was`. The offset is from the start of `was`.
+pub proof fn start_trim_inside(
+  head: [Step],
+  was: [Step],
+  now: [Step],
+  tail: [Step],
+  axis: Axis,
+  offset: Int,
+  gone: Span,
+  all_gone: Span,
+) {
+  require is_proper(head + was + tail), 0 <= offset < total(was, axis)
+  require is_start_trim(was, now, axis, offset, gone)
+
+  spec (run, rise) = (total(head, :position), total(head, :slope))
+
+  require all_gone.run == run + gone.run, all_gone.rise == rise + gone.rise
+  require all_gone.area == area_until(head, :position, run) + rise * gone.run + gone.area
+
+  spec start = total(head, axis)
+  claim is_start_trim(head + was + tail, now + tail, axis, start + offset, all_gone)
+
+  unfold is_start_trim(was, now, axis, offset, gone)
+  prove was.size > 0 and now.size > 0
+  proper_parts(head, was, tail)
+  edge_levels(was)
+  edge_levels(now)
+  start_trim_level(was, now, axis, offset, gone, total(now, axis) - 1)
+  proper_join(now, tail)
+  level_inside(head, was, tail, axis, start + offset)
+  level_bounds(was, axis, offset)
+  area_inside(head, was, tail, gone.run)
+  prove every at in 0..total(now + tail, axis) {
+    level(now + tail, axis, at)
+      == level(head + was + tail, axis, at + (start + offset)) - all_gone.along(axis.other())
+  } by {
+    level_of_join(now, tail, axis, at)
+    level_inside(head, was, tail, axis, at + (start + offset))
+    level_bounds(head, axis, at + (start + offset))
+    start_trim_level(was, now, axis, offset, gone, at)
+  }
+
+  unfold is_start_trim(head + was + tail, now + tail, axis, start + offset, all_gone)
+}
+
+// All of `tail` has gone, and the end of `was`. The distance is from the end of `was`.
+pub proof fn end_trim_inside(
+  head: [Step],
+  was: [Step],
+  now: [Step],
+  tail: [Step],
+  axis: Axis,
+  distance: Int,
+  gone: Span,
+  all_gone: Span,
+) {
+  require is_proper(head + was + tail), 0 <= distance < total(was, axis)
+  require is_end_trim(was, now, axis, distance, gone)
+
+  spec (run, rise) = (total(tail, :position), total(tail, :slope))
+
+  require all_gone.run == gone.run + run, all_gone.rise == gone.rise + rise
+  require all_gone.area == gone.area + gone.rise * run + area_until(tail, :position, run)
+
+  claim is_end_trim(head + was + tail, head + now, axis, distance + total(tail, axis), all_gone)
+
+  unfold is_end_trim(was, now, axis, distance, gone)
+  prove was.size > 0 and now.size > 0
+  proper_parts(head, was, tail)
+  edge_levels(was)
+  edge_levels(now)
+  prove level(now, axis, 0) == level(was, axis, 0)
+  proper_join(head, now)
+  proper_size(now)
+  spec start = total(head, axis)
+  level_inside(head, was, tail, axis, start + total(now, axis) - 1)
+  level_bounds(was, axis, total(now, axis) - 1)
+  area_inside(head, was, tail, total(now, :position))
+  span_of_join(head + was, tail)
+  span_of_join(head, was)
+  prove every at in 0..total(head + now, axis) {
+    level(head + now, axis, at) == level(head + was + tail, axis, at)
+  } by {
+    level_of_join(head, now, axis, at)
+    level_inside(head, was, tail, axis, at)
+    level_bounds(tail, axis, at - start - total(was, axis))
+    level_bounds(now, axis, at - start)
+    level_bounds(was, axis, at - start)
+  }
+
+  unfold is_end_trim(head + was + tail, head + now, axis, distance + total(tail, axis), all_gone)
+}
+
+// The step that an offset is on has been cut in two, and its tail begins what's left.
+pub proof fn start_trim_at(was: [Step], at: Int, head: Step, tail: Step, axis: Axis, gone: Span) {
+  require is_proper(was), 0 <= at < was.size, is_cut(was[at], axis, head, tail)
+  require head.along(axis) >= 0, tail.along(axis) > 0
+
+  spec (run, rise) = (total(was[..at], :position), total(was[..at], :slope))
+
+  require gone.run == run + head.run, gone.rise == rise + head.rise
+  require gone.area == area_until(was[..at], :position, run) + rise * head.run
+
+  claim is_start_trim(was, [tail] + was[at + 1..], axis, gone.along(axis), gone)
+
+  split_at(was, at)
+  spec offset = head.along(axis)
+  level_of_step(was[at], axis, offset)
+  area_of_step(was[at], head.run)
+  prove every x in 0..tail.along(axis) {
+    level([tail], axis, x) == level([was[at]], axis, x + offset) - head.along(axis.other())
+  } by {
+    level_of_step(tail, axis, x)
+    level_of_step(was[at], axis, x + offset)
+  }
+
+  unfold is_start_trim([was[at]], [tail], axis, offset, head.span())
+  start_trim_inside(was[..at], [was[at]], [tail], was[at + 1..], axis, offset, head.span(), gone)
+}
+
+// The same, but its head ends what's left.
+pub proof fn end_trim_at(was: [Step], at: Int, head: Step, tail: Step, axis: Axis, gone: Span) {
+  require is_proper(was), 0 <= at < was.size, is_cut(was[at], axis, head, tail)
+  require head.along(axis) > 0, tail.along(axis) >= 0
+
+  spec later = was[at + 1..]
+  spec (run, rise) = (total(later, :position), total(later, :slope))
+
+  require gone.run == tail.run + run, gone.rise == tail.rise + rise
+  require gone.area == tail.rise * run + area_until(later, :position, run)
+
+  claim is_end_trim(was, was[..at] + [head], axis, gone.along(axis), gone)
+
+  split_at(was, at)
+  spec distance = tail.along(axis)
+  level_of_step(was[at], axis, head.along(axis) - 1)
+  area_of_step(was[at], head.run)
+  area_of_step(was[at], was[at].run)
+  prove every x in 0..head.along(axis) { level([head], axis, x) == level([was[at]], axis, x) } by {
+    level_of_step(head, axis, x)
+    level_of_step(was[at], axis, x)
+  }
+
+  unfold is_end_trim([was[at]], [head], axis, distance, tail.span())
+  end_trim_inside(was[..at], [was[at]], [head], later, axis, distance, tail.span(), gone)
+}
+
+pub spec fn is_cut(step: Step, axis: Axis, head: Step, tail: Step) -> Bool {
+  head.run + tail.run == step.run
+    and head.rise + tail.rise == step.rise
+    and if axis == :position { head.rise == 0 } else { tail.run == 0 }
+}
+
+// What one more step adds to a span.
+pub proof fn span_with_step(steps: [Step], at: Int) {
+  require is_proper(steps), 0 <= at < steps.size
+
+  spec (before, step) = (steps[..at], steps[at])
+  claim total(steps[..at + 1], :position) == total(before, :position) + step.run
+  claim total(steps[..at + 1], :slope) == total(before, :slope) + step.rise
+  claim area_until(steps[..at + 1], :position, total(steps[..at + 1], :position))
+    == area_until(before, :position, total(before, :position)) + total(before, :slope) * step.run
+
+  prove steps[..at + 1] == before + [step]
+  span_of_join(before, [step])
+  area_of_step(step, step.run)
+}
+
+// Each rise adds a strip to the area, from where it is to the end.
+pub proof fn area_with_step(steps: [Step], at: Int, end: Int) {
+  require is_proper(steps), 0 <= at < steps.size
+
+  spec rest = end - total(steps[..at + 1], :position)
+  claim area_until(steps[..at + 1], :position, end)
+    == area_until(steps[..at], :position, end) + steps[at].rise * max(rest, 0)
+  claim if rest <= 0 {
+    area_until(steps, :position, end) == area_until(steps[..at], :position, end)
+  }
+
+  split_at(steps, at)
+  prove steps[..at + 1] == steps[..at] + [steps[at]]
+  area_of_join(steps[..at], [steps[at]], :position, end)
+  area_of_step(steps[at], end - total(steps[..at], :position))
+  area_of_join(steps[..at + 1], steps[at + 1..], :position, end)
+}
