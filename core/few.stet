@@ -1,8 +1,8 @@
 // The steps of a short staircase, such as a penalty or a tiered price. They need no allocation.
 import ./staircase {
-  can_reach, end_trim_at, first_reaches, found_at, insertion_at, is_end_trim, is_found,
-  is_insertion, is_proper, is_size, is_span, is_start_trim, is_stretch, one_or_two, proper_parts,
-  span_with_step, split_at, start_trim_at, stretch_at_step, total, unless_empty,
+  can_reach, end_trim_at, first_reaches, found_at, insertion_at, is_end_trim, is_found, is_proper,
+  is_size, is_span, is_start_trim, one_or_two, proper_parts, span_with_step, split_at,
+  start_trim_at, stretch_at_step, took_piece, total, unless_empty,
 }
 import ./step { Axis, Span, Step, Stretch }
 
@@ -53,8 +53,7 @@ pub inline fn Few.insert(edit self, axis: Axis, offset: Int, length: Int) -> Str
 
   proved require is_proper(@all()) and can_reach(@all(), axis, offset) and length > 0
 
-  claim is_insertion((old self).all(), @all(), axis, offset, length)
-  claim if axis == :slope { is_stretch(result, (old self).all(), offset) }
+  claim took_piece((old self).all(), @all(), axis, offset, length, result)
 
   (at, start) = @locate(axis, axis.joining_end().reach(offset))
   (step, rest) = (@steps[at], offset - start.along(axis))

@@ -109,6 +109,27 @@ pub spec fn is_insertion(was: [Step], now: [Step], axis: Axis, offset: Int, leng
     })
 }
 
+// The same, where a run has also told where the staircase had its slope before.
+pub spec fn took_piece(
+  was: [Step],
+  now: [Step],
+  axis: Axis,
+  offset: Int,
+  length: Int,
+  shared: Stretch,
+) -> Bool {
+  is_insertion(was, now, axis, offset, length)
+    and (axis == :position or is_stretch(shared, was, offset))
+}
+
+// The staircase has been lengthened along an axis, by so much at its start and at its end.
+pub spec fn is_lengthening(was: [Step], now: [Step], axis: Axis, before: Int, after: Int) -> Bool {
+  is_proper(now)
+    and total(now, axis) == before + total(was, axis) + after
+    and total(now, axis.other()) == total(was, axis.other())
+    and every at in 0..total(now, axis) { level(now, axis, at) == level(was, axis, at - before) }
+}
+
 // Everything before the latest point at an offset has been removed, and had this span.
 pub spec fn is_start_trim(was: [Step], now: [Step], axis: Axis, offset: Int, gone: Span) -> Bool {
   opaque

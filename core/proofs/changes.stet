@@ -438,3 +438,85 @@ pub proof fn area_with_step(steps: [Step], at: Int, end: Int) {
   area_of_step(steps[at], end - total(steps[..at], :position))
   area_of_join(steps[..at + 1], steps[at + 1..], :position, end)
 }
+
+// A piece that goes in at one end lengthens the staircase along the other axis.
+pub proof fn piece_at_end(was: [Step], now: [Step], axis: Axis, before: Int, after: Int) {
+  spec across = axis.other()
+  spec offset = if before > 0 { 0 } else { total(was, across) }
+
+  require is_proper(was), min(before, after) == 0, before + after > 0
+  require is_insertion(was, now, across, offset, before + after)
+
+  claim is_lengthening(was, now, axis, before, after)
+
+  unfold is_insertion(was, now, across, offset, before + after)
+  proper_size(was)
+  prove every at in 0..total(now, axis) {
+    level(now, axis, at) == level(was, axis, at - before)
+  } by {
+    level_bounds(now, axis, at)
+    level_bounds(was, axis, at - before)
+    spec lower = min(level(now, axis, at), level(was, axis, at - before))
+    if lower < total(was, across) {
+      levels_agree(now, axis, at, lower)
+      level_bounds(was, across, lower)
+      prove level(now, across, lower) == level(was, across, lower) + before
+      if 0 <= at - before < total(was, axis) { levels_agree(was, axis, at - before, lower) }
+    }
+  }
+}
+
+pub proof fn lengthened_level(
+  was: [Step],
+  now: [Step],
+  axis: Axis,
+  before: Int,
+  after: Int,
+  at: Int,
+) {
+  require is_proper(was), is_lengthening(was, now, axis, before, after), before >= 0, after >= 0
+  claim level(now, axis, at) == level(was, axis, at - before)
+
+  level_bounds(now, axis, at)
+  level_bounds(was, axis, at - before)
+}
+
+// One piece has lengthened the staircase to reach an offset that was past an end.
+pub spec fn has_reached(was: [Step], now: [Step], axis: Axis, offset: Int) -> Bool {
+  if offset < 0 {
+    is_insertion(was, now, axis.other(), 0, -offset)
+  } else {
+    offset > total(was, axis)
+      and is_insertion(was, now, axis.other(), total(was, axis.other()), offset - total(was, axis))
+  }
+}
+
+pub proof fn lengthened_to_reach(was: [Step], now: [Step], axis: Axis, offset: Int) {
+  require is_proper(was), has_reached(was, now, axis, offset)
+  claim is_lengthening(was, now, axis, max(-offset, 0), max(offset - total(was, axis), 0))
+  claim total(was, axis) >= 0
+
+  proper_size(was)
+  piece_at_end(was, now, axis, max(-offset, 0), max(offset - total(was, axis), 0))
+}
+
+pub proof fn piece_after_lengthening(
+  was: [Step],
+  longer: [Step],
+  now: [Step],
+  axis: Axis,
+  offset: Int,
+  length: Int,
+  shared: Stretch,
+) {
+  require is_proper(was), has_reached(was, longer, axis, offset)
+  require took_piece(longer, now, axis, max(offset, 0), length, shared)
+  claim took_piece(was, now, axis, offset, length, shared)
+
+  spec (before, after) = (max(-offset, 0), max(offset - total(was, axis), 0))
+  lengthened_to_reach(was, longer, axis, offset)
+  lengthened_level(was, longer, axis, before, after, max(offset, 0))
+  lengthened_level(was, longer, axis, before, after, max(offset, 0) - 1)
+  unfold is_insertion(longer, now, axis, max(offset, 0), length)
+  unfold is_insertion(was, now, axis, offset, length)
+}
