@@ -42,7 +42,7 @@ pub inline fn Few.find(self, axis: Axis, reach: Int) -> (Step, Step) {
   claim is_found(@all(), axis, reach, result.0, result.1)
 
   (at, start) = @locate(axis, reach)
-  proof if @all().size > 0 { found_at(@all(), at, axis, reach, start) }
+  proof if @all().size > 0 { found_at(@all(), at, axis, reach) }
   (start, @steps[at])
 }
 

@@ -1,7 +1,8 @@
 // A point on a staircase: a position, its cost, and the slope of a line that touches the curve
 // there.
 import ./problem { Problem, checked_coordinate, checked_cost }
-import ./step { Axis, Span, product }
+import ./staircase { area_until, total }
+import ./step { Axis, Span, Step, product }
 
 pub data Point { position: Int, slope: Int, cost: i128 }
 
@@ -57,4 +58,16 @@ pub inline fn Point.merged_with(self, other: Point, axis: Axis) -> Point fails P
     :position => Point { ..self, slope: checked_coordinate(@slope + other.slope), cost }
     :slope => Point { ..self, position: checked_coordinate(@position + other.position), cost }
   }
+}
+
+// The cost at any position, if some steps start here and the slope is steady before and after them.
+pub spec fn Point.cost_along(self, steps: [Step], position: Int) -> Int {
+  @cost + @slope * (position - @position) + area_until(steps, :position, position - @position)
+}
+
+// Some steps that start here end at another point.
+pub spec fn Point.leads_to(self, steps: [Step], end: Point) -> Bool {
+  end.position == @position + total(steps, :position)
+    and end.slope == @slope + total(steps, :slope)
+    and end.cost == @cost_along(steps, end.position)
 }

@@ -39,6 +39,16 @@ pub spec fn area_until(steps: [Step], axis: Axis, end: Int) -> Int {
   }
 }
 
+// The area above the staircase and below the level where it ends, from a distance before that end.
+pub spec fn area_over(steps: [Step], distance: Int) -> Int {
+  run = total(steps, :position)
+  area_until(steps, :position, run - distance) - whole_area(steps) + total(steps, :slope) * distance
+}
+
+pub spec fn whole_area(steps: [Step]) -> Int {
+  area_until(steps, :position, total(steps, :position))
+}
+
 // There's one step for each bend, and no more: only the first's run or the last's rise may be 0.
 pub spec fn is_proper(steps: [Step]) -> Bool {
   every at, step in steps {
@@ -69,14 +79,28 @@ pub spec fn first_reaches(steps: [Step], at: Int, axis: Axis, reach: Int) -> Boo
     and (at == steps.size - 1 or total(steps[..at + 1], axis) >= reach)
 }
 
-// A step, and where it starts, are those of the first step that reaches so far, or else the last.
-pub spec fn is_found(steps: [Step], axis: Axis, reach: Int, start: Step, step: Step) -> Bool {
+// This is the first step that reaches so far, or else the last, and it starts at (run, rise).
+pub spec fn is_found_at(
+  steps: [Step],
+  axis: Axis,
+  reach: Int,
+  run: Int,
+  rise: Int,
+  step: Step,
+) -> Bool {
   opaque
 
-  if steps.size == 0 { return start.is_empty() and step.is_empty() }
+  if steps.size == 0 { return run == 0 and rise == 0 and step.is_empty() }
   any at in 0..steps.size {
-    first_reaches(steps, at, axis, reach) and is_size(start, steps[..at]) and step == steps[at]
+    first_reaches(steps, at, axis, reach)
+      and run == total(steps[..at], :position)
+      and rise == total(steps[..at], :slope)
+      and step == steps[at]
   }
+}
+
+pub spec fn is_found(steps: [Step], axis: Axis, reach: Int, start: Step, step: Step) -> Bool {
+  is_found_at(steps, axis, reach, start.run, start.rise, step)
 }
 
 // These are the least and the most positions where the staircase has a slope.

@@ -2,8 +2,8 @@
 // rises where the slope changes, and the area under it is the change in cost.
 
 import ./staircase {
-  area_until, area_with_step, can_reach, is_insertion, is_proper, level, level_of_step,
-  level_of_two, one_or_two, total, unless_empty,
+  area_over, area_over_with_step, area_until, area_with_step, can_reach, is_insertion, is_proper,
+  level, level_of_step, level_of_two, one_or_two, total, unless_empty,
 }
 
 // A staircase runs along the position axis, and rises along the slope axis.
@@ -134,8 +134,17 @@ pub inline fn area_to(steps: [Step], position: Int) -> i128 {
 // Returns the area above some steps and below the level where they end, from a distance before that
 // end. The distance is on them or before them.
 pub inline fn area_above(steps: [Step], distance: Int) -> i128 {
+  proved require is_proper(steps) and distance >= 0
+
+  claim result == area_over(steps, distance)
+
   var rest = distance, area: i128 = 0
-  for step in reverse steps {
+  for at, step in reverse steps {
+    invariant rest == distance - total(steps[at..], :position) and rest >= 0
+    invariant area == area_over(steps[at..], distance)
+
+    proof area_over_with_step(steps, at, distance)
+
     area += product(step.rise, rest)
     if step.run >= rest { break }
     rest -= step.run

@@ -161,11 +161,13 @@ pub proof fn stretch_at_step(steps: [Step], at: Int, offset: Int) {
   level_of_step(steps[at], :slope, rest - 1)
 }
 
-pub proof fn found_at(steps: [Step], at: Int, axis: Axis, reach: Int, start: Step) {
-  require first_reaches(steps, at, axis, reach), is_size(start, steps[..at])
-  claim is_found(steps, axis, reach, start, steps[at])
+pub proof fn found_at(steps: [Step], at: Int, axis: Axis, reach: Int) {
+  require first_reaches(steps, at, axis, reach)
 
-  unfold is_found(steps, axis, reach, start, steps[at])
+  spec (run, rise) = (total(steps[..at], :position), total(steps[..at], :slope))
+  claim is_found_at(steps, axis, reach, run, rise, steps[at])
+
+  unfold is_found_at(steps, axis, reach, run, rise, steps[at])
 }
 
 pub proof fn found_inside(
@@ -174,34 +176,36 @@ pub proof fn found_inside(
   tail: [Step],
   axis: Axis,
   reach: Int,
-  start: Step,
+  run: Int,
+  rise: Int,
   step: Step,
 ) {
-  require steps.size > 0, is_found(steps, axis, reach, start, step)
+  require steps.size > 0, is_found_at(steps, axis, reach, run, rise, step)
   require head.size == 0 or reach > 0, tail.size == 0 or reach <= total(steps, axis)
-  require is_proper(head + steps + tail)
 
   spec whole = head + steps + tail
-  claim every moved: Step {
-    if moved.run == total(head, :position) + start.run
-        and moved.rise == total(head, :slope) + start.rise {
-      is_found(whole, axis, total(head, axis) + reach, moved, step)
+  spec is_found_in_whole = is_found_at(
+    whole,
+    axis,
+    total(head, axis) + reach,
+    total(head, :position) + run,
+    total(head, :slope) + rise,
+    step,
+  )
+  claim is_found_in_whole
+
+  unfold is_found_at(steps, axis, reach, run, rise, step)
+  prove every at in 0..steps.size {
+    if first_reaches(steps, at, axis, reach)
+        and run == total(steps[..at], :position)
+        and rise == total(steps[..at], :slope)
+        and step == steps[at] {
+      is_found_in_whole
     }
   } by {
-    unfold is_found(steps, axis, reach, start, step)
-    prove every at in 0..steps.size {
-      if first_reaches(steps, at, axis, reach)
-          and is_size(start, steps[..at])
-          and step == steps[at]
-          and moved.run == total(head, :position) + start.run
-          and moved.rise == total(head, :slope) + start.rise {
-        is_found(whole, axis, total(head, axis) + reach, moved, step)
-      }
-    } by {
-      prove whole[..head.size + at] == head + steps[..at]
-      prove whole[..head.size + at + 1] == head + steps[..at + 1]
-      found_at(whole, head.size + at, axis, total(head, axis) + reach, moved)
-    }
+    prove whole[..head.size + at] == head + steps[..at]
+    prove whole[..head.size + at + 1] == head + steps[..at + 1]
+    found_at(whole, head.size + at, axis, total(head, axis) + reach)
   }
 }
 
@@ -220,7 +224,7 @@ pub proof fn found_levels(steps: [Step], axis: Axis, reach: Int, start: Step, st
 
   claim is_told
 
-  unfold is_found(steps, axis, reach, start, step)
+  unfold is_found_at(steps, axis, reach, start.run, start.rise, step)
   prove every at in 0..steps.size {
     if first_reaches(steps, at, axis, reach) and is_size(start, steps[..at]) and step == steps[at] {
       is_told
@@ -519,4 +523,62 @@ pub proof fn piece_after_lengthening(
   lengthened_level(was, longer, axis, before, after, max(offset, 0) - 1)
   unfold is_insertion(longer, now, axis, max(offset, 0), length)
   unfold is_insertion(was, now, axis, offset, length)
+}
+
+pub proof fn area_over_join(a: [Step], b: [Step], distance: Int) {
+  require is_proper(a + b)
+  claim area_over(a + b, distance)
+    == area_over(b, distance) + area_over(a, distance - total(b, :position))
+
+  span_of_join(a, b)
+  area_of_join(a, b, :position, total(a + b, :position) - distance)
+}
+
+pub proof fn area_over_step(step: Step, distance: Int) {
+  require step.run >= 0
+  claim area_over([step], distance) == step.rise * max(distance, 0)
+
+  area_of_step(step, step.run)
+  area_of_step(step, step.run - distance)
+}
+
+pub proof fn area_over_nothing(steps: [Step], distance: Int) {
+  require is_proper(steps), distance <= 0
+  claim area_over(steps, distance) == 0
+
+  area_past_end(steps, :position, total(steps, :position) - distance)
+}
+
+// What one more step adds to the area over those after it.
+pub proof fn area_over_with_step(steps: [Step], at: Int, distance: Int) {
+  require is_proper(steps), 0 <= at < steps.size
+
+  spec rest = distance - total(steps[at + 1..], :position)
+  claim total(steps[at..], :position) == steps[at].run + total(steps[at + 1..], :position)
+  claim area_over(steps[at..], distance)
+    == area_over(steps[at + 1..], distance) + steps[at].rise * max(rest, 0)
+  claim if steps[at].run >= rest {
+    area_over(steps, distance) == area_over(steps[at..], distance)
+  }
+
+  prove steps == steps[..at] + steps[at..] and steps[at..] == [steps[at]] + steps[at + 1..]
+  proper_join(steps[..at], steps[at..])
+  area_over_join([steps[at]], steps[at + 1..], distance)
+  area_over_step(steps[at], rest)
+  area_over_join(steps[..at], steps[at..], distance)
+  if steps[at].run >= rest { area_over_nothing(steps[..at], rest - steps[at].run) }
+}
+
+// What one more step adds to the span of those after it.
+pub proof fn span_from_step(steps: [Step], at: Int) {
+  require is_proper(steps), 0 <= at < steps.size
+
+  spec (step, later) = (steps[at], steps[at + 1..])
+  claim total(steps[at..], :position) == step.run + total(later, :position)
+  claim total(steps[at..], :slope) == step.rise + total(later, :slope)
+  claim whole_area(steps[at..]) == step.rise * total(later, :position) + whole_area(later)
+
+  prove steps[at..] == [step] + later
+  span_of_join([step], later)
+  area_of_step(step, step.run)
 }

@@ -185,7 +185,7 @@ proof fn found_in_lane(ends: [Step], axis: Axis, reach: Int, at: Int) {
 
   packed_prefix(ends, at)
   packed_prefix(ends, at + 1)
-  found_at(steps_in(ends), at, axis, reach, start_in(ends, at))
+  found_at(steps_in(ends), at, axis, reach)
 }
 
 // Each lane holds the same corner or the one before it, grown by a piece if it's past that. `at` is
