@@ -53,13 +53,20 @@ pub fn Leaf.steps(self) -> List<Step> {
   claim result == @held()
 
   var steps = List<Step>()
+  @append_steps(edit steps)
+  steps
+}
+
+pub fn Leaf.append_steps(self, edit steps: List<Step>) {
+  proved require @is_valid()
+
+  claim steps == old steps + @held()
+
   match self {
     :short(corners) => corners.append_steps(edit steps)
     :medium(corners) => corners.append_steps(edit steps)
     :long(corners) => corners.append_steps(edit steps)
   }
-
-  steps
 }
 
 pub simd fn Leaf.span(self) -> Span {

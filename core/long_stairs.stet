@@ -44,10 +44,13 @@ pub fn LongStairs.leaf_counts(self) -> (Int, Int) {
   (sides.before.leaf_count(), sides.after.leaf_count())
 }
 
-pub fn LongStairs.each_step(self, visit: fn(Step)) {
-  if @sides is some(sides) { sides.before.each_step(visit) }
-  for at in 0..@window.step_count() { visit(@window.step(at)) }
-  if @sides is some(sides) { sides.after.each_step(visit) }
+pub fn LongStairs.steps(self) -> List<Step> {
+  var steps = List<Step>()
+  steps.reserve(@rough_step_count())
+  if @sides is some(sides) { sides.before.append_steps(edit steps) }
+  for at in 0..@window.step_count() { steps.push(@window.step(at)) }
+  if @sides is some(sides) { sides.after.append_steps(edit steps) }
+  steps
 }
 
 pub inline fn LongStairs.cost_at(self, first: Point, last: Point, position: Int) -> i128 {

@@ -21,8 +21,7 @@ fn leaf_sizes(take tree: Tree) -> List<Int> {
 }
 
 fn LongStairs.expect_compact(self) {
-  var count = 0, leaves = List<Int>()
-  @each_step(_ => count += 1)
+  var leaves = List<Int>()
   if @sides is some(sides) {
     for tree in [sides.before, sides.after] {
       leaves.append(leaf_sizes(tree))
@@ -33,7 +32,7 @@ fn LongStairs.expect_compact(self) {
   }
 
   expect @window.step_count() <= max_slots + 1
-  expect @window.step_count() + leaves.sum() == count
+  expect @window.step_count() + leaves.sum() == @steps().size
   expect @rough_step_count() == @window.step_count() + leaves.size * max_steps
 
   // Only a trim leaves a leaf less than half full, and only the first or the last.

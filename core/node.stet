@@ -1,6 +1,15 @@
 // The nodes of a tree of steps.
+import ./corners { low_bits, one_more_bit }
 import ./leaf { Leaf }
+import ./staircase {
+  are_in_order, are_same_pieces, area_inside, area_until, batch_inside, batch_of_one, batch_size,
+  empty_batch, end_trim_inside, found_inside, inserted_area, is_end_trim, is_found, is_proper,
+  is_size, is_span, is_start_trim, joining_reach, longer_batch, proper_join, proper_size,
+  span_of_join, start_trim_inside, start_trim_span, took_piece, took_pieces, total, whole_area,
+}
 import ./step { Axis, End, Piece, Span, Step, product }
+
+part proofs/node
 
 const max_children = 32
 
@@ -49,22 +58,45 @@ pub inline fn Node.is_full(self) -> Bool {
 
 // Says whether a leaf could be added at one end.
 pub fn Node.has_room_at(self, end: End) -> Bool {
+  claim if result { self is :branch(_) }
+
   :branch(branch) = self else return false
   branch.children.size < max_children or branch.children[branch.edge(end)].has_room_at(end)
 }
 
-pub fn Node.each_step(self, visit: fn(Step)) {
+pub fn Node.append_steps(self, edit steps: List<Step>) {
+  proved require @is_valid()
+
+  claim steps == old steps + @held()
+
+  proof node_holds(self)
   match self {
-    :leaf(leaf) => for step in leaf.steps() { visit(step) }
-    :branch(branch) => for child in branch.children { child.each_step(visit) }
+    :leaf(leaf) => leaf.append_steps(edit steps)
+    :branch(branch) => for at, child in branch.children {
+      invariant steps == old steps + steps_under(branch.children[..at])
+
+      proof around_child(branch.children, at)
+
+      child.append_steps(edit steps)
+    }
   }
 }
 
 // Returns the area under the steps, up to a position that's on them. It's kept short, so that the
 // processor can start on a caller's next read while this one waits for memory.
 pub simd fn Node.area_to(self, position: Int) -> i128 {
+  proved require @is_valid() and 0 <= position <= total(@held(), :position)
+
+  claim result == area_until(@held(), :position, position)
+
   var node: read Node = self, rest = position, area: i128 = 0
   loop {
+    invariant node.is_valid() and 0 <= rest <= total(node.held(), :position)
+    invariant area + area_until(node.held(), :position, rest)
+      == area_until(@held(), :position, position)
+
+    proof node_holds(node)
+
     match node {
       :leaf(leaf) => return area + leaf.area_to(rest)
       :branch(branch) => {
@@ -72,6 +104,7 @@ pub simd fn Node.area_to(self, position: Int) -> i128 {
         for line in 0..max_children / 4 { branch.children.prefetch(4 * line) }
         at = branch.locate(:position, rest)
         rest -= branch.runs[at]
+        proof area_in_child(branch, at, rest)
         area += branch.areas[at] + product(branch.rises[at], rest)
         node = branch.children[at]
       }
@@ -82,16 +115,44 @@ pub simd fn Node.area_to(self, position: Int) -> i128 {
 // Finds the first step that reaches so far along an axis, or else the last. Returns where it
 // starts too.
 pub simd fn Node.find(self, axis: Axis, reach: Int) -> (Step, Step) {
+  proved require @is_valid()
+
+  claim is_found(@held(), axis, reach, result.0, result.1)
+
+  // The steps before and after those of `node`.
+  spec var head: [Step] = []
+  spec var tail: [Step] = []
+
   var node: read Node = self, before = Step {}
   loop {
+    invariant node.is_valid() and @held() == head + node.held() + tail and is_size(before, head)
+    invariant head.size == 0 or reach > total(head, axis)
+    invariant tail.size == 0 or reach <= total(head, axis) + total(node.held(), axis)
+
+    proof node_holds(node)
+
     match node {
       :leaf(leaf) => {
         (within, step) = leaf.find(axis, reach - before.along(axis))
+        proof found_inside(
+          head,
+          leaf.held(),
+          tail,
+          axis,
+          reach - before.along(axis),
+          within.run,
+          within.rise,
+          step,
+        )
         return (before.plus(within), step)
       }
       :branch(branch) => {
         at = branch.locate(axis, reach - before.along(axis))
         before = before.plus(branch.start(at).size())
+        proof around_child(branch.children, at)
+        proof proper_size(steps_under(branch.children[at + 1..]))
+        spec head = head + steps_under(branch.children[..at])
+        spec tail = steps_under(branch.children[at + 1..]) + tail
         node = branch.children[at]
       }
     }
@@ -108,8 +169,14 @@ pub simd fn Node.insert(
   limit: Int,
   height: Size,
 ) -> Growth {
+  proved require @is_valid() and are_for(pieces, @held(), axis, origin.along(axis), limit)
   decreases height
 
+  claim @is_valid() and are_same_pieces(pieces, old pieces)
+  claim result.tells((old self).held(), @held(), axis, pieces, origin, limit)
+
+  spec was = @held()
+  proof node_holds(self)
   edit branch = match edit self {
     :leaf(leaf) => return insert_in_leaf(edit leaf, axis, edit pieces, origin, limit)
     :branch(branch) => branch
@@ -117,12 +184,24 @@ pub simd fn Node.insert(
 
   // The starts from `stale` on have yet to grow, so that each grows once however many pieces go in.
   var growth = Growth {}, stale = 1
+  proof empty_batch(was, axis, pieces[..0], origin.along(axis), origin.run)
   for _ in 0..pieces.size {
+    invariant branch.has_children() and branch.has_stale_starts(axis, growth, stale)
+    invariant are_same_pieces(pieces, old pieces)
+    invariant growth.tells(was, branch.held(), axis, pieces, origin, limit)
+    invariant 0 < stale <= branch.children.size
+    invariant growth.count == 0
+      or growth.count == pieces.size
+      or stale == 1
+      or branch.start(stale - 1).along(axis)
+        < joining_reach(axis, pieces[growth.count].offset - origin.along(axis))
+
     next = pieces.get(growth.count) else break
     if next.offset >= limit { break }
 
     reach = axis.joining_end().reach(next.offset - origin.along(axis))
     var at = branch.locate(axis, reach)
+    proof if at + 1 < stale { spans_between(branch.children, at + 1, stale - 1) }
     if branch.children[at].is_full() {
       if growth.count > 0 { break }
       branch.split_child(at)
@@ -130,13 +209,17 @@ pub simd fn Node.insert(
     }
 
     branch.grow_starts(axis, growth, stale, at + 1)
-    stale = max(stale, at + 1)
+    stale = at + 1
     start = branch.start(at).size()
     end = if at + 1 == branch.children.size {
       limit
     } else {
       origin.along(axis) + branch.start(at + 1).along(axis) + Int(axis == :position)
     }
+
+    spec (then, earlier, untold) = (branch.value, growth, pieces)
+    prove then.has_children() and then.has_stale_starts(axis, growth, at + 1)
+    proof pieces_for_child(then, at, axis, pieces, growth, was, origin, limit, end)
 
     edit child = branch.children[at]
     leaves_before = child.leaf_count()
@@ -145,43 +228,113 @@ pub simd fn Node.insert(
     added = child.insert(axis, edit pieces[growth.count..], origin.plus(start), end, height - 1)
     branch.leaf_count += child.leaf_count() - leaves_before
     growth.include(added, start.along(axis))
+    proof {
+      around_new_child(then.children, branch.children, at)
+      child_took_pieces(
+        was,
+        then.children,
+        branch.children,
+        at,
+        axis,
+        untold,
+        pieces,
+        origin,
+        origin.plus(start),
+        limit,
+        end,
+        earlier,
+        added,
+        growth,
+      )
+      child_grew(then, branch.value, at, axis, earlier, added, growth)
+    }
   }
 
   branch.grow_starts(axis, growth, stale, branch.children.size)
+  proof node_is_made(self)
   growth
 }
 
 // Removes everything after the earliest point at an offset, and returns its span. It's given the
 // span of the whole node.
 pub simd fn Node.keep_before(edit self, axis: Axis, offset: Int, whole: Span) -> Span {
+  proved require @is_valid() and is_span(whole, @held()) and 0 < offset <= whole.along(axis)
+
+  claim @is_valid()
+      and is_end_trim((old self).held(), @held(), axis, whole.along(axis) - offset, result) by {
+    node_is_made(self)
+  }
+
+  proof node_holds(self)
+
   match edit self {
     :leaf(leaf) => leaf.trim_end(axis, whole.along(axis) - offset)
     :branch(branch) => {
       at = branch.locate(axis, offset)
       start = branch.start(at)
       end = if at + 1 < branch.children.size { branch.start(at + 1) } else { whole }
+      spec was = branch.value
+      proof around_child(was.children, at)
+
       removed = branch.children[at].keep_before(axis, offset - start.along(axis), end.since(start))
       branch.truncate(at + 1)
-      removed.then(whole.since(end))
+      all_removed = removed.then(whole.since(end))
+      proof end_of_branch_went(
+        was,
+        branch.value,
+        at,
+        axis,
+        end.along(axis) - offset,
+        removed,
+        all_removed,
+      )
+      all_removed
     }
   }
 }
 
 // Removes everything before the latest point at an offset, and returns its span.
 pub simd fn Node.keep_after(edit self, axis: Axis, offset: Int) -> Span {
+  proved require @is_valid() and 0 <= offset < total(@held(), axis)
+
+  claim @is_valid() and is_start_trim((old self).held(), @held(), axis, offset, result) by {
+    node_is_made(self)
+  }
+
+  proof node_holds(self)
+
   match edit self {
     :leaf(leaf) => leaf.trim_start(axis, offset)
     :branch(branch) => {
       at = branch.locate(axis, offset + 1)
       start = branch.start(at)
-      removed = start.then(branch.children[at].keep_after(axis, offset - start.along(axis)))
+      spec was = branch.value
+      proof around_child(was.children, at)
+
+      within = branch.children[at].keep_after(axis, offset - start.along(axis))
+      removed = start.then(within)
       branch.remove_first(at, removed)
+      proof start_of_branch_went(
+        was,
+        branch.value,
+        at,
+        axis,
+        offset - start.along(axis),
+        within,
+        removed,
+      )
       removed
     }
   }
 }
 
 pub fn Branch.of(take child: Node) -> Box<Branch> {
+  proved require child.is_valid()
+
+  claim result.is_valid() and result.children == [child] and result.held() == child.held()
+
+  proof node_holds(child)
+
   var branch = Box.of(Branch {
     runs: [Int.max_value(); max_children],
     rises: [Int.max_value(); max_children],
@@ -195,15 +348,28 @@ pub fn Branch.of(take child: Node) -> Box<Branch> {
 }
 
 pub fn Branch.take_only_child(edit self) -> Node? {
+  claim if result is some(child) { old @children == [child] } else { identical(self, old self) }
+
   if @children.size == 1 { @children.pop() } else { none }
 }
 
 // Adds a leaf at an end that has room for it, given the spans of the leaf and of the whole branch.
 pub fn Branch.push(edit self, end: End, take leaf: Leaf, span: Span, whole: Span) {
+  proved require @is_valid() and leaf.is_valid() and is_proper(joined_at(end, leaf.held(), @held()))
+  proved require is_span(span, leaf.held()) and is_span(whole, @held())
+
+  claim @is_valid() and @held() == joined_at(end, leaf.held(), (old self).held())
+  claim @leaf_count == old @leaf_count + 1
+
+  spec (was, steps) = (self, leaf.held())
+
   (edge, count) = (@edge(end), @children.size)
   edge_span = if edge + 1 < count { @start(edge + 1) } else { whole.since(@start(edge)) }
+  proof at_edge(was, end, steps)
+
   if @children[edge].has_room_at(end) and edit @children[edge] is :branch(branch) {
     branch.push(end, leaf, span, edge_span)
+    proof node_is_made(@children[edge])
   } else if end == :earliest {
     @insert_child(1, Span {}, @children[edge].sibling_holding(leaf))
     @children.swap(0, 1)
@@ -212,15 +378,38 @@ pub fn Branch.push(edit self, end: End, take leaf: Leaf, span: Span, whole: Span
   }
 
   if end == :earliest {
-    for at in 1..@children.size { @set_start(at, span.then(@start(at))) }
+    spec unmoved = self
+    for at in 1..@children.size {
+      invariant every k in 0..max_children {
+        if 0 < k < at {
+          is_sum(@start(k), span, unmoved.start(k))
+        } else {
+          @start(k) == unmoved.start(k)
+        }
+      }
+
+      @set_start(at, span.then(@start(at)))
+    }
   }
 
   @leaf_count += 1
+  proof if end == :earliest {
+    leaf_went_first(was, self, steps, span)
+  } else {
+    leaf_went_last(was, self, steps)
+  }
 }
 
 // Removes the leaf at one end, of a branch that has more than one.
 pub fn Branch.pop(edit self, end: End) -> Leaf {
+  require @leaf_count > 1
+  proved require @is_valid()
+
+  claim @is_valid() and result.is_valid() and @leaf_count == old @leaf_count - 1
+  claim (old self).held() == joined_at(end, result.held(), @held())
+
   edge = @edge(end)
+  proof node_holds(@children[edge])
   is_emptied = @children[edge].leaf_count() == 1
   leaf = if not is_emptied and edit @children[edge] is :branch(branch) {
     branch.pop(end)
@@ -228,10 +417,14 @@ pub fn Branch.pop(edit self, end: End) -> Leaf {
     @children[edge].first_leaf()
   }
 
+  proof node_is_made(@children[edge])
   if end == :earliest {
-    @remove_first(Int(is_emptied), leaf.span())
+    span = leaf.span()
+    @remove_first(Int(is_emptied), span)
+    proof leaf_left(old self, self, end, leaf.held(), span, 1 - Int(is_emptied))
   } else {
     @truncate(@children.size - Int(is_emptied))
+    proof leaf_left(old self, self, end, leaf.held(), Span {}, 1 - Int(is_emptied))
   }
 
   leaf
@@ -244,36 +437,103 @@ inline fn insert_in_leaf(
   origin: Step,
   limit: Int,
 ) -> Growth {
+  proved require leaf.is_valid() and are_for(pieces, leaf.held(), axis, origin.along(axis), limit)
+
+  claim leaf.is_valid() and are_same_pieces(pieces, old pieces)
+  claim result.tells((old leaf).held(), leaf.held(), axis, pieces, origin, limit)
+
+  spec was = leaf.held()
+  proof empty_batch(was, axis, pieces[..0], origin.along(axis), origin.run)
+
   var growth = Growth {}
-  for edit piece in pieces {
+  for at in 0..pieces.size {
+    invariant leaf.is_valid() and are_same_pieces(pieces, old pieces) and growth.count == at
+    invariant growth.tells(was, leaf.held(), axis, pieces, origin, limit)
+
+    spec (then, untold, earlier) = (leaf.held(), pieces, growth)
+    edit piece = pieces[at]
     if piece.offset >= limit { break }
 
     offset = piece.offset - origin.along(axis)
     (from, to) = leaf.insert(axis, offset, piece.length) else break
     piece.shared = (origin.run + from, origin.run + to)
     growth.include(Growth { count: 1, length: piece.length }, offset)
+    proof leaf_took_piece(
+      was,
+      then,
+      leaf.held(),
+      axis,
+      untold,
+      pieces,
+      origin,
+      limit,
+      earlier,
+      growth,
+    )
   }
 
   growth
 }
 
 inline fn Branch.grow_starts(edit self, axis: Axis, growth: Growth, from: Int, to: Int) {
+  proved require @has_children() and @has_stale_starts(axis, growth, from) and 0 < from
+  proved require to <= @children.size
+  proved require from <= to or growth.length == 0 and growth.moment == 0
+
+  claim @children == old @children and @has_children() and @has_stale_starts(axis, growth, to)
+
   if axis == :slope {
-    for at in from..to { @set_start(at, growth.applied_to(@start(at), :slope)) }
+    for at in from..to {
+      invariant @has_children() and @has_stale_starts(axis, growth, at)
+
+      @set_start(at, growth.applied_to(@start(at), :slope))
+    }
   } else {
-    for at in from..to { @set_start(at, growth.applied_to(@start(at), :position)) }
+    for at in from..to {
+      invariant @has_children() and @has_stale_starts(axis, growth, at)
+
+      @set_start(at, growth.applied_to(@start(at), :position))
+    }
   }
 }
 
 // Moves the second half of a full child to a new one.
 fn Branch.split_child(edit self, at: Int) {
+  proved require @is_valid() and 0 <= at < @children.size and @children[at].is_full()
+
+  claim @is_valid() and @held() == (old self).held()
+
+  proof around_child(@children, at)
+
   (head, sibling) = @children[at].split()
   @leaf_count += Int(sibling is :leaf(_))
   @insert_child(at + 1, @start(at).then(head), sibling)
+  proof {
+    spec (before, first) = (steps_under((old @children)[..at]), @children[at].held())
+    proper_join(before + first, @children[at + 1].held() + steps_under((old @children)[at + 1..]))
+    span_of_join(before, first)
+    child_was_split(old self, self, at)
+  }
 }
 
 // Keeps the first half of a node. Returns that half's span, and the second half.
 fn Node.split(edit self) -> (Span, Node) {
+  proved require @is_valid() and @is_full()
+
+  claim @is_valid() and result.1.is_valid() and is_span(result.0, @held()) by {
+    node_is_made(self)
+    node_is_made(result.1)
+  }
+
+  claim @held() + result.1.held() == (old self).held() by {
+    node_is_made(self)
+    node_is_made(result.1)
+  }
+
+  claim @leaf_count() + result.1.leaf_count() == (old self).leaf_count() + Int(result.1 is :leaf(_))
+
+  proof node_holds(self)
+
   match edit self {
     :leaf(leaf) => {
       steps = leaf.steps()
@@ -283,14 +543,27 @@ fn Node.split(edit self) -> (Span, Node) {
     :branch(branch) => {
       half = branch.children.size / 2
       head = branch.start(half)
+      spec was = branch.value
+      proof around_child(was.children, half)
       var moved = branch.children.split_off(half), sibling = Branch.of(moved.remove(0))
-      for child in take moved {
+      for at, child in take moved {
+        invariant sibling.children == was.children[half..half + at + 1]
+          and sibling.start(0) == Span {}
+        invariant every k in 1..max_children {
+          if k <= at {
+            is_sum(was.start(k + half), head, sibling.start(k))
+          } else {
+            sibling.runs[k] == Int.max_value() and sibling.rises[k] == Int.max_value()
+          }
+        }
+
         count = sibling.children.size
         sibling.insert_child(count, branch.start(half + count).since(head), child)
       }
 
       branch.truncate(half)
       sibling.recount()
+      proof branch_was_split(was, branch.value, sibling.value, half)
       (head, :branch(sibling))
     }
   }
@@ -298,11 +571,24 @@ fn Node.split(edit self) -> (Span, Node) {
 
 // Returns a node that's as high as this one, and holds only a leaf.
 fn Node.sibling_holding(self, take leaf: Leaf) -> Node {
+  proved require leaf.is_valid()
+
+  claim result.is_valid() and result.held() == leaf.held() and result.leaf_count() == 1 by {
+    node_is_made(result)
+  }
+
   :branch(branch) = self else return :leaf(leaf)
   :branch(Branch.of(branch.children[0].sibling_holding(leaf)))
 }
 
 fn Node.first_leaf(self) -> Leaf {
+  proved require @is_valid() and @leaf_count() == 1
+
+  claim result.is_valid() and result.held() == @held()
+
+  proof node_holds(self)
+  prove if self is :branch(branch) { branch.children == [branch.children[0]] }
+
   match self {
     :leaf(leaf) => leaf
     :branch(branch) => branch.children[0].first_leaf()
@@ -311,14 +597,31 @@ fn Node.first_leaf(self) -> Leaf {
 
 // Finds the first child that reaches so far along an axis, or else the last.
 inline fn Branch.locate(self, axis: Axis, reach: Int) -> Int {
+  proved require @has_children() and @has_starts_along(axis)
+
+  claim 0 <= result < @children.size and (result == 0 or @start(result).along(axis) < reach)
+  claim result == @children.size - 1 or @start(result + 1).along(axis) >= reach
+
+  spec short = @count_short(axis, reach)
+  proof starts_are_sorted(self, axis, reach)
+
   starts = if axis == :position { @runs } else { @rises }
   var count = 0
   for part in 0..max_children / 16 {
+    invariant count == min(short, 16 * part)
+
+    spec ones = min(max(short - 16 * part, 0), 16)
     var below: u32 = 0
     for k in 0..16 {
+      invariant below == low_bits(min(ones, k))
+
+      prove starts[16 * part + k] == @start(16 * part + k).along(axis)
+      proof one_more_bit(k)
+
       below |= if starts[16 * part + k] < reach { u32(1) << k } else { 0 }
     }
 
+    proof one_more_bit(ones)
     count += below.count_ones()
   }
 
@@ -339,23 +642,66 @@ fn Branch.edge(self, end: End) -> Int {
 
 // Leaves the count of leaves to the caller.
 fn Branch.insert_child(edit self, at: Int, start: Span, take child: Node) {
-  for later in reverse at..@children.size { @set_start(later + 1, @start(later)) }
+  claim @children == (old @children)[..at] + [child] + (old @children)[at..]
+  claim @children.size <= max_children and @leaf_count == old @leaf_count
+  claim every k in 0..max_children {
+    @start(k)
+      == if k == at {
+        start
+      } else {
+        (old self).start(if at < k < @children.size { k - 1 } else { k })
+      }
+  }
+
+  for later in reverse at..@children.size {
+    invariant later == @children.size or @children.size < max_children
+    invariant every k in 0..max_children {
+      @start(k) == (old self).start(if later < k <= @children.size { k - 1 } else { k })
+    }
+
+    @set_start(later + 1, @start(later))
+  }
+
   @set_start(at, start)
   @children.insert(at, child)
 }
 
 // Removes the first children, and measures the rest from the end of a span that's been removed.
 fn Branch.remove_first(edit self, count: Int, removed: Span) {
+  proved require 0 <= count < @children.size <= max_children and @start(0) == Span {}
+
+  claim @children == (old @children)[count..] and @has_rows_since(old self, count, removed)
+
   @children.remove_range(0, count)
-  for at in 1..@children.size { @set_start(at, @start(at + count).since(removed)) }
+  for at in 1..@children.size {
+    invariant every k in 0..max_children {
+      if 0 < k < at {
+        is_sum((old self).start(k + count), removed, @start(k))
+      } else {
+        @start(k) == (old self).start(k)
+      }
+    }
+
+    @set_start(at, @start(at + count).since(removed))
+  }
+
   @truncate(@children.size)
 }
 
 fn Branch.truncate(edit self, count: Int) {
+  proved require 0 <= count <= @children.size
+
+  claim @children == (old @children)[..count] and @has_rows_of(old self, count)
+
   @children.truncate(count)
   @runs[count..].fill(Int.max_value())
   @rises[count..].fill(Int.max_value())
   @recount()
 }
 
-fn Branch.recount(edit self) { @leaf_count = @children.sum(child => child.leaf_count()) }
+fn Branch.recount(edit self) {
+  claim identical(self, Branch { ..old self, leaf_count: @leaf_count })
+  claim @leaf_count == leaves_under(@children)
+
+  @leaf_count = @children.sum(child => child.leaf_count())
+}

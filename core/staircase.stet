@@ -1,8 +1,8 @@
 // What a list of steps means, and what it means to change one. Every form that holds steps is
 // proved against these words. None of this file is compiled.
-import ./step { Axis, Span, Step, Stretch }
+import ./step { Axis, Piece, Span, Step, Stretch }
 
-part proofs/changes, proofs/staircase
+part proofs/batches, proofs/changes, proofs/staircase
 
 // The size of some steps along an axis.
 pub spec fn total(steps: [Step], axis: Axis) -> Int {
@@ -184,4 +184,56 @@ pub spec fn is_end_trim(was: [Step], now: [Step], axis: Axis, distance: Int, gon
     and gone.area + rise * gone.run
       == area_until(was, :position, run + gone.run) - area_until(was, :position, run)
     and (every at in 0..total(now, axis) { level(now, axis, at) == level(was, axis, at) })
+}
+
+pub spec fn are_in_order(pieces: [Piece]) -> Bool {
+  every later, piece in pieces {
+    piece.length > 0 and every at in 0..later { pieces[at].offset < piece.offset }
+  }
+}
+
+// Two lists of pieces differ only in what they've been told.
+pub spec fn are_same_pieces(a: [Piece], b: [Piece]) -> Bool {
+  a.size == b.size and every at in 0..a.size {
+    a[at].offset == b[at].offset and a[at].length == b[at].length
+  }
+}
+
+pub spec fn length_of(pieces: [Piece]) -> Int { pieces.sum(piece => piece.length) }
+
+// The length of the pieces up to an offset.
+pub spec fn added_by(pieces: [Piece], offset: Int) -> Int {
+  pieces.sum(piece => if piece.offset <= offset { piece.length } else { 0 })
+}
+
+// Some pieces have gone in, in order. The steps begin at `start` along the axis and at the position
+// `run`, on the staircase that the pieces refer to.
+pub spec fn took_pieces(
+  was: [Step],
+  now: [Step],
+  axis: Axis,
+  pieces: [Piece],
+  start: Int,
+  run: Int,
+) -> Bool {
+  opaque
+
+  is_proper(now)
+    and total(now, axis) == total(was, axis)
+    and total(now, axis.other()) == total(was, axis.other()) + length_of(pieces)
+    and (every at in 0..total(now, axis) {
+      level(now, axis, at) == level(was, axis, at) + added_by(pieces, start + at)
+    })
+    and every at in 0..pieces.size {
+      start <= pieces[at].offset <= start + total(was, axis)
+        and (axis == :position or has_stretch(pieces, at, was, start, run))
+    }
+}
+
+// A run has been told where the staircase had its slope, once those before it had gone in.
+pub spec fn has_stretch(pieces: [Piece], at: Int, was: [Step], start: Int, run: Int) -> Bool {
+  require 0 <= at < pieces.size
+
+  (piece, moved) = (pieces[at], run + length_of(pieces[..at]))
+  is_stretch((piece.shared.0 - moved, piece.shared.1 - moved), was, piece.offset - start)
 }

@@ -34,7 +34,7 @@ pub fn Stairs.each_step(self, visit: fn(Step)) {
   match self {
     :few(few) => for step in few.all() { visit(step) }
     :leaf(leaf) => for step in leaf.steps() { visit(step) }
-    :long(long) => long.each_step(visit)
+    :long(long) => for step in long.steps() { visit(step) }
   }
 }
 

@@ -104,7 +104,7 @@ fn Pair.trim(edit self, axis: Axis) {
 
 fn Pair.expect_agreement(edit self) {
   var steps = List<Step>()
-  @tree.each_step(step => steps.push(step))
+  @tree.append_steps(edit steps)
   expect steps == @steps and @tree.span == span_of(steps)
   if steps.is_empty() { return }
 

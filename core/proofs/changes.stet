@@ -582,3 +582,146 @@ pub proof fn span_from_step(steps: [Step], at: Int) {
   span_of_join([step], later)
   area_of_step(step, step.run)
 }
+
+// What's left after a trim of the start has the same levels along either axis.
+pub proof fn start_trim_across(
+  was: [Step],
+  now: [Step],
+  axis: Axis,
+  offset: Int,
+  gone: Span,
+  at: Int,
+) {
+  require is_proper(was),
+    is_start_trim(was, now, axis, offset, gone),
+    0 <= offset < total(was, axis),
+    at >= 0
+
+  spec across = axis.other()
+  claim level(now, across, at) == level(was, across, at + gone.along(across)) - offset
+
+  unfold is_start_trim(was, now, axis, offset, gone)
+  spec moved = at + gone.along(across)
+  level_bounds(was, axis, offset)
+  level_bounds(now, across, at)
+  level_bounds(was, across, moved)
+  if at < total(now, across) {
+    levels_agree(was, axis, offset, moved)
+    spec lower = min(level(now, across, at), level(was, across, moved) - offset)
+    if lower < total(now, axis) {
+      levels_agree(now, axis, lower, at)
+      levels_agree(was, axis, lower + offset, moved)
+    }
+  }
+}
+
+pub proof fn start_trim_area(
+  was: [Step],
+  now: [Step],
+  axis: Axis,
+  offset: Int,
+  gone: Span,
+  end: Int,
+) {
+  require is_proper(was),
+    is_start_trim(was, now, axis, offset, gone),
+    0 <= offset < total(was, axis),
+    end >= 0
+  decreases end
+  claim area_until(was, :position, gone.run + end)
+    == gone.area + gone.rise * end + area_until(now, :position, end)
+
+  unfold is_start_trim(was, now, axis, offset, gone)
+  if end > 0 {
+    start_trim_area(was, now, axis, offset, gone, end - 1)
+    start_trim_level(was, now, axis, offset, gone, end - 1)
+    start_trim_across(was, now, axis, offset, gone, end - 1)
+    area_grows(was, :position, gone.run + end - 1)
+    area_grows(now, :position, end - 1)
+  }
+}
+
+pub proof fn start_trim_span(was: [Step], now: [Step], axis: Axis, offset: Int, gone: Span) {
+  require is_proper(was),
+    is_start_trim(was, now, axis, offset, gone),
+    0 <= offset < total(was, axis)
+  claim is_proper(now), now.size > 0, gone.along(axis) == offset, gone.run >= 0, gone.rise >= 0
+  claim total(was, :position) == gone.run + total(now, :position)
+  claim total(was, :slope) == gone.rise + total(now, :slope)
+  claim whole_area(was) == gone.area + gone.rise * total(now, :position) + whole_area(now)
+
+  unfold is_start_trim(was, now, axis, offset, gone)
+  proper_size(now)
+  level_bounds(was, axis, offset)
+  start_trim_area(was, now, axis, offset, gone, total(now, :position))
+}
+
+// What's left after a trim of the end has the same levels along either axis.
+pub proof fn end_trim_level(
+  was: [Step],
+  now: [Step],
+  axis: Axis,
+  distance: Int,
+  gone: Span,
+  along: Axis,
+  at: Int,
+) {
+  require is_proper(was),
+    is_end_trim(was, now, axis, distance, gone),
+    0 <= distance < total(was, axis)
+  claim level(now, along, at) == min(level(was, along, at), total(now, along.other()))
+  claim if at < total(now, along) { level(now, along, at) == level(was, along, at) }
+
+  unfold is_end_trim(was, now, axis, distance, gone)
+  spec (size, across) = (total(now, axis), axis.other())
+  level_bounds(now, along, at)
+  level_bounds(was, along, at)
+  level_bounds(was, axis, size - 1)
+  if along == axis {
+    if at >= size { level_grows(was, axis, size - 1, at) }
+  } else if 0 <= at < total(was, across) {
+    levels_agree(was, axis, size - 1, at)
+    spec lower = min(level(now, across, at), level(was, across, at))
+    if at < total(now, across) {
+      levels_agree(now, axis, lower, at)
+      levels_agree(was, axis, lower, at)
+    }
+  }
+}
+
+pub proof fn end_trim_area(
+  was: [Step],
+  now: [Step],
+  axis: Axis,
+  distance: Int,
+  gone: Span,
+  end: Int,
+) {
+  require is_proper(was),
+    is_end_trim(was, now, axis, distance, gone),
+    0 <= distance < total(was, axis)
+  require end <= total(now, :position)
+  decreases max(end, 0)
+  claim area_until(now, :position, end) == area_until(was, :position, end)
+
+  if end > 0 {
+    end_trim_area(was, now, axis, distance, gone, end - 1)
+    end_trim_level(was, now, axis, distance, gone, :position, end - 1)
+    unfold area_until(was, :position, end)
+    unfold area_until(now, :position, end)
+  }
+}
+
+pub proof fn end_trim_span(was: [Step], now: [Step], axis: Axis, distance: Int, gone: Span) {
+  require is_proper(was),
+    is_end_trim(was, now, axis, distance, gone),
+    0 <= distance < total(was, axis)
+  claim is_proper(now), now.size > 0, gone.along(axis) == distance, gone.run >= 0, gone.rise >= 0
+  claim total(was, :position) == total(now, :position) + gone.run
+  claim total(was, :slope) == total(now, :slope) + gone.rise
+  claim whole_area(was) == whole_area(now) + total(now, :slope) * gone.run + gone.area
+
+  unfold is_end_trim(was, now, axis, distance, gone)
+  level_bounds(was, axis, total(now, axis) - 1)
+  end_trim_area(was, now, axis, distance, gone, total(now, :position))
+}
