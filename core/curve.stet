@@ -58,7 +58,7 @@ pub fn Curve.bends(self) -> List<Bend> {
   if @is_straight_along(:position) { return [] }
 
   var bends: List<Bend> = [bend_at(@first)], point = @first
-  @stairs.each_step(step => {
+  @stairs.each_step((_, step) => {
     if step.run > 0 {
       bends.push(bend_at(point.slid_to(:position, point.position + step.run)))
     }

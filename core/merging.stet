@@ -136,7 +136,7 @@ fn Curve.common_extent(self, other: Curve, axis: Axis) -> Interval fails Problem
 // the piece's coordinate along that axis, and its length.
 fn Curve.each_piece_across(self, axis: Axis, visit: fn(Int, Int)) {
   var value = @first.along(axis)
-  @stairs.each_step(step => match axis {
+  @stairs.each_step((_, step) => match axis {
     :position => {
       value += step.run
       if step.rise > 0 { visit(value, step.rise) }

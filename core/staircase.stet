@@ -237,3 +237,19 @@ pub spec fn has_stretch(pieces: [Piece], at: Int, was: [Step], start: Int, run: 
   (piece, moved) = (pieces[at], run + length_of(pieces[..at]))
   is_stretch((piece.shared.0 - moved, piece.shared.1 - moved), was, piece.offset - start)
 }
+
+// Some runs are in order, and at slopes that the staircase has.
+pub spec fn are_within(pieces: [Piece], steps: [Step]) -> Bool {
+  are_in_order(pieces) and every piece in pieces { 0 <= piece.offset <= total(steps, :slope) }
+}
+
+// The first few of some runs have gone in.
+pub spec fn took_runs(was: [Step], now: [Step], pieces: [Piece], count: Int) -> Bool {
+  0 <= count <= pieces.size and took_pieces(was, now, :slope, pieces[..count], 0, 0)
+}
+
+pub spec fn are_runs_of(pieces: [Piece], steps: [Step], first_offset: Int) -> Bool {
+  pieces.size == steps.size and every at, piece in pieces {
+    piece.offset == first_offset + total(steps[..at], :slope) and piece.length == steps[at].run
+  }
+}

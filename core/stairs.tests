@@ -97,8 +97,7 @@ fn Pair.trim(edit self) {
 }
 
 fn Pair.expect_agreement(edit self) {
-  var steps = List<Step>()
-  @stairs.each_step(step => steps.push(step))
+  steps = @stairs.steps()
   whole = span_of(@units)
   expect steps == steps_of(@units)
   expect steps.size <= @stairs.rough_step_count() <= 2 * steps.size + 2 * max_steps

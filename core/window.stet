@@ -172,16 +172,45 @@ pub fn Window.make_room(edit self) {
   (@start, @gap_start, @gap_end, @end) = (0, earlier, @slots.size - later, @slots.size)
 }
 
+// Returns the first steps, which have to come before the current one.
+pub inline fn Window.first_steps(self, count: Size) -> [Step] {
+  claim if @is_valid() { count < @held().size and result == @held()[..count] }
+
+  @earlier()[..count]
+}
+
+// Returns the last steps, which have to come after the current one.
+pub inline fn Window.last_steps(self, count: Size) -> [Step] {
+  claim if @is_valid() {
+    count < @held().size and result == @held()[@held().size - count..]
+  }
+
+  later = @later()
+  later[later.size - count..]
+}
+
 // Takes out the first steps, which stay on the staircase.
-pub fn Window.release_first(edit self, count: Size, receive: fn([Step])) {
-  receive(@earlier()[..count])
+pub fn Window.release_first(edit self, count: Size) {
+  require count <= @earlier().size
+  proved require @is_valid()
+  spec gone = (old self).held()[..count]
+
+  claim @is_valid() and (old self).held() == gone + @held()
+  claim @base(:position) == (old self).base(:position) + total(gone, :position)
+  claim @base(:slope) == (old self).base(:slope) + total(gone, :slope)
+
   @start += count
+  prove (old self).passed() == gone + @passed()
 }
 
 // Takes out the last steps, which stay on the staircase.
-pub fn Window.release_last(edit self, count: Size, receive: fn([Step])) {
-  later = @later()
-  receive(later[later.size - count..])
+pub fn Window.release_last(edit self, count: Size) {
+  require count <= @later().size
+  proved require @is_valid()
+
+  claim @is_valid() and @starts_like(old self)
+  claim @held() == (old self).held()[..(old self).held().size - count]
+
   @end -= count
 }
 
@@ -190,9 +219,10 @@ pub fn Window.release_last(edit self, count: Size, receive: fn([Step])) {
 //
 // For a run, this returns where the staircase had its slope before.
 pub inline fn Window.insert(edit self, axis: Axis, offset: Int, length: Int) -> Stretch {
+  require @has_room()
   spec within = offset - (old self).base(axis)
   spec base = (old self).base(:position)
-  proved require @is_valid() and @has_room() and can_reach(@held(), axis, within) and length > 0
+  proved require @is_valid() and can_reach(@held(), axis, within) and length > 0
 
   claim @is_valid() and @starts_like(old self)
   claim took_piece(

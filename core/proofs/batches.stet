@@ -264,3 +264,47 @@ pub proof fn inserted_area(was: [Step], now: [Step], axis: Axis, offset: Int, le
     areas_fill_rectangle(now, axis, size, total(now, :position))
   }
 }
+
+// More runs have followed the first `done`, which haven't been told anything new.
+pub proof fn more_runs(
+  was: [Step],
+  then: [Step],
+  now: [Step],
+  untold: [Piece],
+  pieces: [Piece],
+  done: Int,
+  count: Int,
+) {
+  require is_proper(was), are_within(untold, was), took_runs(was, then, untold, done)
+  require are_same_pieces(pieces, untold), pieces[..done] == untold[..done]
+  require took_runs(then, now, pieces[done..], count)
+  claim took_runs(was, now, pieces, done + count), total(now, :slope) == total(was, :slope)
+
+  spec batch = pieces[..done + count]
+  prove batch[..done] == untold[..done] and batch[done..] == pieces[done..][..count]
+  longer_batch(was, then, now, :slope, batch, done, 0, 0)
+  batch_size(was, now, :slope, batch, 0, 0)
+}
+
+pub proof fn one_more_run(
+  was: [Step],
+  then: [Step],
+  now: [Step],
+  untold: [Piece],
+  pieces: [Piece],
+  done: Int,
+) {
+  require is_proper(was), are_within(untold, was), took_runs(was, then, untold, done)
+  require are_same_pieces(pieces, untold), pieces[..done] == untold[..done], done < pieces.size
+
+  spec piece = pieces[done]
+
+  require took_piece(then, now, :slope, piece.offset, piece.length, piece.shared)
+
+  claim took_runs(was, now, pieces, done + 1), total(now, :slope) == total(was, :slope)
+
+  batch_size(was, then, :slope, untold[..done], 0, 0)
+  batch_of_one(then, now, :slope, piece, 0, 0)
+  prove pieces[done..][..1] == [piece]
+  more_runs(was, then, now, untold, pieces, done, 1)
+}
