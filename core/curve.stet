@@ -105,7 +105,11 @@ internal fn Curve.pairings_with(self, rest: Curve) -> List<Pairing> fails Proble
 }
 
 fn Curve.pairing_at(self, slope: Int, rest: Curve) -> Pairing {
-  Pairing { part: @positions_with_slope(slope), rest: rest.positions_with_slope(slope) }
+  Pairing {
+    part: @positions_with_slope(slope),
+    rest: rest.positions_with_slope(slope),
+    slope: proof_only(slope),
+  }
 }
 
 // Visits each slope that the curve has between two neighboring positions, from the least up.

@@ -129,6 +129,7 @@ inline fn pairing_of(position: Int, length: Int, rest_low: Int, rest_high: Int) 
   Pairing {
     part: Interval { low: position, high: position + length },
     rest: Interval { low: rest_low, high: rest_high },
+    slope: proof_only(0),
   }
 }
 

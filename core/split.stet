@@ -5,14 +5,21 @@
 // the part's turns, each with the position where the rest waits and the one that the part reaches.
 // After those comes the part's least share.
 import ./interval { Interval }
+import ./outline {
+  Outline, across_bounds, across_grows, balance_is_cheapest, free_range, is_in_range, is_merge,
+  is_within_limit, merge_range, outline_facts, passes_both_ways,
+}
+import ./problem { max_coordinate }
 import ./tape { Tape }
+
+part proofs/split
 
 // Above this many turns, a split is searched by halving.
 const few_turns = 8
 
 // Where the two curves have one of the part's slopes. Any position from each makes a cheapest
 // division of their sum.
-pub data Pairing { part: Interval, rest: Interval }
+pub data Pairing { part: Interval, rest: Interval, slope: ProofOnly<Int> }
 
 // The curve that's kept as near to 0 as a tie allows.
 pub type Favored = part | rest
@@ -23,7 +30,9 @@ pub data Layout { turns: Size, is_by_ones: Bool }
 
 // Writes the part's turns at one slope. The pairings have to come in order of slope.
 pub inline fn write_turns(edit words: List<Int>, pairing: Pairing, favored: Favored) {
-  Pairing { part, rest } = pairing
+  claim words == old words + pairing.turns(favored)
+
+  Pairing { part, rest, slope: _ } = pairing
   (low, high) = (part.low else Int.min_value(), part.high else Int.max_value())
   if low == high { return }
   if favored == :rest { return add_turn(edit words, rest.nearest(0), high) }
@@ -35,45 +44,92 @@ pub inline fn write_turns(edit words: List<Int>, pairing: Pairing, favored: Favo
 
 // Returns the part's least share, given the first pairing.
 pub fn least_share(first: Pairing, favored: Favored) -> Int {
+  claim result == first.least(favored)
+
   if favored == :part and first.rest.low is none { return first.part.nearest(0) }
   first.part.low else Int.min_value()
 }
 
 // Ends a split whose turns are the words from `start` on.
 pub inline fn end_split(edit words: List<Int>, start: Size, least: Int) -> Layout {
+  spec split = Split { turns: (old words)[start..], least }
+  proved require start <= words.size and split.is_sorted()
+
+  claim words.size > start and words[..start] == (old words)[..start]
+  claim result.can_read(words[start..]) and result.read(words[start..]) == split
+
   turns = Size(words.size - start) / 2
   is_by_ones = turns > few_turns and drop_reaches(edit words, start, least)
   words.push(least)
-  Layout { turns, is_by_ones }
+  layout = Layout { turns, is_by_ones }
+  proof if is_by_ones { waits_are_enough(split, layout, words[start..]) }
+  layout
 }
 
 // Leaves out the positions that the part reaches, if each turn grows it by 1.
 fn drop_reaches(edit words: List<Int>, start: Size, least: Int) -> Bool {
+  spec split = Split { turns: (old words)[start..], least }
+  proved require start < words.size and split.turns.size % 2 == 0
+
+  claim if result {
+    split.top() - least == split.count()
+      and words.size == start + split.count()
+      and words[..start] == (old words)[..start]
+      and every turn in 0..split.count() { words[start + turn] == split.wait(turn) }
+  } else {
+    words == old words
+  }
+
   turns = (words.size - start) / 2
   if i128(words[words.size - 1]) - least != turns { return false }
 
-  for turn in 0..turns { words[start + turn] = words[start + 2 * turn] }
+  for turn in 0..turns {
+    invariant every at in 0..words.size {
+      words[at] == if start <= at < start + turn { split.wait(at - start) } else { (old words)[at] }
+    }
+
+    words[start + turn] = words[start + 2 * turn]
+  }
+
   words.truncate(start + turns)
   true
 }
 
-pub fn Layout.word_count(self) -> Int { @turns * @words_per_turn() + 1 }
+pub fn Layout.word_count(self) -> Int {
+  claim result == @size()
+
+  @turns * @words_per_turn() + 1
+}
 
 // Returns the part's share of a total that the combined curve allows, from the split at `start`.
 pub inline fn Layout.share(self, tape: Tape, start: Int, total: Int) -> Int {
+  spec written = tape.contents()[start..start + @size()]
+  proved require 0 <= start and start + @size() <= tape.contents().size and @can_read(written)
+
+  claim result == @read(written).share(total)
+
+  proof read_turns(self, written)
+
   if @turns > few_turns { return @search(tape, start, total) }
 
   // Loose words can be read without looking for their block.
   if tape.loose_from(start) is some(words) {
-    share_of(total, @turns, at => words[at])
+    share_of(total, @turns, at => words[at], proof_only(@read(written)))
   } else {
-    share_of(total, @turns, at => tape.word(start + at))
+    share_of(total, @turns, at => tape.word(start + at), proof_only(@read(written)))
   }
 }
 
-inline fn share_of(total: Int, turns: Size, word: fn(Int) -> Int) -> Int {
+inline fn share_of(total: Int, turns: Size, word: fn(Int) -> Int, split: ProofOnly<Split>) -> Int {
+  proved require split.turns.size == 2 * turns
+  proved require every at in 0..=2 * turns { word(at) == (split.turns + [split.least])[at] }
+
+  claim result == split.share(total)
+
   var share = word(2 * turns)
   for turn in 0..turns {
+    invariant share == split.share_after(turn, total)
+
     share = max(share, min(total - word(2 * turn), word(2 * turn + 1)))
   }
 
@@ -81,10 +137,21 @@ inline fn share_of(total: Int, turns: Size, word: fn(Int) -> Int) -> Int {
 }
 
 fn Layout.search(self, tape: Tape, start: Int, total: Int) -> Int {
+  spec words = tape.contents()[start..start + @size()]
+  proved require 0 <= start and start + @size() <= tape.contents().size and @can_read(words)
+
+  claim result == @read(words).share(total)
+
+  proof read_turns(self, words)
+
   stride = @words_per_turn()
   var share = tape.word(start + @turns * stride), low = 0, high: Int = @turns
   least = share
+  spec split = @read(words)
   while low < high {
+    invariant 0 <= low <= high <= @turns and least <= share <= split.share(total)
+    invariant every turn in 0..@turns { low <= turn < high or split.offer(turn, total) <= share }
+
     turn = (low + high) / 2
     at = start + turn * stride
     left_over = total - tape.word(at)

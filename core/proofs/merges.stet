@@ -498,3 +498,39 @@ pub proof fn division_falls_forever(a: Outline, b: Outline, x: Int, y: Int) {
   height_grows(b, :position, y - 1)
   height_grows(b, :position, y)
 }
+
+// If no unit is worth moving from one position to the other, they make a cheapest division.
+pub proof fn balance_is_cheapest(merged: Outline, a: Outline, b: Outline, x: Int, y: Int) {
+  require merged.is_valid(),
+    a.is_valid(),
+    b.is_valid(),
+    is_merge(merged, a, b, :slope),
+    a.allows(x),
+    b.allows(y)
+  require not a.allows(x - 1)
+    or not b.allows(y + 1)
+    or a.across(:position, x - 1) <= b.across(:position, y)
+  require not a.allows(x + 1)
+    or not b.allows(y - 1)
+    or b.across(:position, y - 1) <= a.across(:position, x)
+  claim merged.cost(x + y) == a.cost(x) + b.cost(y)
+
+  spec slope = max(
+    if a.allows(x - 1) { a.across(:position, x - 1) } else { -max_coordinate },
+    if b.allows(y - 1) { b.across(:position, y - 1) } else { -max_coordinate },
+  )
+  outline_facts(a, :position)
+  outline_facts(b, :position)
+  across_bounds(a, :position, x)
+  across_bounds(b, :position, y)
+  passes_both_ways(a, :position, x, slope)
+  passes_both_ways(b, :position, y, slope)
+  same_slope_is_cheapest(merged, a, b, slope, x, y)
+}
+
+pub proof fn merge_is_symmetric(merged: Outline, a: Outline, b: Outline, axis: Axis) {
+  claim is_merge(merged, a, b, axis) == is_merge(merged, b, a, axis)
+
+  unfold is_merge(merged, a, b, axis)
+  unfold is_merge(merged, b, a, axis)
+}
