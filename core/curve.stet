@@ -1,14 +1,39 @@
 // A convex cost for every integer position.
 import ./corners { max_steps }
 import ./interval { Interval }
+import ./outline {
+  Outline, across_bounds, across_grows, can_merge, common_high, common_low, corners_are_symmetric,
+  cost_bound, end_unit, falls_forever, fits, followed_back, followed_on, followed_since,
+  followed_until, free_range, free_range_at, free_range_is_valid, has_merged_corners,
+  height_between, height_from, height_grows, height_outside, is_in_range, is_merge, is_usable_range,
+  is_within_limit, lowest_is_flat, merge_bounds, merge_end, merge_is_made, merge_is_symmetric,
+  merge_start, only_touch, outline_facts, overlap, passes_both_ways, product_bound, start_unit,
+}
 import ./point { Point }
-import ./problem { Problem, checked_coordinate, has_headroom, is_coordinate, max_coordinate }
-import ./split { Pairing }
+import ./problem {
+  Problem, checked_coordinate, has_headroom, is_coordinate, max_coordinate, max_cost,
+}
+import ./promises {
+  corner_is_merged, far_corner_is_reason, is_combined, is_penalty_reason, is_range_reason,
+  is_reason, is_restricted, is_shifted, is_sliding_minimum, is_sum, merge_is_combination,
+  merge_is_restriction, merge_is_shift, merge_is_sliding_minimum, merge_is_sum,
+  no_overlap_is_reason,
+}
+import ./split {
+  Favored, Pairing, Split, are_pairings, split_begins, split_ends, split_goes_on, write_turns,
+}
+import ./staircase {
+  added_by, are_runs_of, are_within, area_grows, area_of_nothing, area_of_step, can_reach,
+  ends_with_rise, found_levels, has_stretch, inserted_level, is_end_trim, is_insertion, is_proper,
+  is_start_trim, last_level, length_of, level, level_bounds, level_inside, level_of_join,
+  level_of_step, proper_join, proper_size, split_at, starts_with_run, stretch_at_step, took_piece,
+  took_pieces, took_runs, total,
+}
 import ./stairs { Stairs }
-import ./step { Axis, End, Piece, Step, product }
+import ./step { Axis, End, Piece, Span, Step, Stretch, product }
 import ./tree { Tree }
 
-part merging, shapes, splicing, tables
+part merging, shapes, splicing, tables, proofs/curve, proofs/merging, proofs/splicing
 
 // A convex cost for each integer in a range, which may have no ends. It's stored by its bends, so
 // the width of the range takes no time or memory.
@@ -24,6 +49,19 @@ pub type Curve {
   lead_in: Axis,
   lead_out: Axis,
 }
+  // It has one step for each bend, its corners agree with them, and those are within the limits.
+  claim @stairs.is_valid() and @outline().is_valid()
+
+// Says which positions are allowed and what each costs, for claims to use.
+internal spec fn Curve.outline(self) -> Outline {
+  Outline {
+    first: @first,
+    steps: @stairs.held(),
+    last: @last,
+    lead_in: @lead_in,
+    lead_out: @lead_out,
+  }
+}
 
 // The lowest cost of a curve, and all the positions that have it.
 pub data Lowest { cost: i128, positions: Interval }
@@ -32,12 +70,19 @@ pub data Lowest { cost: i128, positions: Interval }
 pub data Bend { position: Int, cost: i128, slope_before: Int?, slope_after: Int? }
 
 // Returns the positions that are allowed.
-pub fn Curve.range(self) -> Interval { @extent(:position) }
+pub fn Curve.range(self) -> Interval {
+  claim every x: Int { result.has(x) == @outline().allows(x) }
+
+  @extent(:position)
+}
 
 // Returns the cost at a position, or none if it's outside the range.
 pub fn Curve.cost_at(self, position: Int) -> i128? {
   claim (result is not none) == @range().has(position)
+  claim result == if @outline().allows(position) { @outline().cost(position) } else { none }
 
+  proof outline_facts(@outline(), :position)
+  proof height_outside(@outline(), :position, position)
   if not @range().has(position) { return none }
   if position <= @first.position { return @first.cost_on_line(position) }
   if position >= @last.position { return @last.cost_on_line(position) }
@@ -46,7 +91,29 @@ pub fn Curve.cost_at(self, position: Int) -> i128? {
 
 // Returns the lowest cost and where it is. Fails with :unbounded if the cost falls forever.
 pub fn Curve.lowest(self) -> Lowest fails Problem {
-  if not @extent(:slope).has(0) { fail :unbounded }
+  spec outline = @outline()
+
+  // No position is cheaper, and the interval has all those that are as cheap, and no other.
+  claim if succeeds {
+    every x: Int {
+      (not outline.allows(x) or outline.cost(x) >= result.cost)
+        and result.positions.has(x) == (outline.allows(x) and outline.cost(x) == result.cost)
+    }
+  } by {
+    lowest_is_flat(outline, result.positions.low else result.positions.high else 0, x)
+  }
+
+  claim if fails {
+    fails :unbounded and every x: Int { not outline.allows(x) or outline.has_cheaper_neighbor(x) }
+  }
+
+  if not @extent(:slope).has(0) {
+    prove every x: Int { not outline.allows(x) or outline.has_cheaper_neighbor(x) } by {
+      if outline.allows(x) { falls_forever(outline, x) }
+    }
+
+    fail :unbounded
+  }
 
   positions = @positions_with_slope(0)
   position = positions.low else positions.high else 0
@@ -55,10 +122,24 @@ pub fn Curve.lowest(self) -> Lowest fails Problem {
 
 // Lists the bends from left to right. A straight line with no ends has none.
 pub fn Curve.bends(self) -> List<Bend> {
+  claim every bend in result { bend.is_on(@outline()) }
+  claim every at in 1..result.size {
+    result[at - 1].position < result[at].position
+      and result[at - 1].slope_after == result[at].slope_before
+  }
+
+  spec outline = @outline()
+  proof facts_at(outline, :position, @first.position)
+  proof facts_at(outline, :position, @last.position)
+
   if @is_straight_along(:position) { return [] }
 
   var bends: List<Bend> = [bend_at(@first)], point = @first
-  @stairs.each_step((_, step) => {
+  @stairs.each_step((_at, step) => {
+    invariant has_corner(outline, point, _at) and are_bends_to(bends, outline, point)
+
+    proof along_run(outline, point, _at)
+
     if step.run > 0 {
       bends.push(bend_at(point.slid_to(:position, point.position + step.run)))
     }
@@ -66,6 +147,16 @@ pub fn Curve.bends(self) -> List<Bend> {
     point = point.after(step.span())
     bends[bends.size - 1].slope_after = point.slope
   })
+
+  prove every bend in bends {
+    outline.cost(bend.position) - outline.cost(bend.position - 1)
+        == outline.across(:position, bend.position - 1)
+      and outline.cost(bend.position + 1) - outline.cost(bend.position)
+        == outline.across(:position, bend.position)
+  } by {
+    height_grows(outline, :position, bend.position - 1)
+    height_grows(outline, :position, bend.position)
+  }
 
   if @lead_in == :slope { bends[0].slope_before = none }
   if @lead_out == :slope { bends[bends.size - 1].slope_after = none }
@@ -84,8 +175,12 @@ inline fn Curve.extent(self, axis: Axis) -> Interval {
 fn Curve.positions_with_slope(self, slope: Int) -> Interval {
   require @extent(:slope).has(slope)
 
+  claim result.low == @outline().least_with(slope) and result.high == @outline().most_with(slope)
+
   offset = slope - @first.slope
   (start, step) = @stairs.find(:slope, offset + 1)
+  proof found_levels(@stairs.held(), :slope, offset + 1, start, step)
+  proof outline_facts(@outline(), :slope)
   (from, to) = step.stretch_at(offset - start.rise, @first.position + start.run)
   Interval {
     low: if @lead_in == :position and slope == @first.slope { none } else { from },
@@ -95,30 +190,55 @@ fn Curve.positions_with_slope(self, slope: Int) -> Interval {
 
 // Returns where this curve and another have each of this one's slopes, from the least up.
 internal fn Curve.pairings_with(self, rest: Curve) -> List<Pairing> fails Problem {
+  spec part = @outline()
+  spec other = rest.outline()
+
+  claim if succeeds { are_pairings(result, part, other) }
+  claim if fails problem { is_reason(problem, part, other, :slope) }
+
   common = @common_extent(rest, :slope)
-  var pairings = List<Pairing>()
-  @each_slope(slope => if common.has(slope) { pairings.push(@pairing_at(slope, rest)) })
+  var pairings = List<Pairing>(), slope = @first.slope
+  proof no_runs_outside(part, other)
+  proof outline_facts(part, :slope)
+  if @lead_in == :position { @pair_at(slope, rest, edit pairings) }
+  @stairs.each_step((_at, step) => {
+    invariant 0 <= _at <= part.steps.size
+      and slope == @first.slope + total(part.steps[.._at], :slope)
+    invariant are_pairings_until(pairings, part, other, slope + Int(is_listed(part, _at)))
+
+    proof no_runs_on_rise(part, other, _at)
+
+    if step.run > 0 { @pair_at(slope, rest, edit pairings) }
+    slope += step.rise
+  })
+
+  if @lead_out == :position and not @is_straight_along(:position) {
+    @pair_at(slope, rest, edit pairings)
+  }
+
+  prove are_pairings_until(pairings, part, other, max_coordinate + 1)
 
   // If the rest has none of this curve's slopes, this one's share is the same for every total.
-  if pairings.is_empty() { pairings.push(@pairing_at(common.nearest(0), rest)) }
+  if pairings.is_empty() { @pair_at(common.nearest(0), rest, edit pairings) }
+  proof pairings_are_complete(pairings, part, other)
   pairings
 }
 
-fn Curve.pairing_at(self, slope: Int, rest: Curve) -> Pairing {
-  Pairing {
+// Adds the pairing for one of this curve's slopes, if the rest has it too.
+fn Curve.pair_at(self, slope: Int, rest: Curve, edit pairings: List<Pairing>) {
+  spec part = @outline()
+  spec other = rest.outline()
+  proved require is_within_limit(slope) and are_pairings_until(pairings, part, other, slope)
+
+  claim are_pairings_until(pairings, part, other, slope + 1)
+  claim if other.covers(:slope, slope) { slope_past(pairings) == slope + 1 }
+
+  if not rest.extent(:slope).has(slope) { return }
+  pairings.push(Pairing {
     part: @positions_with_slope(slope),
     rest: rest.positions_with_slope(slope),
     slope: proof_only(slope),
-  }
-}
-
-// Visits each slope that the curve has between two neighboring positions, from the least up.
-fn Curve.each_slope(self, visit: fn(Int)) {
-  if @is_straight_along(:position) { return visit(@first.slope) }
-
-  if @lead_in == :position { visit(@first.slope) }
-  @each_piece_across(:slope, (slope, _) => visit(slope))
-  if @lead_out == :position { visit(@last.slope) }
+  })
 }
 
 // It's only a rough answer, for choosing which of two curves to leave in place.
@@ -131,8 +251,9 @@ internal fn Curve.has_more_steps_than(self, other: Curve) -> Bool {
 fn Curve.point_at(self, axis: Axis, value: Int, end: End) -> Point {
   require @extent(axis).has(value)
 
-  claim result.along(axis) == value
+  claim @outline().has_point(result, axis, value, value - Int(end == :earliest))
 
+  proof facts_at(@outline(), axis, value)
   if value < @first.along(axis) { return @first.slid_to(axis, value) }
   if value > @last.along(axis) { return @last.slid_to(axis, value) }
 
@@ -143,10 +264,15 @@ fn Curve.point_at(self, axis: Axis, value: Int, end: End) -> Point {
   (start, step) = @stairs.find(axis, reach)
   position = if axis == :position { value } else { @first.position + start.run + step.run }
   slope = if axis == :slope { value } else { @first.slope + start.rise }
-  Point { position, slope, cost: @cost_at(position) else panic("it's between the corners") }
+  point = Point { position, slope, cost: @cost_at(position) else panic("it's between the corners") }
+  proof found_levels(@stairs.held(), axis, reach, start, step)
+  proof point_has_height(@outline(), axis, point, value - Int(end == :earliest))
+  point
 }
 
 inline fn Curve.is_straight_along(self, axis: Axis) -> Bool {
+  claim result == @outline().is_straight(axis) by { outline_facts(@outline(), axis) }
+
   @first.along(axis.other()) == @last.along(axis.other()) and @lead_in == axis and @lead_out == axis
 }
 

@@ -1,6 +1,7 @@
 // The moves and merges that made a plan, and the walk back through them.
+import ./curve { Curve }
 import ./problem { Problem, checked_coordinate }
-import ./split { Favored, Layout, Pairing, end_split, write_turns }
+import ./split { Favored, Layout, Pairing, end_split, least_share, write_turns }
 import ./tape { Tape }
 
 // Each event is some words on the tape, and then a header. A merged plan's events are on the same
@@ -39,15 +40,18 @@ pub fn History.new(label: Int) -> History {
   history
 }
 
-// A split is written by this, `write_turns` for each of its pairings, and `end_split`.
-pub inline fn History.begin_split(self) -> Size { @tape.loose.size }
-
-pub inline fn History.write_turns(edit self, pairing: Pairing, favored: Favored) {
-  write_turns(edit @tape.loose, pairing, favored)
+// Writes the split that some pairings make, for the next event.
+pub fn History.write_split(edit self, pairings: [Pairing], favored: Favored) -> Layout {
+  start = @tape.loose.size
+  for pairing in pairings { write_turns(edit @tape.loose, pairing, favored) }
+  end_split(edit @tape.loose, start, least_share(pairings[0], favored))
 }
 
-pub inline fn History.end_split(edit self, start: Size, least_share: Int) -> Layout {
-  end_split(edit @tape.loose, start, least_share)
+// Splices a part into the rest, and writes their split in the same pass.
+pub inline fn History.splice(edit self, edit rest: Curve, part: Curve, favored: Favored) -> Layout {
+  start = @tape.loose.size
+  rest.splice(part, favored, edit @tape.loose)
+  end_split(edit @tape.loose, start, part.range().low else panic("a part that's spliced has ends"))
 }
 
 // Records a move whose split has just been written.

@@ -2,7 +2,7 @@
 import ./curve { Curve }
 import ./history { History, Route }
 import ./problem { Problem }
-import ./split { Favored, Layout, least_share }
+import ./split { Favored, Layout }
 
 // The best cost of ending at each position, and how to get there. Its operations change `costs` as
 // a Curve's do, and fail in the same ways.
@@ -39,7 +39,7 @@ pub fn Plan.combine(edit self, take price: Curve) fails Problem {
   claim if fails { identical(self, old self) }
 
   layout = if @costs.can_splice(price) {
-    splice(edit @costs, price, :part, edit @history)
+    @history.splice(edit @costs, price, :part)
   } else {
     @merge(price, :part)
   }
@@ -82,9 +82,9 @@ pub fn Plan.combine_plan(edit self, take branch: Plan) fails Problem {
   var costs = take branch.costs
   side: Favored = if costs.has_more_steps_than(@costs) { :rest } else { :part }
   layout = if side == :part and @costs.can_splice(costs) {
-    splice(edit @costs, costs, side, edit @history)
+    @history.splice(edit @costs, costs, side)
   } else if side == :rest and costs.can_splice(@costs) {
-    spliced = splice(edit costs, @costs, side, edit @history)
+    spliced = @history.splice(edit costs, @costs, side)
     @costs = costs
     spliced
   } else {
@@ -117,14 +117,5 @@ fn Plan.combine_range(edit self, least: Int?, most: Int?) fails Problem {
 fn Plan.merge(edit self, take other: Curve, side: Favored) -> Layout fails Problem {
   pairings = if side == :part { other.pairings_with(@costs) } else { @costs.pairings_with(other) }
   @costs.combine(other)
-  start = @history.begin_split()
-  for pairing in pairings { @history.write_turns(pairing, side) }
-  @history.end_split(start, least_share(pairings[0], side))
-}
-
-// Does the same for a part that can be spliced into the rest, in one pass.
-inline fn splice(edit rest: Curve, part: Curve, side: Favored, edit history: History) -> Layout {
-  start = history.begin_split()
-  rest.splice(part, pairing => history.write_turns(pairing, side))
-  history.end_split(start, part.range().low else panic("a part that's spliced has ends"))
+  @history.write_split(pairings, side)
 }

@@ -1,6 +1,6 @@
 // A point on a staircase: a position, its cost, and the slope of a line that touches the curve
 // there.
-import ./problem { Problem, checked_coordinate, checked_cost }
+import ./problem { Problem, checked_coordinate, checked_cost, max_coordinate, max_cost }
 import ./staircase { area_until, total }
 import ./step { Axis, Span, Step, product }
 
@@ -53,6 +53,9 @@ pub inline fn Point.slid_to(self, axis: Axis, value: Int) -> Point {
 
 // Adds two points that have the same coordinate along an axis. That one stays as it is.
 pub inline fn Point.merged_with(self, other: Point, axis: Axis) -> Point fails Problem {
+  claim if @can_merge_with(other, axis) { succeeds } else { fails :overflow }
+  claim if succeeds { result.is_merged(self, other, axis) }
+
   cost = checked_cost(@cost.checked_add(other.cost) else fail :overflow)
   match axis {
     :position => Point { ..self, slope: checked_coordinate(@slope + other.slope), cost }
@@ -70,4 +73,15 @@ pub spec fn Point.leads_to(self, steps: [Step], end: Point) -> Bool {
   end.position == @position + total(steps, :position)
     and end.slope == @slope + total(steps, :slope)
     and end.cost == @cost_along(steps, end.position)
+}
+
+pub spec fn Point.can_merge_with(self, other: Point, axis: Axis) -> Bool {
+  -max_coordinate <= @along(axis.other()) + other.along(axis.other()) <= max_coordinate
+    and -max_cost <= @cost + other.cost <= max_cost
+}
+
+pub spec fn Point.is_merged(self, a: Point, b: Point, axis: Axis) -> Bool {
+  @along(axis) == a.along(axis)
+    and @along(axis.other()) == a.along(axis.other()) + b.along(axis.other())
+    and @cost == a.cost + b.cost
 }

@@ -33,9 +33,15 @@ pub inline fn checked_coordinate(value: Int) -> Int fails Problem {
 
 // Says whether a cost is within 2^124 of 0, which is quick to test. Two such costs and the area of
 // any staircase add up to less than max_cost.
-pub inline fn has_headroom(cost: i128) -> Bool { Int(cost >> 64) >> 60 is -1..=0 }
+pub inline fn has_headroom(cost: i128) -> Bool {
+  claim result == (-(1 << 124) <= cost < 1 << 124)
+
+  Int(cost >> 64) >> 60 is -1..=0
+}
 
 pub inline fn checked_cost(cost: i128) -> i128 fails Problem {
+  claim if -max_cost <= cost <= max_cost { succeeds and result == cost } else { fails :overflow }
+
   if not has_headroom(cost) and not -max_cost <= cost <= max_cost { fail :overflow }
   cost
 }

@@ -8,6 +8,12 @@ part of curve
 pub fn Curve.from_table(start: Int, costs: [Int]) -> Curve fails Problem {
   spec positions_fit = -max_coordinate <= start and start + costs.size - 1 <= max_coordinate
 
+  claim if succeeds {
+    (every x: Int {
+      result.outline().allows(x) == (start <= x < start + costs.size)
+    }) and every at, cost in costs { result.outline().cost(start + at) == cost }
+  }
+
   claim if succeeds { convex_before(costs, costs.size - 1) }
   claim every at in 1..costs.size - 1 {
     if positions_fit and falls_at(costs, at) and convex_before(costs, at) {
@@ -28,7 +34,17 @@ pub fn Curve.from_table(start: Int, costs: [Int]) -> Curve fails Problem {
   // The slopes only grow, so if the first and the last are within the limits then all are.
   first = Point.checked(start, checked_slope(costs, 0), costs[0])
   last = Point.checked(end, checked_slope(costs, costs.size - 2), costs[costs.size - 1])
-  Curve { first, stairs: stairs_of(costs), last, lead_in: :slope, lead_out: :slope }
+  curve = Curve { first, stairs: stairs_of(costs), last, lead_in: :slope, lead_out: :slope }
+  proof {
+    prove every at, cost in costs { first.cost_along(curve.stairs.held(), start + at) == cost } by {
+      table_costs(first, curve.stairs.held(), costs, at)
+    }
+
+    table_costs(first, curve.stairs.held(), costs, costs.size - 1)
+    unfold curve.outline().is_well_formed()
+  }
+
+  curve
 }
 
 // Returns the index of the first entry where the slope falls.
@@ -45,13 +61,29 @@ fn first_fall(costs: [Int]) -> Int? {
 
 // The table has to be convex, with at least two entries and with slopes that are within the limit.
 fn stairs_of(costs: [Int]) -> Stairs {
+  spec end = costs.size - 1
+  proved require end > 0 and convex_before(costs, end)
+
+  claim result.is_valid() and has_slopes_of(result.held(), costs, end)
+  claim starts_with_run(result.held()) and not ends_with_rise(result.held())
+  claim total(result.held(), :slope) == (costs[end] - costs[end - 1]) - (costs[1] - costs[0])
+
   var tree = Tree.new(), steps = List<Step>(), bend = 0, slope = costs[1] - costs[0]
   steps.reserve(min(costs.size - 1, max_steps))
   for at in 1..costs.size - 1 {
+    spec all = tree.held() + steps
+
+    invariant tree.is_valid() and has_slopes_of(all, costs, bend) and bend < at
+    invariant all.size == 0 or starts_with_run(all) and ends_with_rise(all)
+    invariant slope == costs[1] - costs[0] + total(all, :slope)
+    invariant every k in bend..at { costs[k + 1] - costs[k] == slope }
+
     next = costs[at + 1] - costs[at]
     if next == slope { continue }
 
-    steps.push(Step { run: at - bend, rise: next - slope })
+    step = Step { run: at - bend, rise: next - slope }
+    proof one_more_slope(tree.held() + steps, costs, bend, step)
+    steps.push(step)
     (bend, slope) = (at, next)
     if steps.size == max_steps {
       tree.push(:latest, steps)
@@ -59,7 +91,9 @@ fn stairs_of(costs: [Int]) -> Stairs {
     }
   }
 
-  steps.push(Step { run: costs.size - 1 - bend })
+  last = Step { run: costs.size - 1 - bend }
+  proof one_more_slope(tree.held() + steps, costs, bend, last)
+  steps.push(last)
   Stairs.ending_with(tree, steps)
 }
 

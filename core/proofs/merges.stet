@@ -534,3 +534,15 @@ pub proof fn merge_is_symmetric(merged: Outline, a: Outline, b: Outline, axis: A
   unfold is_merge(merged, a, b, axis)
   unfold is_merge(merged, b, a, axis)
 }
+
+pub proof fn corners_are_symmetric(merged: Outline, a: Outline, b: Outline, axis: Axis) {
+  require can_merge(a, b, axis)
+  claim common_low(a, b, axis) == common_low(b, a, axis),
+    common_high(a, b, axis) == common_high(b, a, axis)
+  claim merge_start(a, b, axis) == merge_start(b, a, axis),
+    merge_end(a, b, axis) == merge_end(b, a, axis)
+  claim has_merged_corners(merged, a, b, axis) == has_merged_corners(merged, b, a, axis)
+
+  outline_facts(a, axis)
+  outline_facts(b, axis)
+}

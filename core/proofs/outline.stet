@@ -418,3 +418,8 @@ pub proof fn followed_since(
       == outline.across(axis, start + (at + (from - start))) - base
   }
 }
+
+// The cost is lowest from one position to another.
+pub spec fn Outline.has_lowest_between(self, low: Int, high: Int) -> Bool {
+  @least_with(0) == low and @most_with(0) == high and @covers(:slope, 0)
+}

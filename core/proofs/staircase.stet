@@ -271,3 +271,10 @@ pub proof fn edge_levels(steps: [Step]) {
     level_of_step(first, :slope, 0)
   }
 }
+
+pub proof fn area_of_nothing(steps: [Step], axis: Axis, end: Int) {
+  require steps.size == 0
+  claim area_until(steps, axis, end) == 0
+
+  if end > 0 { area_past_end(steps, axis, end) }
+}
