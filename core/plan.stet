@@ -115,7 +115,13 @@ fn Plan.combine_range(edit self, least: Int?, most: Int?) fails Problem {
 // Combines the costs with another curve, and writes their split. The other curve is the side that's
 // favored.
 fn Plan.merge(edit self, take other: Curve, side: Favored) -> Layout fails Problem {
+  spec (part, rest) = if side == :part {
+    (other.outline(), @costs.outline())
+  } else {
+    (@costs.outline(), other.outline())
+  }
+
   pairings = if side == :part { other.pairings_with(@costs) } else { @costs.pairings_with(other) }
   @costs.combine(other)
-  @history.write_split(pairings, side)
+  @history.write_split(pairings, side, proof_only(part), proof_only(rest))
 }
