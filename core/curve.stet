@@ -195,7 +195,7 @@ internal fn Curve.pairings_with(self, rest: Curve) -> List<Pairing> fails Proble
   spec other = rest.outline()
 
   claim if succeeds { are_pairings(result, part, other) }
-  claim if fails problem { is_reason(problem, part, other, :slope) }
+  claim if fails { fails :unbounded and not overlap(part, other, :slope) }
 
   common = @common_extent(rest, :slope)
   var pairings = List<Pairing>(), slope = @first.slope

@@ -44,6 +44,7 @@ pub inline fn Curve.add(edit self, take other: Curve) fails Problem {
 // with :infeasible if no position would be left.
 pub inline fn Curve.restrict(edit self, low: Int?, high: Int?) fails Problem {
   claim if fails { identical(self, old self) }
+  claim if succeeds { is_usable_range(low, high) }
   claim if succeeds { is_restricted(@outline(), (old self).outline(), low, high) } by {
     merge_is_restriction(@outline(), (old self).outline(), low, high)
   }

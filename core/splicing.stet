@@ -106,6 +106,8 @@ internal inline fn Curve.try_move(edit self, least: Int, most: Int) -> (Int, Int
     is_usable_range(least, most)
       and is_merge(@outline(), was, free_range(least, most), :slope)
       and was.has_lowest_between(low, high)
+      and least < most
+      and low <= high
   } else {
     identical(self, old self)
   }
@@ -113,7 +115,7 @@ internal inline fn Curve.try_move(edit self, least: Int, most: Int) -> (Int, Int
   if not -max_coordinate <= least < most <= max_coordinate { return none }
   if not @can_add_positions(least, most) or not @can_take_slopes(0, 0) { return none }
 
-  proof outline_facts(was, :slope)
+  proof facts_at(was, :slope, 0)
   Point { position, slope, .. } = @first
   @first.position += least
   @last.position += most

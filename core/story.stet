@@ -1,0 +1,90 @@
+// What a plan has been told to do, and what it costs to go through it by some positions. None of
+// this file is compiled.
+import ./outline {
+  Outline, across_bounds, across_grows, balance_is_cheapest, free_range, free_range_at, is_merge,
+  is_within_limit, merge_is_symmetric, merge_range, outline_facts, passes_both_ways,
+}
+import ./promises { is_sum }
+import ./record { Move, Path, Record, branch_share }
+import ./split { Favored, Split, share_is_cheapest }
+
+part proofs/story
+
+// The latest operation comes first, and holds the story of those before it. A restriction, a free
+// move and a shift each have a range for their price.
+pub spec type Story =
+  | start(Int, Outline)
+  | charged(Story, Outline)
+  | moved(Story, Outline)
+  | added(Story, Story)
+  | combined(Story, Story)
+
+// Returns what a route and its branches' routes cost, by paying for each operation in turn. It's
+// none if they break any limit, don't meet, or have the wrong labels or lengths.
+pub spec fn Story.paid(self, positions: [Int], branches: [Path]) -> Int? {
+  opaque
+
+  here = try positions.last()
+  before = positions[..positions.size - 1]
+  match self {
+    :start(_, costs) => if before.size == 0 and branches.size == 0 {
+      price_at(costs, here)
+    } else {
+      none
+    }
+    :charged(earlier, penalty) =>
+      (try earlier.paid(positions, branches)) + (try price_at(penalty, here))
+    :moved(earlier, price) =>
+      (try earlier.paid(before, branches)) + (try price_at(price, here - (try before.last())))
+    :added(earlier, branch) | :combined(earlier, branch) => {
+      count = earlier.branch_count()
+      route = try branches.get(count)
+      (own, end) = if self is :added(_, _) {
+        (positions, here)
+      } else {
+        (before, here - (try before.last()))
+      }
+
+      if route.label != branch.label() or route.positions.last() != end { return none }
+      (try earlier.paid(own, branches[..count]))
+        + (try branch.paid(route.positions, branches[count + 1..]))
+    }
+  }
+}
+
+spec fn price_at(costs: Outline, x: Int) -> Int? {
+  if costs.allows(x) { costs.cost(x) } else { none }
+}
+
+spec fn Story.label(self) -> Int {
+  match self {
+    :start(label, _) => label
+    :charged(earlier, _) | :moved(earlier, _) | :added(earlier, _) | :combined(earlier, _) =>
+      earlier.label()
+  }
+}
+
+spec fn Story.branch_count(self) -> Int {
+  claim result >= 0
+
+  match self {
+    :start(_, _) => 0
+    :charged(earlier, _) | :moved(earlier, _) => earlier.branch_count()
+    :added(earlier, branch) | :combined(earlier, branch) =>
+      earlier.branch_count() + 1 + branch.branch_count()
+  }
+}
+
+// Wherever the costs allow a plan to end, the routes in its record pay exactly the cost there.
+pub spec fn Story.is_traced_by(self, record: Record, costs: Outline) -> Bool {
+  opaque
+
+  @label() == record.label()
+    and @branch_count() == record.branch_count()
+    and every end: Int { @is_traced_to(end, record, costs) }
+}
+
+pub spec fn Story.is_traced_to(self, end: Int, record: Record, costs: Outline) -> Bool {
+  not (costs.allows(end) and record.fits(end))
+    or @paid(record.positions(end), record.branches(end)) == costs.cost(end)
+}
