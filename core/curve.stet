@@ -72,7 +72,6 @@ pub data Bend { position: Int, cost: i128, slope_before: Int?, slope_after: Int?
 // Returns the positions that are allowed.
 pub fn Curve.range(self) -> Interval {
   claim every x: Int { result.has(x) == @outline().allows(x) }
-  claim result == @extent(:position)
 
   @extent(:position)
 }

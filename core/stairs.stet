@@ -69,6 +69,8 @@ pub fn Stairs.rough_step_count(self) -> Int {
 
 // Visits each step, along with its index.
 pub fn Stairs.each_step(self, visit: fn(Int, Step)) {
+  proved require @is_valid()
+
   if self is :few(few) {
     for at, step in few.all() { visit(at, step) }
   } else {
@@ -240,22 +242,38 @@ fn Stairs.insert_in_next_form(edit self, axis: Axis, offset: Int, length: Int) -
 }
 
 // A leaf's methods are inlined into vector code, which these give them.
-simd fn area_of_leaf(leaf: Leaf, position: Int) -> i128 { leaf.area_to(position) }
+simd fn area_of_leaf(leaf: Leaf, position: Int) -> i128 {
+  proved require leaf.is_valid() and position <= total(leaf.held(), :position)
 
-simd fn find_in_leaf(leaf: Leaf, axis: Axis, reach: Int) -> (Step, Step) { leaf.find(axis, reach) }
+  leaf.area_to(position)
+}
+
+simd fn find_in_leaf(leaf: Leaf, axis: Axis, reach: Int) -> (Step, Step) {
+  proved require leaf.is_valid()
+
+  leaf.find(axis, reach)
+}
 
 simd fn insert_run_in_leaf(edit leaf: Leaf, offset: Int, length: Int) -> Stretch? {
+  proved require leaf.is_valid() and can_reach(leaf.held(), :slope, offset) and length > 0
+
   leaf.insert(:slope, offset, length)
 }
 
 simd fn insert_rise_in_leaf(edit leaf: Leaf, offset: Int, length: Int) -> Stretch? {
+  proved require leaf.is_valid() and can_reach(leaf.held(), :position, offset) and length > 0
+
   leaf.insert(:position, offset, length)
 }
 
 simd fn trim_start_of_leaf(edit leaf: Leaf, axis: Axis, offset: Int) -> Span {
+  proved require leaf.is_valid() and 0 <= offset < total(leaf.held(), axis)
+
   leaf.trim_start(axis, offset)
 }
 
 simd fn trim_end_of_leaf(edit leaf: Leaf, axis: Axis, distance: Int) -> Span {
+  proved require leaf.is_valid() and 0 <= distance < total(leaf.held(), axis)
+
   leaf.trim_end(axis, distance)
 }
