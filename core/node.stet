@@ -629,6 +629,8 @@ inline fn Branch.locate(self, axis: Axis, reach: Int) -> Int {
 }
 
 inline fn Branch.start(self, at: Int) -> Span {
+  require 0 <= at < max_children
+
   Span { run: @runs[at], rise: @rises[at], area: @areas[at] }
 }
 

@@ -114,23 +114,22 @@ pub inline fn Layout.share(self, tape: Tape, start: Int, total: Int) -> Int {
 
   // Loose words can be read without looking for their block.
   if tape.loose_from(start) is some(words) {
-    share_of(total, @turns, at => words[at], proof_only(@read(written)))
-  } else {
-    share_of(total, @turns, at => tape.word(start + at), proof_only(@read(written)))
+    var share = words[2 * @turns]
+    for turn in 0..@turns {
+      invariant share == @read(written).share_after(turn, total)
+
+      share = max(share, min(total - words[2 * turn], words[2 * turn + 1]))
+    }
+
+    return share
   }
-}
 
-inline fn share_of(total: Int, turns: Size, word: fn(Int) -> Int, split: ProofOnly<Split>) -> Int {
-  proved require split.turns.size == 2 * turns
-  proved require every at in 0..=2 * turns { word(at) == (split.turns + [split.least])[at] }
+  var share = tape.word(start + 2 * @turns)
+  for turn in 0..@turns {
+    invariant share == @read(written).share_after(turn, total)
 
-  claim result == split.share(total)
-
-  var share = word(2 * turns)
-  for turn in 0..turns {
-    invariant share == split.share_after(turn, total)
-
-    share = max(share, min(total - word(2 * turn), word(2 * turn + 1)))
+    at = start + 2 * turn
+    share = max(share, min(total - tape.word(at), tape.word(at + 1)))
   }
 
   share
