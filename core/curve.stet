@@ -122,23 +122,23 @@ pub fn Curve.lowest(self) -> Lowest fails Problem {
 
 // Lists the bends from left to right. A straight line with no ends has none.
 pub fn Curve.bends(self) -> List<Bend> {
-  claim every bend in result { bend.is_on(@outline()) }
-  claim every at in 1..result.size {
-    result[at - 1].position < result[at].position
-      and result[at - 1].slope_after == result[at].slope_before
+  spec outline = @outline()
+
+  claim every bend in result { bend.is_on(outline) and is_bend(outline, bend.position) }
+  claim every x: Int {
+    not is_bend(outline, x) or result.any(bend => bend.position == x)
   }
 
-  spec outline = @outline()
-  proof facts_at(outline, :position, @first.position)
-  proof facts_at(outline, :position, @last.position)
+  claim every at in 1..result.size { result[at - 1].position < result[at].position }
 
+  proof bends_begin(outline)
   if @is_straight_along(:position) { return [] }
 
   var bends: List<Bend> = [bend_at(@first)], point = @first
-  @stairs.each_step((_at, step) => {
-    invariant has_corner(outline, point, _at) and are_bends_to(bends, outline, point)
+  @stairs.each_step((at, step) => {
+    invariant has_corner(outline, point, at) and are_bends_to(bends, outline, point)
 
-    proof along_run(outline, point, _at)
+    proof along_run(outline, point, at)
 
     if step.run > 0 {
       bends.push(bend_at(point.slid_to(:position, point.position + step.run)))
@@ -148,18 +148,10 @@ pub fn Curve.bends(self) -> List<Bend> {
     bends[bends.size - 1].slope_after = point.slope
   })
 
-  prove every bend in bends {
-    outline.cost(bend.position) - outline.cost(bend.position - 1)
-        == outline.across(:position, bend.position - 1)
-      and outline.cost(bend.position + 1) - outline.cost(bend.position)
-        == outline.across(:position, bend.position)
-  } by {
-    height_grows(outline, :position, bend.position - 1)
-    height_grows(outline, :position, bend.position)
-  }
-
+  spec unwalled = bends
   if @lead_in == :slope { bends[0].slope_before = none }
   if @lead_out == :slope { bends[bends.size - 1].slope_after = none }
+  proof bends_are_complete(unwalled, bends, outline, point)
   bends
 }
 
@@ -201,12 +193,11 @@ internal fn Curve.pairings_with(self, rest: Curve) -> List<Pairing> fails Proble
   proof no_runs_outside(part, other)
   proof outline_facts(part, :slope)
   if @lead_in == :position { @pair_at(slope, rest, edit pairings) }
-  @stairs.each_step((_at, step) => {
-    invariant 0 <= _at <= part.steps.size
-      and slope == @first.slope + total(part.steps[.._at], :slope)
-    invariant are_pairings_until(pairings, part, other, slope + Int(is_listed(part, _at)))
+  @stairs.each_step((at, step) => {
+    invariant 0 <= at <= part.steps.size and slope == @first.slope + total(part.steps[..at], :slope)
+    invariant are_pairings_until(pairings, part, other, slope + Int(is_listed(part, at)))
 
-    proof no_runs_on_rise(part, other, _at)
+    proof no_runs_on_rise(part, other, at)
 
     if step.run > 0 { @pair_at(slope, rest, edit pairings) }
     slope += step.rise
@@ -274,6 +265,25 @@ inline fn Curve.is_straight_along(self, axis: Axis) -> Bool {
   claim result == @outline().is_straight(axis) by { outline_facts(@outline(), axis) }
 
   @first.along(axis.other()) == @last.along(axis.other()) and @lead_in == axis and @lead_out == axis
+}
+
+// The slope changes at a position, or the range ends there.
+spec fn is_bend(outline: Outline, x: Int) -> Bool {
+  outline.allows(x)
+    and not (outline.allows(x - 1)
+      and outline.allows(x + 1)
+      and outline.cost(x) - outline.cost(x - 1) == outline.cost(x + 1) - outline.cost(x))
+}
+
+// A bend has the cost at its position, and the slopes on each side of it.
+spec fn Bend.is_on(self, outline: Outline) -> Bool {
+  x = @position
+  outline.allows(x)
+    and @cost == outline.cost(x)
+    and @slope_before
+      == (if outline.allows(x - 1) { outline.cost(x) - outline.cost(x - 1) } else { none })
+    and @slope_after
+      == (if outline.allows(x + 1) { outline.cost(x + 1) - outline.cost(x) } else { none })
 }
 
 fn bend_at(point: Point) -> Bend {

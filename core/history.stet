@@ -66,13 +66,13 @@ pub fn History.write_split(
   claim @took_split(old self, result, part, rest)
 
   (start, least) = (@tape.loose.size, least_share(pairings[0], favored))
-  for _at, pairing in pairings {
+  for at, pairing in pairings {
     invariant @tape.loose.size >= start and @tape.loose[..start] == old @tape.loose
-    invariant if _at == 0 {
+    invariant if at == 0 {
       @tape.loose.size == start
     } else {
       Split { turns: @tape.loose[start..], least }.has_come_to(
-        pairings[_at - 1],
+        pairings[at - 1],
         favored,
         part,
         rest,
@@ -81,12 +81,12 @@ pub fn History.write_split(
 
     spec so_far = Split { turns: @tape.loose[start..], least }
     write_turns(edit @tape.loose, pairing, favored)
-    proof if _at == 0 {
+    proof if at == 0 {
       prove @tape.loose[start..] == pairing.turns(favored)
       split_begins(pairing, favored, part, rest)
     } else {
       prove @tape.loose[start..] == so_far.turns + pairing.turns(favored)
-      split_goes_on(so_far, pairings[_at - 1], pairing, favored, part, rest)
+      split_goes_on(so_far, pairings[at - 1], pairing, favored, part, rest)
     }
   }
 

@@ -261,13 +261,13 @@ fn Curve.put_pieces_in(
   )
 
   var start = @first.along(axis)
-  @stairs.each_step((_at, step) => {
-    invariant stairs.is_valid() and 0 <= _at <= outline.steps.size
-    invariant start == @first.along(axis) + total(outline.steps[.._at], axis)
+  @stairs.each_step((at, step) => {
+    invariant stairs.is_valid() and 0 <= at <= outline.steps.size
+    invariant start == @first.along(axis) + total(outline.steps[..at], axis)
     invariant has_pieces_of(
       was,
       stairs.held(),
-      outline.steps[.._at],
+      outline.steps[..at],
       axis,
       from - @first.along(axis),
       first_unit - from,
@@ -279,7 +279,7 @@ fn Curve.put_pieces_in(
     length = step.along(axis.other())
     start += step.along(axis)
     spec then = stairs.held()
-    proof piece_is_inside(outline, axis, _at)
+    proof piece_is_inside(outline, axis, at)
 
     // A piece at an end of the extent is lost in the endless line that starts there.
     if length > 0 and common.has(value) and common.low != value and common.high != value {
@@ -291,7 +291,7 @@ fn Curve.put_pieces_in(
       then,
       stairs.held(),
       outline.steps,
-      _at,
+      at,
       axis,
       from - @first.along(axis),
       first_unit - from,
@@ -382,7 +382,7 @@ fn refit(
 
   if trims_end {
     spec was = stairs.held()
-    _gone = stairs.trim_end(axis, -gap_after)
+    gone = stairs.trim_end(axis, -gap_after)
     proof followed_until(
       outline,
       was,
@@ -393,13 +393,13 @@ fn refit(
       highest,
       end.along(across),
       to,
-      _gone,
+      gone,
     )
   }
 
   if trims_start {
     spec was = stairs.held()
-    _gone = stairs.trim_start(axis, -gap_before)
+    gone = stairs.trim_start(axis, -gap_before)
     proof followed_since(
       outline,
       was,
@@ -410,7 +410,7 @@ fn refit(
       to,
       last.along(across),
       from,
-      _gone,
+      gone,
     )
   }
 }

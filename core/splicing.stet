@@ -155,35 +155,35 @@ internal inline fn Curve.splice(edit self, price: Curve, favored: Favored?, edit
   proof splice_begins(rest, part)
   if price.stairs is :few(few) {
     var slope = price.first.slope
-    for _at, step in few.all() {
-      invariant @stairs.is_valid() and is_spliced(@stairs.held(), @first.slope, rest, part, _at)
+    for at, step in few.all() {
+      invariant @stairs.is_valid() and is_spliced(@stairs.held(), @first.slope, rest, part, at)
       invariant @first.position == rest.first.position and @first.cost == rest.first.cost
-      invariant slope == slope_of_step(part, _at) and position == start_of_step(part, _at)
+      invariant slope == slope_of_step(part, at) and position == start_of_step(part, at)
       invariant origin + position == rest.first.position + part.first.position
-      invariant has_turns_until(words, old words, favored, rest, part, _at)
+      invariant has_turns_until(words, old words, favored, rest, part, at)
 
       Step { run, rise } = step
       spec (then, written) = (@stairs.held(), words)
-      proof run_can_go_in(then, @first.slope, rest, part, _at)
+      proof run_can_go_in(then, @first.slope, rest, part, at)
       (from, to) = @stairs.insert(:slope, slope - @first.slope, run)
-      proof run_is_spliced(then, @stairs.held(), @first.slope, rest, part, _at, (from, to))
+      proof run_is_spliced(then, @stairs.held(), @first.slope, rest, part, at, (from, to))
 
       pairing = pairing_of(position, run, origin + from, origin + to, proof_only(slope))
       if favored is some(side) { write_turns(edit words, pairing, side) }
-      proof turns_are_spliced(written, words, old words, favored, pairing, rest, part, _at)
+      proof turns_are_spliced(written, words, old words, favored, pairing, rest, part, at)
       @first.slope = min(@first.slope, slope)
       (origin, position, slope) = (origin - run, position + run, slope + rise)
     }
   } else {
     pieces = price.put_runs_in(edit @stairs, @first, @last, proof_only(rest))
     @first.slope = min(@first.slope, price.first.slope)
-    for _at, piece in pieces {
-      invariant position == start_of_step(part, _at)
+    for at, piece in pieces {
+      invariant position == start_of_step(part, at)
       invariant origin + position == rest.first.position + part.first.position
-      invariant has_turns_until(words, old words, favored, rest, part, _at)
+      invariant has_turns_until(words, old words, favored, rest, part, at)
 
       spec written = words
-      proof split_at(part.steps, _at)
+      proof split_at(part.steps, at)
       (from, to) = piece.shared
       pairing = pairing_of(
         position,
@@ -193,7 +193,7 @@ internal inline fn Curve.splice(edit self, price: Curve, favored: Favored?, edit
         proof_only(piece.offset + @first.slope),
       )
       if favored is some(side) { write_turns(edit words, pairing, side) }
-      proof turns_are_spliced(written, words, old words, favored, pairing, rest, part, _at)
+      proof turns_are_spliced(written, words, old words, favored, pairing, rest, part, at)
       (origin, position) = (origin - piece.length, position + piece.length)
     }
   }

@@ -16,17 +16,6 @@ proof fn point_has_height(outline: Outline, axis: Axis, point: Point, unit: Int)
   cases axis
 }
 
-// A bend has the cost at its position, and the slopes on each side of it.
-spec fn Bend.is_on(self, outline: Outline) -> Bool {
-  x = @position
-  outline.allows(x)
-    and @cost == outline.cost(x)
-    and @slope_before
-      == (if outline.allows(x - 1) { outline.cost(x) - outline.cost(x - 1) } else { none })
-    and @slope_after
-      == (if outline.allows(x + 1) { outline.cost(x + 1) - outline.cost(x) } else { none })
-}
-
 // Some bends are those from the first corner to a point, as if the range had no ends. There's no
 // other between them, since each has the slope that the next begins with.
 spec fn are_bends_to(bends: [Bend], outline: Outline, point: Point) -> Bool {
@@ -36,7 +25,11 @@ spec fn are_bends_to(bends: [Bend], outline: Outline, point: Point) -> Bool {
     and every at, bend in bends {
       bend.cost == outline.cost(bend.position)
         and bend.slope_before == outline.across(:position, bend.position - 1)
-        and (at == 0 or bend.position > outline.first.position)
+        and (at == 0
+          or bend.position > outline.first.position
+            and (bend.position == outline.last.position
+              or outline.across(:position, bend.position - 1)
+                < outline.across(:position, bend.position)))
         and if at == bends.size - 1 {
           bend.slope_after == point.slope
         } else {
@@ -68,10 +61,15 @@ proof fn along_run(outline: Outline, point: Point, at: Int) {
   claim total(steps[..at + 1], :position) == total(steps[..at], :position) + step.run
   claim total(steps[..at + 1], :slope) == total(steps[..at], :slope) + step.rise
   claim point.position >= outline.first.position
+  claim end == outline.last.position or point.slope < outline.across(:position, end)
 
   outline_facts(outline, :position)
   split_at(steps, at)
   proper_size(steps[..at])
+  level_inside(steps[..at], [step], steps[at + 1..], :position, end - outline.first.position)
+  level_bounds(steps[..at], :position, end - outline.first.position)
+  level_of_step(step, :position, step.run)
+  level_bounds(steps[at + 1..], :position, 0)
   if step.run > 0 {
     level_inside(
       steps[..at],
@@ -84,6 +82,93 @@ proof fn along_run(outline: Outline, point: Point, at: Int) {
     level_of_step(step, :position, 0)
     level_of_step(step, :position, step.run - 1)
     height_between(outline, :position, point.position, end)
+  }
+}
+
+proof fn bend_is_turn(outline: Outline, x: Int) {
+  require outline.is_valid()
+
+  spec (before, after) = (outline.across(:position, x - 1), outline.across(:position, x))
+  claim outline.cost(x) - outline.cost(x - 1) == before,
+    outline.cost(x + 1) - outline.cost(x) == after
+  claim if x < outline.first.position or x > outline.last.position { not is_bend(outline, x) }
+  claim if x == outline.first.position or x == outline.last.position {
+    is_bend(outline, x) != outline.is_straight(:position)
+  }
+
+  facts_at(outline, :position, x)
+  height_grows(outline, :position, x - 1)
+  height_grows(outline, :position, x)
+}
+
+proof fn bends_begin(outline: Outline) {
+  require outline.is_valid()
+  claim has_corner(outline, outline.first, 0),
+    outline.across(:position, outline.first.position - 1) == outline.first.slope
+  claim if outline.is_straight(:position) {
+    every x: Int { not is_bend(outline, x) }
+  }
+
+  facts_at(outline, :position, outline.first.position)
+  if outline.is_straight(:position) {
+    prove every x: Int { not is_bend(outline, x) } by { bend_is_turn(outline, x) }
+  }
+}
+
+// The slope is steady from each bend to the next.
+proof fn bend_is_listed(bends: [Bend], outline: Outline, x: Int, at: Int) {
+  require outline.is_valid(), are_bends_to(bends, outline, outline.last), is_bend(outline, x)
+  require 0 <= at < bends.size, x <= bends[at].position
+  decreases at
+  claim any k in 0..bends.size { bends[k].position == x }
+
+  bend_is_turn(outline, x)
+  if at > 0 and x <= bends[at - 1].position {
+    bend_is_listed(bends, outline, x, at - 1)
+  } else if at > 0 {
+    across_grows(outline, :position, bends[at - 1].position, x - 1)
+    across_grows(outline, :position, x - 1, x)
+    across_grows(outline, :position, x, bends[at].position - 1)
+    prove bends[at].position == x
+  }
+}
+
+// The range's ends have had their outer slopes taken away.
+proof fn bends_are_complete(unwalled: [Bend], bends: [Bend], outline: Outline, last: Point) {
+  require outline.is_valid(),
+    not outline.is_straight(:position),
+    has_corner(outline, last, outline.steps.size)
+  require are_bends_to(unwalled, outline, last), bends.size == unwalled.size
+  require every at, bend in bends {
+    bend.position == unwalled[at].position
+      and bend.cost == unwalled[at].cost
+      and bend.slope_before
+        == (if at == 0 and outline.lead_in == :slope { none } else { unwalled[at].slope_before })
+      and bend.slope_after
+        == (if at == bends.size - 1 and outline.lead_out == :slope {
+          none
+        } else {
+          unwalled[at].slope_after
+        })
+  }
+
+  claim every bend in bends { bend.is_on(outline) and is_bend(outline, bend.position) }
+  claim every x: Int {
+    not is_bend(outline, x) or bends.any(bend => bend.position == x)
+  }
+
+  facts_at(outline, :position, outline.last.position)
+  prove last == outline.last
+  prove every at, bend in bends { bend.is_on(outline) and is_bend(outline, bend.position) } by {
+    bend_is_turn(outline, bend.position)
+    prove unwalled[at].position == bend.position
+  }
+
+  prove every x: Int {
+    not is_bend(outline, x) or bends.any(bend => bend.position == x)
+  } by {
+    bend_is_turn(outline, x)
+    if is_bend(outline, x) { bend_is_listed(unwalled, outline, x, unwalled.size - 1) }
   }
 }
 
