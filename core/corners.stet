@@ -1,9 +1,8 @@
 // A few steps, kept by the corners where they end. Each coordinate is a row of vector lanes, so a
 // search or an insertion is a few instructions, with no branch that depends on where it lands.
 import ./staircase {
-  area_between, area_until, can_reach, found_at, is_end_trim, is_found, is_insertion, is_proper,
-  is_size, is_start_trim, is_stretch, level, level_bounds, level_inside, level_of_step, split_at,
-  starts_with_run, took_piece, total,
+  area_until, can_reach, is_end_trim, is_found, is_insertion, is_proper, is_size, is_start_trim,
+  is_stretch, level, level_bounds, level_inside, level_of_step, starts_with_run, took_piece, total,
 }
 import ./step { Axis, Span, Step, Stretch, product }
 
@@ -143,7 +142,6 @@ pub inline fn Corners.boxed(steps: [Step]) -> Box<Corners<T>> {
   var corners = Box.of(Corners<T> { runs: [zero; max_steps], rises: [zero; max_steps] })
   var corner = Step {}
   for at, step in steps {
-    invariant is_size(corner, steps[..at])
     invariant every k in 0..at { is_size(corners.corner(k), steps[..k + 1]) }
 
     corner = corner.plus(step)
@@ -166,7 +164,7 @@ pub inline fn Corners.size(self) -> Step {
 
 pub inline fn Corners.is_full(self) -> Bool {
   claim result == not has_free_lane(@ends())
-  claim if @is_valid() { result == (@held().size == max_steps) } by { packed_steps(@ends()) }
+  claim if @is_valid() { result == (@held().size == max_steps) }
 
   @corner(max_steps - 2) != @size()
 }
@@ -255,8 +253,6 @@ pub inline fn Corners.insert(edit self, axis: Axis, offset: Int, length: Int) ->
 
   claim @is_valid() and took_piece((old self).held(), @held(), axis, offset, length, result)
   claim if needs_no_lane((old self).held(), axis, offset) { @is_full() == (old self).is_full() }
-
-  proof packed_steps(@ends())
 
   if axis == :slope { return @insert_run(offset, length) }
   @insert_rise(offset, length)
@@ -446,7 +442,6 @@ inline fn Corners.count_below(self, axis: Axis, reach: Int) -> Int {
   claim first_at_least(@ends(), axis, reach, result)
 
   spec first = lane_past(@ends(), axis, reach - 1)
-  prove first_at_least(@ends(), axis, reach, first)
 
   // Masks of 16 lanes compile to the fewest instructions, at every width of lane.
   limit = T.narrowed(reach)

@@ -3,11 +3,11 @@ import ./corners { max_steps }
 import ./interval { Interval }
 import ./outline {
   Outline, across_bounds, across_grows, can_merge, common_high, common_low, corners_are_symmetric,
-  cost_bound, end_unit, falls_forever, fits, followed_back, followed_on, followed_since,
-  followed_until, free_range, free_range_at, free_range_is_valid, has_merged_corners,
-  height_between, height_from, height_grows, height_outside, is_in_range, is_merge, is_usable_range,
-  is_within_limit, lowest_is_flat, merge_bounds, merge_end, merge_is_made, merge_is_symmetric,
-  merge_start, only_touch, outline_facts, overlap, passes_both_ways, product_bound, start_unit,
+  cost_bound, end_unit, falls_forever, fits, followed_back, followed_on, followed_until, free_range,
+  free_range_at, free_range_is_valid, has_merged_corners, height_between, height_from,
+  height_outside, is_in_range, is_merge, is_usable_range, is_within_limit, lowest_is_flat,
+  merge_bounds, merge_end, merge_is_made, merge_start, only_touch, outline_facts, overlap,
+  passes_both_ways, product_bound, start_unit,
 }
 import ./point { Point }
 import ./problem {
@@ -19,15 +19,12 @@ import ./promises {
   merge_is_restriction, merge_is_shift, merge_is_sliding_minimum, merge_is_sum,
   no_overlap_is_reason,
 }
-import ./split {
-  Favored, Pairing, Split, are_pairings, split_begins, split_ends, split_goes_on, write_turns,
-}
+import ./split { Favored, Pairing, Split, are_pairings, split_begins, split_goes_on, write_turns }
 import ./staircase {
-  added_by, are_runs_of, are_within, area_grows, area_of_nothing, area_of_step, can_reach,
-  ends_with_rise, found_levels, has_stretch, inserted_level, is_end_trim, is_insertion, is_proper,
-  is_start_trim, last_level, length_of, level, level_bounds, level_inside, level_of_join,
-  level_of_step, proper_join, proper_size, split_at, starts_with_run, stretch_at_step, took_piece,
-  took_pieces, took_runs, total,
+  added_by, are_runs_of, are_within, area_of_step, can_reach, ends_with_rise, found_levels,
+  is_end_trim, is_insertion, is_proper, last_level, length_of, level, level_bounds, level_inside,
+  level_of_step, proper_size, split_at, starts_with_run, stretch_at_step, took_piece, took_pieces,
+  took_runs, total,
 }
 import ./stairs { Stairs }
 import ./step { Axis, End, Piece, Span, Step, Stretch, product }
@@ -81,7 +78,6 @@ pub fn Curve.cost_at(self, position: Int) -> i128? {
   claim (result is not none) == @range().has(position)
   claim result == if @outline().allows(position) { @outline().cost(position) } else { none }
 
-  proof outline_facts(@outline(), :position)
   proof height_outside(@outline(), :position, position)
   if not @range().has(position) { return none }
   if position <= @first.position { return @first.cost_on_line(position) }
@@ -172,7 +168,6 @@ fn Curve.positions_with_slope(self, slope: Int) -> Interval {
   offset = slope - @first.slope
   (start, step) = @stairs.find(:slope, offset + 1)
   proof found_levels(@stairs.held(), :slope, offset + 1, start, step)
-  proof outline_facts(@outline(), :slope)
   (from, to) = step.stretch_at(offset - start.rise, @first.position + start.run)
   Interval {
     low: if @lead_in == :position and slope == @first.slope { none } else { from },
@@ -262,7 +257,7 @@ fn Curve.point_at(self, axis: Axis, value: Int, end: End) -> Point {
 }
 
 inline fn Curve.is_straight_along(self, axis: Axis) -> Bool {
-  claim result == @outline().is_straight(axis) by { outline_facts(@outline(), axis) }
+  claim result == @outline().is_straight(axis)
 
   @first.along(axis.other()) == @last.along(axis.other()) and @lead_in == axis and @lead_out == axis
 }

@@ -1,8 +1,8 @@
 // The steps of a short staircase, such as a penalty or a tiered price. They need no allocation.
 import ./staircase {
-  can_reach, end_trim_at, first_reaches, found_at, insertion_at, is_end_trim, is_found, is_proper,
-  is_size, is_span, is_start_trim, one_or_two, proper_parts, span_with_step, split_at,
-  start_trim_at, stretch_at_step, took_piece, total, unless_empty,
+  can_reach, end_trim_at, first_reaches, insertion_at, is_end_trim, is_found, is_proper, is_size,
+  is_span, is_start_trim, one_or_two, proper_parts, span_with_step, split_at, start_trim_at,
+  stretch_at_step, took_piece, total, unless_empty,
 }
 import ./step { Axis, Span, Step, Stretch }
 
@@ -42,7 +42,6 @@ pub inline fn Few.find(self, axis: Axis, reach: Int) -> (Step, Step) {
   claim is_found(@all(), axis, reach, result.0, result.1)
 
   (at, start) = @locate(axis, reach)
-  proof if @all().size > 0 { found_at(@all(), at, axis, reach) }
   (start, @steps[at])
 }
 
@@ -91,7 +90,6 @@ pub fn Few.trim_start(edit self, axis: Axis, offset: Int) -> Span {
   for kept in 1..=@last { @steps[kept] = @steps[kept + at] }
   proof {
     spec was = (old self).all()
-    split_at(was, at)
     prove @all() == [tail] + was[at + 1..]
     start_trim_at(was, at, head, tail, axis, removed)
   }
@@ -130,8 +128,6 @@ inline fn Few.locate(self, axis: Axis, reach: Int) -> (Int, Step) {
 
   var start = Step {}
   for at in 0..@last {
-    invariant is_size(start, @all()[..at]) and (at == 0 or start.along(axis) < reach)
-
     end = start.plus(@steps[at])
     if end.along(axis) >= reach { return (at, start) }
     start = end
@@ -147,8 +143,6 @@ inline fn span_of(steps: [Step]) -> Span {
 
   var span = Span {}
   for at, step in steps {
-    invariant is_span(span, steps[..at])
-
     proof span_with_step(steps, at)
 
     span = span.then(step.span())

@@ -46,7 +46,6 @@ pub fn History.new(label: Int) -> History {
   history.tape.loose.reserve(8)
   history.tape.loose.push(label)
   history.end_event(:start)
-  proof unfold record_in(history.tape.contents(), Limits {})
   history
 }
 
@@ -82,10 +81,8 @@ pub fn History.write_split(
     spec so_far = Split { turns: @tape.loose[start..], least }
     write_turns(edit @tape.loose, pairing, favored)
     proof if at == 0 {
-      prove @tape.loose[start..] == pairing.turns(favored)
       split_begins(pairing, favored, part, rest)
     } else {
-      prove @tape.loose[start..] == so_far.turns + pairing.turns(favored)
       split_goes_on(so_far, pairings[at - 1], pairing, favored, part, rest)
     }
   }
@@ -98,7 +95,6 @@ pub fn History.write_split(
     rest,
   )
   layout = end_split(edit @tape.loose, start, least)
-  proof split_was_written(old self, self, layout, part, rest)
   layout
 }
 
@@ -113,7 +109,6 @@ pub inline fn History.splice(edit self, edit rest: Curve, part: Curve, favored: 
   rest.splice(part, favored, edit @tape.loose)
   least = part.range().low else panic("a part that's spliced has ends")
   layout = end_split(edit @tape.loose, start, least)
-  proof split_was_written(old self, self, layout, part.outline(), (old rest).outline())
   layout
 }
 
@@ -136,8 +131,6 @@ pub inline fn History.record_shift(edit self, amount: Int) {
     and @record() == :moved((old self).record(), :priced(Split { turns: [], least: amount }))
 
   @tape.loose.push(amount)
-  prove @tape.contents()[..@tape.contents().size - 1] == (old @tape).contents()
-  prove @split(no_turns) == Split { turns: [], least: amount }
   @record_move(no_turns)
 }
 
@@ -157,7 +150,6 @@ pub inline fn History.record_free_move(edit self, least: Int, most: Int, low: In
   @moves += 1
   @tape.settle()
   prove @tape.contents()[..was.size] == was
-  proof unfold record_in(@tape.contents(), @latest.limits())
 }
 
 // Records that a branch was taken in, which ends at the plan's position.
@@ -171,7 +163,6 @@ pub fn History.record_sum(edit self, take branch: History) {
   @take_in(branch)
   spec then = @tape.contents()
   @end_event(:same_position)
-  prove own[..own.size] == own
   proof merge_was_written(
     own,
     then,
@@ -271,11 +262,6 @@ fn History.take_in(edit self, take branch: History) {
   @branches += branch.branches + 1
   size = branch.tape.size()
   @tape.loose.extend([branch.moves, if is_swapped { -size } else { size }])
-  prove if is_swapped {
-    @tape.contents()[..taken.size] == taken
-  } else {
-    @tape.contents()[..own.size + taken.size] == own + taken
-  }
 }
 
 fn History.replace_latest(edit self, next: FreeMove) {
@@ -291,8 +277,6 @@ fn History.replace_latest(edit self, next: FreeMove) {
 
   @tape.loose.extend([previous.least, previous.most, next.low - previous.low])
   @end_event(:limits)
-  prove @tape.contents()[..was.size] == was
-  proof unfold record_in(@tape.contents(), next.limits())
 }
 
 const no_turns = Layout { turns: 0, is_by_ones: false }

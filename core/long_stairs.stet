@@ -5,11 +5,11 @@ import ./corners { max_steps }
 import ./point { Point }
 import ./staircase {
   are_in_order, are_same_pieces, are_within, area_of_join, area_past_end, area_until, batch_inside,
-  batch_of_one, batch_size, can_reach, empty_batch, end_trim_inside, found_inside, insertion_inside,
-  is_end_trim, is_found, is_found_at, is_insertion, is_proper, is_size, is_start_trim,
-  joining_reach, lengthened_to_reach, more_runs, one_more_run, piece_after_lengthening, proper_join,
-  proper_parts, proper_size, span_of_join, start_trim_inside, stretch_inside, took_piece,
-  took_pieces, took_runs, total, whole_area,
+  batch_of_one, can_reach, empty_batch, end_trim_inside, found_inside, insertion_inside,
+  is_end_trim, is_found, is_found_at, is_proper, is_size, is_start_trim, joining_reach,
+  lengthened_to_reach, more_runs, one_more_run, piece_after_lengthening, proper_join, proper_parts,
+  proper_size, span_of_join, start_trim_inside, stretch_inside, took_piece, took_pieces, took_runs,
+  total, whole_area,
 }
 import ./step { Axis, Piece, Span, Step, Stretch }
 import ./tree { Tree }
@@ -31,8 +31,6 @@ pub fn LongStairs.ending_with(take before: Tree, take steps: List<Step>) -> Long
   proved require before.is_valid() and is_proper(before.held() + steps)
 
   claim result.is_valid() and result.held() == before.held() + steps
-
-  proof proper_join(before.held(), steps)
 
   window = Window.of(steps, origin: before.span.size())
   if before.is_empty() { return LongStairs { window, sides: none } }
@@ -72,11 +70,7 @@ pub fn LongStairs.steps(self) -> List<Step> {
   var steps = List<Step>()
   steps.reserve(@rough_step_count())
   if @sides is some(sides) { sides.before.append_steps(edit steps) }
-  for at in 0..@window.step_count() {
-    invariant steps == @head() + @window.held()[..at]
-
-    steps.push(@window.step(at))
-  }
+  for at in 0..@window.step_count() { steps.push(@window.step(at)) }
 
   if @sides is some(sides) { sides.after.append_steps(edit steps) }
   steps
@@ -313,8 +307,6 @@ fn LongStairs.make_room(edit self) {
   proved require @is_valid()
 
   claim @is_valid() and @held() == (old self).held()
-
-  proof long_parts(self)
 
   if @window.step_count() > max_slots - max_steps / 2 {
     if @sides is none {

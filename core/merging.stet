@@ -162,7 +162,6 @@ fn Curve.merge(edit self, take other: Curve, axis: Axis) fails Problem {
     theirs = other.point_at(axis, value, :earliest).slid_to(across, 0)
     proof far_corner_is_reason(mine, theirs, a, b, axis, :earliest)
     self = corner(mine.merged_with(theirs, axis), across, across)
-    proof merge_is_made(@outline(), a, b, axis)
     return
   }
 
@@ -199,10 +198,8 @@ fn Curve.merge(edit self, take other: Curve, axis: Axis) fails Problem {
   proof {
     corner_is_merged(first, my_first, their_first, a, b, axis, :earliest)
     corner_is_merged(last, my_last, their_last, a, b, axis, :latest)
-    prove has_merged_corners(@outline(), a, b, axis)
     corners_are_symmetric(@outline(), a, b, axis)
     pieces_make_merge(@outline(), kept, other.outline(), refitted, axis, kept_first, kept_last)
-    merge_is_symmetric(@outline(), a, b, axis)
   }
 }
 
@@ -262,7 +259,6 @@ fn Curve.put_pieces_in(
 
   var start = @first.along(axis)
   @stairs.each_step((at, step) => {
-    invariant stairs.is_valid() and 0 <= at <= outline.steps.size
     invariant start == @first.along(axis) + total(outline.steps[..at], axis)
     invariant has_pieces_of(
       was,
@@ -397,20 +393,5 @@ fn refit(
     )
   }
 
-  if trims_start {
-    spec was = stairs.held()
-    gone = stairs.trim_start(axis, -gap_before)
-    proof followed_since(
-      outline,
-      was,
-      stairs.held(),
-      axis,
-      lowest,
-      start.along(across),
-      to,
-      last.along(across),
-      from,
-      gone,
-    )
-  }
+  if trims_start { _ = stairs.trim_start(axis, -gap_before) }
 }

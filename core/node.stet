@@ -2,10 +2,10 @@
 import ./corners { low_bits, one_more_bit }
 import ./leaf { Leaf }
 import ./staircase {
-  are_in_order, are_same_pieces, area_inside, area_until, batch_inside, batch_of_one, batch_size,
-  empty_batch, end_trim_inside, found_inside, inserted_area, is_end_trim, is_found, is_proper,
-  is_size, is_span, is_start_trim, joining_reach, longer_batch, proper_join, proper_size,
-  span_of_join, start_trim_inside, start_trim_span, took_piece, took_pieces, total, whole_area,
+  are_in_order, are_same_pieces, area_inside, area_until, batch_inside, empty_batch,
+  end_trim_inside, found_inside, inserted_area, is_end_trim, is_found, is_proper, is_size, is_span,
+  is_start_trim, joining_reach, longer_batch, proper_join, proper_size, span_of_join,
+  start_trim_inside, start_trim_span, took_piece, took_pieces, total, whole_area,
 }
 import ./step { Axis, End, Piece, Span, Step, product }
 
@@ -69,13 +69,10 @@ pub fn Node.append_steps(self, edit steps: List<Step>) {
 
   claim steps == old steps + @held()
 
-  proof node_holds(self)
   match self {
     :leaf(leaf) => leaf.append_steps(edit steps)
     :branch(branch) => for at, child in branch.children {
       invariant steps == old steps + steps_under(branch.children[..at])
-
-      proof around_child(branch.children, at)
 
       child.append_steps(edit steps)
     }
@@ -333,8 +330,6 @@ pub fn Branch.of(take child: Node) -> Box<Branch> {
 
   claim result.is_valid() and result.children == [child] and result.held() == child.held()
 
-  proof node_holds(child)
-
   var branch = Box.of(Branch {
     runs: [Int.max_value(); max_children],
     rises: [Int.max_value(); max_children],
@@ -443,11 +438,9 @@ inline fn insert_in_leaf(
   claim result.tells((old leaf).held(), leaf.held(), axis, pieces, origin, limit)
 
   spec was = leaf.held()
-  proof empty_batch(was, axis, pieces[..0], origin.along(axis), origin.run)
 
   var growth = Growth {}
   for at in 0..pieces.size {
-    invariant leaf.is_valid() and are_same_pieces(pieces, old pieces) and growth.count == at
     invariant growth.tells(was, leaf.held(), axis, pieces, origin, limit)
 
     spec (then, untold, earlier) = (leaf.held(), pieces, growth)
@@ -483,17 +476,9 @@ inline fn Branch.grow_starts(edit self, axis: Axis, growth: Growth, from: Int, t
   claim @children == old @children and @has_children() and @has_stale_starts(axis, growth, to)
 
   if axis == :slope {
-    for at in from..to {
-      invariant @has_children() and @has_stale_starts(axis, growth, at)
-
-      @set_start(at, growth.applied_to(@start(at), :slope))
-    }
+    for at in from..to { @set_start(at, growth.applied_to(@start(at), :slope)) }
   } else {
-    for at in from..to {
-      invariant @has_children() and @has_stale_starts(axis, growth, at)
-
-      @set_start(at, growth.applied_to(@start(at), :position))
-    }
+    for at in from..to { @set_start(at, growth.applied_to(@start(at), :position)) }
   }
 }
 
@@ -510,7 +495,6 @@ fn Branch.split_child(edit self, at: Int) {
   @insert_child(at + 1, @start(at).then(head), sibling)
   proof {
     spec (before, first) = (steps_under((old @children)[..at]), @children[at].held())
-    proper_join(before + first, @children[at + 1].held() + steps_under((old @children)[at + 1..]))
     span_of_join(before, first)
     child_was_split(old self, self, at)
   }
@@ -521,18 +505,12 @@ fn Node.split(edit self) -> (Span, Node) {
   proved require @is_valid() and @is_full()
 
   claim @is_valid() and result.1.is_valid() and is_span(result.0, @held()) by {
-    node_is_made(self)
     node_is_made(result.1)
   }
 
-  claim @held() + result.1.held() == (old self).held() by {
-    node_is_made(self)
-    node_is_made(result.1)
-  }
+  claim @held() + result.1.held() == (old self).held()
 
   claim @leaf_count() + result.1.leaf_count() == (old self).leaf_count() + Int(result.1 is :leaf(_))
-
-  proof node_holds(self)
 
   match edit self {
     :leaf(leaf) => {
@@ -544,7 +522,6 @@ fn Node.split(edit self) -> (Span, Node) {
       half = branch.children.size / 2
       head = branch.start(half)
       spec was = branch.value
-      proof around_child(was.children, half)
       var moved = branch.children.split_off(half), sibling = Branch.of(moved.remove(0))
       for at, child in take moved {
         invariant sibling.children == was.children[half..half + at + 1]
@@ -573,9 +550,7 @@ fn Node.split(edit self) -> (Span, Node) {
 fn Node.sibling_holding(self, take leaf: Leaf) -> Node {
   proved require leaf.is_valid()
 
-  claim result.is_valid() and result.held() == leaf.held() and result.leaf_count() == 1 by {
-    node_is_made(result)
-  }
+  claim result.is_valid() and result.held() == leaf.held() and result.leaf_count() == 1
 
   :branch(branch) = self else return :leaf(leaf)
   :branch(Branch.of(branch.children[0].sibling_holding(leaf)))
@@ -587,7 +562,6 @@ fn Node.first_leaf(self) -> Leaf {
   claim result.is_valid() and result.held() == @held()
 
   proof node_holds(self)
-  prove if self is :branch(branch) { branch.children == [branch.children[0]] }
 
   match self {
     :leaf(leaf) => leaf
@@ -657,9 +631,6 @@ fn Branch.insert_child(edit self, at: Int, start: Span, take child: Node) {
 
   for later in reverse at..@children.size {
     invariant later == @children.size or @children.size < max_children
-    invariant every k in 0..max_children {
-      @start(k) == (old self).start(if later < k <= @children.size { k - 1 } else { k })
-    }
 
     @set_start(later + 1, @start(later))
   }

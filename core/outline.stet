@@ -3,9 +3,9 @@
 import ./point { Point }
 import ./problem { max_coordinate, max_cost }
 import ./staircase {
-  area_between, area_grows, area_of_step, area_past_end, area_until, areas_fill_rectangle,
-  edge_levels, ends_with_rise, is_end_trim, is_insertion, is_proper, is_start_trim, level,
-  level_bounds, level_grows, piece_at_end, point_on_both_axes, proper_size, starts_with_run, total,
+  area_between, area_past_end, area_until, areas_fill_rectangle, edge_levels, ends_with_rise,
+  is_end_trim, is_insertion, is_proper, level, level_bounds, piece_at_end, point_on_both_axes,
+  starts_with_run, total,
 }
 import ./step { Axis, Span, Step }
 

@@ -1,24 +1,21 @@
 // A curve that remembers its moves, so that the best choices can be traced back.
 import ./curve { Curve }
 import ./history { History, Route, paths_of }
-import ./outline {
-  free_range, free_range_is_valid, is_merge, is_usable_range, merge_is_symmetric, overlap,
-}
+import ./outline { free_range, free_range_is_valid, is_merge, is_usable_range, merge_is_symmetric }
 import ./problem { Problem }
 import ./promises {
   is_combined, is_range_reason, is_reason, is_restricted, is_shifted, is_sliding_minimum, is_sum,
-  merge_is_combination, merge_is_restriction, merge_is_sliding_minimum, merge_is_sum,
-  no_overlap_is_reason,
+  merge_is_combination, merge_is_restriction, merge_is_sliding_minimum,
 }
-import ./split { Favored, Layout, Split, shift_divides }
+import ./split { Favored, Layout, Split }
 import ./story {
-  Account, Story, charge_is_traced, move_is_traced, sharing_is_traced, start_is_traced,
-  sum_is_traced, traced_to,
+  Account, Story, charge_is_traced, move_is_traced, sharing_is_traced, sum_is_traced, traced_to,
 }
 
 // The best cost of ending at each position, and how to get there. Its operations change `costs` as
 // a Curve's do, and fail in the same ways.
 pub type Plan { pub readonly costs: Curve, history: History, story: ProofOnly<Story> }
+  // The history gives a cheapest way through all that the plan has been told, to any end.
   claim @history.is_valid() and @story.is_traced_by(@history.record(), @costs.outline())
 
 // A cheapest sequence of choices. `positions` has the start, and then where each move ends.
@@ -33,7 +30,6 @@ pub fn Plan.new(take costs: Curve, label: Int = 0) -> Plan {
   claim identical(result.costs, costs) and result.story == :start(label, costs.outline())
 
   spec outline = costs.outline()
-  proof start_is_traced(label, outline)
   Plan { costs, history: History.new(label), story: proof_only(:start(label, outline)) }
 }
 
@@ -67,7 +63,6 @@ pub inline fn Plan.restrict(edit self, low: Int?, high: Int?) fails Problem {
   @costs.restrict(low, high)
   proof {
     merge_is_restriction(@costs.outline(), was, low, high)
-    merge_is_sum(@costs.outline(), was, price)
     charge_is_traced(@story, @history.record(), was, @costs.outline(), price)
   }
 
@@ -143,8 +138,6 @@ pub inline fn Plan.shift(edit self, amount: Int) fails Problem {
 
   @costs.shift(amount)
   proof {
-    free_range_is_valid(amount, amount)
-    shift_divides(amount, was)
     move_is_traced(@story, @history.record(), was, @costs.outline(), price, :priced(Split {
       turns: [],
       least: amount,
@@ -245,6 +238,8 @@ pub fn Plan.trace_to(self, end: Int) -> Trace fails Problem {
 
   cost = @costs.cost_at(end) else fail :infeasible
   (positions, branches) = @history.routes_to(end)
+
+  // The walk finds the routes that the record says, and a Plan's claim is that those pay the cost.
   proof traced_to(@story, @history.record(), costs, end)
   Trace { cost, positions, branches }
 }
@@ -297,7 +292,6 @@ fn merge(edit costs: Curve, take other: Curve, side: Favored, edit history: Hist
       and history.took_split(old history, result, part, rest)
   }
 
-  proof if not overlap(was, price, :slope) { no_overlap_is_reason(was, price, :slope) }
   pairings = if side == :part { other.pairings_with(costs) } else { costs.pairings_with(other) }
   costs.combine(other)
   history.write_split(pairings, side, proof_only(part), proof_only(rest))

@@ -5,7 +5,7 @@ import ./outline {
   Amount, Outline, can_merge, division_falls_forever, end_unit, free_range, free_range_at,
   free_range_is_valid, has_cheaper_division, height_from, is_in_range, is_merge, is_merged_point,
   is_usable_range, is_within_limit, merge_end, merge_has_corners, merge_is_cheapest,
-  merge_is_reached, merge_start, only_touch, overlap, some_share, start_unit,
+  merge_is_reached, merge_start, only_touch, overlap, start_unit,
 }
 import ./point { Point }
 import ./problem { Problem }

@@ -65,10 +65,6 @@ pub inline fn Curve.between(low: Int?, high: Int?) -> Curve fails Problem {
     fails :infeasible
   }
 
-  proof if is_usable_range(low, high) {
-    prove every x: Int { free_range(low, high).cost(x) == 0 } by { free_range_at(low, high, x) }
-  }
-
   match (low, high) {
     (none, none) => corner(Point.checked(0, 0, 0), :position, :position)
     (some(from), none) => corner(Point.checked(from, 0, 0), :slope, :position)
@@ -148,11 +144,7 @@ inline fn corner(point: Point, lead_in: Axis, lead_out: Axis) -> Curve {
   proved require fits(point) and (lead_in != lead_out or point.along(lead_in) == 0)
 
   claim result.outline() == Outline { first: point, steps: [], last: point, lead_in, lead_out }
-  claim every x: Int { result.outline().cost(x) == height_from(point, :position, x) } by {
-    area_of_nothing(result.outline().steps, :position, x - point.position)
-  }
-
-  proof unfold Outline { first: point, steps: [], last: point, lead_in, lead_out }.is_well_formed()
+  claim every x: Int { result.outline().cost(x) == height_from(point, :position, x) }
 
   Curve { first: point, stairs: Stairs.new(), last: point, lead_in, lead_out }
 }

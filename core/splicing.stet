@@ -50,7 +50,6 @@ inline fn Curve.try_shift(edit self, amount: Int) -> Bool {
 
   @first.position += amount
   @last.position += amount
-  proof shift_is_merge(@outline(), (old self).outline(), amount)
   true
 }
 
@@ -115,7 +114,6 @@ internal inline fn Curve.try_move(edit self, least: Int, most: Int) -> (Int, Int
   if not -max_coordinate <= least < most <= max_coordinate { return none }
   if not @can_add_positions(least, most) or not @can_take_slopes(0, 0) { return none }
 
-  proof facts_at(was, :slope, 0)
   Point { position, slope, .. } = @first
   @first.position += least
   @last.position += most
@@ -278,7 +276,6 @@ inline fn Curve.try_clip(edit self, low: Int?, high: Int?) -> Bool {
     if low is none or high is none { return false }
     proof line_costs(was, from, to)
     self = one_piece(@first.slid_to(:position, from), :position, to)
-    proof clip_is_merge(@outline(), was, low, high)
     return true
   }
 
@@ -298,12 +295,9 @@ fn Curve.clip_start(edit self, low: Int) {
   claim @first.position == low and @lead_in == :slope
   claim @last == old @last and @lead_out == old @lead_out and keeps_costs(@outline(), was)
 
-  proof facts_at(was, :position, low)
   offset = low - @first.position
   if offset >= 0 {
-    gone = @stairs.trim_start(:position, offset)
-    proof start_was_trimmed(was, @stairs.held(), low, gone)
-    @first = @first.after(gone)
+    @first = @first.after(@stairs.trim_start(:position, offset))
   } else {
     @first = @first.slid_to(:position, low)
     @stairs.insert(:slope, 0, -offset)

@@ -6,8 +6,8 @@
 // After those comes the part's least share.
 import ./interval { Interval }
 import ./outline {
-  Outline, across_bounds, across_grows, balance_is_cheapest, free_range, is_in_range, is_merge,
-  is_within_limit, merge_range, outline_facts, passes_both_ways,
+  Outline, across_bounds, across_grows, balance_is_cheapest, is_in_range, is_merge, is_within_limit,
+  merge_range, outline_facts, passes_both_ways,
 }
 import ./problem { max_coordinate }
 import ./tape { Tape }
@@ -83,13 +83,7 @@ fn drop_reaches(edit words: List<Int>, start: Size, least: Int) -> Bool {
   turns = (words.size - start) / 2
   if i128(words[words.size - 1]) - least != turns { return false }
 
-  for turn in 0..turns {
-    invariant every at in 0..words.size {
-      words[at] == if start <= at < start + turn { split.wait(at - start) } else { (old words)[at] }
-    }
-
-    words[start + turn] = words[start + 2 * turn]
-  }
+  for turn in 0..turns { words[start + turn] = words[start + 2 * turn] }
 
   words.truncate(start + turns)
   true
@@ -107,8 +101,6 @@ pub inline fn Layout.share(self, tape: Tape, start: Int, total: Int) -> Int {
   proved require 0 <= start and start + @size() <= tape.contents().size and @can_read(written)
 
   claim result == @read(written).share(total)
-
-  proof read_turns(self, written)
 
   if @turns > few_turns { return @search(tape, start, total) }
 

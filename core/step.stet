@@ -81,8 +81,6 @@ pub inline fn Step.with_piece(self, axis: Axis, offset: Int, length: Int) -> (St
       level_of_two(result.0, result.1, axis, at)
       level_of_step(self, axis, at + min(offset, 0))
     }
-
-    unfold is_insertion(unless_empty(self), now, axis, offset, length)
   }
 
   if axis == :position {
@@ -119,7 +117,6 @@ pub inline fn area_to(steps: [Step], position: Int) -> i128 {
   var rest = position, area: i128 = 0
   for at, step in steps {
     invariant rest == position - total(steps[..at], :position)
-    invariant area == area_until(steps[..at], :position, position)
 
     proof area_with_step(steps, at, position)
 
@@ -141,7 +138,6 @@ pub inline fn area_above(steps: [Step], distance: Int) -> i128 {
   var rest = distance, area: i128 = 0
   for at, step in reverse steps {
     invariant rest == distance - total(steps[at..], :position) and rest >= 0
-    invariant area == area_over(steps[at..], distance)
 
     proof area_over_with_step(steps, at, distance)
 

@@ -1,11 +1,11 @@
 // What a plan has been told to do, and what it costs to go through it by some positions. None of
 // this file is compiled.
 import ./outline {
-  Outline, across_bounds, across_grows, balance_is_cheapest, free_range, free_range_at, is_merge,
-  is_within_limit, merge_is_symmetric, merge_range, outline_facts, passes_both_ways,
+  Outline, across_bounds, across_grows, balance_is_cheapest, free_range, is_merge, is_within_limit,
+  merge_range, outline_facts, passes_both_ways,
 }
 import ./promises { is_sum }
-import ./record { Move, Path, Record, branch_share }
+import ./record { Move, Path, Record }
 import ./split { Favored, Split, share_is_cheapest }
 
 part proofs/story

@@ -39,9 +39,6 @@ pub fn Curve.from_table(start: Int, costs: [Int]) -> Curve fails Problem {
     prove every at, cost in costs { first.cost_along(curve.stairs.held(), start + at) == cost } by {
       table_costs(first, curve.stairs.held(), costs, at)
     }
-
-    table_costs(first, curve.stairs.held(), costs, costs.size - 1)
-    unfold curve.outline().is_well_formed()
   }
 
   curve

@@ -88,11 +88,7 @@ fn Tape.pack(edit self) {
   claim @contents() == (old self).contents()
 
   count = @loose.size / block_size
-  for at in 0..count {
-    invariant unpacked(@blocks) == unpacked(old @blocks) + @loose[..at * block_size]
-
-    @blocks.push(packed(@loose.chunk(at, block_size)))
-  }
+  for at in 0..count { @blocks.push(packed(@loose.chunk(at, block_size))) }
 
   @loose.remove_range(0, count * block_size)
 }

@@ -3,9 +3,8 @@
 import ./leaf { Leaf }
 import ./node { Branch, Node, joined_at, node_holds, node_is_made }
 import ./staircase {
-  are_in_order, are_same_pieces, area_until, batch_size, empty_batch, end_trim_span, is_end_trim,
-  is_found, is_proper, is_span, is_start_trim, longer_batch, span_of_join, start_trim_span,
-  took_pieces,
+  are_in_order, are_same_pieces, area_until, end_trim_span, is_end_trim, is_found, is_proper,
+  is_span, is_start_trim, longer_batch, span_of_join, start_trim_span, took_pieces,
 }
 import ./step { Axis, End, Piece, Span, Step }
 
@@ -79,15 +78,11 @@ pub fn Tree.insert(edit self, axis: Axis, edit pieces: [Piece], origin: Step) {
   claim @is_valid() and are_same_pieces(pieces, old pieces)
   claim took_pieces(was, @held(), axis, pieces, start, origin.run)
 
-  proof empty_batch(was, axis, pieces[..0], start, origin.run)
-
   var done = 0
   while done < pieces.size {
-    invariant @is_valid() and are_same_pieces(pieces, old pieces) and 0 <= done <= pieces.size
     invariant took_pieces(was, @held(), axis, pieces[..done], start, origin.run)
 
     spec (then, untold, count) = (@held(), pieces, done)
-    proof batch_size(was, then, axis, pieces[..done], start, origin.run)
 
     if @root is some(root) and root.is_full() { @deepen() }
     edit root = @root else panic("an empty tree has nowhere to put a piece")
@@ -208,8 +203,6 @@ fn Tree.shorten(edit self) {
   claim @is_valid() and @held() == (old self).held()
 
   while @height > 0 and edit @root is some(:branch(branch)) {
-    invariant @is_valid() and @held() == (old self).held()
-
     child = branch.take_only_child() else return
     @root = child
     @height -= 1

@@ -61,8 +61,6 @@ pub fn Window.span(self) -> Span {
 
   var span = Span {}
   for at in 0..@step_count() {
-    invariant is_span(span, @held()[..at])
-
     proof span_with_step(@held(), at)
 
     span = span.then(@step(at).span())
@@ -87,15 +85,12 @@ pub fn Window.find(self, axis: Axis, reach: Int) -> (Step, Step) {
 
   spec held = @held()
   spec var index = @passed().size
-  proof window_parts(self)
 
   var start = @origin, found = @current
   for at, step in reverse @earlier() {
     invariant index == at and @has_step(index, start, found)
     invariant if at == @passed().size { start == @origin } else { @origin.along(axis) >= reach }
     invariant @origin.along(axis) < reach or start.along(axis) + found.along(axis) >= reach
-
-    proof split_at(held, at)
 
     if start.along(axis) < reach { break }
     (start, found) = (start.minus(step), step)
@@ -119,7 +114,6 @@ pub fn Window.find(self, axis: Axis, reach: Int) -> (Step, Step) {
     spec index += 1
   }
 
-  proof found_at(held, index, axis, reach - @base(axis))
   (start, found)
 }
 
@@ -200,7 +194,6 @@ pub fn Window.release_first(edit self, count: Size) {
   claim @base(:slope) == (old self).base(:slope) + total(gone, :slope)
 
   @start += count
-  prove (old self).passed() == gone + @passed()
 }
 
 // Takes out the last steps, which stay on the staircase.
@@ -371,7 +364,7 @@ inline fn Window.seek(edit self, axis: Axis, reach: Int) {
   proved require @is_valid() and @has_room()
 
   claim @is_like(old self) and @has_room()
-  claim first_reaches(@held(), @passed().size, axis, reach - @base(axis)) by { window_parts(self) }
+  claim first_reaches(@held(), @passed().size, axis, reach - @base(axis))
 
   rest = reach - @origin.along(axis)
   if rest <= 0 {
@@ -397,7 +390,6 @@ inline fn Window.seek_back(edit self, axis: Axis, distance: Int) {
   proof {
     spec (was, at) = ((old self).passed(), @gap_start - @start)
     prove @passed() == was[..at] and @current == was[at]
-    prove @to_come() == was[at + 1..] + [old @current] + (old self).to_come()
     prove was == was[..at] + was[at..] and was[at..] == [was[at]] + was[at + 1..]
   }
 }
@@ -438,10 +430,6 @@ inline fn carry_back(edit slots: [Step], gap: Int, axis: Axis, distance: Int) ->
 
   var passed = Step {}, at = slots.size - gap - 1
   loop {
-    invariant 0 <= at < was.size and is_size(passed, was[at + 1..])
-    invariant distance < 0 or passed.along(axis) <= distance
-    invariant slots[..at + 1] == was[..at + 1] and slots[at + 1 + gap..] == was[at + 1..]
-
     step = slots[at]
     passed = passed.plus(step)
     if passed.along(axis) > distance or at == 0 { return (slots.size - gap - at, passed) }
@@ -464,10 +452,6 @@ inline fn carry_forward(edit slots: [Step], gap: Int, axis: Axis, distance: Int)
 
   var passed = Step {}, at = gap
   loop {
-    invariant gap <= at < slots.size and is_size(passed, was[..at - gap])
-    invariant distance <= 0 or passed.along(axis) < distance
-    invariant slots[..at - gap] == was[..at - gap] and slots[at..] == was[at - gap..]
-
     step = slots[at]
     passed = passed.plus(step)
     if passed.along(axis) >= distance or at == slots.size - 1 { return (at - gap + 1, passed) }

@@ -26,30 +26,13 @@ pub proof fn batch_level(
   require is_proper(was), are_in_order(pieces), took_pieces(was, now, axis, pieces, start, run)
   claim level(now, axis, at) == level(was, axis, at) + added_by(pieces, start + at)
 
-  unfold took_pieces(was, now, axis, pieces, start, run)
   level_bounds(was, axis, at)
   level_bounds(now, axis, at)
-  added_bounds(pieces, start + at)
-}
-
-pub proof fn batch_size(
-  was: [Step],
-  now: [Step],
-  axis: Axis,
-  pieces: [Piece],
-  start: Int,
-  run: Int,
-) {
-  require took_pieces(was, now, axis, pieces, start, run)
-  claim is_proper(now), total(now, axis) == total(was, axis)
-  claim total(now, axis.other()) == total(was, axis.other()) + length_of(pieces)
 }
 
 pub proof fn empty_batch(steps: [Step], axis: Axis, pieces: [Piece], start: Int, run: Int) {
   require is_proper(steps), pieces.size == 0
   claim took_pieces(steps, steps, axis, pieces, start, run)
-
-  unfold took_pieces(steps, steps, axis, pieces, start, run)
 }
 
 pub proof fn batch_of_one(
@@ -72,9 +55,6 @@ pub proof fn batch_of_one(
     piece.length,
     (piece.shared.0 - run, piece.shared.1 - run),
   )
-
-  unfold took_pieces(was, now, axis, [piece], start, run)
-  unfold is_insertion(was, now, axis, offset, piece.length)
 }
 
 // One batch has followed another. `count` is the size of the first.
@@ -97,23 +77,15 @@ pub proof fn longer_batch(
 
   claim took_pieces(was, now, axis, pieces, start, run)
 
-  unfold took_pieces(was, then, axis, first, start, run)
-  unfold took_pieces(then, now, axis, second, start, run)
-  prove pieces == first + second
   prove every at in 0..total(now, axis) {
     level(now, axis, at) == level(was, axis, at) + added_by(pieces, start + at)
-  } by {
-    prove added_by(pieces, start + at) == added_by(first, start + at) + added_by(second, start + at)
   }
 
   prove every at in 0..pieces.size {
     start <= pieces[at].offset <= start + total(was, axis)
       and (axis == :position or has_stretch(pieces, at, was, start, run))
   } by {
-    if at < count {
-      prove pieces[at] == first[at] and pieces[..at] == first[..at]
-    } else {
-      prove pieces[at] == second[at - count] and pieces[..at] == first + second[..at - count]
+    if at < count {} else {
       spec offset = pieces[at].offset
       batch_level(was, then, axis, first, start, run, offset - start)
       batch_level(was, then, axis, first, start, run, offset - start - 1)
@@ -121,8 +93,6 @@ pub proof fn longer_batch(
       added_bounds(first, offset - 1)
     }
   }
-
-  unfold took_pieces(was, now, axis, pieces, start, run)
 }
 
 // `start` and `run` are for the whole list.
@@ -160,9 +130,7 @@ pub proof fn batch_inside(
   batch_level(was, now, axis, pieces, inner_start, inner_run, last)
   added_bounds(pieces, inner_start)
   added_bounds(pieces, inner_start + last)
-  prove now.size > 0
   proper_parts(head, now, tail)
-  prove is_proper(head + now + tail)
   prove every at in 0..total(head + now + tail, axis) {
     level(head + now + tail, axis, at)
       == level(head + was + tail, axis, at) + added_by(pieces, start + at)
@@ -179,8 +147,6 @@ pub proof fn batch_inside(
       stretch_inside(head, was, tail, pieces[at].offset - inner_start)
     }
   }
-
-  unfold took_pieces(head + was + tail, head + now + tail, axis, pieces, start, run)
 }
 
 // A point is on the staircase.
@@ -195,7 +161,6 @@ pub proof fn point_on_both_axes(steps: [Step], axis: Axis, along: Int, across: I
 
   spec (size, other) = (total(steps, axis), axis.other())
   level_bounds(steps, axis, along - 1)
-  level_bounds(steps, axis, along)
   level_bounds(steps, other, across - 1)
   level_bounds(steps, other, across)
   if along < size and across > 0 { levels_agree(steps, axis, along, across - 1) }
@@ -213,11 +178,8 @@ pub proof fn areas_fill_rectangle(steps: [Step], axis: Axis, along: Int, across:
     areas_fill_rectangle(steps, axis, along, across - 1)
     point_on_both_axes(steps, axis, along, across)
     point_on_both_axes(steps, axis, along, across - 1)
-    area_grows(steps, axis.other(), across - 1)
   } else if along > 0 {
-    level_grows(steps, axis, along - 2, along - 1)
     areas_fill_rectangle(steps, axis, along - 1, across)
-    area_grows(steps, axis, along - 1)
   }
 }
 
@@ -236,8 +198,6 @@ proof fn inserted_area_until(
   if end > 0 {
     inserted_area_until(was, now, axis, offset, length, end - 1)
     inserted_level(was, now, axis, offset, length, end - 1)
-    unfold area_until(was, axis, end)
-    unfold area_until(now, axis, end)
   }
 }
 
@@ -253,10 +213,8 @@ pub proof fn inserted_area(was: [Step], now: [Step], axis: Axis, offset: Int, le
   claim whole_area(now)
     == whole_area(was) + length * if axis == :slope { offset } else { size - offset }
 
-  unfold is_insertion(was, now, axis, offset, length)
   inserted_area_until(was, now, axis, offset, length, size)
   if axis == :slope {
-    level_bounds(was, axis, size - 1)
     level_bounds(was, axis, size)
     level_bounds(now, axis, size - 1)
     level_bounds(now, axis, size)
@@ -281,9 +239,7 @@ pub proof fn more_runs(
   claim took_runs(was, now, pieces, done + count), total(now, :slope) == total(was, :slope)
 
   spec batch = pieces[..done + count]
-  prove batch[..done] == untold[..done] and batch[done..] == pieces[done..][..count]
   longer_batch(was, then, now, :slope, batch, done, 0, 0)
-  batch_size(was, now, :slope, batch, 0, 0)
 }
 
 pub proof fn one_more_run(
@@ -303,8 +259,5 @@ pub proof fn one_more_run(
 
   claim took_runs(was, now, pieces, done + 1), total(now, :slope) == total(was, :slope)
 
-  batch_size(was, then, :slope, untold[..done], 0, 0)
-  batch_of_one(then, now, :slope, piece, 0, 0)
-  prove pieces[done..][..1] == [piece]
   more_runs(was, then, now, untold, pieces, done, 1)
 }

@@ -15,12 +15,6 @@ pub proof fn level_of_two(head: Step?, tail: Step, axis: Axis, at: Int) {
   spec first = head else Step {}
   claim level(one_or_two(head, tail), axis, at)
     == step_level(first, axis, at) + step_level(tail, axis, at - first.along(axis))
-
-  level_of_join([first], [tail], axis, at)
-  level_of_step(first, axis, at)
-  level_of_step(tail, axis, at)
-  level_of_step(tail, axis, at - first.along(axis))
-  prove [first] + [tail] == [first, tail]
 }
 
 pub proof fn split_at(steps: [Step], at: Int) {
@@ -29,10 +23,6 @@ pub proof fn split_at(steps: [Step], at: Int) {
   claim is_proper(steps[..at]), is_proper([steps[at]]), is_proper(steps[at + 1..])
   claim total(steps[..at + 1], :position) == total(steps[..at], :position) + steps[at].run
   claim total(steps[..at + 1], :slope) == total(steps[..at], :slope) + steps[at].rise
-
-  prove steps == steps[..at] + [steps[at]] + steps[at + 1..]
-
-  proper_parts(steps[..at], [steps[at]], steps[at + 1..])
 }
 
 // An insertion's levels, including those past either end.
@@ -48,10 +38,8 @@ pub proof fn inserted_level(
   claim level(now, axis, at)
     == level(was, axis, at + min(offset, 0)) + if at >= max(offset, 0) { length } else { 0 }
 
-  unfold is_insertion(was, now, axis, offset, length)
   level_bounds(now, axis, at)
   level_bounds(was, axis, at + min(offset, 0))
-  proper_size(was)
 }
 
 // The offset is from the start of `was`.
@@ -75,15 +63,11 @@ pub proof fn insertion_inside(
   unfold is_insertion(was, now, axis, offset, length)
   proper_parts(head, was, tail)
   proper_size(head)
-  proper_size(was)
   proper_size(tail)
-  prove now.size > 0
   edge_levels(was)
   edge_levels(now)
   inserted_level(was, now, axis, offset, length, 0)
   inserted_level(was, now, axis, offset, length, total(now, axis) - 1)
-  level_bounds(was, axis, min(offset, 0))
-  proper_parts(head, now, tail)
   spec moved = min(offset, 0)
   prove every at in 0..total(head + now + tail, axis) {
     level(head + now + tail, axis, at)
@@ -93,21 +77,12 @@ pub proof fn insertion_inside(
     level_inside(head, was, tail, axis, at + moved)
     inserted_level(was, now, axis, offset, length, at - start)
   }
-
-  unfold is_insertion(head + was + tail, head + now + tail, axis, start + offset, length)
 }
 
 // A staircase that ends with a rise has reached its whole run by its last slope.
 pub proof fn last_level(steps: [Step]) {
   require is_proper(steps), steps.size == 0 or ends_with_rise(steps)
   claim level(steps, :slope, total(steps, :slope) - 1) == total(steps, :position)
-
-  if steps.size > 0 {
-    last = steps.size - 1
-    split_at(steps, last)
-    unfold level(steps, :slope, total(steps, :slope) - 1)
-    level_bounds(steps[..last], :slope, total(steps, :slope) - 1)
-  }
 }
 
 pub proof fn stretch_inside(head: [Step], steps: [Step], tail: [Step], offset: Int) {
@@ -118,7 +93,6 @@ pub proof fn stretch_inside(head: [Step], steps: [Step], tail: [Step], offset: I
   claim level(head + steps + tail, :slope, slope) == run + level(steps, :slope, offset)
   claim level(head + steps + tail, :slope, slope - 1) == run + level(steps, :slope, offset - 1)
 
-  proper_parts(head, steps, tail)
   level_inside(head, steps, tail, :slope, slope)
   level_inside(head, steps, tail, :slope, slope - 1)
   last_level(head)
@@ -144,7 +118,6 @@ pub proof fn insertion_at(
 
   claim is_insertion(was, now, axis, offset, length)
 
-  split_at(was, at)
   insertion_inside(was[..at], [was[at]], pieces, was[at + 1..], axis, rest, length)
 }
 
@@ -155,10 +128,7 @@ pub proof fn stretch_at_step(steps: [Step], at: Int, offset: Int) {
   claim level(steps, :slope, offset - 1) == start + if rest > 0 { steps[at].run } else { 0 }
   claim level(steps, :slope, offset) == start + if rest >= 0 { steps[at].run } else { 0 }
 
-  split_at(steps, at)
   stretch_inside(steps[..at], [steps[at]], steps[at + 1..], rest)
-  level_of_step(steps[at], :slope, rest)
-  level_of_step(steps[at], :slope, rest - 1)
 }
 
 pub proof fn found_at(steps: [Step], at: Int, axis: Axis, reach: Int) {
@@ -166,8 +136,6 @@ pub proof fn found_at(steps: [Step], at: Int, axis: Axis, reach: Int) {
 
   spec (run, rise) = (total(steps[..at], :position), total(steps[..at], :slope))
   claim is_found_at(steps, axis, reach, run, rise, steps[at])
-
-  unfold is_found_at(steps, axis, reach, run, rise, steps[at])
 }
 
 pub proof fn found_inside(
@@ -194,7 +162,6 @@ pub proof fn found_inside(
   )
   claim is_found_in_whole
 
-  unfold is_found_at(steps, axis, reach, run, rise, step)
   prove every at in 0..steps.size {
     if first_reaches(steps, at, axis, reach)
         and run == total(steps[..at], :position)
@@ -205,7 +172,6 @@ pub proof fn found_inside(
   } by {
     prove whole[..head.size + at] == head + steps[..at]
     prove whole[..head.size + at + 1] == head + steps[..at + 1]
-    found_at(whole, head.size + at, axis, total(head, axis) + reach)
   }
 }
 
@@ -224,18 +190,15 @@ pub proof fn found_levels(steps: [Step], axis: Axis, reach: Int, start: Step, st
 
   claim is_told
 
-  unfold is_found_at(steps, axis, reach, start.run, start.rise, step)
   prove every at in 0..steps.size {
     if first_reaches(steps, at, axis, reach) and is_size(start, steps[..at]) and step == steps[at] {
       is_told
     }
   } by {
-    split_at(steps, at)
     if axis == :slope {
       stretch_at_step(steps, at, reach - 1)
     } else {
       level_inside(steps[..at], [step], steps[at + 1..], axis, reach - 1)
-      level_of_step(step, axis, reach - 1 - start.run)
     }
   }
 }
@@ -252,7 +215,6 @@ pub proof fn start_trim_level(
   require is_proper(was), is_start_trim(was, now, axis, offset, gone), at >= 0
   claim level(now, axis, at) == level(was, axis, at + offset) - gone.along(axis.other())
 
-  unfold is_start_trim(was, now, axis, offset, gone)
   level_bounds(now, axis, at)
   level_bounds(was, axis, at + offset)
 }
@@ -280,14 +242,11 @@ pub proof fn start_trim_inside(
   claim is_start_trim(head + was + tail, now + tail, axis, start + offset, all_gone)
 
   unfold is_start_trim(was, now, axis, offset, gone)
-  prove was.size > 0 and now.size > 0
   proper_parts(head, was, tail)
   edge_levels(was)
   edge_levels(now)
-  start_trim_level(was, now, axis, offset, gone, total(now, axis) - 1)
   proper_join(now, tail)
   level_inside(head, was, tail, axis, start + offset)
-  level_bounds(was, axis, offset)
   area_inside(head, was, tail, gone.run)
   prove every at in 0..total(now + tail, axis) {
     level(now + tail, axis, at)
@@ -298,8 +257,6 @@ pub proof fn start_trim_inside(
     level_bounds(head, axis, at + (start + offset))
     start_trim_level(was, now, axis, offset, gone, at)
   }
-
-  unfold is_start_trim(head + was + tail, now + tail, axis, start + offset, all_gone)
 }
 
 // All of `tail` has gone, and the end of `was`. The distance is from the end of `was`.
@@ -362,18 +319,9 @@ pub proof fn start_trim_at(was: [Step], at: Int, head: Step, tail: Step, axis: A
 
   claim is_start_trim(was, [tail] + was[at + 1..], axis, gone.along(axis), gone)
 
-  split_at(was, at)
   spec offset = head.along(axis)
-  level_of_step(was[at], axis, offset)
   area_of_step(was[at], head.run)
-  prove every x in 0..tail.along(axis) {
-    level([tail], axis, x) == level([was[at]], axis, x + offset) - head.along(axis.other())
-  } by {
-    level_of_step(tail, axis, x)
-    level_of_step(was[at], axis, x + offset)
-  }
 
-  unfold is_start_trim([was[at]], [tail], axis, offset, head.span())
   start_trim_inside(was[..at], [was[at]], [tail], was[at + 1..], axis, offset, head.span(), gone)
 }
 
@@ -390,17 +338,9 @@ pub proof fn end_trim_at(was: [Step], at: Int, head: Step, tail: Step, axis: Axi
 
   claim is_end_trim(was, was[..at] + [head], axis, gone.along(axis), gone)
 
-  split_at(was, at)
   spec distance = tail.along(axis)
-  level_of_step(was[at], axis, head.along(axis) - 1)
   area_of_step(was[at], head.run)
-  area_of_step(was[at], was[at].run)
-  prove every x in 0..head.along(axis) { level([head], axis, x) == level([was[at]], axis, x) } by {
-    level_of_step(head, axis, x)
-    level_of_step(was[at], axis, x)
-  }
 
-  unfold is_end_trim([was[at]], [head], axis, distance, tail.span())
   end_trim_inside(was[..at], [was[at]], [head], later, axis, distance, tail.span(), gone)
 }
 
@@ -420,7 +360,6 @@ pub proof fn span_with_step(steps: [Step], at: Int) {
   claim area_until(steps[..at + 1], :position, total(steps[..at + 1], :position))
     == area_until(before, :position, total(before, :position)) + total(before, :slope) * step.run
 
-  prove steps[..at + 1] == before + [step]
   span_of_join(before, [step])
   area_of_step(step, step.run)
 }
@@ -436,8 +375,6 @@ pub proof fn area_with_step(steps: [Step], at: Int, end: Int) {
     area_until(steps, :position, end) == area_until(steps[..at], :position, end)
   }
 
-  split_at(steps, at)
-  prove steps[..at + 1] == steps[..at] + [steps[at]]
   area_of_join(steps[..at], [steps[at]], :position, end)
   area_of_step(steps[at], end - total(steps[..at], :position))
   area_of_join(steps[..at + 1], steps[at + 1..], :position, end)
@@ -453,8 +390,6 @@ pub proof fn piece_at_end(was: [Step], now: [Step], axis: Axis, before: Int, aft
 
   claim is_lengthening(was, now, axis, before, after)
 
-  unfold is_insertion(was, now, across, offset, before + after)
-  proper_size(was)
   prove every at in 0..total(now, axis) {
     level(now, axis, at) == level(was, axis, at - before)
   } by {
@@ -464,7 +399,6 @@ pub proof fn piece_at_end(was: [Step], now: [Step], axis: Axis, before: Int, aft
     if lower < total(was, across) {
       levels_agree(now, axis, at, lower)
       level_bounds(was, across, lower)
-      prove level(now, across, lower) == level(was, across, lower) + before
       if 0 <= at - before < total(was, axis) { levels_agree(was, axis, at - before, lower) }
     }
   }
@@ -500,7 +434,6 @@ pub proof fn lengthened_to_reach(was: [Step], now: [Step], axis: Axis, offset: I
   claim is_lengthening(was, now, axis, max(-offset, 0), max(offset - total(was, axis), 0))
   claim total(was, axis) >= 0
 
-  proper_size(was)
   piece_at_end(was, now, axis, max(-offset, 0), max(offset - total(was, axis), 0))
 }
 
@@ -521,8 +454,6 @@ pub proof fn piece_after_lengthening(
   lengthened_to_reach(was, longer, axis, offset)
   lengthened_level(was, longer, axis, before, after, max(offset, 0))
   lengthened_level(was, longer, axis, before, after, max(offset, 0) - 1)
-  unfold is_insertion(longer, now, axis, max(offset, 0), length)
-  unfold is_insertion(was, now, axis, offset, length)
 }
 
 pub proof fn area_over_join(a: [Step], b: [Step], distance: Int) {
@@ -539,7 +470,6 @@ pub proof fn area_over_step(step: Step, distance: Int) {
   claim area_over([step], distance) == step.rise * max(distance, 0)
 
   area_of_step(step, step.run)
-  area_of_step(step, step.run - distance)
 }
 
 pub proof fn area_over_nothing(steps: [Step], distance: Int) {
@@ -566,7 +496,6 @@ pub proof fn area_over_with_step(steps: [Step], at: Int, distance: Int) {
   area_over_join([steps[at]], steps[at + 1..], distance)
   area_over_step(steps[at], rest)
   area_over_join(steps[..at], steps[at..], distance)
-  if steps[at].run >= rest { area_over_nothing(steps[..at], rest - steps[at].run) }
 }
 
 // What one more step adds to the span of those after it.
@@ -578,7 +507,6 @@ pub proof fn span_from_step(steps: [Step], at: Int) {
   claim total(steps[at..], :slope) == step.rise + total(later, :slope)
   claim whole_area(steps[at..]) == step.rise * total(later, :position) + whole_area(later)
 
-  prove steps[at..] == [step] + later
   span_of_join([step], later)
   area_of_step(step, step.run)
 }
@@ -600,7 +528,6 @@ pub proof fn start_trim_across(
   spec across = axis.other()
   claim level(now, across, at) == level(was, across, at + gone.along(across)) - offset
 
-  unfold is_start_trim(was, now, axis, offset, gone)
   spec moved = at + gone.along(across)
   level_bounds(was, axis, offset)
   level_bounds(now, across, at)
@@ -631,13 +558,11 @@ pub proof fn start_trim_area(
   claim area_until(was, :position, gone.run + end)
     == gone.area + gone.rise * end + area_until(now, :position, end)
 
-  unfold is_start_trim(was, now, axis, offset, gone)
   if end > 0 {
     start_trim_area(was, now, axis, offset, gone, end - 1)
     start_trim_level(was, now, axis, offset, gone, end - 1)
     start_trim_across(was, now, axis, offset, gone, end - 1)
     area_grows(was, :position, gone.run + end - 1)
-    area_grows(now, :position, end - 1)
   }
 }
 
@@ -650,9 +575,6 @@ pub proof fn start_trim_span(was: [Step], now: [Step], axis: Axis, offset: Int, 
   claim total(was, :slope) == gone.rise + total(now, :slope)
   claim whole_area(was) == gone.area + gone.rise * total(now, :position) + whole_area(now)
 
-  unfold is_start_trim(was, now, axis, offset, gone)
-  proper_size(now)
-  level_bounds(was, axis, offset)
   start_trim_area(was, now, axis, offset, gone, total(now, :position))
 }
 
@@ -707,8 +629,6 @@ pub proof fn end_trim_area(
   if end > 0 {
     end_trim_area(was, now, axis, distance, gone, end - 1)
     end_trim_level(was, now, axis, distance, gone, :position, end - 1)
-    unfold area_until(was, :position, end)
-    unfold area_until(now, :position, end)
   }
 }
 
@@ -722,6 +642,5 @@ pub proof fn end_trim_span(was: [Step], now: [Step], axis: Axis, distance: Int, 
   claim whole_area(was) == whole_area(now) + total(now, :slope) * gone.run + gone.area
 
   unfold is_end_trim(was, now, axis, distance, gone)
-  level_bounds(was, axis, total(now, axis) - 1)
   end_trim_area(was, now, axis, distance, gone, total(now, :position))
 }

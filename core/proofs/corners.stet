@@ -81,7 +81,6 @@ proof fn packed_steps(ends: [Step]) {
   claim starts_with_run(steps) == (ends[0].run > 0)
 
   packed_prefix(ends, steps.size)
-  prove every at in 0..steps.size { steps[at] == step_in(ends, at) }
 }
 
 // Between two corners, the level is what they say.
@@ -103,7 +102,6 @@ proof fn level_on(ends: [Step], axis: Axis, at: Int, offset: Int) {
   level_bounds(steps, axis, offset)
   if 0 <= at < steps.size {
     packed_prefix(ends, at)
-    split_at(steps, at)
     level_inside(steps[..at], [steps[at]], steps[at + 1..], axis, offset)
     level_of_step(steps[at], axis, offset - start_in(ends, at).along(axis))
   }
@@ -126,12 +124,7 @@ proof fn area_on(ends: [Step], at: Int, from: Int, to: Int) {
   claim area_until(steps_in(ends), :position, to)
     == area_until(steps_in(ends), :position, from) + start_in(ends, at).rise * (to - from)
 
-  if from < to {
-    packed_steps(ends)
-    area_between(steps_in(ends), :position, from, to)
-    level_on(ends, :position, at, from)
-    level_on(ends, :position, at, to - 1)
-  }
+  if from < to { level_on(ends, :position, at, to - 1) }
 }
 
 // The area under the first few lanes, as far as a position.
@@ -160,19 +153,10 @@ proof fn packed_from(ends: [Step], steps: [Step]) {
     step = steps.get(at) else Step {}
     ends[at].run == start_in(ends, at).run + step.run
       and ends[at].rise == start_in(ends, at).rise + step.rise
-  } by {
-    if at < steps.size { split_at(steps, at) }
-  }
-
-  prove every later in 0..max_steps {
-    every at in 0..later {
-      ends[at].run <= ends[later].run and ends[at].rise <= ends[later].rise
-    }
   }
 
   prove is_packed(ends)
   prove ends[steps.size - 1] == ends[max_steps - 1]
-  prove last_used(ends) == steps.size - 1
 }
 
 proof fn found_in_lane(ends: [Step], axis: Axis, reach: Int, at: Int) {
@@ -181,11 +165,8 @@ proof fn found_in_lane(ends: [Step], axis: Axis, reach: Int, at: Int) {
   require ends[at] == ends[max_steps - 1] or ends[at].along(axis) >= reach
   claim is_found(steps_in(ends), axis, reach, start_in(ends, at), step_in(ends, at))
 
-  prove at <= last_used(ends)
-
   packed_prefix(ends, at)
   packed_prefix(ends, at + 1)
-  found_at(steps_in(ends), at, axis, reach)
 }
 
 // Each lane holds the same corner or the one before it, grown by a piece if it's past that. `at` is
@@ -229,7 +210,6 @@ proof fn insertion_by_lanes(was: [Step], now: [Step], axis: Axis, offset: Int, l
 
   packed_steps(was)
   packed_steps(now)
-  unfold is_insertion(steps_in(was), steps_in(now), axis, offset, length)
 }
 
 proof fn rise_went_in(was: [Step], now: [Step], at: Int, offset: Int, length: Int) {
@@ -240,7 +220,7 @@ proof fn rise_went_in(was: [Step], now: [Step], at: Int, offset: Int, length: In
   claim is_packed(now), is_insertion(steps_in(was), steps_in(now), :position, offset, length)
   claim if was[at].run == offset { has_free_lane(now) == has_free_lane(was) }
 
-  prove is_packed(now) by { cases was[at].run == offset }
+  prove is_packed(now)
   prove every x in 0..now[max_steps - 1].run {
     level(steps_in(now), :position, x)
       == level(steps_in(was), :position, x) + if x >= offset { length } else { 0 }
@@ -290,7 +270,7 @@ proof fn run_went_in(was: [Step], now: [Step], at: Int, offset: Int, length: Int
   claim level(steps_in(was), :slope, offset)
     == if is_joined(was, at, offset) { was[at + Int(offset > 0)].run } else { from }
 
-  prove is_packed(now) by { cases is_joined(was, at, offset) }
+  prove is_packed(now)
   prove every x in 0..now[max_steps - 1].rise {
     level(steps_in(now), :slope, x)
       == level(steps_in(was), :slope, x) + if x >= offset { length } else { 0 }
@@ -318,7 +298,6 @@ proof fn run_went_first(was: [Step], now: [Step], offset: Int, length: Int) {
   claim is_stretch((0, 0), steps_in(was), offset)
 
   packed_steps(was)
-  prove is_packed(now)
   prove every x in 0..now[max_steps - 1].rise {
     level(steps_in(now), :slope, x) == level(steps_in(was), :slope, x + offset) + length
   } by {
@@ -390,7 +369,6 @@ proof fn start_went(was: [Step], now: [Step], at: Int, axis: Axis, gone: Span) {
 
   claim is_packed(now), is_start_trim(steps_in(was), steps_in(now), axis, offset, gone)
 
-  prove is_packed(now) by { cases axis }
   packed_steps(was)
   packed_steps(now)
   level_on(was, axis, at, offset)
@@ -426,7 +404,6 @@ proof fn end_went(was: [Step], now: [Step], at: Int, axis: Axis, cut: Step, gone
     now[k] == if k < at { was[k] } else { cut }
   }
 
-  prove is_packed(now) by { cases axis }
   packed_steps(was)
   packed_steps(now)
   level_on(was, axis, at, offset - 1)
@@ -437,8 +414,6 @@ proof fn end_went(was: [Step], now: [Step], at: Int, axis: Axis, cut: Step, gone
     level_on(now, axis, k, x)
     level_on(was, axis, k, x)
   }
-
-  unfold is_end_trim(steps_in(was), steps_in(now), axis, gone.along(axis), gone)
 }
 
 // A run at the start joins the first step, and a rise at the end joins the last.
@@ -455,8 +430,6 @@ pub spec fn low_bits(count: Int) -> u32 {
 
 pub proof fn one_more_bit(count: Int) {
   require 0 <= count <= 16
-  claim low_bits(0) == 0, low_bits(count).count_ones() == count by { cases count }
-  claim if count < 16 { low_bits(count) | (u32(1) << count) == low_bits(count + 1) } by {
-    cases count
-  }
+  claim low_bits(0) == 0, low_bits(count).count_ones() == count
+  claim if count < 16 { low_bits(count) | (u32(1) << count) == low_bits(count + 1) }
 }

@@ -10,10 +10,8 @@ proof fn point_has_height(outline: Outline, axis: Axis, point: Point, unit: Int)
 
   claim outline.has_point(point, axis, at, unit)
 
-  outline_facts(outline, axis)
   across_bounds(outline, axis, at)
   passes_both_ways(outline, axis, at, across)
-  cases axis
 }
 
 // Some bends are those from the first corner to a point, as if the range had no ends. There's no
@@ -68,7 +66,6 @@ proof fn along_run(outline: Outline, point: Point, at: Int) {
   proper_size(steps[..at])
   level_inside(steps[..at], [step], steps[at + 1..], :position, end - outline.first.position)
   level_bounds(steps[..at], :position, end - outline.first.position)
-  level_of_step(step, :position, step.run)
   level_bounds(steps[at + 1..], :position, 0)
   if step.run > 0 {
     level_inside(
@@ -97,8 +94,6 @@ proof fn bend_is_turn(outline: Outline, x: Int) {
   }
 
   facts_at(outline, :position, x)
-  height_grows(outline, :position, x - 1)
-  height_grows(outline, :position, x)
 }
 
 proof fn bends_begin(outline: Outline) {
@@ -110,9 +105,6 @@ proof fn bends_begin(outline: Outline) {
   }
 
   facts_at(outline, :position, outline.first.position)
-  if outline.is_straight(:position) {
-    prove every x: Int { not is_bend(outline, x) } by { bend_is_turn(outline, x) }
-  }
 }
 
 // The slope is steady from each bend to the next.
@@ -122,14 +114,11 @@ proof fn bend_is_listed(bends: [Bend], outline: Outline, x: Int, at: Int) {
   decreases at
   claim any k in 0..bends.size { bends[k].position == x }
 
-  bend_is_turn(outline, x)
   if at > 0 and x <= bends[at - 1].position {
     bend_is_listed(bends, outline, x, at - 1)
   } else if at > 0 {
     across_grows(outline, :position, bends[at - 1].position, x - 1)
-    across_grows(outline, :position, x - 1, x)
     across_grows(outline, :position, x, bends[at].position - 1)
-    prove bends[at].position == x
   }
 }
 
@@ -228,11 +217,7 @@ proof fn one_piece_costs(outline: Outline, axis: Axis, position: Int) {
     == height_from(first, :position, position)
       + (outline.last.slope - first.slope) * max(position - first.position, 0)
 
-  unfold outline.is_well_formed()
-  if outline.steps.size == 0 {
-    area_of_nothing(outline.steps, :position, position - first.position)
-  } else {
-    prove outline.steps == [outline.steps[0]]
+  if outline.steps.size == 0 {} else {
     area_of_step(outline.steps[0], position - first.position)
     area_of_step(outline.steps[0], outline.steps[0].run)
   }
@@ -258,12 +243,9 @@ proof fn one_more_slope(steps: [Step], costs: [Int], bend: Int, step: Step) {
 
   claim has_slopes_of(steps + [step], costs, bend + step.run)
 
-  proper_join(steps, [step])
   prove every at in 0..bend + step.run {
     level(steps + [step], :position, at) == (costs[at + 1] - costs[at]) - (costs[1] - costs[0])
   } by {
-    level_of_join(steps, [step], :position, at)
-    level_of_step(step, :position, at - bend)
     level_bounds(steps, :position, at)
   }
 }
@@ -274,10 +256,7 @@ proof fn table_costs(first: Point, steps: [Step], costs: [Int], at: Int) {
   decreases at
   claim first.cost_along(steps, first.position + at) == costs[at]
 
-  if at > 0 {
-    table_costs(first, steps, costs, at - 1)
-    area_grows(steps, :position, at - 1)
-  }
+  if at > 0 { table_costs(first, steps, costs, at - 1) }
 }
 
 // Both curves have a slope, and the part has it between two positions.
@@ -316,11 +295,7 @@ proof fn no_runs_outside(part: Outline, rest: Outline) {
 
   prove every slope in -max_coordinate..max_coordinate + 1 {
     part.first.slope <= slope <= part.last.slope or not is_shared_run(part, rest, slope)
-  } by {
-    facts_at(part, :slope, slope)
   }
-
-  facts_at(part, :slope, part.first.slope)
 }
 
 proof fn no_runs_on_rise(part: Outline, rest: Outline, at: Int) {
@@ -335,8 +310,6 @@ proof fn no_runs_on_rise(part: Outline, rest: Outline, at: Int) {
   claim step.rise >= 0, (step.rise == 0) == (at == steps.size - 1 and part.lead_out == :slope)
 
   outline_facts(part, :slope)
-  split_at(steps, at)
-  proper_size(steps[..at])
   proper_size(steps[at + 1..])
   prove every inside in slope + 1..slope + step.rise { not is_shared_run(part, rest, inside) } by {
     stretch_at_step(steps, at, inside - part.first.slope)
@@ -366,7 +339,6 @@ proof fn pairings_are_complete(pairings: [Pairing], part: Outline, rest: Outline
 
   spec (first, last) = (pairings[0], pairings[pairings.size - 1])
   prove first.is_first(part, rest) by {
-    prove has_no_runs(part, rest, slope_past(pairings[..0]), first.slope)
     facts_at(part, :slope, first.slope)
     if first.part.low is some(low) and part.allows(low - 1) {
       unit_is_on_run(part, rest, low - 1)
@@ -384,7 +356,6 @@ proof fn pairings_are_complete(pairings: [Pairing], part: Outline, rest: Outline
 
   prove every at in 1..pairings.size { pairings[at].follows(pairings[at - 1]) } by {
     spec (earlier, later) = (pairings[at - 1].slope, pairings[at].slope)
-    prove slope_past(pairings[..at]) == earlier + 1
     facts_at(part, :slope, earlier)
     facts_at(part, :slope, later)
     across_grows(part, :slope, earlier, later - 1)
@@ -393,7 +364,6 @@ proof fn pairings_are_complete(pairings: [Pairing], part: Outline, rest: Outline
       unit_is_on_run(part, rest, high)
       across_grows(part, :slope, part.across(:position, high), earlier)
       across_grows(part, :slope, later - 1, part.across(:position, high) - 1)
-      prove not is_shared_run(part, rest, part.across(:position, high))
     }
   }
 }

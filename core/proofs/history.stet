@@ -84,15 +84,11 @@ proof fn record_after(others: [Int], words: [Int], latest: Limits) {
   decreases words.size
   claim record_in(others + words, latest) == record_in(words, latest)
 
-  unfold record_in(words, latest)
-  unfold record_in(others + words, latest)
   spec (all, size, header) = (others + words, words.size, words[words.size - 1])
   spec (event, layout) = (event_of(header), layout_of(header))
-  prove every end in 0..=size { all[..others.size + end] == others + words[..end] }
   if header < 0 {
     record_after(others, words[..size - 2], Limits { ..latest, low: latest.low - words[size - 2] })
   } else if event == :move {
-    split_after(others, words, size - 1, layout)
     record_after(others, words[..size - 1 - layout.size()], latest)
   } else if event == :limits {
     record_after(others, words[..size - 4], Limits {
@@ -106,20 +102,9 @@ proof fn record_after(others: [Int], words: [Int], latest: Limits) {
     if event == :same_position {
       record_after(others, words[..own_end], latest)
     } else {
-      split_after(others, words, own_end, layout)
       record_after(others, words[..own_end - layout.size()], latest)
     }
   }
-}
-
-proof fn split_after(others: [Int], words: [Int], end: Int, layout: Layout) {
-  require 0 <= end <= words.size, split_start(words[..end], layout) is not none
-
-  spec (all, start) = (others + words, end - layout.size())
-  claim split_start(all[..others.size + end], layout) == others.size + start
-  claim all[others.size + start..others.size + end] == words[start..end]
-
-  prove all[..others.size + end][others.size + start..] == words[..end][start..]
 }
 
 // Until there has been a free move, its limits don't matter.
@@ -128,8 +113,6 @@ proof fn limits_are_unused(words: [Int], latest: Limits, other: Limits) {
   decreases words.size
   claim record_in(words, other) == record_in(words, latest)
 
-  unfold record_in(words, latest)
-  unfold record_in(words, other)
   spec (size, header) = (words.size, words[words.size - 1])
   spec (event, layout) = (event_of(header), layout_of(header))
   if event == :move {
@@ -199,29 +182,6 @@ spec fn History.has_fields_of(self, other: History) -> Bool {
   @moves == other.moves and @branches == other.branches and @latest == other.latest
 }
 
-proof fn split_was_written(
-  was: History,
-  now: History,
-  layout: Layout,
-  part: Outline,
-  rest: Outline,
-) {
-  spec start = was.tape.loose.size
-
-  require was.is_valid(), now.has_fields_of(was), start < now.tape.loose.size
-
-  spec written = now.tape.loose[start..]
-
-  require now.tape.contents() == was.tape.contents() + written
-  require layout.can_read(written), layout.read(written).divides(part, rest)
-
-  claim now.took_split(was, layout, part, rest)
-
-  spec size = was.tape.contents().size
-  prove now.tape.contents()[..size] == was.tape.contents()
-    and now.tape.contents()[size..] == written
-}
-
 // Some words end with a branch, beside the plan's own words, and then the two that tell them apart.
 spec fn has_branch(words: [Int], own: [Int], branch: Record) -> Bool {
   size = words.size
@@ -273,13 +233,7 @@ proof fn merge_was_written(
   spec (own_end, branch_end) =
     (size - 2 - max(then[size - 1], 0), size - 2 + min(then[size - 1], 0))
   spec others = then[..own_end - own.size]
-  unfold record_in(own[..start], latest)
-  prove now[..branch_end] == then[..branch_end]
-    and now[..others.size + start] == others + own[..start]
-  prove now[..own_end][others.size + start..] == own[start..]
-    and now[others.size + start..own_end] == own[start..]
   record_after(others, own[..start], latest)
-  unfold record_in(now, latest)
 }
 
 // What a walk has yet to go back through.
@@ -326,15 +280,6 @@ proof fn last_event(words: [Int], end: Int, latest: Limits) {
 
   spec record = record_in(words[..end], latest) else :start(0)
   claim end >= 2 and is_last_event(words, end, latest, record)
-
-  unfold record_in(words[..end], latest)
-  prove every earlier in 0..=end { words[..end][..earlier] == words[..earlier] }
-  spec (event, layout) = (event_of(words[end - 1]), layout_of(words[end - 1]))
-  if words[end - 1] >= 0 and event != :start and event != :limits and event != :same_position {
-    spec to = if event == :move { end - 1 } else { end - 3 - max(words[end - 2], 0) }
-    prove words[..end][to - layout.size()..to] == words[to - layout.size()..to]
-    prove words[..to][to - layout.size()..] == words[to - layout.size()..to]
-  }
 }
 
 spec fn has_split_at(words: [Int], end: Int, layout: Layout, split: Split) -> Bool {
@@ -400,9 +345,6 @@ spec fn waiting_paths(walks: [Walk], words: [Int]) -> [Path] {
 proof fn one_more_walk(walks: [Walk], walk: Walk, words: [Int]) {
   claim waiting_paths(walks + [walk], words) == waiting_paths(walks, words) + walk.paths(words)
   claim all_fit(walks + [walk], words) == (all_fit(walks, words) and walk.fits(words))
-
-  prove every at in 0..walks.size { (walks + [walk])[at] == walks[at] }
-  prove (walks + [walk])[walks.size] == walk
 }
 
 spec fn all_fit(walks: [Walk], words: [Int]) -> Bool {
@@ -416,9 +358,6 @@ proof fn move_was_written(was: [Int], now: [Int], latest: Limits, layout: Layout
   claim if record_in(was[..start], latest) is some(earlier) {
     record_in(now, latest) == Record.moved(earlier, :priced(layout.read(was[start..])))
   }
-
-  prove now[..start] == was[..start] and now[start..was.size] == was[start..]
-  unfold record_in(now, latest)
 }
 
 proof fn move_is_undone(record: Record, end: Int, later: [Int]) {
@@ -428,11 +367,6 @@ proof fn move_is_undone(record: Record, end: Int, later: [Int]) {
     paths_from(record, end, later) == paths_from(earlier, from, [end] + later)
       and record.fits(end) == earlier.fits(from)
       and record.move_count() == earlier.move_count() + 1
-  }
-
-  if record is :moved(earlier, move) {
-    prove record.positions(end) + later
-      == earlier.positions(end - move.amount(end)) + ([end] + later)
   }
 }
 
@@ -450,12 +384,5 @@ proof fn merge_is_undone(record: Record, end: Int, later: [Int]) {
         == paths_from(earlier, end - share, [end] + later) + paths_from(branch, share, [])
       and record.fits(end) == (earlier.fits(end - share) and branch.fits(share))
       and record.move_count() == earlier.move_count() + 1
-  }
-
-  if record is :added(_, branch) { prove branch.positions(end) + [] == branch.positions(end) }
-  if record is :shared(earlier, branch, split, side) {
-    share = branch_share(split, side, end)
-    prove branch.positions(share) + [] == branch.positions(share)
-    prove record.positions(end) + later == earlier.positions(end - share) + ([end] + later)
   }
 }

@@ -46,14 +46,10 @@ proof fn long_parts(long: LongStairs) {
   claim whole_area(middle + tail)
     == whole_area(middle) + total(middle, :slope) * total(tail, :position) + whole_area(tail)
 
-  proper_parts(head, middle, tail)
-  proper_join(head, middle)
   proper_join(middle, tail)
   span_of_join(head, middle)
   span_of_join(middle, tail)
   proper_size(head)
-  proper_size(middle)
-  proper_size(tail)
 }
 
 // The cost at a position, from whichever of the three parts has it.
@@ -112,9 +108,6 @@ proof fn piece_in_part(
 
   insertion_inside(head, was, now, tail, axis, within, length)
   if axis == :slope { stretch_inside(head, was, tail, within) }
-  unfold is_insertion(was, now, axis, within, length)
-  unfold is_insertion(head + was + tail, head + now + tail, axis, offset, length)
-  proper_parts(head, was, tail)
   proper_size(was)
 }
 
@@ -151,24 +144,10 @@ proof fn runs_in_side(was: LongStairs, now: LongStairs, pieces: [Piece], is_befo
 
   if is_before {
     spec back = was.window.held() + was.tail()
-    prove 0 <= pieces[0].offset < total(was.head(), :slope)
-    prove was.held() == [] + was.head() + back and now.held() == [] + now.head() + back
     batch_inside([], was.head(), now.head(), back, :slope, pieces, 0, 0)
-    batch_size(was.head(), now.head(), :slope, pieces, 0, 0)
   } else {
-    prove was.held() == front + was.tail() + [] and now.held() == front + now.tail() + []
     batch_inside(front, was.tail(), now.tail(), [], :slope, pieces, 0, 0)
-    batch_size(
-      was.tail(),
-      now.tail(),
-      :slope,
-      pieces,
-      total(front, :slope),
-      total(front, :position),
-    )
   }
-
-  batch_size(was.held(), now.held(), :slope, pieces, 0, 0)
 }
 
 // The steps before, in and after the part that a search for some reach ends in.
@@ -192,7 +171,6 @@ proof fn found_in_part(long: LongStairs, axis: Axis, reach: Int, start: Step, st
 
   claim is_found(long.held(), axis, reach, start, step)
 
-  prove long.held() == head + steps + tail
   found_inside(head, steps, tail, axis, within, run, rise, step)
 }
 
@@ -214,7 +192,6 @@ proof fn piece_in_side(was: LongStairs, now: LongStairs, axis: Axis, pieces: [Pi
   claim total(changed, axis) == total(side, axis),
     total(changed, axis.other()) == total(side, axis.other()) + piece.length
 
-  prove was.held() == head + side + tail and pieces == [piece]
   batch_of_one(side, changed, axis, piece, total(head, axis), total(head, :position))
   piece_in_part(head, side, changed, tail, axis, piece.offset, piece.length, piece.shared)
 }
@@ -226,11 +203,6 @@ proof fn proper_ends(head: [Step], middle: [Step], tail: [Step], at: Int) {
     is_proper(head + middle[..at])
       and is_proper(middle[at..] + tail)
       and head + middle + tail == (head + middle[..at]) + (middle[at..] + tail)
-  }
-
-  if 0 <= at <= middle.size {
-    prove head + middle + tail == (head + middle[..at]) + (middle[at..] + tail)
-    proper_join(head + middle[..at], middle[at..] + tail)
   }
 }
 
@@ -259,10 +231,7 @@ proof fn start_of_part_went(
     total(kept, :slope) == total(steps, :slope) - gone.rise
 
   long_parts(was)
-  prove was.held() == head + steps + tail
   start_trim_inside(head, steps, kept, tail, axis, within, gone, all_gone)
-  unfold is_start_trim(was.held(), kept + tail, axis, offset, all_gone)
-  unfold is_start_trim(steps, kept, axis, within, gone)
 }
 
 // All of the parts after one have gone, and the end of that one.

@@ -97,9 +97,6 @@ pub proof fn merge_bounds(a: Outline, b: Outline, axis: Axis) {
   claim only_touch(a, b, axis) or start_unit(a, b, axis) <= end_unit(a, b, axis)
   claim a.holds_merge(axis, from, start_unit(a, b, axis), to, end_unit(a, b, axis))
   claim b.holds_merge(axis, from, start_unit(a, b, axis), to, end_unit(a, b, axis))
-
-  outline_facts(a, axis)
-  outline_facts(b, axis)
 }
 
 // Where a merge has no end, it keeps all of a curve's steps on that side.
@@ -192,14 +189,10 @@ proof fn merged_height(merged: Outline, a: Outline, b: Outline, axis: Axis, at: 
 
   claim merged.height(axis, at) == a.height(axis, at) + b.height(axis, at)
 
-  merge_bounds(a, b, axis)
-  outline_facts(a, axis)
-  outline_facts(b, axis)
   if at != from {
     spec unit = if at > from { at - 1 } else { at }
     merged_height(merged, a, b, axis, if at > from { at - 1 } else { at + 1 })
     merged_across(merged, a, b, axis, unit)
-    height_grows(merged, axis, unit)
     height_grows(a, axis, unit)
     height_grows(b, axis, unit)
   }
@@ -213,8 +206,6 @@ pub proof fn merge_is_made(merged: Outline, a: Outline, b: Outline, axis: Axis) 
     has_merged_steps(merged, a, b, axis)
   claim merged.is_well_formed(), is_merge(merged, a, b, axis)
 
-  spec (from, to) = (merge_start(a, b, axis), merge_end(a, b, axis))
-  merge_bounds(a, b, axis)
   prove every at: Int {
     merged.covers(axis, at) == (a.covers(axis, at) and b.covers(axis, at))
       and (not merged.covers(axis, at)
@@ -223,8 +214,6 @@ pub proof fn merge_is_made(merged: Outline, a: Outline, b: Outline, axis: Axis) 
     if merged.covers(axis, at) { merged_height(merged, a, b, axis, at) }
   }
 
-  unfold is_merge(merged, a, b, axis)
-  merged_height(merged, a, b, axis, to)
   merge_turns(merged, a, b, axis)
   formed_along(merged, axis)
 }
@@ -240,17 +229,8 @@ proof fn merge_turns(merged: Outline, a: Outline, b: Outline, axis: Axis) {
 
   spec (from, to) = (merge_start(a, b, axis), merge_end(a, b, axis))
   merge_bounds(a, b, axis)
-  proper_size(merged.steps)
-  across_bounds(merged, axis, from)
-  across_bounds(merged, axis, to)
-  prove (merged.steps.size == 0)
-    == (from == to and merged.first.along(axis.other()) == merged.last.along(axis.other()))
-  if from < to {
-    merged_across(merged, a, b, axis, from)
-    merged_across(merged, a, b, axis, to - 1)
-  }
+  if from < to { merged_across(merged, a, b, axis, from) }
 
-  if a.is_straight(axis) and b.is_straight(axis) { outline_facts(b, axis) }
   if common_low(a, b, axis) is none {
     first_turn(a, b, axis, from)
     first_turn(a, b, axis, from - 1)
@@ -309,9 +289,6 @@ pub proof fn merge_has_corners(merged: Outline, a: Outline, b: Outline, axis: Ax
   claim has_merged_corners(merged, a, b, axis)
 
   spec (first, last) = (merged.first.along(axis), merged.last.along(axis))
-  spec (from, to) = (merge_start(a, b, axis), merge_end(a, b, axis))
-  merge_extent(merged, a, b, axis)
-  merge_bounds(a, b, axis)
   outline_facts(merged, axis)
   merge_has_start(merged, a, b, axis)
   merge_has_end(merged, a, b, axis)
@@ -321,8 +298,6 @@ pub proof fn merge_has_corners(merged: Outline, a: Outline, b: Outline, axis: Ax
   merge_at(merged, a, b, axis, first)
   merge_at(merged, a, b, axis, last - 1)
   merge_at(merged, a, b, axis, last)
-  prove is_merged_point(merged.first, a, b, axis, from, start_unit(a, b, axis))
-  prove is_merged_point(merged.last, a, b, axis, to, end_unit(a, b, axis))
 }
 
 proof fn merge_has_start(merged: Outline, a: Outline, b: Outline, axis: Axis) {
@@ -336,7 +311,6 @@ proof fn merge_has_start(merged: Outline, a: Outline, b: Outline, axis: Axis) {
   outline_facts(merged, axis)
   if merged.lead_in == axis {
     spec far = -max_coordinate - 1
-    if a.is_straight(axis) and b.is_straight(axis) { outline_facts(b, axis) }
     merge_at(merged, a, b, axis, far)
     across_bounds(merged, axis, far)
     first_turn(a, b, axis, far)
@@ -358,7 +332,6 @@ proof fn merge_has_end(merged: Outline, a: Outline, b: Outline, axis: Axis) {
   merge_bounds(a, b, axis)
   outline_facts(merged, axis)
   if merged.lead_out == axis {
-    if a.is_straight(axis) and b.is_straight(axis) { outline_facts(b, axis) }
     merge_at(merged, a, b, axis, max_coordinate)
     across_bounds(merged, axis, max_coordinate)
     last_turn(a, b, axis, max_coordinate)
@@ -419,10 +392,6 @@ pub proof fn merge_is_reached(merged: Outline, a: Outline, b: Outline, sum: Int)
   passes_both_ways(merged, :position, sum, slope)
   merge_at(merged, a, b, :slope, slope - 1)
   merge_at(merged, a, b, :slope, slope)
-  outline_facts(a, :slope)
-  outline_facts(b, :slope)
-  across_bounds(a, :slope, slope)
-  across_bounds(b, :slope, slope)
   same_slope_is_cheapest(merged, a, b, slope, sum - share, share)
 }
 
@@ -440,9 +409,7 @@ pub proof fn merge_is_cheapest(merged: Outline, a: Outline, b: Outline, x: Int, 
   spec slope = merged.across(:position, x + y)
   passes_somewhere(merged, :position, x + y)
   passes_both_ways(merged, :position, x + y, slope)
-  merge_at(merged, a, b, :slope, slope)
   under_line(a, slope, x)
-  under_line(b, slope, y)
 }
 
 proof fn under_line(outline: Outline, slope: Int, position: Int) {
@@ -450,8 +417,6 @@ proof fn under_line(outline: Outline, slope: Int, position: Int) {
   claim slope * position - outline.cost(position) <= outline.height(:slope, slope)
 
   spec touch = outline.across(:slope, slope)
-  outline_facts(outline, :slope)
-  passes_somewhere(outline, :slope, slope)
   passes_both_ways(outline, :slope, slope, touch)
   stays_above(outline, :position, touch, slope, position)
 }
@@ -465,14 +430,8 @@ pub proof fn merge_range(merged: Outline, a: Outline, b: Outline) {
   claim if merged.lead_out == :slope { merged.last.position == a.last.position + b.last.position }
 
   spec (low, high) = (-max_coordinate - 2, max_coordinate + 1)
-  outline_facts(merged, :slope)
-  outline_facts(a, :slope)
-  outline_facts(b, :slope)
   merge_at(merged, a, b, :slope, low)
   merge_at(merged, a, b, :slope, high)
-  across_bounds(merged, :slope, low)
-  across_bounds(a, :slope, low)
-  across_bounds(b, :slope, low)
   across_bounds(merged, :slope, high)
   across_bounds(a, :slope, high)
   across_bounds(b, :slope, high)
@@ -489,14 +448,8 @@ pub proof fn division_falls_forever(a: Outline, b: Outline, x: Int, y: Int) {
   require a.is_valid(), b.is_valid(), not overlap(a, b, :slope), a.allows(x), b.allows(y)
   claim has_cheaper_division(a, b, x, y)
 
-  outline_facts(a, :position)
-  outline_facts(b, :position)
   across_bounds(a, :position, x)
   across_bounds(b, :position, y)
-  height_grows(a, :position, x - 1)
-  height_grows(a, :position, x)
-  height_grows(b, :position, y - 1)
-  height_grows(b, :position, y)
 }
 
 // If no unit is worth moving from one position to the other, they make a cheapest division.
@@ -519,8 +472,6 @@ pub proof fn balance_is_cheapest(merged: Outline, a: Outline, b: Outline, x: Int
     if a.allows(x - 1) { a.across(:position, x - 1) } else { -max_coordinate },
     if b.allows(y - 1) { b.across(:position, y - 1) } else { -max_coordinate },
   )
-  outline_facts(a, :position)
-  outline_facts(b, :position)
   across_bounds(a, :position, x)
   across_bounds(b, :position, y)
   passes_both_ways(a, :position, x, slope)
@@ -530,9 +481,6 @@ pub proof fn balance_is_cheapest(merged: Outline, a: Outline, b: Outline, x: Int
 
 pub proof fn merge_is_symmetric(merged: Outline, a: Outline, b: Outline, axis: Axis) {
   claim is_merge(merged, a, b, axis) == is_merge(merged, b, a, axis)
-
-  unfold is_merge(merged, a, b, axis)
-  unfold is_merge(merged, b, a, axis)
 }
 
 pub proof fn corners_are_symmetric(merged: Outline, a: Outline, b: Outline, axis: Axis) {
@@ -542,7 +490,4 @@ pub proof fn corners_are_symmetric(merged: Outline, a: Outline, b: Outline, axis
   claim merge_start(a, b, axis) == merge_start(b, a, axis),
     merge_end(a, b, axis) == merge_end(b, a, axis)
   claim has_merged_corners(merged, a, b, axis) == has_merged_corners(merged, b, a, axis)
-
-  outline_facts(a, axis)
-  outline_facts(b, axis)
 }

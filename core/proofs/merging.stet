@@ -49,7 +49,6 @@ proof fn can_be_refitted(
   facts_at(outline, axis, from)
   facts_at(outline, axis, to)
   across_grows(outline, axis, first_unit, last_unit)
-  cases axis
 }
 
 proof fn refit_facts(outline: Outline, axis: Axis, from: Int, to: Int) {
@@ -98,9 +97,6 @@ proof fn piece_is_inside(outline: Outline, axis: Axis, at: Int) {
   claim total(steps[..at + 1], axis) == total(steps[..at], axis) + step.along(axis)
   claim outline.first.along(axis) + total(steps[..at + 1], axis) <= outline.last.along(axis)
 
-  outline_facts(outline, axis)
-  split_at(steps, at)
-  proper_size(steps[..at])
   proper_size(steps[at + 1..])
 }
 
@@ -132,17 +128,6 @@ proof fn one_more_piece(
   }
 
   claim has_pieces_of(was, now, steps[..at + 1], axis, start, first_unit, last_unit)
-
-  prove steps[..at + 1] == steps[..at] + [step]
-  prove every unit in -1..size + 1 {
-    level(steps[..at + 1], axis, start + unit)
-      == level(steps[..at], axis, start + unit) + if unit >= offset { length } else { 0 }
-  } by {
-    level_of_join(steps[..at], [step], axis, start + unit)
-    level_of_step(step, axis, start + unit - total(steps[..at], axis))
-  }
-
-  unfold is_insertion(then, now, axis, offset, length)
 }
 
 // One curve's steps were refitted, and then took the other's pieces.
@@ -174,13 +159,6 @@ proof fn pieces_make_merge(
   )
 
   claim merged.is_well_formed(), is_merge(merged, kept, other, axis)
-
-  prove every at in from..to {
-    merged.across(axis, at) == kept.across(axis, at) + other.across(axis, at)
-  } by {
-    prove level(refitted, axis, at - from)
-      == kept.across(axis, from + (at - from)) - first.along(axis.other())
-  }
 
   merge_is_made(merged, kept, other, axis)
 }

@@ -65,13 +65,10 @@ pub proof fn node_holds(node: Node) {
 
   claim if node is :leaf(leaf) { leaf.is_valid() and node.held() == leaf.held() }
 
-  unfold node.is_valid()
   if node is :branch(branch) {
     prove every child in branch.children { child.held().size > 0 and child.leaf_count() > 0 } by {
       node_holds(child)
     }
-
-    prove branch.children == [branch.children[0]] + branch.children[1..]
   }
 }
 
@@ -83,8 +80,6 @@ pub proof fn node_is_made(node: Node) {
   claim if node is :leaf(leaf) {
     node.is_valid() == leaf.is_valid() and node.held() == leaf.held()
   }
-
-  unfold node.is_valid()
 }
 
 proof fn nodes_hold(nodes: [Node]) {
@@ -94,16 +89,12 @@ proof fn nodes_hold(nodes: [Node]) {
   prove every node in nodes { node.held().size > 0 and node.leaf_count() > 0 } by {
     node_holds(node)
   }
-
-  if nodes.size > 0 { prove nodes == [nodes[0]] + nodes[1..] }
 }
 
 proof fn nodes_split(nodes: [Node], from: Int, to: Int) {
   require 0 <= from <= to <= nodes.size
   claim steps_under(nodes[..to]) == steps_under(nodes[..from]) + steps_under(nodes[from..to])
   claim steps_under(nodes) == steps_under(nodes[..to]) + steps_under(nodes[to..])
-
-  prove nodes[..to] == nodes[..from] + nodes[from..to] and nodes == nodes[..to] + nodes[to..]
 }
 
 // The span before one child, the span from there to another, and their sum.
@@ -119,10 +110,7 @@ proof fn spans_between(nodes: [Node], from: Int, to: Int) {
   claim whole_area(both)
     == whole_area(head) + total(head, :slope) * total(between, :position) + whole_area(between)
 
-  nodes_split(nodes, from, to)
-  proper_join(both, steps_under(nodes[to..]))
   span_of_join(head, between)
-  proper_size(between)
 }
 
 proof fn around_child(nodes: [Node], at: Int) {
@@ -143,13 +131,11 @@ proof fn around_child(nodes: [Node], at: Int) {
   claim whole_area(steps_under(nodes))
     == whole_area(both) + total(both, :slope) * total(tail, :position) + whole_area(tail)
 
-  prove nodes[at..at + 1] == [nodes[at]]
   nodes_split(nodes, at, at + 1)
   spans_between(nodes, at, at + 1)
   span_of_join(both, tail)
   node_holds(nodes[at])
   nodes_hold(nodes[..at])
-  nodes_hold(nodes[at + 1..])
 }
 
 // The number of children that start short of a coordinate.
@@ -186,12 +172,9 @@ proof fn around_new_child(was: [Node], now: [Node], at: Int) {
   claim are_valid(now)
   claim steps_under(now) == steps_under(was[..at]) + now[at].held() + steps_under(was[at + 1..])
   claim leaves_under(now) == leaves_under(was) + now[at].leaf_count() - was[at].leaf_count()
-  claim every count in 0..at + 1 { steps_under(now[..count]) == steps_under(was[..count]) } by {
-    prove now[..count] == was[..count]
-  }
+  claim every count in 0..at + 1 { steps_under(now[..count]) == steps_under(was[..count]) }
 
   prove now == was[..at] + [now[at]] + was[at + 1..]
-  prove was == was[..at] + [was[at]] + was[at + 1..]
 }
 
 // The rows have a branch's first few starts, and no more.
@@ -215,13 +198,6 @@ proof fn tail_went(was: Branch, now: Branch, at: Int) {
   require is_proper(held)
 
   claim now.is_valid(), now.held() == held
-
-  prove now.children == was.children[..at] + [now.children[at]]
-  prove every count in 0..at + 1 {
-    is_span(now.start(count), steps_under(now.children[..count]))
-  } by {
-    prove now.children[..count] == was.children[..count]
-  }
 }
 
 // The rows have a branch's starts from some child on, measured from the end of a span.
@@ -268,7 +244,6 @@ proof fn head_went(was: Branch, now: Branch, at: Int, gone: Span) {
     is_span(now.start(count), steps_under(now.children[..count]))
   } by {
     prove now.children[1..count] == was.children[at + 1..at + count]
-    prove now.children[..1] == [now.children[0]]
     spans_between(now.children, 1, count)
     spans_between(was.children, at + 1, at + count)
     prove is_sum(was.start(count + at), gone, now.start(count))
@@ -349,11 +324,7 @@ proof fn leaf_went_last(was: Branch, now: Branch, steps: [Step]) {
   claim now.is_valid(), now.held() == was.held() + steps
 
   prove now.children == was.children[..last] + [now.children[last]]
-  prove was.children == was.children[..count - 1] + [was.children[count - 1]]
   prove now.held() == was.held() + steps
-  prove every at in 0..last + 1 { is_span(now.start(at), steps_under(now.children[..at])) } by {
-    prove now.children[..at] == was.children[..at]
-  }
 }
 
 // The same for the first child. `added` is 1 if that's new, and otherwise 0.
@@ -378,9 +349,7 @@ proof fn leaf_went_first(was: Branch, now: Branch, steps: [Step], span: Span) {
   claim now.is_valid(), now.held() == steps + was.held()
 
   prove now.children == [now.children[0]] + was.children[1 - added..]
-  prove was.children == was.children[..1 - added] + was.children[1 - added..]
   prove now.held() == steps + was.held()
-  prove is_span(now.start(0), steps_under(now.children[..0]))
   prove every at in 1..now.children.size {
     is_span(now.start(at), steps_under(now.children[..at]))
   } by {
@@ -388,10 +357,7 @@ proof fn leaf_went_first(was: Branch, now: Branch, steps: [Step], span: Span) {
     prove now.children[..at] == [now.children[0]] + was.children[1 - added..at - added]
     nodes_split(was.children, 1 - added, at - added)
     prove steps_under(now.children[..at]) == steps + before
-    spans_between(now.children, 0, at)
     span_of_join(steps, before)
-    prove is_sum(now.start(at), span, was.start(at - added))
-      and is_span(was.start(at - added), before)
   }
 }
 
@@ -474,9 +440,6 @@ proof fn child_grew(
     growth.makes(start.run, start.rise, start.area, steps_under(now.children[..count]), axis)
   } by {
     prefix_grew(was.children, now.children, at, count, axis, added)
-    start = was.start(count)
-    prove earlier.makes(start.run, start.rise, start.area, steps_under(was.children[..count]), axis)
-    cases axis
   }
 }
 
@@ -516,7 +479,6 @@ proof fn area_in_child(branch: Branch, at: Int, offset: Int) {
   claim area_until(branch.held(), :position, start.run + offset)
     == start.area + start.rise * offset + area_until(child.held(), :position, offset)
 
-  around_child(branch.children, at)
   area_inside(
     steps_under(branch.children[..at]),
     child.held(),
@@ -567,7 +529,6 @@ proof fn pieces_for_child(
   claim child.is_valid(), are_for(pieces[growth.count..], child.held(), axis, inner, end)
 
   around_child(branch.children, at)
-  prove every k in growth.count..pieces.size { pieces[k].offset >= pieces[growth.count].offset }
 }
 
 proof fn child_took_pieces(
@@ -601,21 +562,12 @@ proof fn child_took_pieces(
     growth.tells(was, steps_under(now), axis, pieces, origin, limit)
 
   spec (tail, batch) = (steps_under(then[at + 1..]), pieces[done..growth.count])
-  batch_size(was, steps_under(then), axis, untold[..done], start, origin.run)
   around_child(then, at)
   around_new_child(then, now, at)
   proper_size(tail)
   prove are_in_order(pieces) and pieces[done..][..added.count] == batch
-  prove every k in 0..batch.size {
-    untold[done].offset
-      <= batch[k].offset
-      < max(end, start + total(head, axis) + total(then[at].held(), axis) + Int(axis == :position))
-  } by {
-    prove batch[k] == pieces[done..][k]
-  }
 
   batch_inside(head, then[at].held(), now[at].held(), tail, axis, batch, start, origin.run)
-  batch_size(steps_under(then), steps_under(now), axis, batch, start, origin.run)
   prove pieces[..growth.count][..done] == untold[..done] and pieces[..growth.count][done..] == batch
   longer_batch(
     was,
@@ -659,13 +611,6 @@ proof fn end_of_branch_went(
   spec head = steps_under(was.children[..at])
   around_child(was.children, at)
   end_trim_inside(head, child, now.children[at].held(), tail, axis, distance, gone, all_gone)
-  unfold is_end_trim(
-    was.held(),
-    head + now.children[at].held(),
-    axis,
-    distance + total(tail, axis),
-    all_gone,
-  )
   tail_went(was, now, at)
 }
 
@@ -692,7 +637,6 @@ proof fn start_of_branch_went(
   spec (head, tail) = (steps_under(was.children[..at]), steps_under(was.children[at + 1..]))
   around_child(was.children, at)
   start_trim_inside(head, child, kept, tail, axis, offset, gone, all_gone)
-  start_trim_span(was.held(), kept + tail, axis, total(head, axis) + offset, all_gone)
   start_trim_span(child, kept, axis, offset, gone)
   head_went(was, now, at, all_gone)
 }
@@ -807,10 +751,7 @@ proof fn leaf_took_piece(
   claim growth.tells(was, now, axis, pieces, origin, limit)
 
   inserted_area(then, now, axis, offset, piece.length)
-  batch_of_one(then, now, axis, piece, start, run)
-  prove pieces[..at + 1][..at] == untold[..at] and pieces[..at + 1][at..] == [piece]
   longer_batch(was, then, now, axis, pieces[..at + 1], at, start, run)
-  prove growth.turns(was, now, axis) by { cases axis }
 }
 
 proof fn branch_was_split(was: Branch, first: Branch, second: Branch, half: Int) {

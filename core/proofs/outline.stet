@@ -31,13 +31,9 @@ pub proof fn formed_along(outline: Outline, axis: Axis) {
   if outline.has_size_of_steps() {
     spec (run, rise) = (total(steps, :position), total(steps, :slope))
     edge_levels(steps)
-    proper_size(steps)
     level_bounds(steps, :position, 0)
-    level_bounds(steps, :slope, rise - 1)
-    level_bounds(steps, :position, run - 1)
     level_bounds(steps, :position, run)
     areas_fill_rectangle(steps, :position, run, rise)
-    cases axis
   }
 }
 
@@ -59,8 +55,6 @@ pub proof fn outline_facts(outline: Outline, axis: Axis) {
   }
 
   formed_along(outline, axis)
-  unfold outline.is_well_formed()
-  proper_size(outline.steps)
 }
 
 pub proof fn across_bounds(outline: Outline, axis: Axis, at: Int) {
@@ -76,23 +70,16 @@ pub proof fn across_bounds(outline: Outline, axis: Axis, at: Int) {
   spec offset = at - outline.first.along(axis)
   level_bounds(outline.steps, axis, offset)
   level_bounds(outline.steps, axis, offset - 1)
-  level_grows(outline.steps, axis, offset - 1, offset)
 }
 
 pub proof fn across_grows(outline: Outline, axis: Axis, low: Int, high: Int) {
   require is_proper(outline.steps)
   claim if low <= high { outline.across(axis, low) <= outline.across(axis, high) }
-
-  spec start = outline.first.along(axis)
-  if low <= high { level_grows(outline.steps, axis, low - start, high - start) }
 }
 
 pub proof fn height_grows(outline: Outline, axis: Axis, at: Int) {
   require is_proper(outline.steps)
   claim outline.height(axis, at + 1) == outline.height(axis, at) + outline.across(axis, at)
-
-  area_grows(outline.steps, axis, at - outline.first.along(axis))
-  cases axis
 }
 
 // Past its corners, a curve is a straight line.
@@ -110,8 +97,6 @@ pub proof fn height_outside(outline: Outline, axis: Axis, at: Int) {
   if at >= outline.last.along(axis) {
     area_past_end(outline.steps, axis, at - outline.first.along(axis))
   }
-
-  cases axis
 }
 
 // The height changes by at least the lesser of two levels for each unit between them, and by at
@@ -129,7 +114,6 @@ pub proof fn height_between(outline: Outline, axis: Axis, low: Int, high: Int) {
     low - outline.first.along(axis),
     high - outline.first.along(axis),
   )
-  cases axis
 }
 
 // A line that touches a curve is never above it.
@@ -139,10 +123,8 @@ pub proof fn stays_above(outline: Outline, axis: Axis, at: Int, across: Int, oth
 
   if at < other {
     height_between(outline, axis, at, other)
-    mul_monotonic(across, outline.across(axis, at), other - at)
   } else if other < at {
     height_between(outline, axis, other, at)
-    mul_monotonic(outline.across(axis, at - 1), across, at - other)
   }
 }
 
@@ -154,28 +136,17 @@ pub proof fn passes_both_ways(outline: Outline, axis: Axis, at: Int, across: Int
   claim outline.passes(other, across, at)
   claim outline.height(axis, at) + outline.height(other, across) == at * across
 
-  outline_facts(outline, axis)
-  outline_facts(outline, other)
   across_bounds(outline, axis, at)
   across_bounds(outline, other, across)
   spec (first, last) = (outline.first, outline.last)
-  if at < first.along(axis) or across < first.along(other) {
+  if at < first.along(axis) or across < first.along(other) {} else if at > last.along(axis)
+      or across > last.along(other) {
     height_outside(outline, axis, at)
     height_outside(outline, other, across)
-    prove at <= first.along(axis) and across <= first.along(other)
-    prove at == first.along(axis) or across == first.along(other)
-    cases axis
-  } else if at > last.along(axis) or across > last.along(other) {
-    height_outside(outline, axis, at)
-    height_outside(outline, other, across)
-    prove at >= last.along(axis) and across >= last.along(other)
-    prove at == last.along(axis) or across == last.along(other)
-    cases axis
   } else {
     spec (x, y) = (at - first.along(axis), across - first.along(other))
     point_on_both_axes(outline.steps, axis, x, y)
     areas_fill_rectangle(outline.steps, axis, x, y)
-    cases axis
   }
 }
 
@@ -184,7 +155,6 @@ pub proof fn passes_somewhere(outline: Outline, axis: Axis, at: Int) {
   claim outline.passes(axis, at, outline.across(axis, at)),
     is_within_limit(outline.across(axis, at))
 
-  outline_facts(outline, axis)
   across_bounds(outline, axis, at)
 }
 
@@ -197,8 +167,6 @@ pub proof fn cost_bound(outline: Outline, position: Int) {
   claim -most <= outline.cost(position) - outline.first.cost <= most
   claim -most <= outline.cost(position) - outline.last.cost <= most
 
-  height_outside(outline, :position, outline.first.position)
-  height_outside(outline, :position, outline.last.position)
   cost_gap(outline, min(position, outline.first.position), max(position, outline.first.position))
   cost_gap(outline, min(position, outline.last.position), max(position, outline.last.position))
 }
@@ -209,12 +177,9 @@ proof fn cost_gap(outline: Outline, low: Int, high: Int) {
   spec most = 2 * max_coordinate * max_coordinate
   claim -most <= outline.cost(high) - outline.cost(low) <= most
 
-  outline_facts(outline, :position)
   height_between(outline, :position, low, high)
-  across_bounds(outline, :position, low)
   across_bounds(outline, :position, high)
   mul_monotonic(-max_coordinate, outline.across(:position, low), high - low)
-  mul_monotonic(outline.across(:position, high - 1), max_coordinate, high - low)
 }
 
 pub proof fn product_bound(slope: Int, distance: Int) {
@@ -229,9 +194,6 @@ pub proof fn free_range_is_valid(low: Int?, high: Int?) {
 
   spec range = free_range(low, high)
   claim range.is_valid()
-
-  unfold range.is_well_formed()
-  if range.steps.size > 0 { area_of_step(range.steps[0], range.steps[0].run) }
 }
 
 pub proof fn free_range_at(low: Int?, high: Int?, at: Int) {
@@ -244,11 +206,7 @@ pub proof fn free_range_at(low: Int?, high: Int?, at: Int) {
   claim range.across(:slope, at) == if at < 0 { range.first.position } else { range.last.position }
 
   free_range_is_valid(low, high)
-  outline_facts(range, :position)
-  across_bounds(range, :position, at)
-  across_bounds(range, :slope, at)
   height_outside(range, :position, at)
-  if range.steps.size > 0 { area_of_step(range.steps[0], at - range.first.position) }
 }
 
 // The positions where a curve has a slope, as far as they have ends.
@@ -268,15 +226,12 @@ pub proof fn lowest_is_flat(outline: Outline, best: Int, position: Int) {
   claim outline.passes(:slope, 0, position)
     == (outline.allows(position) and outline.cost(position) == outline.cost(best))
 
-  outline_facts(outline, :position)
   passes_both_ways(outline, :slope, 0, best)
   if outline.passes(:slope, 0, position) { passes_both_ways(outline, :slope, 0, position) }
   if outline.allows(position) {
     stays_above(outline, :position, best, 0, position)
     if outline.allows(position - 1) { stays_above(outline, :position, best, 0, position - 1) }
     if outline.allows(position + 1) { stays_above(outline, :position, best, 0, position + 1) }
-    height_grows(outline, :position, position - 1)
-    height_grows(outline, :position, position)
     if outline.passes(:position, position, 0) { passes_both_ways(outline, :position, position, 0) }
   }
 }
@@ -290,10 +245,7 @@ pub proof fn falls_forever(outline: Outline, position: Int) {
   require outline.is_well_formed(), not outline.covers(:slope, 0), outline.allows(position)
   claim outline.has_cheaper_neighbor(position)
 
-  outline_facts(outline, :position)
   across_bounds(outline, :position, position)
-  height_grows(outline, :position, position - 1)
-  height_grows(outline, :position, position)
 }
 
 // Some steps are a curve's from one point to another, which may be on its leads.
@@ -357,18 +309,12 @@ pub proof fn followed_on(
 
   claim outline.is_followed(now, axis, from, base, to, top)
 
-  proper_size(was)
-  if top == base {
-    piece_at_end(was, now, axis, to - end, 0)
-  } else {
-    piece_at_end(was, now, axis, 0, to - end)
-  }
+  if top == base {} else { piece_at_end(was, now, axis, 0, to - end) }
 
   prove every at in 0..to - from {
     level(now, axis, at) == outline.across(axis, from + at) - base
   } by {
     level_bounds(was, axis, at)
-    level_bounds(now, axis, at)
     across_bounds(outline, axis, from + at)
   }
 }
@@ -388,35 +334,6 @@ pub proof fn followed_until(
   require outline.is_followed(was, axis, from, base, end, top), from < to <= end
   require is_end_trim(was, now, axis, end - to, gone)
   claim outline.is_followed(now, axis, from, base, to, outline.across(axis, to - 1))
-
-  unfold is_end_trim(was, now, axis, end - to, gone)
-  prove level(was, axis, to - from - 1) == outline.across(axis, from + (to - from - 1)) - base
-}
-
-pub proof fn followed_since(
-  outline: Outline,
-  was: [Step],
-  now: [Step],
-  axis: Axis,
-  start: Int,
-  base: Int,
-  to: Int,
-  top: Int,
-  from: Int,
-  gone: Span,
-) {
-  require outline.is_followed(was, axis, start, base, to, top), start <= from < to
-  require is_start_trim(was, now, axis, from - start, gone)
-  claim outline.is_followed(now, axis, from, outline.across(axis, from), to, top)
-
-  unfold is_start_trim(was, now, axis, from - start, gone)
-  prove level(was, axis, from - start) == outline.across(axis, start + (from - start)) - base
-  prove every at in 0..to - from {
-    level(now, axis, at) == outline.across(axis, from + at) - outline.across(axis, from)
-  } by {
-    prove level(was, axis, at + (from - start))
-      == outline.across(axis, start + (at + (from - start))) - base
-  }
 }
 
 // The cost is lowest from one position to another.

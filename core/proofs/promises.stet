@@ -3,9 +3,6 @@ part of promises
 
 pub proof fn merge_is_sum(sum: Outline, a: Outline, b: Outline) {
   claim is_merge(sum, a, b, :position) == is_sum(sum, a, b)
-
-  unfold is_merge(sum, a, b, :position)
-  unfold is_sum(sum, a, b)
 }
 
 pub proof fn merge_is_restriction(now: Outline, was: Outline, low: Int?, high: Int?) {
@@ -16,12 +13,7 @@ pub proof fn merge_is_restriction(now: Outline, was: Outline, low: Int?, high: I
 
   prove every x: Int {
     range.allows(x) == is_in_range(x, low, high) and range.cost(x) == 0
-  } by {
-    free_range_at(low, high, x)
   }
-
-  unfold is_merge(now, was, range, :position)
-  unfold is_restricted(now, was, low, high)
 }
 
 pub proof fn merge_is_combination(now: Outline, was: Outline, price: Outline) {
@@ -44,16 +36,8 @@ pub proof fn merge_is_combination(now: Outline, was: Outline, price: Outline) {
         and now.cost(x) == was.cost(x - move.value) + price.cost(move.value)
     }
   } by {
-    spec best = Amount { value: some_share(now, was, price, x) }
-    if now.allows(x) {
-      merge_is_reached(now, was, price, x)
-      prove was.allows(x - best.value)
-        and price.allows(best.value)
-        and now.cost(x) == was.cost(x - best.value) + price.cost(best.value)
-    }
+    if now.allows(x) { merge_is_reached(now, was, price, x) }
   }
-
-  unfold is_combined(now, was, price)
 }
 
 pub proof fn merge_is_sliding_minimum(now: Outline, was: Outline, least: Int?, most: Int?) {
@@ -73,9 +57,6 @@ pub proof fn merge_is_sliding_minimum(now: Outline, was: Outline, least: Int?, m
   } by {
     free_range_at(least, most, move.value)
   }
-
-  unfold is_combined(now, was, price)
-  unfold is_sliding_minimum(now, was, least, most)
 }
 
 pub proof fn merge_is_shift(now: Outline, was: Outline, amount: Int) {
@@ -85,8 +66,6 @@ pub proof fn merge_is_shift(now: Outline, was: Outline, amount: Int) {
 
   claim is_shifted(now, was, amount)
 
-  free_range_is_valid(amount, amount)
-  free_range_at(amount, amount, amount)
   prove every x: Int {
     now.allows(x) == was.allows(x - amount)
       and (not now.allows(x) or now.cost(x) == was.cost(x - amount))
@@ -94,8 +73,6 @@ pub proof fn merge_is_shift(now: Outline, was: Outline, amount: Int) {
     if now.allows(x) { merge_is_reached(now, was, price, x) }
     if was.allows(x - amount) { merge_is_cheapest(now, was, price, x - amount, amount) }
   }
-
-  unfold is_shifted(now, was, amount)
 }
 
 pub proof fn no_overlap_is_reason(a: Outline, b: Outline, axis: Axis) {
@@ -111,8 +88,6 @@ pub proof fn no_overlap_is_reason(a: Outline, b: Outline, axis: Axis) {
       if a.allows(x) and b.allows(y) { division_falls_forever(a, b, x, y) }
     }
   }
-
-  unfold is_reason(problem, a, b, axis)
 }
 
 // Two points are those that a merge adds up to make its first corner, or its last.
@@ -152,8 +127,6 @@ pub proof fn corner_is_merged(
   spec at = if end == :earliest { merge_start(a, b, axis) } else { merge_end(a, b, axis) }
   spec unit = if end == :earliest { start_unit(a, b, axis) } else { end_unit(a, b, axis) }
   claim is_merged_point(corner, a, b, axis, at, unit) == corner.is_merged(mine, theirs, axis)
-
-  cases axis, end
 }
 
 pub proof fn far_corner_is_reason(
@@ -173,7 +146,5 @@ pub proof fn far_corner_is_reason(
       corner = if end == :earliest { curve.outline().first } else { curve.outline().last }
       corner_is_merged(corner, mine, theirs, a, b, axis, end)
     }
-
-    unfold is_reason(:overflow, a, b, axis)
   }
 }

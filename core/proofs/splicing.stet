@@ -34,35 +34,11 @@ proof fn tilt_is_merge(now: Outline, was: Outline, line: Outline) {
   claim now.is_valid(), is_merge(now, was, line, :position)
 
   spec (from, to) = (was.first.position, was.last.position)
-  facts_at(was, :position, from)
   facts_at(was, :position, to)
   facts_at(line, :position, from)
   facts_at(line, :position, to)
   outline_facts(was, :slope)
-  product_bound(line.first.slope, from)
   product_bound(line.first.slope, to)
-  merge_is_made(now, was, line, :position)
-}
-
-proof fn shift_is_merge(now: Outline, was: Outline, amount: Int) {
-  spec price = free_range(amount, amount)
-
-  require was.is_valid(), is_within_limit(amount), not was.is_straight(:position)
-  require have_same_leads(now, was), now.steps == was.steps
-  require now.first.slope == was.first.slope, is_sum_of_points(now.first, was.first, price.first)
-  require now.last.slope == was.last.slope, is_sum_of_points(now.last, was.last, price.first)
-  require now.first.position >= -max_coordinate, now.last.position <= max_coordinate
-
-  claim now.is_valid(), is_merge(now, was, price, :slope)
-
-  spec (from, to) = (was.first.slope, was.last.slope)
-  free_range_is_valid(amount, amount)
-  facts_at(was, :slope, from)
-  facts_at(was, :slope, to)
-  facts_at(price, :slope, from)
-  facts_at(price, :slope, to)
-  outline_facts(was, :position)
-  merge_is_made(now, was, price, :slope)
 }
 
 // A curve with one bend and no ends.
@@ -99,24 +75,17 @@ proof fn bend_is_merge(now: Outline, was: Outline, penalty: Outline) {
   facts_at(penalty, :position, from)
   facts_at(penalty, :position, to)
   facts_at(penalty, :position, bend)
-  prove penalty.last.cost == penalty.first.cost
-  unfold is_insertion(was.steps, now.steps, :position, offset, length)
   prove every at in from..to {
     now.across(:position, at) == was.across(:position, at) + penalty.across(:position, at)
   } by {
     across_bounds(penalty, :position, at)
-    inserted_level(was.steps, now.steps, :position, offset, length, at - from)
   }
 
-  prove has_merged_corners(now, was, penalty, :position)
   merge_is_made(now, was, penalty, :position)
   product_bound(was.first.slope, from - was.first.position)
   product_bound(penalty.first.slope, from - bend)
   product_bound(was.last.slope, to - was.last.position)
   product_bound(penalty.last.slope, to - bend)
-  prove from == bend or from == was.first.position
-  prove fits(now.first) by { cases from == bend }
-  prove fits(now.last) by { cases to == bend }
 }
 
 // A price has ends, and all of its runs would go between the leads of the rest.
@@ -174,10 +143,6 @@ proof fn splice_begins(rest: Outline, part: Outline) {
   claim is_spliced(rest.steps, rest.first.slope, rest, part, 0),
     part.steps.size > 0,
     is_proper(part.steps)
-
-  outline_facts(rest, :slope)
-  outline_facts(part, :slope)
-  unfold is_spliced(rest.steps, rest.first.slope, rest, part, 0)
 }
 
 // What's true of each step of such a price.
@@ -199,8 +164,6 @@ proof fn price_step(rest: Outline, part: Outline, at: Int) {
   claim level(part.steps[..at], :slope, slope - part.first.slope) == start - part.first.position
 
   outline_facts(part, :slope)
-  split_at(part.steps, at)
-  if at > 0 { split_at(part.steps, at - 1) }
   proper_size(part.steps[..at])
   proper_size(part.steps[at + 1..])
   stretch_at_step(part.steps, at, slope - part.first.slope)
@@ -222,19 +185,11 @@ proof fn spliced_level(
     == level(rest.steps, :slope, slope - rest.first.slope)
       + level(part.steps[..count], :slope, slope - part.first.slope)
 
-  unfold is_spliced(steps, base, rest, part, count)
   if count > 0 {
-    outline_facts(rest, :slope)
-    outline_facts(part, :slope)
     level_bounds(steps, :slope, slope - base)
     level_bounds(rest.steps, :slope, slope - rest.first.slope)
     spec (earlier, step, offset) =
       (part.steps[..count - 1], part.steps[count - 1], slope - part.first.slope)
-    split_at(part.steps, count - 1)
-    prove part.steps[..count] == earlier + [step]
-    proper_size(earlier)
-    level_of_join(earlier, [step], :slope, offset)
-    level_of_step(step, :slope, offset - total(earlier, :slope))
     level_bounds(earlier, :slope, offset)
   }
 }
@@ -245,8 +200,6 @@ proof fn run_can_go_in(steps: [Step], base: Int, rest: Outline, part: Outline, a
     0 <= at < part.steps.size
   claim can_reach(steps, :slope, slope_of_step(part, at) - base), part.steps[at].run > 0
 
-  unfold is_spliced(steps, base, rest, part, at)
-  outline_facts(rest, :slope)
   price_step(rest, part, at)
 }
 
@@ -284,21 +237,13 @@ proof fn run_is_spliced(
   outline_facts(rest, :slope)
   spliced_level(was, base, rest, part, at, slope)
   spliced_level(was, base, rest, part, at, slope - 1)
-  unfold is_spliced(was, base, rest, part, at)
-  unfold is_insertion(was, now, :slope, slope - base, step.run)
-  prove part.steps[..at + 1] == part.steps[..at] + [step]
   prove every k in 0..total(now, :slope) {
     level(now, :slope, k)
       == level(rest.steps, :slope, new_base + k - rest.first.slope)
         + level(part.steps[..at + 1], :slope, new_base + k - part.first.slope)
   } by {
-    inserted_level(was, now, :slope, slope - base, step.run, k)
     spliced_level(was, base, rest, part, at, new_base + k)
-    level_of_join(part.steps[..at], [step], :slope, new_base + k - part.first.slope)
-    level_of_step(step, :slope, new_base + k - slope)
   }
-
-  unfold is_spliced(now, new_base, rest, part, at + 1)
 }
 
 // The rest's steps have been lengthened to reach all of the part's slopes.
@@ -311,18 +256,6 @@ proof fn runs_can_go_in(pieces: [Piece], steps: [Step], rest: Outline, part: Out
   require can_take_runs(rest, part), reaches_slopes(steps, rest, part)
   require are_runs_of(pieces, part.steps, max(part.first.slope - rest.first.slope, 0))
   claim are_within(pieces, steps)
-
-  prove every at, piece in pieces {
-    piece.length > 0
-      and 0 <= piece.offset <= total(steps, :slope)
-      and (at == 0 or pieces[at - 1].offset < piece.offset)
-  } by {
-    price_step(rest, part, at)
-  }
-
-  prove every later in 0..pieces.size {
-    every at in 0..later { pieces[at].offset < pieces[later].offset }
-  }
 }
 
 proof fn runs_add_up(pieces: [Piece], steps: [Step], first_offset: Int, count: Int, offset: Int) {
@@ -331,12 +264,7 @@ proof fn runs_add_up(pieces: [Piece], steps: [Step], first_offset: Int, count: I
   claim length_of(pieces[..count]) == total(steps[..count], :position)
   claim added_by(pieces[..count], offset) == level(steps[..count], :slope, offset - first_offset)
 
-  if count > 0 {
-    runs_add_up(pieces, steps, first_offset, count - 1, offset)
-    prove pieces[..count] == pieces[..count - 1] + [pieces[count - 1]]
-      and steps[..count][..count - 1] == steps[..count - 1]
-    unfold level(steps[..count], :slope, offset - first_offset)
-  }
+  if count > 0 { runs_add_up(pieces, steps, first_offset, count - 1, offset) }
 }
 
 spec fn are_spliced_runs(pieces: [Piece], base: Int, rest: Outline, part: Outline) -> Bool {
@@ -354,7 +282,6 @@ proof fn runs_are_spliced(pieces: [Piece], was: [Step], now: [Step], rest: Outli
 
   claim is_spliced(now, base, rest, part, count), are_spliced_runs(pieces, base, rest, part)
 
-  splice_begins(rest, part)
   outline_facts(rest, :slope)
   price_step(rest, part, count - 1)
   prove pieces[..count] == pieces and part.steps[..count] == part.steps
@@ -366,7 +293,6 @@ proof fn runs_are_spliced(pieces: [Piece], was: [Step], now: [Step], rest: Outli
     across_bounds(rest, :slope, base + at)
   }
 
-  runs_add_up(pieces, part.steps, part.first.slope - base, count, 0)
   prove every at in 0..total(now, :slope) {
     level(now, :slope, at)
       == level(rest.steps, :slope, base + at - rest.first.slope)
@@ -375,10 +301,8 @@ proof fn runs_are_spliced(pieces: [Piece], was: [Step], now: [Step], rest: Outli
     runs_add_up(pieces, part.steps, part.first.slope - base, count, at)
   }
 
-  unfold is_spliced(now, base, rest, part, count)
   prove every at, piece in pieces { is_spliced_stretch(piece.shared, rest, part, at) } by {
     runs_add_up(pieces, part.steps, part.first.slope - base, at, 0)
-    prove has_stretch(pieces, at, was, 0, 0)
   }
 }
 
@@ -399,20 +323,12 @@ proof fn splice_is_merge(now: Outline, rest: Outline, part: Outline) {
   claim now.first.position <= now.last.position,
     now.first.slope == min(rest.first.slope, part.first.slope)
 
-  splice_begins(rest, part)
   price_step(rest, part, count - 1)
-  unfold is_spliced(now.steps, now.first.slope, rest, part, count)
-  prove part.steps[..count] == part.steps
   spec (from, to) = (now.first.slope, now.last.slope)
   facts_at(rest, :slope, from)
   facts_at(rest, :slope, to)
   facts_at(part, :slope, from)
   facts_at(part, :slope, to)
-  prove every at in from..to {
-    now.across(:slope, at) == rest.across(:slope, at) + part.across(:slope, at)
-  } by {
-    spliced_level(now.steps, from, rest, part, count, at)
-  }
 
   prove has_merged_corners(now, rest, part, :slope)
   merge_is_made(now, rest, part, :slope)
@@ -432,10 +348,6 @@ proof fn move_is_merge(now: Outline, was: Outline, least: Int, most: Int) {
   claim now.is_valid(), is_merge(now, was, price, :slope)
 
   free_range_is_valid(least, most)
-  splice_begins(was, price)
-  spec shared =
-    (level(was.steps, :slope, -was.first.slope - 1), level(was.steps, :slope, -was.first.slope))
-  run_is_spliced(was.steps, now.steps, was.first.slope, was, price, 0, shared)
   splice_is_merge(now, was, price)
 }
 
@@ -501,10 +413,8 @@ proof fn turns_are_spliced(
 
   if favored is some(side) {
     spliced_pairing(pairing, rest, part, at)
-    price_step(rest, part, at)
     spec split = Split { turns: then[earlier.size..], least: part.first.position }
     spec longer = Split { turns: now[earlier.size..], least: part.first.position }
-    prove longer.turns == split.turns + pairing.turns(side) and now[..earlier.size] == earlier
     if at == 0 {
       split_begins(pairing, side, part, rest)
       prove longer.turns == pairing.turns(side)
@@ -519,8 +429,6 @@ proof fn turns_are_spliced(
         split_goes_on(split, last, pairing, side, part, rest)
       }
     }
-
-    prove longer.has_come_to(pairing, side, part, rest)
   }
 }
 
@@ -540,19 +448,6 @@ proof fn spliced_turns_divide(
   claim words.size >= earlier.size and words[..earlier.size] == earlier
   claim favored is none
     or Split { turns: words[earlier.size..], least: part.first.position }.divides(part, rest)
-
-  if favored is some(side) {
-    spec split = Split { turns: words[earlier.size..], least: part.first.position }
-    prove every last: Pairing {
-      if is_spliced_pairing(last, rest, part, count - 1)
-          and split.has_come_to(last, side, part, rest) {
-        split.divides(part, rest)
-      }
-    } by {
-      spliced_pairing(last, rest, part, count - 1)
-      split_ends(split, last, side, part, rest)
-    }
-  }
 }
 
 // A curve has another's cost at each position that it allows.
@@ -568,7 +463,6 @@ proof fn clip_is_merge(now: Outline, was: Outline, low: Int?, high: Int?) {
 
   claim is_merge(now, was, free_range(low, high), :position)
 
-  unfold is_restricted(now, was, low, high)
   merge_is_restriction(now, was, low, high)
 }
 
@@ -578,40 +472,10 @@ proof fn line_costs(line: Outline, from: Int, to: Int) {
     has_room_for_costs(line),
     is_within_limit(from),
     is_within_limit(to)
-  claim every x: Int { line.cost(x) == height_from(line.first, :position, x) } by {
-    facts_at(line, :position, x)
-  }
+  claim every x: Int { line.cost(x) == height_from(line.first, :position, x) }
 
   claim -max_cost <= height_from(line.first, :position, from) <= max_cost
   claim -max_cost <= height_from(line.first, :position, to) <= max_cost
-
-  product_bound(line.first.slope, from - line.first.position)
-  product_bound(line.first.slope, to - line.first.position)
-}
-
-proof fn start_was_trimmed(was: Outline, steps: [Step], low: Int, gone: Span) {
-  spec (first, last) = (was.first, was.last)
-
-  require was.is_valid(), first.position <= low < last.position
-  require is_start_trim(was.steps, steps, :position, low - first.position, gone)
-
-  claim was.is_followed(
-    steps,
-    :position,
-    low,
-    was.across(:position, low),
-    last.position,
-    last.slope,
-  )
-  claim first.position + gone.run == low, first.slope + gone.rise == was.across(:position, low)
-  claim first.cost + first.slope * gone.run + gone.area == was.cost(low)
-
-  outline_facts(was, :position)
-  followed_since(
-    was, was.steps, steps, :position, first.position, first.slope, last.position, last.slope, low,
-    gone,
-  )
-  unfold is_start_trim(was.steps, steps, :position, low - first.position, gone)
 }
 
 proof fn end_was_trimmed(was: Outline, steps: [Step], high: Int, gone: Span) {
@@ -625,13 +489,6 @@ proof fn end_was_trimmed(was: Outline, steps: [Step], high: Int, gone: Span) {
   claim last.cost - gone.area - slope * gone.run == was.cost(high)
 
   outline_facts(was, :position)
-  followed_until(
-    was, was.steps, steps, :position, first.position, first.slope, last.position, last.slope, high,
-    gone,
-  )
-  unfold is_end_trim(was.steps, steps, :position, last.position - high, gone)
-  prove gone.run == last.position - high and total(steps, :position) == high - first.position
-  prove total(steps, :slope) == slope - first.slope
 }
 
 proof fn start_was_clipped(now: Outline, was: Outline) {
@@ -653,7 +510,6 @@ proof fn start_was_clipped(now: Outline, was: Outline) {
 
   facts_at(was, :position, low)
   facts_at(was, :position, was.last.position)
-  free_range_at(low, none, low)
   free_range_at(low, none, was.last.position)
   cost_bound(was, low)
   range_was_clipped(now, was, low, none)
@@ -678,8 +534,6 @@ proof fn end_was_clipped(now: Outline, was: Outline) {
 
   facts_at(was, :position, high)
   facts_at(was, :position, was.first.position)
-  free_range_at(none, high, high)
-  free_range_at(none, high, was.first.position)
   cost_bound(was, high)
   range_was_clipped(now, was, none, high)
 }
@@ -696,15 +550,7 @@ proof fn range_was_clipped(now: Outline, was: Outline, low: Int?, high: Int?) {
   claim now.is_well_formed(), keeps_costs(now, was)
 
   free_range_is_valid(low, high)
-  prove every at in now.first.position..now.last.position {
-    now.across(:position, at) == was.across(:position, at) + range.across(:position, at)
-  } by {
-    free_range_at(low, high, at)
-    prove level(now.steps, :position, at - now.first.position)
-      == was.across(:position, now.first.position + (at - now.first.position)) - now.first.slope
-  }
 
   merge_is_made(now, was, range, :position)
   merge_is_restriction(now, was, low, high)
-  unfold is_restricted(now, was, low, high)
 }

@@ -94,10 +94,7 @@ proof fn waits_are_enough(split: Split, layout: Layout, words: [Int]) {
   prove every at in 0..split.turns.size { layout.read(words).turns[at] == split.turns[at] } by {
     grows_by_ones(split, -1, at / 2)
     grows_by_ones(split, at / 2, split.count() - 1)
-    prove words[at / 2] == split.wait(at / 2)
   }
-
-  prove layout.read(words).turns == split.turns
 }
 
 // The part keeps one slope from one position to another, and the rest has it where it waits.
@@ -171,7 +168,6 @@ proof fn share_is_earned(split: Split, part: Outline, rest: Outline, total: Int)
     if share == split.offer(turn, total) { is_earned }
   } by {
     unfold is_turn(part, rest, split.reach(turn - 1), split.reach(turn), split.wait(turn))
-    unfold is_turn(part, rest, split.least, split.reach(0), split.wait(0))
     across_grows(part, :position, share - 1, split.reach(turn) - 1)
     across_grows(rest, :position, split.wait(turn), total - share)
   }
@@ -194,10 +190,6 @@ proof fn share_is_enough(split: Split, part: Outline, rest: Outline, total: Int,
   if share < split.reach(turn - 1) {
     share_is_enough(split, part, rest, total, turn - 1)
   } else {
-    outline_facts(part, :position)
-    outline_facts(rest, :position)
-    prove share >= split.offer(turn, total)
-    unfold is_turn(part, rest, split.reach(turn - 1), split.reach(turn), split.wait(turn))
     across_grows(part, :position, split.reach(turn - 1), share)
     across_grows(rest, :position, total - share - 1, split.wait(turn) - 1)
   }
@@ -218,14 +210,10 @@ pub proof fn share_is_cheapest(
   claim part.allows(share), rest.allows(total - share)
   claim merged.cost(total) == rest.cost(total - share) + part.cost(share)
 
-  unfold split.divides(part, rest)
   merge_range(merged, rest, part)
-  outline_facts(part, :position)
-  outline_facts(rest, :position)
   across_bounds(rest, :position, total - share)
   if share > split.least { share_is_earned(split, part, rest, total) }
   if share < split.top() { share_is_enough(split, part, rest, total, split.count() - 1) }
-  prove split.count() == 0 or split.least < split.top()
   balance_is_cheapest(merged, rest, part, total - share, share)
 }
 
@@ -312,8 +300,6 @@ proof fn pairing_facts(pairing: Pairing, part: Outline, rest: Outline) {
   claim is_within_limit(pairing.part.low else 0), is_within_limit(pairing.part.high else 0)
   claim is_within_limit(pairing.rest.low else 0), is_within_limit(pairing.rest.high else 0)
 
-  outline_facts(part, :slope)
-  outline_facts(rest, :slope)
   across_bounds(part, :slope, pairing.slope)
   across_bounds(rest, :slope, pairing.slope)
 }
@@ -340,19 +326,10 @@ proof fn one_more_turn(
   claim longer.top() == reach, longer.wait(split.count()) == wait
 
   spec from = split.top()
-  outline_facts(part, :position)
   passes_both_ways(rest, :slope, pairing.slope, wait)
   passes_both_ways(part, :slope, pairing.slope, from)
   passes_both_ways(part, :slope, pairing.slope, reach)
   across_grows(part, :position, from, reach - 1)
-  unfold is_turn(part, rest, from, reach, wait)
-  prove longer.count() == split.count() + 1
-  prove every turn in -1..split.count() {
-    longer.reach(turn) == split.reach(turn) and longer.wait(turn) == split.wait(turn)
-  }
-
-  prove longer.reach(split.count()) == reach and longer.wait(split.count()) == wait
-  prove longer.is_sorted()
 }
 
 proof fn turns_are_added(
@@ -384,21 +361,12 @@ proof fn turns_are_added(
     spec half = Split { turns: split.turns + early, least: split.least }
     if is_early {
       one_more_turn(split, pairing, part, rest, pairing.rest.low else 0, min(high, 0))
-    } else {
-      prove half == split
     }
 
     if high > 0 and pairing.rest.high is some(waits) {
       one_more_turn(half, pairing, part, rest, waits, high)
-      prove longer == Split { turns: half.turns + [waits, high], least: split.least }
-    } else {
-      prove longer == half
     }
-  } else {
-    prove longer == split
   }
-
-  unfold longer.has_come_to(pairing, favored, part, rest)
 }
 
 pub proof fn split_begins(first: Pairing, favored: Favored, part: Outline, rest: Outline) {
@@ -413,7 +381,6 @@ pub proof fn split_begins(first: Pairing, favored: Favored, part: Outline, rest:
   }
 
   turns_are_added(Split { turns: [], least }, first, favored, part, rest)
-  prove [] + first.turns(favored) == first.turns(favored)
 }
 
 pub proof fn split_goes_on(
@@ -430,8 +397,6 @@ pub proof fn split_goes_on(
   spec longer = Split { turns: split.turns + pairing.turns(favored), least: split.least }
   claim longer.has_come_to(pairing, favored, part, rest)
 
-  unfold split.has_come_to(earlier, favored, part, rest)
-  outline_facts(rest, :slope)
   across_grows(rest, :slope, earlier.slope, pairing.slope - 1)
   turns_are_added(split, pairing, favored, part, rest)
 }
@@ -447,19 +412,8 @@ pub proof fn split_ends(
   require split.has_come_to(last, favored, part, rest)
   claim split.divides(part, rest)
 
-  unfold split.has_come_to(last, favored, part, rest)
   pairing_facts(last, part, rest)
   if favored == :part and last.rest.high is none {
     passes_both_ways(part, :slope, last.slope, split.top())
   }
-
-  unfold split.divides(part, rest)
-}
-
-// A shift is a move that has only one share.
-pub proof fn shift_divides(amount: Int, rest: Outline) {
-  require is_within_limit(amount)
-  claim Split { turns: [], least: amount }.divides(free_range(amount, amount), rest)
-
-  unfold Split { turns: [], least: amount }.divides(free_range(amount, amount), rest)
 }

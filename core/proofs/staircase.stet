@@ -6,19 +6,14 @@ pub proof fn level_of_join(a: [Step], b: [Step], axis: Axis, at: Int) {
   decreases b.size
   claim level(a + b, axis, at) == level(a, axis, at) + level(b, axis, at - total(a, axis))
 
-  unfold level(b, axis, at - total(a, axis))
   if b.size > 0 {
     rest = b[..b.size - 1]
     level_of_join(a, rest, axis, at)
-    unfold level(a + b, axis, at)
-    prove (a + b)[..a.size + b.size - 1] == a + rest
   }
 }
 
 pub proof fn level_of_step(step: Step, axis: Axis, at: Int) {
   claim level([step], axis, at) == step_level(step, axis, at)
-
-  unfold level([step], axis, at) 2
 }
 
 pub proof fn level_of_nothing(steps: [Step], axis: Axis, at: Int) {
@@ -35,9 +30,6 @@ pub proof fn proper_join(a: [Step], b: [Step]) {
       and (a.size == 0 or b.size == 0 or (ends_with_rise(a) and starts_with_run(b))))
   claim total(a + b, :position) == total(a, :position) + total(b, :position)
   claim total(a + b, :slope) == total(a, :slope) + total(b, :slope)
-
-  prove every at, step in a { (a + b)[at] == step }
-  prove every at, step in b { (a + b)[a.size + at] == step }
 }
 
 pub proof fn proper_size(steps: [Step]) {
@@ -54,11 +46,7 @@ pub proof fn level_bounds(steps: [Step], axis: Axis, at: Int) {
   claim if at < 0 { level(steps, axis, at) == 0 }
   claim if at >= total(steps, axis) { level(steps, axis, at) == total(steps, axis.other()) }
 
-  unfold level(steps, axis, at)
-  if steps.size > 0 {
-    level_bounds(steps[..steps.size - 1], axis, at)
-    proper_size(steps[..steps.size - 1])
-  }
+  if steps.size > 0 { level_bounds(steps[..steps.size - 1], axis, at) }
 }
 
 pub proof fn level_grows(steps: [Step], axis: Axis, low: Int, high: Int) {
@@ -66,8 +54,6 @@ pub proof fn level_grows(steps: [Step], axis: Axis, low: Int, high: Int) {
   decreases steps.size
   claim level(steps, axis, low) <= level(steps, axis, high)
 
-  unfold level(steps, axis, low)
-  unfold level(steps, axis, high)
   if steps.size > 0 { level_grows(steps[..steps.size - 1], axis, low, high) }
 }
 
@@ -80,8 +66,6 @@ pub proof fn levels_agree(steps: [Step], axis: Axis, along: Int, across: Int) {
   decreases steps.size
   claim (across < level(steps, axis, along)) == (level(steps, axis.other(), across) <= along)
 
-  unfold level(steps, axis, along)
-  unfold level(steps, axis.other(), across)
   before = steps[..steps.size - 1]
   level_bounds(before, axis, along)
   level_bounds(before, axis.other(), across)
@@ -96,15 +80,10 @@ pub proof fn area_of_join(a: [Step], b: [Step], axis: Axis, end: Int) {
   claim area_until(a + b, axis, end)
     == area_until(a, axis, end) + area_until(b, axis, end - total(a, axis))
 
-  proper_size(a)
-  unfold area_until(a + b, axis, end)
-  unfold area_until(a, axis, end)
-  unfold area_until(b, axis, end - total(a, axis))
   if end > 0 {
     area_of_join(a, b, axis, end - 1)
     level_of_join(a, b, axis, end - 1)
     level_bounds(b, axis, end - 1 - total(a, axis))
-    unfold area_until(b, axis, end - 1 - total(a, axis))
   }
 }
 
@@ -112,10 +91,6 @@ pub proof fn area_of_join(a: [Step], b: [Step], axis: Axis, end: Int) {
 pub proof fn area_grows(steps: [Step], axis: Axis, at: Int) {
   require is_proper(steps)
   claim area_until(steps, axis, at + 1) == area_until(steps, axis, at) + level(steps, axis, at)
-
-  level_bounds(steps, axis, at)
-  unfold area_until(steps, axis, at + 1)
-  unfold area_until(steps, axis, at)
 }
 
 pub proof fn area_before_start(steps: [Step], axis: Axis, end: Int) {
@@ -137,9 +112,7 @@ pub proof fn area_between(steps: [Step], axis: Axis, low: Int, high: Int) {
   if low < high {
     area_between(steps, axis, low, high - 1)
     area_grows(steps, axis, high - 1)
-    level_grows(steps, axis, low, high - 1)
     level_grows(steps, axis, high - 2, high - 1)
-    mul_monotonic(level(steps, axis, high - 2), level(steps, axis, high - 1), high - 1 - low)
   }
 }
 
@@ -150,8 +123,6 @@ pub proof fn area_past_end(steps: [Step], axis: Axis, end: Int) {
   claim area_until(steps, axis, end)
     == area_until(steps, axis, size) + total(steps, axis.other()) * (end - size)
 
-  area_between(steps, axis, size, end)
-  level_bounds(steps, axis, size)
   level_bounds(steps, axis, end - 1)
 }
 
@@ -160,11 +131,7 @@ pub proof fn area_of_step(step: Step, end: Int) {
   decreases max(end, 0)
   claim area_until([step], :position, end) == step.rise * max(end - step.run, 0)
 
-  unfold area_until([step], :position, end)
-  if end > 0 {
-    area_of_step(step, end - 1)
-    level_of_step(step, :position, end - 1)
-  }
+  if end > 0 { area_of_step(step, end - 1) }
 }
 
 // Everything about a point in the middle one of three lists.
@@ -184,7 +151,6 @@ pub proof fn level_inside(head: [Step], steps: [Step], tail: [Step], axis: Axis,
   level_of_join(head + steps, tail, axis, at)
   level_of_join(head, steps, axis, at)
   level_bounds(head, axis, at)
-  level_bounds(tail, axis, at - start - total(steps, axis))
 }
 
 pub proof fn proper_parts(head: [Step], steps: [Step], tail: [Step]) {
@@ -202,9 +168,6 @@ pub proof fn proper_parts(head: [Step], steps: [Step], tail: [Step]) {
   claim total(whole, :slope) == total(head, :slope) + total(steps, :slope) + total(tail, :slope)
   claim starts_with_run(whole) == starts_with_run(if head.size > 0 { head } else { steps })
   claim ends_with_rise(whole) == ends_with_rise(if tail.size > 0 { tail } else { steps })
-
-  proper_join(head + steps, tail)
-  proper_join(head, steps)
 }
 
 pub proof fn area_inside(head: [Step], steps: [Step], tail: [Step], end: Int) {
@@ -216,12 +179,9 @@ pub proof fn area_inside(head: [Step], steps: [Step], tail: [Step], end: Int) {
       + total(head, :slope) * end
       + area_until(steps, :position, end)
 
-  proper_join(head + steps, tail)
   proper_join(head, steps)
   area_of_join(head + steps, tail, :position, start + end)
-  area_of_join(head, steps, :position, start + end)
   area_past_end(head, :position, start + end)
-  if tail.size == 0 { prove head + steps + tail == head + steps }
 }
 
 // This is why spans can be added up, and taken from each other.
@@ -235,8 +195,6 @@ pub proof fn span_of_join(a: [Step], b: [Step]) {
   claim area_until(a + b, :position, run_a + run_b)
     == area_until(a, :position, run_a) + total(a, :slope) * run_b + area_until(b, :position, run_b)
 
-  proper_join(a, b)
-  proper_size(b)
   area_of_join(a, b, :position, run_a + run_b)
   area_past_end(a, :position, run_a + run_b)
 }
@@ -253,28 +211,13 @@ pub proof fn edge_levels(steps: [Step]) {
 
   if steps.size > 0 {
     (first, later) = (steps[0], steps[1..])
-    prove steps == [first] + later
-    proper_join([first], later)
-    level_of_join([first], later, :position, 0)
     level_of_join([first], later, :slope, 0)
-    level_bounds(later, :position, -first.run)
     level_bounds(later, :slope, -first.rise)
 
     earlier = steps[..steps.size - 1]
-    proper_size(earlier)
     unfold level(steps, :position, run - 1)
     unfold level(steps, :slope, rise - 1)
-    prove is_proper(earlier)
     level_bounds(earlier, :position, run - 1)
     level_bounds(earlier, :slope, rise - 1)
-    level_of_step(first, :position, 0)
-    level_of_step(first, :slope, 0)
   }
-}
-
-pub proof fn area_of_nothing(steps: [Step], axis: Axis, end: Int) {
-  require steps.size == 0
-  claim area_until(steps, axis, end) == 0
-
-  if end > 0 { area_past_end(steps, axis, end) }
 }

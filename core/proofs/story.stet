@@ -5,19 +5,6 @@ pub proof fn traced_to(story: Story, record: Record, costs: Outline, end: Int) {
   require story.is_traced_by(record, costs)
   claim story.is_traced_to(end, record, costs)
   claim story.label() == record.label(), story.branch_count() == record.branch_count()
-
-  unfold story.is_traced_by(record, costs)
-}
-
-pub proof fn start_is_traced(label: Int, costs: Outline) {
-  spec (story, record) = (Story.start(label, costs), Record.start(label))
-  claim story.is_traced_by(record, costs)
-
-  prove every end: Int { story.is_traced_to(end, record, costs) } by {
-    unfold story.paid(record.positions(end), record.branches(end))
-  }
-
-  unfold story.is_traced_by(record, costs)
 }
 
 pub proof fn charge_is_traced(
@@ -31,15 +18,6 @@ pub proof fn charge_is_traced(
 
   spec story = Story.charged(earlier, penalty)
   claim story.is_traced_by(record, now)
-
-  unfold is_sum(now, was, penalty)
-  traced_to(earlier, record, was, 0)
-  prove every end: Int { story.is_traced_to(end, record, now) } by {
-    traced_to(earlier, record, was, end)
-    unfold story.paid(record.positions(end), record.branches(end))
-  }
-
-  unfold story.is_traced_by(record, now)
 }
 
 // Both curves allow their shares of a total, and those cost what the combined curve does.
@@ -85,11 +63,6 @@ proof fn move_is_cheapest(move: Move, now: Outline, was: Outline, price: Outline
     if low <= from <= high { passes_both_ways(was, :slope, 0, from) }
     across_grows(was, :position, from - 1, low - 1)
     across_grows(was, :position, high, from)
-    across_grows(was, :position, from - 1, high - 1)
-    across_grows(was, :position, low, from)
-    free_range_at(least, most, amount)
-    free_range_at(least, most, amount - 1)
-    free_range_at(least, most, amount + 1)
     balance_is_cheapest(now, was, price, from, amount)
   }
 }
@@ -109,24 +82,9 @@ pub proof fn move_is_traced(
   spec (story, longer) = (Story.moved(earlier, price), Record.moved(record, move))
   claim story.is_traced_by(longer, now)
 
-  traced_to(earlier, record, was, 0)
   prove every end: Int { story.is_traced_to(end, longer, now) } by {
-    if now.allows(end) and longer.fits(end) {
-      spec from = end - move.amount(end)
-      move_is_cheapest(move, now, was, price, end)
-      traced_to(earlier, record, was, from)
-      prove longer.positions(end)[..record.move_count() + 1] == record.positions(from)
-      unfold story.paid(longer.positions(end), longer.branches(end))
-    }
+    if now.allows(end) and longer.fits(end) { move_is_cheapest(move, now, was, price, end) }
   }
-
-  unfold story.is_traced_by(longer, now)
-}
-
-// A branch's route and its own branches' come after the plan's earlier ones.
-proof fn branches_are_apart(earlier: [Path], route: Path, later: [Path]) {
-  spec all = earlier + [route] + later
-  claim all[..earlier.size] == earlier, all[earlier.size] == route, all[earlier.size + 1..] == later
 }
 
 // A story, the record of the same plan, and its costs.
@@ -140,22 +98,6 @@ pub proof fn sum_is_traced(own: Account, branch: Account, now: Outline) {
   spec (story, record) =
     (Story.added(own.story, branch.story), Record.added(own.record, branch.record))
   claim story.is_traced_by(record, now)
-
-  unfold is_sum(now, own.costs, branch.costs)
-  traced_to(own.story, own.record, own.costs, 0)
-  traced_to(branch.story, branch.record, branch.costs, 0)
-  prove every end: Int { story.is_traced_to(end, record, now) } by {
-    traced_to(own.story, own.record, own.costs, end)
-    traced_to(branch.story, branch.record, branch.costs, end)
-    branches_are_apart(
-      own.record.branches(end),
-      branch.record.path(end),
-      branch.record.branches(end),
-    )
-    unfold story.paid(record.positions(end), record.branches(end))
-  }
-
-  unfold story.is_traced_by(record, now)
 }
 
 pub proof fn sharing_is_traced(
@@ -176,31 +118,13 @@ pub proof fn sharing_is_traced(
     (Story.combined(own.story, branch.story), Record.shared(own.record, branch.record, split, side))
   claim story.is_traced_by(record, now)
 
-  merge_is_symmetric(now, own.costs, branch.costs, :slope)
-  traced_to(own.story, own.record, own.costs, 0)
-  traced_to(branch.story, branch.record, branch.costs, 0)
   prove every end: Int { story.is_traced_to(end, record, now) } by {
     if now.allows(end) and record.fits(end) {
-      spec share = branch_share(split, side, end)
       if side == :part {
         share_is_cheapest(split, now, branch.costs, own.costs, end)
       } else {
         share_is_cheapest(split, now, own.costs, branch.costs, end)
       }
-
-      prove is_cheapest(now, own.costs, branch.costs, end, share)
-      traced_to(own.story, own.record, own.costs, end - share)
-      traced_to(branch.story, branch.record, branch.costs, share)
-      branches_are_apart(
-        own.record.branches(end - share),
-        branch.record.path(share),
-        branch.record.branches(share),
-      )
-      prove record.positions(end)[..own.record.move_count() + 1]
-        == own.record.positions(end - share)
-      unfold story.paid(record.positions(end), record.branches(end))
     }
   }
-
-  unfold story.is_traced_by(record, now)
 }

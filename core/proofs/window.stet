@@ -44,8 +44,6 @@ proof fn window_parts(window: Window) {
   claim is_proper(window.passed()), is_proper(window.to_come())
   claim total(held[..at + 1], :position) == total(window.passed(), :position) + window.current.run
   claim total(held[..at + 1], :slope) == total(window.passed(), :slope) + window.current.rise
-
-  split_at(held, at)
 }
 
 proof fn window_areas(window: Window, offset: Int) {
