@@ -137,12 +137,8 @@ pub inline fn Plan.shift(edit self, amount: Int) fails Problem {
   }
 
   @costs.shift(amount)
-  proof {
-    move_is_traced(@story, @history.record(), was, @costs.outline(), price, :priced(Split {
-      turns: [],
-      least: amount,
-    }))
-  }
+  spec split = Split { turns: [], least: amount }
+  proof move_is_traced(@story, @history.record(), was, @costs.outline(), price, :priced(split))
 
   @history.record_shift(amount)
   @story = proof_only(:moved(@story, price))
@@ -210,7 +206,11 @@ pub fn Plan.trace(self) -> Trace fails Problem {
   }
 
   claim if fails :overflow {
-    any end: Int { costs.allows(end) and not @history.record().fits(end) }
+    any end: Int {
+      costs.allows(end)
+        and not @history.record().fits(end)
+        and every x: Int { not costs.allows(x) or costs.cost(x) >= costs.cost(end) }
+    }
   }
 
   claim never fails :infeasible | :not_convex(_)
