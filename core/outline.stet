@@ -21,6 +21,17 @@ pub spec fn Outline.allows(self, position: Int) -> Bool { @covers(:position, pos
 
 pub spec fn Outline.cost(self, position: Int) -> Int { @height(:position, position) }
 
+pub spec fn Outline.has_cheaper_neighbor(self, position: Int) -> Bool {
+  @allows(position - 1) and @cost(position - 1) < @cost(position)
+    or @allows(position + 1) and @cost(position + 1) < @cost(position)
+}
+
+// Some unit can be moved from one curve's position to the other's, for less.
+pub spec fn has_cheaper_division(a: Outline, b: Outline, x: Int, y: Int) -> Bool {
+  a.allows(x - 1) and b.allows(y + 1) and a.cost(x - 1) + b.cost(y + 1) < a.cost(x) + b.cost(y)
+    or a.allows(x + 1) and b.allows(y - 1) and a.cost(x + 1) + b.cost(y - 1) < a.cost(x) + b.cost(y)
+}
+
 // The staircase gets to a coordinate along an axis.
 pub spec fn Outline.covers(self, axis: Axis, at: Int) -> Bool {
   (@lead_in == axis or @first.along(axis) <= at) and (@lead_out == axis or at <= @last.along(axis))

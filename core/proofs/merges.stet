@@ -437,13 +437,7 @@ pub proof fn merge_range(merged: Outline, a: Outline, b: Outline) {
   across_bounds(b, :slope, high)
 }
 
-// Some unit can be moved from one curve's position to the other's, for less.
-pub spec fn has_cheaper_division(a: Outline, b: Outline, x: Int, y: Int) -> Bool {
-  a.allows(x - 1) and b.allows(y + 1) and a.cost(x - 1) + b.cost(y + 1) < a.cost(x) + b.cost(y)
-    or a.allows(x + 1) and b.allows(y - 1) and a.cost(x + 1) + b.cost(y - 1) < a.cost(x) + b.cost(y)
-}
-
-// If two curves have no slope in common, that's always so.
+// If two curves have no slope in common, every division between them has a cheaper one.
 pub proof fn division_falls_forever(a: Outline, b: Outline, x: Int, y: Int) {
   require a.is_valid(), b.is_valid(), not overlap(a, b, :slope), a.allows(x), b.allows(y)
   claim has_cheaper_division(a, b, x, y)

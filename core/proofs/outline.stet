@@ -236,11 +236,6 @@ pub proof fn lowest_is_flat(outline: Outline, best: Int, position: Int) {
   }
 }
 
-pub spec fn Outline.has_cheaper_neighbor(self, position: Int) -> Bool {
-  @allows(position - 1) and @cost(position - 1) < @cost(position)
-    or @allows(position + 1) and @cost(position + 1) < @cost(position)
-}
-
 pub proof fn falls_forever(outline: Outline, position: Int) {
   require outline.is_well_formed(), not outline.covers(:slope, 0), outline.allows(position)
   claim outline.has_cheaper_neighbor(position)
