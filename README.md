@@ -113,24 +113,53 @@ A curve keeps the steps of its slope in one of three forms ([core/stairs.stet](c
 
 ## What's proved
 
-These hold for every call that returns:
-- `from_table` refuses a table that isn't convex at the position where its slope first falls, as
-  long as its positions are within the limit. It accepts every convex table that isn't empty and
-  whose positions and slopes are within the limit.
-- A refused operation leaves its curve or plan as it was.
-- A curve's `add` and `restrict` keep exactly the positions that both sides allow. If there are any,
-  the only refusal is `:overflow`. `cost_at` has an answer for exactly the positions in `range()`.
+These hold for every call that returns, for curves of any size and plans of any length:
+- **Costs.** Each way to make or change a curve gives it exactly the range and the costs that the
+  tables above say, whether it takes a shortcut or the general merge. `cost_at` and `range` read
+  them exactly. So every cost that you read is what a full table would hold.
+- **The lowest cost.** No position is cheaper, and the interval has every position that's as cheap,
+  and no other.
+- **Bends.** `bends` lists each change of slope and each end of the range, and nothing else, in
+  order and with the right costs and slopes. A curve stores at most one step for each of them.
+- **Traces.** A trace obeys every restriction and move limit, and what it pays along the way adds up
+  to its `cost`. That goes for its branches too, which meet it where they should, and are listed in
+  order with their labels. The cost is the plan's lowest for `trace`, and its cost at the end that
+  you asked for with `trace_to`.
+- **Tables.** `from_table` refuses a table that isn't convex at the position where its slope first
+  falls, as long as its positions are within the limit. It accepts every convex table that isn't
+  empty and whose positions and slopes are within the limit.
+- **Refusals.** A refused operation leaves its curve or plan as it was. A shape, a change or a
+  call of `lowest` is refused only for a reason in the table above. A change overflows only if a
+  bound or an amount that you gave is past the limit, or if no curve could hold its answer. A trace
+  is infeasible only if the plan can't end there, and unbounded only if there's no minimum.
+
+To see what the claims say, read those on the public functions, along with
+[core/promises.stet](core/promises.stet) for costs and `Story.paid` in
+[core/story.stet](core/story.stet) for traces. The proofs go all the way down, through the vector
+lanes, the gap buffer, the trees and a plan's packed history, and their lemmas are in
+[core/proofs/](core/proofs/). None of that is compiled into a program.
+
+## Where the proofs stop
+
+- It isn't proved that every call returns. Indexes, arithmetic and some conditions inside the trees
+  and the gap buffer are checked at run time where they aren't proved. So a bug could panic or hang,
+  but would never wrap.
+- A trace overflows only if the route in the plan's history goes past the limit. That such a route
+  is a cheapest one, so that the refusal was needed, is only tested. In a tie, a trace doesn't look
+  for another route that stays within the limit.
+- Nothing is proved about time, or about bytes of memory.
 
 ## What's only tested
 
-- Costs, bends and lowest intervals equal those of a full table that tries every choice, after
-  generated operations, and after every way of merging three of ten sample shapes.
-- Traces, including those of merged plans, obey every limit and add up to the reported cost.
-- Costs stay exact near the limits, and `:overflow` is reported past them.
-- Every answer equals that of a plain version, including each refusal and the choice in each tie,
-  for small numbers, numbers at the limits and curves with thousands of bends.
-- Each form that holds the bends agrees with a plain list, and a plan's packed history reads back
-  the same.
+- No call panics, after generated operations and with numbers at the limits.
+- The choice in each tie, and which problem `from_table` gives for a table that's empty or too
+  large. The choices equal those of a plain version, as does every other answer, for small numbers,
+  numbers at the limits and curves with thousands of bends.
+- The trees stay balanced, and their leaves stay half full.
+- Merging works on the smaller curve and the shorter history, a plan's record of a move doesn't grow
+  with the larger curve, reading allocates nothing, and memory follows the bends and not the width
+  of the range. [tests/resources.tests](tests/resources.tests) checks those by counting bytes.
 - The benchmark's jobs give the same answers at full size as they did before they were tuned.
 
-Arithmetic that isn't proved to fit is checked at run time, so a bug would panic and never wrap.
+The tests also compare costs, bends, lowest intervals and traces with a full table that tries every
+choice, which would show a mistake in what the claims say.
