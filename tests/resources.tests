@@ -87,6 +87,18 @@ test "a move of a large curve works on its price, and records only that" {
   expect bytes < few_bytes and history_size(plan) < 200
 }
 
+test "a plan with a small warehouse doesn't record a whole price table for each day" {
+  (prices, days) = (each_large(), 30)
+  var plan = Plan.new(Curve.only_at(0))
+  for _ in 0..days {
+    plan.combine(prices)
+    plan.shift(-radius / 2)
+    plan.restrict(0, 10)
+  }
+
+  expect history_size(plan) < 500 * days
+}
+
 test "reading a large curve allocates nothing" {
   curve = each_large()
   bytes = sim.bytes_allocated(() => {
