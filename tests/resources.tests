@@ -51,11 +51,14 @@ test "merging two curves works on the smaller, whichever is merged into which" {
   expect bytes < few_bytes
 }
 
-test "merging two plans works on the smaller curve, and records only that" {
-  var plans = each_order(Plan.new(each_large()), Plan.new(each_small())), plan = plans.remove(0)
-  is_sum = each(true, false)
-  bytes = sim.bytes_allocated(() => {
-    if is_sum { plan.add_plan(plans.remove(0)) } else { plan.combine_plan(plans.remove(0)) }
+test "each merge into a plan works on the smaller curve, and records only that" {
+  var curves = each_order(each_large(), each_small()), plan = Plan.new(curves.remove(0))
+  kind = each(0..4)
+  bytes = sim.bytes_allocated(() => match kind {
+    0 => plan.add(curves.remove(0))
+    1 => plan.combine(curves.remove(0))
+    2 => plan.add_plan(Plan.new(curves.remove(0)))
+    else => plan.combine_plan(Plan.new(curves.remove(0)))
   })
 
   expect bytes < few_bytes and history_size(plan) < 200
@@ -74,14 +77,13 @@ test "merging two plans moves only the shorter history" {
   expect bytes < few_bytes
 }
 
-test "a move of a large curve works on its price, and records only that" {
+test "a free move of a large curve works on its limits, and records only those" {
   var plan = Plan.new(each_large())
-  (price, kind) = (each_small(), each(0..4))
+  kind = each(0..3)
   bytes = sim.bytes_allocated(() => match kind {
     0 => plan.shift(5)
     1 => plan.allow_move(-5, 5)
-    2 => plan.allow_move(-5, none)
-    else => plan.combine(price)
+    else => plan.allow_move(-5, none)
   })
 
   expect bytes < few_bytes and history_size(plan) < 200
