@@ -89,7 +89,7 @@ A call that's refused fails with a `Problem`, and changes nothing.
 With n bends, a penalty, a free move, a restriction, `cost_at` and `lowest` take O(log n) time,
 besides freeing the bends that they remove. A curve's `shift` takes O(1). Merging takes O(m log n),
 where m counts the smaller curve's bends, but an argument that you use again is copied first. For
-each move, a plan keeps a record the size of the price curve, and a trace searches each record once.
+each move, a plan keeps a record of O(m) words, and a trace searches each record once.
 
 [bench/planners.stet](bench/planners.stet) times three planners' jobs, and some variations on them.
 Build it with `stet build bench/planners.stet -o tmp/planners`. These times are for one core with

@@ -2,7 +2,7 @@
 import ./curve { Curve, is_spliceable }
 import ./outline { Outline, is_merge, is_within_limit }
 import ./problem { Problem, checked_coordinate }
-import ./record { Path, Record, branch_share }
+import ./record { Path, Record, share_of }
 import ./split {
   Favored, Layout, Pairing, Split, are_pairings, end_split, least_share, split_begins, split_ends,
   split_goes_on, write_turns,
@@ -28,6 +28,7 @@ data FreeMove { least: Int = 0, most: Int = 0, low: Int = 0 }
 type Event =
   | start          // Its word is the plan's label.
   | move           // Its words are a split, whose part is the move.
+  | origin         // The same, but its part is the position that the move began at.
   | limits         // Its words are the earlier free move's limits, and the change in its `low`.
   | same_position  // A merge of a branch that ends at the plan's position.
   | own_share      // A merge that shares the position. Its split's part is the plan that goes on.
@@ -112,26 +113,28 @@ pub inline fn History.splice(edit self, edit rest: Curve, part: Curve, favored: 
   layout
 }
 
-// Records a move whose split has just been written.
-pub inline fn History.record_move(edit self, layout: Layout) {
+// Records a move whose split has just been written. The price is the side that's favored.
+pub inline fn History.record_move(edit self, side: Favored, layout: Layout) {
   proved require @has_split(layout)
 
   claim @is_valid()
-    and @record() == :moved((old self).record_without(layout), :priced((old self).split(layout)))
+    and @record()
+      == :moved((old self).record_without(layout), :priced((old self).split(layout), side))
 
   @moves += 1
-  @end_event(:move, layout)
-  proof move_was_written((old @tape).contents(), @tape.contents(), @latest.limits(), layout)
+  event: Event = if side == :part { :move } else { :origin }
+  @end_event(event, layout)
+  proof move_was_written((old @tape).contents(), @tape.contents(), @latest.limits(), event, layout)
 }
 
 pub inline fn History.record_shift(edit self, amount: Int) {
   proved require @is_valid()
 
   claim @is_valid()
-    and @record() == :moved((old self).record(), :priced(Split { turns: [], least: amount }))
+    and @record() == :moved((old self).record(), :priced(Split { turns: [], least: amount }, :part))
 
   @tape.loose.push(amount)
-  @record_move(no_turns)
+  @record_move(:part, no_turns)
 }
 
 // Records a move from `least` to `most`, when the lowest interval was from `low` to `high`.
@@ -347,9 +350,10 @@ fn Walk.undo_moves(edit self, tape: Tape) fails Problem {
         continue
       }
 
-      if event != :move { break }
+      if event is not :move | :origin { break }
       cursor -= 1 + layout.word_count()
-      here -= layout.share(tape, cursor, here)
+      share = layout.share(tape, cursor, here)
+      here = if event == :move { here - share } else { share }
     }
 
     moves -= 1

@@ -76,7 +76,7 @@ pub fn Curve.combine(edit self, take other: Curve) fails Problem {
   claim if fails problem { is_reason(problem, was, other.outline(), :slope) }
 
   // A splice goes through all of `other`, where the general merge goes through the smaller curve.
-  if @can_splice(other) and not (other.stairs is :long(_) and other.has_more_steps_than(self)) {
+  if @can_splice(other) and not other.is_long_beside(self) {
     var no_words = List<Int>()
     @splice(other, favored: none, edit no_words)
   } else {

@@ -7,6 +7,7 @@ import ./promises {
   is_combined, is_range_reason, is_reason, is_restricted, is_shifted, is_sliding_minimum, is_sum,
   merge_is_combination, merge_is_restriction, merge_is_sliding_minimum,
 }
+import ./record { Move }
 import ./split { Favored, Layout, Split }
 import ./story {
   Account, Story, charge_is_traced, move_is_traced, sharing_is_traced, sum_is_traced, traced_to,
@@ -85,14 +86,12 @@ pub fn Plan.combine(edit self, take price: Curve) fails Problem {
   }
 
   spec record = @history.record()
-  layout = if @costs.can_splice(price) {
-    @history.splice(edit @costs, price, :part)
-  } else {
-    merge(edit @costs, price, :part, edit @history)
-  }
+  side: Favored = if price.is_long_beside(@costs) { :rest } else { :part }
+  layout = merge(edit @costs, price, side, edit @history)
 
-  proof move_is_traced(@story, record, was, @costs.outline(), paid, :priced(@history.split(layout)))
-  @history.record_move(layout)
+  spec move = Move.priced(@history.split(layout), side)
+  proof move_is_traced(@story, record, was, @costs.outline(), paid, move)
+  @history.record_move(side, layout)
   @story = proof_only(:moved(@story, paid))
 }
 
@@ -138,7 +137,14 @@ pub inline fn Plan.shift(edit self, amount: Int) fails Problem {
 
   @costs.shift(amount)
   spec split = Split { turns: [], least: amount }
-  proof move_is_traced(@story, @history.record(), was, @costs.outline(), price, :priced(split))
+  proof move_is_traced(
+    @story,
+    @history.record(),
+    was,
+    @costs.outline(),
+    price,
+    :priced(split, :part),
+  )
 
   @history.record_shift(amount)
   @story = proof_only(:moved(@story, price))
@@ -174,18 +180,8 @@ pub fn Plan.combine_plan(edit self, take branch: Plan) fails Problem {
     merge_is_combination(@costs.outline(), own.costs, other.costs)
   }
 
-  var costs = take branch.costs
-  side: Favored = if costs.has_more_steps_than(@costs) { :rest } else { :part }
-  layout = if side == :part and @costs.can_splice(costs) {
-    @history.splice(edit @costs, costs, side)
-  } else if side == :rest and costs.can_splice(@costs) {
-    spliced = @history.splice(edit costs, @costs, side)
-    @costs = costs
-    proof merge_is_symmetric(@costs.outline(), own.costs, other.costs, :slope)
-    spliced
-  } else {
-    merge(edit @costs, costs, side, edit @history)
-  }
+  side: Favored = if branch.costs.has_more_steps_than(@costs) { :rest } else { :part }
+  layout = merge(edit @costs, take branch.costs, side, edit @history)
 
   proof sharing_is_traced(own, other, @costs.outline(), @history.split(layout), side)
   @history.record_sharing(take branch.history, side, layout)
@@ -272,9 +268,13 @@ fn Plan.combine_range(edit self, least: Int?, most: Int?) fails Problem {
 }
 
 // Combines some costs with another curve, and writes their split. The other curve is the side
-// that's favored.
-fn merge(edit costs: Curve, take other: Curve, side: Favored, edit history: History) -> Layout
-    fails Problem {
+// that's favored. The work and the split follow the part, so that should be the smaller curve.
+inline fn merge(
+  edit costs: Curve,
+  take other: Curve,
+  side: Favored,
+  edit history: History,
+) -> Layout fails Problem {
   spec was = (old costs).outline()
   spec price = (old other).outline()
   spec part = if side == :part { price } else { was }
@@ -290,6 +290,14 @@ fn merge(edit costs: Curve, take other: Curve, side: Favored, edit history: Hist
   claim if succeeds {
     is_merge(costs.outline(), was, price, :slope)
       and history.took_split(old history, result, part, rest)
+  }
+
+  if side == :part and costs.can_splice(other) { return history.splice(edit costs, other, side) }
+  if side == :rest and other.can_splice(costs) {
+    layout = history.splice(edit other, costs, side)
+    costs = other
+    proof merge_is_symmetric(costs.outline(), was, price, :slope)
+    return layout
   }
 
   pairings = if side == :part { other.pairings_with(costs) } else { costs.pairings_with(other) }

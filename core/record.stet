@@ -10,8 +10,9 @@ pub spec type Record =
   | added(Record, Record)
   | shared(Record, Record, Split, Favored)
 
-// A free move has its least and most amounts, and then where the cost was lowest before it.
-pub spec type Move = priced(Split) | free(Int, Int, Int, Int)
+// A priced move has a split, and the side of it that's the price. A free move has its least and
+// most amounts, and then where the cost was lowest before it.
+pub spec type Move = priced(Split, Favored) | free(Int, Int, Int, Int)
 
 // A route whose positions may be of any size.
 pub spec data Path { label: Int, positions: [Int] }
@@ -19,13 +20,13 @@ pub spec data Path { label: Int, positions: [Int] }
 // How far a move went, if it ended at a position.
 pub spec fn Move.amount(self, end: Int) -> Int {
   match self {
-    :priced(split) => split.share(end)
+    :priced(split, side) => share_of(split, side, end)
     :free(least, most, low, high) => min(max(end - min(max(end, low), high), least), most)
   }
 }
 
-// Where a branch ended, if it shared a position with the plan that took it in.
-pub spec fn branch_share(split: Split, side: Favored, end: Int) -> Int {
+// One side's share of an end: how far a priced move went, or where a combined branch ended.
+pub spec fn share_of(split: Split, side: Favored, end: Int) -> Int {
   if side == :part { split.share(end) } else { end - split.share(end) }
 }
 
@@ -65,8 +66,7 @@ pub spec fn Record.positions(self, end: Int) -> [Int] {
     :start(_) => [end]
     :moved(earlier, move) => earlier.positions(end - move.amount(end)) + [end]
     :added(earlier, _) => earlier.positions(end)
-    :shared(earlier, _, split, side) =>
-      earlier.positions(end - branch_share(split, side, end)) + [end]
+    :shared(earlier, _, split, side) => earlier.positions(end - share_of(split, side, end)) + [end]
   }
 }
 
@@ -83,7 +83,7 @@ pub spec fn Record.branches(self, end: Int) -> [Path] {
     :moved(earlier, move) => earlier.branches(end - move.amount(end))
     :added(earlier, branch) => earlier.branches(end) + [branch.path(end)] + branch.branches(end)
     :shared(earlier, branch, split, side) => {
-      share = branch_share(split, side, end)
+      share = share_of(split, side, end)
       earlier.branches(end - share) + [branch.path(share)] + branch.branches(share)
     }
   }
@@ -98,7 +98,7 @@ pub spec fn Record.fits(self, end: Int) -> Bool {
     :moved(earlier, move) => earlier.fits(end - move.amount(end))
     :added(earlier, branch) => earlier.fits(end) and branch.fits(end)
     :shared(earlier, branch, split, side) => {
-      share = branch_share(split, side, end)
+      share = share_of(split, side, end)
       earlier.fits(end - share) and branch.fits(share)
     }
   }

@@ -223,6 +223,15 @@ test "operations on hundreds of bends agree with the plain version" (seed: Int) 
   }
 }
 
+test "a move at a price with more bends than the plan agrees with the plain version" (seed: Int) {
+  var draws = Draws.new(seed, spread: 100), twins = draws.plan(depth: 0)
+  var price = draws.table(200)
+  if draws.rng.below(2) == 0 { _ = refusal(() => price.combine(draws.shape())) }
+  twins.combine(price)
+  draws.change(edit twins)
+  twins.expect_agreement(edit draws.rng)
+}
+
 test "stock plans agree with the plain version" {
   var rng = random.new(each(1..3)), twins = Twins.new(Curve.only_at(0))
   warehouse = each(10_000_000, 1_000_000_000)

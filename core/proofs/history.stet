@@ -10,11 +10,17 @@ spec fn event_of(header: Int) -> Event {
   match max(header, 0) % 8 {
     0 => :start
     1 => :move
-    2 => :limits
-    3 => :same_position
-    4 => :own_share
+    2 => :origin
+    3 => :limits
+    4 => :same_position
+    5 => :own_share
     else => :branch_share
   }
+}
+
+// Which side of a priced move's split is the price.
+spec fn price_side(event: Event) -> Favored {
+  if event == :move { :part } else { :rest }
 }
 
 spec fn layout_of(header: Int) -> Layout {
@@ -47,11 +53,11 @@ spec fn record_in(words: [Int], latest: Limits) -> Record? {
 
   (event, layout) = (event_of(header), layout_of(header))
   if event == :start { return :start(words[size - 2]) }
-  if event == :move {
+  if event is :move | :origin {
     start = try split_start(words[..size - 1], layout)
     return :moved(
       try record_in(words[..start], latest),
-      :priced(layout.read(words[start..size - 1])),
+      :priced(layout.read(words[start..size - 1]), price_side(event)),
     )
   }
 
@@ -88,7 +94,7 @@ proof fn record_after(others: [Int], words: [Int], latest: Limits) {
   spec (event, layout) = (event_of(header), layout_of(header))
   if header < 0 {
     record_after(others, words[..size - 2], Limits { ..latest, low: latest.low - words[size - 2] })
-  } else if event == :move {
+  } else if event is :move | :origin {
     record_after(others, words[..size - 1 - layout.size()], latest)
   } else if event == :limits {
     record_after(others, words[..size - 4], Limits {
@@ -115,7 +121,7 @@ proof fn limits_are_unused(words: [Int], latest: Limits, other: Limits) {
 
   spec (size, header) = (words.size, words[words.size - 1])
   spec (event, layout) = (event_of(header), layout_of(header))
-  if event == :move {
+  if event is :move | :origin {
     limits_are_unused(words[..size - 1 - layout.size()], latest, other)
   } else if event != :start and event != :limits {
     spec own_end = size - 3 - max(words[size - 2], 0)
@@ -267,7 +273,7 @@ spec fn Walk.fits(self, words: [Int]) -> Bool {
 spec fn Walk.has_stopped(self, words: [Int]) -> Bool {
   0 < @cursor <= words.size
     and words[@cursor - 1] >= 0
-    and event_of(words[@cursor - 1]) is not :move | :limits
+    and event_of(words[@cursor - 1]) is not :move | :origin | :limits
 }
 
 pub spec fn paths_of(routes: [Route]) -> [Path] {
@@ -316,8 +322,8 @@ spec fn is_last_event(words: [Int], end: Int, latest: Limits, record: Record) ->
       and Limits { least, most, low } == latest
       and high == low - header - 1
       and has_record_at(words, end - 2, Limits { least, most, low: low - word }, earlier)
-    :moved(earlier, :priced(split)) => header >= 0
-      and event == :move
+    :moved(earlier, :priced(split, side)) => header >= 0
+      and event == (if side == :part { :move } else { :origin })
       and has_split_at(words, end - 1, layout, split)
       and has_record_at(words, end - 1 - layout.size(), latest, earlier)
     :added(earlier, branch) => event == :same_position
@@ -351,12 +357,14 @@ spec fn all_fit(walks: [Walk], words: [Int]) -> Bool {
   every walk in walks { walk.fits(words) }
 }
 
-proof fn move_was_written(was: [Int], now: [Int], latest: Limits, layout: Layout) {
-  require ends_with_event(now, was, :move, layout), split_start(was, layout) is not none
+proof fn move_was_written(was: [Int], now: [Int], latest: Limits, event: Event, layout: Layout) {
+  require event is :move | :origin
+  require ends_with_event(now, was, event, layout), split_start(was, layout) is not none
 
   spec start = was.size - layout.size()
   claim if record_in(was[..start], latest) is some(earlier) {
-    record_in(now, latest) == Record.moved(earlier, :priced(layout.read(was[start..])))
+    record_in(now, latest)
+      == Record.moved(earlier, :priced(layout.read(was[start..]), price_side(event)))
   }
 }
 
@@ -379,7 +387,7 @@ proof fn merge_is_undone(record: Record, end: Int, later: [Int]) {
   }
 
   claim if record is :shared(earlier, branch, split, side) {
-    share = branch_share(split, side, end)
+    share = share_of(split, side, end)
     paths_from(record, end, later)
         == paths_from(earlier, end - share, [end] + later) + paths_from(branch, share, [])
       and record.fits(end) == (earlier.fits(end - share) and branch.fits(share))

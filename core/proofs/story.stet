@@ -31,10 +31,15 @@ pub spec fn are_combined(now: Outline, was: Outline, price: Outline) -> Bool {
   now.is_valid() and was.is_valid() and price.is_valid() and is_merge(now, was, price, :slope)
 }
 
+// A split divides a plan's costs and another curve, which is on one side of it.
+pub spec fn can_share(split: Split, side: Favored, own: Outline, other: Outline) -> Bool {
+  if side == :part { split.divides(other, own) } else { split.divides(own, other) }
+}
+
 // A move has what it takes to find a cheapest amount.
 pub spec fn can_undo(move: Move, was: Outline, price: Outline) -> Bool {
   match move {
-    :priced(split) => split.divides(price, was)
+    :priced(split, side) => can_share(split, side, was, price)
     :free(least, most, low, high) => is_within_limit(least)
       and is_within_limit(most)
       and least <= most
@@ -52,7 +57,8 @@ proof fn move_is_cheapest(move: Move, now: Outline, was: Outline, price: Outline
   spec amount = move.amount(end)
   claim is_cheapest(now, was, price, end, amount)
 
-  if move is :priced(split) { share_is_cheapest(split, now, price, was, end) }
+  if move is :priced(split, :part) { share_is_cheapest(split, now, price, was, end) }
+  if move is :priced(split, :rest) { share_is_cheapest(split, now, was, price, end) }
   if move is :free(least, most, low, high) {
     spec from = end - amount
     merge_range(now, was, price)
@@ -108,11 +114,7 @@ pub proof fn sharing_is_traced(
   side: Favored,
 ) {
   require own.is_true(), branch.is_true(), are_combined(now, own.costs, branch.costs)
-  require if side == :part {
-    split.divides(branch.costs, own.costs)
-  } else {
-    split.divides(own.costs, branch.costs)
-  }
+  require can_share(split, side, own.costs, branch.costs)
 
   spec (story, record) =
     (Story.combined(own.story, branch.story), Record.shared(own.record, branch.record, split, side))
