@@ -26,6 +26,11 @@ test "a table is refused where its slope first falls" {
   expect "{Problem.not_convex(-2)}" == "the costs aren't convex: the slope falls at position -2"
 }
 
+test "a table is refused where its slope falls, even if it goes past the limit on positions" {
+  start = each(max_coordinate - 1, -max_coordinate - 1, Int.min_value(), Int.max_value() - 1)
+  expect Curve.from_table(start, [0, 1, 1]) fails :not_convex(position) and position == start + 1
+}
+
 test "an empty table, and one past the limits, are refused" {
   expect Curve.from_table(0, []) fails :infeasible
   expect Curve.from_table(max_coordinate - 1, [0, max_coordinate]) succeeds
