@@ -16,14 +16,16 @@ pub fn Curve.from_table(start: Int, costs: [Int]) -> Curve fails Problem {
 
   claim if succeeds { convex_before(costs, costs.size - 1) }
   claim every at in 1..costs.size - 1 {
-    if positions_fit and falls_at(costs, at) and convex_before(costs, at) {
+    if falls_at(costs, at) and convex_before(costs, at) and start + at <= Int.max_value() {
       fails :not_convex(position) and position == start + at
     }
   }
 
   // A convex table is refused only if it's empty or its numbers are too large.
-  claim if costs.size > 0 and positions_fit and slopes_fit(costs) {
-    succeeds == convex_before(costs, costs.size - 1)
+  claim if costs.is_empty() {
+    fails :infeasible
+  } else if convex_before(costs, costs.size - 1) {
+    succeeds or fails :overflow and not (positions_fit and slopes_fit(costs))
   }
 
   if costs.is_empty() { fail :infeasible }
