@@ -20,7 +20,8 @@
 
 ## Other rules
 - A table's slope "falls at" the entry whose next step is smaller than the step before it. A table
-  that's both too steep and not convex is refused as not convex.
+  that's both past a limit and not convex is refused as not convex, unless the position where it
+  falls is too large even for an Int.
 - A range or a move whose low end is above its high end is refused as infeasible.
 - A bound past the limit is refused even if it would cut nothing off. An open end is `none`.
 - A straight line with no ends has no bends, so the limit on costs applies to its cost at 0.

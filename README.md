@@ -126,8 +126,8 @@ These hold for every call that returns, for curves of any size and plans of any 
   order with their labels. The cost is the plan's lowest for `trace`, and its cost at the end that
   you asked for with `trace_to`.
 - **Tables.** `from_table` refuses a table that isn't convex at the position where its slope first
-  falls, as long as its positions are within the limit. It accepts every convex table that isn't
-  empty and whose positions and slopes are within the limit.
+  falls, if that position is an Int. It refuses a convex table only if it's empty, as infeasible, or
+  has a position or a slope past the limit, as an overflow.
 - **Refusals.** A refused operation leaves its curve or plan as it was. A shape, a change or a
   call of `lowest` is refused only for a reason in the table above. A change overflows only if a
   bound or an amount that you gave is past the limit, or if no curve could hold its answer. A trace
@@ -152,9 +152,8 @@ lanes, the gap buffer, the trees and a plan's packed history, and their lemmas a
 ## What's only tested
 
 - No call panics, after generated operations and with numbers at the limits.
-- The choice in each tie, and which problem `from_table` gives for a table that's empty or too
-  large. The choices equal those of a plain version, as does every other answer, for small numbers,
-  numbers at the limits and curves with thousands of bends.
+- The choice in each tie. The choices equal those of a plain version, as does every other answer,
+  for small numbers, numbers at the limits and curves with thousands of bends.
 - The trees stay balanced, and their leaves stay half full.
 - Merging works on the smaller curve and the shorter history, a plan's record of a move doesn't grow
   with the larger curve, reading allocates nothing, and memory follows the bends and not the width

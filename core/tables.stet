@@ -4,7 +4,7 @@ part of curve
 // Makes a curve whose cost at `start + i` is `costs[i]`, and which allows no other position.
 //
 // If the table isn't convex, this fails with :not_convex and the first position where the slope
-// falls. An empty table fails with :infeasible.
+// falls. Otherwise an empty table fails with :infeasible, and one past the limits with :overflow.
 pub fn Curve.from_table(start: Int, costs: [Int]) -> Curve fails Problem {
   spec positions_fit = -max_coordinate <= start and start + costs.size - 1 <= max_coordinate
 
@@ -29,8 +29,8 @@ pub fn Curve.from_table(start: Int, costs: [Int]) -> Curve fails Problem {
   }
 
   if costs.is_empty() { fail :infeasible }
+  if first_fall(costs) is some(at) { fail :not_convex(start.checked_add(at) else fail :overflow) }
   end = checked_coordinate(checked_coordinate(start) + costs.size - 1)
-  if first_fall(costs) is some(at) { fail :not_convex(start + at) }
   if costs.size == 1 { return Curve.only_at(start, costs[0]) }
 
   // The slopes only grow, so if the first and the last are within the limits then all are.

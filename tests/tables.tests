@@ -35,6 +35,7 @@ test "an empty table, and one past the limits, are refused" {
   expect Curve.from_table(0, []) fails :infeasible
   expect Curve.from_table(max_coordinate - 1, [0, max_coordinate]) succeeds
   expect Curve.from_table(each(max_coordinate, Int.max_value()), [0, 0]) fails :overflow
+  expect Curve.from_table(Int.max_value(), [0, 1, 1]) fails :overflow
   expect Curve.from_table(0, [0, 0, max_coordinate + 1]) fails :overflow
   expect Curve.from_table(0, [Int.max_value(), Int.min_value()]) fails :overflow
 }
