@@ -189,12 +189,18 @@ pub fn Plan.combine_plan(edit self, take branch: Plan) fails Problem {
 }
 
 // Returns choices that reach the lowest cost, and end as near to 0 as that allows. Fails with
-// :unbounded if there's no lowest cost.
+// :unbounded if there's no lowest cost, and with :overflow as `trace_to` does.
 pub fn Plan.trace(self) -> Trace fails Problem {
   spec costs = @costs.outline()
 
   claim if succeeds {
     @is_paid_by(result) and every x: Int { not costs.allows(x) or costs.cost(x) >= result.cost }
+  }
+
+  claim if succeeds {
+    result.positions.last() is some(end) and every x: Int {
+      not (costs.allows(x) and costs.cost(x) == result.cost) or max(end, -end) <= max(x, -x)
+    }
   }
 
   claim if fails :unbounded {

@@ -93,6 +93,34 @@ test "a tie ends nearest to 0, and makes no needless move" {
   expect plan.trace() == Trace { cost: 0, positions: [8, 8, 10], branches: [] }
 }
 
+// The plain version finds its moves much as a plan does, so this tries each shorter move instead.
+test "no move of a trace could be shorter and cost as little" (generated: Recipe, end: Small) {
+  var recipe = copy generated
+  plan = recipe.build()
+  var positions = plan.trace_to(plan.costs.range().nearest(end)).positions
+  while recipe.operations.pop() is some(operation) {
+    if operation is :add(_) | :restrict(_) { continue }
+
+    here = positions.pop() else panic("each move has an end")
+    move = here - positions[positions.size - 1]
+    price = match operation {
+      :combine(shape) => shape
+      :allow_move(bounds) => Shape.between(bounds)
+      else => continue
+    }
+
+    before = recipe.build().costs
+    paid = cost_by_move(before, price, here, move) else panic("a limit was broken")
+    for shorter in 1 - move.abs()..move.abs() {
+      if cost_by_move(before, price, here, shorter) is some(cost) { expect cost > paid }
+    }
+  }
+}
+
+fn cost_by_move(before: Curve, price: Shape, end: Int, move: Int) -> i128? {
+  (try before.cost_at(end - move)) + (try price.cost_at(move))
+}
+
 test "a trace through a position past the limit is refused" {
   var plan = Plan.new(Curve.flat())
   plan.shift(max_coordinate)
