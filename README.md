@@ -71,7 +71,8 @@ A `Plan` has the same five ways to change, and remembers its moves, which are it
 
 A trace has its `cost` and its `positions`, which are the start and then where each move ends. Its
 `branches` have the `label` and `positions` of each plan that was taken in. In a tie, a trace ends
-nearest to 0, and makes each move as short as it can, beginning with the last.
+nearest to 0, and makes each move as short as it can, beginning with the last. If that route goes
+past the limit on positions, the trace is refused, even if another that's as cheap doesn't.
 
 ## Refusals
 
@@ -88,8 +89,9 @@ A call that's refused fails with a `Problem`, and changes nothing.
 
 With n bends, a penalty, a free move, a restriction, `cost_at` and `lowest` take O(log n) time,
 besides freeing the bends that they remove. A curve's `shift` takes O(1). Merging takes O(m log n),
-where m counts the smaller curve's bends, but an argument that you use again is copied first. For
-each move, a plan keeps a record of O(m) words, and a trace searches each record once.
+where m counts the smaller curve's bends. A plan keeps a record of O(m) words for each move, and a
+trace searches each record once. An argument that you use again is copied first, however little of
+it is needed, which takes about 1 ms for a million bends.
 
 [bench/planners.stet](bench/planners.stet) times three planners' jobs, and some variations on them.
 Build it with `stet build bench/planners.stet -o tmp/planners`. These times are for one core with
@@ -123,8 +125,8 @@ These hold for every call that returns, for curves of any size and plans of any 
   order and with the right costs and slopes. A curve stores at most one step for each of them.
 - **Traces.** A trace obeys every restriction and move limit, and what it pays along the way adds up
   to its `cost`. That goes for its branches too, which meet it where they should, and are listed in
-  order with their labels. The cost is the plan's lowest for `trace`, and its cost at the end that
-  you asked for with `trace_to`.
+  order with their labels. `trace` has the plan's lowest cost, and ends as near to 0 as that allows.
+  `trace_to` has the plan's cost at the end that you asked for.
 - **Tables.** `from_table` refuses a table that isn't convex at the position where its slope first
   falls, if that position is an Int. It refuses a convex table only if it's empty, as infeasible, or
   has a position or a slope past the limit, as an overflow.
@@ -144,16 +146,15 @@ lanes, the gap buffer, the trees and a plan's packed history, and their lemmas a
 - It isn't proved that every call returns. Indexes, arithmetic and some conditions inside the trees
   and the gap buffer are checked at run time where they aren't proved. So a bug could panic or hang,
   but would never wrap.
-- A trace overflows only if the route in the plan's history goes past the limit. That such a route
-  is a cheapest one, so that the refusal was needed, is only tested. In a tie, a trace doesn't look
-  for another route that stays within the limit.
+- It isn't proved that you get a trace, since the claims would let any with a move be refused as
+  an overflow. Tests check that this happens only when the cheapest route goes past the limit.
 - Nothing is proved about time, or about bytes of memory.
 
 ## What's only tested
 
 - No call panics, after generated operations and with numbers at the limits.
-- The choice in each tie. The choices equal those of a plain version, as does every other answer,
-  for small numbers, numbers at the limits and curves with thousands of bends.
+- Each move is the shortest in a tie. The moves equal those of a plain version, as does every other
+  answer, for small numbers, numbers at the limits and curves with thousands of bends.
 - The trees stay balanced, and their leaves stay half full.
 - Merging works on the smaller curve and the shorter history, a plan's record of a move doesn't grow
   with the larger curve, reading allocates nothing, and memory follows the bends and not the width

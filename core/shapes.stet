@@ -1,5 +1,5 @@
-// The simple curves that others are built from. Each fails with :overflow if it's given a number
-// that's past the limits, and a penalty fails with :not_convex if its weight is negative.
+// The simple curves that others are built from. Each fails with :overflow if its curve would be
+// past the limits, and a penalty fails with :not_convex if its weight is negative.
 part of curve
 
 // The same cost at every position.
