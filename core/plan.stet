@@ -302,6 +302,8 @@ inline fn merge(
   if side == :rest and other.can_splice(costs) {
     layout = history.splice(edit other, costs, side)
     costs = other
+
+    // The curves went in the other way round, which gives the same costs.
     proof merge_is_symmetric(costs.outline(), was, price, :slope)
     return layout
   }
