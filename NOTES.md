@@ -1,16 +1,7 @@
 # Notes
 
 ## Open questions about the spec
-- **What does it mean to merge tables?** It could be adding their costs at each position, or
-  sharing a total between them in the cheapest way. Both keep the bowl shape, so both are offered,
-  as `add` and `combine`. Taking the lower of two costs doesn't keep it, and isn't offered.
-- **How large is an exact integer?** Positions and slopes go to ±4 × 10^18 and costs to ±10^38, so
-  that they fit in 64 and 128 bits. An operation that would go past that is refused. Integers of any
-  size would lift the limit, but would slow every call.
-- **Should a trace look for a tied route that stays within the limit?** It doesn't. From a flat
-  start, `shift(max_coordinate)` and `shift(1)` make `trace()` overflow on the way to 0, though
-  `trace_to(1)` is as cheap and succeeds. Looking would mean keeping, for each move, the positions
-  that can be reached within the limit, and would make the choice in a tie depend on that limit.
+None.
 
 ## Rules that must always hold
 1. Every cost that I read is exactly what a full table would hold after the same operations.
@@ -21,6 +12,11 @@
 6. An operation that's refused leaves my costs and my plan as they were.
 7. I pay, in time and memory, for the points where the slope changes, and never for the width of
    the range.
+8. A what-if cost is exactly what the trace with that extra pin costs, and no choices that obey
+   every limit and pin cost less.
+9. A bill's amounts are what was charged at those stops, and add up to the trace's cost.
+10. A budget's interval has every position within the budget, and no other.
+11. Asking a question never changes my plan.
 
 ## Other rules
 - A table's slope "falls at" the entry whose next step is smaller than the step before it. A table
@@ -32,3 +28,9 @@
 - A straight line with no ends has no bends, so the limit on costs applies to its cost at 0.
 - A trace lists branches in the order that they were merged, each followed by its own. Labels
   needn't be different.
+- A place that doesn't exist is refused before any pin is tried, and pins that can't all be met are
+  refused as infeasible even if some cost would also fall forever.
+- A place may be pinned twice at the same value. A pin is a bound, so one past the limit is an
+  overflow.
+- An amount on a bill may be past the limit on costs. If the penalties at one stop add up to more
+  than an i128 holds, an explained plan's trace is refused as an overflow, though a plan's isn't.
