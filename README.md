@@ -53,6 +53,7 @@ Every range includes its ends, and an end that's `none` is open.
 |-|-|
 | `cost_at(x)` | The cost, as an i128, or none if x isn't allowed |
 | `lowest()` | The lowest `cost`, and the interval of `positions` that have it |
+| `within_budget(budget)` | The interval of positions that cost at most that, or none if there aren't any |
 | `range()` | The interval of positions that are allowed |
 | `bends()` | Each bend and each end of the range, with its cost and the slopes beside it |
 
@@ -83,7 +84,7 @@ A call that's refused fails with a `Problem`, and changes nothing.
 | `:infeasible` | No position would be allowed, or a plan can't end where it's traced to |
 | `:unbounded` | The cost falls forever, so there's no minimum |
 | `:not_convex(position)` | A table's slope first falls there, or a penalty's weight is negative |
-| `:overflow` | A slope, a bend, a bound or a traced position is past ±4 × 10^18 (`max_coordinate`), or the cost at the first or last bend is past ±10^38 (`max_cost`) |
+| `:overflow` | A slope, a bend, a bound, a traced position or an end of a budget's interval is past ±4 × 10^18 (`max_coordinate`), or the cost at the first or last bend is past ±10^38 (`max_cost`) |
 
 ## Speed
 

@@ -2,12 +2,12 @@
 import ./corners { max_steps }
 import ./interval { Interval }
 import ./outline {
-  Outline, across_bounds, across_grows, can_merge, common_high, common_low, corners_are_symmetric,
-  cost_bound, end_unit, falls_forever, fits, followed_back, followed_on, followed_until, free_range,
-  free_range_at, free_range_is_valid, has_merged_corners, height_between, height_from,
-  height_outside, is_in_range, is_merge, is_usable_range, is_within_limit, lowest_is_flat,
-  merge_bounds, merge_end, merge_is_made, merge_start, only_touch, outline_facts, overlap,
-  passes_both_ways, product_bound, start_unit,
+  Amount, Outline, across_bounds, across_grows, can_merge, common_high, common_low,
+  corners_are_symmetric, cost_bound, end_unit, falls_forever, fits, followed_back, followed_on,
+  followed_until, free_range, free_range_at, free_range_is_valid, has_merged_corners,
+  height_between, height_from, height_outside, is_in_range, is_merge, is_usable_range,
+  is_within_limit, lowest_is_flat, merge_bounds, merge_end, merge_is_made, merge_start, only_touch,
+  outline_facts, overlap, passes_both_ways, product_bound, start_unit,
 }
 import ./point { Point }
 import ./problem {
@@ -30,7 +30,8 @@ import ./stairs { Stairs }
 import ./step { Axis, End, Piece, Span, Step, Stretch, product }
 import ./tree { Tree }
 
-part merging, shapes, splicing, tables, proofs/curve, proofs/merging, proofs/splicing
+part budgets, merging, shapes, splicing, tables
+part proofs/budgets, proofs/curve, proofs/merging, proofs/splicing
 
 // A convex cost for each integer in a range, which may have no ends. It's stored by its bends, so
 // the width of the range takes no time or memory.

@@ -21,6 +21,21 @@ pub spec fn Outline.allows(self, position: Int) -> Bool { @covers(:position, pos
 
 pub spec fn Outline.cost(self, position: Int) -> Int { @height(:position, position) }
 
+pub spec fn Outline.affords(self, position: Int, budget: Int) -> Bool {
+  @allows(position) and @cost(position) <= budget
+}
+
+// The positions within a budget have an end that's past the limit.
+pub spec fn Outline.has_far_end(self, budget: Int) -> Bool {
+  any x: Amount { @is_far_end(x, budget) }
+}
+
+pub spec fn Outline.is_far_end(self, x: Amount, budget: Int) -> Bool {
+  not is_within_limit(x.value)
+    and @affords(x.value, budget)
+    and not (@affords(x.value - 1, budget) and @affords(x.value + 1, budget))
+}
+
 pub spec fn Outline.has_cheaper_neighbor(self, position: Int) -> Bool {
   @allows(position - 1) and @cost(position - 1) < @cost(position)
     or @allows(position + 1) and @cost(position + 1) < @cost(position)

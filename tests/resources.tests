@@ -105,6 +105,7 @@ test "reading a large curve allocates nothing" {
   curve = each_large()
   bytes = sim.bytes_allocated(() => {
     _ = curve.lowest()
+    _ = curve.within_budget(1_000_000)
     for x in -radius..=radius by 997 { _ = curve.cost_at(x) }
   })
 
