@@ -4,8 +4,8 @@ import ./interval { Interval }
 import ./outline {
   Amount, Outline, across_bounds, across_grows, can_merge, common_high, common_low,
   corners_are_symmetric, cost_bound, end_unit, falls_forever, fits, followed_back, followed_on,
-  followed_until, free_range, free_range_at, free_range_is_valid, has_merged_corners,
-  height_between, height_from, height_outside, is_in_range, is_merge, is_usable_range,
+  followed_until, formed_along, free_range, free_range_at, free_range_is_valid, has_merged_corners,
+  height_between, height_from, height_grows, height_outside, is_in_range, is_merge, is_usable_range,
   is_within_limit, lowest_is_flat, merge_bounds, merge_end, merge_is_made, merge_start, only_touch,
   outline_facts, overlap, passes_both_ways, product_bound, start_unit,
 }
@@ -14,24 +14,24 @@ import ./problem {
   Problem, checked_coordinate, has_headroom, is_coordinate, max_coordinate, max_cost,
 }
 import ./promises {
-  corner_is_merged, far_corner_is_reason, is_combined, is_penalty_reason, is_range_reason,
-  is_reason, is_restricted, is_shifted, is_sliding_minimum, is_sum, merge_is_combination,
-  merge_is_restriction, merge_is_shift, merge_is_sliding_minimum, merge_is_sum,
-  no_overlap_is_reason,
+  corner_is_merged, far_corner_is_reason, is_combined, is_mirrored, is_penalty_reason,
+  is_range_reason, is_reason, is_restricted, is_shifted, is_sliding_minimum, is_sum,
+  merge_is_combination, merge_is_restriction, merge_is_shift, merge_is_sliding_minimum,
+  merge_is_sum, no_overlap_is_reason,
 }
 import ./split { Favored, Pairing, Split, are_pairings, split_begins, split_goes_on, write_turns }
 import ./staircase {
   added_by, are_runs_of, are_within, area_of_step, can_reach, ends_with_rise, found_levels,
   is_end_trim, is_insertion, is_proper, last_level, length_of, level, level_bounds, level_inside,
   level_of_step, proper_size, split_at, starts_with_run, stretch_at_step, took_piece, took_pieces,
-  took_runs, total,
+  took_runs, total, unless_empty,
 }
 import ./stairs { Stairs }
 import ./step { Axis, End, Piece, Span, Step, Stretch, product }
 import ./tree { Tree }
 
-part budgets, merging, shapes, splicing, tables
-part proofs/budgets, proofs/curve, proofs/merging, proofs/splicing
+part budgets, merging, mirroring, shapes, splicing, tables
+part proofs/budgets, proofs/curve, proofs/merging, proofs/mirroring, proofs/splicing
 
 // A convex cost for each integer in a range, which may have no ends. It's stored by its bends, so
 // the width of the range takes no time or memory.

@@ -51,6 +51,10 @@ pub inline fn Point.slid_to(self, axis: Axis, value: Int) -> Point {
   }
 }
 
+pub inline fn Point.mirrored(self) -> Point {
+  Point { ..self, position: -@position, slope: -@slope }
+}
+
 // Adds two points that have the same coordinate along an axis. That one stays as it is.
 pub inline fn Point.merged_with(self, other: Point, axis: Axis) -> Point fails Problem {
   claim if @can_merge_with(other, axis) { succeeds } else { fails :overflow }

@@ -41,6 +41,14 @@ pub spec fn is_shifted(now: Outline, was: Outline, amount: Int) -> Bool {
   }
 }
 
+pub spec fn is_mirrored(now: Outline, was: Outline) -> Bool {
+  opaque
+
+  every x: Amount {
+    now.allows(x.value) == was.allows(-x.value) and now.cost(x.value) == was.cost(-x.value)
+  }
+}
+
 // Its cost at x is the least of `was(x - move) + price(move)`: no move is cheaper, and one is as
 // cheap.
 pub spec fn is_combined(now: Outline, was: Outline, price: Outline) -> Bool {
