@@ -3,6 +3,7 @@
 pub module
 
 import ./core/curve
+import ./core/explained_plan
 import ./core/history
 import ./core/interval
 import ./core/plan
@@ -25,6 +26,9 @@ pub type Trace = plan.Trace
 
 // The positions that a merged plan went through, and the label that it was given.
 pub type Route = history.Route
+
+// A plan that keeps every curve that it's given, so that it can explain its choices.
+pub type ExplainedPlan = explained_plan.ExplainedPlan
 
 // The integers from `low` to `high`, including both. An end that's none is open.
 pub type Interval = interval.Interval

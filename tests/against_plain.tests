@@ -6,14 +6,14 @@ import ./plain_curve { PlainCurve }
 import ./plain_plan { PlainPlan }
 
 type Twins { plan: Plan, curve: Curve, plain: PlainPlan }
-type Outcome<T> = answer(T) | refusal(Problem)
+pub type Outcome<T> = answer(T) | refusal(Problem)
 
-fn outcome<T: Owned>(attempt: fn() -> T fails Problem) -> Outcome<T> {
+pub fn outcome<T: Owned>(attempt: fn() -> T fails Problem) -> Outcome<T> {
   answer = attempt() catch problem { return :refusal(problem) }
   :answer(answer)
 }
 
-fn refusal(attempt: fn() fails Problem) -> Problem? {
+pub fn refusal(attempt: fn() fails Problem) -> Problem? {
   attempt() catch problem { return problem }
   none
 }
@@ -98,17 +98,17 @@ const shortcut_cost = i128(1 << 62) * (1 << 62)
 
 // Draws positions that are multiples of `wide`, and slopes that are multiples of `steep`. Each is
 // at most `spread` of those from 0.
-type Draws { rng: Rng, spread: Int, wide: Int, steep: Int }
+pub data Draws { rng: Rng, spread: Int, wide: Int, steep: Int }
 
 // The numbers may be so small that they often tie, or so large that they often pass the limits.
-fn Draws.new(seed: Int, spread: Int) -> Draws {
+pub fn Draws.new(seed: Int, spread: Int) -> Draws {
   var rng = random.new(seed)
   units = [1, 1, 300, 1_000_000, 10_000_000_000, max_coordinate / spread]
   (wide, steep) = (units[rng.below(units.size)], units[rng.below(units.size)])
   Draws { rng, spread, wide, steep }
 }
 
-fn Draws.position(edit self) -> Int { @rng.between(-@spread, @spread) * @wide }
+pub fn Draws.position(edit self) -> Int { @rng.between(-@spread, @spread) * @wide }
 
 fn Draws.slope(edit self) -> Int { @rng.between(-@spread, @spread) * @steep }
 
@@ -120,7 +120,7 @@ fn Draws.cost(edit self) -> i128 {
   }
 }
 
-fn Draws.bounds(edit self) -> (Int?, Int?) {
+pub fn Draws.bounds(edit self) -> (Int?, Int?) {
   (a, b) = (@position(), @position())
   low: Int? = if @rng.below(6) == 0 { none } else { min(a, b) }
   (low, if @rng.below(6) == 0 { none } else { max(a, b) })
@@ -150,7 +150,7 @@ fn Draws.simple_shape(edit self) -> Curve {
   }
 }
 
-fn Draws.shape(edit self) -> Curve {
+pub fn Draws.shape(edit self) -> Curve {
   var shape = @simple_shape()
   while @rng.below(3) == 0 {
     other = @simple_shape()

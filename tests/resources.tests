@@ -1,6 +1,6 @@
 // What a curve or a plan costs to keep and to change. Bytes stand in for time as well, since they
 // can be counted exactly, and walking through a curve allocates for each of its leaves.
-import convex { Curve, Plan, max_coordinate }
+import convex { Curve, ExplainedPlan, Plan, max_coordinate }
 import random
 import sim
 
@@ -69,6 +69,19 @@ test "merging two plans moves only the shorter history" {
   for at in 0..radius { long.shift(at) }
 
   var plans = each_order(long, Plan.new(Curve.flat())), plan = plans.remove(0)
+  is_sum = each(true, false)
+  bytes = sim.bytes_allocated(() => {
+    if is_sum { plan.add_plan(plans.remove(0)) } else { plan.combine_plan(plans.remove(0)) }
+  })
+
+  expect bytes < few_bytes
+}
+
+test "merging two explained plans moves only the shorter ledger" {
+  var long = ExplainedPlan.new(Curve.flat())
+  for at in 0..radius { long.shift(at) }
+
+  var plans = each_order(long, ExplainedPlan.new(Curve.flat())), plan = plans.remove(0)
   is_sum = each(true, false)
   bytes = sim.bytes_allocated(() => {
     if is_sum { plan.add_plan(plans.remove(0)) } else { plan.combine_plan(plans.remove(0)) }

@@ -1,0 +1,72 @@
+// A plan that keeps every curve that it's given, so that it can explain its choices.
+import ./curve { Curve }
+import ./ledger { Ledger }
+import ./plan { Trace }
+import ./problem { Problem }
+import ./replay { replay }
+
+// It takes the same operations as a Plan, and has the same costs, traces and refusals.
+pub type ExplainedPlan { pub readonly costs: Curve, ledger: Ledger }
+
+// Begins a plan, given the cost of starting at each position. If it's merged into another plan, a
+// trace gives its route the label.
+pub fn ExplainedPlan.new(take costs: Curve, label: Int = 0) -> ExplainedPlan {
+  ExplainedPlan { costs, ledger: Ledger.new(costs, label) }
+}
+
+// Charges a penalty for the current position.
+pub fn ExplainedPlan.add(edit self, take penalty: Curve) fails Problem {
+  @costs.add(penalty)
+  @ledger.record_curve(:position, penalty)
+}
+
+// Requires the current position to be from `low` to `high`. An end that's none is open.
+pub fn ExplainedPlan.restrict(edit self, low: Int?, high: Int?) fails Problem {
+  range = Curve.between(low, high)
+  @costs.restrict(low, high)
+  @ledger.record_curve(:position, range)
+}
+
+// Makes a move by any amount that `price` allows, and charges that amount's cost.
+pub fn ExplainedPlan.combine(edit self, take price: Curve) fails Problem {
+  @costs.combine(price)
+  @ledger.record_curve(:slope, price)
+}
+
+// Makes a free move by any amount from `least` to `most`. A limit that's none is open.
+pub fn ExplainedPlan.allow_move(edit self, least: Int?, most: Int?) fails Problem {
+  price = Curve.between(least, most)
+  @costs.allow_move(least, most)
+  @ledger.record_curve(:slope, price)
+}
+
+// Makes a move by exactly this amount.
+pub fn ExplainedPlan.shift(edit self, amount: Int) fails Problem {
+  price = Curve.between(amount, amount)
+  @costs.shift(amount)
+  @ledger.record_curve(:slope, price)
+}
+
+// Takes in another plan, which has to end at this one's current position, and adds its cost.
+pub fn ExplainedPlan.add_plan(edit self, take branch: ExplainedPlan) fails Problem {
+  ExplainedPlan { costs, ledger } = take branch
+  @costs.add(costs)
+  @ledger.record_branch(:position, ledger)
+}
+
+// Takes in another plan, makes a move by the position where that one ends, and adds its cost.
+pub fn ExplainedPlan.combine_plan(edit self, take branch: ExplainedPlan) fails Problem {
+  ExplainedPlan { costs, ledger } = take branch
+  @costs.combine(costs)
+  @ledger.record_branch(:slope, ledger)
+}
+
+// Returns choices that reach the lowest cost, as `Plan.trace` does.
+pub fn ExplainedPlan.trace(self) -> Trace fails Problem {
+  replay(@ledger, @ledger.latest()).trace()
+}
+
+// Returns the cheapest choices that end at a position, as `Plan.trace_to` does.
+pub fn ExplainedPlan.trace_to(self, end: Int) -> Trace fails Problem {
+  replay(@ledger, @ledger.latest()).trace_to(end)
+}
