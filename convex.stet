@@ -2,6 +2,7 @@
 
 pub module
 
+import ./core/bill
 import ./core/curve
 import ./core/explained_plan
 import ./core/history
@@ -29,6 +30,12 @@ pub type Route = history.Route
 
 // A plan that keeps every curve that it's given, so that it can explain its choices.
 pub type ExplainedPlan = explained_plan.ExplainedPlan
+
+// A trace, along with the charges at each stop of each route.
+pub type ExplainedTrace = bill.ExplainedTrace
+
+// The price of getting to a stop, and the sum of the penalties charged there.
+pub type Charges = bill.Charges
 
 // The integers from `low` to `high`, including both. An end that's none is open.
 pub type Interval = interval.Interval

@@ -1,7 +1,7 @@
 // A plan that keeps every curve that it's given, so that it can explain its choices.
+import ./bill { ExplainedTrace, with_bill }
 import ./curve { Curve }
 import ./ledger { Ledger }
-import ./plan { Trace }
 import ./problem { Problem }
 import ./replay { replay }
 
@@ -61,12 +61,12 @@ pub fn ExplainedPlan.combine_plan(edit self, take branch: ExplainedPlan) fails P
   @ledger.record_branch(:slope, ledger)
 }
 
-// Returns choices that reach the lowest cost, as `Plan.trace` does.
-pub fn ExplainedPlan.trace(self) -> Trace fails Problem {
-  replay(@ledger, @ledger.latest()).trace()
+// Returns the choices that `Plan.trace` would, and their bill.
+pub fn ExplainedPlan.trace(self) -> ExplainedTrace fails Problem {
+  with_bill(@ledger, replay(@ledger, @ledger.latest()).trace())
 }
 
-// Returns the cheapest choices that end at a position, as `Plan.trace_to` does.
-pub fn ExplainedPlan.trace_to(self, end: Int) -> Trace fails Problem {
-  replay(@ledger, @ledger.latest()).trace_to(end)
+// Returns the choices that `Plan.trace_to` would, and their bill.
+pub fn ExplainedPlan.trace_to(self, end: Int) -> ExplainedTrace fails Problem {
+  with_bill(@ledger, replay(@ledger, @ledger.latest()).trace_to(end))
 }

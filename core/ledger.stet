@@ -61,6 +61,21 @@ pub fn Ledger.branch(self, stage: Stage) -> Stage {
   Stage { at: stage.at - 1, route: stage.route + @entries[@earlier(stage).at].branches + 1 }
 }
 
+// Returns the last stage of each route, in the order that a trace lists them.
+pub fn Ledger.route_ends(self) -> List<Stage> {
+  var ends = List<Stage>(), waiting: List<Stage> = [@latest()]
+  while waiting.pop() is some(end) {
+    ends.push(end)
+    var stage = end
+    while @entries[stage.at].operation is not :start(_, _) {
+      if @entries[stage.at].operation is :branch(_) { waiting.push(@branch(stage)) }
+      stage = @earlier(stage)
+    }
+  }
+
+  ends
+}
+
 // Moves whichever queue is shorter, so that a long one isn't moved again for each small merge.
 fn append(edit entries: Deque<Entry>, take others: Deque<Entry>) {
   if others.size > entries.size {

@@ -1,6 +1,7 @@
 // The plain version of an explained plan. It's a tree of operations, which are given to an ordinary
 // plan again for each question.
-import convex { Curve, ExplainedPlan, Plan, Problem }
+import big
+import convex { Charges, Curve, ExplainedPlan, ExplainedTrace, Plan, Problem, Trace }
 import ./against_plain { Draws, refusal }
 
 pub data Script { start: Curve, label: Int, operations: List<Operation> }
@@ -63,4 +64,47 @@ fn apply(edit plan: Plan, operation: Operation) fails Problem {
     :add_plan(branch) => plan.add_plan(branch.plan())
     :combine_plan(branch) => plan.combine_plan(branch.plan())
   }
+}
+
+// Lists this script and then its branches, each before its own.
+pub fn Script.routes(self) -> List<Script> {
+  var routes: List<Script> = [self]
+  for operation in @operations {
+    if operation is :add_plan(branch) | :combine_plan(branch) { routes.append(branch.routes()) }
+  }
+
+  routes
+}
+
+pub fn Script.billed(self, traced: Trace) -> ExplainedTrace fails Problem {
+  Trace { cost, positions, branches } = traced
+  var bill: List<List<Charges>> = [@own_bill(positions)]
+  for at, branch in @routes()[1..] { bill.push(branch.own_bill(branches[at].positions)) }
+  ExplainedTrace { cost, positions, branches, bill }
+}
+
+fn Script.own_bill(self, positions: [Int]) -> List<Charges> fails Problem {
+  // Each stop has its price, and then its penalties.
+  var stops: List<List<i128>> = [[cost_of(@start, positions[0])]]
+  for operation in @operations {
+    at = stops.size - 1
+    match operation {
+      :add(penalty) => stops[at].push(cost_of(penalty, positions[at]))
+      :combine(price) => stops.push([cost_of(price, positions[at + 1] - positions[at])])
+      :allow_move(_, _) | :shift(_) | :combine_plan(_) => stops.push([0])
+      :restrict(_, _) | :add_plan(_) => {}
+    }
+  }
+
+  stops.map(paid => Charges { price: paid[0], penalties: exact_sum(paid[1..]) })
+}
+
+fn cost_of(curve: Curve, position: Int) -> i128 {
+  curve.cost_at(position) else panic("a limit was broken")
+}
+
+pub fn exact_sum(amounts: [i128]) -> i128 fails Problem {
+  var sum = big.Integer.from_int(0)
+  for amount in amounts { sum = sum.add(big.Integer.from_i128(amount)) }
+  sum.to_i128() else fail :overflow
 }
