@@ -7,6 +7,7 @@ import ./core/curve
 import ./core/explained_plan
 import ./core/history
 import ./core/interval
+import ./core/place
 import ./core/plan
 import ./core/problem
 
@@ -36,6 +37,18 @@ pub type ExplainedTrace = bill.ExplainedTrace
 
 // The price of getting to a stop, and the sum of the penalties charged there.
 pub type Charges = bill.Charges
+
+// A stop or a move, in one of an explained plan's routes.
+pub type Place = place.Place
+
+// Whether a place is a stop or a move.
+pub type PlaceKind = place.PlaceKind
+
+// Fixes a stop's position, or a move's amount.
+pub type Pin = place.Pin
+
+// Why a question was refused, if it named a place that the plan doesn't have.
+pub type NoSuchPlace = place.NoSuchPlace
 
 // The integers from `low` to `high`, including both. An end that's none is open.
 pub type Interval = interval.Interval

@@ -2,6 +2,9 @@
 import ./bill { ExplainedTrace, with_bill }
 import ./curve { Curve }
 import ./ledger { Ledger }
+import ./pins { Pins }
+import ./place { NoSuchPlace, Pin }
+import ./plan { Plan }
 import ./problem { Problem }
 import ./replay { replay }
 
@@ -61,12 +64,19 @@ pub fn ExplainedPlan.combine_plan(edit self, take branch: ExplainedPlan) fails P
   @ledger.record_branch(:slope, ledger)
 }
 
-// Returns the choices that `Plan.trace` would, and their bill.
-pub fn ExplainedPlan.trace(self) -> ExplainedTrace fails Problem {
-  with_bill(@ledger, replay(@ledger, @ledger.latest()).trace())
+// Returns the choices that `Plan.trace` would if each pinned place had allowed only its pin, along
+// with their bill. Fails with :infeasible if the pins can't all be met.
+pub fn ExplainedPlan.trace(self, pins: [Pin] = []) -> ExplainedTrace fails Problem | NoSuchPlace {
+  with_bill(@ledger, @pinned(pins).trace())
 }
 
-// Returns the choices that `Plan.trace_to` would, and their bill.
-pub fn ExplainedPlan.trace_to(self, end: Int) -> ExplainedTrace fails Problem {
-  with_bill(@ledger, replay(@ledger, @ledger.latest()).trace_to(end))
+// The same, for the cheapest choices that end at a position.
+pub fn ExplainedPlan.trace_to(self, end: Int, pins: [Pin] = []) -> ExplainedTrace
+    fails Problem | NoSuchPlace {
+  with_bill(@ledger, @pinned(pins).trace_to(end))
+}
+
+fn ExplainedPlan.pinned(self, pins: [Pin]) -> Plan fails Problem | NoSuchPlace {
+  @ledger.check_places(pins.map(pin => pin.place))
+  replay(@ledger, @ledger.latest(), Pins.new(pins))
 }

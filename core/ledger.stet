@@ -1,5 +1,6 @@
 // Everything that an explained plan has been told, so that its questions can go through it again.
 import ./curve { Curve }
+import ./place { NoSuchPlace, Place }
 import ./step { Axis }
 
 // A merge along :position charges for the current stop, and one along :slope is a move.
@@ -59,6 +60,28 @@ pub fn Ledger.earlier(self, stage: Stage) -> Stage {
 // Returns the last stage of the branch that a merge took in.
 pub fn Ledger.branch(self, stage: Stage) -> Stage {
   Stage { at: stage.at - 1, route: stage.route + @entries[@earlier(stage).at].branches + 1 }
+}
+
+// Returns the stop that a route is at.
+pub fn Ledger.stop(self, stage: Stage) -> Place {
+  Place.stop(@entries[stage.at].moves, stage.route)
+}
+
+// Returns a route's latest move.
+pub fn Ledger.move(self, stage: Stage) -> Place {
+  Place.move(@entries[stage.at].moves, stage.route)
+}
+
+// Fails at the first of some places that the plan doesn't have.
+pub fn Ledger.check_places(self, places: [Place]) fails NoSuchPlace {
+  if places.is_empty() { return }
+
+  ends = @route_ends()
+  for place in places {
+    end = ends.get(place.route) else fail NoSuchPlace { place }
+    first = if place.kind == :stop { 0 } else { 1 }
+    if not first <= place.number <= @entries[end.at].moves { fail NoSuchPlace { place } }
+  }
 }
 
 // Returns the last stage of each route, in the order that a trace lists them.

@@ -1,5 +1,5 @@
 // Explained plans whose answers were worked out beforehand.
-import convex { Curve, ExplainedPlan, ExplainedTrace, max_coordinate, max_cost }
+import convex { Curve, ExplainedPlan, ExplainedTrace, NoSuchPlace, Place, max_coordinate, max_cost }
 
 fn stock_plan() -> ExplainedPlan {
   var production = Curve.linear(5)
@@ -15,6 +15,50 @@ fn stock_plan() -> ExplainedPlan {
   }
 
   plan
+}
+
+fn signal() -> ExplainedPlan {
+  var plan = ExplainedPlan.new(Curve.flat())
+  for at, reading in [10, 11, 40, 12, 13, 2] {
+    if at > 0 { plan.allow_move(-2, 2) }
+    plan.add(Curve.distance(reading))
+  }
+
+  plan
+}
+
+fn shared_order() -> ExplainedPlan {
+  workshops: List<List<Int>> = [[0, 2, 5, 11, 20], [0, 4, 8, 12], [0, 1, 10]]
+  var plan = ExplainedPlan.new(Curve.only_at(0))
+  for costs in workshops {
+    plan.combine_plan(ExplainedPlan.new(Curve.from_table(0, costs), label: 7))
+  }
+
+  plan
+}
+
+fn nested() -> ExplainedPlan {
+  var inner = ExplainedPlan.new(Curve.distance(10, weight: 3))
+  inner.allow_move(-1, 1)
+
+  var middle = ExplainedPlan.new(Curve.distance(5))
+  middle.add_plan(inner)
+  middle.allow_move(-1, 1)
+
+  var plan = ExplainedPlan.new(Curve.distance(0))
+  plan.add_plan(middle)
+  plan
+}
+
+fn without_minimum() -> ExplainedPlan {
+  var plan = ExplainedPlan.new(Curve.between(0, 5))
+  plan.allow_move(0, none)
+  plan.add(Curve.linear(-1))
+  plan
+}
+
+fn routes(traced: ExplainedTrace) -> List<List<Int>> {
+  [traced.positions] + traced.branches.map(route => route.positions)
 }
 
 fn prices(traced: ExplainedTrace, route: Int = 0) -> List<i128> {
@@ -47,4 +91,70 @@ test "a stop's penalties overflow only if their whole sum is too large for an i1
 
   plan.add(Curve.flat(-huge / 2))
   expect penalties(plan.trace()) == [huge + huge / 2]
+}
+
+test "a stock plan makes up for a pinned week, if it can" {
+  plan = stock_plan()
+  (before, first_week) = (plan.trace(), Place.move(1).pinned_at(32))
+  traced = plan.trace([first_week])
+  expect traced.cost == 1694 and traced.positions == [0, 32, 12, 80, 50, 120, 30, 100, 0, 10, 0]
+  expect plan.trace([first_week, Place.move(3).pinned_at(60)]) fails :infeasible
+  expect plan.trace([Place.move(1).pinned_at(29)]) fails :infeasible
+  expect plan.trace() == before
+}
+
+test "a place may be pinned twice, but only at one value" {
+  (plan, week) = (stock_plan(), Place.move(1))
+  expect plan.trace([week.pinned_at(32), week.pinned_at(32)]).cost == 1694
+  expect plan.trace([week.pinned_at(32), week.pinned_at(each(31, 33))]) fails :infeasible
+}
+
+test "a place that doesn't exist is refused, even beside a pin that can't be met" {
+  far = each(-1, Int.min_value(), Int.max_value())
+  place = each(
+    Place.stop(11),
+    Place.move(0),
+    Place.stop(0, route: 1),
+    Place.move(far),
+    Place.stop(0, far),
+  )
+  pins = [Place.move(1).pinned_at(29), place.pinned_at(0)]
+  expect stock_plan().trace(pins) fails NoSuchPlace { .. }
+  expect stock_plan().trace_to(0, pins) fails NoSuchPlace { .. }
+}
+
+test "a pin past the limit is an overflow" {
+  far = each(max_coordinate + 1, Int.min_value(), Int.max_value())
+  expect signal().trace([Place.stop(2).pinned_at(far)]) fails :overflow
+}
+
+test "a signal goes through a pinned stop" {
+  traced = signal().trace([Place.stop(2).pinned_at(20)])
+  expect traced.cost == 54 and traced.positions == [16, 18, 20, 18, 16, 14]
+  expect prices(traced) == [0, 0, 0, 0, 0, 0] and penalties(traced) == [6, 7, 20, 6, 3, 12]
+}
+
+test "a merged plan's costs are billed only in its own route" {
+  traced = shared_order().trace([Place.stop(3).pinned_at(6)])
+  expect traced.cost == 18
+  expect prices(traced) == [0, 0, 0, 0] and penalties(traced) == [0, 0, 0, 0]
+  for at, price in [5, 12, 1] {
+    expect prices(traced, at + 1) == [price] and penalties(traced, at + 1) == [0]
+  }
+}
+
+test "a pin in a nested branch moves the plans that took it in" {
+  expect nested().trace().cost == 12 and routes(nested().trace()) == [[8], [9, 8], [10, 9]]
+
+  traced = nested().trace([Place.stop(0, route: 2).pinned_at(0)])
+  expect routes(traced) == [[0], [1, 0], [0, 1]]
+  expect traced.bill.map(route => route[0].price) == [0, 4, 30]
+}
+
+test "a pin can give a plan a minimum" {
+  expect without_minimum().trace() fails :unbounded
+
+  traced = without_minimum().trace([Place.move(1).pinned_at(3)])
+  expect traced.cost == -8 and traced.positions == [5, 8]
+  expect prices(traced) == [0, 0] and penalties(traced) == [0, -8]
 }

@@ -1,7 +1,7 @@
 // Asks generated explained plans their questions, and compares the answers with a script's.
-import convex { ExplainedPlan }
+import convex { ExplainedPlan, ExplainedTrace, NoSuchPlace, Pin, Place, Problem }
 import random
-import ./against_plain { Draws, outcome }
+import ./against_plain { Draws, Outcome, outcome }
 import ./script { Script, draw_script, exact_sum }
 
 // Half of the plans have numbers that often tie, and the others may have numbers near the limits.
@@ -9,12 +9,40 @@ fn each_draws(seed: Int) -> Draws {
   each(Draws { rng: random.new(seed), spread: 4, wide: 1, steep: 1 }, Draws.new(seed, spread: 6))
 }
 
+fn value_at(traced: ExplainedTrace, place: Place) -> Int {
+  stops = if place.route == 0 {
+    traced.positions
+  } else {
+    traced.branches[place.route - 1].positions
+  }
+
+  stops[place.number] - if place.kind == :move { stops[place.number - 1] } else { 0 }
+}
+
+// Most pins are at or near what some trace chooses, so that they can often be met.
+fn draw_pins(edit draws: Draws, script: Script, explained: ExplainedPlan) -> List<Pin> {
+  places = script.places()
+  traced = outcome(
+    () => script.billed(script.plan().trace_to(explained.costs.range().nearest(draws.position())))
+  )
+  List.filled_by(draws.rng.below(5), _ => {
+    place = places[draws.rng.below(places.size)]
+    near = if traced is :answer(found) { value_at(found, place) } else { draws.position() }
+    place.pinned_at(near + if draws.rng.below(3) == 0 { draws.rng.between(-2, 2) } else { 0 })
+  })
+}
+
+// Asks a question whose places all exist.
+fn ask<T: Owned>(question: fn() -> T fails Problem | NoSuchPlace) -> Outcome<T> {
+  outcome(() => question() catch NoSuchPlace(missing) { panic("{missing}") })
+}
+
 test "an explained plan has an ordinary plan's costs, traces and refusals" (seed: Int) {
   var draws = each_draws(seed)
   (script, explained) = draw_script(edit draws, depth: 2)
   (plan, end) = (script.plan(), draws.position())
-  expect outcome(() => explained.trace()) == outcome(() => script.billed(plan.trace()))
-  expect outcome(() => explained.trace_to(end)) == outcome(() => script.billed(plan.trace_to(end)))
+  expect ask(() => explained.trace()) == outcome(() => script.billed(plan.trace()))
+  expect ask(() => explained.trace_to(end)) == outcome(() => script.billed(plan.trace_to(end)))
 }
 
 test "a bill adds up to its trace's cost" (seed: Int) {
@@ -24,4 +52,34 @@ test "a bill adds up to its trace's cost" (seed: Int) {
   traced = explained.trace_to(end) catch :overflow { return }
   amounts = traced.bill.flat_map(route => route.flat_map(stop => [stop.price, stop.penalties]))
   expect exact_sum(amounts) == traced.cost
+}
+
+test "a pinned trace is that of a plan whose places allow only their pins" (seed: Int) {
+  var draws = each_draws(seed)
+  (script, explained) = draw_script(edit draws, depth: 2)
+  (pins, end) = (draw_pins(edit draws, script, explained), draws.position())
+  best = ask(() => explained.trace(pins))
+  expect best == outcome(() => script.billed(script.plan(pins).trace()))
+  expect best == ask(() => explained.trace(pins.reversed()))
+  expect ask(() => explained.trace_to(end, pins))
+    == outcome(() => script.billed(script.plan(pins).trace_to(end)))
+  if best is :answer(traced) {
+    expect pins.all(pin => value_at(traced, pin.place) == pin.value)
+  }
+}
+
+test "a plan has just the places that its accepted operations made" (seed: Int) {
+  var draws = each_draws(seed)
+  (script, explained) = draw_script(edit draws, depth: 2)
+  places = script.places()
+  for place in places {
+    (number, route) =
+      (place.number + draws.rng.between(-1, 1), place.route + draws.rng.between(-1, 1))
+    near = Place { ..place, number, route }
+    if places.has(near) {
+      _ = ask(() => explained.trace([near.pinned_at(0)]))
+    } else {
+      expect explained.trace([near.pinned_at(0)]) fails NoSuchPlace { .. }
+    }
+  }
 }

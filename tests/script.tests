@@ -1,7 +1,7 @@
 // The plain version of an explained plan. It's a tree of operations, which are given to an ordinary
 // plan again for each question.
 import big
-import convex { Charges, Curve, ExplainedPlan, ExplainedTrace, Plan, Problem, Trace }
+import convex { Charges, Curve, ExplainedPlan, ExplainedTrace, Pin, Place, Plan, Problem, Trace }
 import ./against_plain { Draws, refusal }
 
 pub data Script { start: Curve, label: Int, operations: List<Operation> }
@@ -48,10 +48,57 @@ pub fn draw_script(edit draws: Draws, depth: Int) -> (Script, ExplainedPlan) {
   (script, explained)
 }
 
-pub fn Script.plan(self) -> Plan fails Problem {
-  var plan = Plan.new(@start, @label)
-  for operation in @operations { apply(edit plan, operation) }
+// Builds an ordinary plan in which each pinned place allows only its pin.
+pub fn Script.plan(self, pins: [Pin] = [], route: Int = 0) -> Plan fails Problem {
+  var plan = Plan.new(@start, @label), stop = 0, next_route = route + 1
+  plan.add(allowed(pins, Place.stop(0, route)))
+  for operation in @operations {
+    if operation.is_move() { stop += 1 }
+    move = Place.move(stop, route)
+    match operation {
+      :add(_) | :restrict(_, _) => apply(edit plan, operation)
+      :combine(price) => plan.combine(sum(price, allowed(pins, move)))
+      :allow_move(least, most) => plan.combine(sum(Curve.between(least, most), allowed(pins, move)))
+      :shift(amount) => plan.combine(sum(Curve.only_at(amount), allowed(pins, move)))
+      :add_plan(branch) => plan.add_plan(branch.plan(pins, next_route))
+      :combine_plan(branch) => {
+        var taken = branch.plan(pins, next_route)
+        taken.add(allowed(pins, move))
+        plan.combine_plan(taken)
+      }
+    }
+
+    if operation is :add_plan(branch) | :combine_plan(branch) { next_route += branch.routes().size }
+    plan.add(allowed(pins, Place.stop(stop, route)))
+  }
+
   plan
+}
+
+fn Operation.is_move(self) -> Bool { self is not :add(_) | :restrict(_, _) | :add_plan(_) }
+
+fn allowed(pins: [Pin], place: Place) -> Curve fails Problem {
+  values = pins.filter(pin => pin.place == place).map(pin => pin.value)
+  first = values.first() else return Curve.flat()
+  if values.any(value => value != first) { fail :infeasible }
+  Curve.only_at(first)
+}
+
+fn sum(take curve: Curve, other: Curve) -> Curve fails Problem {
+  curve.add(other)
+  curve
+}
+
+pub fn Script.places(self) -> List<Place> {
+  var places = List<Place>()
+  for route, script in @routes() {
+    places.push(Place.stop(0, route))
+    for number in 1..=script.operations.count(operation => operation.is_move()) {
+      places.extend([Place.move(number, route), Place.stop(number, route)])
+    }
+  }
+
+  places
 }
 
 fn apply(edit plan: Plan, operation: Operation) fails Problem {
@@ -104,7 +151,7 @@ fn cost_of(curve: Curve, position: Int) -> i128 {
 }
 
 pub fn exact_sum(amounts: [i128]) -> i128 fails Problem {
-  var sum = big.Integer.from_int(0)
-  for amount in amounts { sum = sum.add(big.Integer.from_i128(amount)) }
-  sum.to_i128() else fail :overflow
+  var total = big.Integer.from_int(0)
+  for amount in amounts { total = total.add(big.Integer.from_i128(amount)) }
+  total.to_i128() else fail :overflow
 }
