@@ -3,10 +3,11 @@ import ./bill { ExplainedTrace, with_bill }
 import ./curve { Curve }
 import ./ledger { Ledger }
 import ./pins { Pins }
-import ./place { NoSuchPlace, Pin }
+import ./place { NoSuchPlace, Pin, Place }
 import ./plan { Plan }
 import ./problem { Problem }
 import ./replay { replay }
+import ./what_if { costs_by_place }
 
 // It takes the same operations as a Plan, and has the same costs, traces and refusals.
 pub type ExplainedPlan { pub readonly costs: Curve, ledger: Ledger }
@@ -74,6 +75,15 @@ pub fn ExplainedPlan.trace(self, pins: [Pin] = []) -> ExplainedTrace fails Probl
 pub fn ExplainedPlan.trace_to(self, end: Int, pins: [Pin] = []) -> ExplainedTrace
     fails Problem | NoSuchPlace {
   with_bill(@ledger, @pinned(pins).trace_to(end))
+}
+
+// Returns a curve whose cost at x is the whole plan's lowest, with the place also pinned at x.
+// Fails with :infeasible if the pins can't all be met, and with :unbounded if the cost falls
+// forever even with the place pinned.
+pub fn ExplainedPlan.what_if(self, place: Place, pins: [Pin] = []) -> Curve
+    fails Problem | NoSuchPlace {
+  @ledger.check_places([place] + pins.map(pin => pin.place))
+  costs_by_place(@ledger, place, Pins.new(pins))
 }
 
 fn ExplainedPlan.pinned(self, pins: [Pin]) -> Plan fails Problem | NoSuchPlace {

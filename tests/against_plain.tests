@@ -98,7 +98,7 @@ const shortcut_cost = i128(1 << 62) * (1 << 62)
 
 // Draws positions that are multiples of `wide`, and slopes that are multiples of `steep`. Each is
 // at most `spread` of those from 0.
-pub data Draws { rng: Rng, spread: Int, wide: Int, steep: Int }
+pub data Draws { rng: Rng, spread: Int, wide: Int, steep: Int, has_huge_costs: Bool = true }
 
 // The numbers may be so small that they often tie, or so large that they often pass the limits.
 pub fn Draws.new(seed: Int, spread: Int) -> Draws {
@@ -113,6 +113,7 @@ pub fn Draws.position(edit self) -> Int { @rng.between(-@spread, @spread) * @wid
 fn Draws.slope(edit self) -> Int { @rng.between(-@spread, @spread) * @steep }
 
 fn Draws.cost(edit self) -> i128 {
+  if not @has_huge_costs { return @slope() }
   match @rng.below(30) {
     0 | 1 => max_cost / 2 * @rng.between(-2, 2)
     2 => (shortcut_cost - @rng.below(2)) * @rng.between(-1, 1)

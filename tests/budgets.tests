@@ -4,7 +4,7 @@ import ./samples { Shape, each_shape }
 
 const quintillion = 1_000_000_000_000_000_000
 
-fn shown(curve: Curve, budget: i128) -> Text {
+pub fn shown(curve: Curve, budget: i128) -> Text {
   if curve.within_budget(budget) is some(found) { "{found}" } else { "none" }
 }
 

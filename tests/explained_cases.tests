@@ -1,5 +1,6 @@
 // Explained plans whose answers were worked out beforehand.
 import convex { Curve, ExplainedPlan, ExplainedTrace, NoSuchPlace, Place, max_coordinate, max_cost }
+import ./budgets { shown }
 
 fn stock_plan() -> ExplainedPlan {
   var production = Curve.linear(5)
@@ -55,6 +56,10 @@ fn without_minimum() -> ExplainedPlan {
   plan.allow_move(0, none)
   plan.add(Curve.linear(-1))
   plan
+}
+
+fn costs_at(curve: Curve, positions: [Int]) -> List<i128> {
+  positions.filter_map(position => curve.cost_at(position))
 }
 
 fn routes(traced: ExplainedTrace) -> List<List<Int>> {
@@ -121,6 +126,8 @@ test "a place that doesn't exist is refused, even beside a pin that can't be met
   pins = [Place.move(1).pinned_at(29), place.pinned_at(0)]
   expect stock_plan().trace(pins) fails NoSuchPlace { .. }
   expect stock_plan().trace_to(0, pins) fails NoSuchPlace { .. }
+  expect stock_plan().what_if(Place.stop(0), pins) fails NoSuchPlace { .. }
+  expect stock_plan().what_if(place, pins[..1]) fails NoSuchPlace { .. }
 }
 
 test "a pin past the limit is an overflow" {
@@ -157,4 +164,47 @@ test "a pin can give a plan a minimum" {
   traced = without_minimum().trace([Place.move(1).pinned_at(3)])
   expect traced.cost == -8 and traced.positions == [5, 8]
   expect prices(traced) == [0, 0] and penalties(traced) == [0, -8]
+}
+
+test "a stock plan says what any other first week would cost" {
+  first_week = stock_plan().what_if(Place.move(1))
+  expect "{first_week.range()}" == "30 to 70"
+  expect first_week.bends().map(bend => bend.position) == [30, 40, 60, 70]
+  expect first_week.bends().map(bend => bend.cost) == [1700, 1670, 1690, 1740]
+  expect shown(first_week, 1680) == "37 to 50" and shown(first_week, 1669) == "none"
+
+  stored = stock_plan().what_if(Place.stop(4))
+  expect "{stored.range()}" == "50" and stored.cost_at(50) == 1670
+}
+
+test "a budget shows how far each stop of a signal could stray" {
+  found = List.filled_by(6, stop => shown(signal().what_if(Place.stop(stop)), 36))
+  expect found == ["10", "11 to 12", "13 to 14", "12", "10 to 13", "8 to 11"]
+}
+
+test "a workshop's what-if curve counts the other workshops" {
+  place = each(Place.stop(0, route: 2), Place.move(2))
+  pinned = shared_order().what_if(place, [Place.stop(3).pinned_at(6)])
+  expect "{pinned.range()}" == "0 to 3" and costs_at(pinned, [0, 1, 2, 3]) == [30, 25, 20, 18]
+  expect costs_at(shared_order().what_if(place), [0, 1, 2, 3]) == [0, 4, 8, 12]
+}
+
+test "a nested branch's what-if curve counts the plans that took it in" {
+  expect costs_at(nested().what_if(Place.stop(0, route: 2)), [0, 6, 10, 11]) == [34, 16, 12, 17]
+}
+
+test "a what-if curve is unbounded only if the cost falls forever with its place pinned" {
+  expect without_minimum().what_if(Place.stop(0)) fails :unbounded
+
+  moves = without_minimum().what_if(Place.move(1))
+  expect "{moves.range()}" == "0 and above" and moves.bends().size == 1
+  expect costs_at(moves, [0, 1, 1000]) == [-5, -6, -1005]
+}
+
+test "pins that can't be met are infeasible, even where a later cost falls forever" {
+  var plan = ExplainedPlan.new(Curve.between(0, 5))
+  plan.shift(1)
+  plan.allow_move(0, none)
+  plan.add(Curve.linear(-1))
+  expect plan.what_if(Place.stop(1), [Place.stop(0).pinned_at(6)]) fails :infeasible
 }

@@ -1,12 +1,15 @@
 // Asks generated explained plans their questions, and compares the answers with a script's.
-import convex { ExplainedPlan, ExplainedTrace, NoSuchPlace, Pin, Place, Problem }
+import convex { Curve, ExplainedPlan, ExplainedTrace, NoSuchPlace, Pin, Place, Problem }
 import random
 import ./against_plain { Draws, Outcome, outcome }
 import ./script { Script, draw_script, exact_sum }
 
 // Half of the plans have numbers that often tie, and the others may have numbers near the limits.
 fn each_draws(seed: Int) -> Draws {
-  each(Draws { rng: random.new(seed), spread: 4, wide: 1, steep: 1 }, Draws.new(seed, spread: 6))
+  each(
+    Draws { rng: random.new(seed), spread: 4, wide: 1, steep: 1, has_huge_costs: false },
+    Draws.new(seed, spread: 6),
+  )
 }
 
 fn value_at(traced: ExplainedTrace, place: Place) -> Int {
@@ -80,6 +83,51 @@ test "a plan has just the places that its accepted operations made" (seed: Int) 
       _ = ask(() => explained.trace([near.pinned_at(0)]))
     } else {
       expect explained.trace([near.pinned_at(0)]) fails NoSuchPlace { .. }
+      expect explained.what_if(near) fails NoSuchPlace { .. }
     }
   }
+}
+
+test "each place's what-if costs are those of plans that have it pinned too" (seed: Int) {
+  var draws = each_draws(seed)
+  (script, explained) = draw_script(edit draws, depth: 2)
+  pins = draw_pins(edit draws, script, explained)
+  for place in script.places() {
+    compare_what_if(script, explained, place, pins) catch problem {
+      // The two work in different orders, so near the limits either may overflow without the other.
+      expect problem == :overflow and draws.has_huge_costs
+    }
+  }
+}
+
+fn compare_what_if(script: Script, explained: ExplainedPlan, place: Place, pins: [Pin])
+    fails Problem {
+  asked = unless_overflow(ask(() => explained.what_if(place, pins)))
+  pinned = script.plan(pins) catch :infeasible {
+    expect asked is :refusal(:infeasible)
+    return
+  }
+
+  possible = value_at(script.billed(pinned.trace_to(pinned.costs.range().nearest(0))), place)
+  :answer(curve) = asked else {
+    expect asked is :refusal(:unbounded)
+    expect lowest_with(script, pins, place.pinned_at(possible)) == :refusal(:unbounded)
+    return
+  }
+
+  for near in [possible] + curve.bends().map(bend => bend.position) {
+    for x in near - 1..=near + 1 {
+      expected = lowest_with(script, pins, place.pinned_at(x))
+      expect outcome(() => curve.cost_at(x) else fail :infeasible) == expected
+    }
+  }
+}
+
+fn lowest_with(script: Script, pins: [Pin], extra: Pin) -> Outcome<i128> fails Problem {
+  unless_overflow(outcome(() => script.plan(pins + [extra]).trace().cost))
+}
+
+fn unless_overflow<T: Owned>(take found: Outcome<T>) -> Outcome<T> fails Problem {
+  if found is :refusal(:overflow) { fail :overflow }
+  found
 }
