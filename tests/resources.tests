@@ -1,6 +1,6 @@
 // What a curve or a plan costs to keep and to change. Bytes stand in for time as well, since they
 // can be counted exactly, and walking through a curve allocates for each of its leaves.
-import convex { Curve, ExplainedPlan, Plan, max_coordinate }
+import convex { Curve, ExplainedPlan, Place, Plan, max_coordinate }
 import random
 import sim
 
@@ -154,4 +154,21 @@ test "a plan's memory depends on its bends and moves, and not on the width of it
   // A bend and a free move each take two words, and a leaf may be half empty.
   expect size_of(plan.costs) < 40 * plan.costs.bends().size
   expect history_size(plan) < 17 * readings
+}
+
+test "a question about nested branches does no more work than building them a few times" {
+  depth = 5000
+  var plan = ExplainedPlan.new(Curve.distance(0))
+  building = sim.bytes_allocated(
+    () => for level in 0..depth {
+      plan.allow_move(-1, 1)
+      branch = replace(edit plan, ExplainedPlan.new(Curve.distance(level)))
+      plan.add_plan(branch)
+    }
+  )
+
+  place = Place.stop(0, route: each(0, depth / 2, depth))
+  expect sim.bytes_allocated(() => _ = plan.what_if(place)) < 3 * building
+  expect sim.bytes_allocated(() => _ = plan.trace([place.pinned_at(7)])) < 3 * building
+  expect building < 2000 * depth
 }
