@@ -1,14 +1,14 @@
 // Three programs that use the package: a stock plan, a smoothed signal and a shared order.
-import convex { Curve, Plan }
+import convex { Curve, ExplainedPlan, Place, Plan }
 
-// The position is the stock on hand.
-fn plan_stock(demands: [Int]) {
+// The position is the stock on hand. The leeway is how much more than the lowest cost we could pay.
+fn plan_stock(demands: [Int], leeway: Int) {
   // The first 40 units in a week cost 5 each, and up to 30 more cost 9 each in overtime.
   var production = Curve.linear(5)
   production.add(Curve.excess(40, weight: 4))
   production.restrict(0, 70)
 
-  var plan = Plan.new(Curve.only_at(0))
+  var plan = ExplainedPlan.new(Curve.only_at(0))
   for demand in demands {
     plan.combine(production)
     plan.shift(-demand)
@@ -22,6 +22,13 @@ fn plan_stock(demands: [Int]) {
     // Each week makes two moves: production, and then sales.
     stock = best.positions[2 * week..]
     Console.print("  week {week + 1}: make {stock[1] - stock[0]}, sell {demand}, store {stock[2]}")
+
+    charges = best.bill[0][2 * week..]
+    Console.print("    pay {charges[1].price} to make and {charges[2].penalties} to store")
+
+    by_amount = plan.what_if(Place.move(2 * week + 1))
+    amounts = by_amount.within_budget(best.cost + leeway) else panic("the best plan is within it")
+    Console.print("    could make {amounts} for at most {leeway} more in all")
   }
 }
 
@@ -52,7 +59,7 @@ fn share_order(batches: Int, workshops: [List<Int>]) {
 }
 
 fn main() {
-  plan_stock([20, 30, 90, 100, 10])
+  plan_stock([20, 30, 90, 100, 10], leeway: 10)
   smooth([10, 11, 40, 12, 13, 2], max_change: 2)
   share_order(6, [[0, 2, 5, 11, 20], [0, 4, 8, 12], [0, 1, 10]])
 }
