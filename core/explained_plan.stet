@@ -2,11 +2,16 @@
 import ./bill { ExplainedTrace, with_bill }
 import ./curve { Curve }
 import ./ledger { Ledger }
+import ./outline { free_range }
 import ./pins { Pins }
 import ./place { NoSuchPlace, Pin, Place }
 import ./plan { Plan }
 import ./problem { Problem }
+import ./promises {
+  is_combined, is_range_reason, is_reason, is_restricted, is_shifted, is_sliding_minimum, is_sum,
+}
 import ./replay { replay }
+import ./story { Story }
 import ./what_if { costs_by_place }
 
 // It takes the same operations as a Plan, and has the same costs, traces and refusals.
@@ -15,17 +20,40 @@ pub type ExplainedPlan { pub readonly costs: Curve, ledger: Ledger }
 // Begins a plan, given the cost of starting at each position. If it's merged into another plan, a
 // trace gives its route the label.
 pub fn ExplainedPlan.new(take costs: Curve, label: Int = 0) -> ExplainedPlan {
+  claim identical(result.costs, costs) and result.story() == :start(label, costs.outline())
+
   ExplainedPlan { costs, ledger: Ledger.new(costs, label) }
 }
 
 // Charges a penalty for the current position.
 pub fn ExplainedPlan.add(edit self, take penalty: Curve) fails Problem {
+  spec was = (old @costs).outline()
+  spec price = (old penalty).outline()
+
+  claim if fails problem {
+    identical(self, old self) and is_reason(problem, was, price, :position)
+  }
+
+  claim if succeeds { is_sum(@costs.outline(), was, price) }
+  claim if succeeds { @story() == :charged((old self).story(), price) }
+
   @costs.add(penalty)
   @ledger.record_curve(:position, penalty)
 }
 
 // Requires the current position to be from `low` to `high`. An end that's none is open.
 pub fn ExplainedPlan.restrict(edit self, low: Int?, high: Int?) fails Problem {
+  spec was = (old @costs).outline()
+
+  claim if fails problem {
+    identical(self, old self) and is_range_reason(problem, was, low, high, :position)
+  }
+
+  claim if succeeds { is_restricted(@costs.outline(), was, low, high) }
+  claim if succeeds {
+    @story() == :charged((old self).story(), free_range(low, high))
+  }
+
   range = Curve.between(low, high)
   @costs.restrict(low, high)
   @ledger.record_curve(:position, range)
@@ -33,12 +61,33 @@ pub fn ExplainedPlan.restrict(edit self, low: Int?, high: Int?) fails Problem {
 
 // Makes a move by any amount that `price` allows, and charges that amount's cost.
 pub fn ExplainedPlan.combine(edit self, take price: Curve) fails Problem {
+  spec was = (old @costs).outline()
+  spec paid = (old price).outline()
+
+  claim if fails problem {
+    identical(self, old self) and is_reason(problem, was, paid, :slope)
+  }
+
+  claim if succeeds { is_combined(@costs.outline(), was, paid) }
+  claim if succeeds { @story() == :moved((old self).story(), paid) }
+
   @costs.combine(price)
   @ledger.record_curve(:slope, price)
 }
 
 // Makes a free move by any amount from `least` to `most`. A limit that's none is open.
 pub fn ExplainedPlan.allow_move(edit self, least: Int?, most: Int?) fails Problem {
+  spec was = (old @costs).outline()
+
+  claim if fails problem {
+    identical(self, old self) and is_range_reason(problem, was, least, most, :slope)
+  }
+
+  claim if succeeds { is_sliding_minimum(@costs.outline(), was, least, most) }
+  claim if succeeds {
+    @story() == :moved((old self).story(), free_range(least, most))
+  }
+
   price = Curve.between(least, most)
   @costs.allow_move(least, most)
   @ledger.record_curve(:slope, price)
@@ -46,6 +95,17 @@ pub fn ExplainedPlan.allow_move(edit self, least: Int?, most: Int?) fails Proble
 
 // Makes a move by exactly this amount.
 pub fn ExplainedPlan.shift(edit self, amount: Int) fails Problem {
+  spec was = (old @costs).outline()
+
+  claim if fails problem {
+    identical(self, old self) and is_range_reason(problem, was, amount, amount, :slope)
+  }
+
+  claim if succeeds { is_shifted(@costs.outline(), was, amount) }
+  claim if succeeds {
+    @story() == :moved((old self).story(), free_range(amount, amount))
+  }
+
   price = Curve.between(amount, amount)
   @costs.shift(amount)
   @ledger.record_curve(:slope, price)
@@ -53,6 +113,16 @@ pub fn ExplainedPlan.shift(edit self, amount: Int) fails Problem {
 
 // Takes in another plan, which has to end at this one's current position, and adds its cost.
 pub fn ExplainedPlan.add_plan(edit self, take branch: ExplainedPlan) fails Problem {
+  spec was = (old @costs).outline()
+  spec taken = (old branch).costs.outline()
+
+  claim if fails problem {
+    identical(self, old self) and is_reason(problem, was, taken, :position)
+  }
+
+  claim if succeeds { is_sum(@costs.outline(), was, taken) }
+  claim if succeeds { @story() == :added((old self).story(), (old branch).story()) }
+
   ExplainedPlan { costs, ledger } = take branch
   @costs.add(costs)
   @ledger.record_branch(:position, ledger)
@@ -60,6 +130,18 @@ pub fn ExplainedPlan.add_plan(edit self, take branch: ExplainedPlan) fails Probl
 
 // Takes in another plan, makes a move by the position where that one ends, and adds its cost.
 pub fn ExplainedPlan.combine_plan(edit self, take branch: ExplainedPlan) fails Problem {
+  spec was = (old @costs).outline()
+  spec taken = (old branch).costs.outline()
+
+  claim if fails problem {
+    identical(self, old self) and is_reason(problem, was, taken, :slope)
+  }
+
+  claim if succeeds { is_combined(@costs.outline(), was, taken) }
+  claim if succeeds {
+    @story() == :combined((old self).story(), (old branch).story())
+  }
+
   ExplainedPlan { costs, ledger } = take branch
   @costs.combine(costs)
   @ledger.record_branch(:slope, ledger)
@@ -90,3 +172,5 @@ fn ExplainedPlan.pinned(self, pins: [Pin]) -> Plan fails Problem | NoSuchPlace {
   @ledger.check_places(pins.map(pin => pin.place))
   replay(@ledger, @ledger.latest(), Pins.new(pins))
 }
+
+spec fn ExplainedPlan.story(self) -> Story { @ledger.story() }

@@ -2,6 +2,9 @@
 import ./curve { Curve }
 import ./place { NoSuchPlace, Place }
 import ./step { Axis }
+import ./story { Story }
+
+part proofs/ledger
 
 // A merge along :position charges for the current stop, and one along :slope is a move.
 pub type Operation =
@@ -10,31 +13,60 @@ pub type Operation =
   | branch(Axis)             // A merge of the plan whose entries come just before this one.
 
 // An operation, and counts of what its plan had once it was done. The size is in entries.
-pub data Entry { operation: Operation, size: Int, moves: Int, branches: Int }
+pub data Entry {
+  operation: Operation,
+  size: Int,
+  moves: Int,
+  branches: Int,
+  story: ProofOnly<Story>,
+}
 
 // A merged plan's entries are in the same queue, so that nothing recurses however deeply plans are
 // merged. The routes start in the order that a trace lists them.
 pub type Ledger { pub readonly entries: Deque<Entry> }
+  claim @entries.size > 0 and are_sound(@entries.items())
+  claim @entries[@entries.size - 1].size == @entries.size
 
 // One route's plan, as it was just after the entry at an index.
 pub data Stage { at: Int, route: Int }
 
+pub spec fn Ledger.story(self) -> Story { @entries[@entries.size - 1].story }
+
 pub fn Ledger.new(take costs: Curve, label: Int) -> Ledger {
-  start = Entry { operation: :start(label, Box.of(costs)), size: 1, moves: 0, branches: 0 }
+  spec story = Story.start(label, (old costs).outline())
+
+  claim result.story() == story
+
+  operation = Operation.start(label, Box.of(costs))
+  start = Entry { operation, size: 1, moves: 0, branches: 0, story: proof_only(story) }
+  proof start_is_sound([start])
   Ledger { entries: Deque.of([start]) }
 }
 
 pub fn Ledger.record_curve(edit self, axis: Axis, take curve: Curve) {
+  spec story = (old self).story().with_curve(axis, (old curve).outline())
+
+  claim @story() == story
+
   Entry { size, moves, branches, .. } = @entries[@entries.size - 1]
-  @entries.push_back(Entry {
+  entry = Entry {
     operation: :curve(axis, Box.of(curve)),
     size: size + 1,
     moves: moves + Int(axis == :slope),
     branches,
-  })
+    story: proof_only(story),
+  }
+
+  proof entry_is_sound(self, size - 1)
+  proof merge_is_sound(@entries.items(), [], entry)
+  @entries.push_back(entry)
 }
 
 pub fn Ledger.record_branch(edit self, axis: Axis, take branch: Ledger) {
+  spec story = (old self).story().with_branch(axis, (old branch).story())
+
+  claim @story() == story
+
   own = @entries[@entries.size - 1]
   taken = branch.entries[branch.entries.size - 1]
   entry = Entry {
@@ -42,9 +74,17 @@ pub fn Ledger.record_branch(edit self, axis: Axis, take branch: Ledger) {
     size: own.size + taken.size + 1,
     moves: own.moves + Int(axis == :slope),
     branches: own.branches + taken.branches + 1,
+    story: proof_only(story),
   }
 
-  append(edit @entries, take branch.entries)
+  proof {
+    entry_is_sound(self, own.size - 1)
+    entry_is_sound(branch, taken.size - 1)
+    merge_is_sound(@entries.items(), branch.entries.items(), entry)
+  }
+
+  Ledger { entries } = take branch
+  append(edit @entries, entries)
   @entries.push_back(entry)
 }
 
@@ -101,10 +141,22 @@ pub fn Ledger.route_ends(self) -> List<Stage> {
 
 // Moves whichever queue is shorter, so that a long one isn't moved again for each small merge.
 fn append(edit entries: Deque<Entry>, take others: Deque<Entry>) {
+  spec all = (old entries).items() + (old others).items()
+
+  claim identical(entries.items(), all)
+
   if others.size > entries.size {
     swap(edit entries, edit others)
-    while others.pop_back() is some(entry) { entries.push_front(entry) }
+    while others.pop_back() is some(entry) {
+      invariant identical(others.items() + entries.items(), all)
+
+      entries.push_front(entry)
+    }
   } else {
-    while others.pop_front() is some(entry) { entries.push_back(entry) }
+    while others.pop_front() is some(entry) {
+      invariant identical(entries.items() + others.items(), all)
+
+      entries.push_back(entry)
+    }
   }
 }

@@ -7,6 +7,7 @@ import ./outline {
 import ./promises { is_sum }
 import ./record { Move, Path, Record }
 import ./split { Favored, Split, share_is_cheapest }
+import ./step { Axis }
 
 part proofs/story
 
@@ -56,6 +57,25 @@ spec fn price_at(costs: Outline, x: Int) -> Int? {
   if costs.allows(x) { costs.cost(x) } else { none }
 }
 
+// A merge along :position stays at the same stop, and one along :slope is a move.
+pub spec fn Story.with_curve(self, axis: Axis, curve: Outline) -> Story {
+  if axis == :position { :charged(self, curve) } else { :moved(self, curve) }
+}
+
+pub spec fn Story.with_branch(self, axis: Axis, branch: Story) -> Story {
+  if axis == :position { :added(self, branch) } else { :combined(self, branch) }
+}
+
+pub spec fn Story.move_count(self) -> Int {
+  claim result >= 0
+
+  match self {
+    :start(_, _) => 0
+    :charged(earlier, _) | :added(earlier, _) => earlier.move_count()
+    :moved(earlier, _) | :combined(earlier, _) => earlier.move_count() + 1
+  }
+}
+
 spec fn Story.label(self) -> Int {
   match self {
     :start(label, _) => label
@@ -64,7 +84,7 @@ spec fn Story.label(self) -> Int {
   }
 }
 
-spec fn Story.branch_count(self) -> Int {
+pub spec fn Story.branch_count(self) -> Int {
   claim result >= 0
 
   match self {

@@ -1,0 +1,51 @@
+// Each entry of a ledger stays true to the story that it stands for.
+part of ledger
+
+// An entry follows from those before it.
+pub spec fn is_sound(entries: [Entry], at: Int) -> Bool {
+  entry = entries.get(at) else return false
+  if entry.moves != entry.story.move_count() { return false }
+  if entry.branches != entry.story.branch_count() or not 1 <= entry.size <= at + 1 { return false }
+  match entry.operation {
+    :start(label, costs) => entry.size == 1 and entry.story == :start(label, costs.outline())
+    :curve(axis, curve) => entries.get(at - 1) is some(own)
+      and entry.size == own.size + 1
+      and entry.story == own.story.with_curve(axis, curve.outline())
+    :branch(axis) => entries.get(at - 1) is some(taken)
+      and 1 <= taken.size
+      and entries.get(at - 1 - taken.size) is some(own)
+      and entry.size == own.size + taken.size + 1
+      and entry.story == own.story.with_branch(axis, taken.story)
+  }
+}
+
+spec fn are_sound(entries: [Entry]) -> Bool {
+  opaque
+
+  every at in 0..entries.size { is_sound(entries, at) }
+}
+
+proof fn start_is_sound(entries: [Entry]) {
+  require entries.size == 1, is_sound(entries, 0)
+  claim are_sound(entries)
+}
+
+proof fn merge_is_sound(own: [Entry], taken: [Entry], entry: Entry) {
+  spec all = own + taken + [entry]
+
+  require are_sound(own), are_sound(taken), is_sound(all, all.size - 1)
+
+  claim are_sound(all)
+
+  prove every at in 0..all.size { is_sound(all, at) } by {
+    if at < own.size {
+      prove is_sound(own, at)
+    } else if at < all.size - 1 {
+      prove is_sound(taken, at - own.size)
+    }
+  }
+}
+
+pub proof fn entry_is_sound(ledger: Ledger, at: Int) {
+  claim if 0 <= at < ledger.entries.size { is_sound(ledger.entries.items(), at) }
+}
