@@ -1,5 +1,6 @@
 // A plan that keeps every curve that it's given, so that it can explain its choices.
 import ./bill { ExplainedTrace, with_bill }
+import ./choices { Choices, Goal, choices_of }
 import ./curve { Curve }
 import ./ledger { Ledger }
 import ./outline { free_range }
@@ -10,7 +11,7 @@ import ./problem { Problem }
 import ./promises {
   is_combined, is_range_reason, is_reason, is_restricted, is_shifted, is_sliding_minimum, is_sum,
 }
-import ./replay { replay }
+import ./replay { replay, replay_is_lowest, retells }
 import ./story { Story }
 import ./what_if { costs_by_place }
 
@@ -150,12 +151,24 @@ pub fn ExplainedPlan.combine_plan(edit self, take branch: ExplainedPlan) fails P
 // Returns the choices that `Plan.trace` would if each pinned place had allowed only its pin, along
 // with their bill. Fails with :infeasible if the pins can't all be met.
 pub fn ExplainedPlan.trace(self, pins: [Pin] = []) -> ExplainedTrace fails Problem | NoSuchPlace {
-  with_bill(@ledger, @pinned(pins).trace())
+  claim if succeeds { @choices(pins).has_lowest_cost(result.cost) }
+
+  plan = @pinned(pins)
+  traced = plan.trace()
+  proof replay_is_lowest(plan.account(), @story(), pins, traced.positions.last() else 0)
+  with_bill(@ledger, traced)
 }
 
 // The same, for the cheapest choices that end at a position.
 pub fn ExplainedPlan.trace_to(self, end: Int, pins: [Pin] = []) -> ExplainedTrace
     fails Problem | NoSuchPlace {
+  claim if succeeds {
+    result.positions.last() == end and every goal: Goal {
+      goal.value != end
+        or @choices(pins).can_reach(goal.value, goal.budget) == (result.cost <= goal.budget)
+    }
+  }
+
   with_bill(@ledger, @pinned(pins).trace_to(end))
 }
 
@@ -169,8 +182,13 @@ pub fn ExplainedPlan.what_if(self, place: Place, pins: [Pin] = []) -> Curve
 }
 
 fn ExplainedPlan.pinned(self, pins: [Pin]) -> Plan fails Problem | NoSuchPlace {
+  claim if succeeds { retells(result.account(), @story(), 0, pins) }
+
   @ledger.check_places(pins.map(pin => pin.place))
   replay(@ledger, @ledger.latest(), Pins.new(pins))
 }
 
 spec fn ExplainedPlan.story(self) -> Story { @ledger.story() }
+
+// Every way through the plan that obeys its limits and some pins.
+spec fn ExplainedPlan.choices(self, pins: [Pin]) -> Choices { choices_of(@story(), 0, pins) }

@@ -1,6 +1,7 @@
 // Everything that an explained plan has been told, so that its questions can go through it again.
+import ./choices { Choices, choices_of }
 import ./curve { Curve }
-import ./place { NoSuchPlace, Place }
+import ./place { NoSuchPlace, Pin, Place }
 import ./step { Axis }
 import ./story { Story }
 
@@ -31,6 +32,20 @@ pub type Ledger { pub readonly entries: Deque<Entry> }
 pub data Stage { at: Int, route: Int }
 
 pub spec fn Ledger.story(self) -> Story { @entries[@entries.size - 1].story }
+
+pub spec fn Ledger.has_stage(self, stage: Stage) -> Bool { 0 <= stage.at < @entries.size }
+
+pub spec fn Ledger.story_at(self, stage: Stage) -> Story {
+  require @has_stage(stage)
+
+  @entries[stage.at].story
+}
+
+pub spec fn Ledger.choices(self, stage: Stage, pins: [Pin]) -> Choices {
+  require @has_stage(stage)
+
+  choices_of(@story_at(stage), stage.route, pins)
+}
 
 pub fn Ledger.new(take costs: Curve, label: Int) -> Ledger {
   spec story = Story.start(label, (old costs).outline())

@@ -1,7 +1,9 @@
 // A curve that remembers its moves, so that the best choices can be traced back.
 import ./curve { Curve }
 import ./history { History, Route, paths_of }
-import ./outline { free_range, free_range_is_valid, is_merge, is_usable_range, merge_is_symmetric }
+import ./outline {
+  free_range, free_range_is_valid, is_merge, is_usable_range, is_within_limit, merge_is_symmetric,
+}
 import ./problem { Problem }
 import ./promises {
   is_combined, is_range_reason, is_reason, is_restricted, is_shifted, is_sliding_minimum, is_sum,
@@ -57,6 +59,7 @@ pub inline fn Plan.restrict(edit self, low: Int?, high: Int?) fails Problem {
 
   claim if fails { identical(self, old self) }
   claim if fails problem { is_range_reason(problem, was, low, high, :position) }
+  claim if succeeds { is_usable_range(low, high) }
   claim if succeeds {
     is_restricted(@costs.outline(), was, low, high) and @story == :charged(old @story, price)
   }
@@ -176,6 +179,7 @@ pub fn Plan.combine_plan(edit self, take branch: Plan) fails Problem {
   claim if fails { identical(self, old self) }
   claim if fails problem { is_reason(problem, own.costs, other.costs, :slope) }
   claim if succeeds { @story == :combined(own.story, other.story) }
+  claim if succeeds { is_merge(@costs.outline(), own.costs, other.costs, :slope) }
   claim if succeeds { is_combined(@costs.outline(), own.costs, other.costs) } by {
     merge_is_combination(@costs.outline(), own.costs, other.costs)
   }
@@ -195,6 +199,13 @@ pub fn Plan.trace(self) -> Trace fails Problem {
 
   claim if succeeds {
     @is_paid_by(result) and every x: Int { not costs.allows(x) or costs.cost(x) >= result.cost }
+  }
+
+  claim if succeeds {
+    result.positions.last() is some(end)
+      and is_within_limit(end)
+      and costs.allows(end)
+      and costs.cost(end) == result.cost
   }
 
   claim if succeeds {
@@ -251,7 +262,7 @@ spec fn Plan.is_paid_by(self, traced: Trace) -> Bool {
   @story.paid(traced.positions, paths_of(traced.branches)) == traced.cost
 }
 
-spec fn Plan.account(self) -> Account {
+internal spec fn Plan.account(self) -> Account {
   Account { story: @story, record: @history.record(), costs: @costs.outline() }
 }
 
