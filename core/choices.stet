@@ -4,11 +4,11 @@ import ./outline {
   is_usable_range, is_within_limit, merge_at, merge_is_cheapest, merge_is_reached, outline_facts,
   across_bounds, some_share,
 }
-import ./place { Pin, PlaceKind }
+import ./place { Pin, Place, PlaceKind }
 import ./problem { max_coordinate }
 import ./promises { is_restricted, is_sum, merge_is_sum }
 import ./step { Axis }
-import ./story { Story }
+import ./story { Story, price_at }
 
 part proofs/choices
 
@@ -62,7 +62,7 @@ pub spec fn Choices.paid(self, value: Int, way: Way) -> Int? {
   opaque
 
   match self {
-    :priced(costs) => if costs.allows(value) { costs.cost(value) } else { none }
+    :priced(costs) => price_at(costs, value)
     :pinned(free, values) => if obeys(value, values) { free.paid(value, way) } else { none }
     :merged(axis, own, taken) => {
       :shared(share, own_way, taken_way) = way else return none
@@ -104,6 +104,16 @@ pub spec fn Choices.has_costs(self, costs: Outline) -> Bool {
 
   every goal: Goal {
     @can_reach(goal.value, goal.budget) == costs.affords(goal.value, goal.budget)
+  }
+}
+
+// At each value that a place could also be pinned at, a curve has the whole story's lowest cost.
+pub spec fn is_what_if(costs: Outline, story: Story, place: Place, pins: [Pin]) -> Bool {
+  opaque
+
+  every extra: Pin {
+    extra.place != place
+      or choices_of(story, 0, pins + [extra]).has_lowest_cost(price_at(costs, extra.value))
   }
 }
 

@@ -1,6 +1,6 @@
 // A plan that keeps every curve that it's given, so that it can explain its choices.
 import ./bill { ExplainedTrace, with_bill }
-import ./choices { Choices, Goal, choices_of }
+import ./choices { Choices, Goal, choices_of, is_what_if }
 import ./curve { Curve }
 import ./ledger { Ledger }
 import ./outline { free_range }
@@ -177,6 +177,8 @@ pub fn ExplainedPlan.trace_to(self, end: Int, pins: [Pin] = []) -> ExplainedTrac
 // forever even with the place pinned.
 pub fn ExplainedPlan.what_if(self, place: Place, pins: [Pin] = []) -> Curve
     fails Problem | NoSuchPlace {
+  claim if succeeds { is_what_if(result.outline(), @story(), place, pins) }
+
   @ledger.check_places([place] + pins.map(pin => pin.place))
   costs_by_place(@ledger, place, Pins.new(pins))
 }

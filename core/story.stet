@@ -53,7 +53,7 @@ pub spec fn Story.paid(self, positions: [Int], branches: [Path]) -> Int? {
   }
 }
 
-spec fn price_at(costs: Outline, x: Int) -> Int? {
+pub spec fn price_at(costs: Outline, x: Int) -> Int? {
   if costs.allows(x) { costs.cost(x) } else { none }
 }
 

@@ -4,16 +4,30 @@
 // has taken in. This goes back from the plan's end to the place, and gathers the cost of all that's
 // outside. Each merge on the way has two sides, and only the one without the place is rebuilt, so
 // no entry is rebuilt twice.
+import ./choices {
+  Choices, Goal, Way, are_merged, best_share, best_share_is_paid, can_share, choices_of, costs_at,
+  is_narrowed, is_what_if, narrowed_at, no_share_is_cheaper, not_reached, pinned_costs,
+  pinned_reach, pinned_values, priced_costs, reached_by, rest_of, sum_at,
+}
 import ./curve { Curve }
-import ./ledger { Ledger, Stage }
+import ./ledger { Ledger, Stage, entry_is_sound }
+import ./outline { Amount, Outline, free_range, free_range_at }
 import ./pins { Pins }
-import ./place { Place }
+import ./place { Pin, Place, PlaceKind }
 import ./problem { Problem }
+import ./promises { is_mirrored }
 import ./replay { replay }
 import ./step { Axis }
+import ./story { Story }
+
+part proofs/what_if
 
 // The ledger has to have the place.
 pub fn costs_by_place(ledger: Ledger, place: Place, pins: Pins) -> Curve fails Problem {
+  claim if succeeds {
+    is_what_if(result.outline(), ledger.story(), place, pins.all())
+  }
+
   search_for(ledger, place, pins) catch :unbounded {
     // Part of the plan falls forever, but that only counts if all of the pins can be met.
     _ = replay(ledger, ledger.latest(), pins)
@@ -22,44 +36,102 @@ pub fn costs_by_place(ledger: Ledger, place: Place, pins: Pins) -> Curve fails P
 }
 
 fn search_for(ledger: Ledger, place: Place, pins: Pins) -> Curve fails Problem {
+  spec asked = Question { story: ledger.story(), place, pins: pins.all() }
+
+  claim if succeeds {
+    is_what_if(result.outline(), ledger.story(), place, pins.all())
+  }
+
   // For each position that the stage could have, `outside` has the lowest cost of all the rest.
-  var stage = ledger.latest(), outside = Curve.flat()
+  var stage = ledger.latest(), outside = Curve.between(none, none)
+  proof search_begins(outside.outline(), asked)
   while place != ledger.stop(stage) {
+    invariant ledger.has_stage(stage)
+    invariant surrounds(outside.outline(), ledger.story_at(stage), stage.route, asked)
+
     operation = ledger.entries[stage.at].operation
     :curve(axis, _) | :branch(axis) = operation else panic("the place comes after the start")
 
-    pins.narrow_curve(edit outside, ledger.stop(stage))
-    if axis == :slope and place == ledger.move(stage) {
-      take_outside(edit outside, costs_of(ledger, ledger.earlier(stage), pins), axis)
-      outside.add(merged_costs(ledger, stage, pins))
+    spec (story, was) = (ledger.story_at(stage), outside.outline())
+    if axis == :slope { pins.narrow_curve(edit outside, ledger.stop(stage)) }
+    spec visit = Visit { story, route: stage.route, axis, outside: was, opened: outside.outline() }
+    earlier = ledger.earlier(stage)
+    proof entry_is_sound(ledger, stage.at)
+    proof entry_is_sound(ledger, earlier.at)
+
+    is_this_move = axis == :slope and place == ledger.move(stage)
+    is_in_branch = operation is :branch(_) and place.route >= ledger.branch(stage).route
+    if not is_this_move and not is_in_branch {
+      take_side(
+        edit outside,
+        taken_costs(ledger, stage, pins),
+        axis,
+        proof_only(visit.taken(asked.pins)),
+      )
+      proof search_goes_back(outside.outline(), visit, asked)
+      stage = earlier
+      continue
+    }
+
+    take_side(
+      edit outside,
+      costs_of(ledger, earlier, pins),
+      axis,
+      proof_only(visit.own(asked.pins)),
+    )
+    spec shared = outside.outline()
+    if is_this_move {
+      price = taken_costs(ledger, stage, pins)
+      spec paid = price.outline()
+      outside.add(price)
+      proof search_finds_move(outside.outline(), shared, paid, visit, asked)
       return outside
     }
 
-    if operation is :branch(_) and place.route >= ledger.branch(stage).route {
-      take_outside(edit outside, costs_of(ledger, ledger.earlier(stage), pins), axis)
-      if axis == :slope { pins.narrow_curve(edit outside, ledger.move(stage)) }
-      stage = ledger.branch(stage)
-    } else {
-      take_outside(edit outside, merged_costs(ledger, stage, pins), axis)
-      stage = ledger.earlier(stage)
-    }
+    if axis == :slope { pins.narrow_curve(edit outside, ledger.move(stage)) }
+    stage = ledger.branch(stage)
+    proof search_enters(outside.outline(), shared, ledger.story_at(stage), visit, asked)
   }
 
-  outside.add(costs_of(ledger, stage, pins))
+  inside = costs_of(ledger, stage, pins)
+  spec (story, was, paid) = (ledger.story_at(stage), outside.outline(), inside.outline())
+  outside.add(inside)
+  proof entry_is_sound(ledger, stage.at)
+  proof search_finds_stop(outside.outline(), was, paid, story, stage.route, asked)
   outside
 }
 
 // Given the costs outside a merge and those of one side, finds the costs outside the other side.
-fn take_outside(edit outside: Curve, take side: Curve, axis: Axis) fails Problem {
-  if axis == :position { outside.add(side) } else { outside.combine(side.mirrored()) }
+fn take_side(edit outside: Curve, take costs: Curve, axis: Axis, side: ProofOnly<Choices>)
+    fails Problem {
+  spec was = (old outside).outline()
+  spec given = (old costs).outline()
+  proved require side.has_costs(given)
+
+  claim if succeeds { took_side(outside.outline(), was, side, axis) }
+
+  // The other side's position is the merge's, less this side's.
+  if axis == :slope { costs = costs.mirrored() }
+  spec turned = costs.outline()
+  if axis == :slope { outside.combine(costs) } else { outside.add(costs) }
+  proof side_is_taken(outside.outline(), was, side, given, turned, axis)
 }
 
 fn costs_of(ledger: Ledger, stage: Stage, pins: Pins) -> Curve fails Problem {
+  claim if succeeds {
+    ledger.has_stage(stage) and ledger.choices(stage, pins.all()).has_costs(result.outline())
+  }
+
   replay(ledger, stage, pins).costs
 }
 
 // Returns the costs that a merge took in, which are a penalty's, a price's or a branch's.
-fn merged_costs(ledger: Ledger, stage: Stage, pins: Pins) -> Curve fails Problem {
+fn taken_costs(ledger: Ledger, stage: Stage, pins: Pins) -> Curve fails Problem {
+  proved require ledger.has_stage(stage) and ledger.story_at(stage) is not :start(_, _)
+
+  spec taken = taken_by(ledger.story_at(stage), stage.route, pins.all())
+  claim if succeeds { taken.has_costs(result.outline()) }
+
   operation = ledger.entries[stage.at].operation
   var costs: Curve = if operation is :curve(_, curve) {
     copy curve.value
@@ -67,8 +139,18 @@ fn merged_costs(ledger: Ledger, stage: Stage, pins: Pins) -> Curve fails Problem
     costs_of(ledger, ledger.branch(stage), pins)
   }
 
+  spec offered = costs.outline()
   if operation is :curve(:slope, _) | :branch(:slope) {
     pins.narrow_curve(edit costs, ledger.move(stage))
+  }
+
+  proof {
+    entry_is_sound(ledger, stage.at)
+    entry_is_sound(ledger, stage.at - 1 - ledger.entries[stage.at - 1].size)
+    priced_costs(offered)
+    if taken is :pinned(free, values) and operation is :curve(:slope, _) | :branch(:slope) {
+      pinned_costs(free, values, offered, costs.outline())
+    }
   }
 
   costs

@@ -31,7 +31,7 @@ pub spec fn are_merged(now: Outline, a: Outline, b: Outline, axis: Axis) -> Bool
 }
 
 // Three curves are straight past the limit, so a sum holds even where no Int could go.
-proof fn sum_at(now: Outline, a: Outline, b: Outline, x: Int) {
+pub proof fn sum_at(now: Outline, a: Outline, b: Outline, x: Int) {
   require are_merged(now, a, b, :position)
   claim now.allows(x) == (a.allows(x) and b.allows(x))
   claim if now.allows(x) { now.cost(x) == a.cost(x) + b.cost(x) }
