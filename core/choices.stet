@@ -1,12 +1,13 @@
 // Every way through a plan that obeys its limits and some pins. None of this file is compiled.
 import ./outline {
-  Amount, Outline, height_grows, stays_above, height_outside, is_in_range, is_merge,
+  Amount, Outline, free_range, height_grows, stays_above, height_outside, is_in_range, is_merge,
   is_usable_range, is_within_limit, merge_at, merge_is_cheapest, merge_is_reached, outline_facts,
   across_bounds, some_share,
 }
 import ./place { Pin, Place, PlaceKind }
 import ./problem { max_coordinate }
 import ./promises { is_restricted, is_sum, merge_is_sum }
+import ./record { Path }
 import ./step { Axis }
 import ./story { Story, price_at }
 
@@ -125,4 +126,27 @@ pub spec fn is_narrowed(now: Outline, was: Outline, pinned: [Int]) -> Bool {
     now.allows(x.value) == (was.allows(x.value) and obeys(x.value, pinned))
       and (not now.allows(x.value) or now.cost(x.value) == was.cost(x.value))
   }
+}
+
+// A story has been restricted to the one value that some pins agree on, if there are any.
+pub spec fn is_end_pinned(now: Story, was: Story, pinned: [Int]) -> Bool {
+  value = pinned.first() else return now == was
+  is_within_limit(value) and obeys(value, pinned) and now == :charged(was, free_range(value, value))
+}
+
+// A route with this number and its branches have a pin's value at its place, if they have that
+// place.
+pub spec fn meets(pin: Pin, route: Int, positions: [Int], branches: [Path]) -> Bool {
+  opaque
+
+  if pin.place.route == route { return is_met_by(pin, positions) }
+  branch = branches.get(pin.place.route - route - 1) else return true
+  is_met_by(pin, branch.positions)
+}
+
+spec fn is_met_by(pin: Pin, stops: [Int]) -> Bool {
+  here = stops.get(pin.place.number) else return true
+  if pin.place.kind == :stop { return here == pin.value }
+  before = stops.get(pin.place.number - 1) else return true
+  here - before == pin.value
 }

@@ -1,7 +1,8 @@
 // A plan that keeps every curve that it's given, so that it can explain its choices.
 import ./bill { ExplainedTrace, with_bill }
-import ./choices { Choices, Goal, choices_of, is_what_if }
+import ./choices { Choices, Goal, choices_of, is_what_if, meets }
 import ./curve { Curve }
+import ./history { paths_of }
 import ./ledger { Ledger }
 import ./outline { free_range }
 import ./pins { Pins }
@@ -11,7 +12,7 @@ import ./problem { Problem }
 import ./promises {
   is_combined, is_range_reason, is_reason, is_restricted, is_shifted, is_sliding_minimum, is_sum,
 }
-import ./replay { replay, replay_is_lowest, retells }
+import ./replay { replay, replay_is_lowest, replay_is_obeyed, retells }
 import ./story { Story }
 import ./what_if { costs_by_place }
 
@@ -151,17 +152,26 @@ pub fn ExplainedPlan.combine_plan(edit self, take branch: ExplainedPlan) fails P
 // Returns the choices that `Plan.trace` would if each pinned place had allowed only its pin, along
 // with their bill. Fails with :infeasible if the pins can't all be met.
 pub fn ExplainedPlan.trace(self, pins: [Pin] = []) -> ExplainedTrace fails Problem | NoSuchPlace {
+  claim if succeeds { @is_followed_by(result, pins) }
   claim if succeeds { @choices(pins).has_lowest_cost(result.cost) }
 
   plan = @pinned(pins)
   traced = plan.trace()
   proof replay_is_lowest(plan.account(), @story(), pins, traced.positions.last() else 0)
+  proof replay_is_obeyed(
+    plan.account(),
+    @story(),
+    pins,
+    traced.positions,
+    paths_of(traced.branches),
+  )
   with_bill(@ledger, traced)
 }
 
 // The same, for the cheapest choices that end at a position.
 pub fn ExplainedPlan.trace_to(self, end: Int, pins: [Pin] = []) -> ExplainedTrace
     fails Problem | NoSuchPlace {
+  claim if succeeds { @is_followed_by(result, pins) }
   claim if succeeds {
     result.positions.last() == end and every goal: Goal {
       goal.value != end
@@ -169,7 +179,16 @@ pub fn ExplainedPlan.trace_to(self, end: Int, pins: [Pin] = []) -> ExplainedTrac
     }
   }
 
-  with_bill(@ledger, @pinned(pins).trace_to(end))
+  plan = @pinned(pins)
+  traced = plan.trace_to(end)
+  proof replay_is_obeyed(
+    plan.account(),
+    @story(),
+    pins,
+    traced.positions,
+    paths_of(traced.branches),
+  )
+  with_bill(@ledger, traced)
 }
 
 // Returns a curve whose cost at x is the whole plan's lowest, with the place also pinned at x.
@@ -194,3 +213,10 @@ spec fn ExplainedPlan.story(self) -> Story { @ledger.story() }
 
 // Every way through the plan that obeys its limits and some pins.
 spec fn ExplainedPlan.choices(self, pins: [Pin]) -> Choices { choices_of(@story(), 0, pins) }
+
+// A trace obeys every limit and pin, and what it pays adds up to its cost.
+spec fn ExplainedPlan.is_followed_by(self, traced: ExplainedTrace, pins: [Pin]) -> Bool {
+  branches = paths_of(traced.branches)
+  @story().paid(traced.positions, branches) == traced.cost
+    and every pin in pins { meets(pin, 0, traced.positions, branches) }
+}

@@ -1,5 +1,5 @@
 // A question's pins, arranged so that each place's can be found quickly.
-import ./choices { is_narrowed, pinned_values, restriction_narrows }
+import ./choices { is_end_pinned, is_narrowed, pinned_values, restriction_narrows }
 import ./curve { Curve }
 import ./place { Pin, Place }
 import ./plan { Plan }
@@ -44,6 +44,9 @@ pub fn Pins.narrow_plan(self, edit plan: Plan, place: Place) fails Problem {
   spec was = (old plan).costs.outline()
 
   claim if succeeds { is_narrowed(plan.costs.outline(), was, @values(place)) }
+  claim if succeeds {
+    is_end_pinned(plan.account().story, (old plan).account().story, @values(place))
+  }
 
   (low, high) = @bounds.get(place) else return
   plan.restrict(low, high)

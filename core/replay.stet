@@ -1,18 +1,20 @@
 // Building an ordinary plan from a ledger, as if each pinned place had allowed only its pin.
 import ./choices {
-  Choices, are_merged, choices_of, is_narrowed, lowest_of_costs, pinned_values, merged_costs,
-  pinned_costs, priced_costs,
+  Choices, are_merged, choices_of, is_end_pinned, is_narrowed, meets, narrowed_at, obeys,
+  lowest_of_costs, pinned_values, merged_costs, pinned_costs, priced_costs,
 }
 import ./curve { Curve }
 import ./ledger { Ledger, Stage, entry_is_sound }
-import ./outline { Outline, is_within_limit }
+import ./outline { Amount, Outline, free_range_at, is_within_limit }
 import ./pins { Pins }
-import ./place { Pin }
+import ./place { Pin, Place }
 import ./plan { Plan }
 import ./problem { Problem }
-import ./story { Account, Story }
+import ./record { Path }
+import ./step { Axis }
+import ./story { Account, Story, paid_sizes }
 
-part proofs/replay
+part proofs/replay, proofs/retelling
 
 // One route's plan, as far as it has been rebuilt.
 type Draft { plan: Plan, stage: Stage }
@@ -144,11 +146,13 @@ pub spec fn is_replay(plan: Plan, ledger: Ledger, stage: Stage, pins: Pins) -> B
     and retells(plan.account(), ledger.story_at(stage), stage.route, pins.all())
 }
 
-// A plan's costs are the lowest of every way through a story that obeys some pins.
+// A plan's costs are the lowest of every way through a story that obeys some pins, and each of its
+// own routes is one of those ways.
 pub spec fn retells(plan: Account, story: Story, route: Int, pins: [Pin]) -> Bool {
   opaque
 
   choices_of(story, route, pins).has_costs(plan.costs)
+    and has_routes_of(plan.story, story, route, pins)
 }
 
 // A route's entries begin just after a stage of the route that will take it in.

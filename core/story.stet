@@ -76,7 +76,7 @@ pub spec fn Story.move_count(self) -> Int {
   }
 }
 
-spec fn Story.label(self) -> Int {
+pub spec fn Story.label(self) -> Int {
   match self {
     :start(label, _) => label
     :charged(earlier, _) | :moved(earlier, _) | :added(earlier, _) | :combined(earlier, _) =>

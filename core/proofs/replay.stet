@@ -2,7 +2,7 @@
 part of replay
 
 spec fn is_pinned(now: Account, was: Account, pinned: [Int]) -> Bool {
-  is_narrowed(now.costs, was.costs, pinned)
+  is_narrowed(now.costs, was.costs, pinned) and is_end_pinned(now.story, was.story, pinned)
 }
 
 proof fn start_is_replayed(start: Account, now: Account, label: Int, route: Int, pins: [Pin]) {
@@ -12,6 +12,7 @@ proof fn start_is_replayed(start: Account, now: Account, label: Int, route: Int,
 
   claim retells(now, start.story, route, pins)
 
+  start_is_retold(now.story, start.story, route, pins)
   priced_costs(start.costs)
   pinned_costs(:priced(start.costs), stop, start.costs, now.costs)
 }
@@ -29,6 +30,7 @@ proof fn charge_is_replayed(
     now.story == :charged(own.story, penalty)
   claim retells(now, :charged(told, penalty), route, pins)
 
+  charge_is_retold(own.story, told, penalty, route, pins)
   priced_costs(penalty)
   merged_costs(
     :position,
@@ -60,6 +62,7 @@ proof fn move_is_replayed(
   claim retells(now, :moved(told, price), route, pins)
 
   spec (earlier, amounts) = (choices_of(told, route, pins), Choices.pinned(:priced(price), move))
+  move_is_retold(own.story, now.story, told, price, narrowed, route, pins)
   priced_costs(price)
   pinned_costs(:priced(price), move, price, narrowed)
   merged_costs(:slope, earlier, amounts, own.costs, narrowed, moved.costs)
@@ -83,6 +86,7 @@ proof fn sum_is_replayed(
   claim retells(now, :added(told.0, told.1), route, pins)
 
   spec (earlier, ends) = (choices_of(told.0, route, pins), choices_of(told.1, next, pins))
+  branch_is_retold(own.story, taken.story, taken.story, now.story, told, :position, route, pins)
   merged_costs(:position, earlier, ends, own.costs, taken.costs, now.costs)
 }
 
@@ -108,6 +112,7 @@ proof fn sharing_is_replayed(
   claim retells(now, :combined(told.0, told.1), route, pins)
 
   spec (earlier, ends) = (choices_of(told.0, route, pins), choices_of(told.1, next, pins))
+  branch_is_retold(own.story, taken.story, narrowed.story, now.story, told, :slope, route, pins)
   pinned_costs(ends, move, taken.costs, narrowed.costs)
   merged_costs(:slope, earlier, :pinned(ends, move), own.costs, narrowed.costs, moved.costs)
   pinned_costs(:merged(:slope, earlier, :pinned(ends, move)), stop, moved.costs, now.costs)

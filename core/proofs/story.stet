@@ -130,3 +130,27 @@ pub proof fn sharing_is_traced(
     }
   }
 }
+
+pub proof fn paid_sizes(story: Story, positions: [Int], branches: [Path]) {
+  claim if story.paid(positions, branches) is not none {
+    positions.size == story.move_count() + 1 and branches.size == story.branch_count()
+  }
+
+  if story.paid(positions, branches) is not none {
+    spec before = positions[..positions.size - 1]
+    match story {
+      :start(_, _) => {}
+      :charged(earlier, _) => paid_sizes(earlier, positions, branches)
+      :moved(earlier, _) => paid_sizes(earlier, before, branches)
+      :added(earlier, branch) | :combined(earlier, branch) => {
+        spec count = earlier.branch_count()
+        paid_sizes(
+          earlier,
+          if story is :added(_, _) { positions } else { before },
+          branches[..count],
+        )
+        paid_sizes(branch, branches[count].positions, branches[count + 1..])
+      }
+    }
+  }
+}

@@ -1,0 +1,183 @@
+// A route through a replayed plan is also one through its story, for the same cost, and meets the
+// pins.
+part of replay
+
+spec data Routes { positions: [Int], branches: [Path] }
+
+spec fn has_routes_of(replayed: Story, story: Story, route: Int, pins: [Pin]) -> Bool {
+  opaque
+
+  replayed.label() == story.label()
+    and replayed.branch_count() == story.branch_count()
+    and every routes: Routes, pin: Pin { passes_on(replayed, story, route, pins, routes, pin) }
+}
+
+spec fn passes_on(
+  replayed: Story,
+  story: Story,
+  route: Int,
+  pins: [Pin],
+  routes: Routes,
+  pin: Pin,
+) -> Bool {
+  cost = replayed.paid(routes.positions, routes.branches) else return true
+  story.paid(routes.positions, routes.branches) == cost
+    and (not pins.has(pin) or meets(pin, route, routes.positions, routes.branches))
+}
+
+proof fn routes_pass_on(
+  replayed: Story,
+  story: Story,
+  route: Int,
+  pins: [Pin],
+  routes: Routes,
+  pin: Pin,
+) {
+  require has_routes_of(replayed, story, route, pins)
+  claim passes_on(replayed, story, route, pins, routes, pin)
+  claim replayed.label() == story.label(), replayed.branch_count() == story.branch_count()
+  claim story.paid(routes.positions, routes.branches) is none
+    or routes.positions.size == story.move_count() + 1
+      and routes.branches.size == story.branch_count()
+
+  paid_sizes(story, routes.positions, routes.branches)
+}
+
+proof fn pin_is_listed(pins: [Pin], pin: Pin) {
+  decreases pins.size
+  claim if pins.has(pin) {
+    pinned_values(pins, pin.place.kind, pin.place.number, pin.place.route).has(pin.value)
+  }
+
+  if pins.size > 0 { pin_is_listed(pins[..pins.size - 1], pin) }
+}
+
+proof fn pinned_routes(now: Story, was: Story, pinned: [Int], routes: Routes) {
+  require is_end_pinned(now, was, pinned)
+  claim now.label() == was.label(), now.branch_count() == was.branch_count()
+  claim if now.paid(routes.positions, routes.branches) is some(cost) {
+    was.paid(routes.positions, routes.branches) == cost
+      and routes.positions.last() is some(end)
+      and obeys(end, pinned)
+  }
+
+  if pinned.size > 0 {
+    free_range_at(pinned[0], pinned[0], routes.positions.last() else 0)
+  }
+}
+
+proof fn start_is_retold(now: Story, start: Story, route: Int, pins: [Pin]) {
+  spec stop = pinned_values(pins, :stop, 0, route)
+
+  require start is :start(_, _), is_end_pinned(now, start, stop)
+
+  claim has_routes_of(now, start, route, pins)
+
+  prove every routes: Routes, pin: Pin { passes_on(now, start, route, pins, routes, pin) } by {
+    pinned_routes(now, start, stop, routes)
+    pin_is_listed(pins, pin)
+  }
+}
+
+proof fn charge_is_retold(own: Story, told: Story, penalty: Outline, route: Int, pins: [Pin]) {
+  require has_routes_of(own, told, route, pins)
+
+  spec (now, story) = (Story.charged(own, penalty), Story.charged(told, penalty))
+  claim has_routes_of(now, story, route, pins)
+
+  prove every routes: Routes, pin: Pin { passes_on(now, story, route, pins, routes, pin) } by {
+    routes_pass_on(own, told, route, pins, routes, pin)
+  }
+}
+
+proof fn move_is_retold(
+  own: Story,
+  now: Story,
+  told: Story,
+  price: Outline,
+  narrowed: Outline,
+  route: Int,
+  pins: [Pin],
+) {
+  spec move = pinned_values(pins, :move, told.move_count() + 1, route)
+  spec stop = pinned_values(pins, :stop, told.move_count() + 1, route)
+
+  require has_routes_of(own, told, route, pins), is_narrowed(narrowed, price, move)
+  require is_end_pinned(now, :moved(own, narrowed), stop)
+
+  spec story = Story.moved(told, price)
+  claim has_routes_of(now, story, route, pins)
+
+  prove every routes: Routes, pin: Pin { passes_on(now, story, route, pins, routes, pin) } by {
+    spec positions = routes.positions
+    pinned_routes(now, :moved(own, narrowed), stop, routes)
+    pin_is_listed(pins, pin)
+    if positions.size > 1 {
+      spec before = positions[..positions.size - 1]
+      spec amount = positions[before.size] - before[before.size - 1]
+      routes_pass_on(own, told, route, pins, Routes { ..routes, positions: before }, pin)
+      narrowed_at(narrowed, price, move, Amount { value: amount })
+    }
+  }
+}
+
+proof fn branch_is_retold(
+  own: Story,
+  taken: Story,
+  narrowed: Story,
+  now: Story,
+  told: (Story, Story),
+  axis: Axis,
+  route: Int,
+  pins: [Pin],
+) {
+  spec count = told.0.branch_count()
+  spec number = told.0.move_count() + 1
+  spec move = if axis == :slope { pinned_values(pins, :move, number, route) } else { [] }
+  spec stop = if axis == :slope { pinned_values(pins, :stop, number, route) } else { [] }
+
+  require has_routes_of(own, told.0, route, pins),
+    has_routes_of(taken, told.1, route + count + 1, pins)
+  require is_end_pinned(narrowed, taken, move),
+    is_end_pinned(now, own.with_branch(axis, narrowed), stop)
+
+  spec story = told.0.with_branch(axis, told.1)
+  claim has_routes_of(now, story, route, pins)
+
+  prove every routes: Routes, pin: Pin { passes_on(now, story, route, pins, routes, pin) } by {
+    spec (positions, branches) = (routes.positions, routes.branches)
+    pinned_routes(now, own.with_branch(axis, narrowed), stop, routes)
+    pin_is_listed(pins, pin)
+    if positions.size > 0 and branches.size > count {
+      spec before = if axis == :slope { positions[..positions.size - 1] } else { positions }
+      spec outer = Routes { positions: before, branches: branches[..count] }
+      spec inner = Routes { positions: branches[count].positions, branches: branches[count + 1..] }
+      routes_pass_on(own, told.0, route, pins, outer, pin)
+      pinned_routes(narrowed, taken, move, inner)
+      routes_pass_on(taken, told.1, route + count + 1, pins, inner, pin)
+    }
+  }
+}
+
+pub proof fn replay_is_obeyed(
+  plan: Account,
+  story: Story,
+  pins: [Pin],
+  positions: [Int],
+  branches: [Path],
+) {
+  require retells(plan, story, 0, pins), plan.story.paid(positions, branches) is not none
+  claim story.paid(positions, branches) == plan.story.paid(positions, branches)
+  claim every pin in pins { meets(pin, 0, positions, branches) } by {
+    routes_pass_on(plan.story, story, 0, pins, Routes { positions, branches }, pin)
+  }
+
+  routes_pass_on(
+    plan.story,
+    story,
+    0,
+    pins,
+    Routes { positions, branches },
+    Place.stop(0).pinned_at(0),
+  )
+}
