@@ -1,9 +1,13 @@
 // What each stop of a trace costs.
 import ./curve { Curve }
-import ./history { Route }
-import ./ledger { Ledger, Stage }
+import ./history { Route, paths_of }
+import ./ledger { Ledger, Stage, entry_is_sound }
 import ./plan { Trace }
 import ./problem { Problem }
+import ./record { Path }
+import ./story { Story, paid_sizes }
+
+part proofs/bill
 
 // The price of getting to a stop, or of starting there, and the sum of the penalties charged there.
 pub data Charges { price: i128, penalties: i128 }
@@ -17,11 +21,78 @@ pub data ExplainedTrace {
   bill: List<List<Charges>>,
 }
 
+// Each stop of each route has just what its story charged there, and they add up to the cost.
+internal spec fn ExplainedTrace.has_bill_of(self, story: Story) -> Bool {
+  @bill.size == story.routes().size
+    and @bill.size == @branches.size + 1
+    and are_bills(@bill, story, @positions, @branches)
+    and @bill.sum(route => total_of(route)) == @cost
+}
+
+spec fn are_bills(bills: [List<Charges>], story: Story, own: [Int], branches: [Route]) -> Bool {
+  require bills.size <= min(story.routes().size, branches.size + 1)
+
+  every route, bill in bills {
+    is_bill(
+      bill,
+      story.routes()[route],
+      if route == 0 { own } else { branches[route - 1].positions },
+    )
+  }
+}
+
+spec fn is_bill(bill: [Charges], story: Story, positions: [Int]) -> Bool {
+  opaque
+
+  bill.size == story.move_count() + 1 and every stop, charges in bill {
+    (price, penalties) = charged_at(story, positions, stop)
+    charges.price == price and charges.penalties == penalties
+  }
+}
+
+// The price and the penalties that a route pays for one of its stops.
+spec fn charged_at(story: Story, positions: [Int], stop: Int) -> (Int, Int) {
+  opaque
+
+  (before, here) = (positions.get(stop - 1) else 0, positions.get(stop) else 0)
+  is_here = story.move_count() == stop
+  match story {
+    :start(_, costs) => (costs.cost(here), 0)
+    :moved(_, price) if is_here => (price.cost(here - before), 0)
+    :combined(_, _) if is_here => (0, 0)
+    :charged(earlier, penalty) if is_here => {
+      (price, penalties) = charged_at(earlier, positions, stop)
+      (price, penalties + penalty.cost(here))
+    }
+    :charged(earlier, _) | :moved(earlier, _) | :added(earlier, _) | :combined(earlier, _) =>
+      charged_at(earlier, positions, stop)
+  }
+}
+
+spec fn total_of(bill: [Charges]) -> Int { bill.sum(charges => charges.price + charges.penalties) }
+
 // Works out the bill for a trace that obeys every limit in a ledger.
 pub fn with_bill(ledger: Ledger, take traced: Trace) -> ExplainedTrace fails Problem {
+  spec story = ledger.story()
+  proved require story.paid(traced.positions, paths_of(traced.branches)) == traced.cost
+
+  claim if succeeds {
+    result.has_bill_of(story) and result.cost == (old traced).cost
+  }
+
+  claim if succeeds {
+    result.positions == (old traced).positions and result.branches == (old traced).branches
+  }
+
   Trace { cost, positions, branches } = take traced
+  proof trace_is_paid(story, positions, paths_of(branches))
   var bill = List<List<Charges>>()
   for route, end in ledger.route_ends() {
+    invariant bill.size == route and are_bills(bill, story, positions, branches)
+    invariant route == 0
+      or bill.sum(each => total_of(each))
+        == own_cost(story, positions) + routes_cost(story.branches(), paths_of(branches), route - 1)
+
     stops = if route == 0 { positions[..] } else { branches[route - 1].positions[..] }
     bill.push(route_bill(ledger, end, stops))
   }
@@ -31,9 +102,23 @@ pub fn with_bill(ledger: Ledger, take traced: Trace) -> ExplainedTrace fails Pro
 
 // Goes back through one route, and prices each of its own curves.
 fn route_bill(ledger: Ledger, end: Stage, positions: [Int]) -> List<Charges> fails Problem {
+  proved require ledger.has_stage(end)
+
+  spec story = ledger.story_at(end)
+  claim if succeeds {
+    is_bill(result, story, positions) and total_of(result) == own_cost(story, positions)
+  }
+
+  proof entry_is_sound(ledger, end.at)
   var stage = end, penalties = Sum {}
-  var bill = List.filled(positions.size, Charges { price: 0, penalties: 0 })
+  var bill = List.filled(ledger.entries[end.at].moves + 1, Charges { price: 0, penalties: 0 })
   loop {
+    invariant ledger.has_stage(stage) and bill.size == story.move_count() + 1
+    invariant is_billed_back_to(bill, story, ledger.story_at(stage), positions, penalties.value())
+    invariant total_of(bill) + penalties.value() + own_cost(ledger.story_at(stage), positions)
+      == own_cost(story, positions)
+
+    proof entry_is_sound(ledger, stage.at)
     entry = ledger.entries[stage.at]
     (stop, here) = (entry.moves, positions[entry.moves])
     match entry.operation {
@@ -67,12 +152,22 @@ type Sum { upper: i128 = 0, lower: i128 = 0 }
 
 const word: i128 = 1 << 64
 
+spec fn Sum.value(self) -> Int { @upper * word + @lower }
+
 fn Sum.add(edit self, cost: i128) {
+  claim @value() == (old self).value() + cost
+
   @upper += cost.floor_div(word)
   @lower += cost.floor_mod(word)
 }
 
 fn Sum.total(self) -> i128 fails Problem {
+  claim if -(1 << 127) <= @value() < 1 << 127 {
+    succeeds and result == @value()
+  } else {
+    fails :overflow
+  }
+
   upper = Int.of(@upper + @lower.floor_div(word)) else fail :overflow
   upper * word + @lower.floor_mod(word)
 }

@@ -214,9 +214,10 @@ spec fn ExplainedPlan.story(self) -> Story { @ledger.story() }
 // Every way through the plan that obeys its limits and some pins.
 spec fn ExplainedPlan.choices(self, pins: [Pin]) -> Choices { choices_of(@story(), 0, pins) }
 
-// A trace obeys every limit and pin, and what it pays adds up to its cost.
+// A trace obeys every limit and pin, and what it pays is on its bill and adds up to its cost.
 spec fn ExplainedPlan.is_followed_by(self, traced: ExplainedTrace, pins: [Pin]) -> Bool {
   branches = paths_of(traced.branches)
   @story().paid(traced.positions, branches) == traced.cost
+    and traced.has_bill_of(@story())
     and every pin in pins { meets(pin, 0, traced.positions, branches) }
 }

@@ -141,17 +141,44 @@ pub fn Ledger.check_places(self, places: [Place]) fails NoSuchPlace {
 
 // Returns the last stage of each route, in the order that a trace lists them.
 pub fn Ledger.route_ends(self) -> List<Stage> {
+  spec routes = @story().routes()
+
+  claim result.size == routes.size and @are_first_of(result, routes)
+
   var ends = List<Stage>(), waiting: List<Stage> = [@latest()]
+  proof one_more_waits(self, [], waiting[0])
   while waiting.pop() is some(end) {
+    invariant @are_first_of(ends, routes) and every each in waiting { @has_stage(each) }
+    invariant routes[ends.size..] == routes_left(self, waiting)
+
+    proof one_more_waits(self, waiting, end)
     ends.push(end)
     var stage = end
     while @entries[stage.at].operation is not :start(_, _) {
-      if @entries[stage.at].operation is :branch(_) { waiting.push(@branch(stage)) }
+      invariant @has_stage(stage) and every each in waiting { @has_stage(each) }
+      invariant @are_first_of(ends, routes)
+      invariant routes[ends.size..] == @story_at(stage).branches() + routes_left(self, waiting)
+
+      proof entry_is_sound(self, stage.at)
+      if @entries[stage.at].operation is :branch(_) {
+        branch = @branch(stage)
+        proof one_more_waits(self, waiting, branch)
+        waiting.push(branch)
+      }
+
       stage = @earlier(stage)
     }
+
+    proof entry_is_sound(self, stage.at)
   }
 
   ends
+}
+
+// Some stages have the first few of these stories.
+pub spec fn Ledger.are_first_of(self, stages: [Stage], stories: [Story]) -> Bool {
+  stages.size <= stories.size
+    and every at, stage in stages { @has_stage(stage) and @story_at(stage) == stories[at] }
 }
 
 // Moves whichever queue is shorter, so that a long one isn't moved again for each small merge.

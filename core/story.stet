@@ -95,6 +95,22 @@ pub spec fn Story.branch_count(self) -> Int {
   }
 }
 
+// The stories of the plans that it took in, each followed by its own.
+pub spec fn Story.branches(self) -> [Story] {
+  opaque
+
+  claim result.size == @branch_count()
+
+  match self {
+    :start(_, _) => []
+    :charged(earlier, _) | :moved(earlier, _) => earlier.branches()
+    :added(earlier, branch) | :combined(earlier, branch) =>
+      earlier.branches() + ([branch] + branch.branches())
+  }
+}
+
+pub spec fn Story.routes(self) -> [Story] { [self] + @branches() }
+
 // Wherever the costs allow a plan to end, the routes in its record pay exactly the cost there.
 pub spec fn Story.is_traced_by(self, record: Record, costs: Outline) -> Bool {
   opaque

@@ -49,3 +49,18 @@ proof fn merge_is_sound(own: [Entry], taken: [Entry], entry: Entry) {
 pub proof fn entry_is_sound(ledger: Ledger, at: Int) {
   claim if 0 <= at < ledger.entries.size { is_sound(ledger.entries.items(), at) }
 }
+
+// The routes of some stages and of all their branches, from the last stage to the first.
+spec fn routes_left(ledger: Ledger, waiting: [Stage]) -> [Story] {
+  opaque
+
+  stage = waiting.last() else return []
+  if not ledger.has_stage(stage) { return [] }
+  ledger.story_at(stage).routes() + routes_left(ledger, waiting[..waiting.size - 1])
+}
+
+proof fn one_more_waits(ledger: Ledger, waiting: [Stage], stage: Stage) {
+  require ledger.has_stage(stage)
+  claim routes_left(ledger, waiting + [stage])
+    == ledger.story_at(stage).routes() + routes_left(ledger, waiting)
+}
