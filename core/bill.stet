@@ -109,7 +109,6 @@ fn route_bill(ledger: Ledger, end: Stage, positions: [Int]) -> List<Charges> fai
     is_bill(result, story, positions) and total_of(result) == own_cost(story, positions)
   }
 
-  proof entry_is_sound(ledger, end.at)
   var stage = end, penalties = Sum {}
   var bill = List.filled(ledger.entries[end.at].moves + 1, Charges { price: 0, penalties: 0 })
   loop {

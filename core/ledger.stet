@@ -54,7 +54,6 @@ pub fn Ledger.new(take costs: Curve, label: Int) -> Ledger {
 
   operation = Operation.start(label, Box.of(costs))
   start = Entry { operation, size: 1, moves: 0, branches: 0, story: proof_only(story) }
-  proof start_is_sound([start])
   Ledger { entries: Deque.of([start]) }
 }
 
@@ -72,8 +71,6 @@ pub fn Ledger.record_curve(edit self, axis: Axis, take curve: Curve) {
     story: proof_only(story),
   }
 
-  proof entry_is_sound(self, size - 1)
-  proof merge_is_sound(@entries.items(), [], entry)
   @entries.push_back(entry)
 }
 
@@ -92,12 +89,7 @@ pub fn Ledger.record_branch(edit self, axis: Axis, take branch: Ledger) {
     story: proof_only(story),
   }
 
-  proof {
-    entry_is_sound(self, own.size - 1)
-    entry_is_sound(branch, taken.size - 1)
-    merge_is_sound(@entries.items(), branch.entries.items(), entry)
-  }
-
+  proof merge_is_sound(@entries.items(), branch.entries.items(), entry)
   Ledger { entries } = take branch
   append(edit @entries, entries)
   @entries.push_back(entry)
@@ -195,10 +187,6 @@ fn append(edit entries: Deque<Entry>, take others: Deque<Entry>) {
       entries.push_front(entry)
     }
   } else {
-    while others.pop_front() is some(entry) {
-      invariant identical(entries.items() + others.items(), all)
-
-      entries.push_back(entry)
-    }
+    while others.pop_front() is some(entry) { entries.push_back(entry) }
   }
 }

@@ -46,7 +46,6 @@ fn search_for(ledger: Ledger, place: Place, pins: Pins) -> Curve fails Problem {
   var stage = ledger.latest(), outside = Curve.between(none, none)
   proof search_begins(outside.outline(), asked)
   while place != ledger.stop(stage) {
-    invariant ledger.has_stage(stage)
     invariant surrounds(outside.outline(), ledger.story_at(stage), stage.route, asked)
 
     operation = ledger.entries[stage.at].operation
@@ -96,7 +95,6 @@ fn search_for(ledger: Ledger, place: Place, pins: Pins) -> Curve fails Problem {
   inside = costs_of(ledger, stage, pins)
   spec (story, was, paid) = (ledger.story_at(stage), outside.outline(), inside.outline())
   outside.add(inside)
-  proof entry_is_sound(ledger, stage.at)
   proof search_finds_stop(outside.outline(), was, paid, story, stage.route, asked)
   outside
 }

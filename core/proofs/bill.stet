@@ -44,8 +44,6 @@ proof fn paid_by_routes(story: Story, positions: [Int], paths: [Path]) {
   claim story.paid(own, paths)
     == own_cost(story, positions) + routes_cost(story.branches(), paths, paths.size)
 
-  paid_sizes(story, own, paths)
-  prove own[..own.size - 1] == positions[..story.move_count()]
   match story {
     :start(_, _) => {}
     :charged(earlier, _) | :moved(earlier, _) => paid_by_routes(earlier, positions, paths)
@@ -69,7 +67,6 @@ proof fn trace_is_paid(story: Story, positions: [Int], paths: [Path]) {
     == own_cost(story, positions) + routes_cost(story.branches(), paths, paths.size)
 
   paid_sizes(story, positions, paths)
-  prove positions[..story.move_count() + 1] == positions
   paid_by_routes(story, positions, paths)
 }
 

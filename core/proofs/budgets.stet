@@ -58,6 +58,7 @@ proof fn closed_end_is_right(outline: Outline, budget: Int, start: Int, end: End
     if not is_toward(end, x.value, edge) {
       affords_between(outline, budget, start, toward(end, edge), x.value)
     } else if is_toward(end, start, x.value) {
+      // A convex curve is within the budget between any two positions that are.
       affords_between(outline, budget, start, x.value, edge)
     }
   }
@@ -83,12 +84,7 @@ proof fn rises_past_budget(outline: Outline, x: Int, budget: Int, end: End) {
 
   spec next = toward(end, x)
   facts_at(outline, :position, x)
-  facts_at(outline, :position, next)
-  if outline.affords(next, budget) {
-    rises_past_budget(outline, next, budget, end)
-  } else {
-    prove outline.is_far_end(Amount { value: x }, budget)
-  }
+  if outline.affords(next, budget) { rises_past_budget(outline, next, budget, end) }
 }
 
 proof fn falls_to_budget(outline: Outline, x: Int, budget: Int) {
@@ -99,10 +95,5 @@ proof fn falls_to_budget(outline: Outline, x: Int, budget: Int) {
 
   spec next = if outline.last.slope < 0 { x + 1 } else { x - 1 }
   facts_at(outline, :position, x)
-  facts_at(outline, :position, next)
-  if outline.affords(next, budget) {
-    prove outline.is_far_end(Amount { value: next }, budget)
-  } else {
-    falls_to_budget(outline, next, budget)
-  }
+  if not outline.affords(next, budget) { falls_to_budget(outline, next, budget) }
 }

@@ -17,10 +17,7 @@ pub proof fn restriction_narrows(now: Outline, was: Outline, pinned: [Int], valu
   require pinned.size > 0, obeys(value, pinned)
   claim is_narrowed(now, was, pinned)
 
-  unfold is_restricted(now, was, value, value)
-  outline_facts(now, :position)
   prove now.allows(now.first.position) and not now.allows(value - 1) and not now.allows(value + 1)
-  prove pinned[0] == value
 }
 
 pub spec fn are_merged(now: Outline, a: Outline, b: Outline, axis: Axis) -> Bool {
@@ -37,7 +34,6 @@ pub proof fn sum_at(now: Outline, a: Outline, b: Outline, x: Int) {
   claim if now.allows(x) { now.cost(x) == a.cost(x) + b.cost(x) }
 
   spec near = min(max(x, -max_coordinate - 1), max_coordinate + 1)
-  merge_is_sum(now, a, b)
   merge_at(now, a, b, :position, near)
   if x != near {
     straight_beyond(now, near, x)
@@ -55,7 +51,6 @@ proof fn straight_beyond(outline: Outline, near: Int, x: Int) {
   outline_facts(outline, :position)
   across_bounds(outline, :position, near)
   height_outside(outline, :position, near)
-  height_outside(outline, :position, x)
 }
 
 // No share makes a merge cheaper than its curve says.
@@ -150,13 +145,6 @@ pub proof fn pinned_reach(free: Choices, pinned: [Int], value: Int, budget: Int)
 pub proof fn priced_costs(costs: Outline) {
   spec choices = Choices.priced(costs)
   claim choices.has_costs(costs)
-
-  prove every goal: Goal {
-    choices.can_reach(goal.value, goal.budget) == costs.affords(goal.value, goal.budget)
-  } by {
-    prove is_at_most(choices.paid(goal.value, :direct), goal.budget)
-      == costs.affords(goal.value, goal.budget)
-  }
 }
 
 pub proof fn pinned_costs(free: Choices, pinned: [Int], was: Outline, now: Outline) {
@@ -164,14 +152,6 @@ pub proof fn pinned_costs(free: Choices, pinned: [Int], was: Outline, now: Outli
 
   spec choices = Choices.pinned(free, pinned)
   claim choices.has_costs(now)
-
-  prove every goal: Goal {
-    choices.can_reach(goal.value, goal.budget) == now.affords(goal.value, goal.budget)
-  } by {
-    pinned_reach(free, pinned, goal.value, goal.budget)
-    costs_at(free, was, goal)
-    narrowed_at(now, was, pinned, Amount { value: goal.value })
-  }
 }
 
 pub proof fn merged_costs(
@@ -194,13 +174,9 @@ pub proof fn merged_costs(
       spec value = best_share(now, a, b, axis, goal.value)
       spec best = Goal { value, budget: b.cost(value) }
       best_share_is_paid(now, a, b, axis, goal.value)
-      costs_at(taken, b, best)
-      costs_at(own, a, goal.without(best, axis))
       reached_by(axis, own, taken, goal, best)
     } else {
       prove every share: Goal { not can_share(axis, own, taken, goal, share) } by {
-        costs_at(taken, b, share)
-        costs_at(own, a, goal.without(share, axis))
         no_share_is_cheaper(now, a, b, axis, goal.value, share.value)
       }
 

@@ -25,25 +25,12 @@ spec fn are_sound(entries: [Entry]) -> Bool {
   every at in 0..entries.size { is_sound(entries, at) }
 }
 
-proof fn start_is_sound(entries: [Entry]) {
-  require entries.size == 1, is_sound(entries, 0)
-  claim are_sound(entries)
-}
-
 proof fn merge_is_sound(own: [Entry], taken: [Entry], entry: Entry) {
   spec all = own + taken + [entry]
 
   require are_sound(own), are_sound(taken), is_sound(all, all.size - 1)
 
   claim are_sound(all)
-
-  prove every at in 0..all.size { is_sound(all, at) } by {
-    if at < own.size {
-      prove is_sound(own, at)
-    } else if at < all.size - 1 {
-      prove is_sound(taken, at - own.size)
-    }
-  }
 }
 
 pub proof fn entry_is_sound(ledger: Ledger, at: Int) {

@@ -19,10 +19,6 @@ proof fn no_rises_are_mirrored(now: [Step], was: [Step], width: Int) {
 proof fn rise_is_within(steps: [Step], at: Int) {
   require is_proper(steps), 0 <= at < steps.size
   claim 0 <= total(steps[..at], :position) + steps[at].run <= total(steps, :position)
-
-  split_at(steps, at)
-  proper_size(steps[..at])
-  proper_size(steps[at + 1..])
 }
 
 proof fn one_more_rise(then: [Step], now: [Step], steps: [Step], at: Int) {
@@ -39,15 +35,6 @@ proof fn one_more_rise(then: [Step], now: [Step], steps: [Step], at: Int) {
   }
 
   claim has_mirrored_rises(now, steps[..at + 1], width)
-
-  rise_is_within(steps, at)
-  spec done = steps[..at + 1]
-  prove done == steps[..at] + [step]
-  prove every x in 0..width {
-    level(now, :position, x) == total(done, :slope) - level(done, :position, width - 1 - x)
-  } by {
-    unfold level(done, :position, width - 1 - x)
-  }
 }
 
 spec fn has_mirrored_parts(now: Outline, was: Outline) -> Bool {
@@ -72,13 +59,11 @@ proof fn mirrored_cost(now: Outline, was: Outline, x: Int) {
   decreases max(x - now.first.position, now.first.position - x)
   claim now.cost(x) == was.cost(-x)
 
-  outline_facts(was, :position)
   if x != now.first.position {
     spec unit = if x > now.first.position { x - 1 } else { x }
     mirrored_cost(now, was, if x > now.first.position { x - 1 } else { x + 1 })
     mirrored_slope(now, was, unit)
     height_grows(now, :position, unit)
-    height_grows(was, :position, -unit - 1)
   }
 }
 
@@ -87,11 +72,7 @@ proof fn mirror_is_made(now: Outline, was: Outline) {
   claim now.is_valid(), is_mirrored(now, was)
 
   outline_facts(was, :position)
-  mirrored_slope(now, was, now.first.position)
-  mirrored_slope(now, was, now.last.position - 1)
   mirrored_cost(now, was, now.last.position)
   formed_along(now, :position)
-  prove every x: Amount { now.cost(x.value) == was.cost(-x.value) } by {
-    mirrored_cost(now, was, x.value)
-  }
+  prove every x: Amount { now.cost(x.value) == was.cost(-x.value) }
 }

@@ -14,7 +14,6 @@ proof fn start_is_replayed(start: Account, now: Account, label: Int, route: Int,
 
   start_is_retold(now.story, start.story, route, pins)
   priced_costs(start.costs)
-  pinned_costs(:priced(start.costs), stop, start.costs, now.costs)
 }
 
 proof fn charge_is_replayed(
@@ -30,7 +29,6 @@ proof fn charge_is_replayed(
     now.story == :charged(own.story, penalty)
   claim retells(now, :charged(told, penalty), route, pins)
 
-  charge_is_retold(own.story, told, penalty, route, pins)
   priced_costs(penalty)
   merged_costs(
     :position,
@@ -66,7 +64,6 @@ proof fn move_is_replayed(
   priced_costs(price)
   pinned_costs(:priced(price), move, price, narrowed)
   merged_costs(:slope, earlier, amounts, own.costs, narrowed, moved.costs)
-  pinned_costs(:merged(:slope, earlier, amounts), stop, moved.costs, now.costs)
 }
 
 proof fn sum_is_replayed(
@@ -115,7 +112,6 @@ proof fn sharing_is_replayed(
   branch_is_retold(own.story, taken.story, narrowed.story, now.story, told, :slope, route, pins)
   pinned_costs(ends, move, taken.costs, narrowed.costs)
   merged_costs(:slope, earlier, :pinned(ends, move), own.costs, narrowed.costs, moved.costs)
-  pinned_costs(:merged(:slope, earlier, :pinned(ends, move)), stop, moved.costs, now.costs)
 }
 
 // A curve's lowest cost is also the lowest of the choices that it stands for.

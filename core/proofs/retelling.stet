@@ -60,10 +60,6 @@ proof fn pinned_routes(now: Story, was: Story, pinned: [Int], routes: Routes) {
       and routes.positions.last() is some(end)
       and obeys(end, pinned)
   }
-
-  if pinned.size > 0 {
-    free_range_at(pinned[0], pinned[0], routes.positions.last() else 0)
-  }
 }
 
 proof fn start_is_retold(now: Story, start: Story, route: Int, pins: [Pin]) {
@@ -72,22 +68,6 @@ proof fn start_is_retold(now: Story, start: Story, route: Int, pins: [Pin]) {
   require start is :start(_, _), is_end_pinned(now, start, stop)
 
   claim has_routes_of(now, start, route, pins)
-
-  prove every routes: Routes, pin: Pin { passes_on(now, start, route, pins, routes, pin) } by {
-    pinned_routes(now, start, stop, routes)
-    pin_is_listed(pins, pin)
-  }
-}
-
-proof fn charge_is_retold(own: Story, told: Story, penalty: Outline, route: Int, pins: [Pin]) {
-  require has_routes_of(own, told, route, pins)
-
-  spec (now, story) = (Story.charged(own, penalty), Story.charged(told, penalty))
-  claim has_routes_of(now, story, route, pins)
-
-  prove every routes: Routes, pin: Pin { passes_on(now, story, route, pins, routes, pin) } by {
-    routes_pass_on(own, told, route, pins, routes, pin)
-  }
 }
 
 proof fn move_is_retold(
@@ -110,13 +90,10 @@ proof fn move_is_retold(
 
   prove every routes: Routes, pin: Pin { passes_on(now, story, route, pins, routes, pin) } by {
     spec positions = routes.positions
-    pinned_routes(now, :moved(own, narrowed), stop, routes)
     pin_is_listed(pins, pin)
     if positions.size > 1 {
       spec before = positions[..positions.size - 1]
-      spec amount = positions[before.size] - before[before.size - 1]
       routes_pass_on(own, told, route, pins, Routes { ..routes, positions: before }, pin)
-      narrowed_at(narrowed, price, move, Amount { value: amount })
     }
   }
 }
@@ -146,7 +123,6 @@ proof fn branch_is_retold(
 
   prove every routes: Routes, pin: Pin { passes_on(now, story, route, pins, routes, pin) } by {
     spec (positions, branches) = (routes.positions, routes.branches)
-    pinned_routes(now, own.with_branch(axis, narrowed), stop, routes)
     pin_is_listed(pins, pin)
     if positions.size > 0 and branches.size > count {
       spec before = if axis == :slope { positions[..positions.size - 1] } else { positions }
@@ -154,6 +130,8 @@ proof fn branch_is_retold(
       spec inner = Routes { positions: branches[count].positions, branches: branches[count + 1..] }
       routes_pass_on(own, told.0, route, pins, outer, pin)
       pinned_routes(narrowed, taken, move, inner)
+
+      // The branch meets the pins on its own routes.
       routes_pass_on(taken, told.1, route + count + 1, pins, inner, pin)
     }
   }
@@ -168,16 +146,5 @@ pub proof fn replay_is_obeyed(
 ) {
   require retells(plan, story, 0, pins), plan.story.paid(positions, branches) is not none
   claim story.paid(positions, branches) == plan.story.paid(positions, branches)
-  claim every pin in pins { meets(pin, 0, positions, branches) } by {
-    routes_pass_on(plan.story, story, 0, pins, Routes { positions, branches }, pin)
-  }
-
-  routes_pass_on(
-    plan.story,
-    story,
-    0,
-    pins,
-    Routes { positions, branches },
-    Place.stop(0).pinned_at(0),
-  )
+  claim every pin in pins { meets(pin, 0, positions, branches) }
 }

@@ -66,9 +66,7 @@ proof fn side_is_taken(
       spec best = best_share(now, was, turned, axis, end.value)
       spec whole = rest_of(end.value, best, axis)
       best_share_is_paid(now, was, turned, axis, end.value)
-      if axis == :slope { mirrored_at(turned, costs, Amount { value: best }) }
       spec share = Goal { value: sign * best, budget: turned.cost(best) }
-      costs_at(side, costs, share)
       reached_by(
         axis,
         kept,
@@ -76,7 +74,6 @@ proof fn side_is_taken(
         Goal { value: whole, budget: budget.value - was.cost(whole) },
         share,
       )
-      prove totals_at(merged, was, budget.value, Amount { value: whole })
     }
 
     if not can_total(kept, now, budget.value) {
@@ -85,10 +82,7 @@ proof fn side_is_taken(
         if was.allows(end.value) {
           prove every share: Goal { not can_share(axis, kept, side, goal, share) } by {
             spec rest = rest_of(end.value, share.value, axis)
-            costs_at(side, costs, share)
-            if axis == :slope { mirrored_at(turned, costs, Amount { value: -share.value }) }
             no_share_is_cheaper(now, was, turned, axis, rest, sign * share.value)
-            prove not totals_at(kept, now, budget.value, Amount { value: rest })
           }
 
           not_reached(axis, kept, side, goal)
@@ -96,11 +90,6 @@ proof fn side_is_taken(
       }
     }
   }
-}
-
-proof fn mirrored_at(now: Outline, was: Outline, x: Amount) {
-  require is_mirrored(now, was)
-  claim now.allows(x.value) == was.allows(-x.value), now.cost(x.value) == was.cost(-x.value)
 }
 
 // It makes no difference which side of a merge is which.
@@ -146,13 +135,6 @@ proof fn merged_total(
 proof fn pinned_total(now: Outline, was: Outline, free: Choices, pinned: [Int], budget: Int) {
   require is_narrowed(now, was, pinned)
   claim can_total(:pinned(free, pinned), was, budget) == can_total(free, now, budget)
-
-  prove every end: Amount {
-    totals_at(:pinned(free, pinned), was, budget, end) == totals_at(free, now, budget, end)
-  } by {
-    narrowed_at(now, was, pinned, end)
-    pinned_reach(free, pinned, end.value, budget - was.cost(end.value))
-  }
 }
 
 // Some choices are those of `free` that have one value.
@@ -177,27 +159,8 @@ proof fn fixed_total(
   prove every end: Amount {
     totals_at(fixed, outside, budget, end) == (end.value == value and now.affords(value, budget))
   } by {
-    spec goal = Goal { value: end.value, budget: budget - outside.cost(end.value) }
-    prove are_fixed(fixed, free, value, goal)
-    costs_at(free, inside, goal)
     sum_at(now, outside, inside, end.value)
   }
-
-  prove totals_at(fixed, outside, budget, Amount { value }) == now.affords(value, budget)
-}
-
-proof fn one_more_pin(pins: [Pin], extra: Pin, number: Int, route: Int) {
-  spec is_here = extra.place.number == number and extra.place.route == route
-  claim every kind: PlaceKind {
-    pinned_values(pins + [extra], kind, number, route)
-      == if is_here and extra.place.kind == kind {
-        pinned_values(pins, kind, number, route) + [extra.value]
-      } else {
-        pinned_values(pins, kind, number, route)
-      }
-  }
-
-  prove (pins + [extra])[..pins.size] == pins
 }
 
 proof fn pin_is_elsewhere(story: Story, route: Int, pins: [Pin], extra: Pin) {
@@ -205,7 +168,6 @@ proof fn pin_is_elsewhere(story: Story, route: Int, pins: [Pin], extra: Pin) {
     or extra.place.route == route and extra.place.number > story.move_count()
   claim choices_of(story, route, pins + [extra]) == choices_of(story, route, pins)
 
-  one_more_pin(pins, extra, story.move_count(), route)
   match story {
     :start(_, _) => {}
     :charged(earlier, _) | :moved(earlier, _) => pin_is_elsewhere(earlier, route, pins, extra)
@@ -225,7 +187,6 @@ proof fn pin_fixes_end(story: Story, route: Int, pins: [Pin], extra: Pin, value:
   claim choices_of(story, route, pins + [extra]).paid(value, way)
     == if value == extra.value { choices_of(story, route, pins).paid(value, way) } else { none }
 
-  one_more_pin(pins, extra, story.move_count(), route)
   if story is :added(earlier, branch) {
     pin_is_elsewhere(branch, route + earlier.branch_count() + 1, pins, extra)
   }
@@ -288,11 +249,7 @@ proof fn merge_is_opened(visit: Visit, asked: Question, extra: Pin, budget: Amou
   claim choices_of(asked.story, 0, pins).can_finish(budget.value)
     == can_total(merged, visit.opened, budget.value)
 
-  prove agrees(visit.outside, visit.story, visit.route, asked, extra, budget.value)
   spec stop = pinned_values(asked.pins, :stop, visit.story.move_count(), visit.route)
-  one_more_pin(asked.pins, extra, visit.story.move_count(), visit.route)
-  prove choices_of(visit.story, visit.route, pins)
-    == if visit.axis == :slope { Choices.pinned(merged, stop) } else { merged }
   if visit.axis == :slope {
     pinned_total(visit.opened, visit.outside, merged, stop, budget.value)
   }
@@ -301,10 +258,6 @@ proof fn merge_is_opened(visit: Visit, asked: Question, extra: Pin, budget: Amou
 proof fn search_begins(flat: Outline, asked: Question) {
   require flat == free_range(none, none)
   claim surrounds(flat, asked.story, 0, asked)
-
-  prove every x: Amount { flat.allows(x.value) and flat.cost(x.value) == 0 } by {
-    free_range_at(none, none, x.value)
-  }
 }
 
 proof fn search_goes_back(now: Outline, visit: Visit, asked: Question) {
@@ -318,20 +271,13 @@ proof fn search_goes_back(now: Outline, visit: Visit, asked: Question) {
   } by {
     if extra.place == asked.place {
       merge_is_opened(visit, asked, extra, budget)
-      one_more_pin(asked.pins, extra, visit.story.move_count(), visit.route)
       if visit.story is :added(_, branch) | :combined(_, branch) {
         pin_is_elsewhere(branch, visit.next_route(), asked.pins, extra)
       }
 
-      prove visit.taken(asked.pins + [extra]) == visit.taken(asked.pins)
-      merged_total(
-        now,
-        visit.opened,
-        visit.taken(asked.pins),
-        visit.own(asked.pins + [extra]),
-        visit.axis,
-        budget,
-      )
+      // The extra pin isn't on the side that was taken in, so that side's costs can go outside.
+      spec own = visit.own(asked.pins + [extra])
+      merged_total(now, visit.opened, visit.taken(asked.pins), own, visit.axis, budget)
     }
   }
 }
@@ -358,7 +304,6 @@ proof fn search_enters(
     if extra.place == asked.place {
       spec pins = asked.pins + [extra]
       merge_is_opened(visit, asked, extra, budget)
-      one_more_pin(asked.pins, extra, visit.story.move_count(), visit.route)
       pin_is_elsewhere(earlier_of(visit.story), visit.route, asked.pins, extra)
       merged_total(
         shared,
@@ -399,12 +344,10 @@ proof fn search_finds_move(
     if extra.place == asked.place {
       spec (fixed, free) = (visit.taken(asked.pins + [extra]), visit.taken(asked.pins))
       merge_is_opened(visit, asked, extra, budget)
-      one_more_pin(asked.pins, extra, visit.story.move_count(), visit.route)
       pin_is_elsewhere(earlier_of(visit.story), visit.route, asked.pins, extra)
       merged_total(outside, visit.opened, visit.own(asked.pins), fixed, :slope, budget)
       prove every goal: Goal { are_fixed(fixed, free, extra.value, goal) } by {
         if free is :pinned(offered, values) {
-          prove fixed == :pinned(offered, values + [extra.value])
           pinned_reach(offered, values, goal.value, goal.budget)
           pinned_reach(offered, values + [extra.value], goal.value, goal.budget)
         }
@@ -433,7 +376,6 @@ proof fn search_finds_stop(
   prove every extra: Pin, budget: Amount { answers(now, asked, extra, budget.value) } by {
     if extra.place == asked.place {
       spec fixed = choices_of(story, route, asked.pins + [extra])
-      prove agrees(outside, story, route, asked, extra, budget.value)
       prove every goal: Goal { are_fixed(fixed, free, extra.value, goal) } by {
         prove every way: Way {
           fixed.paid(goal.value, way)
