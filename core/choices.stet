@@ -1,8 +1,7 @@
 // Every way through a plan that obeys its limits and some pins. None of this file is compiled.
 import ./outline {
-  Amount, Outline, free_range, height_grows, stays_above, height_outside, is_in_range, is_merge,
-  is_usable_range, is_within_limit, merge_at, merge_is_cheapest, merge_is_reached, outline_facts,
-  across_bounds, some_share,
+  Amount, Outline, free_range, height_grows, stays_above, height_outside, is_merge, is_within_limit,
+  merge_at, merge_is_cheapest, merge_is_reached, outline_facts, across_bounds, some_share,
 }
 import ./place { Pin, Place, PlaceKind }
 import ./problem { max_coordinate }

@@ -1,13 +1,13 @@
 // Building an ordinary plan from a ledger, as if each pinned place had allowed only its pin.
 import ./choices {
-  Choices, are_merged, choices_of, is_end_pinned, is_narrowed, meets, narrowed_at, obeys,
-  lowest_of_costs, pinned_values, merged_costs, pinned_costs, priced_costs,
+  Choices, are_merged, choices_of, is_end_pinned, is_narrowed, meets, obeys, lowest_of_costs,
+  pinned_values, merged_costs, pinned_costs, priced_costs,
 }
 import ./curve { Curve }
 import ./ledger { Ledger, Stage, entry_is_sound }
-import ./outline { Amount, Outline, free_range_at, is_within_limit }
+import ./outline { Outline, is_within_limit }
 import ./pins { Pins }
-import ./place { Pin, Place }
+import ./place { Pin }
 import ./plan { Plan }
 import ./problem { Problem }
 import ./record { Path }

@@ -5,13 +5,13 @@
 // outside. Each merge on the way has two sides, and only the one without the place is rebuilt, so
 // no entry is rebuilt twice.
 import ./choices {
-  Choices, Goal, Way, are_merged, best_share, best_share_is_paid, can_share, choices_of, costs_at,
-  is_narrowed, is_what_if, narrowed_at, no_share_is_cheaper, not_reached, pinned_costs,
-  pinned_reach, pinned_values, priced_costs, reached_by, rest_of, sum_at,
+  Choices, Goal, Way, are_merged, best_share, best_share_is_paid, can_share, choices_of,
+  is_narrowed, is_what_if, no_share_is_cheaper, not_reached, pinned_costs, pinned_reach,
+  pinned_values, priced_costs, reached_by, rest_of, sum_at,
 }
 import ./curve { Curve }
 import ./ledger { Ledger, Stage, entry_is_sound }
-import ./outline { Amount, Outline, free_range, free_range_at }
+import ./outline { Amount, Outline, free_range }
 import ./pins { Pins }
 import ./place { Pin, Place, PlaceKind }
 import ./problem { Problem }

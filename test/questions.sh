@@ -1,6 +1,6 @@
 #!/bin/sh
-# Asks explained plans their questions at full size, in an optimized build. The program panics if its
-# answers disagree.
+# Asks explained plans their questions at full size, in an optimized build. The program panics if
+# its answers disagree.
 set -eu
 
 folder=$(mktemp -d)

@@ -1,5 +1,5 @@
 // Asks generated explained plans their questions, and compares the answers with a script's.
-import convex { Curve, ExplainedPlan, ExplainedTrace, NoSuchPlace, Pin, Place, Problem }
+import convex { ExplainedPlan, ExplainedTrace, NoSuchPlace, Pin, Place, Problem }
 import random
 import ./against_plain { Draws, Outcome, outcome }
 import ./script { Script, draw_script, exact_sum }
