@@ -24,8 +24,8 @@ fn main() {
 }
 ```
 
-[demo/main.stet](demo/main.stet) also plans stock levels, and shares an order between workshops.
-Build it with `stet build demo/main.stet -o tmp/demo`.
+[demo/main.stet](demo/main.stet) also plans and explains stock levels, and shares an order between
+workshops. Build it with `stet build demo/main.stet -o tmp/demo`.
 
 ## Curves
 
@@ -75,16 +75,59 @@ A trace has its `cost` and its `positions`, which are the start and then where e
 nearest to 0, and makes each move as short as it can, beginning with the last. If that route goes
 past the limit on positions, the trace is refused, even if another that's as cheap doesn't.
 
+## Explained plans
+
+An `ExplainedPlan` takes every call that a `Plan` does, with the same costs, traces and refusals,
+and merges with other explained plans. It keeps every curve that it's given, so it can also say what
+each stop costs, and what other choices would. Asking never changes it.
+
+```stet
+import local/convex { Curve, ExplainedPlan, Place }
+
+fn main() {
+  var plan = ExplainedPlan.new(Curve.flat())
+  for at, reading in [10, 11, 40, 12, 13, 2] {
+    if at > 0 { plan.allow_move(-2, 2) }
+    plan.add(Curve.distance(reading))
+  }
+
+  pinned = plan.trace([Place.stop(2).pinned_at(20)])
+  Console.print("{pinned.cost} by {pinned.positions}")  // 54 by [16, 18, 20, 18, 16, 14]
+  Console.print("{pinned.bill[0].map(stop => stop.penalties)}")  // [6, 7, 20, 6, 3, 12]
+
+  by_position = plan.what_if(Place.stop(4))
+  if by_position.within_budget(36) is some(positions) { Console.print("{positions}") }  // 10 to 13
+}
+```
+
+Route 0 is the plan's own, and its branches are routes 1, 2 and so on, as a trace lists them. In a
+route, stop 0 is the start, and move k ends at stop k. A refused operation leaves no stop or charge.
+
+| Call | It returns |
+|-|-|
+| `Place.stop(k, route = 0)`, `Place.move(…)` | A place |
+| `place.pinned_at(value)` | A `Pin`, which fixes a stop's position or a move's amount |
+| `trace(pins = [])`, `trace_to(end, pins = [])` | What a plan would if those places had allowed only those values, ties included, and a `bill` |
+| `what_if(place, pins = [])` | A `Curve` whose cost at x is the whole plan's lowest, with that place also pinned at x |
+
+`bill[route][stop]` has the `price` of getting to a stop, or of starting there, and the sum of the
+`penalties` charged there. A merged plan's costs are only in its own route.
+
 ## Refusals
 
-A call that's refused fails with a `Problem`, and changes nothing.
+A call that's refused fails with a `Problem`, and changes nothing. A question about a place that
+doesn't exist fails with `NoSuchPlace` instead, which has that `place`.
 
 | Problem | Why |
 |-|-|
-| `:infeasible` | No position would be allowed, or a plan can't end where it's traced to |
-| `:unbounded` | The cost falls forever, so there's no minimum |
+| `:infeasible` | No position would be allowed, a plan can't end where it's traced to, or its pins can't all be met |
+| `:unbounded` | The cost falls forever, so there's no minimum. For `what_if`, it does even with the place pinned |
 | `:not_convex(position)` | A table's slope first falls there, or a penalty's weight is negative |
 | `:overflow` | A slope, a bend, a bound, a traced position or an end of a budget's interval is past ±4 × 10^18 (`max_coordinate`), or the cost at the first or last bend is past ±10^38 (`max_cost`) |
+
+A pinned trace or a what-if curve may also overflow if a number on the way to it is past those
+limits. An explained plan's trace overflows if one stop's penalties add up to more than an i128
+holds, which is the only case where it's refused and a plan's isn't.
 
 ## Speed
 
@@ -92,7 +135,7 @@ With n bends, a penalty, a free move, a restriction, `cost_at` and `lowest` take
 besides freeing the bends that they remove. A curve's `shift` takes O(1). Merging takes O(m log n),
 where m counts the smaller curve's bends. A plan keeps a record of O(m) words for each move, and a
 trace searches each record once. An argument that you use again is copied first, however little of
-it is needed, which takes about 1 ms for a million bends.
+it is needed, which takes about 1 ms for a million bends. `within_budget` reads at most 130 costs.
 
 [bench/planners.stet](bench/planners.stet) times three planners' jobs, and some variations on them.
 Build it with `stet build bench/planners.stet -o tmp/planners`. These times are for one core with
@@ -108,6 +151,16 @@ AVX-512. With only AVX2, the first job takes about half as long again, and the o
 A million penalties and moves took 0.4 s, tracing them 0.005 s, and a million reads 0.1 s. Merging a
 million plans into one took 0.9 s. The whole run needed 210 MB.
 
+An explained plan keeps a copy of each curve that it's given, which takes about 250 bytes for a
+small one. Each question goes through those curves again, so it takes about as long as building the
+plan did. [bench/questions.stet](bench/questions.stet) times that, and needs 530 MB.
+
+| Explained plan | Building it | One question |
+|-|-|-|
+| A million readings | 0.4 to 0.7 s | 0.1 to 0.8 s |
+| 2,000 merged tables of 500 prices | 0.05 s | 0.05 to 0.08 s |
+| Branches nested 100,000 deep | 0.04 s | 0.02 to 0.05 s |
+
 A curve keeps the steps of its slope in one of three forms ([core/stairs.stet](core/stairs.stet)):
 - Up to 4 steps are in the curve itself, so a penalty or a tiered price allocates nothing.
 - Up to 64 are in vector lanes of 16, 32 or 64 bits, whichever is the narrowest that holds them.
@@ -122,24 +175,34 @@ These hold for every call that returns, for curves of any size and plans of any 
   them exactly. So every cost that you read is what a full table would hold.
 - **The lowest cost.** No position is cheaper, and the interval has every position that's as cheap,
   and no other.
+- **Budgets.** The interval has every position within the budget, however far out, and no other.
+  It's refused only as an overflow, and just when one of its ends is past the limit.
 - **Bends.** `bends` lists each change of slope and each end of the range, and nothing else, in
   order and with the right costs and slopes. A curve stores at most one step for each of them.
 - **Traces.** A trace obeys every restriction and move limit, and what it pays along the way adds up
   to its `cost`. That goes for its branches too, which meet it where they should, and are listed in
   order with their labels. `trace` has the plan's lowest cost, and ends as near to 0 as that allows.
   `trace_to` has the plan's cost at the end that you asked for.
+- **Explained traces.** They obey every limit and pin, and no choices that do cost less. For
+  `trace_to`, that's among those with the same end. The bill has every stop of every route, with
+  just what was charged there, and adds up to the trace's cost.
+- **What-if curves.** One allows x just when all of its pins can be met with the place at x. Some
+  choices that obey every limit and pin have its cost there, and none cost less. So it's what the
+  trace with that extra pin costs.
 - **Tables.** `from_table` refuses a table that isn't convex at the position where its slope first
   falls, if that position is an Int. It refuses a convex table only if it's empty, as infeasible, or
   has a position or a slope past the limit, as an overflow.
 - **Refusals.** A refused operation leaves its curve or plan as it was. A shape, a change or a
   call of `lowest` is refused only for a reason in the table above. A change overflows only if a
-  bound or an amount that you gave is past the limit, or if no curve could hold its answer. A trace
-  is infeasible only if the plan can't end there, and unbounded only if there's no minimum.
+  bound or an amount that you gave is past the limit, or if no curve could hold its answer. An
+  ordinary plan's trace is infeasible only if the plan can't end there, and unbounded only if
+  there's no minimum.
 
 To see what the claims say, read those on the public functions, along with
-[core/promises.stet](core/promises.stet) for costs and `Story.paid` in
-[core/story.stet](core/story.stet) for traces. The proofs go all the way down, through the vector
-lanes, the gap buffer, the trees and a plan's packed history, and their lemmas are in
+[core/promises.stet](core/promises.stet) for costs, `Story.paid` in
+[core/story.stet](core/story.stet) for traces, [core/choices.stet](core/choices.stet) for pins and
+`charged_at` in [core/bill.stet](core/bill.stet) for bills. The proofs go all the way down, through
+the vector lanes, the gap buffer, the trees and a plan's packed history, and their lemmas are in
 [core/proofs/](core/proofs/). None of that is compiled into a program.
 
 ## Where the proofs stop
@@ -149,6 +212,8 @@ lanes, the gap buffer, the trees and a plan's packed history, and their lemmas a
   but would never wrap.
 - It isn't proved that you get a trace, since the claims would let any with a move be refused as
   an overflow. Tests check that this happens only when the cheapest route goes past the limit.
+- It isn't proved that an explained plan answers a question, or why it refuses one. The claims
+  cover the answers that it gives.
 - Nothing is proved about time, or about bytes of memory.
 
 ## What's only tested
@@ -156,10 +221,13 @@ lanes, the gap buffer, the trees and a plan's packed history, and their lemmas a
 - No call panics, after generated operations and with numbers at the limits.
 - Each move is the shortest in a tie. The moves equal those of a plain version, as does every other
   answer, for small numbers, numbers at the limits and curves with thousands of bends.
+- An explained plan's choices in a tie, and its refusals of questions, are those of an ordinary plan
+  that's rebuilt with the pins. It has just the places that its accepted operations made.
 - The trees stay balanced, and their leaves stay half full.
 - Merging works on the smaller curve and the shorter history, a plan's record of a move doesn't grow
   with the larger curve, reading allocates nothing, and memory follows the bends and not the width
   of the range. [tests/resources.tests](tests/resources.tests) checks those by counting bytes.
+- An explained plan's traces, bills and what-if curves agree with each other at full size.
 - The benchmark's jobs give the same answers at full size as they did before they were tuned.
 
 The tests also compare costs, bends, lowest intervals and traces with a full table that tries every
