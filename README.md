@@ -127,7 +127,7 @@ doesn't exist fails with `NoSuchPlace` instead, which has that `place`.
 
 A pinned trace or a what-if curve may also overflow if a number on the way to it is past those
 limits. An explained plan's trace overflows if one stop's penalties add up to more than an i128
-holds, which is the only case where it's refused and a plan's isn't.
+holds. Without pins, that's the only case where it's refused and an ordinary plan's isn't.
 
 ## Speed
 
