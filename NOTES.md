@@ -1,7 +1,10 @@
 # Notes
 
 ## Open questions about the spec
-None.
+- What should points do if the slope between two neighbors isn't a whole number, as with (0, 0) and
+  (3, 10)? The ticket doesn't say. A straight line there has costs that aren't integers, and
+  rounding would make up prices and bends that nobody quoted, so such points are refused. The reason
+  is a type of its own, `FractionalSlope`, so that callers' matches on `Problem` still compile.
 
 ## Rules that must always hold
 1. Every cost that I read is exactly what a full table would hold after the same operations.
@@ -17,6 +20,9 @@ None.
 9. A bill's amounts are what was charged at those stops, and add up to the trace's cost.
 10. A budget's interval has every position within the budget, and no other.
 11. Asking a question never changes my plan.
+12. A curve made from points has exactly the given cost at each of them.
+13. If a curve has any bends, then making a curve from them and its outer slopes gives the same
+    range, and the same cost everywhere.
 
 ## Other rules
 - A table's slope "falls at" the entry whose next step is smaller than the step before it. A table
@@ -34,3 +40,8 @@ None.
   overflow.
 - An amount on a bill may be past the limit on costs. If the penalties at one stop add up to more
   than an i128 holds, an explained plan's trace is refused as an overflow, though a plan's isn't.
+- Points with several faults are refused for the first of these: no points or two costs for one
+  position, a slope that falls, a position past the limit, a slope that isn't whole, and a slope or
+  a cost past the limit. Slopes are compared exactly, so a fall from 1/2 to 1/3 is a fall.
+- The limit on costs applies to the first and last bends that points make, and not to the first and
+  last points. The limit on positions applies to every point, even one that isn't a bend.
