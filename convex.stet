@@ -9,6 +9,7 @@ import ./core/history
 import ./core/interval
 import ./core/place
 import ./core/plan
+import ./core/polyline
 import ./core/problem
 
 // A convex cost for each integer in a range, which may have no ends.
@@ -55,6 +56,9 @@ pub type Interval = interval.Interval
 
 // Why an operation was refused. A refused operation changes nothing.
 pub type Problem = problem.Problem
+
+// Why points were refused, if the slope between two neighbors isn't a whole number.
+pub type FractionalSlope = polyline.FractionalSlope
 
 // The largest size of a slope, or of the position of a bend: 4 * 10^18.
 pub const max_coordinate = problem.max_coordinate

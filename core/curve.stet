@@ -10,6 +10,7 @@ import ./outline {
   outline_facts, overlap, passes_both_ways, product_bound, start_unit,
 }
 import ./point { Point }
+import ./polyline { FractionalSlope, Knot, Polyline }
 import ./problem {
   Problem, checked_coordinate, has_headroom, is_coordinate, max_coordinate, max_cost,
 }
@@ -30,7 +31,7 @@ import ./stairs { Stairs }
 import ./step { Axis, End, Piece, Span, Step, Stretch, product }
 import ./tree { Tree }
 
-part budgets, merging, mirroring, shapes, splicing, tables
+part budgets, merging, mirroring, points, shapes, splicing, tables
 part proofs/budgets, proofs/curve, proofs/merging, proofs/mirroring, proofs/splicing
 
 // A convex cost for each integer in a range, which may have no ends. It's stored by its bends, so

@@ -2,7 +2,7 @@
 import convex { Curve, ExplainedPlan, ExplainedTrace, NoSuchPlace, Place, max_coordinate, max_cost }
 import ./budgets { shown }
 
-fn stock_plan() -> ExplainedPlan {
+pub fn stock_plan() -> ExplainedPlan {
   var production = Curve.linear(5)
   production.add(Curve.excess(40, weight: 4))
   production.restrict(0, 70)
