@@ -4,9 +4,7 @@ import convex { Curve, ExplainedPlan, Place, Plan }
 // The position is the stock on hand. The leeway is how much more than the lowest cost we could pay.
 fn plan_stock(demands: [Int], leeway: Int) {
   // The first 40 units in a week cost 5 each, and up to 30 more cost 9 each in overtime.
-  var production = Curve.linear(5)
-  production.add(Curve.excess(40, weight: 4))
-  production.restrict(0, 70)
+  production = Curve.from_points([(0, 0), (40, 200), (70, 470)])
 
   var plan = ExplainedPlan.new(Curve.only_at(0))
   for demand in demands {
