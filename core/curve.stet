@@ -32,7 +32,7 @@ import ./step { Axis, End, Piece, Span, Step, Stretch, product }
 import ./tree { Tree }
 
 part budgets, merging, mirroring, points, shapes, splicing, tables
-part proofs/budgets, proofs/curve, proofs/merging, proofs/mirroring, proofs/splicing
+part proofs/budgets, proofs/curve, proofs/merging, proofs/mirroring, proofs/points, proofs/splicing
 
 // A convex cost for each integer in a range, which may have no ends. It's stored by its bends, so
 // the width of the range takes no time or memory.

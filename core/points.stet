@@ -16,6 +16,16 @@ pub fn Curve.from_points(
   slope_before: Int? = none,
   slope_after: Int? = none,
 ) -> Curve fails Problem | FractionalSlope {
+  spec given = Polyline.through(points, slope_before, slope_after)
+
+  claim if succeeds {
+    every point in points {
+      result.outline().allows(point.0) and result.outline().cost(point.0) == point.1
+    }
+  }
+
+  claim if succeeds { given is some(drawn) and runs_along(result.outline(), drawn) }
+
   line = Polyline.through(points, slope_before, slope_after) else fail Problem.infeasible
   if line.first_fall() is some(at) { fail Problem.not_convex(line.knots[at].position) }
   if not line.knots.all(knot => is_coordinate(knot.position)) { fail Problem.overflow }
@@ -24,16 +34,32 @@ pub fn Curve.from_points(
 
 // `slopes` has the slope before each knot, and then the one after the last.
 fn curve_along(line: Polyline, slopes: [Int?]) -> Curve fails Problem {
+  proved require line.has_slopes(slopes) and line.is_convex_before(line.knots.size)
+
+  claim if succeeds { runs_along(result.outline(), line) }
+
   knots = line.knots
+  proof slopes_grow(line, slopes)
 
   // The staircase's corners are the first and the last bends, and there may be knots past those.
   var from = 0, to = knots.size - 1
-  while from <= to and not bends_at(slopes, from) { from += 1 }
-  if from > to {
-    return line_through(knots[0], slopes[0] else panic("an end is a bend"))
+  while from <= to and not bends_at(slopes, from) {
+    invariant 0 <= from <= knots.size and is_steady(slopes, 0, from)
+
+    from += 1
   }
 
-  while not bends_at(slopes, to) { to -= 1 }
+  if from > to {
+    straight = line_through(knots[0], slopes[0] else panic("an end is a bend"))
+    proof line_runs_along(straight.outline(), line, slopes)
+    return straight
+  }
+
+  while not bends_at(slopes, to) {
+    invariant from <= to < knots.size and is_steady(slopes, to + 1, knots.size)
+
+    to -= 1
+  }
 
   // Where the range ends, a corner takes the slope from its other side.
   (start, end) = (knots[from], knots[to])
@@ -41,13 +67,23 @@ fn curve_along(line: Polyline, slopes: [Int?]) -> Curve fails Problem {
   last = Point.checked(end.position, slopes[to + 1] else slopes[to] else 0, end.cost)
 
   var stairs = Stairs.new(Step { run: last.position - first.position })
+  proof no_rises_yet(stairs.held(), line, slopes, from)
   for at in from..to + 1 {
+    invariant stairs.is_valid()
+      and total(stairs.held(), :position) == last.position - first.position
+    invariant has_rises(stairs.held(), line, slopes, from, at)
+
+    spec then = stairs.held()
     if (slopes[at], slopes[at + 1]) is (some(before), some(after)) and before < after {
       stairs.insert(:position, knots[at].position - first.position, after - before)
     }
+
+    proof one_more_knot(then, stairs.held(), line, slopes, from, at)
   }
 
   (lead_in, lead_out) = (lead_with(line.slope_before), lead_with(line.slope_after))
+  spec outline = Outline { first, steps: stairs.held(), last, lead_in, lead_out }
+  proof rises_run_along(outline, line, slopes, from, to)
   Curve { first, stairs, last, lead_in, lead_out }
 }
 
@@ -60,4 +96,24 @@ fn lead_with(slope: Int?) -> Axis {
 
 fn line_through(knot: Knot, slope: Int) -> Curve fails Problem {
   Curve.linear(slope, knot.cost.checked_sub(product(slope, knot.position)) else fail :overflow)
+}
+
+// A curve has a polyline's range and the cost at each of its knots, and each unit step along a
+// segment changes the cost by exactly that segment's slope.
+spec fn runs_along(outline: Outline, line: Polyline) -> Bool {
+  opaque
+
+  knots = line.knots
+  (every x: Int {
+    outline.allows(x)
+      == ((line.slope_before is not none or knots[0].position <= x)
+        and (line.slope_after is not none or x <= knots[knots.size - 1].position))
+  })
+    and (every knot in knots { outline.cost(knot.position) == knot.cost })
+    and every at in 0..knots.size + 1 {
+      every x: Int {
+        not line.has_unit_on(at, x)
+          or (outline.cost(x + 1) - outline.cost(x)) * line.width(at) == line.gain(at)
+      }
+    }
 }

@@ -185,6 +185,13 @@ pub spec fn Polyline.has_segment(self, at: Int) -> Bool {
     or at == @knots.size and @slope_after is not none
 }
 
+// The step from x to `x + 1` is on a segment.
+pub spec fn Polyline.has_unit_on(self, at: Int, x: Int) -> Bool {
+  @has_segment(at)
+    and (at == 0 or @knots[at - 1].position <= x)
+    and (at == @knots.size or x < @knots[at].position)
+}
+
 // A segment's slope is its gain divided by its width.
 pub spec fn Polyline.gain(self, at: Int) -> Int {
   if 0 < at < @knots.size { return @knots[at].cost - @knots[at - 1].cost }
