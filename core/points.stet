@@ -26,7 +26,25 @@ pub fn Curve.from_points(
 
   claim if succeeds { given is some(drawn) and runs_along(result.outline(), drawn) }
 
+  claim if given is some(drawn) {
+    if not drawn.is_convex_before(drawn.knots.size) {
+      fails :not_convex(position) and drawn.first_falls_at(position)
+    } else if not drawn.positions_fit() {
+      fails :overflow
+    } else if not drawn.is_whole_before(drawn.knots.size) {
+      fails FractionalSlope { from, to } and drawn.has_first_fraction(from, to)
+    } else {
+      succeeds or fails :overflow
+    }
+  } else {
+    fails :infeasible
+  }
+
+  // Points whose positions are within the limit are never refused if some curve could hold them.
+  claim if fails and given is some(drawn) and drawn.positions_fit() { has_no_curve(drawn) }
+
   line = Polyline.through(points, slope_before, slope_after) else fail Problem.infeasible
+  proof faults_leave_no_curve(line)
   if line.first_fall() is some(at) { fail Problem.not_convex(line.knots[at].position) }
   if not line.knots.all(knot => is_coordinate(knot.position)) { fail Problem.overflow }
   curve_along(line, line.whole_slopes())
@@ -35,8 +53,13 @@ pub fn Curve.from_points(
 // `slopes` has the slope before each knot, and then the one after the last.
 fn curve_along(line: Polyline, slopes: [Int?]) -> Curve fails Problem {
   proved require line.has_slopes(slopes) and line.is_convex_before(line.knots.size)
+  proved require line.positions_fit()
 
-  claim if succeeds { runs_along(result.outline(), line) }
+  claim if succeeds {
+    runs_along(result.outline(), line)
+  } else {
+    fails :overflow and has_no_curve(line)
+  }
 
   knots = line.knots
   proof slopes_grow(line, slopes)
@@ -50,6 +73,7 @@ fn curve_along(line: Polyline, slopes: [Int?]) -> Curve fails Problem {
   }
 
   if from > to {
+    proof far_line_has_no_curve(line, slopes)
     straight = line_through(knots[0], slopes[0] else panic("an end is a bend"))
     proof line_runs_along(straight.outline(), line, slopes)
     return straight
@@ -60,6 +84,8 @@ fn curve_along(line: Polyline, slopes: [Int?]) -> Curve fails Problem {
 
     to -= 1
   }
+
+  proof far_bend_has_no_curve(line, slopes, from, to)
 
   // Where the range ends, a corner takes the slope from its other side.
   (start, end) = (knots[from], knots[to])
@@ -116,4 +142,10 @@ spec fn runs_along(outline: Outline, line: Polyline) -> Bool {
           or (outline.cost(x + 1) - outline.cost(x)) * line.width(at) == line.gain(at)
       }
     }
+}
+
+spec fn has_no_curve(line: Polyline) -> Bool {
+  opaque
+
+  every curve: Curve { not runs_along(curve.outline(), line) }
 }

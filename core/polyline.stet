@@ -215,6 +215,16 @@ pub spec fn Polyline.is_convex_before(self, end: Int) -> Bool {
   every at in 0..end { not @falls_at(at) }
 }
 
+pub spec fn Polyline.first_falls_at(self, position: Int) -> Bool {
+  any at, knot in @knots {
+    @is_convex_before(at) and @falls_at(at) and position == knot.position
+  }
+}
+
+pub spec fn Polyline.positions_fit(self) -> Bool {
+  every knot in @knots { is_within_limit(knot.position) }
+}
+
 pub spec fn Polyline.is_whole(self, at: Int) -> Bool { @gain(at) % @width(at) == 0 }
 
 pub spec fn Polyline.is_whole_before(self, end: Int) -> Bool {

@@ -234,3 +234,226 @@ proof fn line_runs_along(outline: Outline, line: Polyline, slopes: [Int?]) {
   outline_facts(outline, :position)
   levels_run_along(outline, line, slopes, 0)
 }
+
+// A curve that runs along a polyline has its slopes on each side of a knot.
+proof fn slopes_beside(outline: Outline, line: Polyline, at: Int) {
+  require outline.is_valid(),
+    runs_along(outline, line),
+    line.positions_fit(),
+    0 <= at < line.knots.size
+
+  spec x = line.knots[at].position
+  spec (before, after) = (outline.across(:position, x - 1), outline.across(:position, x))
+  claim before <= after, is_within_limit(before), is_within_limit(after)
+  claim if line.has_segment(at) { before * line.width(at) == line.gain(at) }
+  claim if line.has_segment(at + 1) { after * line.width(at + 1) == line.gain(at + 1) }
+  claim outline.allows(x), outline.cost(x) == line.knots[at].cost
+  claim outline.allows(x - 1) == line.has_segment(at),
+    outline.allows(x + 1) == line.has_segment(at + 1)
+
+  unfold runs_along(outline, line)
+  prove line.has_unit_on(at, x - 1) == line.has_segment(at)
+  prove line.has_unit_on(at + 1, x) == line.has_segment(at + 1)
+  facts_at(outline, :position, x)
+  bend_is_turn(outline, x)
+}
+
+proof fn exact_quotient(slope: Int, gain: Int, width: Int) {
+  require width > 0
+  claim if slope * width == gain { gain % width == 0 and gain / width == slope }
+}
+
+// A polyline's slope falls, isn't whole or is past the limit.
+spec fn has_fault(line: Polyline) -> Bool {
+  not line.is_convex_before(line.knots.size)
+    or not line.is_whole_before(line.knots.size)
+    or line.is_too_steep()
+}
+
+proof fn curve_has_no_fault(outline: Outline, line: Polyline) {
+  require outline.is_valid(), runs_along(outline, line), line.positions_fit()
+  claim not has_fault(line)
+
+  spec knots = line.knots
+  prove every at in 0..knots.size { not line.falls_at(at) } by {
+    slopes_beside(outline, line, at)
+    spec x = knots[at].position
+    spec (before, after) = (outline.across(:position, x - 1), outline.across(:position, x))
+    if line.has_segment(at) and line.has_segment(at + 1) {
+      fractions_compare(
+        before,
+        line.gain(at),
+        line.width(at),
+        after,
+        line.gain(at + 1),
+        line.width(at + 1),
+      )
+    }
+  }
+
+  prove every at in 0..knots.size + 1 {
+    not line.has_segment(at)
+      or line.is_whole(at) and is_within_limit(line.gain(at) / line.width(at))
+  } by {
+    slopes_beside(outline, line, max(at - 1, 0))
+    spec x = if at == 0 { knots[0].position - 1 } else { knots[at - 1].position }
+    exact_quotient(outline.across(:position, x), line.gain(at), line.width(at))
+  }
+}
+
+proof fn faults_leave_no_curve(line: Polyline) {
+  claim if line.positions_fit() and has_fault(line) { has_no_curve(line) }
+
+  if line.positions_fit() and has_fault(line) {
+    prove every curve: Curve { not runs_along(curve.outline(), line) } by {
+      if runs_along(curve.outline(), line) { curve_has_no_fault(curve.outline(), line) }
+    }
+  }
+}
+
+// This is the converse of `levels_run_along`.
+proof fn curve_has_levels(outline: Outline, line: Polyline, slopes: [Int?]) {
+  require outline.is_valid(),
+    runs_along(outline, line),
+    line.positions_fit(),
+    line.has_slopes(slopes)
+
+  spec (knots, count) = (line.knots, line.knots.size)
+  claim has_levels(outline, line, slopes), has_leads(outline, line)
+  claim outline.first.slope == level_on(slopes, 0), outline.last.slope == level_on(slopes, count)
+  claim outline.lead_in == :position or outline.first.position == knots[0].position
+  claim outline.lead_out == :position or outline.last.position == knots[count - 1].position
+
+  curve_has_ends(outline, line)
+  prove every at, knot in knots {
+    outline.across(:position, knot.position - 1) == level_on(slopes, at)
+      and outline.across(:position, knot.position) == level_on(slopes, at + 1)
+  } by {
+    levels_beside(outline, line, slopes, at)
+  }
+
+  facts_at(outline, :position, knots[0].position)
+  facts_at(outline, :position, knots[count - 1].position)
+  prove line.has_slope(0, slopes[0]) and line.has_slope(count, slopes[count])
+}
+
+proof fn levels_beside(outline: Outline, line: Polyline, slopes: [Int?], at: Int) {
+  require outline.is_valid(),
+    runs_along(outline, line),
+    line.positions_fit(),
+    line.has_slopes(slopes)
+  require 0 <= at < line.knots.size
+
+  spec x = line.knots[at].position
+  spec (before, after) = (outline.across(:position, x - 1), outline.across(:position, x))
+  claim before == level_on(slopes, at), after == level_on(slopes, at + 1)
+
+  slopes_beside(outline, line, at)
+  prove line.has_slope(at, slopes[at]) and line.has_slope(at + 1, slopes[at + 1])
+  prove if slopes[at] is some(slope) { before == slope }
+  prove if slopes[at + 1] is some(slope) { after == slope }
+  curve_has_ends(outline, line)
+  facts_at(outline, :position, x)
+}
+
+proof fn curve_has_ends(outline: Outline, line: Polyline) {
+  require outline.is_valid(), runs_along(outline, line), line.positions_fit()
+
+  spec (knots, first, last) = (line.knots, outline.first, outline.last)
+  claim has_leads(outline, line)
+  claim if line.slope_before is some(slope) {
+    first.slope == slope
+  } else {
+    first.position == knots[0].position
+  }
+
+  claim if line.slope_after is some(slope) {
+    last.slope == slope
+  } else {
+    last.position == knots[knots.size - 1].position
+  }
+
+  spec far = max_coordinate + 1
+  unfold runs_along(outline, line)
+  slopes_beside(outline, line, 0)
+  slopes_beside(outline, line, knots.size - 1)
+  prove outline.allows(-far) == line.has_unit_on(0, -far)
+  prove outline.allows(far) == line.has_unit_on(knots.size, far)
+  facts_at(outline, :position, -far)
+  facts_at(outline, :position, far)
+  height_grows(outline, :position, -far)
+  height_grows(outline, :position, far)
+}
+
+// Any curve along a polyline has its corners at the outer bends.
+proof fn corners_are_outer_bends(
+  outline: Outline,
+  line: Polyline,
+  slopes: [Int?],
+  from: Int,
+  to: Int,
+) {
+  require outline.is_valid(),
+    runs_along(outline, line),
+    line.positions_fit(),
+    line.has_slopes(slopes)
+  require are_outer_bends(slopes, from, to)
+  claim outline.first.cost == line.knots[from].cost, outline.last.cost == line.knots[to].cost
+
+  curve_has_levels(outline, line, slopes)
+  slopes_beside(outline, line, from)
+  slopes_beside(outline, line, to)
+  spec (start, end) = (line.knots[from].position, line.knots[to].position)
+  facts_at(outline, :position, start)
+  facts_at(outline, :position, end)
+  across_grows(outline, :position, outline.first.position, start - 1)
+  across_grows(outline, :position, end, outline.last.position - 1)
+  prove outline.first.position == start
+  prove outline.last.position == end
+}
+
+spec fn is_far_cost(cost: Int) -> Bool { not -max_cost <= cost <= max_cost }
+
+proof fn far_bend_has_no_curve(line: Polyline, slopes: [Int?], from: Int, to: Int) {
+  require line.positions_fit(), line.has_slopes(slopes), are_outer_bends(slopes, from, to)
+
+  spec is_far = is_far_cost(line.knots[from].cost) or is_far_cost(line.knots[to].cost)
+  claim if is_far { has_no_curve(line) }
+
+  prove every curve: Curve { not (is_far and runs_along(curve.outline(), line)) } by {
+    if runs_along(curve.outline(), line) {
+      corners_are_outer_bends(curve.outline(), line, slopes, from, to)
+    }
+  }
+}
+
+spec fn cost_at_zero(line: Polyline, slopes: [Int?]) -> Int {
+  line.knots[0].cost - level_on(slopes, 0) * line.knots[0].position
+}
+
+// Any curve along a polyline with no bends has its corner at 0.
+proof fn corner_is_at_zero(outline: Outline, line: Polyline, slopes: [Int?]) {
+  require outline.is_valid(),
+    runs_along(outline, line),
+    line.positions_fit(),
+    line.has_slopes(slopes)
+  require is_steady(slopes, 0, line.knots.size)
+  claim outline.first.cost == cost_at_zero(line, slopes)
+
+  curve_has_levels(outline, line, slopes)
+  slopes_beside(outline, line, 0)
+  outline_facts(outline, :position)
+  prove outline.is_straight(:position)
+  facts_at(outline, :position, line.knots[0].position)
+}
+
+proof fn far_line_has_no_curve(line: Polyline, slopes: [Int?]) {
+  require line.positions_fit(), line.has_slopes(slopes), is_steady(slopes, 0, line.knots.size)
+
+  spec is_far = is_far_cost(cost_at_zero(line, slopes))
+  claim if is_far { has_no_curve(line) }
+
+  prove every curve: Curve { not (is_far and runs_along(curve.outline(), line)) } by {
+    if runs_along(curve.outline(), line) { corner_is_at_zero(curve.outline(), line, slopes) }
+  }
+}
