@@ -10,7 +10,7 @@ import ./outline {
   outline_facts, overlap, passes_both_ways, product_bound, start_unit,
 }
 import ./point { Point }
-import ./polyline { FractionalSlope, Knot, Polyline }
+import ./polyline { FractionalSlope, Knot, Polyline, are_same_points, has_two_costs }
 import ./problem {
   Problem, checked_coordinate, has_headroom, is_coordinate, max_coordinate, max_cost,
 }

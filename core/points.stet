@@ -50,6 +50,29 @@ pub fn Curve.from_points(
   curve_along(line, line.whole_slopes())
 }
 
+// A curve's bends and outer slopes are never refused, and give its range and all of its costs.
+// Nothing calls this. It makes the calls that a user would, so that the claim is about those.
+internal fn bends_read_back(curve: Curve) -> ProofOnly<Bool> fails Problem | FractionalSlope {
+  claim succeeds and result
+
+  bends = curve.bends()
+  if bends.is_empty() { return proof_only(true) }
+
+  points = bends.map(bend => (bend.position, bend.cost))
+  (before, after) = (bends[0].slope_before, bends[bends.size - 1].slope_after)
+  spec given = Polyline.through(points, before, after)
+  proof bends_have_one_cost(points, bends)
+  proof if given is some(line) {
+    knots_are_bends(line, points, bends)
+    runs_along_bends(curve.outline(), line, bends)
+    prove not has_no_curve(line)
+  }
+
+  made = Curve.from_points(points, before, after)
+  proof if given is some(line) { one_curve_runs_along(made.outline(), curve.outline(), line) }
+  proof_only(has_same_costs(made.outline(), curve.outline()))
+}
+
 // `slopes` has the slope before each knot, and then the one after the last.
 fn curve_along(line: Polyline, slopes: [Int?]) -> Curve fails Problem {
   proved require line.has_slopes(slopes) and line.is_convex_before(line.knots.size)
@@ -148,4 +171,10 @@ spec fn has_no_curve(line: Polyline) -> Bool {
   opaque
 
   every curve: Curve { not runs_along(curve.outline(), line) }
+}
+
+spec fn has_same_costs(a: Outline, b: Outline) -> Bool {
+  every x: Int {
+    a.allows(x) == b.allows(x) and (not a.allows(x) or a.cost(x) == b.cost(x))
+  }
 }

@@ -457,3 +457,213 @@ proof fn far_line_has_no_curve(line: Polyline, slopes: [Int?]) {
     if runs_along(curve.outline(), line) { corner_is_at_zero(curve.outline(), line, slopes) }
   }
 }
+
+spec fn are_points_of(points: [(Int, i128)], bends: [Bend]) -> Bool {
+  points.size == bends.size and every at, bend in bends { points[at] == (bend.position, bend.cost) }
+}
+
+proof fn bends_have_one_cost(points: [(Int, i128)], bends: [Bend]) {
+  require are_points_of(points, bends)
+  require every at in 1..bends.size { bends[at - 1].position < bends[at].position }
+  claim not has_two_costs(points)
+
+  prove every later, bend in bends {
+    every at in 0..later { bends[at].position < bend.position }
+  }
+}
+
+spec fn has_knots_at(line: Polyline, bends: [Bend]) -> Bool {
+  line.knots.size == bends.size and every at, knot in line.knots {
+    knot.position == bends[at].position and knot.cost == bends[at].cost
+  }
+}
+
+// Bends are in order already, so sorting leaves them as they are.
+proof fn knots_are_bends(line: Polyline, points: [(Int, i128)], bends: [Bend]) {
+  require are_same_points(line.knots, points), are_points_of(points, bends)
+  require every at in 1..bends.size { bends[at - 1].position < bends[at].position }
+  claim has_knots_at(line, bends)
+
+  spec listed = bends.map(bend => Knot { position: bend.position, cost: bend.cost })
+  prove every at, knot in listed { line.knots.has(knot) } by { prove points[at].0 == knot.position }
+  prove every at, point in points { listed.has(Knot { position: point.0, cost: point.1 }) } by {
+    prove listed[at].position == point.0
+  }
+
+  prove every knot in line.knots { listed.has(knot) }
+  same_members_sorted(line.knots, listed, (a, b) => a.position < b.position)
+}
+
+// This is what `Curve.bends` claims.
+spec fn are_bends_of(bends: [Bend], outline: Outline) -> Bool {
+  (every bend in bends { bend.is_on(outline) and is_bend(outline, bend.position) })
+    and every x: Int {
+      not is_bend(outline, x) or bends.any(bend => bend.position == x)
+    }
+}
+
+// With no bend after `low` and up to `high`, the slope is steady and the range doesn't end.
+proof fn no_bend_between(outline: Outline, low: Int, high: Int) {
+  require outline.is_valid(), low <= high, outline.allows(low), outline.allows(high + 1)
+  require every x in low + 1..high + 1 { not is_bend(outline, x) }
+  decreases high - low
+  claim outline.across(:position, low) == outline.across(:position, high)
+
+  if low < high {
+    no_bend_between(outline, low, high - 1)
+    prove not is_bend(outline, high)
+    bend_is_turn(outline, high)
+  }
+}
+
+// A polyline is made of a curve's bends and outer slopes.
+spec fn joins_bends(line: Polyline, bends: [Bend], outline: Outline) -> Bool {
+  outline.is_valid()
+    and are_bends_of(bends, outline)
+    and has_knots_at(line, bends)
+    and line.slope_before == bends[0].slope_before
+    and line.slope_after == bends[bends.size - 1].slope_after
+}
+
+proof fn bends_give_range(outline: Outline, line: Polyline, bends: [Bend]) {
+  require joins_bends(line, bends, outline)
+
+  spec (knots, first, last) = (line.knots, outline.first, outline.last)
+  claim first.position == knots[0].position, last.position == knots[knots.size - 1].position
+  claim has_leads(outline, line), line.positions_fit()
+
+  bend_is_turn(outline, first.position)
+  bend_is_turn(outline, last.position)
+  bend_is_turn(outline, bends[0].position)
+  bend_is_turn(outline, bends[bends.size - 1].position)
+  bends_begin(outline)
+  prove is_bend(outline, first.position) and is_bend(outline, last.position)
+  prove every at, bend in bends {
+    bends[0].position <= bend.position <= bends[bends.size - 1].position
+  } by {
+    prove knots[0].position <= knots[at].position <= knots[knots.size - 1].position
+  }
+}
+
+proof fn no_bend_on_segment(outline: Outline, line: Polyline, bends: [Bend], at: Int, x: Int) {
+  require joins_bends(line, bends, outline), line.has_unit_on(at, x - 1), line.has_unit_on(at, x)
+  claim not is_bend(outline, x)
+
+  bend_is_turn(outline, x)
+  prove every k, bend in bends { bend.position != x } by { prove line.knots[k].position != x }
+}
+
+proof fn steady_on_segment(
+  outline: Outline,
+  line: Polyline,
+  bends: [Bend],
+  at: Int,
+  low: Int,
+  high: Int,
+) {
+  require joins_bends(line, bends, outline),
+    line.has_unit_on(at, low),
+    line.has_unit_on(at, high),
+    low <= high
+  claim outline.across(:position, low) == outline.across(:position, high)
+
+  bends_give_range(outline, line, bends)
+  prove every x in low + 1..high + 1 { not is_bend(outline, x) } by {
+    no_bend_on_segment(outline, line, bends, at, x)
+  }
+
+  no_bend_between(outline, low, high)
+}
+
+proof fn bends_give_slope(outline: Outline, line: Polyline, bends: [Bend], at: Int, x: Int) {
+  require joins_bends(line, bends, outline), line.has_unit_on(at, x)
+  claim (outline.cost(x + 1) - outline.cost(x)) * line.width(at) == line.gain(at)
+
+  spec knots = line.knots
+  height_grows(outline, :position, x)
+  if at > 0 {
+    steady_on_segment(outline, line, bends, at, knots[at - 1].position, x)
+    bend_is_turn(outline, knots[at - 1].position)
+    prove bends[at - 1].is_on(outline)
+  }
+
+  if at < knots.size {
+    steady_on_segment(outline, line, bends, at, x, knots[at].position - 1)
+    bend_is_turn(outline, knots[at].position)
+    prove bends[at].is_on(outline)
+  }
+
+  if 0 < at < knots.size {
+    height_between(outline, :position, knots[at - 1].position, knots[at].position)
+  }
+}
+
+proof fn runs_along_bends(outline: Outline, line: Polyline, bends: [Bend]) {
+  require joins_bends(line, bends, outline)
+  claim runs_along(outline, line), line.positions_fit()
+
+  bends_give_range(outline, line, bends)
+  prove every at, knot in line.knots { outline.cost(knot.position) == knot.cost } by {
+    prove bends[at].is_on(outline)
+  }
+
+  prove every at in 0..line.knots.size + 1 {
+    every x: Int {
+      not line.has_unit_on(at, x)
+        or (outline.cost(x + 1) - outline.cost(x)) * line.width(at) == line.gain(at)
+    }
+  } by {
+    if line.has_unit_on(at, x) { bends_give_slope(outline, line, bends, at, x) }
+  }
+}
+
+// Two curves along a polyline are the same distance apart all along a segment.
+proof fn stay_level(a: Outline, b: Outline, line: Polyline, at: Int, low: Int, high: Int) {
+  require runs_along(a, line),
+    runs_along(b, line),
+    Int.min_value() <= low <= high <= Int.max_value()
+  require low == high or line.has_unit_on(at, low) and line.has_unit_on(at, high - 1)
+  decreases high - low
+  claim a.cost(high) - a.cost(low) == b.cost(high) - b.cost(low)
+
+  if low < high {
+    stay_level(a, b, line, at, low, high - 1)
+    unfold runs_along(a, line)
+    unfold runs_along(b, line)
+    exact_quotient(a.cost(high) - a.cost(high - 1), line.gain(at), line.width(at))
+    exact_quotient(b.cost(high) - b.cost(high - 1), line.gain(at), line.width(at))
+  }
+}
+
+// So they have the same cost at a position, which is no later than a segment.
+proof fn agree_at(a: Outline, b: Outline, line: Polyline, at: Int, x: Int) {
+  spec knots = line.knots
+
+  require runs_along(a, line),
+    runs_along(b, line),
+    Int.min_value() <= x <= Int.max_value(),
+    a.allows(x)
+  require 0 <= at <= knots.size, at == knots.size or x < knots[at].position
+  decreases at
+
+  claim a.cost(x) == b.cost(x)
+
+  unfold runs_along(a, line)
+  unfold runs_along(b, line)
+  if at == 0 {
+    stay_level(a, b, line, at, x, knots[0].position)
+  } else if x < knots[at - 1].position {
+    agree_at(a, b, line, at - 1, x)
+  } else {
+    stay_level(a, b, line, at, knots[at - 1].position, x)
+  }
+}
+
+proof fn one_curve_runs_along(a: Outline, b: Outline, line: Polyline) {
+  require runs_along(a, line), runs_along(b, line)
+  claim has_same_costs(a, b)
+
+  prove every x: Int { not a.allows(x) or a.cost(x) == b.cost(x) } by {
+    if a.allows(x) { agree_at(a, b, line, line.knots.size, x) }
+  }
+}
