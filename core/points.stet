@@ -65,6 +65,8 @@ internal fn bends_read_back(curve: Curve) -> ProofOnly<Bool> fails Problem | Fra
   proof if given is some(line) {
     knots_are_bends(line, points, bends)
     runs_along_bends(curve.outline(), line, bends)
+
+    // The curve itself runs along these points, so they can't be refused.
     prove not has_no_curve(line)
   }
 

@@ -4,8 +4,6 @@ import big { Integer }
 import ./outline { is_within_limit }
 import ./problem { Problem, checked_coordinate }
 
-part proofs/polyline
-
 // A position and its cost.
 pub data Knot { position: Int, cost: i128 }
 
@@ -42,10 +40,8 @@ pub fn Polyline.through(points: [(Int, i128)], slope_before: Int?, slope_after: 
   var knots = points.map(((position, cost)) => Knot { position, cost })
   prove are_same_points(knots, points)
   knots.sort_by_int(knot => knot.position)
-  prove are_same_points(knots, points)
   knots.dedup()
   prove are_same_points(knots, points)
-  prove every at in 1..knots.size { knots[at - 1].position <= knots[at].position }
 
   if knots.is_empty() { return none }
   for at in 1..knots.size {
@@ -139,7 +135,6 @@ fn Segment.big_gain_times(self, factor: i128) -> Integer {
 fn Segment.has_whole_slope(self) -> Bool {
   claim result == (@gain() % @width() == 0)
 
-  proof same_remainders(@from.cost, @to.cost, @width())
   @from.cost.floor_mod(@width()) == @to.cost.floor_mod(@width())
 }
 

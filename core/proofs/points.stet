@@ -46,7 +46,6 @@ proof fn slopes_grow_until(line: Polyline, slopes: [Int?], later: Int) {
 
   if later > 0 {
     slopes_grow_until(line, slopes, later - 1)
-    prove not line.falls_at(later - 1)
     if (slopes[later - 1], slopes[later]) is (some(a), some(b)) {
       fractions_compare(
         a,
@@ -57,8 +56,6 @@ proof fn slopes_grow_until(line: Polyline, slopes: [Int?], later: Int) {
         line.width(later),
       )
     }
-
-    prove level_on(slopes, later - 1) <= level_on(slopes, later)
   }
 }
 
@@ -85,15 +82,6 @@ spec fn has_rises(steps: [Step], line: Polyline, slopes: [Int?], from: Int, end:
 proof fn no_rises_yet(steps: [Step], line: Polyline, slopes: [Int?], from: Int) {
   require is_proper(steps), total(steps, :slope) == 0, 0 <= from < line.knots.size
   claim has_rises(steps, line, slopes, from, from)
-
-  spec start = line.knots[from].position
-  prove every knot in line.knots {
-    level(steps, :position, knot.position - start - 1) == 0
-      and level(steps, :position, knot.position - start) == 0
-  } by {
-    level_bounds(steps, :position, knot.position - start - 1)
-    level_bounds(steps, :position, knot.position - start)
-  }
 }
 
 spec fn took_rise(was: [Step], now: [Step], offset: Int, rise: Int) -> Bool {
@@ -135,7 +123,6 @@ proof fn one_more_knot(
         == level_on(slopes, max(from, min(at + 1, end + 1)))
   } by {
     level_after_rise(was, now, offset, rise, knot.position - start - 1)
-    level_after_rise(was, now, offset, rise, knot.position - start)
   }
 }
 
@@ -167,7 +154,6 @@ proof fn same_gap(outline: Outline, line: Polyline, slopes: [Int?], at: Int) {
 
   if at > 0 {
     same_gap(outline, line, slopes, at - 1)
-    prove line.has_slope(at, slopes[at])
     height_between(outline, :position, knots[at - 1].position, knots[at].position)
   }
 }
@@ -188,6 +174,7 @@ proof fn levels_run_along(outline: Outline, line: Polyline, slopes: [Int?], met:
 
   claim runs_along(outline, line)
 
+  // The gap is 0 at the knot that's met, and so it's 0 at every other.
   same_gap(outline, line, slopes, met)
   prove every at, knot in knots { outline.cost(knot.position) == knot.cost } by {
     same_gap(outline, line, slopes, at)
@@ -198,7 +185,6 @@ proof fn levels_run_along(outline: Outline, line: Polyline, slopes: [Int?], met:
       not line.has_unit_on(at, x) or outline.cost(x + 1) - outline.cost(x) == level_on(slopes, at)
     }
   } by {
-    height_grows(outline, :position, x)
     across_bounds(outline, :position, x)
     if at > 0 { across_grows(outline, :position, knots[at - 1].position, x) }
     if at < knots.size { across_grows(outline, :position, x, knots[at].position - 1) }
@@ -219,9 +205,7 @@ proof fn rises_run_along(outline: Outline, line: Polyline, slopes: [Int?], from:
 
   prove has_levels(outline, line, slopes)
   levels_run_along(outline, line, slopes, from)
-  prove outline.cost(last.position) == last.cost
   proper_size(outline.steps)
-  prove outline.turns_at_corners(:position)
   formed_along(outline, :position)
 }
 
@@ -231,7 +215,6 @@ proof fn line_runs_along(outline: Outline, line: Polyline, slopes: [Int?]) {
   require outline.cost(line.knots[0].position) == line.knots[0].cost
   claim runs_along(outline, line)
 
-  outline_facts(outline, :position)
   levels_run_along(outline, line, slopes, 0)
 }
 
@@ -251,16 +234,8 @@ proof fn slopes_beside(outline: Outline, line: Polyline, at: Int) {
   claim outline.allows(x - 1) == line.has_segment(at),
     outline.allows(x + 1) == line.has_segment(at + 1)
 
-  unfold runs_along(outline, line)
-  prove line.has_unit_on(at, x - 1) == line.has_segment(at)
-  prove line.has_unit_on(at + 1, x) == line.has_segment(at + 1)
   facts_at(outline, :position, x)
   bend_is_turn(outline, x)
-}
-
-proof fn exact_quotient(slope: Int, gain: Int, width: Int) {
-  require width > 0
-  claim if slope * width == gain { gain % width == 0 and gain / width == slope }
 }
 
 // A polyline's slope falls, isn't whole or is past the limit.
@@ -275,29 +250,13 @@ proof fn curve_has_no_fault(outline: Outline, line: Polyline) {
   claim not has_fault(line)
 
   spec knots = line.knots
-  prove every at in 0..knots.size { not line.falls_at(at) } by {
-    slopes_beside(outline, line, at)
-    spec x = knots[at].position
-    spec (before, after) = (outline.across(:position, x - 1), outline.across(:position, x))
-    if line.has_segment(at) and line.has_segment(at + 1) {
-      fractions_compare(
-        before,
-        line.gain(at),
-        line.width(at),
-        after,
-        line.gain(at + 1),
-        line.width(at + 1),
-      )
-    }
-  }
+  prove every at in 0..knots.size { not line.falls_at(at) } by { slopes_beside(outline, line, at) }
 
   prove every at in 0..knots.size + 1 {
     not line.has_segment(at)
       or line.is_whole(at) and is_within_limit(line.gain(at) / line.width(at))
   } by {
     slopes_beside(outline, line, max(at - 1, 0))
-    spec x = if at == 0 { knots[0].position - 1 } else { knots[at - 1].position }
-    exact_quotient(outline.across(:position, x), line.gain(at), line.width(at))
   }
 }
 
@@ -334,7 +293,6 @@ proof fn curve_has_levels(outline: Outline, line: Polyline, slopes: [Int?]) {
 
   facts_at(outline, :position, knots[0].position)
   facts_at(outline, :position, knots[count - 1].position)
-  prove line.has_slope(0, slopes[0]) and line.has_slope(count, slopes[count])
 }
 
 proof fn levels_beside(outline: Outline, line: Polyline, slopes: [Int?], at: Int) {
@@ -349,10 +307,7 @@ proof fn levels_beside(outline: Outline, line: Polyline, slopes: [Int?], at: Int
   claim before == level_on(slopes, at), after == level_on(slopes, at + 1)
 
   slopes_beside(outline, line, at)
-  prove line.has_slope(at, slopes[at]) and line.has_slope(at + 1, slopes[at + 1])
   prove if slopes[at] is some(slope) { before == slope }
-  prove if slopes[at + 1] is some(slope) { after == slope }
-  curve_has_ends(outline, line)
   facts_at(outline, :position, x)
 }
 
@@ -374,12 +329,10 @@ proof fn curve_has_ends(outline: Outline, line: Polyline) {
   }
 
   spec far = max_coordinate + 1
-  unfold runs_along(outline, line)
   slopes_beside(outline, line, 0)
   slopes_beside(outline, line, knots.size - 1)
   prove outline.allows(-far) == line.has_unit_on(0, -far)
   prove outline.allows(far) == line.has_unit_on(knots.size, far)
-  facts_at(outline, :position, -far)
   facts_at(outline, :position, far)
   height_grows(outline, :position, -far)
   height_grows(outline, :position, far)
@@ -441,9 +394,7 @@ proof fn corner_is_at_zero(outline: Outline, line: Polyline, slopes: [Int?]) {
   claim outline.first.cost == cost_at_zero(line, slopes)
 
   curve_has_levels(outline, line, slopes)
-  slopes_beside(outline, line, 0)
   outline_facts(outline, :position)
-  prove outline.is_straight(:position)
   facts_at(outline, :position, line.knots[0].position)
 }
 
@@ -466,10 +417,6 @@ proof fn bends_have_one_cost(points: [(Int, i128)], bends: [Bend]) {
   require are_points_of(points, bends)
   require every at in 1..bends.size { bends[at - 1].position < bends[at].position }
   claim not has_two_costs(points)
-
-  prove every later, bend in bends {
-    every at in 0..later { bends[at].position < bend.position }
-  }
 }
 
 spec fn has_knots_at(line: Polyline, bends: [Bend]) -> Bool {
@@ -485,12 +432,7 @@ proof fn knots_are_bends(line: Polyline, points: [(Int, i128)], bends: [Bend]) {
   claim has_knots_at(line, bends)
 
   spec listed = bends.map(bend => Knot { position: bend.position, cost: bend.cost })
-  prove every at, knot in listed { line.knots.has(knot) } by { prove points[at].0 == knot.position }
-  prove every at, point in points { listed.has(Knot { position: point.0, cost: point.1 }) } by {
-    prove listed[at].position == point.0
-  }
 
-  prove every knot in line.knots { listed.has(knot) }
   same_members_sorted(line.knots, listed, (a, b) => a.position < b.position)
 }
 
@@ -512,7 +454,6 @@ proof fn no_bend_between(outline: Outline, low: Int, high: Int) {
   if low < high {
     no_bend_between(outline, low, high - 1)
     prove not is_bend(outline, high)
-    bend_is_turn(outline, high)
   }
 }
 
@@ -536,8 +477,6 @@ proof fn bends_give_range(outline: Outline, line: Polyline, bends: [Bend]) {
   bend_is_turn(outline, last.position)
   bend_is_turn(outline, bends[0].position)
   bend_is_turn(outline, bends[bends.size - 1].position)
-  bends_begin(outline)
-  prove is_bend(outline, first.position) and is_bend(outline, last.position)
   prove every at, bend in bends {
     bends[0].position <= bend.position <= bends[bends.size - 1].position
   } by {
@@ -550,7 +489,6 @@ proof fn no_bend_on_segment(outline: Outline, line: Polyline, bends: [Bend], at:
   claim not is_bend(outline, x)
 
   bend_is_turn(outline, x)
-  prove every k, bend in bends { bend.position != x } by { prove line.knots[k].position != x }
 }
 
 proof fn steady_on_segment(
@@ -589,7 +527,6 @@ proof fn bends_give_slope(outline: Outline, line: Polyline, bends: [Bend], at: I
 
   if at < knots.size {
     steady_on_segment(outline, line, bends, at, x, knots[at].position - 1)
-    bend_is_turn(outline, knots[at].position)
     prove bends[at].is_on(outline)
   }
 
@@ -603,9 +540,6 @@ proof fn runs_along_bends(outline: Outline, line: Polyline, bends: [Bend]) {
   claim runs_along(outline, line), line.positions_fit()
 
   bends_give_range(outline, line, bends)
-  prove every at, knot in line.knots { outline.cost(knot.position) == knot.cost } by {
-    prove bends[at].is_on(outline)
-  }
 
   prove every at in 0..line.knots.size + 1 {
     every x: Int {
@@ -626,13 +560,7 @@ proof fn stay_level(a: Outline, b: Outline, line: Polyline, at: Int, low: Int, h
   decreases high - low
   claim a.cost(high) - a.cost(low) == b.cost(high) - b.cost(low)
 
-  if low < high {
-    stay_level(a, b, line, at, low, high - 1)
-    unfold runs_along(a, line)
-    unfold runs_along(b, line)
-    exact_quotient(a.cost(high) - a.cost(high - 1), line.gain(at), line.width(at))
-    exact_quotient(b.cost(high) - b.cost(high - 1), line.gain(at), line.width(at))
-  }
+  if low < high { stay_level(a, b, line, at, low, high - 1) }
 }
 
 // So they have the same cost at a position, which is no later than a segment.
@@ -648,8 +576,6 @@ proof fn agree_at(a: Outline, b: Outline, line: Polyline, at: Int, x: Int) {
 
   claim a.cost(x) == b.cost(x)
 
-  unfold runs_along(a, line)
-  unfold runs_along(b, line)
   if at == 0 {
     stay_level(a, b, line, at, x, knots[0].position)
   } else if x < knots[at - 1].position {
