@@ -40,6 +40,7 @@ Every range includes its ends, and an end that's `none` is open.
 | `only_at(position, cost = 0)` | `cost` there, and nothing else is allowed |
 | `between(low, high)` | 0 in that range, and nothing else is allowed |
 | `from_table(start, costs)` | `costs[x - start]`, and nothing else is allowed |
+| `from_points(points, slope_before = none, slope_after = none)` | On the straight line between the points on each side of x |
 
 | To change a curve f | Its new cost at x |
 |-|-|
@@ -56,6 +57,27 @@ Every range includes its ends, and an end that's `none` is open.
 | `within_budget(budget)` | The interval of positions that cost at most that, or none if there aren't any |
 | `range()` | The interval of positions that are allowed |
 | `bends()` | Each bend and each end of the range, with its cost and the slopes beside it |
+
+### From points
+
+Each point is a `(position, cost)`, whose cost is an i128. Points may be in any order, and may
+repeat. The range ends at the outermost ones, unless you give a slope to go on at. Costs are exact
+integers, so the slope between neighbors has to be a whole number: 10 for 3 units is refused.
+
+```stet
+import local/convex { Curve }
+
+fn main() {
+  quote = Curve.from_points([(0, 0), (40, 200), (70, 470)], slope_after: 12)
+  if quote.cost_at(60) is some(cost) { Console.print("{cost}") }  // 380
+
+  // A curve that has any bends can be read back from them.
+  bends = quote.bends()
+  points = bends.map(bend => (bend.position, bend.cost))
+  same = Curve.from_points(points, bends[0].slope_before, bends[bends.size - 1].slope_after)
+  Console.print("{same.range()}")  // 0 and above
+}
+```
 
 ## Plans
 
@@ -116,14 +138,15 @@ route, stop 0 is the start, and move k ends at stop k. A refused operation leave
 ## Refusals
 
 A call that's refused fails with a `Problem`, and changes nothing. A question about a place that
-doesn't exist fails with `NoSuchPlace` instead, which has that `place`.
+doesn't exist fails with `NoSuchPlace` instead, which has that `place`. Points whose slope isn't a
+whole number fail with `FractionalSlope`, which has the two positions as `from` and `to`.
 
 | Problem | Why |
 |-|-|
-| `:infeasible` | No position would be allowed, a plan can't end where it's traced to, or its pins can't all be met |
+| `:infeasible` | No position would be allowed, points give a position two costs, a plan can't end where it's traced to, or its pins can't all be met |
 | `:unbounded` | The cost falls forever, so there's no minimum. For `what_if`, it does even with the place pinned |
-| `:not_convex(position)` | A table's slope first falls there, or a penalty's weight is negative |
-| `:overflow` | A slope, a bend, a bound, a traced position or an end of a budget's interval is past ±4 × 10^18 (`max_coordinate`), or the cost at the first or last bend is past ±10^38 (`max_cost`) |
+| `:not_convex(position)` | The slope of a table or of some points first falls there, or a penalty's weight is negative |
+| `:overflow` | A slope, a bend, a bound, a point's position, a traced position or an end of a budget's interval is past ±4 × 10^18 (`max_coordinate`), or the cost at the first or last bend is past ±10^38 (`max_cost`) |
 
 A pinned trace or a what-if curve may also overflow if a number on the way to it is past those
 limits. An explained plan's trace overflows if one stop's penalties add up to more than an i128
@@ -161,6 +184,9 @@ plan did. [bench/questions.stet](bench/questions.stet) times that, and needs 530
 | 2,000 merged tables of 500 prices | 0.05 s | 0.05 to 0.08 s |
 | Branches nested 100,000 deep | 0.04 s | 0.02 to 0.05 s |
 
+`from_points` sorts a copy of its points. In [bench/points.stet](bench/points.stet), a million of
+them take 0.05 to 0.3 s, and the whole run needs about 100 MB.
+
 A curve keeps the steps of its slope in one of three forms ([core/stairs.stet](core/stairs.stet)):
 - Up to 4 steps are in the curve itself, so a penalty or a tiered price allocates nothing.
 - Up to 64 are in vector lanes of 16, 32 or 64 bits, whichever is the narrowest that holds them.
@@ -192,6 +218,12 @@ These hold for every call that returns, for curves of any size and plans of any 
 - **Tables.** `from_table` refuses a table that isn't convex at the position where its slope first
   falls, if that position is an Int. It refuses a convex table only if it's empty, as infeasible, or
   has a position or a slope past the limit, as an overflow.
+- **Points.** A curve from `from_points` has exactly the given cost at each point, runs straight
+  between them, and ends or goes on as its outer slopes say. Points are refused only if a position
+  is past the limit or no curve could hold them, and for the first reason that applies, in the order
+  that [core/points.stet](core/points.stet) lists.
+- **Reading back.** If a curve has any bends, then they and its outer slopes are never refused, and
+  make a curve with the same range and the same cost everywhere.
 - **Refusals.** A refused operation leaves its curve or plan as it was. A shape, a change or a
   call of `lowest` is refused only for a reason in the table above. A change overflows only if a
   bound or an amount that you gave is past the limit, or if no curve could hold its answer. An
@@ -200,9 +232,10 @@ These hold for every call that returns, for curves of any size and plans of any 
 
 To see what the claims say, read those on the public functions, along with
 [core/promises.stet](core/promises.stet) for costs, `Story.paid` in
-[core/story.stet](core/story.stet) for traces, [core/choices.stet](core/choices.stet) for pins and
-`charged_at` in [core/bill.stet](core/bill.stet) for bills. The proofs go all the way down, through
-the vector lanes, the gap buffer, the trees and a plan's packed history, and their lemmas are in
+[core/story.stet](core/story.stet) for traces, [core/choices.stet](core/choices.stet) for pins,
+`charged_at` in [core/bill.stet](core/bill.stet) for bills and `runs_along` in
+[core/points.stet](core/points.stet) for points. The proofs go all the way down, through the vector
+lanes, the gap buffer, the trees and a plan's packed history, and their lemmas are in
 [core/proofs/](core/proofs/). None of that is compiled into a program.
 
 ## Where the proofs stop
