@@ -195,39 +195,39 @@ A curve keeps the steps of its slope in one of three forms ([core/stairs.stet](c
 
 ## What's proved
 
-These hold for every call that returns, for curves of any size and plans of any length:
+These hold for curves of any size and plans of any length. The next section has the gaps.
 - **Costs.** Each way to make or change a curve gives it exactly the range and the costs that the
-  tables above say, whether it takes a shortcut or the general merge. `cost_at` and `range` read
-  them exactly. So every cost that you read is what a full table would hold.
+  tables above say, and the same goes for a plan's `costs`. `cost_at` and `range` read them exactly.
+  So every cost that you read is what a full table would hold.
 - **The lowest cost.** No position is cheaper, and the interval has every position that's as cheap,
   and no other.
 - **Budgets.** The interval has every position within the budget, however far out, and no other.
   It's refused only as an overflow, and just when one of its ends is past the limit.
 - **Bends.** `bends` lists each change of slope and each end of the range, and nothing else, in
-  order and with the right costs and slopes. A curve stores at most one step for each of them.
+  order and with the right costs and slopes. A curve stores at most one entry for each bend.
 - **Traces.** A trace obeys every restriction and move limit, and what it pays along the way adds up
   to its `cost`. That goes for its branches too, which meet it where they should, and are listed in
-  order with their labels. `trace` has the plan's lowest cost, and ends as near to 0 as that allows.
-  `trace_to` has the plan's cost at the end that you asked for.
+  order with their labels. An ordinary plan's `trace` has its lowest cost, and ends as near to 0 as
+  that allows. Its `trace_to` has its cost at the end that you asked for.
 - **Explained traces.** They obey every limit and pin, and no choices that do cost less. For
   `trace_to`, that's among those with the same end. The bill has every stop of every route, with
   just what was charged there, and adds up to the trace's cost.
-- **What-if curves.** One allows x just when all of its pins can be met with the place at x. Some
-  choices that obey every limit and pin have its cost there, and none cost less. So it's what the
-  trace with that extra pin costs.
+- **What-if curves.** A what-if curve allows x just when every limit and pin can be met with the
+  place at x. Its cost there is the lowest of all such choices, so a trace with that extra pin has
+  the same cost.
 - **Tables.** `from_table` refuses a table that isn't convex at the position where its slope first
-  falls, if that position is an Int. It refuses a convex table only if it's empty, as infeasible, or
-  has a position or a slope past the limit, as an overflow.
+  falls, if that position fits in an Int. It refuses a convex table only if it's empty, as
+  infeasible, or has a position or a slope past the limit, as an overflow.
 - **Points.** A curve from `from_points` has exactly the given cost at each point, runs straight
-  between them, and ends or goes on as its outer slopes say. Points are refused only if a position
-  is past the limit or no curve could hold them, and for the first reason that applies, in the order
-  that [core/points.stet](core/points.stet) lists.
+  between them, and ends or goes on as its outer slopes say. Points are refused only for the first
+  of these that applies: there are none or a position has two costs, the slope falls, a position is
+  past the limit, a slope isn't a whole number, or the curve would be past the other limits.
 - **Reading back.** If a curve has any bends, then they and its outer slopes are never refused, and
   make a curve with the same range and the same cost everywhere.
-- **Refusals.** A refused operation leaves its curve or plan as it was. A shape, a change or a
-  call of `lowest` is refused only for a reason in the table above. A change overflows only if a
-  bound or an amount that you gave is past the limit, or if no curve could hold its answer. An
-  ordinary plan's trace is infeasible only if the plan can't end there, and unbounded only if
+- **Refusals.** A refused operation leaves its curve or plan as it was. Making a curve, changing
+  one or calling `lowest` is refused only for a reason listed under [Refusals](#refusals). A change
+  overflows only if a bound or an amount that you gave is past the limit, or if the new curve would
+  be. An ordinary plan's trace is infeasible only if the plan can't end there, and unbounded only if
   there's no minimum.
 
 To see what the claims say, read those on the public functions, along with
@@ -240,13 +240,13 @@ lanes, the gap buffer, the trees and a plan's packed history, and their lemmas a
 
 ## Where the proofs stop
 
-- It isn't proved that every call returns. Indexes, arithmetic and some conditions inside the trees
-  and the gap buffer are checked at run time where they aren't proved. So a bug could panic or hang,
-  but would never wrap.
-- It isn't proved that you get a trace, since the claims would let any with a move be refused as
-  an overflow. Tests check that this happens only when the cheapest route goes past the limit.
-- It isn't proved that an explained plan answers a question, or why it refuses one. The claims
-  cover the answers that it gives.
+- It isn't proved that a call never panics or hangs, and the rules above say nothing of one that
+  does. Indexes and arithmetic that aren't proved are checked at run time, so a number never wraps.
+- A trace that you get is proved right, but it isn't proved that you get one. It's only tested that
+  a trace overflows just when the route that it chose goes past the limit.
+- Likewise, it isn't proved that an explained plan answers a question, or why it refuses one.
+- The rules on pins and what-if curves are proved for places that the plan has. It's only tested
+  that any other place is refused, and that a pin on it isn't just ignored.
 - Nothing is proved about time, or about bytes of memory.
 
 ## What's only tested
