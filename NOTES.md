@@ -1,11 +1,5 @@
 # Notes
 
-## Open questions about the spec
-- What should points do if the slope between two neighbors isn't a whole number, as with (0, 0) and
-  (3, 10)? The ticket doesn't say. A straight line there has costs that aren't integers, and
-  rounding would make up prices and bends that nobody quoted, so such points are refused. The reason
-  is a type of its own, `FractionalSlope`, so that callers' matches on `Problem` still compile.
-
 ## Rules that must always hold
 1. Every cost that I read is exactly what a full table would hold after the same operations.
 2. The lowest interval has every position with the lowest cost, and no other.
@@ -40,6 +34,7 @@
   overflow.
 - An amount on a bill may be past the limit on costs. If the penalties at one stop add up to more
   than an i128 holds, an explained plan's trace is refused as an overflow, though a plan's isn't.
+- Points whose slope isn't a whole number are refused, and never rounded.
 - Points with several faults are refused for the first of these: no points or two costs for one
   position, a slope that falls, a position past the limit, a slope that isn't whole, and a slope or
   a cost past the limit. Slopes are compared exactly, so a fall from 1/2 to 1/3 is a fall.
