@@ -17,6 +17,8 @@
 12. A curve made from points has exactly the given cost at each of them.
 13. If a curve has any bends, then making a curve from them and its outer slopes gives the same
     range, and the same cost everywhere.
+14. An explained plan charges what each curve held when I gave it, whatever I do with that curve
+    afterwards.
 
 ## Other rules
 - A table's slope "falls at" the entry whose next step is smaller than the step before it. A table

@@ -174,8 +174,11 @@ AVX-512. With only AVX2, the first job takes about half as long again, and the o
 A million penalties and moves took 0.4 s, tracing them 0.005 s, and a million reads 0.1 s. Merging a
 million plans into one took 0.9 s. The whole run needed 210 MB.
 
-An explained plan keeps a copy of each curve that it's given, which takes about 250 bytes for a
-small one. Each question goes through those curves again, so it takes about as long as building the
+An explained plan keeps each curve that it's given, which takes about 250 bytes for a small one. A
+curve of more than about 64 bends is kept just once, however often it's given unchanged to the plan
+or its branches. Each use still copies and compares it, which takes about 2 ms for a million bends.
+
+Each question goes through those curves again, so it takes about as long as building the
 plan did. [bench/questions.stet](bench/questions.stet) times that, and needs 530 MB.
 
 | Explained plan | Building it | One question |

@@ -234,9 +234,12 @@ internal fn Curve.has_more_steps_than(self, other: Curve) -> Bool {
   @stairs.rough_step_count() > other.stairs.rough_step_count()
 }
 
+// Says whether a curve has had too many bends for one leaf.
+internal inline fn Curve.is_long(self) -> Bool { @stairs is :long(_) }
+
 // Says whether going through this curve, in place of another, could take much longer.
 internal inline fn Curve.is_long_beside(self, other: Curve) -> Bool {
-  @stairs is :long(_) and @has_more_steps_than(other)
+  @is_long() and @has_more_steps_than(other)
 }
 
 // Finds a point by one coordinate. Where the staircase keeps that coordinate forever, it stops at

@@ -9,9 +9,9 @@ part proofs/ledger
 
 // A merge along :position charges for the current stop, and one along :slope is a move.
 pub type Operation =
-  | start(Int, Box<Curve>)   // The plan's label, and its starting costs.
-  | curve(Axis, Box<Curve>)  // A merge of a penalty or a price.
-  | branch(Axis)             // A merge of the plan whose entries come just before this one.
+  | start(Int, Frozen<Curve>)   // The plan's label, and its starting costs.
+  | curve(Axis, Frozen<Curve>)  // A merge of a penalty or a price.
+  | branch(Axis)                // A merge of the plan whose entries come just before this one.
 
 // An operation, and counts of what its plan had once it was done. The size is in entries.
 pub data Entry {
@@ -24,7 +24,9 @@ pub data Entry {
 
 // A merged plan's entries are in the same queue, so that nothing recurses however deeply plans are
 // merged. The routes start in the order that a trace lists them.
-pub type Ledger { pub readonly entries: Deque<Entry> }
+//
+// Entries that were given the same long curve all share the one in `long_curves`.
+pub type Ledger { pub readonly entries: Deque<Entry>, long_curves: Set<Frozen<Curve>> }
   claim @entries.size > 0 and are_sound(@entries.items())
   claim @entries[@entries.size - 1].size == @entries.size
 
@@ -52,9 +54,11 @@ pub fn Ledger.new(take costs: Curve, label: Int) -> Ledger {
 
   claim result.story() == story
 
-  operation = Operation.start(label, Box.of(costs))
+  operation = Operation.start(label, Frozen.of(costs))
   start = Entry { operation, size: 1, moves: 0, branches: 0, story: proof_only(story) }
-  Ledger { entries: Deque.of([start]) }
+  var long_curves = Set<Frozen<Curve>>()
+  entries = Deque.of([start.sharing(edit long_curves)])
+  Ledger { entries, long_curves }
 }
 
 pub fn Ledger.record_curve(edit self, axis: Axis, take curve: Curve) {
@@ -64,14 +68,14 @@ pub fn Ledger.record_curve(edit self, axis: Axis, take curve: Curve) {
 
   Entry { size, moves, branches, .. } = @entries[@entries.size - 1]
   entry = Entry {
-    operation: :curve(axis, Box.of(curve)),
+    operation: :curve(axis, Frozen.of(curve)),
     size: size + 1,
     moves: moves + Int(axis == :slope),
     branches,
     story: proof_only(story),
   }
 
-  @entries.push_back(entry)
+  @entries.push_back(entry.sharing(edit @long_curves))
 }
 
 pub fn Ledger.record_branch(edit self, axis: Axis, take branch: Ledger) {
@@ -90,8 +94,7 @@ pub fn Ledger.record_branch(edit self, axis: Axis, take branch: Ledger) {
   }
 
   proof merge_is_sound(@entries.items(), branch.entries.items(), entry)
-  Ledger { entries } = take branch
-  append(edit @entries, entries)
+  append(edit @entries, edit @long_curves, branch)
   @entries.push_back(entry)
 }
 
@@ -174,19 +177,37 @@ pub spec fn Ledger.are_first_of(self, stages: [Stage], stories: [Story]) -> Bool
 }
 
 // Moves whichever queue is shorter, so that a long one isn't moved again for each small merge.
-fn append(edit entries: Deque<Entry>, take others: Deque<Entry>) {
-  spec all = (old entries).items() + (old others).items()
+fn append(edit entries: Deque<Entry>, edit long_curves: Set<Frozen<Curve>>, take branch: Ledger) {
+  spec all = (old entries).items() + (old branch).entries.items()
 
   claim identical(entries.items(), all)
 
+  Ledger { entries: taken, long_curves: taken_curves } = take branch
+  var others = taken
   if others.size > entries.size {
     swap(edit entries, edit others)
+    long_curves = taken_curves
     while others.pop_back() is some(entry) {
       invariant identical(others.items() + entries.items(), all)
 
-      entries.push_front(entry)
+      entries.push_front(entry.sharing(edit long_curves))
     }
   } else {
-    while others.pop_front() is some(entry) { entries.push_back(entry) }
+    while others.pop_front() is some(entry) { entries.push_back(entry.sharing(edit long_curves)) }
   }
+}
+
+// If an entry's curve is long, this swaps it for an equal one from a set, or else adds it there.
+fn Entry.sharing(take self, edit long_curves: Set<Frozen<Curve>>) -> Entry {
+  claim identical(result, old self)
+
+  if edit @operation is :start(_, curve) | :curve(_, curve) and curve.is_long() {
+    if long_curves.position(curve) is some(at) {
+      curve = long_curves.key_at(at)
+    } else {
+      long_curves.add(curve)
+    }
+  }
+
+  self
 }
