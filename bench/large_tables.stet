@@ -1,6 +1,6 @@
 // Questions explained plans that use large tables again and again. It panics if an answer is wrong,
 // or if it takes too much time or memory.
-import convex { Curve, ExplainedPlan }
+import convex { Curve, ExplainedPlan, Place }
 import random
 import unix { Process }
 
@@ -9,6 +9,29 @@ const max_bytes = 200_000_000
 // Costs `weight` times the square of each position from `low` to `high`.
 fn squares(low: Int, high: Int, weight: Int = 1) -> Curve {
   Curve.from_table(low, List.filled_by(high - low + 1, at => weight * (low + at).pow(2)))
+}
+
+fn narrow_plan() -> ExplainedPlan {
+  penalty = squares(0, 1_000_000)
+  var plan = ExplainedPlan.new(Curve.only_at(0))
+  for _ in 0..365 {
+    plan.allow_move(-1, 1)
+    plan.add(penalty)
+  }
+
+  plan
+}
+
+fn stock_plan() -> ExplainedPlan {
+  price = squares(0, 1_000_000)
+  var plan = ExplainedPlan.new(Curve.only_at(0))
+  for _ in 0..365 {
+    plan.combine(price)
+    plan.shift(-20)
+    plan.restrict(0, 50)
+  }
+
+  plan
 }
 
 // The moves take the prices in turn.
@@ -26,6 +49,46 @@ fn check(holds: Bool, what: Str) {
   if holds { return }
   Console.print("expected {what}")
   panic("a check failed")
+}
+
+// Returns the processor time used so far, which other programs don't add to, and the peak memory.
+fn usage() -> (Duration, Int) {
+  :ok(user, system, peak) = Process.resource_usage() else panic("the system reports usage")
+  (Duration.from_ms((user + system) / 1000), peak)
+}
+
+fn timed<T: Owned, E>(name: Str, job: fn() -> T fails E) -> (T, Duration) fails E {
+  start = usage().0
+  answer = job()
+  time = usage().0 - start
+  Console.print("{name} took {time.ms()} ms")
+  (answer, time)
+}
+
+fn asked<T: Owned, E>(name: Str, building: Duration, question: fn() -> T fails E) -> T fails E {
+  (answer, time) = timed("  {name}", question)
+  check(time <= 3 * building + 500ms, "it to take a few builds at most")
+  answer
+}
+
+fn has_costs(curve: Curve, range: Str, costs: [(Int, i128)]) -> Bool {
+  "{curve.range()}" == range and costs.all(((x, cost)) => curve.cost_at(x) == cost)
+}
+
+fn narrow_curves() {
+  (plan, building) = timed("the narrow plan", narrow_plan)
+  by_move = asked("move 1", building, () => plan.what_if(Place.move(1)))
+  check(has_costs(by_move, "0 to 1", [(0, 0), (1, 1)]), "0 and 1")
+  by_stop = asked("stop 182", building, () => plan.what_if(Place.stop(182)))
+  check(has_costs(by_stop, "0 to 182", [(3, 19), (182, 4_019_106)]), "19 and 4,019,106")
+}
+
+fn stock_curves() {
+  (plan, building) = timed("the stock plan", stock_plan)
+  check(asked("a trace", building, () => plan.trace()).cost == 146_000, "146,000")
+  by_move = asked("move 1", building, () => plan.what_if(Place.move(1)))
+  costs: List<(Int, i128)> = [(20, 146_000), (21, 146_002), (70, 148_550)]
+  check(has_costs(by_move, "20 to 70", costs), "146,000 to 148,550")
 }
 
 fn wide_tables() {
@@ -46,6 +109,7 @@ fn drawn_plan(edit rng: random.Rng, tables: [Curve], depth: Int) -> ExplainedPla
       0 => plan.add(given)
       1 => plan.combine(given)
       kind => {
+        // allow(may-not-terminate): A plan with no depth left draws no branches.
         var branch = drawn_plan(edit rng, tables, depth - 1)
         if rng.below(2) == 0 { swap(edit plan, edit branch) }
         if kind == 2 { plan.add_plan(branch) } else { plan.combine_plan(branch) }
@@ -64,10 +128,12 @@ fn drawn_uses() {
 }
 
 fn main() {
+  narrow_curves()
+  stock_curves()
   wide_tables()
   drawn_uses()
 
-  :ok(_, _, peak) = Process.resource_usage() else panic("the system reports memory")
+  (_, peak) = usage()
   Console.print("the whole run needed {peak / 1_000_000} MB")
   check(peak <= max_bytes, "at most 200 MB")
 }
