@@ -172,3 +172,35 @@ test "a question about nested branches does no more work than building them a fe
   expect sim.bytes_allocated(() => _ = plan.trace([place.pinned_at(7)])) < 3 * building
   expect building < 2000 * depth
 }
+
+// Uses a large table as penalties and prices, but never has many positions to choose from.
+fn narrow_plan(edit rng: random.Rng, large: Curve, depth: Int) -> ExplainedPlan {
+  var plan = ExplainedPlan.new(Curve.only_at(0))
+  for _ in 0..4 {
+    plan.allow_move(-1, 1)
+    match rng.below(if depth > 0 { 4 } else { 2 }) {
+      0 => plan.add(large)
+      1 => {
+        plan.combine(large)
+        plan.restrict(-rng.below(20), rng.below(20))
+      }
+      2 => plan.add_plan(narrow_plan(edit rng, large, depth - 1))
+      else => plan.combine_plan(narrow_plan(edit rng, large, depth - 1))
+    }
+  }
+
+  plan
+}
+
+test "no what-if curve of a narrow plan takes more work than building it" {
+  large = each_large()
+  var rng = random.new(each(0..6)), plan = ExplainedPlan.new(Curve.flat())
+  building = sim.bytes_allocated(() => plan = narrow_plan(edit rng, large, depth: 1))
+  for route, stops in plan.trace().bill {
+    for number in 1..stops.size {
+      for place in [Place.stop(number - 1, route), Place.move(number, route)] {
+        expect sim.bytes_allocated(() => _ = plan.what_if(place)) < building
+      }
+    }
+  }
+}
