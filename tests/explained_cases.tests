@@ -238,3 +238,31 @@ test "so do tables that differ in any one entry, whichever route they're given t
   expect penalties(traced) == [0, cost, cost + 1]
   expect prices(traced, 1) == [cost] and prices(traced, 2) == [cost + 1]
 }
+
+const forbidding = 1_000_000_000_000_000_000
+
+test "a what-if curve isn't refused for penalties that the plan can't get near" {
+  var shifted = ExplainedPlan.new(Curve.only_at(0)), moved = ExplainedPlan.new(Curve.only_at(0))
+  for _ in 0..5 {
+    shifted.shift(1)
+    shifted.add(Curve.excess(10, forbidding))
+  }
+
+  for _ in 0..8 {
+    moved.allow_move(0, 1)
+    moved.add(Curve.excess(10, forbidding))
+  }
+
+  (by_start, by_move) = (shifted.what_if(Place.stop(0)), moved.what_if(Place.move(1)))
+  expect "{by_start.range()}" == "0" and by_start.cost_at(0) == 0
+  expect "{by_move.range()}" == "0 to 1" and costs_at(by_move, [0, 1]) == [0, 0]
+}
+
+test "a what-if curve that's itself past the limits is refused" {
+  var plan = ExplainedPlan.new(Curve.between(0, 1))
+  plan.add(Curve.linear(3 * forbidding))
+  plan.allow_move(0, none)
+  plan.add(Curve.linear(3 * forbidding))
+  expect plan.trace().cost == 0 and plan.trace([Place.stop(0).pinned_at(1)]).cost == 6 * forbidding
+  expect plan.what_if(Place.stop(0)) fails :overflow
+}
