@@ -1,15 +1,17 @@
 // Asks generated explained plans their questions, and compares the answers with a script's.
-import convex { ExplainedPlan, ExplainedTrace, NoSuchPlace, Pin, Place, Problem }
+import convex {
+  Bend, Curve, ExplainedPlan, ExplainedTrace, Interval, NoSuchPlace, Pin, Place, Problem,
+  max_coordinate,
+}
 import random
-import ./against_plain { Draws, Outcome, outcome }
+import ./against_plain { Draws, Outcome, outcome, refusal }
 import ./script { Script, draw_script, exact_sum }
 
 // Half of the plans have numbers that often tie, and the others may have numbers near the limits.
-fn each_draws(seed: Int) -> Draws {
-  each(
-    Draws { rng: random.new(seed), spread: 4, wide: 1, steep: 1, has_huge_costs: false },
-    Draws.new(seed, spread: 6),
-  )
+fn each_draws(seed: Int) -> Draws { each(small_draws(seed), Draws.new(seed, spread: 6)) }
+
+fn small_draws(seed: Int) -> Draws {
+  Draws { rng: random.new(seed), spread: 4, wide: 1, steep: 1, has_huge_costs: false }
 }
 
 fn value_at(traced: ExplainedTrace, place: Place) -> Int {
@@ -130,4 +132,69 @@ fn lowest_with(script: Script, pins: [Pin], extra: Pin) -> Outcome<i128> fails P
 fn unless_overflow<T: Owned>(take found: Outcome<T>) -> Outcome<T> fails Problem {
   if found is :refusal(:overflow) { fail :overflow }
   found
+}
+
+// Builds a script's plan, and after each operation charges all that it can for each position that
+// it doesn't allow, and for each that's outside the stop's interval in `visited`.
+fn fenced(script: Script, visited: Map<Place, Interval>, route: Int = 0) -> ExplainedPlan
+    fails Problem {
+  var plan = ExplainedPlan.new(script.start), stop = 0, next_route = route + 1
+  for operation in script.operations {
+    match operation {
+      :add(penalty) => plan.add(penalty)
+      :restrict(low, high) => plan.restrict(low, high)
+      :combine(price) => plan.combine(price)
+      :allow_move(least, most) => plan.allow_move(least, most)
+      :shift(amount) => plan.shift(amount)
+      :add_plan(branch) => plan.add_plan(fenced(branch, visited, next_route))
+      :combine_plan(branch) => plan.combine_plan(fenced(branch, visited, next_route))
+    }
+
+    if operation is :add_plan(branch) | :combine_plan(branch) { next_route += branch.routes().size }
+    if operation.is_move() { stop += 1 }
+    fence(edit plan, plan.costs.range())
+    if visited.get(Place.stop(stop, route)) is some(free) { fence(edit plan, free) }
+  }
+
+  plan
+}
+
+fn fence(edit plan: ExplainedPlan, free: Interval) {
+  weight = max_coordinate / 4 * 3
+  if free.low is some(low) { _ = refusal(() => plan.add(Curve.shortfall(low, weight))) }
+  if free.high is some(high) { _ = refusal(() => plan.add(Curve.excess(high, weight))) }
+}
+
+fn described(curve: Curve) -> (List<Bend>, i128?, i128?) {
+  (curve.bends(), curve.cost_at(0), curve.cost_at(1))
+}
+
+fn expect_same_curves(plain: ExplainedPlan, charged: ExplainedPlan, places: [Place], pins: [Pin]) {
+  for place in places {
+    expect ask(() => described(charged.what_if(place, pins)))
+      == ask(() => described(plain.what_if(place, pins)))
+  }
+}
+
+test "penalties where a plan can't get to change no what-if curve or refusal" (seed: Int) {
+  var draws = each_draws(seed)
+  (script, explained) = draw_script(edit draws, depth: 2)
+  pins = draw_pins(edit draws, script, explained)
+  expect_same_curves(explained, fenced(script, Map()), script.places(), pins)
+}
+
+test "nor do penalties at positions that only a pin or a later limit rules out" (seed: Int) {
+  var draws = small_draws(seed)
+  (script, explained) = draw_script(edit draws, depth: 2)
+  pins = draw_pins(edit draws, script, explained)
+  var visited = Map<Place, Interval>()
+  for place in script.places() {
+    if ask(() => explained.what_if(place, pins)) is :answer(curve) {
+      visited[place] = curve.range()
+    }
+  }
+
+  // Building knows nothing of pins or of what comes later, so it may overflow.
+  charged = fenced(script, visited) catch :overflow { return }
+  expect_same_curves(explained, charged, script.places(), pins)
 }

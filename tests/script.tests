@@ -75,7 +75,7 @@ pub fn Script.plan(self, pins: [Pin] = [], route: Int = 0) -> Plan fails Problem
   plan
 }
 
-fn Operation.is_move(self) -> Bool { self is not :add(_) | :restrict(_, _) | :add_plan(_) }
+pub fn Operation.is_move(self) -> Bool { self is not :add(_) | :restrict(_, _) | :add_plan(_) }
 
 fn allowed(pins: [Pin], place: Place) -> Curve fails Problem {
   values = pins.filter(pin => pin.place == place).map(pin => pin.value)
