@@ -19,6 +19,8 @@
     range, and the same cost everywhere.
 14. An explained plan charges what each curve held when I gave it, whatever I do with that curve
     afterwards.
+15. A what-if curve is never refused for what a penalty would charge at a position that the plan
+    could never have reached.
 
 ## Other rules
 - A table's slope "falls at" the entry whose next step is smaller than the step before it. A table

@@ -1,6 +1,6 @@
 // A convex cost for every integer position.
 import ./corners { max_steps }
-import ./interval { Interval }
+import ./interval { Interval, everywhere }
 import ./outline {
   Amount, Outline, across_bounds, across_grows, can_merge, common_high, common_low,
   corners_are_symmetric, cost_bound, end_unit, falls_forever, fits, followed_back, followed_on,
@@ -31,7 +31,7 @@ import ./stairs { Stairs }
 import ./step { Axis, End, Piece, Span, Step, Stretch, product }
 import ./tree { Tree }
 
-part budgets, merging, mirroring, points, shapes, splicing, tables
+part budgets, merging, mirroring, points, shapes, splicing, tables, trimming
 part proofs/budgets, proofs/curve, proofs/merging, proofs/mirroring, proofs/points, proofs/splicing
 
 // A convex cost for each integer in a range, which may have no ends. It's stored by its bends, so

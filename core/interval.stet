@@ -1,7 +1,10 @@
 // Runs of consecutive integers, which may have no end.
+import ./problem { Problem, is_coordinate }
 
 // The integers from `low` to `high`, including both. An end that's none is open. It's never empty.
 pub data Interval { low: Int?, high: Int? } where in_order(low, high)
+
+internal const everywhere = Interval { low: none, high: none }
 
 pub Interval is Shown {
   fn text(self) -> Text {
@@ -36,6 +39,20 @@ internal fn Interval.intersection(self, other: Interval) -> Interval? {
   low = @low.map(low => max(low, other.low else low)) else other.low
   high = @high.map(high => min(high, other.high else high)) else other.high
   if in_order(low, high) { Interval { low, high } } else { none }
+}
+
+internal fn Interval.cut_to(self, other: Interval) -> Interval fails Problem {
+  @intersection(other) else fail :infeasible
+}
+
+// Returns an interval that has every sum of two members. An end past the limit is left open.
+internal fn Interval.plus(self, other: Interval) -> Interval {
+  Interval { low: end_sum(@low, other.low), high: end_sum(@high, other.high) }
+}
+
+fn end_sum(a: Int?, b: Int?) -> Int? {
+  sum = try (try a).checked_add(try b)
+  if is_coordinate(sum) { sum } else { none }
 }
 
 fn in_order(low: Int?, high: Int?) -> Bool {

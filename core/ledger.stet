@@ -122,6 +122,19 @@ pub fn Ledger.move(self, stage: Stage) -> Place {
   Place.move(@entries[stage.at].moves, stage.route)
 }
 
+// Returns the route that each entry belongs to.
+pub fn Ledger.routes(self) -> List<Int> {
+  var routes = List<Int>()
+  routes.reserve_exact(@entries.size)
+  for at in 0..@entries.size {
+    // A branch's entries begin just after one of the route that takes it in.
+    parent = at - @entries[at].size
+    routes.push(if parent < 0 { 0 } else { routes[parent] + @entries[parent].branches + 1 })
+  }
+
+  routes
+}
+
 // Fails at the first of some places that the plan doesn't have.
 pub fn Ledger.check_places(self, places: [Place]) fails NoSuchPlace {
   if places.is_empty() { return }

@@ -1,6 +1,7 @@
 // A question's pins, arranged so that each place's can be found quickly.
 import ./choices { is_end_pinned, is_narrowed, pinned_values, restriction_narrows }
 import ./curve { Curve }
+import ./interval { Interval }
 import ./place { Pin, Place }
 import ./plan { Plan }
 import ./problem { Problem }
@@ -51,6 +52,12 @@ pub fn Pins.narrow_plan(self, edit plan: Plan, place: Place) fails Problem {
   (low, high) = @bounds.get(place) else return
   plan.restrict(low, high)
   proof restriction_narrows(plan.costs.outline(), was, @values(place), low)
+}
+
+// The same, for a bare interval.
+pub fn Pins.narrowed(self, free: Interval, place: Place) -> Interval fails Problem {
+  (low, high) = @bounds.get(place) else return free
+  free.cut_to(Curve.between(low, high).range())
 }
 
 spec fn values_at(pins: [Pin], place: Place) -> [Int] {

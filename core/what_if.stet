@@ -4,12 +4,16 @@
 // has taken in. This goes back from the plan's end to the place, and gathers the cost of all that's
 // outside. Each merge on the way has two sides, and only the one without the place is rebuilt, so
 // no entry is rebuilt twice.
+//
+// The costs outside only matter at positions that the stage can get to. Anywhere else they could
+// pile up bends and slopes that the plan itself never had, so they're dropped at each merge.
 import ./choices {
   Choices, Goal, Way, are_merged, best_share, best_share_is_paid, can_share, choices_of,
   is_narrowed, is_what_if, no_share_is_cheaper, not_reached, pinned_costs, pinned_reach,
   pinned_values, priced_costs, reached_by, rest_of, sum_at,
 }
 import ./curve { Curve }
+import ./extents { Extents }
 import ./ledger { Ledger, Stage, entry_is_sound }
 import ./outline { Amount, Outline, free_range }
 import ./pins { Pins }
@@ -28,14 +32,27 @@ pub fn costs_by_place(ledger: Ledger, place: Place, pins: Pins) -> Curve fails P
     is_what_if(result.outline(), ledger.story(), place, pins.all())
   }
 
-  search_for(ledger, place, pins) catch :unbounded {
+  reach = Extents.new(ledger, pins)
+  costs_within(ledger, place, pins, reach) catch :overflow {
+    // The limit on costs applies at a curve's outer bends, so a curve that's cut down can be past
+    // it when the whole one isn't.
+    costs_within(ledger, place, pins, Extents.unlimited(ledger))
+  }
+}
+
+fn costs_within(ledger: Ledger, place: Place, pins: Pins, reach: Extents) -> Curve fails Problem {
+  claim if succeeds {
+    is_what_if(result.outline(), ledger.story(), place, pins.all())
+  }
+
+  search_for(ledger, place, pins, reach) catch :unbounded {
     // Part of the plan falls forever, but that only counts if all of the pins can be met.
     _ = replay(ledger, ledger.latest(), pins)
     fail :unbounded
   }
 }
 
-fn search_for(ledger: Ledger, place: Place, pins: Pins) -> Curve fails Problem {
+fn search_for(ledger: Ledger, place: Place, pins: Pins, reach: Extents) -> Curve fails Problem {
   spec asked = Question { story: ledger.story(), place, pins: pins.all() }
 
   claim if succeeds {
@@ -50,6 +67,9 @@ fn search_for(ledger: Ledger, place: Place, pins: Pins) -> Curve fails Problem {
 
     operation = ledger.entries[stage.at].operation
     :curve(axis, _) | :branch(axis) = operation else panic("the place comes after the start")
+
+    reached = reach.of(stage)
+    if axis == :slope { outside.straighten_outside(reached) } else { outside.keep(reached) }
 
     spec (story, was) = (ledger.story_at(stage), outside.outline())
     if axis == :slope { pins.narrow_curve(edit outside, ledger.stop(stage)) }

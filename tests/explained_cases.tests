@@ -266,3 +266,18 @@ test "a what-if curve that's itself past the limits is refused" {
   expect plan.trace().cost == 0 and plan.trace([Place.stop(0).pinned_at(1)]).cost == 6 * forbidding
   expect plan.what_if(Place.stop(0)) fails :overflow
 }
+
+test "a what-if curve isn't refused for a range whose ends a move would take past the limit" {
+  var plan = ExplainedPlan.new(Curve.only_at(0))
+  plan.allow_move(-3 * forbidding, 3 * forbidding)
+  for _ in 0..5 { plan.add(Curve.excess(3 * forbidding, forbidding)) }
+  expect plan.what_if(Place.stop(0)).cost_at(0) == 0
+}
+
+test "a what-if curve isn't refused for a cost that's only past the limit once it's cut off" {
+  var plan = ExplainedPlan.new(Curve.flat(-max_cost))
+  plan.restrict(0, 1)
+  plan.shift(0)
+  plan.add(Curve.linear(1, max_cost))
+  expect costs_at(plan.what_if(Place.stop(0)), [0, 1]) == [0, 1]
+}

@@ -1,0 +1,26 @@
+// Dropping the parts of a curve that can't affect a question.
+part of curve
+
+// Restricts the range to an interval.
+internal fn Curve.keep(edit self, kept: Interval) fails Problem {
+  if kept != everywhere { @restrict(kept.low, kept.high) }
+}
+
+// Leaves the curve as it is within an interval, and with no bends outside it. It goes straight on
+// from there, since an end of the range would be a bend too, which a move could take past the
+// limit.
+internal fn Curve.straighten_outside(edit self, kept: Interval) fails Problem {
+  @keep(kept)
+  if kept.low == @first.position { @go_straight_on(:earliest) }
+  if kept.high == @last.position { @go_straight_on(:latest) }
+}
+
+// Also allows the positions past one end of the range, at the slope that the curve has there.
+fn Curve.go_straight_on(edit self, end: End) fails Problem {
+  ray = match end {
+    :earliest => corner(Point { position: 0, slope: @first.slope, cost: 0 }, :position, :slope)
+    :latest => corner(Point { position: 0, slope: @last.slope, cost: 0 }, :slope, :position)
+  }
+
+  @combine(ray)
+}
