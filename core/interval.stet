@@ -50,6 +50,10 @@ internal fn Interval.plus(self, other: Interval) -> Interval {
   Interval { low: end_sum(@low, other.low), high: end_sum(@high, other.high) }
 }
 
+internal fn Interval.mirrored(self) -> Interval {
+  Interval { low: @high.map(high => -high), high: @low.map(low => -low) }
+}
+
 fn end_sum(a: Int?, b: Int?) -> Int? {
   sum = try (try a).checked_add(try b)
   if is_coordinate(sum) { sum } else { none }

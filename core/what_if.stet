@@ -14,6 +14,7 @@ import ./choices {
 }
 import ./curve { Curve }
 import ./extents { Extents }
+import ./interval { Interval, everywhere }
 import ./ledger { Ledger, Stage, entry_is_sound }
 import ./outline { Amount, Outline, free_range }
 import ./pins { Pins }
@@ -85,6 +86,7 @@ fn search_for(ledger: Ledger, place: Place, pins: Pins, reach: Extents) -> Curve
         edit outside,
         taken_costs(ledger, stage, pins),
         axis,
+        reach.of(earlier),
         proof_only(visit.taken(asked.pins)),
       )
       proof search_goes_back(outside.outline(), visit, asked)
@@ -96,6 +98,7 @@ fn search_for(ledger: Ledger, place: Place, pins: Pins, reach: Extents) -> Curve
       edit outside,
       costs_of(ledger, earlier, pins),
       axis,
+      if is_this_move { everywhere } else { reach.of(ledger.branch(stage)) },
       proof_only(visit.own(asked.pins)),
     )
     spec shared = outside.outline()
@@ -120,19 +123,31 @@ fn search_for(ledger: Ledger, place: Place, pins: Pins, reach: Extents) -> Curve
 }
 
 // Given the costs outside a merge and those of one side, finds the costs outside the other side.
-fn take_side(edit outside: Curve, take costs: Curve, axis: Axis, side: ProofOnly<Choices>)
-    fails Problem {
+// They're right at the positions that that side has `reached`.
+fn take_side(
+  edit outside: Curve,
+  take costs: Curve,
+  axis: Axis,
+  reached: Interval,
+  side: ProofOnly<Choices>,
+) fails Problem {
   spec was = (old outside).outline()
   spec given = (old costs).outline()
   proved require side.has_costs(given)
 
   claim if succeeds { took_side(outside.outline(), was, side, axis) }
 
-  // The other side's position is the merge's, less this side's.
-  if axis == :slope { costs = costs.mirrored() }
-  spec turned = costs.outline()
-  if axis == :slope { outside.combine(costs) } else { outside.add(costs) }
-  proof side_is_taken(outside.outline(), was, side, given, turned, axis)
+  if axis == :position { return outside.add(costs) }
+
+  // The other side's position is the merge's, less this side's, so one curve has to be mirrored.
+  // That goes through all of its bends, so it's done to the smaller.
+  if costs.is_long_beside(outside) {
+    costs.combine(outside.mirrored())
+    costs.keep(reached.mirrored())
+    outside = costs.mirrored()
+  } else {
+    outside.combine(costs.mirrored())
+  }
 }
 
 fn costs_of(ledger: Ledger, stage: Stage, pins: Pins) -> Curve fails Problem {
