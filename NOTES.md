@@ -36,6 +36,8 @@
   refused as infeasible even if some cost would also fall forever.
 - A place may be pinned twice at the same value. A pin is a bound, so one past the limit is an
   overflow.
+- A plan "could never have reached" a position if no choices that obey every limit and the
+  question's pins go through it, whether what rules it out comes before that stop or after.
 - An amount on a bill may be past the limit on costs. If the penalties at one stop add up to more
   than an i128 holds, an explained plan's trace is refused as an overflow, though a plan's isn't.
 - Points whose slope isn't a whole number are refused, and never rounded.

@@ -2,6 +2,7 @@
 import ./bill { ExplainedTrace, with_bill }
 import ./choices { Choices, Goal, choices_of, is_what_if, meets }
 import ./curve { Curve }
+import ./focus { Focus }
 import ./history { paths_of }
 import ./ledger { Ledger }
 import ./outline { free_range }
@@ -206,7 +207,7 @@ fn ExplainedPlan.pinned(self, pins: [Pin]) -> Plan fails Problem | NoSuchPlace {
   claim if succeeds { retells(result.account(), @story(), 0, pins) }
 
   @ledger.check_places(pins.map(pin => pin.place))
-  replay(@ledger, @ledger.latest(), Pins.new(pins))
+  replay(@ledger, @ledger.latest(), Pins.new(pins), Focus.whole())
 }
 
 spec fn ExplainedPlan.story(self) -> Story { @ledger.story() }

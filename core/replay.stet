@@ -4,6 +4,7 @@ import ./choices {
   pinned_values, merged_costs, pinned_costs, priced_costs,
 }
 import ./curve { Curve }
+import ./focus { Focus }
 import ./ledger { Ledger, Stage, entry_is_sound }
 import ./outline { Outline, is_within_limit }
 import ./pins { Pins }
@@ -19,8 +20,8 @@ part proofs/replay, proofs/retelling
 // One route's plan, as far as it has been rebuilt.
 type Draft { plan: Plan, stage: Stage }
 
-// Returns the plan that a route had at some stage.
-pub fn replay(ledger: Ledger, stage: Stage, pins: Pins) -> Plan fails Problem {
+// Returns the plan that a route had at some stage, less the choices that are out of focus.
+pub fn replay(ledger: Ledger, stage: Stage, pins: Pins, focus: Focus) -> Plan fails Problem {
   claim if succeeds { is_replay(result, ledger, stage, pins) }
 
   first = stage.at + 1 - ledger.entries[stage.at].size
@@ -38,10 +39,10 @@ pub fn replay(ledger: Ledger, stage: Stage, pins: Pins) -> Plan fails Problem {
         route = draft.stage.route + ledger.entries[at - 1].branches + 1
         waiting.push(replace(edit draft, Draft.new(ledger, Stage { at, route }, pins)))
       }
-      :curve(_, _) => draft.merge_curve(ledger, pins)
+      :curve(_, _) => draft.merge_curve(ledger, pins, focus)
       :branch(_) => {
         branch = replace(edit draft, waiting.pop() else panic("a branch follows its parent"))
-        draft.merge_branch(ledger, branch, pins)
+        draft.merge_branch(ledger, branch, pins, focus)
       }
     }
   }
@@ -65,7 +66,7 @@ fn Draft.new(ledger: Ledger, stage: Stage, pins: Pins) -> Draft fails Problem {
   Draft { plan, stage }
 }
 
-fn Draft.merge_curve(edit self, ledger: Ledger, pins: Pins) fails Problem {
+fn Draft.merge_curve(edit self, ledger: Ledger, pins: Pins, focus: Focus) fails Problem {
   proved require is_replay(@plan, ledger, @stage, pins)
 
   claim if succeeds {
@@ -78,13 +79,14 @@ fn Draft.merge_curve(edit self, ledger: Ledger, pins: Pins) fails Problem {
   @stage.at += 1
   :curve(axis, curve) = ledger.entries[@stage.at].operation else panic("the entry has a curve")
   proof entry_is_sound(ledger, @stage.at)
+  var price: Curve = copy curve.value
+  focus.narrow_curve(edit price, @stage)
   if axis == :position {
-    @plan.add(curve.value)
+    @plan.add(price)
     proof charge_is_replayed(own, @plan.account(), told, curve.outline(), @stage.route, pins.all())
     return
   }
 
-  var price: Curve = copy curve.value
   pins.narrow_curve(edit price, ledger.move(@stage))
   spec narrowed = price.outline()
   @plan.combine(price)
@@ -102,7 +104,8 @@ fn Draft.merge_curve(edit self, ledger: Ledger, pins: Pins) fails Problem {
   )
 }
 
-fn Draft.merge_branch(edit self, ledger: Ledger, take branch: Draft, pins: Pins) fails Problem {
+fn Draft.merge_branch(edit self, ledger: Ledger, take branch: Draft, pins: Pins, focus: Focus)
+    fails Problem {
   proved require is_replay(@plan, ledger, @stage, pins) and follows(branch.stage, @stage, ledger)
   proved require is_replay(branch.plan, ledger, branch.stage, pins)
 
@@ -118,6 +121,7 @@ fn Draft.merge_branch(edit self, ledger: Ledger, take branch: Draft, pins: Pins)
   @stage.at = branch.stage.at + 1
   :branch(axis) = ledger.entries[@stage.at].operation else panic("the entry takes a branch in")
   proof entry_is_sound(ledger, @stage.at)
+  focus.narrow_plan(edit branch.plan, @stage)
   if axis == :position {
     @plan.add_plan(branch.plan)
     proof sum_is_replayed(own, taken, @plan.account(), told, @stage.route, pins.all())

@@ -14,6 +14,7 @@ import ./choices {
 }
 import ./curve { Curve }
 import ./extents { Extents }
+import ./focus { Focus }
 import ./interval { Interval, everywhere }
 import ./ledger { Ledger, Stage, entry_is_sound }
 import ./outline { Amount, Outline, free_range }
@@ -48,7 +49,7 @@ fn costs_within(ledger: Ledger, place: Place, pins: Pins, reach: Extents) -> Cur
 
   search_for(ledger, place, pins, reach) catch :unbounded {
     // Part of the plan falls forever, but that only counts if all of the pins can be met.
-    _ = replay(ledger, ledger.latest(), pins)
+    _ = costs_of(ledger, ledger.latest(), pins, reach, everywhere)
     fail :unbounded
   }
 }
@@ -82,9 +83,10 @@ fn search_for(ledger: Ledger, place: Place, pins: Pins, reach: Extents) -> Curve
     is_this_move = axis == :slope and place == ledger.move(stage)
     is_in_branch = operation is :branch(_) and place.route >= ledger.branch(stage).route
     if not is_this_move and not is_in_branch {
+      wanted = reach.side(outside.range(), reach.of(earlier), axis)
       take_side(
         edit outside,
-        taken_costs(ledger, stage, pins),
+        taken_costs(ledger, stage, pins, reach, wanted),
         axis,
         reach.of(earlier),
         proof_only(visit.taken(asked.pins)),
@@ -94,16 +96,18 @@ fn search_for(ledger: Ledger, place: Place, pins: Pins, reach: Extents) -> Curve
       continue
     }
 
+    taken = reach.taken(ledger, stage, pins)
+    wanted = reach.side(outside.range(), taken, axis)
     take_side(
       edit outside,
-      costs_of(ledger, earlier, pins),
+      costs_of(ledger, earlier, pins, reach, wanted),
       axis,
-      if is_this_move { everywhere } else { reach.of(ledger.branch(stage)) },
+      taken,
       proof_only(visit.own(asked.pins)),
     )
     spec shared = outside.outline()
     if is_this_move {
-      price = taken_costs(ledger, stage, pins)
+      price = taken_costs(ledger, stage, pins, reach, outside.range())
       spec paid = price.outline()
       outside.add(price)
       proof search_finds_move(outside.outline(), shared, paid, visit, asked)
@@ -115,7 +119,7 @@ fn search_for(ledger: Ledger, place: Place, pins: Pins, reach: Extents) -> Curve
     proof search_enters(outside.outline(), shared, ledger.story_at(stage), visit, asked)
   }
 
-  inside = costs_of(ledger, stage, pins)
+  inside = costs_of(ledger, stage, pins, reach, outside.range())
   spec (story, was, paid) = (ledger.story_at(stage), outside.outline(), inside.outline())
   outside.add(inside)
   proof search_finds_stop(outside.outline(), was, paid, story, stage.route, asked)
@@ -150,32 +154,41 @@ fn take_side(
   }
 }
 
-fn costs_of(ledger: Ledger, stage: Stage, pins: Pins) -> Curve fails Problem {
+// Returns a stage's costs, which are only sure to be right where they're `wanted`.
+fn costs_of(ledger: Ledger, stage: Stage, pins: Pins, reach: Extents, wanted: Interval) -> Curve
+    fails Problem {
   claim if succeeds {
     ledger.has_stage(stage) and ledger.choices(stage, pins.all()).has_costs(result.outline())
   }
 
-  replay(ledger, stage, pins).costs
+  plan = replay(ledger, stage, pins, Focus.whole()) catch :overflow {
+    // Pins can pile up penalties at positions that a later limit rules out. Those aren't cut off to
+    // begin with, since a range with ends keeps every bend of each price.
+    replay(ledger, stage, pins, Focus.new(ledger, stage, pins, reach, wanted))
+  }
+
+  plan.costs
 }
 
 // Returns the costs that a merge took in, which are a penalty's, a price's or a branch's.
-fn taken_costs(ledger: Ledger, stage: Stage, pins: Pins) -> Curve fails Problem {
+fn taken_costs(ledger: Ledger, stage: Stage, pins: Pins, reach: Extents, wanted: Interval) -> Curve
+    fails Problem {
   proved require ledger.has_stage(stage) and ledger.story_at(stage) is not :start(_, _)
 
   spec taken = taken_by(ledger.story_at(stage), stage.route, pins.all())
   claim if succeeds { taken.has_costs(result.outline()) }
 
   operation = ledger.entries[stage.at].operation
+  is_move = operation is :curve(:slope, _) | :branch(:slope)
   var costs: Curve = if operation is :curve(_, curve) {
     copy curve.value
   } else {
-    costs_of(ledger, ledger.branch(stage), pins)
+    ends = if is_move { pins.narrowed(wanted, ledger.move(stage)) } else { wanted }
+    costs_of(ledger, ledger.branch(stage), pins, reach, ends)
   }
 
   spec offered = costs.outline()
-  if operation is :curve(:slope, _) | :branch(:slope) {
-    pins.narrow_curve(edit costs, ledger.move(stage))
-  }
+  if is_move { pins.narrow_curve(edit costs, ledger.move(stage)) }
 
   proof {
     entry_is_sound(ledger, stage.at)

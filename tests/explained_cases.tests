@@ -281,3 +281,16 @@ test "a what-if curve isn't refused for a cost that's only past the limit once i
   plan.add(Curve.linear(1, max_cost))
   expect costs_at(plan.what_if(Place.stop(0)), [0, 1]) == [0, 1]
 }
+
+test "a what-if curve isn't refused for penalties that pins pile up past a later limit" {
+  var plan = ExplainedPlan.new(Curve.flat())
+  for _ in 0..6 {
+    plan.add(Curve.excess(10, forbidding))
+    plan.allow_move(none, none)
+  }
+
+  plan.restrict(0, 5)
+  pins = List.filled_by(6, at => Place.move(at + 1).pinned_at(0))
+  by_stop = plan.what_if(Place.stop(each(0..7)), pins)
+  expect "{by_stop.range()}" == "0 to 5" and costs_at(by_stop, [0, 5]) == [0, 0]
+}
