@@ -6,6 +6,7 @@ import ./plan { Trace }
 import ./problem { Problem }
 import ./record { Path }
 import ./story { Story, paid_sizes }
+import ./sum { Sum }
 
 part proofs/bill
 
@@ -143,30 +144,4 @@ fn settle(price: i128, edit penalties: Sum) -> Charges fails Problem {
 
 fn cost_of(curve: Curve, position: Int) -> i128 {
   curve.cost_at(position) else panic("a trace obeys every limit")
-}
-
-// Penalties may pass the range of an i128 and then cancel, so their upper and lower 64 bits are
-// added up apart.
-type Sum { upper: i128 = 0, lower: i128 = 0 }
-
-const word: i128 = 1 << 64
-
-spec fn Sum.value(self) -> Int { @upper * word + @lower }
-
-fn Sum.add(edit self, cost: i128) {
-  claim @value() == (old self).value() + cost
-
-  @upper += cost.floor_div(word)
-  @lower += cost.floor_mod(word)
-}
-
-fn Sum.total(self) -> i128 fails Problem {
-  claim if -(1 << 127) <= @value() < 1 << 127 {
-    succeeds and result == @value()
-  } else {
-    fails :overflow
-  }
-
-  upper = Int.of(@upper + @lower.floor_div(word)) else fail :overflow
-  upper * word + @lower.floor_mod(word)
 }

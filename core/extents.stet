@@ -21,11 +21,6 @@ pub fn Extents.new(ledger: Ledger, pins: Pins) -> Extents fails Problem {
   extents
 }
 
-// Rules nothing out.
-pub fn Extents.unlimited(ledger: Ledger) -> Extents {
-  Extents { routes: ledger.routes(), intervals: List.filled(ledger.entries.size, everywhere) }
-}
-
 pub fn Extents.stage(self, at: Int) -> Stage { Stage { at, route: @routes[at] } }
 
 pub fn Extents.of(self, stage: Stage) -> Interval { @intervals[stage.at] }

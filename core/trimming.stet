@@ -11,6 +11,9 @@ internal fn Curve.keep(edit self, kept: Interval) fails Problem {
 // limit.
 internal fn Curve.straighten_outside(edit self, kept: Interval) fails Problem {
   @keep(kept)
+
+  // A single position has no slope to go on at.
+  if @is_straight_along(:slope) { return }
   if kept.low == @first.position { @go_straight_on(:earliest) }
   if kept.high == @last.position { @go_straight_on(:latest) }
 }
@@ -23,4 +26,12 @@ fn Curve.go_straight_on(edit self, end: End) fails Problem {
   }
 
   @combine(ray)
+}
+
+// Lowers every cost by the same amount, and returns it. That leaves them so far within the limit
+// that two such curves can be cut anywhere and merged.
+internal fn Curve.level(edit self) -> i128 fails Problem {
+  amount = @first.cost
+  if amount != 0 { @add(Curve.flat(-amount)) }
+  amount
 }

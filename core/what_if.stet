@@ -25,6 +25,7 @@ import ./promises { is_mirrored }
 import ./replay { replay }
 import ./step { Axis }
 import ./story { Story }
+import ./sum { Sum }
 
 part proofs/what_if
 
@@ -35,18 +36,6 @@ pub fn costs_by_place(ledger: Ledger, place: Place, pins: Pins) -> Curve fails P
   }
 
   reach = Extents.new(ledger, pins)
-  costs_within(ledger, place, pins, reach) catch :overflow {
-    // The limit on costs applies at a curve's outer bends, so a curve that's cut down can be past
-    // it when the whole one isn't.
-    costs_within(ledger, place, pins, Extents.unlimited(ledger))
-  }
-}
-
-fn costs_within(ledger: Ledger, place: Place, pins: Pins, reach: Extents) -> Curve fails Problem {
-  claim if succeeds {
-    is_what_if(result.outline(), ledger.story(), place, pins.all())
-  }
-
   search_for(ledger, place, pins, reach) catch :unbounded {
     // Part of the plan falls forever, but that only counts if all of the pins can be met.
     _ = costs_of(ledger, ledger.latest(), pins, reach, everywhere)
@@ -61,8 +50,9 @@ fn search_for(ledger: Ledger, place: Place, pins: Pins, reach: Extents) -> Curve
     is_what_if(result.outline(), ledger.story(), place, pins.all())
   }
 
-  // For each position that the stage could have, `outside` has the lowest cost of all the rest.
-  var stage = ledger.latest(), outside = Curve.between(none, none)
+  // For each position that the stage could have, `outside` has the lowest cost of all the rest,
+  // less `base`.
+  var stage = ledger.latest(), outside = Curve.between(none, none), base = Sum {}
   proof search_begins(outside.outline(), asked)
   while place != ledger.stop(stage) {
     invariant surrounds(outside.outline(), ledger.story_at(stage), stage.route, asked)
@@ -86,6 +76,7 @@ fn search_for(ledger: Ledger, place: Place, pins: Pins, reach: Extents) -> Curve
       wanted = reach.side(outside.range(), reach.of(earlier), axis)
       take_side(
         edit outside,
+        edit base,
         taken_costs(ledger, stage, pins, reach, wanted),
         axis,
         reach.of(earlier),
@@ -100,6 +91,7 @@ fn search_for(ledger: Ledger, place: Place, pins: Pins, reach: Extents) -> Curve
     wanted = reach.side(outside.range(), taken, axis)
     take_side(
       edit outside,
+      edit base,
       costs_of(ledger, earlier, pins, reach, wanted),
       axis,
       taken,
@@ -108,10 +100,7 @@ fn search_for(ledger: Ledger, place: Place, pins: Pins, reach: Extents) -> Curve
     spec shared = outside.outline()
     if is_this_move {
       price = taken_costs(ledger, stage, pins, reach, outside.range())
-      spec paid = price.outline()
-      outside.add(price)
-      proof search_finds_move(outside.outline(), shared, paid, visit, asked)
-      return outside
+      return total_of(outside, base, price)
     }
 
     if axis == :slope { pins.narrow_curve(edit outside, ledger.move(stage)) }
@@ -120,9 +109,14 @@ fn search_for(ledger: Ledger, place: Place, pins: Pins, reach: Extents) -> Curve
   }
 
   inside = costs_of(ledger, stage, pins, reach, outside.range())
-  spec (story, was, paid) = (ledger.story_at(stage), outside.outline(), inside.outline())
+  total_of(outside, base, inside)
+}
+
+fn total_of(take outside: Curve, take base: Sum, take inside: Curve) -> Curve fails Problem {
+  base.add(inside.level())
   outside.add(inside)
-  proof search_finds_stop(outside.outline(), was, paid, story, stage.route, asked)
+  base.add(outside.level())
+  outside.add(Curve.flat(base.total()))
   outside
 }
 
@@ -130,6 +124,7 @@ fn search_for(ledger: Ledger, place: Place, pins: Pins, reach: Extents) -> Curve
 // They're right at the positions that that side has `reached`.
 fn take_side(
   edit outside: Curve,
+  edit base: Sum,
   take costs: Curve,
   axis: Axis,
   reached: Interval,
@@ -141,7 +136,13 @@ fn take_side(
 
   claim if succeeds { took_side(outside.outline(), was, side, axis) }
 
-  if axis == :position { return outside.add(costs) }
+  base.add(costs.level())
+  if axis == :position { outside.add(costs) } else { undo_move(edit outside, costs, reached) }
+  base.add(outside.level())
+}
+
+fn undo_move(edit outside: Curve, take costs: Curve, reached: Interval) fails Problem {
+  costs.straighten_outside(outside.range().plus(reached.mirrored()))
 
   // The other side's position is the merge's, less this side's, so one curve has to be mirrored.
   // That goes through all of its bends, so it's done to the smaller.

@@ -279,7 +279,17 @@ test "a what-if curve isn't refused for a cost that's only past the limit once i
   plan.restrict(0, 1)
   plan.shift(0)
   plan.add(Curve.linear(1, max_cost))
+  for _ in 0..each(0, 5) { plan.add(Curve.excess(10, forbidding)) }
   expect costs_at(plan.what_if(Place.stop(0)), [0, 1]) == [0, 1]
+}
+
+test "a what-if curve isn't refused for a huge move that has to go as far as it can" {
+  far = 3 * forbidding
+  var plan = ExplainedPlan.new(Curve.only_at(0))
+  plan.combine(Curve.from_points([(-far, -far), (far, far)]))
+  plan.add(Curve.linear(-2))
+  plan.restrict(far, none)
+  expect plan.what_if(Place.stop(0)).cost_at(0) == -far
 }
 
 test "a what-if curve isn't refused for penalties that pins pile up past a later limit" {
