@@ -113,7 +113,8 @@ fn compare_what_if(script: Script, explained: ExplainedPlan, place: Place, pins:
   possible = value_at(script.billed(pinned.trace_to(pinned.costs.range().nearest(0))), place)
   :answer(curve) = asked else {
     expect asked is :refusal(:unbounded)
-    expect lowest_with(script, pins, place.pinned_at(possible)) == :refusal(:unbounded)
+    lowest = lowest_with(script, pins, place.pinned_at(possible))
+    expect lowest == :refusal(:unbounded)
     return
   }
 
