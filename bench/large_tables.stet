@@ -91,6 +91,22 @@ fn stock_curves() {
   check(has_costs(by_move, "20 to 70", costs), "146,000 to 148,550")
 }
 
+fn pinned_signal() {
+  price = squares(-50_000, 50_000, weight: 1000)
+  (plan, building) = timed("the signal plan", () => signal(2000, [price]))
+  check(asked("a trace", building, () => plan.trace()).cost == 50_000, "50,000")
+  for (stop, value, cost, end) in [
+    (0, 49, 50_000, 49),
+    (0, 0, 86_675, 25),
+    (0, 1_000_000, 1_999_401_500, 999_000),
+    (500, 200, 253_103, 86),
+  ] {
+    pin = Place.stop(stop).pinned_at(value)
+    traced = asked("stop {stop} pinned at {value}", building, () => plan.trace([pin]))
+    check(traced.cost == cost and traced.positions.last() == end, "{cost}, ending at {end}")
+  }
+}
+
 fn wide_tables() {
   prices = [1000, 2000].map(weight => squares(-500_000, 500_000, weight))
   for count in 1..=2 {
@@ -130,6 +146,7 @@ fn drawn_uses() {
 fn main() {
   narrow_curves()
   stock_curves()
+  pinned_signal()
   wide_tables()
   drawn_uses()
 
