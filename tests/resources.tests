@@ -196,11 +196,46 @@ test "no what-if curve of a narrow plan takes more work than building it" {
   large = each_large()
   var rng = random.new(each(0..6)), plan = ExplainedPlan.new(Curve.flat())
   building = sim.bytes_allocated(() => plan = narrow_plan(edit rng, large, depth: 1))
+  for place in places_of(plan) {
+    expect sim.bytes_allocated(() => _ = plan.what_if(place)) < building
+  }
+}
+
+fn places_of(plan: ExplainedPlan) -> List<Place> {
+  var places = List<Place>()
   for route, stops in plan.trace().bill {
-    for number in 1..stops.size {
-      for place in [Place.stop(number - 1, route), Place.move(number, route)] {
-        expect sim.bytes_allocated(() => _ = plan.what_if(place)) < building
+    for number in 0..stops.size { places.push(Place.stop(number, route)) }
+    for number in 1..stops.size { places.push(Place.move(number, route)) }
+  }
+
+  places
+}
+
+// Smooths some readings at a large table's prices. Either may be in a branch, as may the past.
+fn drawn_signal(edit rng: random.Rng, price: Curve) -> ExplainedPlan {
+  var plan = ExplainedPlan.new(Curve.flat())
+  for _ in 0..6 {
+    if rng.below(3) > 0 { plan.combine(price) } else { plan.combine_plan(ExplainedPlan.new(price)) }
+    reading = Curve.distance(rng.below(100), weight: rng.below(10))
+    match rng.below(4) {
+      0 => plan.add_plan(ExplainedPlan.new(reading))
+      1 => {
+        past = replace(edit plan, ExplainedPlan.new(reading))
+        plan.add_plan(past)
       }
+      else => plan.add(reading)
     }
+  }
+
+  plan
+}
+
+test "no one pin makes a signal's trace take more work than building it" {
+  large = each_large()
+  var rng = random.new(each(0..6)), plan = ExplainedPlan.new(Curve.flat())
+  building = sim.bytes_allocated(() => plan = drawn_signal(edit rng, large))
+  for place in places_of(plan) {
+    pin = place.pinned_at(rng.between(-1000, 1000))
+    expect sim.bytes_allocated(() => _ = plan.trace([pin])) < building
   }
 }
