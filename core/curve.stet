@@ -154,7 +154,7 @@ pub fn Curve.bends(self) -> List<Bend> {
 }
 
 // Returns the coordinates that the staircase covers along an axis.
-inline fn Curve.extent(self, axis: Axis) -> Interval {
+internal inline fn Curve.extent(self, axis: Axis) -> Interval {
   Interval {
     low: if @lead_in == axis { none } else { @first.along(axis) },
     high: if @lead_out == axis { none } else { @last.along(axis) },

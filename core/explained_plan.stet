@@ -2,8 +2,10 @@
 import ./bill { ExplainedTrace, with_bill }
 import ./choices { Choices, Goal, choices_of, is_what_if, meets }
 import ./curve { Curve }
+import ./extents { Extents }
 import ./focus { Focus }
 import ./history { paths_of }
+import ./interval { Interval }
 import ./ledger { Ledger }
 import ./outline { free_range }
 import ./pins { Pins }
@@ -156,7 +158,7 @@ pub fn ExplainedPlan.trace(self, pins: [Pin] = []) -> ExplainedTrace fails Probl
   claim if succeeds { @is_followed_by(result, pins) }
   claim if succeeds { @choices(pins).has_lowest_cost(result.cost) }
 
-  plan = @pinned(pins)
+  plan = @pinned_near_lowest(pins)
   traced = plan.trace()
   proof replay_is_lowest(plan.account(), @story(), pins, traced.positions.last() else 0)
   proof replay_is_obeyed(
@@ -208,6 +210,21 @@ fn ExplainedPlan.pinned(self, pins: [Pin]) -> Plan fails Problem | NoSuchPlace {
 
   @ledger.check_places(pins.map(pin => pin.place))
   replay(@ledger, @ledger.latest(), Pins.new(pins), Focus.whole())
+}
+
+// The same, but it may leave out choices that aren't on a cheapest route. After a pinned stop, a
+// whole plan would keep every bend of every price.
+fn ExplainedPlan.pinned_near_lowest(self, pins: [Pin]) -> Plan fails Problem | NoSuchPlace {
+  if pins.is_empty() or not @ledger.has_long_curves() { return @pinned(pins) }
+
+  @ledger.check_places(pins.map(pin => pin.place))
+  (last, fixed) = (@ledger.latest(), Pins.new(pins))
+  slopes = Extents.new(@ledger, fixed, :slope)
+  focus = Focus.new(@ledger, last, fixed, slopes, wanted: Interval { low: 0, high: 0 })
+
+  // The limit on costs applies at a curve's outer bends, so one that's cut off can be past it when
+  // the whole one isn't.
+  replay(@ledger, last, fixed, focus) catch :overflow { @pinned(pins) }
 }
 
 spec fn ExplainedPlan.story(self) -> Story { @ledger.story() }

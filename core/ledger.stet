@@ -98,6 +98,8 @@ pub fn Ledger.record_branch(edit self, axis: Axis, take branch: Ledger) {
   @entries.push_back(entry)
 }
 
+pub fn Ledger.has_long_curves(self) -> Bool { not @long_curves.is_empty() }
+
 // Returns the stage that the whole plan has come to.
 pub fn Ledger.latest(self) -> Stage { Stage { at: @entries.size - 1, route: 0 } }
 

@@ -1,10 +1,11 @@
 // A question's pins, arranged so that each place's can be found quickly.
 import ./choices { is_end_pinned, is_narrowed, pinned_values, restriction_narrows }
 import ./curve { Curve }
-import ./interval { Interval }
+import ./interval { Interval, everywhere }
 import ./place { Pin, Place }
 import ./plan { Plan }
 import ./problem { Problem }
+import ./step { Axis }
 
 // A pinned place has a low bound and a high one. If its pins disagree then those cross, which a
 // restriction refuses as infeasible.
@@ -54,10 +55,10 @@ pub fn Pins.narrow_plan(self, edit plan: Plan, place: Place) fails Problem {
   proof restriction_narrows(plan.costs.outline(), was, @values(place), low)
 }
 
-// The same, for a bare interval.
-pub fn Pins.narrowed(self, free: Interval, place: Place) -> Interval fails Problem {
+// The same, for an extent along an axis. A single position has every slope.
+pub fn Pins.narrowed(self, free: Interval, place: Place, axis: Axis) -> Interval fails Problem {
   (low, high) = @bounds.get(place) else return free
-  free.cut_to(Curve.between(low, high).range())
+  if axis == :slope { everywhere } else { free.cut_to(Curve.between(low, high).range()) }
 }
 
 spec fn values_at(pins: [Pin], place: Place) -> [Int] {

@@ -35,3 +35,20 @@ internal fn Curve.level(edit self) -> i128 fails Problem {
   if amount != 0 { @add(Curve.flat(-amount)) }
   amount
 }
+
+// Returns an interval that has every position where the curve has one of some slopes.
+internal fn Curve.positions_with_slopes(self, slopes: Interval) -> Interval {
+  covered = @extent(:slope)
+  Interval {
+    low: if slopes.low is some(least) and covered.has(least) {
+      @positions_with_slope(least).low
+    } else {
+      none
+    },
+    high: if slopes.high is some(most) and covered.has(most) {
+      @positions_with_slope(most).high
+    } else {
+      none
+    },
+  }
+}

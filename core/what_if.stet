@@ -35,7 +35,7 @@ pub fn costs_by_place(ledger: Ledger, place: Place, pins: Pins) -> Curve fails P
     is_what_if(result.outline(), ledger.story(), place, pins.all())
   }
 
-  reach = Extents.new(ledger, pins)
+  reach = Extents.new(ledger, pins, :position)
   search_for(ledger, place, pins, reach) catch :unbounded {
     // Part of the plan falls forever, but that only counts if all of the pins can be met.
     _ = costs_of(ledger, ledger.latest(), pins, reach, everywhere)
@@ -100,7 +100,7 @@ fn search_for(ledger: Ledger, place: Place, pins: Pins, reach: Extents) -> Curve
     spec shared = outside.outline()
     if is_this_move {
       price = taken_costs(ledger, stage, pins, reach, outside.range())
-      return total_of(outside, base, price)
+      return total_of(outside, edit base, price)
     }
 
     if axis == :slope { pins.narrow_curve(edit outside, ledger.move(stage)) }
@@ -109,10 +109,10 @@ fn search_for(ledger: Ledger, place: Place, pins: Pins, reach: Extents) -> Curve
   }
 
   inside = costs_of(ledger, stage, pins, reach, outside.range())
-  total_of(outside, base, inside)
+  total_of(outside, edit base, inside)
 }
 
-fn total_of(take outside: Curve, take base: Sum, take inside: Curve) -> Curve fails Problem {
+fn total_of(take outside: Curve, edit base: Sum, take inside: Curve) -> Curve fails Problem {
   base.add(inside.level())
   outside.add(inside)
   base.add(outside.level())
@@ -184,7 +184,7 @@ fn taken_costs(ledger: Ledger, stage: Stage, pins: Pins, reach: Extents, wanted:
   var costs: Curve = if operation is :curve(_, curve) {
     copy curve.value
   } else {
-    ends = if is_move { pins.narrowed(wanted, ledger.move(stage)) } else { wanted }
+    ends = if is_move { pins.narrowed(wanted, ledger.move(stage), :position) } else { wanted }
     costs_of(ledger, ledger.branch(stage), pins, reach, ends)
   }
 

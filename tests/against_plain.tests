@@ -98,7 +98,14 @@ const shortcut_cost = i128(1 << 62) * (1 << 62)
 
 // Draws positions that are multiples of `wide`, and slopes that are multiples of `steep`. Each is
 // at most `spread` of those from 0.
-pub data Draws { rng: Rng, spread: Int, wide: Int, steep: Int, has_huge_costs: Bool = true }
+pub data Draws {
+  rng: Rng,
+  spread: Int,
+  wide: Int,
+  steep: Int,
+  has_huge_costs: Bool = true,
+  has_long_prices: Bool = false,
+}
 
 // The numbers may be so small that they often tie, or so large that they often pass the limits.
 pub fn Draws.new(seed: Int, spread: Int) -> Draws {
@@ -159,6 +166,19 @@ pub fn Draws.shape(edit self) -> Curve {
   }
 
   shape
+}
+
+// A table that's too long for one leaf. It may go on forever at either end.
+pub fn Draws.long_price(edit self) -> Curve {
+  var points: List<(Int, i128)> = [(-@rng.below(140), 0)], slope = -@rng.between(40, 100)
+  for at in 0..70 {
+    run = @rng.between(1, 3)
+    slope += @rng.between(1, 3)
+    points.push((points[at].0 + run, points[at].1 + slope * run))
+  }
+
+  before: Int? = if @rng.below(3) == 0 { -100 } else { none }
+  Curve.from_points(points, before, if @rng.below(3) == 0 { slope } else { none })
 }
 
 fn Draws.change(edit self, edit twins: Twins) {

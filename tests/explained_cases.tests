@@ -304,3 +304,9 @@ test "a what-if curve isn't refused for penalties that pins pile up past a later
   by_stop = plan.what_if(Place.stop(each(0..7)), pins)
   expect "{by_stop.range()}" == "0 to 5" and costs_at(by_stop, [0, 5]) == [0, 0]
 }
+
+test "a pinned trace isn't refused for a cost that's only past the limit between a price's ends" {
+  var plan = ExplainedPlan.new(Curve.only_at(0, -max_cost))
+  plan.combine(Curve.from_table(0, List.filled_by(201, x => x * (x - 200))))
+  expect plan.trace([Place.stop(0).pinned_at(0)]).cost == -max_cost - 10_000
+}

@@ -14,6 +14,8 @@ fn small_draws(seed: Int) -> Draws {
   Draws { rng: random.new(seed), spread: 4, wide: 1, steep: 1, has_huge_costs: false }
 }
 
+fn long_draws(seed: Int) -> Draws { Draws { ..small_draws(seed), has_long_prices: true } }
+
 fn value_at(traced: ExplainedTrace, place: Place) -> Int {
   stops = if place.route == 0 {
     traced.positions
@@ -60,7 +62,7 @@ test "a bill adds up to its trace's cost" (seed: Int) {
 }
 
 test "a pinned trace is that of a plan whose places allow only their pins" (seed: Int) {
-  var draws = each_draws(seed)
+  var draws = if each(true, false) { each_draws(seed) } else { long_draws(seed) }
   (script, explained) = draw_script(edit draws, depth: 2)
   (pins, end) = (draw_pins(edit draws, script, explained), draws.position())
   best = ask(() => explained.trace(pins))
@@ -100,6 +102,13 @@ test "each place's what-if costs are those of plans that have it pinned too" (se
       expect problem == :overflow and draws.has_huge_costs
     }
   }
+}
+
+test "so are a place's in a plan with long prices" (seed: Int) {
+  var draws = long_draws(seed)
+  (script, explained) = draw_script(edit draws, depth: 1)
+  (pins, places) = (draw_pins(edit draws, script, explained), script.places())
+  compare_what_if(script, explained, places[draws.rng.below(places.size)], pins)
 }
 
 fn compare_what_if(script: Script, explained: ExplainedPlan, place: Place, pins: [Pin])

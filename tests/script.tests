@@ -27,7 +27,10 @@ pub fn draw_script(edit draws: Draws, depth: Int) -> (Script, ExplainedPlan) {
       0 => (Operation.restrict(low, high), refusal(() => explained.restrict(low, high)))
       1 => (Operation.shift(amount), refusal(() => explained.shift(amount)))
       2 => (Operation.allow_move(low, high), refusal(() => explained.allow_move(low, high)))
-      3 | 4 => (Operation.combine(curve), refusal(() => explained.combine(curve)))
+      3 | 4 => {
+        price = if draws.has_long_prices { draws.long_price() } else { curve }
+        (Operation.combine(price), refusal(() => explained.combine(price)))
+      }
       5 | 6 => (Operation.add(curve), refusal(() => explained.add(curve)))
       else => {
         (told, branch) = draw_script(edit draws, depth - 1)
