@@ -116,7 +116,7 @@ fn total_of(take outside: Curve, edit base: Sum, take inside: Curve) -> Curve fa
   base.add(inside.level())
   outside.add(inside)
   base.add(outside.level())
-  outside.add(Curve.flat(base.total()))
+  outside.raise(base.total())
   outside
 }
 
