@@ -7,8 +7,9 @@ import ./outline {
   corners_are_symmetric, cost_bound, end_unit, falls_forever, fits, followed_back, followed_on,
   followed_until, formed_along, free_range, free_range_at, free_range_is_valid, has_merged_corners,
   height_between, height_from, height_grows, height_outside, is_in_range, is_merge, is_usable_range,
-  is_within_limit, lowest_is_flat, merge_bounds, merge_end, merge_is_made, merge_range, merge_start, only_touch,
-  outline_facts, overlap, passes_both_ways, product_bound, same_slope_is_cheapest, start_unit,
+  is_within_limit, lowest_is_flat, merge_bounds, merge_end, merge_is_made, merge_range, merge_start,
+  only_touch, outline_facts, overlap, passes_both_ways, product_bound, same_slope_is_cheapest,
+  start_unit,
 }
 import ./point { Point }
 import ./polyline { FractionalSlope, Knot, Polyline, are_same_points, has_two_costs }
@@ -21,7 +22,9 @@ import ./promises {
   merge_is_combination, merge_is_restriction, merge_is_shift, merge_is_sliding_minimum,
   merge_is_sum, no_overlap_is_reason,
 }
-import ./range { Range, Tangent, is_lowered_at, agree_in, is_cut, is_steep_outside, range_along, range_of }
+import ./range {
+  Range, Tangent, is_lowered_at, agree_in, is_cut, is_steep_outside, range_along, range_of,
+}
 import ./split { Favored, Pairing, Split, are_pairings, split_begins, split_goes_on, write_turns }
 import ./staircase {
   added_by, are_runs_of, are_within, area_of_step, can_reach, ends_with_rise, found_levels,

@@ -7,7 +7,7 @@ import ./focus { Focus }
 import ./history { paths_of }
 import ./interval { Interval }
 import ./ledger { Ledger }
-import ./outline { free_range }
+import ./outline { Amount, free_range }
 import ./pins { Pins }
 import ./place { NoSuchPlace, Pin, Place }
 import ./plan { Plan }
@@ -15,7 +15,11 @@ import ./problem { Problem }
 import ./promises {
   is_combined, is_range_reason, is_reason, is_restricted, is_shifted, is_sliding_minimum, is_sum,
 }
-import ./replay { replay, replay_is_lowest, replay_is_obeyed, retells }
+import ./range { Range }
+import ./replay {
+  best_route_is_lowest, has_best_routes_of, replay, replay_in, replay_is_lowest, replay_is_obeyed,
+}
+import ./scope { Scope }
 import ./story { Story }
 import ./what_if { costs_by_place }
 
@@ -160,7 +164,8 @@ pub fn ExplainedPlan.trace(self, pins: [Pin] = []) -> ExplainedTrace fails Probl
 
   plan = @pinned_near_lowest(pins)
   traced = plan.trace()
-  proof replay_is_lowest(plan.account(), @story(), pins, traced.positions.last() else 0)
+  spec end = Amount { value: traced.positions.last() else 0 }
+  proof best_route_is_lowest(plan.account(), @story(), pins, end)
   proof replay_is_obeyed(
     plan.account(),
     @story(),
@@ -206,15 +211,20 @@ pub fn ExplainedPlan.what_if(self, place: Place, pins: [Pin] = []) -> Curve
 }
 
 fn ExplainedPlan.pinned(self, pins: [Pin]) -> Plan fails Problem | NoSuchPlace {
-  claim if succeeds { retells(result.account(), @story(), 0, pins) }
+  claim if succeeds { has_best_routes_of(result.account(), @story(), pins) }
+  claim if succeeds { @choices(pins).has_costs(result.costs.outline()) }
 
   @ledger.check_places(pins.map(pin => pin.place))
-  replay(@ledger, @ledger.latest(), Pins.new(pins), Focus.whole())
+  plan = replay(@ledger, @ledger.latest(), Pins.new(pins))
+  proof replay_is_lowest(plan.account(), @story(), pins, Scope { axis: :position, range: Range {} })
+  plan
 }
 
 // The same, but it may leave out choices that aren't on a cheapest route. After a pinned stop, a
 // whole plan would keep every bend of every price.
 fn ExplainedPlan.pinned_near_lowest(self, pins: [Pin]) -> Plan fails Problem | NoSuchPlace {
+  claim if succeeds { has_best_routes_of(result.account(), @story(), pins) }
+
   if pins.is_empty() or not @ledger.has_long_curves() { return @pinned(pins) }
 
   @ledger.check_places(pins.map(pin => pin.place))
@@ -224,7 +234,9 @@ fn ExplainedPlan.pinned_near_lowest(self, pins: [Pin]) -> Plan fails Problem | N
 
   // The limit on costs applies at a curve's outer bends, so one that's cut off can be past it when
   // the whole one isn't.
-  replay(@ledger, last, fixed, focus) catch :overflow { @pinned(pins) }
+  plan = replay_in(focus, @ledger, last, fixed) catch :overflow { return @pinned(pins) }
+  proof replay_is_lowest(plan.account(), @story(), pins, focus.scope(last.at))
+  plan
 }
 
 spec fn ExplainedPlan.story(self) -> Story { @ledger.story() }

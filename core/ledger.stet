@@ -1,7 +1,8 @@
 // Everything that an explained plan has been told, so that its questions can go through it again.
-import ./choices { Choices, choices_of }
+import ./choices { Choices, choices_of, pinned_values }
 import ./curve { Curve }
 import ./place { NoSuchPlace, Pin, Place }
+import ./scope { Merge }
 import ./step { Axis }
 import ./story { Story }
 
@@ -43,10 +44,52 @@ pub spec fn Ledger.story_at(self, stage: Stage) -> Story {
   @entries[stage.at].story
 }
 
-pub spec fn Ledger.choices(self, stage: Stage, pins: [Pin]) -> Choices {
-  require @has_stage(stage)
+// The route that an entry belongs to.
+pub spec fn Ledger.route_at(self, at: Int) -> Int {
+  opaque
 
-  choices_of(@story_at(stage), stage.route, pins)
+  decreases max(at, 0)
+
+  entry = @entries.get(at) else return 0
+  parent = at - entry.size
+  if 0 <= parent < at { @route_at(parent) + @entries[parent].branches + 1 } else { 0 }
+}
+
+pub spec fn Ledger.has_route_of(self, stage: Stage) -> Bool {
+  @has_stage(stage) and stage.route == @route_at(stage.at)
+}
+
+pub spec fn Ledger.choices(self, at: Int, pins: [Pin]) -> Choices {
+  require 0 <= at < @entries.size
+
+  choices_of(@entries[at].story, @route_at(at), pins)
+}
+
+pub spec fn Ledger.before(self, at: Int) -> Int {
+  require 0 < at < @entries.size
+
+  at - 1 - if @entries[at].operation is :branch(_) { @entries[at - 1].size } else { 0 }
+}
+
+// An entry's merge, or none if it's a start.
+pub spec fn Ledger.merge_at(self, at: Int, pins: [Pin]) -> Merge? {
+  opaque
+
+  if not 0 < at < @entries.size or not 0 <= @before(at) < at { return none }
+  (axis, offered) = match @entries[at].operation {
+    :start(_, _) => return none
+    :curve(along, curve) => (along, Choices.priced(curve.outline()))
+    :branch(along) => (along, @choices(at - 1, pins))
+  }
+
+  (number, route) = (@entries[at].moves, @route_at(at))
+  Merge {
+    axis,
+    own: @choices(@before(at), pins),
+    offered,
+    move: if axis == :slope { pinned_values(pins, :move, number, route) } else { [] },
+    stop: if axis == :slope { pinned_values(pins, :stop, number, route) } else { [] },
+  }
 }
 
 pub fn Ledger.new(take costs: Curve, label: Int) -> Ledger {
@@ -126,9 +169,15 @@ pub fn Ledger.move(self, stage: Stage) -> Place {
 
 // Returns the route that each entry belongs to.
 pub fn Ledger.routes(self) -> List<Int> {
+  claim result.size == @entries.size and every at, route in result { route == @route_at(at) }
+
   var routes = List<Int>()
   routes.reserve_exact(@entries.size)
   for at in 0..@entries.size {
+    invariant routes.size == at and every k, route in routes { route == @route_at(k) }
+
+    proof entry_is_sound(self, at)
+
     // A branch's entries begin just after one of the route that takes it in.
     parent = at - @entries[at].size
     routes.push(if parent < 0 { 0 } else { routes[parent] + @entries[parent].branches + 1 })

@@ -5,6 +5,8 @@ import ./interval { Interval, everywhere }
 import ./place { Pin, Place }
 import ./plan { Plan }
 import ./problem { Problem }
+import ./range { range_of }
+import ./scope { Scope }
 import ./step { Axis }
 
 // A pinned place has a low bound and a high one. If its pins disagree then those cross, which a
@@ -57,6 +59,10 @@ pub fn Pins.narrow_plan(self, edit plan: Plan, place: Place) fails Problem {
 
 // The same, for an extent along an axis. A single position has every slope.
 pub fn Pins.narrowed(self, free: Interval, place: Place, axis: Axis) -> Interval fails Problem {
+  claim if succeeds {
+    range_of(result) == Scope { axis, range: range_of(free) }.pinned(@values(place)).range
+  }
+
   (low, high) = @bounds.get(place) else return free
   if axis == :slope { everywhere } else { free.cut_to(Curve.between(low, high).range()) }
 }

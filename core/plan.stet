@@ -1,6 +1,7 @@
 // A curve that remembers its moves, so that the best choices can be traced back.
-import ./curve { Curve }
+import ./curve { Curve, restriction_is_cut }
 import ./history { History, Route, paths_of }
+import ./interval { Interval, everywhere }
 import ./outline {
   free_range, free_range_is_valid, is_merge, is_usable_range, is_within_limit, merge_is_symmetric,
 }
@@ -9,6 +10,7 @@ import ./promises {
   is_combined, is_range_reason, is_reason, is_restricted, is_shifted, is_sliding_minimum, is_sum,
   merge_is_combination, merge_is_restriction, merge_is_sliding_minimum,
 }
+import ./range { is_cut, range_of }
 import ./record { Move }
 import ./split { Favored, Layout, Split }
 import ./story {
@@ -71,6 +73,19 @@ pub inline fn Plan.restrict(edit self, low: Int?, high: Int?) fails Problem {
   }
 
   @story = proof_only(:charged(@story, price))
+}
+
+// The same, for an interval.
+internal fn Plan.keep(edit self, kept: Interval) fails Problem {
+  claim if succeeds {
+    is_cut(@costs.outline(), (old @costs).outline(), range_of(kept))
+  }
+
+  claim if succeeds { @story.is_limited(old @story, kept.low, kept.high) }
+
+  if kept == everywhere { return }
+  @restrict(kept.low, kept.high)
+  proof restriction_is_cut(@costs.outline(), (old @costs).outline(), range_of(kept))
 }
 
 // Makes a move by any amount that `price` allows, and charges that amount's cost.

@@ -6,7 +6,9 @@ import ./step { Axis }
 // An interval whose ends may be of any size, and may cross.
 pub spec data Range { low: Int? = none, high: Int? = none }
 
-pub spec fn range_of(interval: Interval) -> Range { Range { low: interval.low, high: interval.high } }
+pub spec fn range_of(interval: Interval) -> Range {
+  Range { low: interval.low, high: interval.high }
+}
 
 pub spec fn range_along(outline: Outline, axis: Axis) -> Range {
   Range {
@@ -85,6 +87,12 @@ pub spec fn Tangent.touches(self, costs: Outline) -> Bool {
 
 // Just outside each end of `kept`, a curve is at least as steep as any of some slopes.
 pub spec fn is_steep_outside(costs: Outline, kept: Range, slopes: Range) -> Bool {
-  (kept.low is none or kept.low is some(low) and slopes.low is some(least) and Tangent { position: low, slope: least }.touches(costs))
-    and (kept.high is none or kept.high is some(high) and slopes.high is some(most) and Tangent { position: high, slope: most }.touches(costs))
+  (kept.low is none
+      or kept.low is some(low)
+        and slopes.low is some(least)
+        and Tangent { position: low, slope: least }.touches(costs))
+    and (kept.high is none
+      or kept.high is some(high)
+        and slopes.high is some(most)
+        and Tangent { position: high, slope: most }.touches(costs))
 }

@@ -1,17 +1,22 @@
 // Building an ordinary plan from a ledger, as if each pinned place had allowed only its pin.
 import ./choices {
-  Choices, are_merged, choices_of, is_end_pinned, is_narrowed, meets, obeys, lowest_of_costs,
-  pinned_values, merged_costs, pinned_costs, priced_costs,
+  Choices, are_merged, choices_of, is_end_pinned, is_narrowed, meets, narrowed_at, obeys,
+  lowest_of_costs, pinned_values,
 }
 import ./curve { Curve }
-import ./focus { Focus }
-import ./ledger { Ledger, Stage, entry_is_sound }
-import ./outline { Outline, is_within_limit }
+import ./focus { Focus, whole_fits }
+import ./ledger { Ledger, Stage, entry_is_merge, entry_is_sound }
+import ./outline { Amount, Outline, free_range_at, is_within_limit }
 import ./pins { Pins }
 import ./place { Pin }
 import ./plan { Plan }
 import ./problem { Problem }
+import ./range { Range, cut_at, is_cut, range_of }
 import ./record { Path }
+import ./scope {
+  Merge, Scope, cut_in, extent_of, merged_in, pinned_in, priced_in, scope_shrinks, stands_for,
+  lowest_of_slopes, uncut_has_slopes,
+}
 import ./step { Axis }
 import ./story { Account, Story, paid_sizes }
 
@@ -20,15 +25,35 @@ part proofs/replay, proofs/retelling
 // One route's plan, as far as it has been rebuilt.
 type Draft { plan: Plan, stage: Stage }
 
-// Returns the plan that a route had at some stage, less the choices that are out of focus.
-pub fn replay(ledger: Ledger, stage: Stage, pins: Pins, focus: Focus) -> Plan fails Problem {
-  claim if succeeds { is_replay(result, ledger, stage, pins) }
+// Returns the plan that a route had at some stage.
+pub fn replay(ledger: Ledger, stage: Stage, pins: Pins) -> Plan fails Problem {
+  proved require ledger.has_route_of(stage)
+
+  claim if succeeds {
+    is_replay(result, ledger, stage, pins, Scope { axis: :position, range: Range {} })
+  }
+
+  focus = Focus.whole()
+  proof whole_fits(focus, ledger, stage, pins.all())
+  replay_in(focus, ledger, stage, pins)
+}
+
+// The same, less the choices that are out of focus.
+pub fn replay_in(focus: Focus, ledger: Ledger, stage: Stage, pins: Pins) -> Plan fails Problem {
+  proved require focus.fits(ledger, stage, pins.all())
+
+  claim if succeeds {
+    is_replay(result, ledger, stage, pins, focus.scope(stage.at))
+  }
 
   first = stage.at + 1 - ledger.entries[stage.at].size
-  var draft = Draft.new(ledger, Stage { ..stage, at: first }, pins), waiting = List<Draft>()
+  proof entry_is_sound(ledger, stage.at)
+  proof entry_is_sound(ledger, first)
+  var draft = Draft.new(ledger, Stage { ..stage, at: first }, pins, proof_only(focus.scope(first)))
+  var waiting = List<Draft>()
   while draft.stage != stage {
-    invariant is_replay(draft.plan, ledger, draft.stage, pins)
-    invariant every parent in waiting { is_replay(parent.plan, ledger, parent.stage, pins) }
+    invariant first <= draft.stage.at <= stage.at and draft.is_in(focus, ledger, pins)
+    invariant every parent in waiting { parent.is_in(focus, ledger, pins) }
     invariant every k in 1..waiting.size { follows(waiting[k].stage, waiting[k - 1].stage, ledger) }
     invariant waiting.is_empty() or follows(draft.stage, waiting[waiting.size - 1].stage, ledger)
 
@@ -37,7 +62,8 @@ pub fn replay(ledger: Ledger, stage: Stage, pins: Pins, focus: Focus) -> Plan fa
     match ledger.entries[at].operation {
       :start(_, _) => {
         route = draft.stage.route + ledger.entries[at - 1].branches + 1
-        waiting.push(replace(edit draft, Draft.new(ledger, Stage { at, route }, pins)))
+        branch = Draft.new(ledger, Stage { at, route }, pins, proof_only(focus.scope(at)))
+        waiting.push(replace(edit draft, branch))
       }
       :curve(_, _) => draft.merge_curve(ledger, pins, focus)
       :branch(_) => {
@@ -50,9 +76,12 @@ pub fn replay(ledger: Ledger, stage: Stage, pins: Pins, focus: Focus) -> Plan fa
   draft.plan
 }
 
-fn Draft.new(ledger: Ledger, stage: Stage, pins: Pins) -> Draft fails Problem {
+fn Draft.new(ledger: Ledger, stage: Stage, pins: Pins, scope: ProofOnly<Scope>) -> Draft
+    fails Problem {
   claim if succeeds {
-    result.stage == stage and is_replay(result.plan, ledger, stage, pins)
+    result.stage == stage
+      and is_replay(result.plan, ledger, stage, pins, scope)
+      and ledger.entries[stage.at].size == 1
   }
 
   :start(label, costs) = ledger.entries[stage.at].operation else panic("the entry is a start")
@@ -62,101 +91,123 @@ fn Draft.new(ledger: Ledger, stage: Stage, pins: Pins) -> Draft fails Problem {
   pins.narrow_plan(edit plan, stop)
 
   proof entry_is_sound(ledger, stage.at)
-  proof start_is_replayed(start, plan.account(), label, stage.route, pins.all())
+  proof start_is_replayed(start, plan.account(), label, stage.route, pins.all(), scope)
   Draft { plan, stage }
 }
 
 fn Draft.merge_curve(edit self, ledger: Ledger, pins: Pins, focus: Focus) fails Problem {
-  proved require is_replay(@plan, ledger, @stage, pins)
+  proved require @is_in(focus, ledger, pins) and focus.fits_at(ledger, @stage.at + 1, pins.all())
 
   claim if succeeds {
     @stage.at == old @stage.at + 1 and @stage.route == old @stage.route
   }
 
-  claim if succeeds { is_replay(@plan, ledger, @stage, pins) }
+  claim if succeeds { @is_in(focus, ledger, pins) }
 
-  spec (own, told) = (@plan.account(), ledger.story_at(@stage))
+  spec own = @plan.account()
   @stage.at += 1
   :curve(axis, curve) = ledger.entries[@stage.at].operation else panic("the entry has a curve")
-  proof entry_is_sound(ledger, @stage.at)
-  var price: Curve = copy curve.value
-  focus.narrow_curve(edit price, @stage)
-  if axis == :position {
-    @plan.add(price)
-    proof charge_is_replayed(own, @plan.account(), told, curve.outline(), @stage.route, pins.all())
-    return
+  proof entry_is_merge(ledger, @stage.at, pins.all())
+  kept = focus.kept(curve.value, @stage)
+  var costs: Curve = copy curve.value
+  costs.keep(kept)
+  spec cut = costs.outline()
+  if axis == :slope { pins.narrow_curve(edit costs, ledger.move(@stage)) }
+  spec taken = costs.outline()
+  if axis == :slope { @plan.combine(costs) } else { @plan.add(costs) }
+  spec merged = @plan.account()
+  if axis == :slope { pins.narrow_plan(edit @plan, ledger.stop(@stage)) }
+
+  spec steps = Merging {
+    own,
+    offered: curve.outline(),
+    kept: range_of(kept),
+    cut,
+    taken,
+    merged,
+    now: @plan.account(),
   }
 
-  pins.narrow_curve(edit price, ledger.move(@stage))
-  spec narrowed = price.outline()
-  @plan.combine(price)
-  spec moved = @plan.account()
-  pins.narrow_plan(edit @plan, ledger.stop(@stage))
-  proof move_is_replayed(
-    own,
-    moved,
-    @plan.account(),
-    told,
-    curve.outline(),
-    narrowed,
-    @stage.route,
-    pins.all(),
-  )
+  proof curve_is_replayed(steps, ledger, @stage.at, pins.all(), focus)
 }
 
 fn Draft.merge_branch(edit self, ledger: Ledger, take branch: Draft, pins: Pins, focus: Focus)
     fails Problem {
-  proved require is_replay(@plan, ledger, @stage, pins) and follows(branch.stage, @stage, ledger)
-  proved require is_replay(branch.plan, ledger, branch.stage, pins)
+  proved require @is_in(focus, ledger, pins) and follows(branch.stage, @stage, ledger)
+  proved require branch.is_in(focus, ledger, pins)
+  proved require focus.fits_at(ledger, branch.stage.at + 1, pins.all())
 
   claim if succeeds {
     @stage.at == (old branch).stage.at + 1 and @stage.route == old @stage.route
   }
 
-  claim if succeeds { is_replay(@plan, ledger, @stage, pins) }
+  claim if succeeds { @is_in(focus, ledger, pins) }
 
-  spec (own, taken) = (@plan.account(), branch.plan.account())
-  spec told = (ledger.story_at(@stage), ledger.story_at(branch.stage))
-  proof entry_is_sound(ledger, @stage.at)
+  spec (own, offered) = (@plan.account(), branch.plan.account())
   @stage.at = branch.stage.at + 1
   :branch(axis) = ledger.entries[@stage.at].operation else panic("the entry takes a branch in")
-  proof entry_is_sound(ledger, @stage.at)
-  focus.narrow_plan(edit branch.plan, @stage)
-  if axis == :position {
-    @plan.add_plan(branch.plan)
-    proof sum_is_replayed(own, taken, @plan.account(), told, @stage.route, pins.all())
-    return
+  proof entry_is_merge(ledger, @stage.at, pins.all())
+  kept = focus.kept(branch.plan.costs, @stage)
+  branch.plan.keep(kept)
+  spec cut = branch.plan.account()
+  if axis == :slope { pins.narrow_plan(edit branch.plan, ledger.move(@stage)) }
+  spec taken = branch.plan.account()
+  if axis == :slope { @plan.combine_plan(branch.plan) } else { @plan.add_plan(branch.plan) }
+  spec merged = @plan.account()
+  if axis == :slope { pins.narrow_plan(edit @plan, ledger.stop(@stage)) }
+
+  spec steps = Merging {
+    own,
+    offered: offered.costs,
+    kept: range_of(kept),
+    cut: cut.costs,
+    taken: taken.costs,
+    merged,
+    now: @plan.account(),
   }
 
-  pins.narrow_plan(edit branch.plan, ledger.move(@stage))
-  spec narrowed = branch.plan.account()
-  @plan.combine_plan(branch.plan)
-  spec moved = @plan.account()
-  pins.narrow_plan(edit @plan, ledger.stop(@stage))
-  proof sharing_is_replayed(
-    own,
-    taken,
-    narrowed,
-    moved,
-    @plan.account(),
-    told,
-    @stage.route,
+  proof branch_is_replayed(
+    steps,
+    offered,
+    cut.story,
+    taken.story,
+    ledger,
+    @stage.at,
     pins.all(),
+    focus,
   )
 }
 
-pub spec fn is_replay(plan: Plan, ledger: Ledger, stage: Stage, pins: Pins) -> Bool {
-  ledger.has_stage(stage)
-    and retells(plan.account(), ledger.story_at(stage), stage.route, pins.all())
+spec fn Draft.is_in(self, focus: Focus, ledger: Ledger, pins: Pins) -> Bool {
+  ledger.has_route_of(@stage) and is_replay(@plan, ledger, @stage, pins, focus.scope(@stage.at))
 }
 
-// A plan's costs are the lowest of every way through a story that obeys some pins, and each of its
-// own routes is one of those ways.
-pub spec fn retells(plan: Account, story: Story, route: Int, pins: [Pin]) -> Bool {
+pub spec fn is_replay(plan: Plan, ledger: Ledger, stage: Stage, pins: Pins, scope: Scope) -> Bool {
+  ledger.has_stage(stage)
+    and retells(plan.account(), ledger.story_at(stage), stage.route, pins.all(), scope)
+}
+
+// Within a scope, a plan's costs are the lowest of every way through a story that obeys some pins.
+// Each of its own routes is one of those ways.
+pub spec fn retells(plan: Account, story: Story, route: Int, pins: [Pin], scope: Scope) -> Bool {
   opaque
 
-  choices_of(story, route, pins).has_costs(plan.costs)
+  stands_for(choices_of(story, route, pins), plan.costs, scope)
     and has_routes_of(plan.story, story, route, pins)
+}
+
+// Each of a plan's routes is a way through a story, and its cheapest are as cheap as any.
+pub spec fn has_best_routes_of(plan: Account, story: Story, pins: [Pin]) -> Bool {
+  opaque
+
+  has_routes_of(plan.story, story, 0, pins) and every end: Amount {
+    not is_lowest(plan.costs, end.value)
+      or choices_of(story, 0, pins).has_lowest_cost(plan.costs.cost(end.value))
+  }
+}
+
+spec fn is_lowest(costs: Outline, end: Int) -> Bool {
+  is_within_limit(end) and costs.allows(end) and not costs.has_cheaper_neighbor(end)
 }
 
 // A route's entries begin just after a stage of the route that will take it in.

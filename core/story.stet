@@ -1,8 +1,8 @@
 // What a plan has been told to do, and what it costs to go through it by some positions. None of
 // this file is compiled.
 import ./outline {
-  Outline, across_bounds, across_grows, balance_is_cheapest, free_range, is_merge, is_within_limit,
-  merge_range, outline_facts, passes_both_ways,
+  Outline, across_bounds, across_grows, balance_is_cheapest, free_range, is_merge, is_usable_range,
+  is_within_limit, merge_range, outline_facts, passes_both_ways,
 }
 import ./promises { is_sum }
 import ./record { Move, Path, Record }
@@ -64,6 +64,11 @@ pub spec fn Story.with_curve(self, axis: Axis, curve: Outline) -> Story {
 
 pub spec fn Story.with_branch(self, axis: Axis, branch: Story) -> Story {
   if axis == :position { :added(self, branch) } else { :combined(self, branch) }
+}
+
+// It's another story, which may have been restricted to a range since.
+pub spec fn Story.is_limited(self, was: Story, low: Int?, high: Int?) -> Bool {
+  self == was or is_usable_range(low, high) and self == :charged(was, free_range(low, high))
 }
 
 pub spec fn Story.move_count(self) -> Int {

@@ -14,7 +14,9 @@ internal fn Curve.keep(edit self, kept: Interval) fails Problem {
 // from there, since an end of the range would be a bend too, which a move could take past the
 // limit.
 internal fn Curve.straighten_outside(edit self, kept: Interval) fails Problem {
-  claim if succeeds { agree_in(@outline(), (old self).outline(), range_of(kept), 0) }
+  claim if succeeds {
+    agree_in(@outline(), (old self).outline(), range_of(kept), 0)
+  }
 
   @keep(kept)
 
@@ -27,7 +29,11 @@ internal fn Curve.straighten_outside(edit self, kept: Interval) fails Problem {
 // Also allows the positions past one end of the range, at the slope that the curve has there.
 fn Curve.go_straight_on(edit self, end: End) fails Problem {
   spec was = (old self).outline()
-  spec rest = if end == :earliest { Range { low: was.first.position } } else { Range { high: was.last.position } }
+  spec rest = if end == :earliest {
+    Range { low: was.first.position }
+  } else {
+    Range { high: was.last.position }
+  }
 
   claim if succeeds { agree_in(@outline(), was, rest, 0) }
 
@@ -53,7 +59,9 @@ internal fn Curve.level(edit self) -> i128 fails Problem {
 }
 
 internal fn Curve.raise(edit self, amount: i128) fails Problem {
-  claim if succeeds { agree_in(@outline(), (old self).outline(), Range {}, -amount) }
+  claim if succeeds {
+    agree_in(@outline(), (old self).outline(), Range {}, -amount)
+  }
 
   flat = Curve.flat(amount)
   spec added = flat.outline()

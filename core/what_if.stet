@@ -9,25 +9,30 @@
 // pile up bends and slopes that the plan itself never had, so they're dropped at each merge.
 import ./choices {
   Choices, Goal, Way, are_merged, best_share, best_share_is_paid, can_share, choices_of,
-  is_narrowed, is_what_if, no_share_is_cheaper, not_reached, pinned_costs, pinned_reach,
-  pinned_values, priced_costs, reached_by, rest_of, sum_at,
+  is_narrowed, is_what_if, no_share_is_cheaper, not_reached, pinned_reach, pinned_values,
+  reached_by, rest_of, sum_at,
 }
 import ./curve { Curve }
 import ./extents { Extents }
 import ./focus { Focus }
 import ./interval { Interval, everywhere }
-import ./ledger { Ledger, Stage, entry_is_sound }
+import ./ledger { Ledger, Stage, entry_is_merge, entry_is_sound }
 import ./outline { Amount, Outline, free_range }
 import ./pins { Pins }
 import ./place { Pin, Place, PlaceKind }
 import ./problem { Problem }
 import ./promises { is_mirrored }
-import ./replay { replay }
+import ./range { Range, agree_in, agreement_at, cut_at, is_cut, range_along, range_of }
+import ./replay { replay, replay_in }
+import ./scope {
+  Scope, extent_of, goal_is_in_extent, has_costs_in, lowest_at, paid_at, pinned_in, priced_in,
+  scope_shrinks,
+}
 import ./step { Axis }
 import ./story { Story }
 import ./sum { Sum }
 
-part proofs/what_if
+part proofs/taking, proofs/what_if
 
 // The ledger has to have the place.
 pub fn costs_by_place(ledger: Ledger, place: Place, pins: Pins) -> Curve fails Problem {
@@ -45,6 +50,7 @@ pub fn costs_by_place(ledger: Ledger, place: Place, pins: Pins) -> Curve fails P
 
 fn search_for(ledger: Ledger, place: Place, pins: Pins, reach: Extents) -> Curve fails Problem {
   spec asked = Question { story: ledger.story(), place, pins: pins.all() }
+  proved require is_reach(reach, ledger, pins)
 
   claim if succeeds {
     is_what_if(result.outline(), ledger.story(), place, pins.all())
@@ -53,138 +59,240 @@ fn search_for(ledger: Ledger, place: Place, pins: Pins, reach: Extents) -> Curve
   // For each position that the stage could have, `outside` has the lowest cost of all the rest,
   // less `base`.
   var stage = ledger.latest(), outside = Curve.between(none, none), base = Sum {}
-  proof search_begins(outside.outline(), asked)
+  proof search_begins(outside_of(outside, base), asked)
   while place != ledger.stop(stage) {
-    invariant surrounds(outside.outline(), ledger.story_at(stage), stage.route, asked)
+    invariant ledger.has_route_of(stage)
+    invariant surrounds(outside_of(outside, base), ledger.story_at(stage), stage.route, asked)
 
     operation = ledger.entries[stage.at].operation
     :curve(axis, _) | :branch(axis) = operation else panic("the place comes after the start")
 
+    spec (story, whole) = (ledger.story_at(stage), outside_of(outside, base))
     reached = reach.of(stage)
     if axis == :slope { outside.straighten_outside(reached) } else { outside.keep(reached) }
+    spec was = outside_of(outside, base)
+    proof search_trims(was, whole, range_of(reached), story, stage.route, asked)
 
-    spec (story, was) = (ledger.story_at(stage), outside.outline())
     if axis == :slope { pins.narrow_curve(edit outside, ledger.stop(stage)) }
-    spec visit = Visit { story, route: stage.route, axis, outside: was, opened: outside.outline() }
+    spec visit = Visit {
+      story,
+      route: stage.route,
+      axis,
+      outside: was,
+      opened: outside_of(outside, base),
+    }
+
     earlier = ledger.earlier(stage)
     proof entry_is_sound(ledger, stage.at)
     proof entry_is_sound(ledger, earlier.at)
+    proof entry_is_merge(ledger, stage.at, asked.pins)
+    proof merge_has_sides(ledger, stage, asked.pins)
 
     is_this_move = axis == :slope and place == ledger.move(stage)
     is_in_branch = operation is :branch(_) and place.route >= ledger.branch(stage).route
     if not is_this_move and not is_in_branch {
       wanted = reach.side(outside.range(), reach.of(earlier), axis)
-      take_side(
-        edit outside,
-        edit base,
-        taken_costs(ledger, stage, pins, reach, wanted),
+      side = taken_costs(ledger, stage, pins, reach, wanted)
+      spec given = side.outline()
+      take_side(edit outside, edit base, side, axis, reach.of(earlier))
+      proof side_is_taken(
+        outside_of(outside, base),
+        visit.opened,
+        visit.taken(asked.pins),
+        given,
         axis,
-        reach.of(earlier),
-        proof_only(visit.taken(asked.pins)),
+        range_of(reach.of(earlier)),
+        range_of(wanted),
       )
-      proof search_goes_back(outside.outline(), visit, asked)
+      proof search_goes_back(outside_of(outside, base), range_of(reach.of(earlier)), visit, asked)
       stage = earlier
       continue
     }
 
     taken = reach.taken(ledger, stage, pins)
     wanted = reach.side(outside.range(), taken, axis)
-    take_side(
-      edit outside,
-      edit base,
-      costs_of(ledger, earlier, pins, reach, wanted),
+    side = costs_of(ledger, earlier, pins, reach, wanted)
+    spec given = side.outline()
+    take_side(edit outside, edit base, side, axis, taken)
+    spec shared = outside_of(outside, base)
+    proof side_is_taken(
+      shared,
+      visit.opened,
+      visit.own(asked.pins),
+      given,
       axis,
-      taken,
-      proof_only(visit.own(asked.pins)),
+      range_of(taken),
+      range_of(wanted),
     )
-    spec shared = outside.outline()
     if is_this_move {
       price = taken_costs(ledger, stage, pins, reach, outside.range())
-      return total_of(outside, edit base, price)
+      spec paid = price.outline()
+      total = total_of(outside, edit base, price)
+      proof search_finds_move(total.outline(), shared, paid, range_of(taken), visit, asked)
+      return total
     }
 
     if axis == :slope { pins.narrow_curve(edit outside, ledger.move(stage)) }
     stage = ledger.branch(stage)
-    proof search_enters(outside.outline(), shared, ledger.story_at(stage), visit, asked)
+    proof search_enters(
+      outside_of(outside, base),
+      shared,
+      range_of(taken),
+      ledger.story_at(stage),
+      visit,
+      asked,
+    )
   }
 
   inside = costs_of(ledger, stage, pins, reach, outside.range())
-  total_of(outside, edit base, inside)
+  spec (story, was, paid) = (ledger.story_at(stage), outside_of(outside, base), inside.outline())
+  total = total_of(outside, edit base, inside)
+  proof search_finds_stop(total.outline(), was, paid, story, stage.route, asked)
+  total
 }
 
 fn total_of(take outside: Curve, edit base: Sum, take inside: Curve) -> Curve fails Problem {
-  base.add(inside.level())
-  outside.add(inside)
-  base.add(outside.level())
+  spec was = outside_of(old outside, old base)
+  spec paid = (old inside).outline()
+
+  claim if succeeds { is_total(result.outline(), was, paid) }
+
+  take_side(edit outside, edit base, inside, :position, everywhere)
+  spec level = outside_of(outside, base)
   outside.raise(base.total())
+  proof total_is_raised(outside.outline(), level, was, paid)
   outside
 }
 
 // Given the costs outside a merge and those of one side, finds the costs outside the other side.
 // They're right at the positions that that side has `reached`.
-fn take_side(
-  edit outside: Curve,
-  edit base: Sum,
-  take costs: Curve,
-  axis: Axis,
-  reached: Interval,
-  side: ProofOnly<Choices>,
-) fails Problem {
-  spec was = (old outside).outline()
+fn take_side(edit outside: Curve, edit base: Sum, take costs: Curve, axis: Axis, reached: Interval)
+    fails Problem {
+  spec was = outside_of(old outside, old base)
   spec given = (old costs).outline()
-  proved require side.has_costs(given)
 
-  claim if succeeds { took_side(outside.outline(), was, side, axis) }
+  claim if succeeds {
+    took_costs(outside_of(outside, base), was, given, axis, range_of(reached))
+  }
 
-  base.add(costs.level())
-  if axis == :position { outside.add(costs) } else { undo_move(edit outside, costs, reached) }
+  drop = costs.level()
+  spec level = costs.outline()
+  if axis == :position {
+    outside.add(costs)
+    proof sum_is_taken(outside.outline(), was.costs, level, range_of(reached))
+  } else {
+    undo_move(edit outside, costs, reached)
+  }
+
+  spec merged = outside.outline()
+  base.add(drop)
   base.add(outside.level())
+  proof levels_are_restored(
+    outside_of(outside, base),
+    merged,
+    was,
+    level,
+    given,
+    drop,
+    axis,
+    range_of(reached),
+  )
 }
 
 fn undo_move(edit outside: Curve, take costs: Curve, reached: Interval) fails Problem {
-  costs.straighten_outside(outside.range().plus(reached.mirrored()))
+  spec was = (old outside).outline()
+  spec given = (old costs).outline()
+
+  claim if succeeds {
+    took_curve(outside.outline(), was, given, :slope, range_of(reached))
+  }
+
+  wanted = outside.range().plus(reached.mirrored())
+  costs.straighten_outside(wanted)
+  spec side = costs.outline()
 
   // The other side's position is the merge's, less this side's, so one curve has to be mirrored.
   // That goes through all of its bends, so it's done to the smaller.
   if costs.is_long_beside(outside) {
-    costs.combine(outside.mirrored())
+    turned = outside.mirrored()
+    spec mirror = turned.outline()
+    costs.combine(turned)
+    spec merged = costs.outline()
     costs.keep(reached.mirrored())
     outside = costs.mirrored()
+    proof mirrored_move_is_taken(
+      outside.outline(),
+      was,
+      side,
+      mirror,
+      merged,
+      costs.outline(),
+      range_of(reached),
+    )
   } else {
-    outside.combine(costs.mirrored())
+    turned = costs.mirrored()
+    spec mirror = turned.outline()
+    outside.combine(turned)
+    proof move_is_taken(outside.outline(), was, side, mirror, range_of(reached))
   }
+
+  proof straight_side_is_taken(
+    outside.outline(),
+    was,
+    side,
+    given,
+    range_of(reached),
+    range_of(wanted),
+  )
 }
 
 // Returns a stage's costs, which are only sure to be right where they're `wanted`.
 fn costs_of(ledger: Ledger, stage: Stage, pins: Pins, reach: Extents, wanted: Interval) -> Curve
     fails Problem {
+  proved require is_reach(reach, ledger, pins) and ledger.has_route_of(stage)
+
+  spec choices = ledger.choices(stage.at, pins.all())
   claim if succeeds {
-    ledger.has_stage(stage) and ledger.choices(stage, pins.all()).has_costs(result.outline())
+    has_costs_in(choices, result.outline(), at_positions(range_of(wanted)))
   }
 
-  plan = replay(ledger, stage, pins, Focus.whole()) catch :overflow {
+  plan = replay(ledger, stage, pins) catch :overflow {
     // Pins can pile up penalties at positions that a later limit rules out. Those aren't cut off to
     // begin with, since a range with ends keeps every bend of each price.
-    replay(ledger, stage, pins, Focus.new(ledger, stage, pins, reach, wanted))
+    focus = Focus.new(ledger, stage, pins, reach, wanted)
+    return replay_in(focus, ledger, stage, pins).costs
   }
 
+  proof scope_shrinks(
+    choices,
+    plan.costs.outline(),
+    at_positions(Range {}),
+    at_positions(range_of(wanted)),
+  )
   plan.costs
 }
 
-// Returns the costs that a merge took in, which are a penalty's, a price's or a branch's.
+// The same, for the costs that a merge took in, which are a penalty's, a price's or a branch's.
 fn taken_costs(ledger: Ledger, stage: Stage, pins: Pins, reach: Extents, wanted: Interval) -> Curve
     fails Problem {
-  proved require ledger.has_stage(stage) and ledger.story_at(stage) is not :start(_, _)
+  proved require is_reach(reach, ledger, pins) and ledger.has_route_of(stage)
+  proved require ledger.story_at(stage) is not :start(_, _)
 
   spec taken = taken_by(ledger.story_at(stage), stage.route, pins.all())
-  claim if succeeds { taken.has_costs(result.outline()) }
+  claim if succeeds {
+    has_costs_in(taken, result.outline(), at_positions(range_of(wanted)))
+  }
+
+  proof entry_is_sound(ledger, stage.at)
+  proof entry_is_merge(ledger, stage.at, pins.all())
+  proof merge_has_sides(ledger, stage, pins.all())
 
   operation = ledger.entries[stage.at].operation
   is_move = operation is :curve(:slope, _) | :branch(:slope)
+  ends = if is_move { pins.narrowed(wanted, ledger.move(stage), :position) } else { wanted }
   var costs: Curve = if operation is :curve(_, curve) {
     copy curve.value
   } else {
-    ends = if is_move { pins.narrowed(wanted, ledger.move(stage), :position) } else { wanted }
     costs_of(ledger, ledger.branch(stage), pins, reach, ends)
   }
 
@@ -192,11 +300,9 @@ fn taken_costs(ledger: Ledger, stage: Stage, pins: Pins, reach: Extents, wanted:
   if is_move { pins.narrow_curve(edit costs, ledger.move(stage)) }
 
   proof {
-    entry_is_sound(ledger, stage.at)
-    entry_is_sound(ledger, stage.at - 1 - ledger.entries[stage.at - 1].size)
-    priced_costs(offered)
-    if taken is :pinned(free, values) and operation is :curve(:slope, _) | :branch(:slope) {
-      pinned_costs(free, values, offered, costs.outline())
+    priced_in(offered, at_positions(range_of(ends)))
+    if is_move and taken is :pinned(free, values) {
+      pinned_in(free, values, costs.outline(), offered, at_positions(range_of(wanted)))
     }
   }
 

@@ -147,44 +147,6 @@ pub proof fn priced_costs(costs: Outline) {
   claim choices.has_costs(costs)
 }
 
-pub proof fn pinned_costs(free: Choices, pinned: [Int], was: Outline, now: Outline) {
-  require free.has_costs(was), is_narrowed(now, was, pinned)
-
-  spec choices = Choices.pinned(free, pinned)
-  claim choices.has_costs(now)
-}
-
-pub proof fn merged_costs(
-  axis: Axis,
-  own: Choices,
-  taken: Choices,
-  a: Outline,
-  b: Outline,
-  now: Outline,
-) {
-  require own.has_costs(a), taken.has_costs(b), are_merged(now, a, b, axis)
-
-  spec choices = Choices.merged(axis, own, taken)
-  claim choices.has_costs(now)
-
-  prove every goal: Goal {
-    choices.can_reach(goal.value, goal.budget) == now.affords(goal.value, goal.budget)
-  } by {
-    if now.affords(goal.value, goal.budget) {
-      spec value = best_share(now, a, b, axis, goal.value)
-      spec best = Goal { value, budget: b.cost(value) }
-      best_share_is_paid(now, a, b, axis, goal.value)
-      reached_by(axis, own, taken, goal, best)
-    } else {
-      prove every share: Goal { not can_share(axis, own, taken, goal, share) } by {
-        no_share_is_cheaper(now, a, b, axis, goal.value, share.value)
-      }
-
-      not_reached(axis, own, taken, goal)
-    }
-  }
-}
-
 pub proof fn lowest_of_costs(choices: Choices, costs: Outline, best: Int) {
   require choices.has_costs(costs), costs.is_valid(), is_within_limit(best), costs.allows(best)
   require not costs.has_cheaper_neighbor(best)

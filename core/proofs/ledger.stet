@@ -51,3 +51,48 @@ proof fn one_more_waits(ledger: Ledger, waiting: [Stage], stage: Stage) {
   claim routes_left(ledger, waiting + [stage])
     == ledger.story_at(stage).routes() + routes_left(ledger, waiting)
 }
+
+// An entry's choices are those of its merge, whose sides are on the routes that the code finds.
+pub proof fn entry_is_merge(ledger: Ledger, at: Int, pins: [Pin]) {
+  require 0 <= at < ledger.entries.size
+
+  spec (entry, route) = (ledger.entries[at], ledger.route_at(at))
+  claim (ledger.merge_at(at, pins) is none) == (entry.operation is :start(_, _))
+  claim if ledger.merge_at(at, pins) is some(merge) {
+    0 < at
+      and at - entry.size < ledger.before(at) < at
+      and 0 <= ledger.before(at)
+      and ledger.choices(at, pins) == merge.choices()
+      and ledger.route_at(ledger.before(at)) == route
+  }
+
+  claim if entry.operation is :branch(_) {
+    ledger.route_at(at - 1) == route + ledger.entries[ledger.before(at)].branches + 1
+  }
+
+  claim if entry.operation is :start(_, costs) {
+    entry.moves == 0
+      and ledger.choices(at, pins)
+        == :pinned(:priced(costs.outline()), pinned_values(pins, :stop, 0, route))
+  }
+
+  entry_is_sound(ledger, at)
+  if entry.operation is not :start(_, _) {
+    entry_is_sound(ledger, at - 1)
+    entry_is_sound(ledger, ledger.before(at))
+  }
+}
+
+// The entries of a stage include all those of each stage within it.
+pub proof fn entries_are_nested(ledger: Ledger, outer: Int, inner: Int) {
+  require 0 <= inner <= outer < ledger.entries.size, outer - ledger.entries[outer].size < inner
+  decreases outer
+  claim outer - ledger.entries[outer].size <= inner - ledger.entries[inner].size
+
+  entry_is_sound(ledger, outer)
+  if inner < outer {
+    spec before = ledger.before(outer)
+    entry_is_sound(ledger, before)
+    entries_are_nested(ledger, if inner <= before { before } else { outer - 1 }, inner)
+  }
+}

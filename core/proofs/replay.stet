@@ -5,124 +5,183 @@ spec fn is_pinned(now: Account, was: Account, pinned: [Int]) -> Bool {
   is_narrowed(now.costs, was.costs, pinned) and is_end_pinned(now.story, was.story, pinned)
 }
 
-proof fn start_is_replayed(start: Account, now: Account, label: Int, route: Int, pins: [Pin]) {
+proof fn start_is_replayed(
+  start: Account,
+  now: Account,
+  label: Int,
+  route: Int,
+  pins: [Pin],
+  scope: Scope,
+) {
   spec stop = pinned_values(pins, :stop, 0, route)
 
-  require start.story == :start(label, start.costs), is_pinned(now, start, stop)
+  require start.story == :start(label, start.costs),
+    start.costs.is_valid(),
+    is_pinned(now, start, stop)
 
-  claim retells(now, start.story, route, pins)
+  claim retells(now, start.story, route, pins, scope)
 
   start_is_retold(now.story, start.story, route, pins)
-  priced_costs(start.costs)
+  priced_in(start.costs, scope.pinned(stop))
+  pinned_in(:priced(start.costs), stop, now.costs, start.costs, scope)
 }
 
-proof fn charge_is_replayed(
+// The costs that are `offered` to a plan are `cut` by the focus, and then narrowed by the move's
+// pins before they're `taken`. The `merged` plan is narrowed by the stop's pins.
+spec data Merging {
   own: Account,
+  offered: Outline,
+  kept: Range,
+  cut: Outline,
+  taken: Outline,
+  merged: Account,
   now: Account,
-  told: Story,
-  penalty: Outline,
-  route: Int,
-  pins: [Pin],
-) {
-  require retells(own, told, route, pins)
-  require are_merged(now.costs, own.costs, penalty, :position),
-    now.story == :charged(own.story, penalty)
-  claim retells(now, :charged(told, penalty), route, pins)
+}
 
-  priced_costs(penalty)
-  merged_costs(
-    :position,
-    choices_of(told, route, pins),
-    :priced(penalty),
-    own.costs,
-    penalty,
-    now.costs,
+spec fn Merging.makes(self, merge: Merge, window: Scope) -> Bool {
+  @offered.is_valid()
+    and @cut.is_valid()
+    and is_cut(@cut, @offered, @kept)
+    and window.is_kept_by(@kept, @offered)
+    and are_merged(@merged.costs, @own.costs, @taken, merge.axis)
+    and if merge.axis == :position {
+      merge.move.size == 0 and merge.stop.size == 0 and @taken == @cut and @now == @merged
+    } else {
+      is_narrowed(@taken, @cut, merge.move) and is_pinned(@now, @merged, merge.stop)
+    }
+}
+
+proof fn merge_has_costs(steps: Merging, merge: Merge, scope: Scope, window: Scope) {
+  spec needed = merge.offered_scope(scope)
+
+  require steps.makes(merge, window), window.axis == scope.axis
+  require window.range.includes(if merge.axis == scope.axis { needed.range } else { Range {} })
+  require stands_for(merge.own, steps.own.costs, merge.own_scope(scope))
+  require stands_for(merge.offered, steps.offered, needed)
+
+  claim stands_for(merge.choices(), steps.now.costs, scope)
+
+  spec whole = scope.pinned(merge.stop)
+  cut_in(merge.offered, steps.cut, steps.offered, steps.kept, needed, window)
+  if merge.axis != scope.axis {
+    uncut_has_slopes(steps.cut, steps.offered, extent_of(merge.offered, :slope))
+  }
+
+  if merge.axis == :slope {
+    pinned_in(
+      merge.offered,
+      merge.move,
+      steps.taken,
+      steps.cut,
+      whole.side(extent_of(merge.own, scope.axis), :slope),
+    )
+  }
+
+  merged_in(
+    merge.axis,
+    merge.own,
+    merge.taken(),
+    steps.own.costs,
+    steps.taken,
+    steps.merged.costs,
+    whole,
   )
+  if merge.axis == :slope {
+    pinned_in(
+      :merged(:slope, merge.own, merge.taken()),
+      merge.stop,
+      steps.now.costs,
+      steps.merged.costs,
+      scope,
+    )
+  }
 }
 
-proof fn move_is_replayed(
-  own: Account,
-  moved: Account,
-  now: Account,
-  told: Story,
-  price: Outline,
-  narrowed: Outline,
-  route: Int,
-  pins: [Pin],
-) {
-  spec move = pinned_values(pins, :move, told.move_count() + 1, route)
-  spec stop = pinned_values(pins, :stop, told.move_count() + 1, route)
-
-  require retells(own, told, route, pins), is_narrowed(narrowed, price, move)
-  require are_merged(moved.costs, own.costs, narrowed, :slope)
-  require moved.story == :moved(own.story, narrowed), is_pinned(now, moved, stop)
-
-  claim retells(now, :moved(told, price), route, pins)
-
-  spec (earlier, amounts) = (choices_of(told, route, pins), Choices.pinned(:priced(price), move))
-  move_is_retold(own.story, now.story, told, price, narrowed, route, pins)
-  priced_costs(price)
-  pinned_costs(:priced(price), move, price, narrowed)
-  merged_costs(:slope, earlier, amounts, own.costs, narrowed, moved.costs)
+spec fn retells_entry(plan: Account, ledger: Ledger, at: Int, pins: [Pin], focus: Focus) -> Bool {
+  entry = ledger.entries.get(at) else return false
+  retells(plan, entry.story, ledger.route_at(at), pins, focus.scope(at))
 }
 
-proof fn sum_is_replayed(
-  own: Account,
-  taken: Account,
-  now: Account,
-  told: (Story, Story),
-  route: Int,
-  pins: [Pin],
-) {
-  spec next = route + told.0.branch_count() + 1
+proof fn curve_is_replayed(steps: Merging, ledger: Ledger, at: Int, pins: [Pin], focus: Focus) {
+  require 0 <= at < ledger.entries.size, focus.fits_at(ledger, at, pins)
+  require ledger.entries[at].operation is :curve(_, curve) and curve.outline() == steps.offered
+  require ledger.merge_at(at, pins) is some(made)
+    and steps.makes(made, focus.window(at))
+    and steps.merged.story == steps.own.story.with_curve(made.axis, steps.taken)
+  require retells_entry(steps.own, ledger, at - 1, pins, focus)
+  claim retells_entry(steps.now, ledger, at, pins, focus)
 
-  require retells(own, told.0, route, pins), retells(taken, told.1, next, pins)
-  require are_merged(now.costs, own.costs, taken.costs, :position)
-  require now.story == :added(own.story, taken.story)
-
-  claim retells(now, :added(told.0, told.1), route, pins)
-
-  spec (earlier, ends) = (choices_of(told.0, route, pins), choices_of(told.1, next, pins))
-  branch_is_retold(own.story, taken.story, taken.story, now.story, told, :position, route, pins)
-  merged_costs(:position, earlier, ends, own.costs, taken.costs, now.costs)
+  entry_is_sound(ledger, at)
+  entry_is_merge(ledger, at, pins)
+  spec (told, route, scope) = (ledger.entries[at - 1].story, ledger.route_at(at), focus.scope(at))
+  if ledger.merge_at(at, pins) is some(merge) {
+    scope_shrinks(merge.own, steps.own.costs, focus.scope(at - 1), merge.own_scope(scope))
+    priced_in(steps.offered, merge.offered_scope(scope))
+    merge_has_costs(steps, merge, scope, focus.window(at))
+    if merge.axis == :slope {
+      move_is_retold(steps, told, route, pins)
+    } else {
+      charge_is_retold(steps, told, route, pins)
+    }
+  }
 }
 
-proof fn sharing_is_replayed(
-  own: Account,
-  taken: Account,
-  narrowed: Account,
-  moved: Account,
-  now: Account,
-  told: (Story, Story),
-  route: Int,
+proof fn branch_is_replayed(
+  steps: Merging,
+  offered: Account,
+  cut: Story,
+  taken: Story,
+  ledger: Ledger,
+  at: Int,
   pins: [Pin],
+  focus: Focus,
 ) {
-  spec next = route + told.0.branch_count() + 1
-  spec move = pinned_values(pins, :move, told.0.move_count() + 1, route)
-  spec stop = pinned_values(pins, :stop, told.0.move_count() + 1, route)
+  require 0 < at < ledger.entries.size, focus.fits_at(ledger, at, pins)
+  require ledger.entries[at].operation is :branch(_), offered.costs == steps.offered
+  require cut.is_limited(offered.story, steps.kept.low, steps.kept.high)
+  require ledger.merge_at(at, pins) is some(made)
+    and steps.makes(made, focus.window(at))
+    and is_end_pinned(taken, cut, made.move)
+    and steps.merged.story == steps.own.story.with_branch(made.axis, taken)
+  require retells_entry(steps.own, ledger, ledger.before(at), pins, focus)
+  require retells_entry(offered, ledger, at - 1, pins, focus)
+  claim retells_entry(steps.now, ledger, at, pins, focus)
 
-  require retells(own, told.0, route, pins), retells(taken, told.1, next, pins)
-  require is_pinned(narrowed, taken, move),
-    are_merged(moved.costs, own.costs, narrowed.costs, :slope)
-  require moved.story == :combined(own.story, narrowed.story), is_pinned(now, moved, stop)
-
-  claim retells(now, :combined(told.0, told.1), route, pins)
-
-  spec (earlier, ends) = (choices_of(told.0, route, pins), choices_of(told.1, next, pins))
-  branch_is_retold(own.story, taken.story, narrowed.story, now.story, told, :slope, route, pins)
-  pinned_costs(ends, move, taken.costs, narrowed.costs)
-  merged_costs(:slope, earlier, :pinned(ends, move), own.costs, narrowed.costs, moved.costs)
+  spec (before, route, scope) = (ledger.before(at), ledger.route_at(at), focus.scope(at))
+  entry_is_sound(ledger, at)
+  entry_is_sound(ledger, before)
+  entry_is_merge(ledger, at, pins)
+  spec told: (Story, Story) = (ledger.entries[before].story, ledger.entries[at - 1].story)
+  if ledger.merge_at(at, pins) is some(merge) {
+    scope_shrinks(merge.own, steps.own.costs, focus.scope(before), merge.own_scope(scope))
+    scope_shrinks(merge.offered, offered.costs, focus.scope(at - 1), merge.offered_scope(scope))
+    merge_has_costs(steps, merge, scope, focus.window(at))
+    limit_is_retold(cut, offered.story, steps.kept, told.1, ledger.route_at(at - 1), pins)
+    branch_is_retold(steps.own.story, cut, taken, steps.now.story, told, merge.axis, route, pins)
+  }
 }
 
 // A curve's lowest cost is also the lowest of the choices that it stands for.
-pub proof fn replay_is_lowest(plan: Account, story: Story, pins: [Pin], end: Int) {
-  require retells(plan, story, 0, pins), plan.costs.is_valid()
-  claim choices_of(story, 0, pins).has_costs(plan.costs)
-  claim if is_within_limit(end)
-      and plan.costs.allows(end)
-      and not plan.costs.has_cheaper_neighbor(end) {
-    choices_of(story, 0, pins).has_lowest_cost(plan.costs.cost(end))
+pub proof fn replay_is_lowest(plan: Account, story: Story, pins: [Pin], scope: Scope) {
+  require retells(plan, story, 0, pins, scope), plan.costs.is_valid()
+  require if scope.axis == :position { scope.range == Range {} } else { scope.range.has(0) }
+
+  spec choices = choices_of(story, 0, pins)
+  claim if scope.axis == :position { choices.has_costs(plan.costs) }
+  claim has_best_routes_of(plan, story, pins)
+
+  prove every end: Amount {
+    if is_lowest(plan.costs, end.value) { choices.has_lowest_cost(plan.costs.cost(end.value)) }
   } by {
-    lowest_of_costs(choices_of(story, 0, pins), plan.costs, end)
+    if scope.axis == :position {
+      lowest_of_costs(choices, plan.costs, end.value)
+    } else {
+      lowest_of_slopes(choices, plan.costs, scope.range, end.value)
+    }
   }
+}
+
+pub proof fn best_route_is_lowest(plan: Account, story: Story, pins: [Pin], end: Amount) {
+  require has_best_routes_of(plan, story, pins), is_lowest(plan.costs, end.value)
+  claim choices_of(story, 0, pins).has_lowest_cost(plan.costs.cost(end.value))
 }

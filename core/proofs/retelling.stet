@@ -70,20 +70,47 @@ proof fn start_is_retold(now: Story, start: Story, route: Int, pins: [Pin]) {
   claim has_routes_of(now, start, route, pins)
 }
 
-proof fn move_is_retold(
-  own: Story,
+proof fn limit_is_retold(
   now: Story,
+  was: Story,
+  kept: Range,
   told: Story,
-  price: Outline,
-  narrowed: Outline,
   route: Int,
   pins: [Pin],
 ) {
+  require has_routes_of(was, told, route, pins), now.is_limited(was, kept.low, kept.high)
+  claim has_routes_of(now, told, route, pins)
+
+  if now != was {
+    prove every routes: Routes, pin: Pin { passes_on(now, told, route, pins, routes, pin) } by {
+      free_range_at(kept.low, kept.high, routes.positions.last() else 0)
+      routes_pass_on(was, told, route, pins, routes, pin)
+    }
+  }
+}
+
+proof fn charge_is_retold(steps: Merging, told: Story, route: Int, pins: [Pin]) {
+  require has_routes_of(steps.own.story, told, route, pins),
+    is_cut(steps.cut, steps.offered, steps.kept)
+
+  spec (now, story) =
+    (Story.charged(steps.own.story, steps.cut), Story.charged(told, steps.offered))
+  claim has_routes_of(now, story, route, pins)
+
+  prove every routes: Routes, pin: Pin { passes_on(now, story, route, pins, routes, pin) } by {
+    cut_at(steps.cut, steps.offered, steps.kept, Amount { value: routes.positions.last() else 0 })
+    routes_pass_on(steps.own.story, told, route, pins, routes, pin)
+  }
+}
+
+proof fn move_is_retold(steps: Merging, told: Story, route: Int, pins: [Pin]) {
+  spec (own, now, price) = (steps.own.story, steps.now.story, steps.offered)
   spec move = pinned_values(pins, :move, told.move_count() + 1, route)
   spec stop = pinned_values(pins, :stop, told.move_count() + 1, route)
 
-  require has_routes_of(own, told, route, pins), is_narrowed(narrowed, price, move)
-  require is_end_pinned(now, :moved(own, narrowed), stop)
+  require has_routes_of(own, told, route, pins), is_cut(steps.cut, price, steps.kept)
+  require is_narrowed(steps.taken, steps.cut, move),
+    is_end_pinned(now, :moved(own, steps.taken), stop)
 
   spec story = Story.moved(told, price)
   claim has_routes_of(now, story, route, pins)
@@ -93,6 +120,9 @@ proof fn move_is_retold(
     pin_is_listed(pins, pin)
     if positions.size > 1 {
       spec before = positions[..positions.size - 1]
+      spec amount = Amount { value: positions[positions.size - 1] - positions[positions.size - 2] }
+      narrowed_at(steps.taken, steps.cut, move, amount)
+      cut_at(steps.cut, price, steps.kept, amount)
       routes_pass_on(own, told, route, pins, Routes { ..routes, positions: before }, pin)
     }
   }
@@ -144,7 +174,7 @@ pub proof fn replay_is_obeyed(
   positions: [Int],
   branches: [Path],
 ) {
-  require retells(plan, story, 0, pins), plan.story.paid(positions, branches) is not none
+  require has_best_routes_of(plan, story, pins), plan.story.paid(positions, branches) is not none
   claim story.paid(positions, branches) == plan.story.paid(positions, branches)
   claim every pin in pins { meets(pin, 0, positions, branches) }
 }

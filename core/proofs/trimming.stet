@@ -26,7 +26,9 @@ proof fn ray_is_unused(now: Outline, was: Outline, ray: Outline) {
   require ray.covers(:slope, was.first.slope), ray.covers(:slope, was.last.slope)
   claim agree_in(now, was, range_along(was, :position), 0)
 
-  prove every x: Amount { if was.allows(x.value) { is_lowered_at(now, was, x, 0) } } by {
+  prove every x: Amount {
+    if was.allows(x.value) { is_lowered_at(now, was, x, 0) }
+  } by {
     spec slope = was.across(:position, x.value)
     facts_at(was, :position, x.value)
     facts_at(ray, :slope, slope)

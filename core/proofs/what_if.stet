@@ -4,25 +4,46 @@ part of what_if
 
 spec data Question { story: Story, place: Place, pins: [Pin] }
 
+spec fn is_reach(reach: Extents, ledger: Ledger, pins: Pins) -> Bool {
+  reach.axis == :position and reach.are_for(ledger, pins)
+}
+
+spec fn at_positions(range: Range) -> Scope { Scope { axis: :position, range } }
+
+// A curve, with an amount of any size that's added to each of its costs.
+spec data Outside { costs: Outline, base: Int = 0 }
+
+spec fn outside_of(costs: Curve, base: Sum) -> Outside {
+  Outside { costs: costs.outline(), base: base.value() }
+}
+
+spec fn Outside.allows(self, x: Int) -> Bool { @costs.allows(x) }
+
+spec fn Outside.cost(self, x: Int) -> Int { @costs.cost(x) + @base }
+
+spec fn Outside.is_narrowed(self, was: Outside, pinned: [Int]) -> Bool {
+  @base == was.base and is_narrowed(@costs, was.costs, pinned)
+}
+
 // Some value of the choices is within the budget, once the costs outside are paid too.
-spec fn can_total(choices: Choices, outside: Outline, budget: Int) -> Bool {
+spec fn can_total(choices: Choices, outside: Outside, budget: Int) -> Bool {
   opaque
 
   any end: Amount { totals_at(choices, outside, budget, end) }
 }
 
-spec fn totals_at(choices: Choices, outside: Outline, budget: Int, end: Amount) -> Bool {
+spec fn totals_at(choices: Choices, outside: Outside, budget: Int, end: Amount) -> Bool {
   outside.allows(end.value) and choices.can_reach(end.value, budget - outside.cost(end.value))
 }
 
-spec fn surrounds(outside: Outline, story: Story, route: Int, asked: Question) -> Bool {
+spec fn surrounds(outside: Outside, story: Story, route: Int, asked: Question) -> Bool {
   opaque
 
   every extra: Pin, budget: Amount { agrees(outside, story, route, asked, extra, budget.value) }
 }
 
 spec fn agrees(
-  outside: Outline,
+  outside: Outside,
   story: Story,
   route: Int,
   asked: Question,
@@ -34,46 +55,53 @@ spec fn agrees(
       == can_total(choices_of(story, route, asked.pins + [extra]), outside, budget)
 }
 
-// The costs outside have taken in one side of a merge.
-spec fn took_side(now: Outline, was: Outline, side: Choices, axis: Axis) -> Bool {
+// The costs outside have taken in one side of a merge, for any other side that's within reach.
+spec fn took_side(now: Outside, was: Outside, side: Choices, axis: Axis, reach: Range) -> Bool {
   opaque
 
   every kept: Choices, budget: Amount {
-    can_total(:merged(axis, kept, side), was, budget.value) == can_total(kept, now, budget.value)
+    not reach.includes(extent_of(kept, :position))
+      or can_total(:merged(axis, kept, side), was, budget.value)
+        == can_total(kept, now, budget.value)
   }
 }
 
 proof fn side_is_taken(
-  now: Outline,
-  was: Outline,
+  now: Outside,
+  was: Outside,
   side: Choices,
   costs: Outline,
-  turned: Outline,
   axis: Axis,
+  reach: Range,
+  wanted: Range,
 ) {
-  require side.has_costs(costs), are_merged(now, was, turned, axis)
-  require if axis == :position { turned == costs } else { is_mirrored(turned, costs) }
-  claim took_side(now, was, side, axis)
+  require has_costs_in(side, costs, at_positions(wanted)), took_costs(now, was, costs, axis, reach)
+  require wanted.includes(at_positions(range_along(was.costs, :position)).side(reach, axis).range)
+  claim took_side(now, was, side, axis, reach)
 
-  spec sign = if axis == :position { 1 } else { -1 }
   prove every kept: Choices, budget: Amount {
-    can_total(:merged(axis, kept, side), was, budget.value) == can_total(kept, now, budget.value)
+    if reach.includes(extent_of(kept, :position)) {
+      can_total(:merged(axis, kept, side), was, budget.value) == can_total(kept, now, budget.value)
+    }
   } by {
     spec merged = Choices.merged(axis, kept, side)
     prove every end: Amount {
       if totals_at(kept, now, budget.value, end) { can_total(merged, was, budget.value) }
     } by {
-      spec best = best_share(now, was, turned, axis, end.value)
-      spec whole = rest_of(end.value, best, axis)
-      best_share_is_paid(now, was, turned, axis, end.value)
-      spec share = Goal { value: sign * best, budget: turned.cost(best) }
-      reached_by(
-        axis,
-        kept,
-        side,
-        Goal { value: whole, budget: budget.value - was.cost(whole) },
-        share,
-      )
+      goal_is_in_extent(kept, Goal { value: end.value, budget: budget.value - now.cost(end.value) })
+      taken_at(now, was, costs, axis, reach, end, end)
+      prove every share: Amount {
+        if cost_by(was, costs, axis, end, share) == now.cost(end.value) {
+          can_total(merged, was, budget.value)
+        }
+      } by {
+        spec whole = whole_of(end, share, axis)
+        spec goal = Goal { value: whole, budget: budget.value - was.cost(whole) }
+        spec paid = Goal { value: share.value, budget: costs.cost(share.value) }
+        paid_at(side, costs, paid)
+        reached_by(axis, kept, side, goal, paid)
+        prove totals_at(merged, was, budget.value, Amount { value: whole })
+      }
     }
 
     if not can_total(kept, now, budget.value) {
@@ -81,8 +109,11 @@ proof fn side_is_taken(
         spec goal = Goal { value: end.value, budget: budget.value - was.cost(end.value) }
         if was.allows(end.value) {
           prove every share: Goal { not can_share(axis, kept, side, goal, share) } by {
-            spec rest = rest_of(end.value, share.value, axis)
-            no_share_is_cheaper(now, was, turned, axis, rest, sign * share.value)
+            spec rest = Amount { value: rest_of(end.value, share.value, axis) }
+            goal_is_in_extent(kept, goal.without(share, axis))
+            lowest_at(side, costs, wanted, share)
+            taken_at(now, was, costs, axis, reach, rest, Amount { value: share.value })
+            prove not totals_at(kept, now, budget.value, rest)
           }
 
           not_reached(axis, kept, side, goal)
@@ -110,14 +141,15 @@ proof fn sides_swap(axis: Axis, a: Choices, b: Choices, goal: Goal) {
 }
 
 proof fn merged_total(
-  now: Outline,
-  was: Outline,
+  now: Outside,
+  was: Outside,
   side: Choices,
   kept: Choices,
   axis: Axis,
+  reach: Range,
   budget: Amount,
 ) {
-  require took_side(now, was, side, axis)
+  require took_side(now, was, side, axis, reach), reach.includes(extent_of(kept, :position))
 
   spec (first, second) = (Choices.merged(axis, kept, side), Choices.merged(axis, side, kept))
   claim can_total(first, was, budget.value) == can_total(kept, now, budget.value)
@@ -132,8 +164,8 @@ proof fn merged_total(
   }
 }
 
-proof fn pinned_total(now: Outline, was: Outline, free: Choices, pinned: [Int], budget: Int) {
-  require is_narrowed(now, was, pinned)
+proof fn pinned_total(now: Outside, was: Outside, free: Choices, pinned: [Int], budget: Int) {
+  require now.is_narrowed(was, pinned)
   claim can_total(:pinned(free, pinned), was, budget) == can_total(free, now, budget)
 }
 
@@ -143,23 +175,32 @@ spec fn are_fixed(fixed: Choices, free: Choices, value: Int, goal: Goal) -> Bool
     == (goal.value == value and free.can_reach(goal.value, goal.budget))
 }
 
+// A curve adds the costs outside to those of some choices.
+spec fn is_answer(now: Outline, outside: Outside, inside: Outline, free: Choices) -> Bool {
+  is_total(now, outside, inside)
+    and has_costs_in(free, inside, at_positions(range_along(outside.costs, :position)))
+}
+
 proof fn fixed_total(
   now: Outline,
-  outside: Outline,
+  outside: Outside,
   inside: Outline,
   fixed: Choices,
   free: Choices,
   value: Int,
   budget: Int,
 ) {
-  require free.has_costs(inside), are_merged(now, outside, inside, :position)
+  require is_answer(now, outside, inside, free)
   require every goal: Goal { are_fixed(fixed, free, value, goal) }
   claim can_total(fixed, outside, budget) == now.affords(value, budget)
 
   prove every end: Amount {
     totals_at(fixed, outside, budget, end) == (end.value == value and now.affords(value, budget))
   } by {
-    sum_at(now, outside, inside, end.value)
+    spec goal = Goal { value: end.value, budget: budget - outside.cost(end.value) }
+    paid_at(free, inside, goal)
+    lowest_at(free, inside, range_along(outside.costs, :position), goal)
+    prove are_fixed(fixed, free, value, goal) and is_total_at(now, outside, inside, end)
   }
 }
 
@@ -218,7 +259,7 @@ spec fn taken_by(story: Story, route: Int, pins: [Pin]) -> Choices {
 
 // The search has come to a merge. `outside` was outside its stage, and `opened` has the stop's pins
 // too, if the merge is a move.
-spec data Visit { story: Story, route: Int, axis: Axis, outside: Outline, opened: Outline }
+spec data Visit { story: Story, route: Int, axis: Axis, outside: Outside, opened: Outside }
 
 spec fn Visit.is_for(self, asked: Question) -> Bool {
   surrounds(@outside, @story, @route, asked)
@@ -227,8 +268,7 @@ spec fn Visit.is_for(self, asked: Question) -> Bool {
       @story is :charged(_, _) | :added(_, _) and @opened == @outside
     } else {
       @story is :moved(_, _) | :combined(_, _)
-        and is_narrowed(
-          @opened,
+        and @opened.is_narrowed(
           @outside,
           pinned_values(asked.pins, :stop, @story.move_count(), @route),
         )
@@ -255,15 +295,84 @@ proof fn merge_is_opened(visit: Visit, asked: Question, extra: Pin, budget: Amou
   }
 }
 
-proof fn search_begins(flat: Outline, asked: Question) {
-  require flat == free_range(none, none)
+proof fn search_begins(flat: Outside, asked: Question) {
+  require flat == Outside { costs: free_range(none, none) }
   claim surrounds(flat, asked.story, 0, asked)
 }
 
-proof fn search_goes_back(now: Outline, visit: Visit, asked: Question) {
-  require visit.is_for(asked), took_side(now, visit.opened, visit.taken(asked.pins), visit.axis)
+// Another pin never lets a story get further.
+proof fn pin_narrows(story: Story, route: Int, pins: [Pin], extra: Pin) {
+  spec more = pins + [extra]
+  claim extent_of(taken_by(story, route, pins), :position)
+    .includes(extent_of(taken_by(story, route, more), :position))
+  claim extent_of(choices_of(story, route, pins), :position)
+    .includes(extent_of(choices_of(story, route, more), :position))
+
+  match story {
+    :start(_, _) => {}
+    :charged(earlier, _) | :moved(earlier, _) => pin_narrows(earlier, route, pins, extra)
+    :added(earlier, branch) | :combined(earlier, branch) => {
+      pin_narrows(earlier, route, pins, extra)
+      pin_narrows(branch, route + earlier.branch_count() + 1, pins, extra)
+    }
+  }
+}
+
+proof fn merge_has_sides(ledger: Ledger, stage: Stage, pins: [Pin]) {
+  require ledger.has_route_of(stage)
+  claim if ledger.merge_at(stage.at, pins) is some(merge) {
+    merge.taken() == taken_by(ledger.story_at(stage), stage.route, pins)
+  }
+
+  entry_is_sound(ledger, stage.at)
+  entry_is_merge(ledger, stage.at, pins)
+  if stage.at > 0 { entry_is_sound(ledger, ledger.before(stage.at)) }
+}
+
+proof fn search_trims(
+  now: Outside,
+  was: Outside,
+  reach: Range,
+  story: Story,
+  route: Int,
+  asked: Question,
+) {
+  require surrounds(was, story, route, asked),
+    now.base == was.base,
+    agree_in(now.costs, was.costs, reach, 0)
+  require reach.includes(extent_of(choices_of(story, route, asked.pins), :position))
+  claim surrounds(now, story, route, asked)
+
+  prove every extra: Pin, budget: Amount {
+    agrees(now, story, route, asked, extra, budget.value)
+  } by {
+    spec choices = choices_of(story, route, asked.pins + [extra])
+    pin_narrows(story, route, asked.pins, extra)
+    prove every end: Amount {
+      totals_at(choices, now, budget.value, end) == totals_at(choices, was, budget.value, end)
+    } by {
+      agreement_at(now.costs, was.costs, reach, 0, end.value)
+      goal_is_in_extent(choices, Goal {
+        value: end.value,
+        budget: budget.value - now.cost(end.value),
+      })
+
+      goal_is_in_extent(choices, Goal {
+        value: end.value,
+        budget: budget.value - was.cost(end.value),
+      })
+    }
+
+    prove agrees(was, story, route, asked, extra, budget.value)
+  }
+}
+
+proof fn search_goes_back(now: Outside, reach: Range, visit: Visit, asked: Question) {
+  require visit.is_for(asked),
+    took_side(now, visit.opened, visit.taken(asked.pins), visit.axis, reach)
   require visit.axis == :position or not is_latest(asked.place, :move, visit.story, visit.route)
   require visit.story is :charged(_, _) | :moved(_, _) or asked.place.route < visit.next_route()
+  require reach.includes(extent_of(visit.own(asked.pins), :position))
   claim surrounds(now, earlier_of(visit.story), visit.route, asked)
 
   prove every extra: Pin, budget: Amount {
@@ -277,24 +386,28 @@ proof fn search_goes_back(now: Outline, visit: Visit, asked: Question) {
 
       // The extra pin isn't on the side that was taken in, so that side's costs can go outside.
       spec own = visit.own(asked.pins + [extra])
-      merged_total(now, visit.opened, visit.taken(asked.pins), own, visit.axis, budget)
+      pin_narrows(earlier_of(visit.story), visit.route, asked.pins, extra)
+      merged_total(now, visit.opened, visit.taken(asked.pins), own, visit.axis, reach, budget)
     }
   }
 }
 
 proof fn search_enters(
-  now: Outline,
-  shared: Outline,
+  now: Outside,
+  shared: Outside,
+  reach: Range,
   branch: Story,
   visit: Visit,
   asked: Question,
 ) {
   spec move = pinned_values(asked.pins, :move, visit.story.move_count(), visit.route)
 
-  require visit.is_for(asked), took_side(shared, visit.opened, visit.own(asked.pins), visit.axis)
+  require visit.is_for(asked),
+    took_side(shared, visit.opened, visit.own(asked.pins), visit.axis, reach)
   require visit.story == earlier_of(visit.story).with_branch(visit.axis, branch)
   require asked.place.route >= visit.next_route()
-  require if visit.axis == :position { now == shared } else { is_narrowed(now, shared, move) }
+  require reach.includes(extent_of(visit.taken(asked.pins), :position))
+  require if visit.axis == :position { now == shared } else { now.is_narrowed(shared, move) }
 
   claim surrounds(now, branch, visit.next_route(), asked)
 
@@ -305,12 +418,14 @@ proof fn search_enters(
       spec pins = asked.pins + [extra]
       merge_is_opened(visit, asked, extra, budget)
       pin_is_elsewhere(earlier_of(visit.story), visit.route, asked.pins, extra)
+      pin_narrows(visit.story, visit.route, asked.pins, extra)
       merged_total(
         shared,
         visit.opened,
         visit.own(asked.pins),
         visit.taken(pins),
         visit.axis,
+        reach,
         budget,
       )
       if visit.axis == :slope {
@@ -328,16 +443,18 @@ spec fn answers(costs: Outline, asked: Question, extra: Pin, budget: Int) -> Boo
 
 proof fn search_finds_move(
   now: Outline,
-  outside: Outline,
+  outside: Outside,
   inside: Outline,
+  reach: Range,
   visit: Visit,
   asked: Question,
 ) {
   require visit.is_for(asked),
     visit.axis == :slope,
     is_latest(asked.place, :move, visit.story, visit.route)
-  require took_side(outside, visit.opened, visit.own(asked.pins), :slope)
-  require visit.taken(asked.pins).has_costs(inside), are_merged(now, outside, inside, :position)
+  require took_side(outside, visit.opened, visit.own(asked.pins), :slope, reach)
+  require reach.includes(extent_of(visit.taken(asked.pins), :position))
+  require is_answer(now, outside, inside, visit.taken(asked.pins))
   claim is_what_if(now, asked.story, asked.place, asked.pins)
 
   prove every extra: Pin, budget: Amount { answers(now, asked, extra, budget.value) } by {
@@ -345,7 +462,8 @@ proof fn search_finds_move(
       spec (fixed, free) = (visit.taken(asked.pins + [extra]), visit.taken(asked.pins))
       merge_is_opened(visit, asked, extra, budget)
       pin_is_elsewhere(earlier_of(visit.story), visit.route, asked.pins, extra)
-      merged_total(outside, visit.opened, visit.own(asked.pins), fixed, :slope, budget)
+      pin_narrows(visit.story, visit.route, asked.pins, extra)
+      merged_total(outside, visit.opened, visit.own(asked.pins), fixed, :slope, reach, budget)
       prove every goal: Goal { are_fixed(fixed, free, extra.value, goal) } by {
         if free is :pinned(offered, values) {
           pinned_reach(offered, values, goal.value, goal.budget)
@@ -360,7 +478,7 @@ proof fn search_finds_move(
 
 proof fn search_finds_stop(
   now: Outline,
-  outside: Outline,
+  outside: Outside,
   inside: Outline,
   story: Story,
   route: Int,
@@ -369,7 +487,7 @@ proof fn search_finds_stop(
   spec free = choices_of(story, route, asked.pins)
 
   require surrounds(outside, story, route, asked), is_latest(asked.place, :stop, story, route)
-  require free.has_costs(inside), are_merged(now, outside, inside, :position)
+  require is_answer(now, outside, inside, free)
 
   claim is_what_if(now, asked.story, asked.place, asked.pins)
 

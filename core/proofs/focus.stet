@@ -1,0 +1,30 @@
+// Working out one merge's needs leaves those of the later merges alone.
+part of focus
+
+// Only an entry's window has changed, and the needs of the stages within it.
+spec fn differs_inside(now: Focus, was: Focus, ledger: Ledger, at: Int) -> Bool {
+  entry = ledger.entries.get(at) else return false
+  now.axis == was.axis and now.first == was.first and every k in 0..ledger.entries.size {
+    (at - entry.size < k < at or now.scope(k) == was.scope(k))
+      and (k == at or now.window(k) == was.window(k))
+  }
+}
+
+proof fn later_merges_fit(now: Focus, was: Focus, ledger: Ledger, at: Int, last: Int, pins: [Pin]) {
+  require differs_inside(now, was, ledger, at), last < ledger.entries.size
+  require every later in at + 1..last + 1 { was.fits_at(ledger, later, pins) }
+  claim every later in at + 1..last + 1 { now.fits_at(ledger, later, pins) } by {
+    entry_is_merge(ledger, later, pins)
+    if ledger.merge_at(later, pins) is not none {
+      spec before = ledger.before(later)
+      if before < at { entries_are_nested(ledger, later - 1, at) }
+      prove now.scope(before) == was.scope(before) and now.scope(later - 1) == was.scope(later - 1)
+      prove now.scope(later) == was.scope(later) and now.window(later) == was.window(later)
+    }
+  }
+}
+
+pub proof fn whole_fits(focus: Focus, ledger: Ledger, last: Stage, pins: [Pin]) {
+  require focus.is_whole(), ledger.has_route_of(last)
+  claim focus.fits(ledger, last, pins)
+}

@@ -1,0 +1,247 @@
+// Each way to take one side of a merge into the costs outside it finds that side's cheapest share.
+part of what_if
+
+// The merge's position, given the kept side's and the taken side's.
+spec fn whole_of(kept: Amount, share: Amount, axis: Axis) -> Int {
+  if axis == :position { kept.value } else { kept.value + share.value }
+}
+
+// What the outside and the taken side charge for such positions, or none if they aren't allowed.
+spec fn cost_by(outside: Outside, side: Outline, axis: Axis, kept: Amount, share: Amount) -> Int? {
+  opaque
+
+  whole = whole_of(kept, share, axis)
+  if axis == :position and share != kept { return none }
+  if not outside.allows(whole) or not side.allows(share.value) { return none }
+  outside.cost(whole) + side.cost(share.value)
+}
+
+spec fn is_no_dearer(
+  now: Outside,
+  was: Outside,
+  side: Outline,
+  axis: Axis,
+  x: Amount,
+  share: Amount,
+) -> Bool {
+  cost = cost_by(was, side, axis, x, share) else return true
+  now.allows(x.value) and now.cost(x.value) <= cost
+}
+
+spec fn has_share(now: Outside, was: Outside, side: Outline, axis: Axis, x: Amount) -> Bool {
+  opaque
+
+  not now.allows(x.value)
+    or any share: Amount { cost_by(was, side, axis, x, share) == now.cost(x.value) }
+}
+
+// At each position within reach, no share is cheaper than the new cost, and one is as cheap.
+spec fn took_costs(now: Outside, was: Outside, side: Outline, axis: Axis, reach: Range) -> Bool {
+  opaque
+
+  (every x: Amount, share: Amount {
+    not reach.has(x.value) or is_no_dearer(now, was, side, axis, x, share)
+  }) and every x: Amount { not reach.has(x.value) or has_share(now, was, side, axis, x) }
+}
+
+spec fn took_curve(now: Outline, was: Outline, side: Outline, axis: Axis, reach: Range) -> Bool {
+  took_costs(Outside { costs: now }, Outside { costs: was }, side, axis, reach)
+}
+
+proof fn taken_at(
+  now: Outside,
+  was: Outside,
+  side: Outline,
+  axis: Axis,
+  reach: Range,
+  x: Amount,
+  share: Amount,
+) {
+  require took_costs(now, was, side, axis, reach)
+  claim if reach.has(x.value) {
+    is_no_dearer(now, was, side, axis, x, share) and has_share(now, was, side, axis, x)
+  }
+}
+
+proof fn sum_is_taken(sum: Outline, outer: Outline, side: Outline, reach: Range) {
+  require are_merged(sum, outer, side, :position)
+  claim took_curve(sum, outer, side, :position, reach)
+
+  spec (now, was) = (Outside { costs: sum }, Outside { costs: outer })
+  prove every x: Amount, share: Amount { is_no_dearer(now, was, side, :position, x, share) } by {
+    sum_at(sum, outer, side, x.value)
+  }
+
+  prove every x: Amount { has_share(now, was, side, :position, x) } by {
+    sum_at(sum, outer, side, x.value)
+    prove not sum.allows(x.value) or cost_by(was, side, :position, x, x) == now.cost(x.value)
+  }
+}
+
+proof fn mirror_at(now: Outline, was: Outline, x: Amount) {
+  require is_mirrored(now, was)
+  claim now.allows(x.value) == was.allows(-x.value), now.cost(x.value) == was.cost(-x.value)
+}
+
+proof fn move_is_taken(
+  merged: Outline,
+  outer: Outline,
+  side: Outline,
+  turned: Outline,
+  reach: Range,
+) {
+  require is_mirrored(turned, side), are_merged(merged, outer, turned, :slope)
+  claim took_curve(merged, outer, side, :slope, reach)
+
+  spec (now, was) = (Outside { costs: merged }, Outside { costs: outer })
+  prove every x: Amount, share: Amount { is_no_dearer(now, was, side, :slope, x, share) } by {
+    mirror_at(turned, side, Amount { value: -share.value })
+    no_share_is_cheaper(merged, outer, turned, :slope, x.value, -share.value)
+  }
+
+  prove every x: Amount { has_share(now, was, side, :slope, x) } by {
+    if merged.allows(x.value) {
+      spec best = best_share(merged, outer, turned, :slope, x.value)
+      best_share_is_paid(merged, outer, turned, :slope, x.value)
+      mirror_at(turned, side, Amount { value: best })
+      prove cost_by(was, side, :slope, x, Amount { value: -best }) == now.cost(x.value)
+    }
+  }
+}
+
+proof fn mirrored_move_is_taken(
+  back: Outline,
+  outer: Outline,
+  side: Outline,
+  turned: Outline,
+  merged: Outline,
+  cut: Outline,
+  reach: Range,
+) {
+  require is_mirrored(turned, outer), are_merged(merged, side, turned, :slope)
+  require is_cut(cut, merged, reach.mirrored()), is_mirrored(back, cut)
+  claim took_curve(back, outer, side, :slope, reach)
+
+  spec (now, was) = (Outside { costs: back }, Outside { costs: outer })
+  prove every x: Amount, share: Amount {
+    if reach.has(x.value) { is_no_dearer(now, was, side, :slope, x, share) }
+  } by {
+    mirror_at(back, cut, x)
+    cut_at(cut, merged, reach.mirrored(), Amount { value: -x.value })
+    mirror_at(turned, outer, Amount { value: -x.value - share.value })
+    no_share_is_cheaper(merged, side, turned, :slope, -x.value, -x.value - share.value)
+  }
+
+  prove every x: Amount {
+    if reach.has(x.value) { has_share(now, was, side, :slope, x) }
+  } by {
+    mirror_at(back, cut, x)
+    cut_at(cut, merged, reach.mirrored(), Amount { value: -x.value })
+    if back.allows(x.value) {
+      spec best = best_share(merged, side, turned, :slope, -x.value)
+      best_share_is_paid(merged, side, turned, :slope, -x.value)
+      mirror_at(turned, outer, Amount { value: best })
+      prove cost_by(was, side, :slope, x, Amount { value: -x.value - best }) == now.cost(x.value)
+    }
+  }
+}
+
+// A side's costs only count at the shares that could join the reach to the outside.
+proof fn straight_side_is_taken(
+  merged: Outline,
+  outer: Outline,
+  straight: Outline,
+  side: Outline,
+  reach: Range,
+  wanted: Range,
+) {
+  require took_curve(merged, outer, straight, :slope, reach), agree_in(straight, side, wanted, 0)
+  require wanted.includes(range_along(outer, :position).plus(reach.mirrored()))
+  claim took_curve(merged, outer, side, :slope, reach)
+
+  spec (now, was) = (Outside { costs: merged }, Outside { costs: outer })
+  prove every x: Amount, share: Amount {
+    if reach.has(x.value) {
+      cost_by(was, side, :slope, x, share) == cost_by(was, straight, :slope, x, share)
+    }
+  } by {
+    agreement_at(straight, side, wanted, 0, share.value)
+  }
+
+  prove every x: Amount, share: Amount {
+    if reach.has(x.value) { is_no_dearer(now, was, side, :slope, x, share) }
+  } by {
+    taken_at(now, was, straight, :slope, reach, x, share)
+  }
+
+  prove every x: Amount {
+    if reach.has(x.value) { has_share(now, was, side, :slope, x) }
+  } by {
+    taken_at(now, was, straight, :slope, reach, x, x)
+  }
+}
+
+// What's taken off the curves to level them has gone into the base.
+proof fn levels_are_restored(
+  now: Outside,
+  merged: Outline,
+  was: Outside,
+  level: Outline,
+  side: Outline,
+  drop: Int,
+  axis: Axis,
+  reach: Range,
+) {
+  spec last_drop = now.base - was.base - drop
+
+  require took_curve(merged, was.costs, level, axis, reach)
+  require agree_in(level, side, Range {}, drop), agree_in(now.costs, merged, Range {}, last_drop)
+
+  claim took_costs(now, was, side, axis, reach)
+
+  spec (low, outer) = (Outside { costs: merged }, Outside { costs: was.costs })
+  prove every x: Amount, share: Amount {
+    if reach.has(x.value) { is_no_dearer(now, was, side, axis, x, share) }
+  } by {
+    taken_at(low, outer, level, axis, reach, x, share)
+    agreement_at(level, side, Range {}, drop, share.value)
+    agreement_at(now.costs, merged, Range {}, last_drop, x.value)
+  }
+
+  prove every x: Amount {
+    if reach.has(x.value) { has_share(now, was, side, axis, x) }
+  } by {
+    taken_at(low, outer, level, axis, reach, x, x)
+    agreement_at(now.costs, merged, Range {}, last_drop, x.value)
+    prove every share: Amount {
+      if now.allows(x.value) and cost_by(outer, level, axis, x, share) == low.cost(x.value) {
+        cost_by(was, side, axis, x, share) == now.cost(x.value)
+      }
+    } by {
+      agreement_at(level, side, Range {}, drop, share.value)
+    }
+  }
+}
+
+spec fn is_total(total: Outline, outside: Outside, inside: Outline) -> Bool {
+  opaque
+
+  every x: Amount { is_total_at(total, outside, inside, x) }
+}
+
+spec fn is_total_at(total: Outline, outside: Outside, inside: Outline, x: Amount) -> Bool {
+  total.allows(x.value) == (outside.allows(x.value) and inside.allows(x.value))
+    and (not total.allows(x.value)
+      or total.cost(x.value) == outside.cost(x.value) + inside.cost(x.value))
+}
+
+proof fn total_is_raised(total: Outline, level: Outside, outside: Outside, inside: Outline) {
+  require took_costs(level, outside, inside, :position, Range {}),
+    agree_in(total, level.costs, Range {}, -level.base)
+  claim is_total(total, outside, inside)
+
+  prove every x: Amount { is_total_at(total, outside, inside, x) } by {
+    taken_at(level, outside, inside, :position, Range {}, x, x)
+    agreement_at(total, level.costs, Range {}, -level.base, x.value)
+  }
+}
