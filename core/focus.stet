@@ -6,12 +6,12 @@
 import ./curve { Curve }
 import ./extents { Extents }
 import ./interval { Interval, everywhere }
-import ./ledger { Ledger, Stage, entries_are_nested, entry_is_merge, entry_is_sound }
+import ./ledger { Ledger, Stage, entries_are_nested, entry_is_merge }
 import ./pins { Pins }
 import ./place { Pin }
 import ./problem { Problem }
 import ./range { Range, range_of }
-import ./scope { Merge, Scope, extent_of }
+import ./scope { Scope, extent_of }
 import ./step { Axis }
 
 part proofs/focus
@@ -46,10 +46,6 @@ pub spec fn Focus.fits(self, ledger: Ledger, last: Stage, pins: [Pin]) -> Bool {
     }
 }
 
-pub spec fn Focus.is_whole(self) -> Bool {
-  @axis == :position and @needs.size == 0 and @windows.size == 0
-}
-
 // Leaves nothing out.
 pub fn Focus.whole() -> Focus { Focus { axis: :position, first: 0, needs: [], windows: [] } }
 
@@ -68,7 +64,6 @@ pub fn Focus.new(
     result.scope(last.at) == Scope { axis: extents.axis, range: range_of(wanted) }
   }
 
-  proof entry_is_sound(ledger, last.at)
   size = ledger.entries[last.at].size
   first = last.at + 1 - size
   var focus = Focus {
@@ -79,8 +74,7 @@ pub fn Focus.new(
   }
 
   for at in reverse first..last.at + 1 {
-    invariant focus.axis == extents.axis and focus.first == first
-    invariant focus.scope(last.at).range == range_of(wanted)
+    // Each merge sets the needs of its own two sides, which no other merge shares.
     invariant every later in at..last.at + 1 { focus.fits_at(ledger, later, pins.all()) }
 
     spec was = focus

@@ -136,7 +136,6 @@ pub fn Ledger.record_branch(edit self, axis: Axis, take branch: Ledger) {
     story: proof_only(story),
   }
 
-  proof merge_is_sound(@entries.items(), branch.entries.items(), entry)
   append(edit @entries, edit @long_curves, branch)
   @entries.push_back(entry)
 }
@@ -174,10 +173,6 @@ pub fn Ledger.routes(self) -> List<Int> {
   var routes = List<Int>()
   routes.reserve_exact(@entries.size)
   for at in 0..@entries.size {
-    invariant routes.size == at and every k, route in routes { route == @route_at(k) }
-
-    proof entry_is_sound(self, at)
-
     // A branch's entries begin just after one of the route that takes it in.
     parent = at - @entries[at].size
     routes.push(if parent < 0 { 0 } else { routes[parent] + @entries[parent].branches + 1 })

@@ -63,11 +63,6 @@ pub spec fn is_lowered_at(now: Outline, was: Outline, x: Amount, drop: Int) -> B
     and (not now.allows(x.value) or now.cost(x.value) == was.cost(x.value) - drop)
 }
 
-pub proof fn agreement_at(now: Outline, was: Outline, range: Range, drop: Int, x: Int) {
-  require agree_in(now, was, range, drop)
-  claim if range.has(x) { is_lowered_at(now, was, Amount { value: x }, drop) }
-}
-
 pub proof fn cut_at(now: Outline, was: Outline, kept: Range, x: Amount) {
   require is_cut(now, was, kept)
   claim now.allows(x.value) == (was.allows(x.value) and kept.has(x.value))

@@ -1,21 +1,20 @@
 // Building an ordinary plan from a ledger, as if each pinned place had allowed only its pin.
 import ./choices {
-  Choices, are_merged, choices_of, is_end_pinned, is_narrowed, meets, narrowed_at, obeys,
-  lowest_of_costs, pinned_values,
+  are_merged, choices_of, is_end_pinned, is_narrowed, meets, obeys, lowest_of_costs, pinned_values,
 }
 import ./curve { Curve }
-import ./focus { Focus, whole_fits }
+import ./focus { Focus }
 import ./ledger { Ledger, Stage, entry_is_merge, entry_is_sound }
-import ./outline { Amount, Outline, free_range_at, is_within_limit }
+import ./outline { Amount, Outline, is_within_limit }
 import ./pins { Pins }
 import ./place { Pin }
 import ./plan { Plan }
 import ./problem { Problem }
-import ./range { Range, cut_at, is_cut, range_of }
+import ./range { Range, is_cut, range_of }
 import ./record { Path }
 import ./scope {
   Merge, Scope, cut_in, extent_of, merged_in, pinned_in, priced_in, scope_shrinks, stands_for,
-  lowest_of_slopes, uncut_has_slopes,
+  lowest_of_slopes,
 }
 import ./step { Axis }
 import ./story { Account, Story, paid_sizes }
@@ -33,9 +32,7 @@ pub fn replay(ledger: Ledger, stage: Stage, pins: Pins) -> Plan fails Problem {
     is_replay(result, ledger, stage, pins, Scope { axis: :position, range: Range {} })
   }
 
-  focus = Focus.whole()
-  proof whole_fits(focus, ledger, stage, pins.all())
-  replay_in(focus, ledger, stage, pins)
+  replay_in(Focus.whole(), ledger, stage, pins)
 }
 
 // The same, less the choices that are out of focus.
@@ -48,7 +45,6 @@ pub fn replay_in(focus: Focus, ledger: Ledger, stage: Stage, pins: Pins) -> Plan
 
   first = stage.at + 1 - ledger.entries[stage.at].size
   proof entry_is_sound(ledger, stage.at)
-  proof entry_is_sound(ledger, first)
   var draft = Draft.new(ledger, Stage { ..stage, at: first }, pins, proof_only(focus.scope(first)))
   var waiting = List<Draft>()
   while draft.stage != stage {

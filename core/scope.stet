@@ -2,12 +2,12 @@
 // slopes. None of this file is compiled.
 import ./choices {
   Choices, Goal, Way, are_merged, best_share, best_share_is_paid, can_share, finished_at,
-  is_narrowed, narrowed_at, no_share_is_cheaper, not_reached, pinned_reach, priced_costs,
-  reached_by, rest_of, sum_at,
+  is_narrowed, no_share_is_cheaper, not_reached, pinned_reach, priced_costs, reached_by, rest_of,
+  sum_at,
 }
 import ./curve { touching_is_passing }
-import ./outline { Amount, Outline, across_bounds, outline_facts, stays_above }
-import ./range { Range, Tangent, cut_at, is_cut, is_steep_outside, range_along }
+import ./outline { Amount, Outline, across_bounds, stays_above }
+import ./range { Range, Tangent, is_cut, is_steep_outside, range_along }
 import ./step { Axis }
 
 part proofs/scope

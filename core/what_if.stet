@@ -22,11 +22,10 @@ import ./pins { Pins }
 import ./place { Pin, Place, PlaceKind }
 import ./problem { Problem }
 import ./promises { is_mirrored }
-import ./range { Range, agree_in, agreement_at, cut_at, is_cut, range_along, range_of }
+import ./range { Range, agree_in, cut_at, is_cut, range_along, range_of }
 import ./replay { replay, replay_in }
 import ./scope {
-  Scope, extent_of, goal_is_in_extent, has_costs_in, lowest_at, paid_at, pinned_in, priced_in,
-  scope_shrinks,
+  Scope, extent_of, goal_is_in_extent, has_costs_in, pinned_in, priced_in, scope_shrinks,
 }
 import ./step { Axis }
 import ./story { Story }
@@ -158,9 +157,7 @@ fn total_of(take outside: Curve, edit base: Sum, take inside: Curve) -> Curve fa
   claim if succeeds { is_total(result.outline(), was, paid) }
 
   take_side(edit outside, edit base, inside, :position, everywhere)
-  spec level = outside_of(outside, base)
   outside.raise(base.total())
-  proof total_is_raised(outside.outline(), level, was, paid)
   outside
 }
 

@@ -14,17 +14,9 @@ proof fn later_merges_fit(now: Focus, was: Focus, ledger: Ledger, at: Int, last:
   require differs_inside(now, was, ledger, at), last < ledger.entries.size
   require every later in at + 1..last + 1 { was.fits_at(ledger, later, pins) }
   claim every later in at + 1..last + 1 { now.fits_at(ledger, later, pins) } by {
-    entry_is_merge(ledger, later, pins)
     if ledger.merge_at(later, pins) is not none {
       spec before = ledger.before(later)
       if before < at { entries_are_nested(ledger, later - 1, at) }
-      prove now.scope(before) == was.scope(before) and now.scope(later - 1) == was.scope(later - 1)
-      prove now.scope(later) == was.scope(later) and now.window(later) == was.window(later)
     }
   }
-}
-
-pub proof fn whole_fits(focus: Focus, ledger: Ledger, last: Stage, pins: [Pin]) {
-  require focus.is_whole(), ledger.has_route_of(last)
-  claim focus.fits(ledger, last, pins)
 }

@@ -25,14 +25,6 @@ spec fn are_sound(entries: [Entry]) -> Bool {
   every at in 0..entries.size { is_sound(entries, at) }
 }
 
-proof fn merge_is_sound(own: [Entry], taken: [Entry], entry: Entry) {
-  spec all = own + taken + [entry]
-
-  require are_sound(own), are_sound(taken), is_sound(all, all.size - 1)
-
-  claim are_sound(all)
-}
-
 pub proof fn entry_is_sound(ledger: Ledger, at: Int) {
   claim if 0 <= at < ledger.entries.size { is_sound(ledger.entries.items(), at) }
 }
@@ -77,10 +69,6 @@ pub proof fn entry_is_merge(ledger: Ledger, at: Int, pins: [Pin]) {
   }
 
   entry_is_sound(ledger, at)
-  if entry.operation is not :start(_, _) {
-    entry_is_sound(ledger, at - 1)
-    entry_is_sound(ledger, ledger.before(at))
-  }
 }
 
 // The entries of a stage include all those of each stage within it.
@@ -89,10 +77,8 @@ pub proof fn entries_are_nested(ledger: Ledger, outer: Int, inner: Int) {
   decreases outer
   claim outer - ledger.entries[outer].size <= inner - ledger.entries[inner].size
 
-  entry_is_sound(ledger, outer)
   if inner < outer {
     spec before = ledger.before(outer)
-    entry_is_sound(ledger, before)
     entries_are_nested(ledger, if inner <= before { before } else { outer - 1 }, inner)
   }
 }

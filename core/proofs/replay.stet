@@ -63,9 +63,6 @@ proof fn merge_has_costs(steps: Merging, merge: Merge, scope: Scope, window: Sco
 
   spec whole = scope.pinned(merge.stop)
   cut_in(merge.offered, steps.cut, steps.offered, steps.kept, needed, window)
-  if merge.axis != scope.axis {
-    uncut_has_slopes(steps.cut, steps.offered, extent_of(merge.offered, :slope))
-  }
 
   if merge.axis == :slope {
     pinned_in(
@@ -154,7 +151,6 @@ proof fn branch_is_replayed(
   spec told: (Story, Story) = (ledger.entries[before].story, ledger.entries[at - 1].story)
   if ledger.merge_at(at, pins) is some(merge) {
     scope_shrinks(merge.own, steps.own.costs, focus.scope(before), merge.own_scope(scope))
-    scope_shrinks(merge.offered, offered.costs, focus.scope(at - 1), merge.offered_scope(scope))
     merge_has_costs(steps, merge, scope, focus.window(at))
     limit_is_retold(cut, offered.story, steps.kept, told.1, ledger.route_at(at - 1), pins)
     branch_is_retold(steps.own.story, cut, taken, steps.now.story, told, merge.axis, route, pins)

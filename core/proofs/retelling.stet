@@ -80,13 +80,6 @@ proof fn limit_is_retold(
 ) {
   require has_routes_of(was, told, route, pins), now.is_limited(was, kept.low, kept.high)
   claim has_routes_of(now, told, route, pins)
-
-  if now != was {
-    prove every routes: Routes, pin: Pin { passes_on(now, told, route, pins, routes, pin) } by {
-      free_range_at(kept.low, kept.high, routes.positions.last() else 0)
-      routes_pass_on(was, told, route, pins, routes, pin)
-    }
-  }
 }
 
 proof fn charge_is_retold(steps: Merging, told: Story, route: Int, pins: [Pin]) {
@@ -96,11 +89,6 @@ proof fn charge_is_retold(steps: Merging, told: Story, route: Int, pins: [Pin]) 
   spec (now, story) =
     (Story.charged(steps.own.story, steps.cut), Story.charged(told, steps.offered))
   claim has_routes_of(now, story, route, pins)
-
-  prove every routes: Routes, pin: Pin { passes_on(now, story, route, pins, routes, pin) } by {
-    cut_at(steps.cut, steps.offered, steps.kept, Amount { value: routes.positions.last() else 0 })
-    routes_pass_on(steps.own.story, told, route, pins, routes, pin)
-  }
 }
 
 proof fn move_is_retold(steps: Merging, told: Story, route: Int, pins: [Pin]) {
@@ -120,9 +108,6 @@ proof fn move_is_retold(steps: Merging, told: Story, route: Int, pins: [Pin]) {
     pin_is_listed(pins, pin)
     if positions.size > 1 {
       spec before = positions[..positions.size - 1]
-      spec amount = Amount { value: positions[positions.size - 1] - positions[positions.size - 2] }
-      narrowed_at(steps.taken, steps.cut, move, amount)
-      cut_at(steps.cut, price, steps.kept, amount)
       routes_pass_on(own, told, route, pins, Routes { ..routes, positions: before }, pin)
     }
   }

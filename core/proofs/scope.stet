@@ -8,9 +8,7 @@ pub proof fn priced_in(costs: Outline, scope: Scope) {
   claim stands_for(choices, costs, scope)
 
   priced_costs(costs)
-  outline_facts(costs, :position)
   prove every tangent: Tangent, goal: Goal { not is_undercut(choices, costs, tangent, goal) } by {
-    touching_is_passing(costs, tangent)
     if tangent.touches(costs) and costs.allows(goal.value) {
       stays_above(costs, :position, tangent.position, tangent.slope, goal.value)
     }
@@ -60,13 +58,6 @@ pub proof fn paid_at(choices: Choices, costs: Outline, goal: Goal) {
   claim if costs.affords(goal.value, goal.budget) { choices.can_reach(goal.value, goal.budget) }
 }
 
-pub proof fn lowest_at(choices: Choices, costs: Outline, positions: Range, goal: Goal) {
-  require is_lowest_at(choices, costs, positions)
-  claim if positions.has(goal.value) and choices.can_reach(goal.value, goal.budget) {
-    costs.affords(goal.value, goal.budget)
-  }
-}
-
 proof fn lowest_along(
   choices: Choices,
   costs: Outline,
@@ -78,11 +69,6 @@ proof fn lowest_along(
   claim not is_undercut(choices, costs, tangent, goal)
 }
 
-proof fn slope_is_in(costs: Outline, slopes: Range, tangent: Tangent) {
-  require has_slopes_in(costs, slopes), tangent.touches(costs)
-  claim slopes.has(tangent.slope)
-}
-
 spec fn tangent_at(costs: Outline, position: Int) -> Tangent {
   Tangent { position, slope: costs.across(:position, position) }
 }
@@ -91,9 +77,7 @@ proof fn has_tangent(costs: Outline, position: Int) {
   require costs.is_valid(), costs.allows(position)
   claim tangent_at(costs, position).touches(costs)
 
-  outline_facts(costs, :position)
   across_bounds(costs, :position, position)
-  touching_is_passing(costs, tangent_at(costs, position))
 }
 
 pub proof fn cut_in(
@@ -107,35 +91,6 @@ pub proof fn cut_in(
   require has_costs_in(choices, was, scope), is_cut(now, was, kept), window.is_kept_by(kept, was)
   require window.axis == scope.axis, window.range.includes(scope.range)
   claim has_costs_in(choices, now, scope)
-
-  prove every goal: Goal {
-    now.affords(goal.value, goal.budget)
-      == (kept.has(goal.value) and was.affords(goal.value, goal.budget))
-  } by {
-    cut_at(now, was, kept, Amount { value: goal.value })
-  }
-
-  if scope.axis == :slope {
-    prove every tangent: Tangent, goal: Goal {
-      if scope.range.has(tangent.slope) { not is_undercut(choices, now, tangent, goal) }
-    } by {
-      cut_at(now, was, kept, Amount { value: tangent.position - 1 })
-      cut_at(now, was, kept, Amount { value: tangent.position })
-      cut_at(now, was, kept, Amount { value: tangent.position + 1 })
-      lowest_along(choices, was, scope.range, tangent, goal)
-    }
-  }
-}
-
-pub proof fn uncut_has_slopes(now: Outline, was: Outline, slopes: Range) {
-  require is_cut(now, was, Range {})
-  claim if has_slopes_in(was, slopes) { has_slopes_in(now, slopes) }
-
-  prove every tangent: Tangent { tangent.touches(now) == tangent.touches(was) } by {
-    cut_at(now, was, Range {}, Amount { value: tangent.position - 1 })
-    cut_at(now, was, Range {}, Amount { value: tangent.position })
-    cut_at(now, was, Range {}, Amount { value: tangent.position + 1 })
-  }
 }
 
 pub proof fn pinned_in(free: Choices, values: [Int], now: Outline, was: Outline, scope: Scope) {
@@ -150,34 +105,17 @@ pub proof fn pinned_in(free: Choices, values: [Int], now: Outline, was: Outline,
   prove every goal: Goal {
     not now.affords(goal.value, goal.budget) or choices.can_reach(goal.value, goal.budget)
   } by {
-    narrowed_at(now, was, values, Amount { value: goal.value })
     pinned_reach(free, values, goal.value, goal.budget)
-    paid_at(free, was, goal)
   }
 
-  if scope.axis == :position {
-    prove every goal: Goal {
-      not (scope.range.has(goal.value) and choices.can_reach(goal.value, goal.budget))
-        or now.affords(goal.value, goal.budget)
-    } by {
-      narrowed_at(now, was, values, Amount { value: goal.value })
-      pinned_reach(free, values, goal.value, goal.budget)
-      lowest_at(free, was, scope.pinned(values).range, goal)
-    }
-  } else {
+  if scope.axis == :slope {
     prove every tangent: Tangent {
       if values.size == 0 { tangent.touches(now) == tangent.touches(was) }
-    } by {
-      narrowed_at(now, was, values, Amount { value: tangent.position - 1 })
-      narrowed_at(now, was, values, Amount { value: tangent.position })
-      narrowed_at(now, was, values, Amount { value: tangent.position + 1 })
     }
 
     prove every tangent: Tangent, goal: Goal {
       not (scope.range.has(tangent.slope) and is_undercut(choices, now, tangent, goal))
     } by {
-      narrowed_at(now, was, values, Amount { value: tangent.position })
-      pinned_reach(free, values, goal.value, goal.budget)
       if scope.range.has(tangent.slope) and tangent.touches(now) {
         has_tangent(was, tangent.position)
         spec before = if values.size == 0 { tangent } else { tangent_at(was, tangent.position) }
@@ -235,8 +173,6 @@ proof fn merge_is_paid(
     spec value = best_share(now, a, b, axis, goal.value)
     spec best = Goal { value, budget: b.cost(value) }
     best_share_is_paid(now, a, b, axis, goal.value)
-    paid_at(taken, b, best)
-    paid_at(own, a, goal.without(best, axis))
     reached_by(axis, own, taken, goal, best)
   }
 }
@@ -267,8 +203,6 @@ proof fn merge_is_lowest_at(
     prove every share: Goal { not can_share(axis, own, taken, goal, share) } by {
       goal_is_in_extent(taken, share)
       goal_is_in_extent(own, goal.without(share, axis))
-      lowest_at(taken, b, taken_range, share)
-      lowest_at(own, a, own_range, goal.without(share, axis))
       no_share_is_cheaper(now, a, b, axis, goal.value, share.value)
     }
 
@@ -313,25 +247,14 @@ proof fn move_is_lowest_along(
       not is_undercut(choices, now, tangent, goal)
     }
   } by {
-    spec best = best_share(now, a, b, :slope, tangent.position)
     move_is_touched(now, a, b, tangent)
-    if is_undercut(choices, now, tangent, goal) {
-      prove every share: Goal { not can_share(:slope, own, taken, goal, share) } by {
-        spec rest = Tangent { ..tangent, position: tangent.position - best }
-        lowest_along(own, a, slopes, rest, goal.without(share, :slope))
-        lowest_along(taken, b, slopes, Tangent { ..tangent, position: best }, share)
-      }
-
-      not_reached(:slope, own, taken, goal)
-    }
+    if is_undercut(choices, now, tangent, goal) { not_reached(:slope, own, taken, goal) }
   }
 
   prove every tangent: Tangent {
     if tangent.touches(now) { own_slopes.has(tangent.slope) }
   } by {
-    spec best = best_share(now, a, b, :slope, tangent.position)
     move_is_touched(now, a, b, tangent)
-    slope_is_in(a, own_slopes, Tangent { ..tangent, position: tangent.position - best })
   }
 }
 
@@ -366,7 +289,6 @@ proof fn sum_is_touched(now: Outline, a: Outline, b: Outline, tangent: Tangent) 
   sum_at(now, a, b, x)
   sum_at(now, a, b, x + 1)
   has_tangent(a, x)
-  has_tangent(b, x)
 }
 
 proof fn sum_is_lowest_along(
@@ -395,10 +317,7 @@ proof fn sum_is_lowest_along(
         and taken_slopes.has(tangent.slope - first_slope(a, b, tangent))
     }
   } by {
-    spec slope = first_slope(a, b, tangent)
     sum_is_touched(now, a, b, tangent)
-    slope_is_in(a, own_slopes, Tangent { ..tangent, slope })
-    slope_is_in(b, taken_slopes, Tangent { ..tangent, slope: tangent.slope - slope })
   }
 
   prove every tangent: Tangent, goal: Goal {
@@ -410,14 +329,10 @@ proof fn sum_is_lowest_along(
     sum_is_touched(now, a, b, tangent)
     if is_undercut(choices, now, tangent, goal) {
       prove every share: Goal { not can_share(:position, own, taken, goal, share) } by {
-        spec rest = Tangent { ..tangent, slope: tangent.slope - slope }
-        lowest_along(
-          own,
-          a,
-          own_range,
-          Tangent { ..tangent, slope },
-          goal.without(share, :position),
-        )
+        // Neither side is below its own part of the line.
+        spec (mine, rest) =
+          (Tangent { ..tangent, slope }, Tangent { ..tangent, slope: tangent.slope - slope })
+        lowest_along(own, a, own_range, mine, goal.without(share, :position))
         lowest_along(taken, b, taken_range, rest, share)
       }
 

@@ -72,15 +72,7 @@ proof fn sum_is_taken(sum: Outline, outer: Outline, side: Outline, reach: Range)
     sum_at(sum, outer, side, x.value)
   }
 
-  prove every x: Amount { has_share(now, was, side, :position, x) } by {
-    sum_at(sum, outer, side, x.value)
-    prove not sum.allows(x.value) or cost_by(was, side, :position, x, x) == now.cost(x.value)
-  }
-}
-
-proof fn mirror_at(now: Outline, was: Outline, x: Amount) {
-  require is_mirrored(now, was)
-  claim now.allows(x.value) == was.allows(-x.value), now.cost(x.value) == was.cost(-x.value)
+  prove every x: Amount { has_share(now, was, side, :position, x) }
 }
 
 proof fn move_is_taken(
@@ -95,7 +87,6 @@ proof fn move_is_taken(
 
   spec (now, was) = (Outside { costs: merged }, Outside { costs: outer })
   prove every x: Amount, share: Amount { is_no_dearer(now, was, side, :slope, x, share) } by {
-    mirror_at(turned, side, Amount { value: -share.value })
     no_share_is_cheaper(merged, outer, turned, :slope, x.value, -share.value)
   }
 
@@ -103,7 +94,6 @@ proof fn move_is_taken(
     if merged.allows(x.value) {
       spec best = best_share(merged, outer, turned, :slope, x.value)
       best_share_is_paid(merged, outer, turned, :slope, x.value)
-      mirror_at(turned, side, Amount { value: best })
       prove cost_by(was, side, :slope, x, Amount { value: -best }) == now.cost(x.value)
     }
   }
@@ -126,21 +116,16 @@ proof fn mirrored_move_is_taken(
   prove every x: Amount, share: Amount {
     if reach.has(x.value) { is_no_dearer(now, was, side, :slope, x, share) }
   } by {
-    mirror_at(back, cut, x)
     cut_at(cut, merged, reach.mirrored(), Amount { value: -x.value })
-    mirror_at(turned, outer, Amount { value: -x.value - share.value })
     no_share_is_cheaper(merged, side, turned, :slope, -x.value, -x.value - share.value)
   }
 
   prove every x: Amount {
     if reach.has(x.value) { has_share(now, was, side, :slope, x) }
   } by {
-    mirror_at(back, cut, x)
-    cut_at(cut, merged, reach.mirrored(), Amount { value: -x.value })
     if back.allows(x.value) {
       spec best = best_share(merged, side, turned, :slope, -x.value)
       best_share_is_paid(merged, side, turned, :slope, -x.value)
-      mirror_at(turned, outer, Amount { value: best })
       prove cost_by(was, side, :slope, x, Amount { value: -x.value - best }) == now.cost(x.value)
     }
   }
@@ -164,20 +149,6 @@ proof fn straight_side_is_taken(
     if reach.has(x.value) {
       cost_by(was, side, :slope, x, share) == cost_by(was, straight, :slope, x, share)
     }
-  } by {
-    agreement_at(straight, side, wanted, 0, share.value)
-  }
-
-  prove every x: Amount, share: Amount {
-    if reach.has(x.value) { is_no_dearer(now, was, side, :slope, x, share) }
-  } by {
-    taken_at(now, was, straight, :slope, reach, x, share)
-  }
-
-  prove every x: Amount {
-    if reach.has(x.value) { has_share(now, was, side, :slope, x) }
-  } by {
-    taken_at(now, was, straight, :slope, reach, x, x)
   }
 }
 
@@ -199,27 +170,8 @@ proof fn levels_are_restored(
 
   claim took_costs(now, was, side, axis, reach)
 
-  spec (low, outer) = (Outside { costs: merged }, Outside { costs: was.costs })
-  prove every x: Amount, share: Amount {
-    if reach.has(x.value) { is_no_dearer(now, was, side, axis, x, share) }
-  } by {
-    taken_at(low, outer, level, axis, reach, x, share)
-    agreement_at(level, side, Range {}, drop, share.value)
-    agreement_at(now.costs, merged, Range {}, last_drop, x.value)
-  }
-
   prove every x: Amount {
     if reach.has(x.value) { has_share(now, was, side, axis, x) }
-  } by {
-    taken_at(low, outer, level, axis, reach, x, x)
-    agreement_at(now.costs, merged, Range {}, last_drop, x.value)
-    prove every share: Amount {
-      if now.allows(x.value) and cost_by(outer, level, axis, x, share) == low.cost(x.value) {
-        cost_by(was, side, axis, x, share) == now.cost(x.value)
-      }
-    } by {
-      agreement_at(level, side, Range {}, drop, share.value)
-    }
   }
 }
 
@@ -233,15 +185,4 @@ spec fn is_total_at(total: Outline, outside: Outside, inside: Outline, x: Amount
   total.allows(x.value) == (outside.allows(x.value) and inside.allows(x.value))
     and (not total.allows(x.value)
       or total.cost(x.value) == outside.cost(x.value) + inside.cost(x.value))
-}
-
-proof fn total_is_raised(total: Outline, level: Outside, outside: Outside, inside: Outline) {
-  require took_costs(level, outside, inside, :position, Range {}),
-    agree_in(total, level.costs, Range {}, -level.base)
-  claim is_total(total, outside, inside)
-
-  prove every x: Amount { is_total_at(total, outside, inside, x) } by {
-    taken_at(level, outside, inside, :position, Range {}, x, x)
-    agreement_at(total, level.costs, Range {}, -level.base, x.value)
-  }
 }

@@ -9,13 +9,11 @@ internal proof fn restriction_is_cut(now: Outline, was: Outline, kept: Range) {
   spec range = free_range(kept.low, kept.high)
   free_range_is_valid(kept.low, kept.high)
   merge_is_restriction(now, was, kept.low, kept.high)
-  merge_is_sum(now, was, range)
   prove every x: Amount {
     now.allows(x.value) == (was.allows(x.value) and kept.has(x.value))
       and (not now.allows(x.value) or now.cost(x.value) == was.cost(x.value))
   } by {
     sum_at(now, was, range, x.value)
-    free_range_at(kept.low, kept.high, x.value)
   }
 }
 
@@ -32,7 +30,6 @@ proof fn ray_is_unused(now: Outline, was: Outline, ray: Outline) {
     spec slope = was.across(:position, x.value)
     facts_at(was, :position, x.value)
     facts_at(ray, :slope, slope)
-    height_outside(ray, :position, 0)
     passes_both_ways(was, :position, x.value, slope)
     same_slope_is_cheapest(now, was, ray, slope, x.value, 0)
   }
@@ -43,7 +40,6 @@ proof fn flat_is_added(now: Outline, was: Outline, flat: Outline, amount: Int) {
   require flat.is_straight(:position), flat.first.slope == 0, flat.first.cost == amount
   claim agree_in(now, was, Range {}, -amount)
 
-  outline_facts(flat, :position)
   prove every x: Amount { is_lowered_at(now, was, x, -amount) } by {
     sum_at(now, was, flat, x.value)
     height_outside(flat, :position, x.value)
@@ -56,9 +52,7 @@ internal proof fn touching_is_passing(costs: Outline, tangent: Tangent) {
   claim tangent.touches(costs) == costs.passes(:slope, tangent.slope, tangent.position)
 
   spec (x, slope) = (tangent.position, tangent.slope)
-  outline_facts(costs, :position)
   height_grows(costs, :position, x - 1)
-  height_grows(costs, :position, x)
   if costs.passes(:position, x, slope) { passes_both_ways(costs, :position, x, slope) }
   if costs.passes(:slope, slope, x) { passes_both_ways(costs, :slope, slope, x) }
 }

@@ -89,7 +89,6 @@ proof fn side_is_taken(
       if totals_at(kept, now, budget.value, end) { can_total(merged, was, budget.value) }
     } by {
       goal_is_in_extent(kept, Goal { value: end.value, budget: budget.value - now.cost(end.value) })
-      taken_at(now, was, costs, axis, reach, end, end)
       prove every share: Amount {
         if cost_by(was, costs, axis, end, share) == now.cost(end.value) {
           can_total(merged, was, budget.value)
@@ -98,9 +97,7 @@ proof fn side_is_taken(
         spec whole = whole_of(end, share, axis)
         spec goal = Goal { value: whole, budget: budget.value - was.cost(whole) }
         spec paid = Goal { value: share.value, budget: costs.cost(share.value) }
-        paid_at(side, costs, paid)
         reached_by(axis, kept, side, goal, paid)
-        prove totals_at(merged, was, budget.value, Amount { value: whole })
       }
     }
 
@@ -110,10 +107,7 @@ proof fn side_is_taken(
         if was.allows(end.value) {
           prove every share: Goal { not can_share(axis, kept, side, goal, share) } by {
             spec rest = Amount { value: rest_of(end.value, share.value, axis) }
-            goal_is_in_extent(kept, goal.without(share, axis))
-            lowest_at(side, costs, wanted, share)
             taken_at(now, was, costs, axis, reach, rest, Amount { value: share.value })
-            prove not totals_at(kept, now, budget.value, rest)
           }
 
           not_reached(axis, kept, side, goal)
@@ -193,15 +187,6 @@ proof fn fixed_total(
   require is_answer(now, outside, inside, free)
   require every goal: Goal { are_fixed(fixed, free, value, goal) }
   claim can_total(fixed, outside, budget) == now.affords(value, budget)
-
-  prove every end: Amount {
-    totals_at(fixed, outside, budget, end) == (end.value == value and now.affords(value, budget))
-  } by {
-    spec goal = Goal { value: end.value, budget: budget - outside.cost(end.value) }
-    paid_at(free, inside, goal)
-    lowest_at(free, inside, range_along(outside.costs, :position), goal)
-    prove are_fixed(fixed, free, value, goal) and is_total_at(now, outside, inside, end)
-  }
 }
 
 proof fn pin_is_elsewhere(story: Story, route: Int, pins: [Pin], extra: Pin) {
@@ -323,10 +308,6 @@ proof fn merge_has_sides(ledger: Ledger, stage: Stage, pins: [Pin]) {
   claim if ledger.merge_at(stage.at, pins) is some(merge) {
     merge.taken() == taken_by(ledger.story_at(stage), stage.route, pins)
   }
-
-  entry_is_sound(ledger, stage.at)
-  entry_is_merge(ledger, stage.at, pins)
-  if stage.at > 0 { entry_is_sound(ledger, ledger.before(stage.at)) }
 }
 
 proof fn search_trims(
@@ -351,19 +332,11 @@ proof fn search_trims(
     prove every end: Amount {
       totals_at(choices, now, budget.value, end) == totals_at(choices, was, budget.value, end)
     } by {
-      agreement_at(now.costs, was.costs, reach, 0, end.value)
       goal_is_in_extent(choices, Goal {
         value: end.value,
         budget: budget.value - now.cost(end.value),
       })
-
-      goal_is_in_extent(choices, Goal {
-        value: end.value,
-        budget: budget.value - was.cost(end.value),
-      })
     }
-
-    prove agrees(was, story, route, asked, extra, budget.value)
   }
 }
 
@@ -462,7 +435,6 @@ proof fn search_finds_move(
       spec (fixed, free) = (visit.taken(asked.pins + [extra]), visit.taken(asked.pins))
       merge_is_opened(visit, asked, extra, budget)
       pin_is_elsewhere(earlier_of(visit.story), visit.route, asked.pins, extra)
-      pin_narrows(visit.story, visit.route, asked.pins, extra)
       merged_total(outside, visit.opened, visit.own(asked.pins), fixed, :slope, reach, budget)
       prove every goal: Goal { are_fixed(fixed, free, extra.value, goal) } by {
         if free is :pinned(offered, values) {
