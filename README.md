@@ -149,8 +149,11 @@ whole number fail with `FractionalSlope`, which has the two positions as `from` 
 | `:overflow` | A slope, a bend, a bound, a point's position, a traced position or an end of a budget's interval is past ±4 × 10^18 (`max_coordinate`), or the cost at the first or last bend is past ±10^38 (`max_cost`) |
 
 A pinned trace or a what-if curve may also overflow if a number on the way to it is past those
-limits. An explained plan's trace overflows if one stop's penalties add up to more than an i128
-holds. Without pins, that's the only case where it's refused and an ordinary plan's isn't.
+limits. But a what-if curve is never refused for what a penalty would charge at a position that the
+plan could never have reached, so a huge weight can stand for "never go there".
+
+An explained plan's trace overflows if one stop's penalties add up to more than an i128 holds.
+Without pins, that's the only case where it's refused and an ordinary plan's isn't.
 
 ## Speed
 
@@ -175,17 +178,41 @@ A million penalties and moves took 0.4 s, tracing them 0.005 s, and a million re
 million plans into one took 0.9 s. The whole run needed 210 MB.
 
 An explained plan keeps each curve that it's given, which takes about 250 bytes for a small one. A
-curve of more than about 64 bends is kept just once, however often it's given unchanged to the plan
-or its branches. Each use still copies and compares it, which takes about 2 ms for a million bends.
+curve of more than about 64 bends is kept just once, however often it's given unchanged. Separate
+plans each keep their own until they're merged. Each use still copies and compares the curve, which
+takes 2 to 4 ms for a million bends.
 
-Each question goes through those curves again, so it takes about as long as building the
-plan did. [bench/questions.stet](bench/questions.stet) times that, and needs 530 MB.
+Each question goes through those curves again, so most take about as long as building the plan did.
+[bench/questions.stet](bench/questions.stet) times that, and needs 550 MB.
 
 | Explained plan | Building it | One question |
 |-|-|-|
-| A million readings | 0.4 to 0.7 s | 0.1 to 0.8 s |
+| A million readings | 0.4 to 0.8 s | 0.3 to 0.9 s |
 | 2,000 merged tables of 500 prices | 0.05 s | 0.05 to 0.08 s |
-| Branches nested 100,000 deep | 0.04 s | 0.02 to 0.05 s |
+| Branches nested 100,000 deep | 0.04 s | 0.03 to 0.06 s |
+
+[bench/large_tables.stet](bench/large_tables.stet) times plans that use one large table every day.
+The whole run needs 55 MB.
+
+| Explained plan | Building it | One question |
+|-|-|-|
+| 365 days in a narrow range, with a penalty or a price of a million entries | 0.7 s | 0.2 to 0.3 s |
+| A signal of 2,000 readings, with 100,001 prices for each move | 0.4 s | 0.1 to 0.3 s |
+
+**Some questions can take much longer than building the plan.** That happens if a long stretch of
+moves has large prices and a wide range, and is held at both of its ends. The question then keeps
+every bend of every price in that stretch, which for that signal takes about 100 s and 3 GB. Each of
+these holds an end:
+- a pinned stop, or the end that's given to `trace_to`
+- the stop or the move that `what_if` is asked about, whose curve may itself have millions of bends
+- a restriction, or a penalty that has ends or is steeper than most of the price
+
+So in that signal, a trace is quick with any one pin, or with several that are close together, and a
+what-if curve is quick unless a distant stop is pinned. A trace that's fixed at two distant stops is
+slow. To speed such a question up, `restrict` every stop to the positions that are plausible, or cut
+the price down to the moves that are. With each stop kept within ±1,000, that trace takes 0.2 s.
+
+A pinned trace whose numbers pass the limits may be as slow, since it's tried again in full.
 
 `from_points` sorts a copy of its points. In [bench/points.stet](bench/points.stet), a million of
 them take 0.05 to 0.3 s, and the whole run needs about 100 MB.
@@ -258,7 +285,11 @@ lanes, the gap buffer, the trees and a plan's packed history, and their lemmas a
 - Each move is the shortest in a tie. The moves equal those of a plain version, as does every other
   answer, for small numbers, numbers at the limits and curves with thousands of bends.
 - An explained plan's choices in a tie, and its refusals of questions, are those of an ordinary plan
-  that's rebuilt with the pins. It has just the places that its accepted operations made.
+  that's rebuilt with the pins, though it may answer where that one would overflow. It has just the
+  places that its accepted operations made.
+- Penalties at positions that a plan can't reach never make a what-if curve overflow.
+- A large curve that's given again is kept once. A narrow plan's what-if curves, and a signal's
+  trace with one pin, take no more work than building the plan.
 - The trees stay balanced, and their leaves stay half full.
 - Merging works on the smaller curve and the shorter history, a plan's record of a move doesn't grow
   with the larger curve, reading allocates nothing, and memory follows the bends and not the width

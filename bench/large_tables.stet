@@ -110,8 +110,11 @@ fn pinned_signal() {
 fn wide_tables() {
   prices = [1000, 2000].map(weight => squares(-500_000, 500_000, weight))
   for count in 1..=2 {
-    traced = signal(365, prices[..count]).trace()
+    plan = signal(365, prices[..count])
+    traced = plan.trace()
     check(traced.cost == 8785 and traced.positions.all(x => x == 45), "8,785 for staying at 45")
+    check(plan.trace([Place.stop(0).pinned_at(45)]) == traced, "the same with that pinned")
+    check(plan.what_if(Place.stop(0)).cost_at(45) == 8785, "the same cost on a what-if curve")
   }
 }
 
