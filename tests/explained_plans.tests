@@ -144,10 +144,16 @@ fn unless_overflow<T: Owned>(take found: Outcome<T>) -> Outcome<T> fails Problem
   found
 }
 
-// Builds a script's plan, and after each operation charges all that it can for each position that
-// it doesn't allow, and for each that's outside the stop's interval in `visited`.
-fn fenced(script: Script, visited: Map<Place, Interval>, route: Int = 0) -> ExplainedPlan
-    fails Problem {
+const huge_weight = max_coordinate / 4 * 3
+
+// Builds a script's plan, and after each operation charges for each position that it doesn't allow,
+// and for each that's outside the stop's interval in `visited`.
+fn fenced(
+  script: Script,
+  visited: Map<Place, Interval>,
+  weight: Int,
+  route: Int = 0,
+) -> ExplainedPlan fails Problem {
   var plan = ExplainedPlan.new(script.start), stop = 0, next_route = route + 1
   for operation in script.operations {
     match operation {
@@ -156,21 +162,20 @@ fn fenced(script: Script, visited: Map<Place, Interval>, route: Int = 0) -> Expl
       :combine(price) => plan.combine(price)
       :allow_move(least, most) => plan.allow_move(least, most)
       :shift(amount) => plan.shift(amount)
-      :add_plan(branch) => plan.add_plan(fenced(branch, visited, next_route))
-      :combine_plan(branch) => plan.combine_plan(fenced(branch, visited, next_route))
+      :add_plan(branch) => plan.add_plan(fenced(branch, visited, weight, next_route))
+      :combine_plan(branch) => plan.combine_plan(fenced(branch, visited, weight, next_route))
     }
 
     if operation is :add_plan(branch) | :combine_plan(branch) { next_route += branch.routes().size }
     if operation.is_move() { stop += 1 }
-    fence(edit plan, plan.costs.range())
-    if visited.get(Place.stop(stop, route)) is some(free) { fence(edit plan, free) }
+    fence(edit plan, plan.costs.range(), weight)
+    if visited.get(Place.stop(stop, route)) is some(free) { fence(edit plan, free, weight) }
   }
 
   plan
 }
 
-fn fence(edit plan: ExplainedPlan, free: Interval) {
-  weight = max_coordinate / 4 * 3
+fn fence(edit plan: ExplainedPlan, free: Interval, weight: Int) {
   if free.low is some(low) { _ = refusal(() => plan.add(Curve.shortfall(low, weight))) }
   if free.high is some(high) { _ = refusal(() => plan.add(Curve.excess(high, weight))) }
 }
@@ -190,7 +195,8 @@ test "penalties where a plan can't get to change no what-if curve or refusal" (s
   var draws = each_draws(seed)
   (script, explained) = draw_script(edit draws, depth: 2)
   pins = draw_pins(edit draws, script, explained)
-  expect_same_curves(explained, fenced(script, Map()), script.places(), pins)
+  (free, charged) = (fenced(script, Map(), weight: 0), fenced(script, Map(), huge_weight))
+  expect_same_curves(free, charged, script.places(), pins)
 }
 
 test "nor do penalties at positions that only a pin or a later limit rules out" (seed: Int) {
@@ -205,6 +211,6 @@ test "nor do penalties at positions that only a pin or a later limit rules out" 
   }
 
   // Building knows nothing of pins or of what comes later, so it may overflow.
-  charged = fenced(script, visited) catch :overflow { return }
+  charged = fenced(script, visited, huge_weight) catch :overflow { return }
   expect_same_curves(explained, charged, script.places(), pins)
 }
