@@ -34,12 +34,13 @@ fn stock_plan() -> ExplainedPlan {
   plan
 }
 
-// The moves take the prices in turn.
-fn signal(readings: Int, prices: [Curve]) -> ExplainedPlan {
+// The moves take the prices in turn. With a radius, every stop has to be within that of 0.
+fn signal(readings: Int, prices: [Curve], radius: Int? = none) -> ExplainedPlan {
   var plan = ExplainedPlan.new(Curve.flat())
   for at in 0..readings {
     if at > 0 { plan.combine(prices[(at - 1) % prices.size]) }
     plan.add(Curve.distance(at % 100))
+    if radius is some(most) { plan.restrict(-most, most) }
   }
 
   plan
@@ -107,6 +108,14 @@ fn pinned_signal() {
   }
 }
 
+// This is README.md's remedy for a trace that's slow because it's pinned at two distant stops.
+fn restricted_signal() {
+  price = squares(-50_000, 50_000, weight: 1000)
+  (plan, building) = timed("the restricted signal", () => signal(2000, [price], radius: 1000))
+  pins = [Place.stop(0).pinned_at(0), Place.stop(1999).pinned_at(200)]
+  check(asked("both ends pinned", building, () => plan.trace(pins)).cost == 255_150, "255,150")
+}
+
 fn wide_tables() {
   prices = [1000, 2000].map(weight => squares(-500_000, 500_000, weight))
   for count in 1..=2 {
@@ -150,6 +159,7 @@ fn main() {
   narrow_curves()
   stock_curves()
   pinned_signal()
+  restricted_signal()
   wide_tables()
   drawn_uses()
 

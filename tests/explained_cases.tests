@@ -310,3 +310,43 @@ test "a pinned trace isn't refused for a cost that's only past the limit between
   plan.combine(Curve.from_table(0, List.filled_by(201, x => x * (x - 200))))
   expect plan.trace([Place.stop(0).pinned_at(0)]).cost == -max_cost - 10_000
 }
+
+test "a trace meets a pin and a chosen end together, if it can" {
+  pins = [Place.stop(0).pinned_at(10)]
+  traced = signal().trace_to(18, pins)
+  expect traced.cost == 48 and traced.positions == [10, 12, 14, 14, 16, 18]
+  expect penalties(traced) == [0, 1, 26, 2, 3, 16]
+  expect signal().trace_to(21, pins) fails :infeasible
+}
+
+test "a pinned stop's what-if curve allows only its pin, and the next move's starts from there" {
+  pins = [Place.stop(2).pinned_at(20)]
+  by_stop = signal().what_if(Place.stop(2), pins)
+  expect "{by_stop.range()}" == "20" and by_stop.cost_at(20) == 54
+
+  by_move = signal().what_if(Place.move(3), pins)
+  expect "{by_move.range()}" == "-2 to 2"
+  expect costs_at(by_move, [-2, -1, 0, 1, 2]) == [54, 57, 60, 63, 66]
+}
+
+test "a plan that's combined with a copy of itself bills and questions the copy as a branch" {
+  var plan = ExplainedPlan.new(Curve.from_table(0, [0, 2, 5, 11]), label: 4)
+  plan.combine_plan(copy plan)
+
+  traced = plan.trace_to(3)
+  expect traced.cost == 7 and routes(traced) == [[2, 3], [1]] and traced.branches[0].label == 4
+  expect prices(traced) == [5, 0] and prices(traced, 1) == [2]
+
+  by_start = plan.what_if(Place.stop(0, route: 1), [Place.stop(1).pinned_at(3)])
+  expect "{by_start.range()}" == "0 to 3" and costs_at(by_start, [0, 1, 2, 3]) == [11, 7, 7, 11]
+}
+
+test "bounds that are refused leave no place in a plan" {
+  var plan = ExplainedPlan.new(Curve.between(0, 5))
+  expect plan.restrict(3, 2) fails :infeasible
+  expect plan.allow_move(1, 0) fails :infeasible
+  expect plan.restrict(0, 5 * forbidding) fails :overflow
+
+  expect plan.what_if(Place.move(1)) fails NoSuchPlace { place } and place == Place.move(1)
+  expect plan.trace().positions == [0] and plan.trace().cost == 0
+}

@@ -135,3 +135,11 @@ test "a move can cross the whole range" {
   expect traced.positions == [-max_coordinate, max_coordinate]
   expect traced.cost == 24_000_000_000_000_000_000
 }
+
+test "a tie isn't searched for a route that's within the limit" {
+  far = 3_000_000_000_000_000_000
+  var plan = Plan.new(Curve.flat())
+  for _ in 0..2 { plan.shift(far) }
+  expect plan.trace() fails :overflow
+  expect plan.trace_to(far) == Trace { cost: 0, positions: [-far, 0, far], branches: [] }
+}

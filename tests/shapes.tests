@@ -62,3 +62,10 @@ test "costs are exact up to the limits, and a shape past them is refused" {
   expect Curve.between(-max_coordinate - 1, 0) fails :overflow
   expect Curve.flat(max_cost + 1) fails :overflow
 }
+
+test "a penalty of no weight is flat, even if its target is past the limit" {
+  target = 5_000_000_000_000_000_000
+  free = Curve.distance(target, weight: 0)
+  expect free.bends().is_empty() and free.cost_at(0) == 0 and free.cost_at(7) == 0
+  expect Curve.distance(target, weight: 1) fails :overflow
+}
