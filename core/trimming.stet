@@ -48,9 +48,9 @@ fn Curve.go_straight_on(edit self, end: End) fails Problem {
   proof merge_range(@outline(), was, added)
 }
 
-// Lowers every cost by the same amount, and returns it. That leaves them so far within the limit
-// that two such curves can be cut anywhere and merged.
-internal fn Curve.level(edit self) -> i128 fails Problem {
+// Takes the first corner's cost off every cost, and returns it. That leaves them so far within the
+// limit that two such curves can be cut anywhere and merged.
+internal fn Curve.zero_first_cost(edit self) -> i128 fails Problem {
   claim if succeeds { agree_in(@outline(), (old self).outline(), Range {}, result) }
 
   amount = @first.cost

@@ -8,9 +8,8 @@
 // The costs outside only matter at positions that the stage can get to. Anywhere else they could
 // pile up bends and slopes that the plan itself never had, so they're dropped at each merge.
 import ./choices {
-  Choices, Goal, Way, are_merged, best_share, best_share_is_paid, can_share, choices_of,
-  is_narrowed, is_what_if, no_share_is_cheaper, not_reached, pinned_reach, pinned_values,
-  reached_by, rest_of, sum_at,
+  Choices, Goal, Way, can_share, choices_of, is_what_if, not_reached, pinned_reach, pinned_values,
+  reached_by, rest_of,
 }
 import ./curve { Curve }
 import ./extents { Extents }
@@ -18,20 +17,19 @@ import ./focus { Focus }
 import ./interval { Interval, everywhere }
 import ./ledger { Ledger, Stage, entry_is_merge, entry_is_sound }
 import ./outline { Amount, Outline, free_range }
+import ./outside { Outside, Raised, cost_by, is_total, taken_at, took_costs, whole_of }
 import ./pins { Pins }
 import ./place { Pin, Place, PlaceKind }
 import ./problem { Problem }
-import ./promises { is_mirrored }
-import ./range { Range, agree_in, cut_at, is_cut, range_along, range_of }
+import ./range { Range, agree_in, range_along, range_of }
 import ./replay { replay, replay_in }
 import ./scope {
   Scope, extent_of, goal_is_in_extent, has_costs_in, pinned_in, priced_in, scope_shrinks,
 }
 import ./step { Axis }
 import ./story { Story }
-import ./sum { Sum }
 
-part proofs/taking, proofs/what_if
+part proofs/what_if
 
 // The ledger has to have the place.
 pub fn costs_by_place(ledger: Ledger, place: Place, pins: Pins) -> Curve fails Problem {
@@ -55,31 +53,23 @@ fn search_for(ledger: Ledger, place: Place, pins: Pins, reach: Extents) -> Curve
     is_what_if(result.outline(), ledger.story(), place, pins.all())
   }
 
-  // For each position that the stage could have, `outside` has the lowest cost of all the rest,
-  // less `base`.
-  var stage = ledger.latest(), outside = Curve.between(none, none), base = Sum {}
-  proof search_begins(outside_of(outside, base), asked)
+  var stage = ledger.latest(), outside = Outside.new()
+  proof search_begins(outside.raised(), asked)
   while place != ledger.stop(stage) {
     invariant ledger.has_route_of(stage)
-    invariant surrounds(outside_of(outside, base), ledger.story_at(stage), stage.route, asked)
+    invariant surrounds(outside.raised(), ledger.story_at(stage), stage.route, asked)
 
     operation = ledger.entries[stage.at].operation
     :curve(axis, _) | :branch(axis) = operation else panic("the place comes after the start")
 
-    spec (story, whole) = (ledger.story_at(stage), outside_of(outside, base))
+    spec (story, whole) = (ledger.story_at(stage), outside.raised())
     reached = reach.of(stage)
-    if axis == :slope { outside.straighten_outside(reached) } else { outside.keep(reached) }
-    spec was = outside_of(outside, base)
+    outside.trim(reached, axis)
+    spec was = outside.raised()
     proof search_trims(was, whole, range_of(reached), story, stage.route, asked)
 
-    if axis == :slope { pins.narrow_curve(edit outside, ledger.stop(stage)) }
-    spec visit = Visit {
-      story,
-      route: stage.route,
-      axis,
-      outside: was,
-      opened: outside_of(outside, base),
-    }
+    if axis == :slope { outside.narrow(pins, ledger.stop(stage)) }
+    spec visit = Visit { story, route: stage.route, axis, outside: was, opened: outside.raised() }
 
     earlier = ledger.earlier(stage)
     proof entry_is_sound(ledger, stage.at)
@@ -93,9 +83,9 @@ fn search_for(ledger: Ledger, place: Place, pins: Pins, reach: Extents) -> Curve
       wanted = reach.side(outside.range(), reach.of(earlier), axis)
       side = taken_costs(ledger, stage, pins, reach, wanted)
       spec given = side.outline()
-      take_side(edit outside, edit base, side, axis, reach.of(earlier))
+      outside.take_side(side, axis, reach.of(earlier))
       proof side_is_taken(
-        outside_of(outside, base),
+        outside.raised(),
         visit.opened,
         visit.taken(asked.pins),
         given,
@@ -103,7 +93,7 @@ fn search_for(ledger: Ledger, place: Place, pins: Pins, reach: Extents) -> Curve
         range_of(reach.of(earlier)),
         range_of(wanted),
       )
-      proof search_goes_back(outside_of(outside, base), range_of(reach.of(earlier)), visit, asked)
+      proof search_goes_back(outside.raised(), range_of(reach.of(earlier)), visit, asked)
       stage = earlier
       continue
     }
@@ -112,8 +102,8 @@ fn search_for(ledger: Ledger, place: Place, pins: Pins, reach: Extents) -> Curve
     wanted = reach.side(outside.range(), taken, axis)
     side = costs_of(ledger, earlier, pins, reach, wanted)
     spec given = side.outline()
-    take_side(edit outside, edit base, side, axis, taken)
-    spec shared = outside_of(outside, base)
+    outside.take_side(side, axis, taken)
+    spec shared = outside.raised()
     proof side_is_taken(
       shared,
       visit.opened,
@@ -126,15 +116,15 @@ fn search_for(ledger: Ledger, place: Place, pins: Pins, reach: Extents) -> Curve
     if is_this_move {
       price = taken_costs(ledger, stage, pins, reach, outside.range())
       spec paid = price.outline()
-      total = total_of(outside, edit base, price)
+      total = outside.total_with(price)
       proof search_finds_move(total.outline(), shared, paid, range_of(taken), visit, asked)
       return total
     }
 
-    if axis == :slope { pins.narrow_curve(edit outside, ledger.move(stage)) }
+    if axis == :slope { outside.narrow(pins, ledger.move(stage)) }
     stage = ledger.branch(stage)
     proof search_enters(
-      outside_of(outside, base),
+      outside.raised(),
       shared,
       range_of(taken),
       ledger.story_at(stage),
@@ -144,103 +134,10 @@ fn search_for(ledger: Ledger, place: Place, pins: Pins, reach: Extents) -> Curve
   }
 
   inside = costs_of(ledger, stage, pins, reach, outside.range())
-  spec (story, was, paid) = (ledger.story_at(stage), outside_of(outside, base), inside.outline())
-  total = total_of(outside, edit base, inside)
+  spec (story, was, paid) = (ledger.story_at(stage), outside.raised(), inside.outline())
+  total = outside.total_with(inside)
   proof search_finds_stop(total.outline(), was, paid, story, stage.route, asked)
   total
-}
-
-fn total_of(take outside: Curve, edit base: Sum, take inside: Curve) -> Curve fails Problem {
-  spec was = outside_of(old outside, old base)
-  spec paid = (old inside).outline()
-
-  claim if succeeds { is_total(result.outline(), was, paid) }
-
-  take_side(edit outside, edit base, inside, :position, everywhere)
-  outside.raise(base.total())
-  outside
-}
-
-// Given the costs outside a merge and those of one side, finds the costs outside the other side.
-// They're right at the positions that that side has `reached`.
-fn take_side(edit outside: Curve, edit base: Sum, take costs: Curve, axis: Axis, reached: Interval)
-    fails Problem {
-  spec was = outside_of(old outside, old base)
-  spec given = (old costs).outline()
-
-  claim if succeeds {
-    took_costs(outside_of(outside, base), was, given, axis, range_of(reached))
-  }
-
-  drop = costs.level()
-  spec level = costs.outline()
-  if axis == :position {
-    outside.add(costs)
-    proof sum_is_taken(outside.outline(), was.costs, level, range_of(reached))
-  } else {
-    undo_move(edit outside, costs, reached)
-  }
-
-  spec merged = outside.outline()
-  base.add(drop)
-  base.add(outside.level())
-  proof levels_are_restored(
-    outside_of(outside, base),
-    merged,
-    was,
-    level,
-    given,
-    drop,
-    axis,
-    range_of(reached),
-  )
-}
-
-fn undo_move(edit outside: Curve, take costs: Curve, reached: Interval) fails Problem {
-  spec was = (old outside).outline()
-  spec given = (old costs).outline()
-
-  claim if succeeds {
-    took_curve(outside.outline(), was, given, :slope, range_of(reached))
-  }
-
-  wanted = outside.range().plus(reached.mirrored())
-  costs.straighten_outside(wanted)
-  spec side = costs.outline()
-
-  // The other side's position is the merge's, less this side's, so one curve has to be mirrored.
-  // That goes through all of its bends, so it's done to the smaller.
-  if costs.is_long_beside(outside) {
-    turned = outside.mirrored()
-    spec mirror = turned.outline()
-    costs.combine(turned)
-    spec merged = costs.outline()
-    costs.keep(reached.mirrored())
-    outside = costs.mirrored()
-    proof mirrored_move_is_taken(
-      outside.outline(),
-      was,
-      side,
-      mirror,
-      merged,
-      costs.outline(),
-      range_of(reached),
-    )
-  } else {
-    turned = costs.mirrored()
-    spec mirror = turned.outline()
-    outside.combine(turned)
-    proof move_is_taken(outside.outline(), was, side, mirror, range_of(reached))
-  }
-
-  proof straight_side_is_taken(
-    outside.outline(),
-    was,
-    side,
-    given,
-    range_of(reached),
-    range_of(wanted),
-  )
 }
 
 // Returns a stage's costs, which are only sure to be right where they're `wanted`.

@@ -10,40 +10,25 @@ spec fn is_reach(reach: Extents, ledger: Ledger, pins: Pins) -> Bool {
 
 spec fn at_positions(range: Range) -> Scope { Scope { axis: :position, range } }
 
-// A curve, with an amount of any size that's added to each of its costs.
-spec data Outside { costs: Outline, base: Int = 0 }
-
-spec fn outside_of(costs: Curve, base: Sum) -> Outside {
-  Outside { costs: costs.outline(), base: base.value() }
-}
-
-spec fn Outside.allows(self, x: Int) -> Bool { @costs.allows(x) }
-
-spec fn Outside.cost(self, x: Int) -> Int { @costs.cost(x) + @base }
-
-spec fn Outside.is_narrowed(self, was: Outside, pinned: [Int]) -> Bool {
-  @base == was.base and is_narrowed(@costs, was.costs, pinned)
-}
-
 // Some value of the choices is within the budget, once the costs outside are paid too.
-spec fn can_total(choices: Choices, outside: Outside, budget: Int) -> Bool {
+spec fn can_total(choices: Choices, outside: Raised, budget: Int) -> Bool {
   opaque
 
   any end: Amount { totals_at(choices, outside, budget, end) }
 }
 
-spec fn totals_at(choices: Choices, outside: Outside, budget: Int, end: Amount) -> Bool {
+spec fn totals_at(choices: Choices, outside: Raised, budget: Int, end: Amount) -> Bool {
   outside.allows(end.value) and choices.can_reach(end.value, budget - outside.cost(end.value))
 }
 
-spec fn surrounds(outside: Outside, story: Story, route: Int, asked: Question) -> Bool {
+spec fn surrounds(outside: Raised, story: Story, route: Int, asked: Question) -> Bool {
   opaque
 
   every extra: Pin, budget: Amount { agrees(outside, story, route, asked, extra, budget.value) }
 }
 
 spec fn agrees(
-  outside: Outside,
+  outside: Raised,
   story: Story,
   route: Int,
   asked: Question,
@@ -56,7 +41,7 @@ spec fn agrees(
 }
 
 // The costs outside have taken in one side of a merge, for any other side that's within reach.
-spec fn took_side(now: Outside, was: Outside, side: Choices, axis: Axis, reach: Range) -> Bool {
+spec fn took_side(now: Raised, was: Raised, side: Choices, axis: Axis, reach: Range) -> Bool {
   opaque
 
   every kept: Choices, budget: Amount {
@@ -67,8 +52,8 @@ spec fn took_side(now: Outside, was: Outside, side: Choices, axis: Axis, reach: 
 }
 
 proof fn side_is_taken(
-  now: Outside,
-  was: Outside,
+  now: Raised,
+  was: Raised,
   side: Choices,
   costs: Outline,
   axis: Axis,
@@ -135,8 +120,8 @@ proof fn sides_swap(axis: Axis, a: Choices, b: Choices, goal: Goal) {
 }
 
 proof fn merged_total(
-  now: Outside,
-  was: Outside,
+  now: Raised,
+  was: Raised,
   side: Choices,
   kept: Choices,
   axis: Axis,
@@ -158,7 +143,7 @@ proof fn merged_total(
   }
 }
 
-proof fn pinned_total(now: Outside, was: Outside, free: Choices, pinned: [Int], budget: Int) {
+proof fn pinned_total(now: Raised, was: Raised, free: Choices, pinned: [Int], budget: Int) {
   require now.is_narrowed(was, pinned)
   claim can_total(:pinned(free, pinned), was, budget) == can_total(free, now, budget)
 }
@@ -170,14 +155,14 @@ spec fn are_fixed(fixed: Choices, free: Choices, value: Int, goal: Goal) -> Bool
 }
 
 // A curve adds the costs outside to those of some choices.
-spec fn is_answer(now: Outline, outside: Outside, inside: Outline, free: Choices) -> Bool {
+spec fn is_answer(now: Outline, outside: Raised, inside: Outline, free: Choices) -> Bool {
   is_total(now, outside, inside)
     and has_costs_in(free, inside, at_positions(range_along(outside.costs, :position)))
 }
 
 proof fn fixed_total(
   now: Outline,
-  outside: Outside,
+  outside: Raised,
   inside: Outline,
   fixed: Choices,
   free: Choices,
@@ -244,7 +229,7 @@ spec fn taken_by(story: Story, route: Int, pins: [Pin]) -> Choices {
 
 // The search has come to a merge. `outside` was outside its stage, and `opened` has the stop's pins
 // too, if the merge is a move.
-spec data Visit { story: Story, route: Int, axis: Axis, outside: Outside, opened: Outside }
+spec data Visit { story: Story, route: Int, axis: Axis, outside: Raised, opened: Raised }
 
 spec fn Visit.is_for(self, asked: Question) -> Bool {
   surrounds(@outside, @story, @route, asked)
@@ -280,8 +265,8 @@ proof fn merge_is_opened(visit: Visit, asked: Question, extra: Pin, budget: Amou
   }
 }
 
-proof fn search_begins(flat: Outside, asked: Question) {
-  require flat == Outside { costs: free_range(none, none) }
+proof fn search_begins(flat: Raised, asked: Question) {
+  require flat == Raised { costs: free_range(none, none) }
   claim surrounds(flat, asked.story, 0, asked)
 }
 
@@ -311,8 +296,8 @@ proof fn merge_has_sides(ledger: Ledger, stage: Stage, pins: [Pin]) {
 }
 
 proof fn search_trims(
-  now: Outside,
-  was: Outside,
+  now: Raised,
+  was: Raised,
   reach: Range,
   story: Story,
   route: Int,
@@ -340,7 +325,7 @@ proof fn search_trims(
   }
 }
 
-proof fn search_goes_back(now: Outside, reach: Range, visit: Visit, asked: Question) {
+proof fn search_goes_back(now: Raised, reach: Range, visit: Visit, asked: Question) {
   require visit.is_for(asked),
     took_side(now, visit.opened, visit.taken(asked.pins), visit.axis, reach)
   require visit.axis == :position or not is_latest(asked.place, :move, visit.story, visit.route)
@@ -366,8 +351,8 @@ proof fn search_goes_back(now: Outside, reach: Range, visit: Visit, asked: Quest
 }
 
 proof fn search_enters(
-  now: Outside,
-  shared: Outside,
+  now: Raised,
+  shared: Raised,
   reach: Range,
   branch: Story,
   visit: Visit,
@@ -416,7 +401,7 @@ spec fn answers(costs: Outline, asked: Question, extra: Pin, budget: Int) -> Boo
 
 proof fn search_finds_move(
   now: Outline,
-  outside: Outside,
+  outside: Raised,
   inside: Outline,
   reach: Range,
   visit: Visit,
@@ -450,7 +435,7 @@ proof fn search_finds_move(
 
 proof fn search_finds_stop(
   now: Outline,
-  outside: Outside,
+  outside: Raised,
   inside: Outline,
   story: Story,
   route: Int,

@@ -1,13 +1,19 @@
 // Each way to take one side of a merge into the costs outside it finds that side's cheapest share.
-part of what_if
+part of outside
 
 // The merge's position, given the kept side's and the taken side's.
-spec fn whole_of(kept: Amount, share: Amount, axis: Axis) -> Int {
+pub spec fn whole_of(kept: Amount, share: Amount, axis: Axis) -> Int {
   if axis == :position { kept.value } else { kept.value + share.value }
 }
 
 // What the outside and the taken side charge for such positions, or none if they aren't allowed.
-spec fn cost_by(outside: Outside, side: Outline, axis: Axis, kept: Amount, share: Amount) -> Int? {
+pub spec fn cost_by(
+  outside: Raised,
+  side: Outline,
+  axis: Axis,
+  kept: Amount,
+  share: Amount,
+) -> Int? {
   opaque
 
   whole = whole_of(kept, share, axis)
@@ -17,8 +23,8 @@ spec fn cost_by(outside: Outside, side: Outline, axis: Axis, kept: Amount, share
 }
 
 spec fn is_no_dearer(
-  now: Outside,
-  was: Outside,
+  now: Raised,
+  was: Raised,
   side: Outline,
   axis: Axis,
   x: Amount,
@@ -28,7 +34,7 @@ spec fn is_no_dearer(
   now.allows(x.value) and now.cost(x.value) <= cost
 }
 
-spec fn has_share(now: Outside, was: Outside, side: Outline, axis: Axis, x: Amount) -> Bool {
+spec fn has_share(now: Raised, was: Raised, side: Outline, axis: Axis, x: Amount) -> Bool {
   opaque
 
   not now.allows(x.value)
@@ -36,7 +42,7 @@ spec fn has_share(now: Outside, was: Outside, side: Outline, axis: Axis, x: Amou
 }
 
 // At each position within reach, no share is cheaper than the new cost, and one is as cheap.
-spec fn took_costs(now: Outside, was: Outside, side: Outline, axis: Axis, reach: Range) -> Bool {
+pub spec fn took_costs(now: Raised, was: Raised, side: Outline, axis: Axis, reach: Range) -> Bool {
   opaque
 
   (every x: Amount, share: Amount {
@@ -45,12 +51,12 @@ spec fn took_costs(now: Outside, was: Outside, side: Outline, axis: Axis, reach:
 }
 
 spec fn took_curve(now: Outline, was: Outline, side: Outline, axis: Axis, reach: Range) -> Bool {
-  took_costs(Outside { costs: now }, Outside { costs: was }, side, axis, reach)
+  took_costs(Raised { costs: now }, Raised { costs: was }, side, axis, reach)
 }
 
-proof fn taken_at(
-  now: Outside,
-  was: Outside,
+pub proof fn taken_at(
+  now: Raised,
+  was: Raised,
   side: Outline,
   axis: Axis,
   reach: Range,
@@ -67,7 +73,7 @@ proof fn sum_is_taken(sum: Outline, outer: Outline, side: Outline, reach: Range)
   require are_merged(sum, outer, side, :position)
   claim took_curve(sum, outer, side, :position, reach)
 
-  spec (now, was) = (Outside { costs: sum }, Outside { costs: outer })
+  spec (now, was) = (Raised { costs: sum }, Raised { costs: outer })
   prove every x: Amount, share: Amount { is_no_dearer(now, was, side, :position, x, share) } by {
     sum_at(sum, outer, side, x.value)
   }
@@ -85,7 +91,7 @@ proof fn move_is_taken(
   require is_mirrored(turned, side), are_merged(merged, outer, turned, :slope)
   claim took_curve(merged, outer, side, :slope, reach)
 
-  spec (now, was) = (Outside { costs: merged }, Outside { costs: outer })
+  spec (now, was) = (Raised { costs: merged }, Raised { costs: outer })
   prove every x: Amount, share: Amount { is_no_dearer(now, was, side, :slope, x, share) } by {
     no_share_is_cheaper(merged, outer, turned, :slope, x.value, -share.value)
   }
@@ -112,7 +118,7 @@ proof fn mirrored_move_is_taken(
   require is_cut(cut, merged, reach.mirrored()), is_mirrored(back, cut)
   claim took_curve(back, outer, side, :slope, reach)
 
-  spec (now, was) = (Outside { costs: back }, Outside { costs: outer })
+  spec (now, was) = (Raised { costs: back }, Raised { costs: outer })
   prove every x: Amount, share: Amount {
     if reach.has(x.value) { is_no_dearer(now, was, side, :slope, x, share) }
   } by {
@@ -144,7 +150,7 @@ proof fn straight_side_is_taken(
   require wanted.includes(range_along(outer, :position).plus(reach.mirrored()))
   claim took_curve(merged, outer, side, :slope, reach)
 
-  spec (now, was) = (Outside { costs: merged }, Outside { costs: outer })
+  spec (now, was) = (Raised { costs: merged }, Raised { costs: outer })
   prove every x: Amount, share: Amount {
     if reach.has(x.value) {
       cost_by(was, side, :slope, x, share) == cost_by(was, straight, :slope, x, share)
@@ -152,12 +158,12 @@ proof fn straight_side_is_taken(
   }
 }
 
-// What's taken off the curves to level them has gone into the base.
-proof fn levels_are_restored(
-  now: Outside,
+// What's taken off the curves has gone into the base.
+proof fn drops_are_restored(
+  now: Raised,
   merged: Outline,
-  was: Outside,
-  level: Outline,
+  was: Raised,
+  lowered: Outline,
   side: Outline,
   drop: Int,
   axis: Axis,
@@ -165,8 +171,8 @@ proof fn levels_are_restored(
 ) {
   spec last_drop = now.base - was.base - drop
 
-  require took_curve(merged, was.costs, level, axis, reach)
-  require agree_in(level, side, Range {}, drop), agree_in(now.costs, merged, Range {}, last_drop)
+  require took_curve(merged, was.costs, lowered, axis, reach)
+  require agree_in(lowered, side, Range {}, drop), agree_in(now.costs, merged, Range {}, last_drop)
 
   claim took_costs(now, was, side, axis, reach)
 
@@ -175,13 +181,13 @@ proof fn levels_are_restored(
   }
 }
 
-spec fn is_total(total: Outline, outside: Outside, inside: Outline) -> Bool {
+pub spec fn is_total(total: Outline, outside: Raised, inside: Outline) -> Bool {
   opaque
 
   every x: Amount { is_total_at(total, outside, inside, x) }
 }
 
-spec fn is_total_at(total: Outline, outside: Outside, inside: Outline, x: Amount) -> Bool {
+spec fn is_total_at(total: Outline, outside: Raised, inside: Outline, x: Amount) -> Bool {
   total.allows(x.value) == (outside.allows(x.value) and inside.allows(x.value))
     and (not total.allows(x.value)
       or total.cost(x.value) == outside.cost(x.value) + inside.cost(x.value))
