@@ -145,6 +145,12 @@ pub fn Ledger.has_long_curves(self) -> Bool { not @long_curves.is_empty() }
 // Returns the stage that the whole plan has come to.
 pub fn Ledger.latest(self) -> Stage { Stage { at: @entries.size - 1, route: 0 } }
 
+// Returns the axis of the merge that a stage ends with.
+pub fn Ledger.merge_axis(self, stage: Stage) -> Axis {
+  :curve(axis, _) | :branch(axis) = @entries[stage.at].operation else panic("the entry is a merge")
+  axis
+}
+
 // Returns the same route's stage before a merge.
 pub fn Ledger.earlier(self, stage: Stage) -> Stage {
   skipped = if @entries[stage.at].operation is :branch(_) { @entries[stage.at - 1].size } else { 0 }

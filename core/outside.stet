@@ -43,7 +43,11 @@ pub fn Outside.new() -> Outside fails Problem {
 }
 
 // Returns the positions that the rest of the plan lets the part have.
-pub fn Outside.range(self) -> Interval { @costs.range() }
+pub fn Outside.range(self) -> Interval {
+  claim range_of(result) == range_along(@raised().costs, :position)
+
+  @costs.range()
+}
 
 // Drops the bends past the positions that a merge has `reached`. For a move the range stays open,
 // since going back through the move could take its ends past the limit.

@@ -2,10 +2,29 @@
 // pinned.
 part of what_if
 
-spec data Question { story: Story, place: Place, pins: [Pin] }
+spec data WhatIf { story: Story, place: Place, pins: [Pin] }
 
-spec fn is_reach(reach: Extents, ledger: Ledger, pins: Pins) -> Bool {
-  reach.axis == :position and reach.are_for(ledger, pins)
+spec fn Search.asked(self) -> WhatIf {
+  WhatIf { story: @ledger.story(), place: @place, pins: @pins.all() }
+}
+
+spec fn Search.has_come_to(self, stage: Stage, outside: Outside) -> Bool {
+  @ledger.has_route_of(stage)
+    and surrounds(outside.raised(), @ledger.story_at(stage), stage.route, @asked())
+}
+
+// The place is on this side of a stage's merge.
+spec fn Search.is_on(self, side: Side, stage: Stage) -> Bool {
+  require @ledger.has_stage(stage)
+
+  story = @ledger.story_at(stage)
+  story is not :start(_, _)
+    and not is_latest(@place, :stop, story, stage.route)
+    and (side == :taken) == is_taken_in(@place, story, stage.route)
+}
+
+spec fn Search.is_answered_by(self, costs: Curve) -> Bool {
+  is_what_if(costs.outline(), @ledger.story(), @place, @pins.all())
 }
 
 spec fn at_positions(range: Range) -> Scope { Scope { axis: :position, range } }
@@ -21,7 +40,7 @@ spec fn totals_at(choices: Choices, outside: Raised, budget: Int, end: Amount) -
   outside.allows(end.value) and choices.can_reach(end.value, budget - outside.cost(end.value))
 }
 
-spec fn surrounds(outside: Raised, story: Story, route: Int, asked: Question) -> Bool {
+spec fn surrounds(outside: Raised, story: Story, route: Int, asked: WhatIf) -> Bool {
   opaque
 
   every extra: Pin, budget: Amount { agrees(outside, story, route, asked, extra, budget.value) }
@@ -31,7 +50,7 @@ spec fn agrees(
   outside: Raised,
   story: Story,
   route: Int,
-  asked: Question,
+  asked: WhatIf,
   extra: Pin,
   budget: Int,
 ) -> Bool {
@@ -215,10 +234,27 @@ spec fn earlier_of(story: Story) -> Story {
   }
 }
 
+// The route of the branch that a story's last merge took in.
+spec fn taken_route(story: Story, route: Int) -> Int {
+  route + earlier_of(story).branch_count() + 1
+}
+
+spec fn is_last_move(place: Place, story: Story, route: Int) -> Bool {
+  story is :moved(_, _) | :combined(_, _) and is_latest(place, :move, story, route)
+}
+
+spec fn is_in_branch(place: Place, story: Story, route: Int) -> Bool {
+  story is :added(_, _) | :combined(_, _) and place.route >= taken_route(story, route)
+}
+
+spec fn is_taken_in(place: Place, story: Story, route: Int) -> Bool {
+  is_last_move(place, story, route) or is_in_branch(place, story, route)
+}
+
 // The side that a story's last merge took in.
 spec fn taken_by(story: Story, route: Int, pins: [Pin]) -> Choices {
   move = pinned_values(pins, :move, story.move_count(), route)
-  next = route + earlier_of(story).branch_count() + 1
+  next = taken_route(story, route)
   match story {
     :start(_, costs) | :charged(_, costs) => :priced(costs)
     :moved(_, price) => :pinned(:priced(price), move)
@@ -227,11 +263,58 @@ spec fn taken_by(story: Story, route: Int, pins: [Pin]) -> Choices {
   }
 }
 
+spec fn surrounds_side(
+  outside: Raised,
+  side: Side,
+  story: Story,
+  route: Int,
+  asked: WhatIf,
+) -> Bool {
+  match side {
+    :own => surrounds(outside, earlier_of(story), route, asked)
+    :taken => surrounds_taken(outside, story, route, asked)
+  }
+}
+
+// It's as `surrounds`, for the side that a story's last merge took in.
+spec fn surrounds_taken(outside: Raised, story: Story, route: Int, asked: WhatIf) -> Bool {
+  opaque
+
+  every extra: Pin, budget: Amount {
+    agrees_on_taken(outside, story, route, asked, extra, budget.value)
+  }
+}
+
+spec fn agrees_on_taken(
+  outside: Raised,
+  story: Story,
+  route: Int,
+  asked: WhatIf,
+  extra: Pin,
+  budget: Int,
+) -> Bool {
+  extra.place != asked.place
+    or choices_of(asked.story, 0, asked.pins + [extra]).can_finish(budget)
+      == can_total(taken_by(story, route, asked.pins + [extra]), outside, budget)
+}
+
+proof fn taken_side_agrees(
+  outside: Raised,
+  story: Story,
+  route: Int,
+  asked: WhatIf,
+  extra: Pin,
+  budget: Amount,
+) {
+  require surrounds_taken(outside, story, route, asked)
+  claim agrees_on_taken(outside, story, route, asked, extra, budget.value)
+}
+
 // The search has come to a merge. `outside` was outside its stage, and `opened` has the stop's pins
 // too, if the merge is a move.
 spec data Visit { story: Story, route: Int, axis: Axis, outside: Raised, opened: Raised }
 
-spec fn Visit.is_for(self, asked: Question) -> Bool {
+spec fn Visit.is_for(self, asked: WhatIf) -> Bool {
   surrounds(@outside, @story, @route, asked)
     and not is_latest(asked.place, :stop, @story, @route)
     and if @axis == :position {
@@ -249,9 +332,11 @@ spec fn Visit.own(self, pins: [Pin]) -> Choices { choices_of(earlier_of(@story),
 
 spec fn Visit.taken(self, pins: [Pin]) -> Choices { taken_by(@story, @route, pins) }
 
-spec fn Visit.next_route(self) -> Int { @route + earlier_of(@story).branch_count() + 1 }
+spec fn Visit.other_than(self, side: Side, pins: [Pin]) -> Choices {
+  if side == :own { @taken(pins) } else { @own(pins) }
+}
 
-proof fn merge_is_opened(visit: Visit, asked: Question, extra: Pin, budget: Amount) {
+proof fn merge_is_opened(visit: Visit, asked: WhatIf, extra: Pin, budget: Amount) {
   require visit.is_for(asked), extra.place == asked.place
 
   spec pins = asked.pins + [extra]
@@ -265,7 +350,7 @@ proof fn merge_is_opened(visit: Visit, asked: Question, extra: Pin, budget: Amou
   }
 }
 
-proof fn search_begins(flat: Raised, asked: Question) {
+proof fn search_begins(flat: Raised, asked: WhatIf) {
   require flat == Raised { costs: free_range(none, none) }
   claim surrounds(flat, asked.story, 0, asked)
 }
@@ -288,11 +373,34 @@ proof fn pin_narrows(story: Story, route: Int, pins: [Pin], extra: Pin) {
   }
 }
 
+// The sides that the code finds for an entry are those of its story.
 proof fn merge_has_sides(ledger: Ledger, stage: Stage, pins: [Pin]) {
   require ledger.has_route_of(stage)
+
+  spec (entry, story) = (ledger.entries[stage.at], ledger.story_at(stage))
+  claim entry.moves == story.move_count()
+  claim (ledger.merge_at(stage.at, pins) is none) == (story is :start(_, _))
+  claim (story is :moved(_, _) | :combined(_, _))
+    == (entry.operation is :curve(:slope, _) | :branch(:slope))
+  claim (story is :added(_, _) | :combined(_, _)) == (entry.operation is :branch(_))
   claim if ledger.merge_at(stage.at, pins) is some(merge) {
-    merge.taken() == taken_by(ledger.story_at(stage), stage.route, pins)
+    merge.taken() == taken_by(story, stage.route, pins)
+      and 0 < stage.at
+      and 0 <= ledger.before(stage.at) < stage.at
+      and ledger.entries[ledger.before(stage.at)].story == earlier_of(story)
+      and ledger.entries[ledger.before(stage.at)].branches == earlier_of(story).branch_count()
+      and ledger.route_at(ledger.before(stage.at)) == stage.route
   }
+
+  claim if story is :added(_, branch) | :combined(_, branch) {
+    0 < stage.at
+      and ledger.entries[stage.at - 1].story == branch
+      and ledger.route_at(stage.at - 1) == taken_route(story, stage.route)
+  }
+
+  entry_is_sound(ledger, stage.at)
+  entry_is_merge(ledger, stage.at, pins)
+  if stage.at > 0 { entry_is_sound(ledger, ledger.before(stage.at)) }
 }
 
 proof fn search_trims(
@@ -301,7 +409,7 @@ proof fn search_trims(
   reach: Range,
   story: Story,
   route: Int,
-  asked: Question,
+  asked: WhatIf,
 ) {
   require surrounds(was, story, route, asked),
     now.base == was.base,
@@ -325,11 +433,10 @@ proof fn search_trims(
   }
 }
 
-proof fn search_goes_back(now: Raised, reach: Range, visit: Visit, asked: Question) {
+proof fn search_goes_back(now: Raised, reach: Range, visit: Visit, asked: WhatIf) {
   require visit.is_for(asked),
     took_side(now, visit.opened, visit.taken(asked.pins), visit.axis, reach)
-  require visit.axis == :position or not is_latest(asked.place, :move, visit.story, visit.route)
-  require visit.story is :charged(_, _) | :moved(_, _) or asked.place.route < visit.next_route()
+  require not is_taken_in(asked.place, visit.story, visit.route)
   require reach.includes(extent_of(visit.own(asked.pins), :position))
   claim surrounds(now, earlier_of(visit.story), visit.route, asked)
 
@@ -339,7 +446,7 @@ proof fn search_goes_back(now: Raised, reach: Range, visit: Visit, asked: Questi
     if extra.place == asked.place {
       merge_is_opened(visit, asked, extra, budget)
       if visit.story is :added(_, branch) | :combined(_, branch) {
-        pin_is_elsewhere(branch, visit.next_route(), asked.pins, extra)
+        pin_is_elsewhere(branch, taken_route(visit.story, visit.route), asked.pins, extra)
       }
 
       // The extra pin isn't on the side that was taken in, so that side's costs can go outside.
@@ -350,50 +457,55 @@ proof fn search_goes_back(now: Raised, reach: Range, visit: Visit, asked: Questi
   }
 }
 
-proof fn search_enters(
-  now: Raised,
-  shared: Raised,
-  reach: Range,
-  branch: Story,
-  visit: Visit,
-  asked: Question,
-) {
-  spec move = pinned_values(asked.pins, :move, visit.story.move_count(), visit.route)
-
-  require visit.is_for(asked),
-    took_side(shared, visit.opened, visit.own(asked.pins), visit.axis, reach)
-  require visit.story == earlier_of(visit.story).with_branch(visit.axis, branch)
-  require asked.place.route >= visit.next_route()
+proof fn search_goes_aside(now: Raised, reach: Range, visit: Visit, asked: WhatIf) {
+  require visit.is_for(asked), is_taken_in(asked.place, visit.story, visit.route)
+  require took_side(now, visit.opened, visit.own(asked.pins), visit.axis, reach)
   require reach.includes(extent_of(visit.taken(asked.pins), :position))
-  require if visit.axis == :position { now == shared } else { now.is_narrowed(shared, move) }
-
-  claim surrounds(now, branch, visit.next_route(), asked)
+  claim surrounds_taken(now, visit.story, visit.route, asked)
 
   prove every extra: Pin, budget: Amount {
-    agrees(now, branch, visit.next_route(), asked, extra, budget.value)
+    agrees_on_taken(now, visit.story, visit.route, asked, extra, budget.value)
   } by {
     if extra.place == asked.place {
-      spec pins = asked.pins + [extra]
+      spec taken = visit.taken(asked.pins + [extra])
       merge_is_opened(visit, asked, extra, budget)
+
+      // The extra pin isn't on the route's own side, so that side's costs can go outside.
       pin_is_elsewhere(earlier_of(visit.story), visit.route, asked.pins, extra)
       pin_narrows(visit.story, visit.route, asked.pins, extra)
-      merged_total(
-        shared,
-        visit.opened,
-        visit.own(asked.pins),
-        visit.taken(pins),
-        visit.axis,
-        reach,
-        budget,
-      )
-      if visit.axis == :slope {
-        pinned_total(now, shared, choices_of(branch, visit.next_route(), pins), move, budget.value)
-      }
+      merged_total(now, visit.opened, visit.own(asked.pins), taken, visit.axis, reach, budget)
     }
   }
 }
 
-spec fn answers(costs: Outline, asked: Question, extra: Pin, budget: Int) -> Bool {
+proof fn search_enters(
+  now: Raised,
+  shared: Raised,
+  story: Story,
+  branch: Story,
+  route: Int,
+  asked: WhatIf,
+) {
+  spec move = pinned_values(asked.pins, :move, story.move_count(), route)
+  spec next = taken_route(story, route)
+
+  require surrounds_taken(shared, story, route, asked), is_in_branch(asked.place, story, route)
+  require story == :added(earlier_of(story), branch) and now == shared
+    or story == :combined(earlier_of(story), branch) and now.is_narrowed(shared, move)
+
+  claim surrounds(now, branch, next, asked)
+
+  prove every extra: Pin, budget: Amount {
+    agrees(now, branch, next, asked, extra, budget.value)
+  } by {
+    taken_side_agrees(shared, story, route, asked, extra, budget)
+    if extra.place == asked.place and story is :combined(_, _) {
+      pinned_total(now, shared, choices_of(branch, next, asked.pins + [extra]), move, budget.value)
+    }
+  }
+}
+
+spec fn answers(costs: Outline, asked: WhatIf, extra: Pin, budget: Int) -> Bool {
   extra.place != asked.place
     or choices_of(asked.story, 0, asked.pins + [extra]).can_finish(budget)
       == costs.affords(extra.value, budget)
@@ -403,24 +515,25 @@ proof fn search_finds_move(
   now: Outline,
   outside: Raised,
   inside: Outline,
-  reach: Range,
-  visit: Visit,
-  asked: Question,
+  story: Story,
+  route: Int,
+  asked: WhatIf,
 ) {
-  require visit.is_for(asked),
-    visit.axis == :slope,
-    is_latest(asked.place, :move, visit.story, visit.route)
-  require took_side(outside, visit.opened, visit.own(asked.pins), :slope, reach)
-  require reach.includes(extent_of(visit.taken(asked.pins), :position))
-  require is_answer(now, outside, inside, visit.taken(asked.pins))
+  spec free = taken_by(story, route, asked.pins)
+
+  require surrounds_taken(outside, story, route, asked), is_last_move(asked.place, story, route)
+  require is_answer(now, outside, inside, free)
+
   claim is_what_if(now, asked.story, asked.place, asked.pins)
 
   prove every extra: Pin, budget: Amount { answers(now, asked, extra, budget.value) } by {
     if extra.place == asked.place {
-      spec (fixed, free) = (visit.taken(asked.pins + [extra]), visit.taken(asked.pins))
-      merge_is_opened(visit, asked, extra, budget)
-      pin_is_elsewhere(earlier_of(visit.story), visit.route, asked.pins, extra)
-      merged_total(outside, visit.opened, visit.own(asked.pins), fixed, :slope, reach, budget)
+      spec fixed = taken_by(story, route, asked.pins + [extra])
+      taken_side_agrees(outside, story, route, asked, extra, budget)
+      if story is :combined(_, branch) {
+        pin_is_elsewhere(branch, taken_route(story, route), asked.pins, extra)
+      }
+
       prove every goal: Goal { are_fixed(fixed, free, extra.value, goal) } by {
         if free is :pinned(offered, values) {
           pinned_reach(offered, values, goal.value, goal.budget)
@@ -439,7 +552,7 @@ proof fn search_finds_stop(
   inside: Outline,
   story: Story,
   route: Int,
-  asked: Question,
+  asked: WhatIf,
 ) {
   spec free = choices_of(story, route, asked.pins)
 
