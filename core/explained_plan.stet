@@ -1,27 +1,20 @@
 // A plan that keeps every curve that it's given, so that it can explain its choices.
+// question.stet says how it answers.
 import ./bill { ExplainedTrace, with_bill }
 import ./choices { Choices, Goal, choices_of, is_what_if, meets }
 import ./curve { Curve }
-import ./extents { Extents }
-import ./focus { Focus }
 import ./history { paths_of }
-import ./interval { Interval }
 import ./ledger { Ledger }
 import ./outline { Amount, free_range }
-import ./pins { Pins }
 import ./place { NoSuchPlace, Pin, Place }
 import ./plan { Plan }
 import ./problem { Problem }
 import ./promises {
   is_combined, is_range_reason, is_reason, is_restricted, is_shifted, is_sliding_minimum, is_sum,
 }
-import ./range { Range }
-import ./replay {
-  best_route_is_lowest, has_best_routes_of, replay, replay_in, replay_is_lowest, replay_is_obeyed,
-}
-import ./scope { Scope }
+import ./question { Question }
+import ./replay { best_route_is_lowest, replay_is_obeyed }
 import ./story { Story }
-import ./what_if { costs_by_place }
 
 // It takes the same operations as a Plan, and has the same costs, traces and refusals.
 pub type ExplainedPlan { pub readonly costs: Curve, ledger: Ledger }
@@ -162,7 +155,7 @@ pub fn ExplainedPlan.trace(self, pins: [Pin] = []) -> ExplainedTrace fails Probl
   claim if succeeds { @is_followed_by(result, pins) }
   claim if succeeds { @choices(pins).has_lowest_cost(result.cost) }
 
-  plan = @pinned_near_lowest(pins)
+  plan = Question.new(@ledger, pins).plan_near_lowest()
   traced = plan.trace()
   spec end = Amount { value: traced.positions.last() else 0 }
   proof best_route_is_lowest(plan.account(), @story(), pins, end)
@@ -187,7 +180,7 @@ pub fn ExplainedPlan.trace_to(self, end: Int, pins: [Pin] = []) -> ExplainedTrac
     }
   }
 
-  plan = @pinned(pins)
+  plan = Question.new(@ledger, pins).whole_plan()
   traced = plan.trace_to(end)
   proof replay_is_obeyed(
     plan.account(),
@@ -206,37 +199,7 @@ pub fn ExplainedPlan.what_if(self, place: Place, pins: [Pin] = []) -> Curve
     fails Problem | NoSuchPlace {
   claim if succeeds { is_what_if(result.outline(), @story(), place, pins) }
 
-  @ledger.check_places([place] + pins.map(pin => pin.place))
-  costs_by_place(@ledger, place, Pins.new(pins))
-}
-
-fn ExplainedPlan.pinned(self, pins: [Pin]) -> Plan fails Problem | NoSuchPlace {
-  claim if succeeds { has_best_routes_of(result.account(), @story(), pins) }
-  claim if succeeds { @choices(pins).has_costs(result.costs.outline()) }
-
-  @ledger.check_places(pins.map(pin => pin.place))
-  plan = replay(@ledger, @ledger.latest(), Pins.new(pins))
-  proof replay_is_lowest(plan.account(), @story(), pins, Scope { axis: :position, range: Range {} })
-  plan
-}
-
-// The same, but it may leave out choices that aren't on a cheapest route. After a pinned stop, a
-// whole plan would keep every bend of every price.
-fn ExplainedPlan.pinned_near_lowest(self, pins: [Pin]) -> Plan fails Problem | NoSuchPlace {
-  claim if succeeds { has_best_routes_of(result.account(), @story(), pins) }
-
-  if pins.is_empty() or not @ledger.has_long_curves() { return @pinned(pins) }
-
-  @ledger.check_places(pins.map(pin => pin.place))
-  (last, fixed) = (@ledger.latest(), Pins.new(pins))
-  slopes = Extents.new(@ledger, fixed, :slope)
-  focus = Focus.new(@ledger, last, fixed, slopes, wanted: Interval { low: 0, high: 0 })
-
-  // The limit on costs applies at a curve's outer bends, so one that's cut off can be past it when
-  // the whole one isn't.
-  plan = replay_in(focus, @ledger, last, fixed) catch :overflow { return @pinned(pins) }
-  proof replay_is_lowest(plan.account(), @story(), pins, focus.scope(last.at))
-  plan
+  Question.new(@ledger, pins, places: [place]).what_if(place)
 }
 
 spec fn ExplainedPlan.story(self) -> Story { @ledger.story() }

@@ -187,16 +187,19 @@ pub fn Ledger.routes(self) -> List<Int> {
   routes
 }
 
-// Fails at the first of some places that the plan doesn't have.
-pub fn Ledger.check_places(self, places: [Place]) fails NoSuchPlace {
-  if places.is_empty() { return }
+// Fails at the first place that the plan doesn't have, of some places and then those of some pins.
+pub fn Ledger.check_places(self, places: [Place], pins: [Pin]) fails NoSuchPlace {
+  if places.is_empty() and pins.is_empty() { return }
 
   ends = @route_ends()
-  for place in places {
-    end = ends.get(place.route) else fail NoSuchPlace { place }
-    first = if place.kind == :stop { 0 } else { 1 }
-    if not first <= place.number <= @entries[end.at].moves { fail NoSuchPlace { place } }
-  }
+  for place in places { @check_place(place, ends) }
+  for pin in pins { @check_place(pin.place, ends) }
+}
+
+fn Ledger.check_place(self, place: Place, ends: [Stage]) fails NoSuchPlace {
+  end = ends.get(place.route) else fail NoSuchPlace { place }
+  first = if place.kind == :stop { 0 } else { 1 }
+  if not first <= place.number <= @entries[end.at].moves { fail NoSuchPlace { place } }
 }
 
 // Returns the last stage of each route, in the order that a trace lists them.

@@ -32,6 +32,8 @@ pub fn Pins.new(pins: [Pin]) -> Pins {
   Pins { bounds, given: proof_only(pins) }
 }
 
+pub fn Pins.is_empty(self) -> Bool { @bounds.is_empty() }
+
 // Keeps only the position of a curve that a place is pinned at, if it's pinned.
 pub fn Pins.narrow_curve(self, edit curve: Curve, place: Place) fails Problem {
   spec was = (old curve).outline()
