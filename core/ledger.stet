@@ -159,7 +159,13 @@ pub fn Ledger.earlier(self, stage: Stage) -> Stage {
 
 // Returns the last stage of the branch that a merge took in.
 pub fn Ledger.branch(self, stage: Stage) -> Stage {
-  Stage { at: stage.at - 1, route: stage.route + @entries[@earlier(stage).at].branches + 1 }
+  Stage { at: stage.at - 1, route: @next_route(@earlier(stage)) }
+}
+
+// Returns the route of the next branch that a route takes in after a stage. It follows that route
+// and all of its branches so far.
+pub fn Ledger.next_route(self, stage: Stage) -> Int {
+  stage.route + @entries[stage.at].branches + 1
 }
 
 // Returns the stop that a route is at.
@@ -181,7 +187,8 @@ pub fn Ledger.routes(self) -> List<Int> {
   for at in 0..@entries.size {
     // A branch's entries begin just after one of the route that takes it in.
     parent = at - @entries[at].size
-    routes.push(if parent < 0 { 0 } else { routes[parent] + @entries[parent].branches + 1 })
+    route = if parent < 0 { 0 } else { @next_route(Stage { at: parent, route: routes[parent] }) }
+    routes.push(route)
   }
 
   routes

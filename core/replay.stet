@@ -57,7 +57,7 @@ pub fn replay_in(focus: Focus, ledger: Ledger, stage: Stage, pins: Pins) -> Plan
     proof entry_is_sound(ledger, at)
     match ledger.entries[at].operation {
       :start(_, _) => {
-        route = draft.stage.route + ledger.entries[at - 1].branches + 1
+        route = ledger.next_route(draft.stage)
         branch = Draft.new(ledger, Stage { at, route }, pins, proof_only(focus.scope(at)))
         waiting.push(replace(edit draft, branch))
       }
