@@ -4,10 +4,11 @@ import ./choices {
 }
 import ./curve { Curve }
 import ./focus { Focus }
+import ./interval { Interval }
 import ./ledger { Ledger, Stage, entry_is_merge, entry_is_sound }
 import ./outline { Amount, Outline, is_within_limit }
 import ./pins { Pins }
-import ./place { Pin }
+import ./place { Pin, Place }
 import ./plan { Plan }
 import ./problem { Problem }
 import ./range { Range, is_cut, range_of }
@@ -23,6 +24,9 @@ part proofs/replay, proofs/retelling
 
 // One route's plan, as far as it has been rebuilt.
 type Draft { plan: Plan, stage: Stage }
+
+// What a merge offers to a draft: a penalty or a price, or else a branch that has been rebuilt.
+type Offer = curve(Curve) | branch(Plan)
 
 // Returns the plan that a route had at some stage.
 pub fn replay(ledger: Ledger, stage: Stage, pins: Pins) -> Plan fails Problem {
@@ -61,10 +65,10 @@ pub fn replay_in(focus: Focus, ledger: Ledger, stage: Stage, pins: Pins) -> Plan
         branch = Draft.new(ledger, Stage { at, route }, pins, proof_only(focus.scope(at)))
         waiting.push(replace(edit draft, branch))
       }
-      :curve(_, _) => draft.merge_curve(ledger, pins, focus)
+      :curve(_, curve) => draft.merge(:curve(copy curve.value), at, ledger, pins, focus)
       :branch(_) => {
         branch = replace(edit draft, waiting.pop() else panic("a branch follows its parent"))
-        draft.merge_branch(ledger, branch, pins, focus)
+        draft.merge(:branch(branch.plan), at, ledger, pins, focus)
       }
     }
   }
@@ -91,87 +95,101 @@ fn Draft.new(ledger: Ledger, stage: Stage, pins: Pins, scope: ProofOnly<Scope>) 
   Draft { plan, stage }
 }
 
-fn Draft.merge_curve(edit self, ledger: Ledger, pins: Pins, focus: Focus) fails Problem {
-  proved require @is_in(focus, ledger, pins) and focus.fits_at(ledger, @stage.at + 1, pins.all())
+// Replays the merge at an index of the ledger. It's inline so that each kind of offer gets its own
+// code, which doesn't have to ask which kind it has.
+inline fn Draft.merge(
+  edit self,
+  take offer: Offer,
+  at: Int,
+  ledger: Ledger,
+  pins: Pins,
+  focus: Focus,
+) fails Problem {
+  proved require @is_in(focus, ledger, pins) and focus.fits_at(ledger, at, pins.all())
+  proved require is_offered(offer.terms(), ledger, at, pins.all(), focus)
+    and @stage.at == ledger.before(at)
 
-  claim if succeeds {
-    @stage.at == old @stage.at + 1 and @stage.route == old @stage.route
-  }
-
+  claim if succeeds { @stage.at == at and @stage.route == old @stage.route }
   claim if succeeds { @is_in(focus, ledger, pins) }
 
-  spec own = @plan.account()
-  @stage.at += 1
-  :curve(axis, curve) = ledger.entries[@stage.at].operation else panic("the entry has a curve")
-  proof entry_is_merge(ledger, @stage.at, pins.all())
-  kept = focus.kept(curve.value, @stage)
-  var costs: Curve = copy curve.value
-  costs.keep(kept)
-  spec cut = costs.outline()
-  if axis == :slope { pins.narrow_curve(edit costs, ledger.move(@stage)) }
-  spec taken = costs.outline()
-  if axis == :slope { @plan.combine(costs) } else { @plan.add(costs) }
-  spec merged = @plan.account()
-  if axis == :slope { pins.narrow_plan(edit @plan, ledger.stop(@stage)) }
-
-  spec steps = Merging {
-    own,
-    offered: curve.outline(),
-    kept: range_of(kept),
-    cut,
-    taken,
-    merged,
-    now: @plan.account(),
+  spec (own, offered) = (@plan.account(), offer.terms())
+  proof entry_is_merge(ledger, at, pins.all())
+  @stage.at = at
+  kept = focus.kept(offer.costs(), @stage)
+  offer.keep(kept)
+  spec cut = offer.terms()
+  spec var taken = cut
+  spec var merged = own
+  match ledger.merge_axis(@stage) {
+    :position => {
+      offer.add_to(edit @plan)
+      spec merged = @plan.account()
+    }
+    :slope => {
+      offer.narrow(pins, ledger.move(@stage))
+      spec taken = offer.terms()
+      offer.combine_into(edit @plan)
+      spec merged = @plan.account()
+      pins.narrow_plan(edit @plan, ledger.stop(@stage))
+    }
   }
 
-  proof curve_is_replayed(steps, ledger, @stage.at, pins.all(), focus)
+  spec now = @plan.account()
+  spec steps = Merging { own, offered, kept: range_of(kept), cut, taken, merged, now }
+  proof if offered is :curve(_) {
+    curve_is_replayed(steps, ledger, at, pins.all(), focus)
+  } else {
+    branch_is_replayed(steps, ledger, at, pins.all(), focus)
+  }
 }
 
-fn Draft.merge_branch(edit self, ledger: Ledger, take branch: Draft, pins: Pins, focus: Focus)
-    fails Problem {
-  proved require @is_in(focus, ledger, pins) and follows(branch.stage, @stage, ledger)
-  proved require branch.is_in(focus, ledger, pins)
-  proved require focus.fits_at(ledger, branch.stage.at + 1, pins.all())
+inline fn Offer.costs(self) -> read Curve {
+  match self {
+    :curve(curve) => curve
+    :branch(plan) => plan.costs
+  }
+}
 
+inline fn Offer.keep(edit self, kept: Interval) fails Problem {
+  claim if succeeds { @terms().are_cut((old self).terms(), range_of(kept)) }
+
+  match edit self {
+    :curve(curve) => curve.keep(kept)
+    :branch(plan) => plan.keep(kept)
+  }
+}
+
+inline fn Offer.narrow(edit self, pins: Pins, place: Place) fails Problem {
   claim if succeeds {
-    @stage.at == (old branch).stage.at + 1 and @stage.route == old @stage.route
+    @terms().are_narrowed((old self).terms(), pins.values(place))
   }
 
-  claim if succeeds { @is_in(focus, ledger, pins) }
+  match edit self {
+    :curve(curve) => pins.narrow_curve(edit curve, place)
+    :branch(plan) => pins.narrow_plan(edit plan, place)
+  }
+}
 
-  spec (own, offered) = (@plan.account(), branch.plan.account())
-  @stage.at = branch.stage.at + 1
-  :branch(axis) = ledger.entries[@stage.at].operation else panic("the entry takes a branch in")
-  proof entry_is_merge(ledger, @stage.at, pins.all())
-  kept = focus.kept(branch.plan.costs, @stage)
-  branch.plan.keep(kept)
-  spec cut = branch.plan.account()
-  if axis == :slope { pins.narrow_plan(edit branch.plan, ledger.move(@stage)) }
-  spec taken = branch.plan.account()
-  if axis == :slope { @plan.combine_plan(branch.plan) } else { @plan.add_plan(branch.plan) }
-  spec merged = @plan.account()
-  if axis == :slope { pins.narrow_plan(edit @plan, ledger.stop(@stage)) }
-
-  spec steps = Merging {
-    own,
-    offered: offered.costs,
-    kept: range_of(kept),
-    cut: cut.costs,
-    taken: taken.costs,
-    merged,
-    now: @plan.account(),
+inline fn Offer.add_to(take self, edit plan: Plan) fails Problem {
+  claim if succeeds {
+    took_terms(plan.account(), (old plan).account(), (old self).terms(), :position)
   }
 
-  proof branch_is_replayed(
-    steps,
-    offered,
-    cut.story,
-    taken.story,
-    ledger,
-    @stage.at,
-    pins.all(),
-    focus,
-  )
+  match take self {
+    :curve(penalty) => plan.add(penalty)
+    :branch(branch) => plan.add_plan(branch)
+  }
+}
+
+inline fn Offer.combine_into(take self, edit plan: Plan) fails Problem {
+  claim if succeeds {
+    took_terms(plan.account(), (old plan).account(), (old self).terms(), :slope)
+  }
+
+  match take self {
+    :curve(price) => plan.combine(price)
+    :branch(branch) => plan.combine_plan(branch)
+  }
 }
 
 spec fn Draft.is_in(self, focus: Focus, ledger: Ledger, pins: Pins) -> Bool {

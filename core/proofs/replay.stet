@@ -26,28 +26,76 @@ proof fn start_is_replayed(
   pinned_in(:priced(start.costs), stop, now.costs, start.costs, scope)
 }
 
-// The costs that are `offered` to a plan are `cut` by the focus, and then narrowed by the move's
+// What an offer holds, for claims to use.
+spec type Terms = curve(Outline) | branch(Account)
+
+spec fn Offer.terms(self) -> Terms {
+  match self {
+    :curve(curve) => :curve(curve.outline())
+    :branch(plan) => :branch(plan.account())
+  }
+}
+
+spec fn Terms.costs(self) -> Outline {
+  match self {
+    :curve(costs) => costs
+    :branch(plan) => plan.costs
+  }
+}
+
+spec fn Terms.are_cut(self, was: Terms, kept: Range) -> Bool {
+  is_cut(@costs(), was.costs(), kept) and match self {
+    :curve(_) => was is :curve(_)
+    :branch(plan) =>
+      was is :branch(whole) and plan.story.is_limited(whole.story, kept.low, kept.high)
+  }
+}
+
+spec fn Terms.are_narrowed(self, was: Terms, pinned: [Int]) -> Bool {
+  is_narrowed(@costs(), was.costs(), pinned) and match self {
+    :curve(_) => was is :curve(_)
+    :branch(plan) => was is :branch(free) and is_end_pinned(plan.story, free.story, pinned)
+  }
+}
+
+spec fn took_terms(now: Account, was: Account, terms: Terms, axis: Axis) -> Bool {
+  are_merged(now.costs, was.costs, terms.costs(), axis) and match terms {
+    :curve(costs) => now.story == was.story.with_curve(axis, costs)
+    :branch(plan) => now.story == was.story.with_branch(axis, plan.story)
+  }
+}
+
+// They're an entry's own curve, or else a replay of the branch that it takes in.
+spec fn is_offered(terms: Terms, ledger: Ledger, at: Int, pins: [Pin], focus: Focus) -> Bool {
+  0 < at < ledger.entries.size and match terms {
+    :curve(costs) => ledger.entries[at].operation is :curve(_, curve) and curve.outline() == costs
+    :branch(plan) => ledger.entries[at].operation is :branch(_)
+      and retells_entry(plan, ledger, at - 1, pins, focus)
+  }
+}
+
+// The terms that are `offered` to a plan are `cut` by the focus, and then narrowed by the move's
 // pins before they're `taken`. The `merged` plan is narrowed by the stop's pins.
 spec data Merging {
   own: Account,
-  offered: Outline,
+  offered: Terms,
   kept: Range,
-  cut: Outline,
-  taken: Outline,
+  cut: Terms,
+  taken: Terms,
   merged: Account,
   now: Account,
 }
 
 spec fn Merging.makes(self, merge: Merge, window: Scope) -> Bool {
-  @offered.is_valid()
-    and @cut.is_valid()
-    and is_cut(@cut, @offered, @kept)
-    and window.is_kept_by(@kept, @offered)
-    and are_merged(@merged.costs, @own.costs, @taken, merge.axis)
+  @offered.costs().is_valid()
+    and @cut.costs().is_valid()
+    and @cut.are_cut(@offered, @kept)
+    and window.is_kept_by(@kept, @offered.costs())
+    and took_terms(@merged, @own, @taken, merge.axis)
     and if merge.axis == :position {
       merge.move.size == 0 and merge.stop.size == 0 and @taken == @cut and @now == @merged
     } else {
-      is_narrowed(@taken, @cut, merge.move) and is_pinned(@now, @merged, merge.stop)
+      @taken.are_narrowed(@cut, merge.move) and is_pinned(@now, @merged, merge.stop)
     }
 }
 
@@ -57,19 +105,19 @@ proof fn merge_has_costs(steps: Merging, merge: Merge, scope: Scope, window: Sco
   require steps.makes(merge, window), window.axis == scope.axis
   require window.range.includes(if merge.axis == scope.axis { needed.range } else { Range {} })
   require stands_for(merge.own, steps.own.costs, merge.own_scope(scope))
-  require stands_for(merge.offered, steps.offered, needed)
+  require stands_for(merge.offered, steps.offered.costs(), needed)
 
   claim stands_for(merge.choices(), steps.now.costs, scope)
 
   spec whole = scope.pinned(merge.stop)
-  cut_in(merge.offered, steps.cut, steps.offered, steps.kept, needed, window)
+  cut_in(merge.offered, steps.cut.costs(), steps.offered.costs(), steps.kept, needed, window)
 
   if merge.axis == :slope {
     pinned_in(
       merge.offered,
       merge.move,
-      steps.taken,
-      steps.cut,
+      steps.taken.costs(),
+      steps.cut.costs(),
       whole.side(extent_of(merge.own, scope.axis), :slope),
     )
   }
@@ -79,7 +127,7 @@ proof fn merge_has_costs(steps: Merging, merge: Merge, scope: Scope, window: Sco
     merge.own,
     merge.taken(),
     steps.own.costs,
-    steps.taken,
+    steps.taken.costs(),
     steps.merged.costs,
     whole,
   )
@@ -100,11 +148,9 @@ spec fn retells_entry(plan: Account, ledger: Ledger, at: Int, pins: [Pin], focus
 }
 
 proof fn curve_is_replayed(steps: Merging, ledger: Ledger, at: Int, pins: [Pin], focus: Focus) {
-  require 0 <= at < ledger.entries.size, focus.fits_at(ledger, at, pins)
-  require ledger.entries[at].operation is :curve(_, curve) and curve.outline() == steps.offered
-  require ledger.merge_at(at, pins) is some(made)
-    and steps.makes(made, focus.window(at))
-    and steps.merged.story == steps.own.story.with_curve(made.axis, steps.taken)
+  require steps.offered is :curve(_), is_offered(steps.offered, ledger, at, pins, focus)
+  require focus.fits_at(ledger, at, pins)
+  require ledger.merge_at(at, pins) is some(made) and steps.makes(made, focus.window(at))
   require retells_entry(steps.own, ledger, at - 1, pins, focus)
   claim retells_entry(steps.now, ledger, at, pins, focus)
 
@@ -113,7 +159,7 @@ proof fn curve_is_replayed(steps: Merging, ledger: Ledger, at: Int, pins: [Pin],
   spec (told, route, scope) = (ledger.entries[at - 1].story, ledger.route_at(at), focus.scope(at))
   if ledger.merge_at(at, pins) is some(merge) {
     scope_shrinks(merge.own, steps.own.costs, focus.scope(at - 1), merge.own_scope(scope))
-    priced_in(steps.offered, merge.offered_scope(scope))
+    priced_in(steps.offered.costs(), merge.offered_scope(scope))
     merge_has_costs(steps, merge, scope, focus.window(at))
     if merge.axis == :slope {
       move_is_retold(steps, told, route, pins)
@@ -123,25 +169,11 @@ proof fn curve_is_replayed(steps: Merging, ledger: Ledger, at: Int, pins: [Pin],
   }
 }
 
-proof fn branch_is_replayed(
-  steps: Merging,
-  offered: Account,
-  cut: Story,
-  taken: Story,
-  ledger: Ledger,
-  at: Int,
-  pins: [Pin],
-  focus: Focus,
-) {
-  require 0 < at < ledger.entries.size, focus.fits_at(ledger, at, pins)
-  require ledger.entries[at].operation is :branch(_), offered.costs == steps.offered
-  require cut.is_limited(offered.story, steps.kept.low, steps.kept.high)
-  require ledger.merge_at(at, pins) is some(made)
-    and steps.makes(made, focus.window(at))
-    and is_end_pinned(taken, cut, made.move)
-    and steps.merged.story == steps.own.story.with_branch(made.axis, taken)
+proof fn branch_is_replayed(steps: Merging, ledger: Ledger, at: Int, pins: [Pin], focus: Focus) {
+  require steps.offered is :branch(_), is_offered(steps.offered, ledger, at, pins, focus)
+  require focus.fits_at(ledger, at, pins)
+  require ledger.merge_at(at, pins) is some(made) and steps.makes(made, focus.window(at))
   require retells_entry(steps.own, ledger, ledger.before(at), pins, focus)
-  require retells_entry(offered, ledger, at - 1, pins, focus)
   claim retells_entry(steps.now, ledger, at, pins, focus)
 
   spec (before, route, scope) = (ledger.before(at), ledger.route_at(at), focus.scope(at))
@@ -152,8 +184,11 @@ proof fn branch_is_replayed(
   if ledger.merge_at(at, pins) is some(merge) {
     scope_shrinks(merge.own, steps.own.costs, focus.scope(before), merge.own_scope(scope))
     merge_has_costs(steps, merge, scope, focus.window(at))
-    limit_is_retold(cut, offered.story, steps.kept, told.1, ledger.route_at(at - 1), pins)
-    branch_is_retold(steps.own.story, cut, taken, steps.now.story, told, merge.axis, route, pins)
+    if (steps.offered, steps.cut, steps.taken) is (:branch(offered), :branch(cut), :branch(taken)) {
+      spec (own, now) = (steps.own.story, steps.now.story)
+      limit_is_retold(cut.story, offered.story, steps.kept, told.1, ledger.route_at(at - 1), pins)
+      branch_is_retold(own, cut.story, taken.story, now, told, merge.axis, route, pins)
+    }
   }
 }
 

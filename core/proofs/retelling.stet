@@ -84,21 +84,21 @@ proof fn limit_is_retold(
 
 proof fn charge_is_retold(steps: Merging, told: Story, route: Int, pins: [Pin]) {
   require has_routes_of(steps.own.story, told, route, pins),
-    is_cut(steps.cut, steps.offered, steps.kept)
+    is_cut(steps.cut.costs(), steps.offered.costs(), steps.kept)
 
   spec (now, story) =
-    (Story.charged(steps.own.story, steps.cut), Story.charged(told, steps.offered))
+    (Story.charged(steps.own.story, steps.cut.costs()), Story.charged(told, steps.offered.costs()))
   claim has_routes_of(now, story, route, pins)
 }
 
 proof fn move_is_retold(steps: Merging, told: Story, route: Int, pins: [Pin]) {
-  spec (own, now, price) = (steps.own.story, steps.now.story, steps.offered)
+  spec (own, now, price) = (steps.own.story, steps.now.story, steps.offered.costs())
   spec move = pinned_values(pins, :move, told.move_count() + 1, route)
   spec stop = pinned_values(pins, :stop, told.move_count() + 1, route)
 
-  require has_routes_of(own, told, route, pins), is_cut(steps.cut, price, steps.kept)
-  require is_narrowed(steps.taken, steps.cut, move),
-    is_end_pinned(now, :moved(own, steps.taken), stop)
+  require has_routes_of(own, told, route, pins), is_cut(steps.cut.costs(), price, steps.kept)
+  require is_narrowed(steps.taken.costs(), steps.cut.costs(), move),
+    is_end_pinned(now, :moved(own, steps.taken.costs()), stop)
 
   spec story = Story.moved(told, price)
   claim has_routes_of(now, story, route, pins)
