@@ -16,17 +16,27 @@ import ./step { Axis }
 
 part proofs/focus
 
-// For each entry from `first` on, `needs` has the part of its stage that matters, and `windows` has
+pub type Focus =
+  | whole           // Leaves nothing out.
+  | partial(Needs)  // Keeps only what's needed.
+
+// For each entry from `first` on, `stages` has the part of its stage that matters, and `offers` has
 // the part to keep of the side that it takes in.
-pub type Focus { axis: Axis, first: Int, needs: List<Interval>, windows: List<Interval> }
+pub type Needs { axis: Axis, first: Int, stages: List<Interval>, offers: List<Interval> }
 
 pub spec fn Focus.scope(self, at: Int) -> Scope {
-  Scope { axis: @axis, range: range_of(@needs.get(at - @first) else everywhere) }
+  if self is :partial(needs) { needs.scope_in(needs.stages, at) } else { Scope.whole() }
 }
 
-pub spec fn Focus.window(self, at: Int) -> Scope {
-  Scope { axis: @axis, range: range_of(@windows.get(at - @first) else everywhere) }
+pub spec fn Focus.kept_scope(self, at: Int) -> Scope {
+  if self is :partial(needs) { needs.scope_in(needs.offers, at) } else { Scope.whole() }
 }
+
+spec fn Needs.scope_in(self, intervals: [Interval], at: Int) -> Scope {
+  Scope { axis: @axis, range: range_of(intervals.get(at - @first) else everywhere) }
+}
+
+spec fn Needs.focus(self) -> Focus { :partial(self) }
 
 // A merge gets all that it needs of its sides, and only one along the axis is cut.
 pub spec fn Focus.fits_at(self, ledger: Ledger, at: Int, pins: [Pin]) -> Bool {
@@ -36,7 +46,8 @@ pub spec fn Focus.fits_at(self, ledger: Ledger, at: Int, pins: [Pin]) -> Bool {
   offered = merge.offered_scope(@scope(at)).range
   @scope(ledger.before(at)).range.includes(merge.own_scope(@scope(at)).range)
     and (ledger.entries[at].operation is not :branch(_) or @scope(at - 1).range.includes(offered))
-    and @window(at).range.includes(if merge.axis == @axis { offered } else { Range {} })
+    and @kept_scope(at).range
+      .includes(if merge.axis == @scope(at).axis { offered } else { Range {} })
 }
 
 pub spec fn Focus.fits(self, ledger: Ledger, last: Stage, pins: [Pin]) -> Bool {
@@ -45,9 +56,6 @@ pub spec fn Focus.fits(self, ledger: Ledger, last: Stage, pins: [Pin]) -> Bool {
       @fits_at(ledger, at, pins)
     }
 }
-
-// Leaves nothing out.
-pub fn Focus.whole() -> Focus { Focus { axis: :position, first: 0, needs: [], windows: [] } }
 
 // Goes back from a stage whose costs are only `wanted` in an interval.
 pub fn Focus.new(
@@ -66,64 +74,67 @@ pub fn Focus.new(
 
   size = ledger.entries[last.at].size
   first = last.at + 1 - size
-  var focus = Focus {
+  var needs = Needs {
     axis: extents.axis,
     first,
-    needs: List.filled(size, wanted),
-    windows: List.filled(size, everywhere),
+    stages: List.filled(size, wanted),
+    offers: List.filled(size, everywhere),
   }
 
   for at in reverse first..last.at + 1 {
     // Each merge sets the needs of its own two sides, which no other merge shares.
-    invariant every later in at..last.at + 1 { focus.fits_at(ledger, later, pins.all()) }
+    invariant every later in at..last.at + 1 { needs.focus().fits_at(ledger, later, pins.all()) }
 
-    spec was = focus
-    focus.undo_merge(ledger, extents.stage(at), pins, extents)
-    proof later_merges_fit(focus, was, ledger, at, last.at, pins.all())
+    spec was = needs.focus()
+    needs.undo_merge(ledger, extents.stage(at), pins, extents)
+    proof later_merges_fit(needs.focus(), was, ledger, at, last.at, pins.all())
   }
 
-  focus
+  :partial(needs)
 }
 
 // Returns the positions to keep of the costs that a stage takes in.
 pub fn Focus.kept(self, costs: Curve, stage: Stage) -> Interval {
-  claim @window(stage.at).is_kept_by(range_of(result), costs.outline())
+  claim @kept_scope(stage.at).is_kept_by(range_of(result), costs.outline())
 
-  if @windows.is_empty() { return everywhere }
-
-  window = @windows[stage.at - @first]
-  if @axis == :position { window } else { costs.positions_with_slopes(window) }
+  :partial(needs) = self else return everywhere
+  needed = needs.offers[stage.at - needs.first]
+  if needs.axis == :position { needed } else { costs.positions_with_slopes(needed) }
 }
 
 // Finds what matters of a merge's two sides, once that's known of the merge.
-fn Focus.undo_merge(edit self, ledger: Ledger, stage: Stage, pins: Pins, extents: Extents)
+fn Needs.undo_merge(edit self, ledger: Ledger, stage: Stage, pins: Pins, extents: Extents)
     fails Problem {
   proved require extents.are_for(ledger, pins)
     and extents.axis == @axis
     and ledger.has_route_of(stage)
 
-  claim if succeeds { @fits_at(ledger, stage.at, pins.all()) }
-  claim if succeeds { differs_inside(self, old self, ledger, stage.at) }
+  claim if succeeds { @focus().fits_at(ledger, stage.at, pins.all()) }
+  claim if succeeds {
+    differs_inside(@focus(), (old self).focus(), ledger, stage.at)
+  }
 
   proof entry_is_merge(ledger, stage.at, pins.all())
   operation = ledger.entries[stage.at].operation
-  :curve(merge, _) | :branch(merge) = operation else return
+  :curve(merge_axis, _) | :branch(merge_axis) = operation else return
 
   (index, earlier) = (stage.at - @first, ledger.earlier(stage))
-  var whole = @needs[index]
-  if merge == :slope { whole = pins.narrowed(whole, ledger.stop(stage), @axis) }
-  own = extents.side(whole, extents.taken(ledger, stage, pins), merge)
-  var offered = extents.side(whole, extents.of(earlier), merge)
-  if merge == :slope { offered = pins.narrowed(offered, ledger.move(stage), @axis) }
-  proof if ledger.merge_at(stage.at, pins.all()) is some(told) {
-    prove told.axis == merge
-    prove range_of(whole).includes(@scope(stage.at).pinned(told.stop).range)
-    prove range_of(extents.of(earlier)).includes(extent_of(told.own, @axis))
-    prove range_of(own).includes(told.own_scope(@scope(stage.at)).range)
-    prove range_of(offered).includes(told.offered_scope(@scope(stage.at)).range)
+  var whole = @stages[index]
+  if merge_axis == :slope { whole = pins.narrowed(whole, ledger.stop(stage), @axis) }
+  own = extents.side(whole, extents.taken(ledger, stage, pins), merge_axis)
+  var offered = extents.side(whole, extents.of(earlier), merge_axis)
+  if merge_axis == :slope { offered = pins.narrowed(offered, ledger.move(stage), @axis) }
+
+  spec scope = @focus().scope(stage.at)
+  proof if ledger.merge_at(stage.at, pins.all()) is some(merge) {
+    prove merge.axis == merge_axis
+    prove range_of(whole).includes(scope.pinned(merge.stop).range)
+    prove range_of(extents.of(earlier)).includes(extent_of(merge.own, @axis))
+    prove range_of(own).includes(merge.own_scope(scope).range)
+    prove range_of(offered).includes(merge.offered_scope(scope).range)
   }
 
-  @needs[earlier.at - @first] = own
-  if operation is :branch(_) { @needs[index - 1] = offered }
-  @windows[index] = if merge == @axis { offered } else { everywhere }
+  @stages[earlier.at - @first] = own
+  if operation is :branch(_) { @stages[index - 1] = offered }
+  @offers[index] = if merge_axis == @axis { offered } else { everywhere }
 }

@@ -21,7 +21,6 @@ import ./pins { Pins }
 import ./place { NoSuchPlace, Pin, Place }
 import ./plan { Plan }
 import ./problem { Problem }
-import ./range { Range }
 import ./replay { has_best_routes_of, replay, replay_in, replay_is_lowest }
 import ./scope { Scope }
 import ./story { Story }
@@ -50,8 +49,7 @@ pub fn Question.whole_plan(self) -> Plan fails Problem {
   }
 
   plan = replay(@ledger, @ledger.latest(), @pins)
-  spec scope = Scope { axis: :position, range: Range {} }
-  proof replay_is_lowest(plan.account(), @story(), @pins.all(), scope)
+  proof replay_is_lowest(plan.account(), @story(), @pins.all(), Scope.whole())
   plan
 }
 

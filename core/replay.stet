@@ -32,11 +32,9 @@ type Offer = curve(Curve) | branch(Plan)
 pub fn replay(ledger: Ledger, stage: Stage, pins: Pins) -> Plan fails Problem {
   proved require ledger.has_route_of(stage)
 
-  claim if succeeds {
-    is_replay(result, ledger, stage, pins, Scope { axis: :position, range: Range {} })
-  }
+  claim if succeeds { is_replay(result, ledger, stage, pins, Scope.whole()) }
 
-  replay_in(Focus.whole(), ledger, stage, pins)
+  replay_in(Focus.whole, ledger, stage, pins)
 }
 
 // The same, less the choices that are out of focus.

@@ -15,6 +15,8 @@ part proofs/scope
 // The positions, or the slopes, that matter.
 pub spec data Scope { axis: Axis, range: Range }
 
+pub spec fn Scope.whole() -> Scope { Scope { axis: :position, range: Range {} } }
+
 pub spec fn Scope.pinned(self, values: [Int]) -> Scope {
   value = values.first() else return self
   only = Range { low: value, high: value }

@@ -1,12 +1,12 @@
 // Working out one merge's needs leaves those of the later merges alone.
 part of focus
 
-// Only an entry's window has changed, and the needs of the stages within it.
+// Only what an entry keeps has changed, and the needs of the stages within it.
 spec fn differs_inside(now: Focus, was: Focus, ledger: Ledger, at: Int) -> Bool {
   entry = ledger.entries.get(at) else return false
-  now.axis == was.axis and now.first == was.first and every k in 0..ledger.entries.size {
+  every k in 0..ledger.entries.size {
     (at - entry.size < k < at or now.scope(k) == was.scope(k))
-      and (k == at or now.window(k) == was.window(k))
+      and (k == at or now.kept_scope(k) == was.kept_scope(k))
   }
 }
 

@@ -86,11 +86,11 @@ spec data Merging {
   now: Account,
 }
 
-spec fn Merging.makes(self, merge: Merge, window: Scope) -> Bool {
+spec fn Merging.makes(self, merge: Merge, kept_scope: Scope) -> Bool {
   @offered.costs().is_valid()
     and @cut.costs().is_valid()
     and @cut.are_cut(@offered, @kept)
-    and window.is_kept_by(@kept, @offered.costs())
+    and kept_scope.is_kept_by(@kept, @offered.costs())
     and took_terms(@merged, @own, @taken, merge.axis)
     and if merge.axis == :position {
       merge.move.size == 0 and merge.stop.size == 0 and @taken == @cut and @now == @merged
@@ -99,18 +99,18 @@ spec fn Merging.makes(self, merge: Merge, window: Scope) -> Bool {
     }
 }
 
-proof fn merge_has_costs(steps: Merging, merge: Merge, scope: Scope, window: Scope) {
+proof fn merge_has_costs(steps: Merging, merge: Merge, scope: Scope, kept_scope: Scope) {
   spec needed = merge.offered_scope(scope)
 
-  require steps.makes(merge, window), window.axis == scope.axis
-  require window.range.includes(if merge.axis == scope.axis { needed.range } else { Range {} })
+  require steps.makes(merge, kept_scope), kept_scope.axis == scope.axis
+  require kept_scope.range.includes(if merge.axis == scope.axis { needed.range } else { Range {} })
   require stands_for(merge.own, steps.own.costs, merge.own_scope(scope))
   require stands_for(merge.offered, steps.offered.costs(), needed)
 
   claim stands_for(merge.choices(), steps.now.costs, scope)
 
   spec whole = scope.pinned(merge.stop)
-  cut_in(merge.offered, steps.cut.costs(), steps.offered.costs(), steps.kept, needed, window)
+  cut_in(merge.offered, steps.cut.costs(), steps.offered.costs(), steps.kept, needed, kept_scope)
 
   if merge.axis == :slope {
     pinned_in(
@@ -150,7 +150,7 @@ spec fn retells_entry(plan: Account, ledger: Ledger, at: Int, pins: [Pin], focus
 proof fn curve_is_replayed(steps: Merging, ledger: Ledger, at: Int, pins: [Pin], focus: Focus) {
   require steps.offered is :curve(_), is_offered(steps.offered, ledger, at, pins, focus)
   require focus.fits_at(ledger, at, pins)
-  require ledger.merge_at(at, pins) is some(made) and steps.makes(made, focus.window(at))
+  require ledger.merge_at(at, pins) is some(made) and steps.makes(made, focus.kept_scope(at))
   require retells_entry(steps.own, ledger, at - 1, pins, focus)
   claim retells_entry(steps.now, ledger, at, pins, focus)
 
@@ -160,7 +160,7 @@ proof fn curve_is_replayed(steps: Merging, ledger: Ledger, at: Int, pins: [Pin],
   if ledger.merge_at(at, pins) is some(merge) {
     scope_shrinks(merge.own, steps.own.costs, focus.scope(at - 1), merge.own_scope(scope))
     priced_in(steps.offered.costs(), merge.offered_scope(scope))
-    merge_has_costs(steps, merge, scope, focus.window(at))
+    merge_has_costs(steps, merge, scope, focus.kept_scope(at))
     if merge.axis == :slope {
       move_is_retold(steps, told, route, pins)
     } else {
@@ -172,7 +172,7 @@ proof fn curve_is_replayed(steps: Merging, ledger: Ledger, at: Int, pins: [Pin],
 proof fn branch_is_replayed(steps: Merging, ledger: Ledger, at: Int, pins: [Pin], focus: Focus) {
   require steps.offered is :branch(_), is_offered(steps.offered, ledger, at, pins, focus)
   require focus.fits_at(ledger, at, pins)
-  require ledger.merge_at(at, pins) is some(made) and steps.makes(made, focus.window(at))
+  require ledger.merge_at(at, pins) is some(made) and steps.makes(made, focus.kept_scope(at))
   require retells_entry(steps.own, ledger, ledger.before(at), pins, focus)
   claim retells_entry(steps.now, ledger, at, pins, focus)
 
@@ -183,7 +183,7 @@ proof fn branch_is_replayed(steps: Merging, ledger: Ledger, at: Int, pins: [Pin]
   spec told: (Story, Story) = (ledger.entries[before].story, ledger.entries[at - 1].story)
   if ledger.merge_at(at, pins) is some(merge) {
     scope_shrinks(merge.own, steps.own.costs, focus.scope(before), merge.own_scope(scope))
-    merge_has_costs(steps, merge, scope, focus.window(at))
+    merge_has_costs(steps, merge, scope, focus.kept_scope(at))
     if (steps.offered, steps.cut, steps.taken) is (:branch(offered), :branch(cut), :branch(taken)) {
       spec (own, now) = (steps.own.story, steps.now.story)
       limit_is_retold(cut.story, offered.story, steps.kept, told.1, ledger.route_at(at - 1), pins)
