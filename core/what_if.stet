@@ -143,7 +143,7 @@ fn Search.answer_for_stop(self, take outside: Outside, stage: Stage) -> Curve fa
 }
 
 // Goes from the costs outside a merge to those outside one side, by taking in the other side's.
-fn Search.turn_to(self, side: Side, edit outside: Outside, stage: Stage) fails Problem {
+inline fn Search.turn_to(self, side: Side, edit outside: Outside, stage: Stage) fails Problem {
   proved require @has_come_to(stage, outside) and @is_on(side, stage)
 
   spec story = @ledger.story_at(stage)
