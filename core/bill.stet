@@ -27,7 +27,7 @@ internal spec fn ExplainedTrace.has_bill_of(self, story: Story) -> Bool {
   @bill.size == story.routes().size
     and @bill.size == @branches.size + 1
     and are_bills(@bill, story, @positions, @branches)
-    and @bill.sum(route => total_of(route)) == @cost
+    and @bill.sum(route => bill_total(route)) == @cost
 }
 
 spec fn are_bills(bills: [List<Charges>], story: Story, own: [Int], branches: [Route]) -> Bool {
@@ -70,7 +70,9 @@ spec fn charged_at(story: Story, positions: [Int], stop: Int) -> (Int, Int) {
   }
 }
 
-spec fn total_of(bill: [Charges]) -> Int { bill.sum(charges => charges.price + charges.penalties) }
+spec fn bill_total(bill: [Charges]) -> Int {
+  bill.sum(charges => charges.price + charges.penalties)
+}
 
 // Works out the bill for a trace that obeys every limit in a ledger.
 pub fn with_bill(ledger: Ledger, take traced: Trace) -> ExplainedTrace fails Problem {
@@ -91,7 +93,7 @@ pub fn with_bill(ledger: Ledger, take traced: Trace) -> ExplainedTrace fails Pro
   for route, end in ledger.route_ends() {
     invariant bill.size == route and are_bills(bill, story, positions, branches)
     invariant route == 0
-      or bill.sum(each => total_of(each))
+      or bill.sum(each => bill_total(each))
         == own_cost(story, positions) + routes_cost(story.branches(), paths_of(branches), route - 1)
 
     stops = if route == 0 { positions[..] } else { branches[route - 1].positions[..] }
@@ -107,7 +109,7 @@ fn route_bill(ledger: Ledger, end: Stage, positions: [Int]) -> List<Charges> fai
 
   spec story = ledger.story_at(end)
   claim if succeeds {
-    is_bill(result, story, positions) and total_of(result) == own_cost(story, positions)
+    is_bill(result, story, positions) and bill_total(result) == own_cost(story, positions)
   }
 
   var stage = end, penalties = Sum {}
@@ -115,7 +117,7 @@ fn route_bill(ledger: Ledger, end: Stage, positions: [Int]) -> List<Charges> fai
   loop {
     invariant ledger.has_stage(stage) and bill.size == story.move_count() + 1
     invariant is_billed_back_to(bill, story, ledger.story_at(stage), positions, penalties.value())
-    invariant total_of(bill) + penalties.value() + own_cost(ledger.story_at(stage), positions)
+    invariant bill_total(bill) + penalties.value() + own_cost(ledger.story_at(stage), positions)
       == own_cost(story, positions)
 
     proof entry_is_sound(ledger, stage.at)

@@ -47,40 +47,44 @@ pub fn Extents.taken(self, ledger: Ledger, stage: Stage, pins: Pins) -> Interval
   proved require @are_for(ledger, pins) and ledger.has_route_of(stage)
 
   claim if succeeds {
-    ledger.merge_at(stage.at, pins.all()) is some(told)
-      and range_of(result).includes(extent_of(told.taken(), @axis))
+    ledger.merge_at(stage.at, pins.all()) is some(merge)
+      and range_of(result).includes(extent_of(merge.taken(), @axis))
   }
 
   proof entry_is_merge(ledger, stage.at, pins.all())
-  (merge, offered) = match ledger.entries[stage.at].operation {
+  (merge_axis, offered) = match ledger.entries[stage.at].operation {
     :start(_, _) => panic("the entry is a merge")
     :curve(along, curve) => (along, curve.extent(@axis))
     :branch(along) => (along, @intervals[stage.at - 1])
   }
 
-  if merge == :slope { pins.narrowed(offered, ledger.move(stage), @axis) } else { offered }
+  if merge_axis == :slope { pins.narrowed(offered, ledger.move(stage), @axis) } else { offered }
 }
 
 // Returns where one side of a merge has to be, given where the whole and the other side are.
-pub fn Extents.side(self, whole: Interval, other: Interval, merge: Axis) -> Interval fails Problem {
+pub fn Extents.side(self, whole: Interval, other: Interval, merge_axis: Axis) -> Interval
+    fails Problem {
   claim if succeeds {
-    range_of(result)
-      .includes(Scope { axis: @axis, range: range_of(whole) }.side(range_of(other), merge).range)
+    range_of(result).includes(
+      Scope { axis: @axis, range: range_of(whole) }.side(range_of(other), merge_axis).range
+    )
   }
 
-  @merged(whole, if merge == @axis { other } else { other.mirrored() }, merge)
+  @merged(whole, if merge_axis == @axis { other } else { other.mirrored() }, merge_axis)
 }
 
 // A price's slopes aren't counted on as a limit, since one that a focus cuts off has every slope.
-fn Extents.merged(self, own: Interval, taken: Interval, merge: Axis) -> Interval fails Problem {
+fn Extents.merged(self, own: Interval, taken: Interval, merge_axis: Axis) -> Interval
+    fails Problem {
   claim if succeeds {
-    range_of(result)
-      .includes(Scope { axis: @axis, range: range_of(own) }.merged(range_of(taken), merge).range)
+    range_of(result).includes(
+      Scope { axis: @axis, range: range_of(own) }.merged(range_of(taken), merge_axis).range
+    )
   }
 
-  if merge != @axis {
+  if merge_axis != @axis {
     own.plus(taken)
-  } else if merge == :position {
+  } else if merge_axis == :position {
     own.cut_to(taken)
   } else {
     own
@@ -95,11 +99,11 @@ fn Extents.next(self, ledger: Ledger, stage: Stage, pins: Pins) -> Interval fail
   }
 
   proof entry_is_merge(ledger, stage.at, pins.all())
-  merge = match ledger.entries[stage.at].operation {
+  merge_axis = match ledger.entries[stage.at].operation {
     :start(_, costs) => return pins.narrowed(costs.extent(@axis), ledger.stop(stage), @axis)
     :curve(along, _) | :branch(along) => along
   }
 
-  whole = @merged(@of(ledger.earlier(stage)), @taken(ledger, stage, pins), merge)
-  if merge == :slope { pins.narrowed(whole, ledger.stop(stage), @axis) } else { whole }
+  whole = @merged(@of(ledger.earlier(stage)), @taken(ledger, stage, pins), merge_axis)
+  if merge_axis == :slope { pins.narrowed(whole, ledger.stop(stage), @axis) } else { whole }
 }

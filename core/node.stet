@@ -377,7 +377,7 @@ pub fn Branch.push(edit self, end: End, take leaf: Leaf, span: Span, whole: Span
     for at in 1..@children.size {
       invariant every k in 0..max_children {
         if 0 < k < at {
-          is_sum(@start(k), span, unmoved.start(k))
+          joins_spans(@start(k), span, unmoved.start(k))
         } else {
           @start(k) == unmoved.start(k)
         }
@@ -528,7 +528,7 @@ fn Node.split(edit self) -> (Span, Node) {
           and sibling.start(0) == Span {}
         invariant every k in 1..max_children {
           if k <= at {
-            is_sum(was.start(k + half), head, sibling.start(k))
+            joins_spans(was.start(k + half), head, sibling.start(k))
           } else {
             sibling.runs[k] == Int.max_value() and sibling.rises[k] == Int.max_value()
           }
@@ -649,7 +649,7 @@ fn Branch.remove_first(edit self, count: Int, removed: Span) {
   for at in 1..@children.size {
     invariant every k in 0..max_children {
       if 0 < k < at {
-        is_sum((old self).start(k + count), removed, @start(k))
+        joins_spans((old self).start(k + count), removed, @start(k))
       } else {
         @start(k) == (old self).start(k)
       }

@@ -23,14 +23,14 @@ pub spec fn Scope.pinned(self, values: [Int]) -> Scope {
   Scope { ..self, range: if @axis == :slope { Range {} } else { @range.cut_to(only) } }
 }
 
-pub spec fn Scope.merged(self, taken: Range, merge: Axis) -> Scope {
-  if merge != @axis { return Scope { ..self, range: @range.plus(taken) } }
-  if merge == :position { Scope { ..self, range: @range.cut_to(taken) } } else { self }
+pub spec fn Scope.merged(self, taken: Range, merge_axis: Axis) -> Scope {
+  if merge_axis != @axis { return Scope { ..self, range: @range.plus(taken) } }
+  if merge_axis == :position { Scope { ..self, range: @range.cut_to(taken) } } else { self }
 }
 
 // What matters of one side of a merge, given the other side's extent.
-pub spec fn Scope.side(self, other: Range, merge: Axis) -> Scope {
-  @merged(if merge == @axis { other } else { other.mirrored() }, merge)
+pub spec fn Scope.side(self, other: Range, merge_axis: Axis) -> Scope {
+  @merged(if merge_axis == @axis { other } else { other.mirrored() }, merge_axis)
 }
 
 // A range that has every position, or every slope, that some choices' costs have.
@@ -40,8 +40,8 @@ pub spec fn extent_of(choices: Choices, axis: Axis) -> Range {
   match choices {
     :priced(costs) => range_along(costs, axis)
     :pinned(free, values) => Scope { axis, range: extent_of(free, axis) }.pinned(values).range
-    :merged(merge, own, taken) =>
-      Scope { axis, range: extent_of(own, axis) }.merged(extent_of(taken, axis), merge).range
+    :merged(merge_axis, own, taken) =>
+      Scope { axis, range: extent_of(own, axis) }.merged(extent_of(taken, axis), merge_axis).range
   }
 }
 

@@ -309,7 +309,7 @@ pub proof fn end_trim_inside(
 
 // The step that an offset is on has been cut in two, and its tail begins what's left.
 pub proof fn start_trim_at(was: [Step], at: Int, head: Step, tail: Step, axis: Axis, gone: Span) {
-  require is_proper(was), 0 <= at < was.size, is_cut(was[at], axis, head, tail)
+  require is_proper(was), 0 <= at < was.size, splits_into(was[at], axis, head, tail)
   require head.along(axis) >= 0, tail.along(axis) > 0
 
   spec (run, rise) = (total(was[..at], :position), total(was[..at], :slope))
@@ -327,7 +327,7 @@ pub proof fn start_trim_at(was: [Step], at: Int, head: Step, tail: Step, axis: A
 
 // The same, but its head ends what's left.
 pub proof fn end_trim_at(was: [Step], at: Int, head: Step, tail: Step, axis: Axis, gone: Span) {
-  require is_proper(was), 0 <= at < was.size, is_cut(was[at], axis, head, tail)
+  require is_proper(was), 0 <= at < was.size, splits_into(was[at], axis, head, tail)
   require head.along(axis) > 0, tail.along(axis) >= 0
 
   spec later = was[at + 1..]
@@ -344,7 +344,8 @@ pub proof fn end_trim_at(was: [Step], at: Int, head: Step, tail: Step, axis: Axi
   end_trim_inside(was[..at], [was[at]], [head], later, axis, distance, tail.span(), gone)
 }
 
-pub spec fn is_cut(step: Step, axis: Axis, head: Step, tail: Step) -> Bool {
+// Cutting a step at some offset along an axis gives this head and this tail.
+pub spec fn splits_into(step: Step, axis: Axis, head: Step, tail: Step) -> Bool {
   head.run + tail.run == step.run
     and head.rise + tail.rise == step.rise
     and if axis == :position { head.rise == 0 } else { tail.run == 0 }

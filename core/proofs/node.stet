@@ -207,13 +207,14 @@ spec fn Branch.has_rows_since(self, was: Branch, count: Int, gone: Span) -> Bool
     and count + @children.size <= max_children
     and @leaf_count == leaves_under(@children)
     and @start(0) == Span {}
-    and (every at in 1..@children.size { is_sum(was.start(at + count), gone, @start(at)) })
+    and (every at in 1..@children.size { joins_spans(was.start(at + count), gone, @start(at)) })
     and every at in @children.size..max_children {
       @runs[at] == Int.max_value() and @rises[at] == Int.max_value()
     }
 }
 
-pub spec fn is_sum(sum: Span, first: Span, second: Span) -> Bool {
+// A span is that of two others, one after the other.
+pub spec fn joins_spans(sum: Span, first: Span, second: Span) -> Bool {
   sum.run == first.run + second.run
     and sum.rise == first.rise + second.rise
     and sum.area == first.area + first.rise * second.run + second.area
@@ -246,7 +247,7 @@ proof fn head_went(was: Branch, now: Branch, at: Int, gone: Span) {
     prove now.children[1..count] == was.children[at + 1..at + count]
     spans_between(now.children, 1, count)
     spans_between(was.children, at + 1, at + count)
-    prove is_sum(was.start(count + at), gone, now.start(count))
+    prove joins_spans(was.start(count + at), gone, now.start(count))
   }
 }
 
@@ -340,7 +341,7 @@ proof fn leaf_went_first(was: Branch, now: Branch, steps: [Step], span: Span) {
   require now.leaf_count == was.leaf_count + 1
   require every at in 0..max_children {
     if 0 < at < now.children.size {
-      is_sum(now.start(at), span, was.start(at - added))
+      joins_spans(now.start(at), span, was.start(at - added))
     } else {
       now.start(at) == was.start(at)
     }
@@ -629,7 +630,7 @@ proof fn start_of_branch_went(
   spec (child, kept) = (was.children[at].held(), now.children[0].held())
 
   require 0 <= offset < total(child, axis), is_start_trim(child, kept, axis, offset, gone)
-  require is_sum(all_gone, was.start(at), gone)
+  require joins_spans(all_gone, was.start(at), gone)
 
   claim now.is_valid(),
     is_start_trim(was.held(), now.held(), axis, was.start(at).along(axis) + offset, all_gone)

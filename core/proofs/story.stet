@@ -32,14 +32,14 @@ pub spec fn are_combined(now: Outline, was: Outline, price: Outline) -> Bool {
 }
 
 // A split divides a plan's costs and another curve, which is on one side of it.
-pub spec fn can_share(split: Split, side: Favored, own: Outline, other: Outline) -> Bool {
+pub spec fn divides_sides(split: Split, side: Favored, own: Outline, other: Outline) -> Bool {
   if side == :part { split.divides(other, own) } else { split.divides(own, other) }
 }
 
 // A move has what it takes to find a cheapest amount.
 pub spec fn can_undo(move: Move, was: Outline, price: Outline) -> Bool {
   match move {
-    :priced(split, side) => can_share(split, side, was, price)
+    :priced(split, side) => divides_sides(split, side, was, price)
     :free(least, most, low, high) => is_within_limit(least)
       and is_within_limit(most)
       and least <= most
@@ -114,7 +114,7 @@ pub proof fn sharing_is_traced(
   side: Favored,
 ) {
   require own.is_true(), branch.is_true(), are_combined(now, own.costs, branch.costs)
-  require can_share(split, side, own.costs, branch.costs)
+  require divides_sides(split, side, own.costs, branch.costs)
 
   spec (story, record) =
     (Story.combined(own.story, branch.story), Record.shared(own.record, branch.record, split, side))
