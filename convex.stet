@@ -5,12 +5,12 @@ pub module
 import ./core/bill
 import ./core/curve
 import ./core/explained_plan
-import ./core/history
 import ./core/interval
 import ./core/place
 import ./core/plan
 import ./core/polyline
 import ./core/problem
+import ./core/trace
 
 // A convex cost for each integer in a range, which may have no ends.
 pub type Curve = curve.Curve
@@ -25,10 +25,10 @@ pub type Bend = curve.Bend
 pub type Plan = plan.Plan
 
 // A cheapest sequence of choices, and its cost.
-pub type Trace = plan.Trace
+pub type Trace = trace.Trace
 
 // The positions that a merged plan went through, and the label that it was given.
-pub type Route = history.Route
+pub type Route = trace.Route
 
 // A plan that keeps every curve that it's given, so that it can explain its choices.
 pub type ExplainedPlan = explained_plan.ExplainedPlan

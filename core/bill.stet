@@ -1,12 +1,11 @@
 // What each stop of a trace costs.
 import ./curve { Curve }
-import ./history { Route, paths_of }
 import ./ledger { Ledger, Stage, entry_is_sound }
-import ./plan { Trace }
 import ./problem { Problem }
 import ./record { Path }
 import ./story { Story, paid_sizes }
 import ./sum { Sum }
+import ./trace { Route, Trace, paths_of }
 
 part proofs/bill
 

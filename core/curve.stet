@@ -22,9 +22,7 @@ import ./promises {
   merge_is_combination, merge_is_restriction, merge_is_shift, merge_is_sliding_minimum,
   merge_is_sum, no_overlap_is_reason,
 }
-import ./range {
-  Range, Tangent, is_lowered_at, agree_in, is_cut, is_steep_outside, range_along, range_of,
-}
+import ./range { Range, agree_in, is_cut, is_lowered_at, range_along, range_of }
 import ./split { Favored, Pairing, Split, are_pairings, split_begins, split_goes_on, write_turns }
 import ./staircase {
   added_by, are_runs_of, are_within, area_of_step, can_reach, ends_with_rise, found_levels,
@@ -34,11 +32,12 @@ import ./staircase {
 }
 import ./stairs { Stairs }
 import ./step { Axis, End, Piece, Span, Step, Stretch, product }
+import ./tangent { Tangent, is_steep_outside }
 import ./tree { Tree }
 
-part budgets, merging, mirroring, points, shapes, splicing, tables, trimming
-part proofs/budgets, proofs/curve, proofs/merging, proofs/mirroring, proofs/points, proofs/splicing
-part proofs/trimming
+part budgets, merging, mirroring, pairings, points, shapes, splicing, tables, trimming
+part proofs/budgets, proofs/curve, proofs/merging, proofs/mirroring, proofs/pairings, proofs/points
+part proofs/splicing, proofs/trimming
 
 // A convex cost for each integer in a range, which may have no ends. It's stored by its bends, so
 // the width of the range takes no time or memory.
@@ -181,58 +180,6 @@ fn Curve.positions_with_slope(self, slope: Int) -> Interval {
     low: if @lead_in == :position and slope == @first.slope { none } else { from },
     high: if @lead_out == :position and slope == @last.slope { none } else { to },
   }
-}
-
-// Returns where this curve and another have each of this one's slopes, from the least up.
-internal fn Curve.pairings_with(self, rest: Curve) -> List<Pairing> fails Problem {
-  spec part = @outline()
-  spec other = rest.outline()
-
-  claim if succeeds { are_pairings(result, part, other) }
-  claim if fails { fails :unbounded and not overlap(part, other, :slope) }
-
-  common = @common_extent(rest, :slope)
-  var pairings = List<Pairing>(), slope = @first.slope
-  proof no_runs_outside(part, other)
-  proof outline_facts(part, :slope)
-  if @lead_in == :position { @pair_at(slope, rest, edit pairings) }
-  @stairs.each_step((at, step) => {
-    invariant 0 <= at <= part.steps.size and slope == @first.slope + total(part.steps[..at], :slope)
-    invariant are_pairings_until(pairings, part, other, slope + Int(is_listed(part, at)))
-
-    proof no_runs_on_rise(part, other, at)
-
-    if step.run > 0 { @pair_at(slope, rest, edit pairings) }
-    slope += step.rise
-  })
-
-  if @lead_out == :position and not @is_straight_along(:position) {
-    @pair_at(slope, rest, edit pairings)
-  }
-
-  prove are_pairings_until(pairings, part, other, max_coordinate + 1)
-
-  // If the rest has none of this curve's slopes, this one's share is the same for every total.
-  if pairings.is_empty() { @pair_at(common.nearest(0), rest, edit pairings) }
-  proof pairings_are_complete(pairings, part, other)
-  pairings
-}
-
-// Adds the pairing for one of this curve's slopes, if the rest has it too.
-fn Curve.pair_at(self, slope: Int, rest: Curve, edit pairings: List<Pairing>) {
-  spec part = @outline()
-  spec other = rest.outline()
-  proved require is_within_limit(slope) and are_pairings_until(pairings, part, other, slope)
-
-  claim are_pairings_until(pairings, part, other, slope + 1)
-  claim if other.covers(:slope, slope) { slope_past(pairings) == slope + 1 }
-
-  if not rest.extent(:slope).has(slope) { return }
-  pairings.push(Pairing {
-    part: @positions_with_slope(slope),
-    rest: rest.positions_with_slope(slope),
-    slope: proof_only(slope),
-  })
 }
 
 // It's only a rough answer, for choosing which of two curves to leave in place.

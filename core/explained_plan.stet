@@ -3,7 +3,6 @@
 import ./bill { ExplainedTrace, with_bill }
 import ./choices { Choices, Goal, choices_of, is_what_if, meets }
 import ./curve { Curve }
-import ./history { paths_of }
 import ./ledger { Ledger }
 import ./outline { Amount, free_range }
 import ./place { NoSuchPlace, Pin, Place }
@@ -15,6 +14,7 @@ import ./promises {
 import ./question { Question }
 import ./replay { best_route_is_lowest, replay_is_obeyed }
 import ./story { Story }
+import ./trace { paths_of }
 
 // It takes the same operations as a Plan, and has the same costs, traces and refusals.
 pub type ExplainedPlan { pub readonly costs: Curve, ledger: Ledger }

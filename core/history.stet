@@ -8,6 +8,7 @@ import ./split {
   split_goes_on, write_turns,
 }
 import ./tape { Tape }
+import ./trace { Route, paths_of }
 
 part proofs/history
 
@@ -33,9 +34,6 @@ type Event =
   | same_position  // A merge of a branch that ends at the plan's position.
   | own_share      // A merge that shares the position. Its split's part is the plan that goes on.
   | branch_share   // The same, but its part is the plan that was taken in.
-
-// The positions that one plan went through: its start, and then where each of its moves ends.
-pub data Route { label: Int, positions: List<Int> }
 
 // A route that's known from `positions[moves]` on. Its earlier events end at `cursor` on the tape.
 type Walk { positions: List<Int>, moves: Int, cursor: Int, latest: FreeMove = FreeMove {} }

@@ -1,6 +1,6 @@
 // A curve that remembers its moves, so that the best choices can be traced back.
 import ./curve { Curve, restriction_is_cut }
-import ./history { History, Route, paths_of }
+import ./history { History }
 import ./interval { Interval, everywhere }
 import ./outline {
   free_range, free_range_is_valid, is_merge, is_usable_range, is_within_limit, merge_is_symmetric,
@@ -16,18 +16,13 @@ import ./split { Favored, Layout, Split }
 import ./story {
   Account, Story, charge_is_traced, move_is_traced, sharing_is_traced, sum_is_traced, traced_to,
 }
+import ./trace { Trace, paths_of }
 
 // The best cost of ending at each position, and how to get there. Its operations change `costs` as
 // a Curve's do, and fail in the same ways.
 pub type Plan { pub readonly costs: Curve, history: History, story: ProofOnly<Story> }
   // The history gives a cheapest way through all that the plan has been told, to any end.
   claim @history.is_valid() and @story.is_traced_by(@history.record(), @costs.outline())
-
-// A cheapest sequence of choices. `positions` has the start, and then where each move ends.
-//
-// `branches` has a route for each plan that was merged in. They're in the order that they were
-// merged, and each is followed by its own branches.
-pub data Trace { cost: i128, positions: List<Int>, branches: List<Route> }
 
 // Begins a plan, given the cost of starting at each position. If it's merged into another plan, the
 // label tells its route from the others in a trace.

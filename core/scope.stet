@@ -7,8 +7,9 @@ import ./choices {
 }
 import ./curve { touching_is_passing }
 import ./outline { Amount, Outline, across_bounds, stays_above }
-import ./range { Range, Tangent, is_cut, is_steep_outside, range_along }
+import ./range { Range, is_cut, range_along }
 import ./step { Axis }
+import ./tangent { Tangent, is_steep_outside }
 
 part proofs/scope
 

@@ -276,10 +276,6 @@ spec fn Walk.has_stopped(self, words: [Int]) -> Bool {
     and event_of(words[@cursor - 1]) is not :move | :origin | :limits
 }
 
-pub spec fn paths_of(routes: [Route]) -> [Path] {
-  routes.map(route => Path { label: route.label, positions: route.positions })
-}
-
 // What the last event before a place on the tape says of the record there.
 proof fn last_event(words: [Int], end: Int, latest: Limits) {
   require 0 <= end <= words.size, record_in(words[..end], latest) is not none
