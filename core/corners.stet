@@ -1,5 +1,6 @@
 // A few steps, kept by the corners where they end. Each coordinate is a row of vector lanes, so a
 // search or an insertion is a few instructions, with no branch that depends on where it lands.
+import ./masks { count_lanes_below }
 import ./staircase {
   area_until, can_reach, is_end_trim, is_found, is_insertion, is_proper, is_size, is_start_trim,
   is_stretch, level, level_bounds, level_inside, level_of_step, starts_with_run, took_piece, total,
@@ -443,32 +444,13 @@ inline fn Corners.count_below(self, axis: Axis, reach: Int) -> Int {
 
   spec first = lane_past(@ends(), axis, reach - 1)
 
-  // Masks of 16 lanes compile to the fewest instructions, at every width of lane.
   limit = T.narrowed(reach)
   lanes = if axis == :position { @runs } else { @rises }
-  var count = 0
-  for part in 0..max_steps / 16 {
-    invariant count == min(first, 16 * part)
-
-    spec ones = min(max(first - 16 * part, 0), 16)
-    var below: u32 = 0
-    for k in 0..16 {
-      invariant below == low_bits(min(ones, k))
-
-      prove (lanes[16 * part + k] < limit) == (k < ones) by {
-        prove @ends()[16 * part + k].along(axis) == lanes[16 * part + k].widened()
-      }
-
-      proof one_more_bit(k)
-
-      below |= if lanes[16 * part + k] < limit { u32(1) << k } else { 0 }
-    }
-
-    proof one_more_bit(ones)
-    count += below.count_ones()
+  prove every at in 0..max_steps { (lanes[at] < limit) == (at < first) } by {
+    prove @ends()[at].along(axis) == lanes[at].widened()
   }
 
-  count
+  count_lanes_below(lanes, limit, proof_only(first))
 }
 
 // Returns how much of each step's run comes before a position.

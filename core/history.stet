@@ -280,13 +280,22 @@ fn History.replace_latest(edit self, next: FreeMove) {
   @end_event(:limits)
 }
 
+// From its lowest bit up, a header has the Event, then whether its split is by ones, and then the
+// split's number of turns.
+const event_bits = 3
+const event_mask = (1 << event_bits) - 1
+const by_ones_flag = 1 << event_bits
+const turns_shift = event_bits + 1
+
 const no_turns = Layout { turns: 0, is_by_ones: false }
 
 inline fn History.end_event(edit self, event: Event, layout: Layout = no_turns) {
   claim @has_fields_of(old self)
     and ends_with_event(@tape.contents(), (old @tape).contents(), event, layout)
 
-  @tape.loose.push(16 * layout.turns + 8 * Int(layout.is_by_ones) + Int(event))
+  @tape.loose.push(
+    (layout.turns << turns_shift) + by_ones_flag * Int(layout.is_by_ones) + Int(event)
+  )
   @tape.settle()
 }
 
@@ -295,7 +304,8 @@ inline fn read_header(header: Int) -> (Event, Layout) {
 
   claim result.0 == event_of(header) and result.1 == layout_of(header)
 
-  (Event.all[header & 7], Layout { turns: header >> 4, is_by_ones: header & 8 != 0 })
+  layout = Layout { turns: header >> turns_shift, is_by_ones: header & by_ones_flag != 0 }
+  (Event.all[header & event_mask], layout)
 }
 
 fn Walk.new(end: Int, moves: Int, cursor: Int) -> Walk {

@@ -1,6 +1,6 @@
 // The nodes of a tree of steps.
-import ./corners { low_bits, one_more_bit }
 import ./leaf { Leaf }
+import ./masks { count_lanes_below }
 import ./staircase {
   are_in_order, are_same_pieces, area_inside, area_until, batch_inside, empty_batch,
   end_trim_inside, found_inside, inserted_area, is_end_trim, is_found, is_proper, is_size, is_span,
@@ -475,6 +475,7 @@ inline fn Branch.grow_starts(edit self, axis: Axis, growth: Growth, from: Int, t
 
   claim @children == old @children and @has_children() and @has_stale_starts(axis, growth, to)
 
+  // Each axis has a loop of its own, so that the axis is tested once and not for every child.
   if axis == :slope {
     for at in from..to { @set_start(at, growth.applied_to(@start(at), :slope)) }
   } else {
@@ -580,26 +581,11 @@ inline fn Branch.locate(self, axis: Axis, reach: Int) -> Int {
   proof starts_are_sorted(self, axis, reach)
 
   starts = if axis == :position { @runs } else { @rises }
-  var count = 0
-  for part in 0..max_children / 16 {
-    invariant count == min(short, 16 * part)
-
-    spec ones = min(max(short - 16 * part, 0), 16)
-    var below: u32 = 0
-    for k in 0..16 {
-      invariant below == low_bits(min(ones, k))
-
-      prove starts[16 * part + k] == @start(16 * part + k).along(axis)
-      proof one_more_bit(k)
-
-      below |= if starts[16 * part + k] < reach { u32(1) << k } else { 0 }
-    }
-
-    proof one_more_bit(ones)
-    count += below.count_ones()
+  prove every at in 0..max_children { (starts[at] < reach) == (at < short) } by {
+    prove starts[at] == @start(at).along(axis)
   }
 
-  max(count - 1, 0)
+  max(count_lanes_below(starts, reach, proof_only(short)) - 1, 0)
 }
 
 inline fn Branch.start(self, at: Int) -> Span {

@@ -420,16 +420,3 @@ proof fn end_went(was: [Step], now: [Step], at: Int, axis: Axis, cut: Step, gone
 pub spec fn needs_no_lane(steps: [Step], axis: Axis, offset: Int) -> Bool {
   offset == if axis == :slope { 0 } else { total(steps, :position) }
 }
-
-// A mask of the lowest few of 16 bits.
-pub spec fn low_bits(count: Int) -> u32 {
-  opaque
-
-  if 0 <= count <= 16 { u32((1 << count) - 1) } else { 0 }
-}
-
-pub proof fn one_more_bit(count: Int) {
-  require 0 <= count <= 16
-  claim low_bits(0) == 0, low_bits(count).count_ones() == count
-  claim if count < 16 { low_bits(count) | (u32(1) << count) == low_bits(count + 1) }
-}
