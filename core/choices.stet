@@ -5,7 +5,7 @@ import ./outline {
 }
 import ./place { Pin, Place, PlaceKind }
 import ./problem { max_coordinate }
-import ./promises { is_restricted, is_sum, merge_is_sum }
+import ./promises { is_restricted, is_sum }
 import ./record { Path }
 import ./step { Axis }
 import ./story { Story, price_at }

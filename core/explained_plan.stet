@@ -6,7 +6,6 @@ import ./curve { Curve }
 import ./ledger { Ledger }
 import ./outline { Amount, free_range }
 import ./place { NoSuchPlace, Pin, Place }
-import ./plan { Plan }
 import ./problem { Problem }
 import ./promises {
   is_combined, is_range_reason, is_reason, is_restricted, is_shifted, is_sliding_minimum, is_sum,

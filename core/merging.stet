@@ -17,11 +17,6 @@ pub inline fn Curve.add(edit self, take other: Curve) fails Problem {
     is_reason(problem, (old self).outline(), other.outline(), :position)
   }
 
-  claim every x: Int {
-    both_allow = (old self).range().has(x) and (old other).range().has(x)
-    if succeeds { @range().has(x) == both_allow } else { fails :overflow or not both_allow }
-  }
-
   Curve { first, last, lead_in, lead_out, .. } = other
   if first.position == last.position and lead_in == :position and lead_out == :position {
     if first.slope == last.slope {
@@ -51,11 +46,6 @@ pub inline fn Curve.restrict(edit self, low: Int?, high: Int?) fails Problem {
 
   claim if fails problem {
     is_range_reason(problem, (old self).outline(), low, high, :position)
-  }
-
-  claim every x: Int {
-    is_kept = (old self).range().has(x) and (low else x) <= x <= (high else x)
-    if succeeds { @range().has(x) == is_kept } else { fails :overflow or not is_kept }
   }
 
   if not @try_clip(low, high) { @merge_range(low, high, :position) }

@@ -238,6 +238,9 @@ pub inline fn Window.insert(edit self, axis: Axis, offset: Int, length: Int) -> 
   (head, tail) = @current.with_piece(axis, rest, length)
   if head is some(step) { @pass(step) }
   @current = tail
+
+  // The prover finds this without the step, but only by a long search.
+  prove @starts_like(old self)
   proof {
     insertion_at(was, @held(), at, one_or_two(head, tail), axis, within, length)
     if axis == :slope { stretch_at_step(was, at, within) }

@@ -6,12 +6,6 @@ pub proof fn costs_at(choices: Choices, costs: Outline, goal: Goal) {
   claim choices.can_reach(goal.value, goal.budget) == costs.affords(goal.value, goal.budget)
 }
 
-pub proof fn narrowed_at(now: Outline, was: Outline, pinned: [Int], x: Amount) {
-  require is_narrowed(now, was, pinned)
-  claim now.allows(x.value) == (was.allows(x.value) and obeys(x.value, pinned))
-  claim if now.allows(x.value) { now.cost(x.value) == was.cost(x.value) }
-}
-
 pub proof fn restriction_narrows(now: Outline, was: Outline, pinned: [Int], value: Int) {
   require now.is_valid(), is_within_limit(value), is_restricted(now, was, value, value)
   require pinned.size > 0, obeys(value, pinned)

@@ -16,13 +16,6 @@ pub proof fn level_of_step(step: Step, axis: Axis, at: Int) {
   claim level([step], axis, at) == step_level(step, axis, at)
 }
 
-pub proof fn level_of_nothing(steps: [Step], axis: Axis, at: Int) {
-  require steps.size == 0
-
-  about level(steps, axis, at)
-  claim level(steps, axis, at) == 0
-}
-
 pub proof fn proper_join(a: [Step], b: [Step]) {
   claim is_proper(a + b)
     == (is_proper(a)
@@ -91,13 +84,6 @@ pub proof fn area_of_join(a: [Step], b: [Step], axis: Axis, end: Int) {
 pub proof fn area_grows(steps: [Step], axis: Axis, at: Int) {
   require is_proper(steps)
   claim area_until(steps, axis, at + 1) == area_until(steps, axis, at) + level(steps, axis, at)
-}
-
-pub proof fn area_before_start(steps: [Step], axis: Axis, end: Int) {
-  require end <= 0
-
-  about area_until(steps, axis, end)
-  claim area_until(steps, axis, end) == 0
 }
 
 // The area over a stretch is between what its first and its last level would give.
