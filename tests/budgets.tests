@@ -1,12 +1,8 @@
 // The positions that cost no more than a budget.
 import convex { Curve, Interval, max_coordinate, max_cost }
-import ./samples { Shape, each_shape }
-
-const quintillion = 1_000_000_000_000_000_000
-
-pub fn shown(curve: Curve, budget: i128) -> Text {
-  if curve.within_budget(budget) is some(found) { "{found}" } else { "none" }
-}
+import ./support/examples { quintillion }
+import ./support/samples { Shape, each_shape }
+import ./support/views { shown_within }
 
 test "a budget's interval has every position within it, for every two shapes" {
   shapes: [Shape; 2] = [each_shape(), each_shape()]
@@ -24,23 +20,24 @@ test "a budget's interval has every position within it, for every two shapes" {
 
 test "a distance's interval grows with the budget, until it's past the limit" {
   curve = Curve.distance(10, weight: 3)
-  expect shown(curve, 7) == "8 to 12" and shown(curve, -1) == "none"
-  expect shown(curve, 3 * quintillion) == "{10 - quintillion} to {10 + quintillion}"
+  expect shown_within(curve, 7) == "8 to 12" and shown_within(curve, -1) == "none"
+  expect shown_within(curve, 3 * quintillion) == "{10 - quintillion} to {10 + quintillion}"
   expect curve.within_budget(i128(quintillion) * 1_000_000_000_000) fails :overflow
 }
 
 test "an end is open where the curve stays within the budget forever" {
-  expect shown(Curve.linear(-3), 7) == "-2 and above"
-  expect shown(Curve.linear(-3), -7) == "3 and above"
-  expect shown(Curve.linear(3), -7) == "-3 and below"
-  expect shown(Curve.excess(4), 0) == "4 and below"
-  expect shown(Curve.flat(5), 5) == "everywhere" and shown(Curve.flat(5), 4) == "none"
+  expect shown_within(Curve.linear(-3), 7) == "-2 and above"
+  expect shown_within(Curve.linear(-3), -7) == "3 and above"
+  expect shown_within(Curve.linear(3), -7) == "-3 and below"
+  expect shown_within(Curve.excess(4), 0) == "4 and below"
+  expect shown_within(Curve.flat(5), 5) == "everywhere" and shown_within(Curve.flat(5), 4) == "none"
 }
 
 test "an end may be at the limit, but not past it" {
   (slope, budget) = (each(-1, 1), each(-max_coordinate, max_coordinate))
   line = Curve.linear(slope)
-  expect shown(line, budget) == if slope > 0 { "{budget} and below" } else { "{-budget} and above" }
+  expect shown_within(line, budget)
+    == if slope > 0 { "{budget} and below" } else { "{-budget} and above" }
   expect line.within_budget(budget + budget.sign()) fails :overflow
 }
 

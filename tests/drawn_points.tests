@@ -1,10 +1,11 @@
 // Curves made from generated points, against a full table and against the curves that gave them.
-import convex { Curve, FractionalSlope, Problem, max_coordinate, max_cost }
+import convex { Curve, FractionalSlope, max_coordinate, max_cost }
 import random
-import ./against_plain { Draws, refusal }
-import ./full_table { FullTable }
-import ./points { read_back }
-import ./samples { Small, expect_same }
+import ./support/draws { Draws }
+import ./support/full_table { FullTable }
+import ./support/outcomes { refusal }
+import ./support/samples { Small, expect_same }
+import ./support/views { read_back }
 
 // Every distance between two small positions divides this, so costs times it are whole.
 const scale = 60

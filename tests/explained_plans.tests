@@ -4,8 +4,9 @@ import convex {
   max_coordinate,
 }
 import random
-import ./against_plain { Draws, Outcome, outcome, refusal }
-import ./script { Script, draw_script, exact_sum }
+import ./support/draws { Draws }
+import ./support/outcomes { Outcome, outcome, refusal }
+import ./support/script { Script, draw_script, exact_sum }
 
 // Half of the plans have numbers that often tie, and the others may have numbers near the limits.
 fn each_draws(seed: Int) -> Draws { each(small_draws(seed), Draws.new(seed, spread: 6)) }

@@ -1,8 +1,8 @@
 // Curves with many bends, and numbers too large for a full table.
 import convex { Curve, Plan, max_coordinate, max_cost }
 import random
-import ./full_table { FullTable }
-import ./samples { expect_same }
+import ./support/full_table { FullTable }
+import ./support/samples { expect_same }
 
 // Stretching positions by `wide` and slopes by `steep` multiplies every cost by both.
 fn random_walk(seed: Int, wide: Int, steep: Int) -> Curve {

@@ -1,9 +1,8 @@
 // Runs the same operations on a curve and on a full table.
 import convex { Curve }
-import ./full_table { FullTable }
-import ./samples { Bounds, Shape, Small, each_shape, expect_same }
+import ./support/full_table { FullTable }
+import ./support/samples { Operation, Shape, each_shape, expect_same }
 
-type Operation = add(Shape) | restrict(Bounds) | combine(Shape) | allow_move(Bounds) | shift(Small)
 type Operations = List<Operation> where it.size <= 10
 
 data Pair { curve: Curve, full: FullTable }

@@ -1,16 +1,7 @@
 // Curves made from points, whose answers were worked out beforehand.
 import convex { Curve, ExplainedPlan, FractionalSlope, Place, Plan, max_coordinate, max_cost }
-import ./budgets { shown }
-import ./explained_cases { stock_plan }
-
-const quintillion = 1_000_000_000_000_000_000
-
-// Makes a curve from another's bends and outer slopes. There has to be a bend.
-pub fn read_back(curve: Curve) -> Curve {
-  bends = curve.bends()
-  points = bends.map(bend => (bend.position, bend.cost))
-  Curve.from_points(points, bends[0].slope_before, bends[bends.size - 1].slope_after)
-}
+import ./support/examples { quintillion, stock_plan }
+import ./support/views { read_back, shown_within }
 
 fn quote() -> Curve { Curve.from_points([(0, 0), (40, 200), (70, 470)]) }
 
@@ -137,5 +128,5 @@ test "a what-if curve can be read back from its bends" {
 
   curve = read_back(saved)
   expect "{curve.range()}" == "30 to 70" and curve.cost_at(32) == 1694
-  expect shown(curve, 1680) == "37 to 50"
+  expect shown_within(curve, 1680) == "37 to 50"
 }

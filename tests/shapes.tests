@@ -1,4 +1,5 @@
 import convex { Bend, Curve, Interval, Lowest, max_coordinate, max_cost }
+import ./support/examples { quintillion }
 
 test "each shape has the costs of its formula" {
   target = each(-2, 0, 3)
@@ -64,7 +65,7 @@ test "costs are exact up to the limits, and a shape past them is refused" {
 }
 
 test "a penalty of no weight is flat, even if its target is past the limit" {
-  target = 5_000_000_000_000_000_000
+  target = 5 * quintillion
   free = Curve.distance(target, weight: 0)
   expect free.bends().is_empty() and free.cost_at(0) == 0 and free.cost_at(7) == 0
   expect Curve.distance(target, weight: 1) fails :overflow

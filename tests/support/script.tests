@@ -2,7 +2,9 @@
 // plan again for each question.
 import big
 import convex { Charges, Curve, ExplainedPlan, ExplainedTrace, Pin, Place, Plan, Problem, Trace }
-import ./against_plain { Draws, refusal }
+import ./draws { Draws }
+import ./outcomes { refusal }
+import ./views { penalties, routes }
 
 pub data Script { start: Curve, label: Int, operations: List<Operation> }
 

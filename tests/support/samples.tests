@@ -1,4 +1,4 @@
-// Small costs for generated tests, each as a curve and as a full table.
+// Small costs for generated tests, each as a curve and as a full table, and operations on them.
 import convex { Bend, Curve }
 import ./full_table { FullTable }
 
@@ -16,6 +16,13 @@ pub type Shape =
   | excess(Small, Weight)
   | shortfall(Small, Weight)
   | imported(Small, Slopes)
+
+pub type Operation =
+  | add(Shape)
+  | restrict(Bounds)
+  | combine(Shape)
+  | allow_move(Bounds)
+  | shift(Small)
 
 // One or two of each kind, whose ends and slopes meet, miss and overlap.
 pub fn each_shape() -> Shape {
