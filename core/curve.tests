@@ -20,7 +20,7 @@ test "a mirrored curve has the same costs on the other side of 0" (
   expect_mirrored(curve)
 }
 
-test "so does one with thousands of bends, or with bends at the limits" {
+test "a curve can be mirrored with thousands of bends, or with bends at the limits" {
   expect_mirrored(
     each(
       Curve.from_table(-9, List.filled_by(3000, at => at * at)),

@@ -25,7 +25,7 @@ test "a distance's interval grows with the budget, until it's past the limit" {
   expect curve.within_budget(i128(quintillion) * 1_000_000_000_000) fails :overflow
 }
 
-test "an end is open where the curve stays within the budget forever" {
+test "a budget's interval is open where the curve stays within it forever" {
   expect shown_within(Curve.linear(-3), 7) == "-2 and above"
   expect shown_within(Curve.linear(-3), -7) == "3 and above"
   expect shown_within(Curve.linear(3), -7) == "-3 and below"
@@ -33,7 +33,7 @@ test "an end is open where the curve stays within the budget forever" {
   expect shown_within(Curve.flat(5), 5) == "everywhere" and shown_within(Curve.flat(5), 4) == "none"
 }
 
-test "an end may be at the limit, but not past it" {
+test "a budget's interval may end at the limit, but not past it" {
   (slope, budget) = (each(-1, 1), each(-max_coordinate, max_coordinate))
   line = Curve.linear(slope)
   expect shown_within(line, budget)

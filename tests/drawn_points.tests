@@ -59,7 +59,7 @@ test "small points agree with a full table, or are refused for its reason" (quot
   quote.expect_as_table()
 }
 
-test "so do three points, wherever two of them are" {
+test "any two small points and a third agree with a full table, or are refused for its reason" {
   (before, after): (Small?, Small?) = (each(none, -1, 0), each(none, 0, 1))
   for a in -3..=3 {
     for b in -3..=a {

@@ -105,7 +105,7 @@ test "each place's what-if costs are those of plans that have it pinned too" (se
   }
 }
 
-test "so are a place's in a plan with long prices" (seed: Int) {
+test "with long prices, what-if costs are those of plans that pin the place too" (seed: Int) {
   var draws = long_draws(seed)
   (script, explained) = draw_script(edit draws, depth: 1)
   (pins, places) = (draw_pins(edit draws, script, explained), script.places())
@@ -200,7 +200,7 @@ test "penalties where a plan can't get to change no what-if curve or refusal" (s
   expect_same_curves(free, charged, script.places(), pins)
 }
 
-test "nor do penalties at positions that only a pin or a later limit rules out" (seed: Int) {
+test "penalties that only a pin or a later limit avoids change no what-if answer" (seed: Int) {
   var draws = small_draws(seed)
   (script, explained) = draw_script(edit draws, depth: 2)
   pins = draw_pins(edit draws, script, explained)

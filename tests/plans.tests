@@ -29,7 +29,7 @@ test "a trace obeys every limit, and adds up to its cost" (recipe: Recipe) {
   expect_sound_traces(recipe)
 }
 
-test "so does a trace of two moves, for every three shapes" {
+test "a trace of two moves obeys every limit and adds up, for every three shapes" {
   operations: Operations = [:combine(each_shape()), :combine(each_shape())]
   expect_sound_traces(Recipe { start: each_shape(), operations })
 }

@@ -66,7 +66,7 @@ test "points are refused where the slope first falls" {
   expect Curve.from_points([(3, 0)], slope_before: 1, slope_after: 0) fails :not_convex(3)
 }
 
-test "as with a table, that comes before any limit" {
+test "points are refused where the slope falls, even if they go past a limit" {
   far = Int.max_value()
   expect Curve.from_points([(0, 0), (far, 0)], slope_after: -1) fails :not_convex(at) and at == far
   expect Curve.from_points([
@@ -89,7 +89,7 @@ test "a slope that isn't a whole number is refused, and not rounded" {
   expect Curve.from_points([(0, 0), (5 * quintillion, 1)]) fails :overflow
 }
 
-test "a slope or a position may be at the limit, but not past it" {
+test "points may have a slope or a position at the limit, but not past it" {
   expect Curve.from_points([(0, 0), (1, 5 * quintillion)]) fails :overflow
   expect Curve.from_points([(0, 0), (5 * quintillion, 0)]) fails :overflow
   expect Curve.from_points([(0, i128.min_value()), (1, i128.max_value())]) fails :overflow
@@ -116,7 +116,7 @@ test "the limit on costs applies only to the first and last bends" {
   expect Curve.from_points(high, slope_before: -6, slope_after: 5) fails :overflow
 }
 
-test "for a line with no ends, it applies to the cost at 0" {
+test "for a line with no ends, the limit on costs applies at 0" {
   expect Curve.from_points([(5, max_cost + 5)], 1, 1).cost_at(0) == max_cost
   expect Curve.from_points([(-1, each(max_cost, i128.max_value()))], 1, 1) fails :overflow
 }

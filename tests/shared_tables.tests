@@ -16,7 +16,7 @@ test "tables that are nearly alike each charge what they held when they were giv
   expect prices(plan.trace_to(3_000_000)) == [0, trillion, trillion + 1, trillion + 7]
 }
 
-test "so do tables that differ in any one entry, whichever route they're given to" {
+test "tables that differ in any one entry each charge their own costs, in any route" {
   at = each(0..200)
   var costs = List.filled_by(200, x => 2 * x * x), plan = ExplainedPlan.new(Curve.only_at(at))
   first = Curve.from_table(0, costs)
