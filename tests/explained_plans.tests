@@ -6,7 +6,7 @@ import convex {
 import random
 import ./support/draws { Draws }
 import ./support/outcomes { Outcome, outcome, refusal }
-import ./support/script { Script, draw_script, exact_sum }
+import ./support/script { Numbered, Script, draw_script, exact_sum }
 
 // Half of the plans have numbers that often tie, and the others may have numbers near the limits.
 fn each_draws(seed: Int) -> Draws { each(small_draws(seed), Draws.new(seed, spread: 6)) }
@@ -155,20 +155,18 @@ fn fenced(
   weight: Int,
   route: Int = 0,
 ) -> ExplainedPlan fails Problem {
-  var plan = ExplainedPlan.new(script.start), stop = 0, next_route = route + 1
-  for operation in script.operations {
+  var plan = ExplainedPlan.new(script.start)
+  for Numbered { operation, stop, branch_route } in script.numbered(route) {
     match operation {
       :add(penalty) => plan.add(penalty)
       :restrict(low, high) => plan.restrict(low, high)
       :combine(price) => plan.combine(price)
       :allow_move(least, most) => plan.allow_move(least, most)
       :shift(amount) => plan.shift(amount)
-      :add_plan(branch) => plan.add_plan(fenced(branch, visited, weight, next_route))
-      :combine_plan(branch) => plan.combine_plan(fenced(branch, visited, weight, next_route))
+      :add_plan(branch) => plan.add_plan(fenced(branch, visited, weight, branch_route))
+      :combine_plan(branch) => plan.combine_plan(fenced(branch, visited, weight, branch_route))
     }
 
-    if operation is :add_plan(branch) | :combine_plan(branch) { next_route += branch.routes().size }
-    if operation.is_move() { stop += 1 }
     fence(edit plan, plan.costs.range(), weight)
     if visited.get(Place.stop(stop, route)) is some(free) { fence(edit plan, free, weight) }
   }

@@ -1,7 +1,6 @@
 // Traces through trees of plans.
 import convex { Curve, Plan, Route }
 import ./support/recipes { Recipe }
-import ./support/views { routes }
 
 // Each plan is merged into an earlier one, from the last to the second.
 data Member { recipe: Recipe, parent: u8, is_combined: Bool }

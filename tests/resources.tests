@@ -3,7 +3,6 @@
 import convex { Curve, ExplainedPlan, Place, Plan, max_coordinate }
 import random
 import sim
-import ./support/views { prices }
 
 const radius = 50_000
 

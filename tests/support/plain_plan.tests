@@ -1,7 +1,6 @@
 // The plain version of a plan, which keeps a list of events and every number that they might need.
 import convex { Interval, Problem, Route, Trace, max_coordinate }
 import ./plain_curve { PlainCurve }
-import ./views { routes }
 
 pub type PlainPlan { pub readonly costs: PlainCurve, events: List<Event> }
 

@@ -4,7 +4,6 @@ import big
 import convex { Charges, Curve, ExplainedPlan, ExplainedTrace, Pin, Place, Plan, Problem, Trace }
 import ./draws { Draws }
 import ./outcomes { refusal }
-import ./views { penalties, routes }
 
 pub data Script { start: Curve, label: Int, operations: List<Operation> }
 
@@ -16,6 +15,9 @@ pub type Operation =
   | shift(Int)
   | add_plan(Script)
   | combine_plan(Script)
+
+// An operation, the stop that it leaves its route at, and the route of any branch that it takes in.
+pub data Numbered { operation: read Operation, stop: Int, branch_route: Int }
 
 // Draws a plan with up to `depth` levels of branches. Each operation has to go as it does on an
 // ordinary plan, and the script leaves out those that are refused.
@@ -53,34 +55,46 @@ pub fn draw_script(edit draws: Draws, depth: Int) -> (Script, ExplainedPlan) {
   (script, explained)
 }
 
-// Builds an ordinary plan in which each pinned place allows only its pin.
-pub fn Script.plan(self, pins: [Pin] = [], route: Int = 0) -> Plan fails Problem {
-  var plan = Plan.new(@start, @label), stop = 0, next_route = route + 1
-  plan.add(allowed(pins, Place.stop(0, route)))
+// Numbers a script's operations, given the number of its own route.
+pub fn Script.numbered(self, route: Int) -> List<Numbered> {
+  var numbered = List<Numbered>(), stop = 0, branch_route = route + 1
   for operation in @operations {
     if operation.is_move() { stop += 1 }
+    numbered.push(Numbered { operation, stop, branch_route })
+    if operation is :add_plan(branch) | :combine_plan(branch) {
+      branch_route += branch.routes().size
+    }
+  }
+
+  numbered
+}
+
+// Builds an ordinary plan in which each pinned place allows only its pin.
+pub fn Script.plan(self, pins: [Pin] = [], route: Int = 0) -> Plan fails Problem {
+  var plan = Plan.new(@start, @label)
+  plan.add(allowed(pins, Place.stop(0, route)))
+  for Numbered { operation, stop, branch_route } in @numbered(route) {
     move = Place.move(stop, route)
     match operation {
       :add(_) | :restrict(_, _) => apply(edit plan, operation)
       :combine(price) => plan.combine(sum(price, allowed(pins, move)))
       :allow_move(least, most) => plan.combine(sum(Curve.between(least, most), allowed(pins, move)))
       :shift(amount) => plan.combine(sum(Curve.only_at(amount), allowed(pins, move)))
-      :add_plan(branch) => plan.add_plan(branch.plan(pins, next_route))
+      :add_plan(branch) => plan.add_plan(branch.plan(pins, branch_route))
       :combine_plan(branch) => {
-        var taken = branch.plan(pins, next_route)
+        var taken = branch.plan(pins, branch_route)
         taken.add(allowed(pins, move))
         plan.combine_plan(taken)
       }
     }
 
-    if operation is :add_plan(branch) | :combine_plan(branch) { next_route += branch.routes().size }
     plan.add(allowed(pins, Place.stop(stop, route)))
   }
 
   plan
 }
 
-pub fn Operation.is_move(self) -> Bool { self is not :add(_) | :restrict(_, _) | :add_plan(_) }
+fn Operation.is_move(self) -> Bool { self is not :add(_) | :restrict(_, _) | :add_plan(_) }
 
 fn allowed(pins: [Pin], place: Place) -> Curve fails Problem {
   values = pins.filter(pin => pin.place == place).map(pin => pin.value)
@@ -119,7 +133,7 @@ fn apply(edit plan: Plan, operation: Operation) fails Problem {
 }
 
 // Lists this script and then its branches, each before its own.
-pub fn Script.routes(self) -> List<Script> {
+fn Script.routes(self) -> List<Script> {
   var routes: List<Script> = [self]
   for operation in @operations {
     if operation is :add_plan(branch) | :combine_plan(branch) { routes.append(branch.routes()) }
