@@ -2,7 +2,7 @@
 // or if it takes too much time or memory.
 import convex { Curve, ExplainedPlan, Place }
 import random
-import unix { Process }
+import ./harness { Timed, check, timed, usage }
 
 const max_bytes = 200_000_000
 
@@ -46,28 +46,8 @@ fn signal(readings: Int, prices: [Curve], radius: Int? = none) -> ExplainedPlan 
   plan
 }
 
-fn check(holds: Bool, what: Str) {
-  if holds { return }
-  Console.print("expected {what}")
-  panic("a check failed")
-}
-
-// Returns the processor time used so far, which other programs don't add to, and the peak memory.
-fn usage() -> (Duration, Int) {
-  :ok(user, system, peak) = Process.resource_usage() else panic("the system reports usage")
-  (Duration.from_ms((user + system) / 1000), peak)
-}
-
-fn timed<T: Owned, E>(name: Str, job: fn() -> T fails E) -> (T, Duration) fails E {
-  start = usage().0
-  answer = job()
-  time = usage().0 - start
-  Console.print("{name} took {time.ms()} ms")
-  (answer, time)
-}
-
 fn asked<T: Owned, E>(name: Str, building: Duration, question: fn() -> T fails E) -> T fails E {
-  (answer, time) = timed("  {name}", question)
+  Timed { answer, time } = timed("  {name}", question)
   check(time <= 3 * building + 500ms, "it to take a few builds at most")
   answer
 }
@@ -77,7 +57,7 @@ fn has_costs(curve: Curve, range: Str, costs: [(Int, i128)]) -> Bool {
 }
 
 fn narrow_curves() {
-  (plan, building) = timed("the narrow plan", narrow_plan)
+  Timed { answer: plan, time: building } = timed("the narrow plan", narrow_plan)
   by_move = asked("move 1", building, () => plan.what_if(Place.move(1)))
   check(has_costs(by_move, "0 to 1", [(0, 0), (1, 1)]), "0 and 1")
   by_stop = asked("stop 182", building, () => plan.what_if(Place.stop(182)))
@@ -85,7 +65,7 @@ fn narrow_curves() {
 }
 
 fn stock_curves() {
-  (plan, building) = timed("the stock plan", stock_plan)
+  Timed { answer: plan, time: building } = timed("the stock plan", stock_plan)
   check(asked("a trace", building, () => plan.trace()).cost == 146_000, "146,000")
   by_move = asked("move 1", building, () => plan.what_if(Place.move(1)))
   costs: List<(Int, i128)> = [(20, 146_000), (21, 146_002), (70, 148_550)]
@@ -94,7 +74,7 @@ fn stock_curves() {
 
 fn pinned_signal() {
   price = squares(-50_000, 50_000, weight: 1000)
-  (plan, building) = timed("the signal plan", () => signal(2000, [price]))
+  Timed { answer: plan, time: building } = timed("the signal plan", () => signal(2000, [price]))
   check(asked("a trace", building, () => plan.trace()).cost == 50_000, "50,000")
   for (stop, value, cost, end) in [
     (0, 49, 50_000, 49),
@@ -111,7 +91,8 @@ fn pinned_signal() {
 // This is README.md's remedy for a trace that's slow because it's pinned at two distant stops.
 fn restricted_signal() {
   price = squares(-50_000, 50_000, weight: 1000)
-  (plan, building) = timed("the restricted signal", () => signal(2000, [price], radius: 1000))
+  Timed { answer: plan, time: building } =
+    timed("the restricted signal", () => signal(2000, [price], radius: 1000))
   pins = [Place.stop(0).pinned_at(0), Place.stop(1999).pinned_at(200)]
   check(asked("both ends pinned", building, () => plan.trace(pins)).cost == 255_150, "255,150")
 }
@@ -163,7 +144,7 @@ fn main() {
   wide_tables()
   drawn_uses()
 
-  (_, peak) = usage()
+  peak = usage().peak_bytes
   Console.print("the whole run needed {peak / 1_000_000} MB")
   check(peak <= max_bytes, "at most 200 MB")
 }

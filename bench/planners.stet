@@ -3,6 +3,7 @@
 // Each job prints a checksum of all its answers, so that two builds can be compared.
 import convex { Curve, Plan, Trace }
 import random
+import ./harness { timed }
 
 type Checksum { value: u64 = 0 }
 
@@ -90,7 +91,8 @@ type Job =
   | scattered_prices
   | tiny
 
-fn Job.run(self, edit checksum: Checksum) {
+fn Job.run(self) -> Checksum {
+  var checksum = Checksum {}
   match self {
     :stock => plan_stock(edit checksum, plans: 5000, warehouse: 10_000_000)
     :signal => smooth_signal(edit checksum, readings: 2_000_000, noise: 1000)
@@ -101,6 +103,8 @@ fn Job.run(self, edit checksum: Checksum) {
     :scattered_prices => share_order(edit checksum, suppliers: 2000, max_price_rise: 1_000_000)
     :tiny => for _ in 0..200_000 { smooth_signal(edit checksum, readings: 6, noise: 1000) }
   }
+
+  checksum
 }
 
 fn main() -> u8 {
@@ -116,10 +120,7 @@ fn main() -> u8 {
 
   if jobs.is_empty() { jobs = [:stock, :signal, :order] }
   for job in jobs {
-    var checksum = Checksum {}
-    start = Clock.monotonic()
-    job.run(edit checksum)
-    Log.line("{job} took {(Clock.monotonic() - start).ms()} ms")
+    checksum = timed(job.name, () => job.run()).answer
     Console.print("{job.name} {checksum.value}")
   }
 

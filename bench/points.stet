@@ -1,6 +1,7 @@
 // Times making a curve from a million points, and checks its costs and its bends.
 import convex { Curve }
 import random
+import ./harness { check, timed }
 
 const count = 1_000_000
 
@@ -12,15 +13,10 @@ fn bowl(width: Int, rise: Int) -> List<(Int, i128)> {
   })
 }
 
-fn check(name: Str, points: [(Int, i128)], bend_count: Int) {
-  start = Clock.monotonic()
-  curve = Curve.from_points(points)
-  Console.print("{name} took {(Clock.monotonic() - start).ms()} ms")
-
-  if curve.bends().size != bend_count
-      or points.any(((position, cost)) => curve.cost_at(position) != cost) {
-    panic("the curve doesn't match its points")
-  }
+fn time_curve(name: Str, points: [(Int, i128)], bend_count: Int) {
+  curve = timed(name, () => Curve.from_points(points)).answer
+  check(curve.bends().size == bend_count, "{bend_count} bends")
+  check(points.all(((position, cost)) => curve.cost_at(position) == cost), "each point's cost")
 }
 
 fn main() {
@@ -29,8 +25,8 @@ fn main() {
   for (name, width, rise) in [("narrow", 1, 1), ("wide", huge, huge), ("flat", 1000, 0)] {
     var points = bowl(width, rise)
     bend_count = if rise == 0 { 2 } else { count }
-    check("{name}, in order,", points, bend_count)
+    time_curve("{name}, in order,", points, bend_count)
     rng.shuffle(edit points)
-    check("{name}, shuffled,", points, bend_count)
+    time_curve("{name}, shuffled,", points, bend_count)
   }
 }

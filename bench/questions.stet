@@ -1,6 +1,7 @@
 // Times an explained plan's questions at full size, and checks their answers against each other.
 import convex { Curve, ExplainedPlan, Place }
 import random
+import ./harness { check, timed }
 
 fn smoothed_signal(readings: Int, noise: Int) -> ExplainedPlan {
   var rng = random.new(2), plan = ExplainedPlan.new(Curve.flat()), level = 0
@@ -44,37 +45,28 @@ fn nested_branches(depth: Int) -> ExplainedPlan {
   plan
 }
 
-fn timed<T: Owned, E>(name: Str, job: fn() -> T fails E) -> T fails E {
-  start = Clock.monotonic()
-  answer = job()
-  Console.print("{name} took {(Clock.monotonic() - start).ms()} ms")
-  answer
-}
-
 // Pins each place as far up as a budget allows, which has to cost what its what-if curve says.
 fn ask_about(plan: ExplainedPlan, places: [Place]) {
   lowest = plan.costs.lowest().cost
   for place in places {
-    curve = timed("  the curve for {place}", () => plan.what_if(place))
+    curve = timed("  the curve for {place}", () => plan.what_if(place)).answer
     value = curve.within_budget(lowest + 1000)?.high else panic("the cost rises or the range ends")
-    traced = timed("  a trace with that pinned", () => plan.trace([place.pinned_at(value)]))
+    traced = timed("  a trace with that pinned", () => plan.trace([place.pinned_at(value)])).answer
 
     var billed: i128 = 0
     for route in traced.bill {
       for charges in route { billed += charges.price + charges.penalties }
     }
 
-    if curve.lowest().cost != lowest
-        or curve.cost_at(value) != traced.cost
-        or billed != traced.cost {
-      panic("the answers for {place} disagree")
-    }
+    check(curve.lowest().cost == lowest, "the curve to have the plan's lowest cost")
+    check(curve.cost_at(value) == traced.cost, "the curve to have the pinned trace's cost")
+    check(billed == traced.cost, "the bill to add up")
   }
 }
 
 fn main() {
   for noise in [1000, 100_000_000] {
-    signal = timed("a signal with noise of {noise}", () => smoothed_signal(1_000_000, noise))
+    signal = timed("a signal with noise of {noise}", () => smoothed_signal(1_000_000, noise)).answer
     ask_about(signal, [
       Place.stop(0),
       Place.stop(500_000),
@@ -83,9 +75,9 @@ fn main() {
     ])
   }
 
-  order = timed("a shared order", () => shared_order(suppliers: 2000, prices: 500))
+  order = timed("a shared order", () => shared_order(suppliers: 2000, prices: 500)).answer
   ask_about(order, [Place.move(1), Place.stop(1000), Place.stop(0, route: 2000)])
 
-  nested = timed("nested branches", () => nested_branches(100_000))
+  nested = timed("nested branches", () => nested_branches(100_000)).answer
   ask_about(nested, [Place.stop(0), Place.move(1, route: 50_000), Place.stop(0, route: 100_000)])
 }

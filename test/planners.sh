@@ -5,7 +5,6 @@ set -eu
 
 folder=$(mktemp -d)
 trap 'rm -rf "$folder"' EXIT
-stet build bench/planners.stet -o "$folder/planners"
 
 cat > "$folder/expected" <<'END'
 stock 6571778127632771723
@@ -18,5 +17,5 @@ scattered_prices 12836426325942515625
 tiny 5988118402776416384
 END
 
-"$folder/planners" $(cut -d ' ' -f 1 "$folder/expected") > "$folder/actual"
+sh bench/run.sh planners $(cut -d ' ' -f 1 "$folder/expected") > "$folder/actual"
 diff "$folder/expected" "$folder/actual"

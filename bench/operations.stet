@@ -1,13 +1,12 @@
 // Times each operation on curves with many bends. Its argument is how many, a million by default.
 import convex { Curve, Plan }
 import random
+import ./harness { timed }
 
 const spread = 1_000_000_000_000
 
-fn timed<E>(name: Str, work: fn() -> i128 fails E) {
-  start = Clock.monotonic()
-  answer = work()
-  Console.print("{name.pad_end(36)} {(Clock.monotonic() - start).ms()} ms (answer {answer})")
+fn report<E>(name: Str, job: fn() -> i128 fails E) fails E {
+  Console.print("{name}: {timed(name, job).answer}")
 }
 
 // Merges single penalties in pairs, then those in pairs, and so on, which is the slowest order.
@@ -27,7 +26,7 @@ fn balanced_plan(edit rng: random.Rng, size: Int) -> Plan {
 
 fn time_smoothing(size: Int) {
   var rng = random.new(1), plan = Plan.new(Curve.flat())
-  timed("a penalty and a move, each time", () => {
+  report("a penalty and a move, each time", () => {
     for _ in 0..size {
       plan.add(Curve.distance(rng.below(spread), 1 + rng.below(1000)))
       plan.allow_move(-1000, 1000)
@@ -36,8 +35,8 @@ fn time_smoothing(size: Int) {
     plan.costs.lowest().cost
   })
 
-  timed("trace them", () => plan.trace().cost)
-  timed("read costs", () => {
+  report("trace them", () => plan.trace().cost)
+  report("read costs", () => {
     var total: i128 = 0
     for _ in 0..size {
       total += plan.costs.cost_at(rng.below(spread)) else panic("it has no ends")
@@ -47,12 +46,12 @@ fn time_smoothing(size: Int) {
   })
 
   var curve = copy plan.costs
-  timed("shift", () => {
+  report("shift", () => {
     for _ in 0..size { curve.shift(1) }
     curve.lowest().cost
   })
 
-  timed("restrict a little more each time", () => {
+  report("restrict a little more each time", () => {
     for at in 0..size { curve.restrict(spread / size * at, none) }
     curve.lowest().cost
   })
@@ -60,14 +59,14 @@ fn time_smoothing(size: Int) {
 
 fn time_merging(size: Int) {
   var rng = random.new(2)
-  timed("import a table, combine with itself", () => {
+  report("import a table, combine with itself", () => {
     var curve = Curve.from_table(0, List.filled_by(size, x => x * x))
     curve.combine(copy curve)
     curve.bends().size
   })
 
-  timed("merge and trace a balanced tree", () => balanced_plan(edit rng, size).trace().cost)
-  timed("merge and trace a chain", () => {
+  report("merge and trace a balanced tree", () => balanced_plan(edit rng, size).trace().cost)
+  report("merge and trace a chain", () => {
     var plan = Plan.new(Curve.flat())
     for _ in 0..size {
       var parent = Plan.new(Curve.between(-1000, 1000))
