@@ -1,4 +1,8 @@
-// The steps of a staircase, in whichever form is quickest for their number.
+// The steps of a staircase, in whichever form is quickest for their number:
+// - Up to 4 steps are in the curve itself, so a penalty or a tiered price allocates nothing.
+// - Up to 64 are in vector lanes of 16, 32 or 64 bits, whichever is the narrowest that holds them.
+// - Past that, the steps near the latest changes are in a gap buffer, and the rest are in two
+//   B-trees with such lanes for leaves. So changes are quickest when each is near the one before.
 import ./corners { max_steps }
 import ./few { Few }
 import ./leaf { Leaf }
