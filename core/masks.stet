@@ -21,13 +21,9 @@ pub inline fn count_lanes_below<T: Number, n>(
     for k in 0..16 {
       invariant below == low_bits(min(ones, k))
 
-      prove (lanes[16 * part + k] < limit) == (k < ones)
-      proof one_more_bit(k)
-
       below |= if lanes[16 * part + k] < limit { u32(1) << k } else { 0 }
     }
 
-    proof one_more_bit(ones)
     count += below.count_ones()
   }
 
@@ -39,10 +35,4 @@ spec fn low_bits(count: Int) -> u32 {
   opaque
 
   if 0 <= count <= 16 { u32((1 << count) - 1) } else { 0 }
-}
-
-proof fn one_more_bit(count: Int) {
-  require 0 <= count <= 16
-  claim low_bits(0) == 0, low_bits(count).count_ones() == count
-  claim if count < 16 { low_bits(count) | (u32(1) << count) == low_bits(count + 1) }
 }

@@ -581,10 +581,6 @@ inline fn Branch.locate(self, axis: Axis, reach: Int) -> Int {
   proof starts_are_sorted(self, axis, reach)
 
   starts = if axis == :position { @runs } else { @rises }
-  prove every at in 0..max_children { (starts[at] < reach) == (at < short) } by {
-    prove starts[at] == @start(at).along(axis)
-  }
-
   max(count_lanes_below(starts, reach, proof_only(short)) - 1, 0)
 }
 

@@ -16,7 +16,7 @@ import ./curve { Curve }
 import ./extents { Extents }
 import ./focus { Focus }
 import ./interval { Interval, everywhere }
-import ./ledger { Ledger, Stage, entry_is_merge, entry_is_sound }
+import ./ledger { Ledger, Stage, entry_is_sound }
 import ./outline { Amount, Outline, free_range }
 import ./outside { Outside, Raised, cost_by, is_total, taken_at, took_costs, whole_of }
 import ./pins { Pins }
@@ -24,9 +24,7 @@ import ./place { Pin, Place, PlaceKind }
 import ./problem { Problem }
 import ./range { Range, agree_in, range_along, range_of }
 import ./replay { replay, replay_in }
-import ./scope {
-  Scope, extent_of, goal_is_in_extent, has_costs_in, pinned_in, priced_in, scope_shrinks,
-}
+import ./scope { Scope, extent_of, goal_is_in_extent, has_costs_in, pinned_in, priced_in }
 import ./step { Axis }
 import ./story { Story }
 
@@ -133,10 +131,8 @@ fn Search.answer_for_stop(self, take outside: Outside, stage: Stage) -> Curve fa
 
   claim if succeeds { @is_answered_by(result) }
 
-  spec (story, was) = (@ledger.story_at(stage), outside.raised())
-  prove surrounds(was, story, stage.route, @asked())
   inside = @costs_of(stage, outside.range())
-  spec paid = inside.outline()
+  spec (story, was, paid) = (@ledger.story_at(stage), outside.raised(), inside.outline())
   total = outside.total_with(inside)
   proof search_finds_stop(total.outline(), was, paid, story, stage.route, @asked())
   total
@@ -192,12 +188,6 @@ fn Search.costs_of(self, stage: Stage, wanted: Interval) -> Curve fails Problem 
     return replay_in(focus, @ledger, stage, @pins).costs
   }
 
-  proof scope_shrinks(
-    choices,
-    plan.costs.outline(),
-    at_positions(Range {}),
-    at_positions(range_of(wanted)),
-  )
   plan.costs
 }
 
@@ -211,7 +201,6 @@ fn Search.taken_costs(self, stage: Stage, wanted: Interval) -> Curve fails Probl
     has_costs_in(taken, result.outline(), at_positions(range_of(wanted)))
   }
 
-  proof entry_is_sound(@ledger, stage.at)
   proof merge_has_sides(@ledger, stage, @pins.all())
 
   operation = @ledger.entries[stage.at].operation

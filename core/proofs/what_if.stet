@@ -399,7 +399,6 @@ proof fn merge_has_sides(ledger: Ledger, stage: Stage, pins: [Pin]) {
   }
 
   entry_is_sound(ledger, stage.at)
-  entry_is_merge(ledger, stage.at, pins)
   if stage.at > 0 { entry_is_sound(ledger, ledger.before(stage.at)) }
 }
 
@@ -498,7 +497,6 @@ proof fn search_enters(
   prove every extra: Pin, budget: Amount {
     agrees(now, branch, next, asked, extra, budget.value)
   } by {
-    taken_side_agrees(shared, story, route, asked, extra, budget)
     if extra.place == asked.place and story is :combined(_, _) {
       pinned_total(now, shared, choices_of(branch, next, asked.pins + [extra]), move, budget.value)
     }
@@ -534,6 +532,7 @@ proof fn search_finds_move(
         pin_is_elsewhere(branch, taken_route(story, route), asked.pins, extra)
       }
 
+      // The extra pin is on this move, so it only fixes the amount.
       prove every goal: Goal { are_fixed(fixed, free, extra.value, goal) } by {
         if free is :pinned(offered, values) {
           pinned_reach(offered, values, goal.value, goal.budget)
